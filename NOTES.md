@@ -1,0 +1,29 @@
+# Notes
+
+## Open questions
+- **Does a recheck that finds a spot worse restart its clock?** The brief says that a worse sighting never delays a recheck, and we take that literally. So a spot that's overdue and is found worse stays overdue, until another look finds it no worse.
+- **When has a stretch "gone unseen"?** The brief gives no limit. The officer sets how long a walk counts, which starts at 4 hours. There's no switch for the start or the end of high water: walks simply lapse.
+- **How near is "nearby"?** The officer sets that too, and it starts at 25 m.
+- **Is there one officer, and one dike?** A server has one dike. It can have several duty officers, for shifts, who all have the same powers.
+
+## Rules that always hold
+Who may see and do what:
+- A visitor sees nothing. Someone who has joined sees and changes nothing about the dike until an officer lets them in.
+- A volunteer sees the whole dike, its trouble spots and its log. They claim sections, record their walks, report trouble and recheck spots.
+- A duty officer can do all that too. Only an officer enters the sections and the recheck times, takes a section from someone else, and manages people.
+- Only an officer can close a trouble spot, or reopen one.
+- Only you and the officers can see your email address and your phone number.
+
+The patrol:
+- No meter of the dike is in two sections.
+- Only one volunteer holds a section at a time. Nobody can claim one for someone else, or take over one that's held.
+- Only the person who holds a section can record a walk in it.
+- Walked and unseen meters always add up to a section's length, however the walks overlap. A meter counts as walked just if a walk that still counts covered it.
+- Worse trouble is never rechecked less often than milder trouble.
+- A worse sighting never delays a recheck.
+- A report near an open spot never makes it look milder, or puts off its recheck. Only a recheck of that spot can.
+- Overdue rechecks are listed first.
+- No trouble spot is ever deleted, and nothing in the log is ever changed or removed.
+
+## Other rules
+- Every position is in whole meters from the start of the dike, as on its marker posts, and not from the start of a section. So changing a section moves no walk and no spot.
