@@ -1,0 +1,23 @@
+// Positions on the dike. Each is a whole number of meters from the dike's start.
+
+// The upper limit is longer than any dike, and only keeps a typing mistake from being saved.
+pub type Meter = Int where 0 <= it <= 9_999_999, "Enter whole meters, from 0 to 9,999,999."
+
+// The meters from `from` up to, but not including, `to`.
+pub data Span { from: Meter, to: Meter } where from < to
+
+pub fn Span.length(self) -> Int { @to - @from }
+pub fn Span.has(self, meter: Int) -> Bool { @from <= meter < @to }
+
+pub fn Span.overlaps(self, other: Span) -> Bool {
+  claim result == any meter: Int { @has(meter) and other.has(meter) }
+
+  @from < other.to and other.from < @to
+}
+
+pub fn Span.text(self) -> Text { "{@from.with_commas()}–{meters(@to)}" }
+
+pub fn meters(count: Int) -> Text { "{count.with_commas()} m" }
+
+expect Span { from: 800, to: 1_250 }.text() == "800–1,250 m"
+expect not Span { from: 0, to: 800 }.overlaps(Span { from: 800, to: 900 })

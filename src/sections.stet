@@ -1,0 +1,41 @@
+// The officer divides the dike into sections.
+import calls
+import server/backend { Tx, User }
+import ../share/span { Meter, Span }
+import ./access
+import ./state { Section, SectionName, State }
+
+pub data Details { name: SectionName, from: Meter, to: Meter }
+pub data ListedSection { key id: Text, details: Details }
+
+fn Details.new(section: Section) -> Details {
+  Details { name: section.name, from: section.span.from, to: section.span.to }
+}
+
+export query list(user: User, db: State) -> List<ListedSection> {
+  access.sections(db, user).map(((id, section)) => ListedSection { id, details: Details(section) })
+}
+
+export mutation add(user: User, edit db: State, edit tx: Tx, details: Details) -> Text {
+  access.check_may_set_up(user)
+  id = tx.new_id()
+  save(edit db, id, details)
+  id
+}
+
+fn save(edit db: State, id: Str, details: Details) {
+  span = checked_span(details.from, details.to)
+  if db.section_in_the_way(id, span) is some(other) {
+    fail calls.invalid("That overlaps {other.name}, which is {other.span.text()}.")
+  }
+
+  db.sections.put(id, Section { name: details.name, span })
+}
+
+fn checked_span(from: Meter, to: Meter) -> Span {
+  if to <= from {
+    fail calls.invalid("A section has to end after it starts.", field: "to")
+  }
+
+  Span { from, to }
+}
