@@ -1,15 +1,23 @@
-// Who may do what. Queries and mutations get their rows from these functions, and don't test the
-// user themselves.
+// Who may see and do what. Queries and mutations get their rows from these functions, and don't
+// test the user themselves.
 import calls
 import server/backend { User }
-import ./roles { Role }
+import ./roles
 import ./state { Section, State }
 
-pub fn check_may_set_up(user: User) {
-  if user.role < Role.staff.rank() { fail calls.forbidden("Only staff can set up the dike.") }
+pub fn check_is_crew(user: User) {
+  if not roles.is_crew(user.role) {
+    fail calls.forbidden("A duty officer has to let you in before you can see the dike.")
+  }
+}
+
+// `deed` finishes the sentence that anyone else is refused with.
+pub fn check_is_officer(user: User, deed: Str) {
+  if not roles.is_officer(user.role) { fail calls.forbidden("Only a duty officer can {deed}.") }
 }
 
 // Each section and its id, in order along the dike.
-pub fn sections(db: State, _user: User) -> List<(Text, Section)> {
+pub fn sections(db: State, user: User) -> List<(Text, Section)> {
+  check_is_crew(user)
   db.sections.all().to_list().sorted_by(((_, section)) => section.span.from)
 }

@@ -17,7 +17,7 @@ export query list(user: User, db: State) -> List<ListedSection> {
 }
 
 export mutation add(user: User, edit db: State, edit tx: Tx, details: Details) -> Text {
-  access.check_may_set_up(user)
+  access.check_is_officer(user, "change the sections")
   id = tx.new_id()
   save(edit db, id, details)
   id

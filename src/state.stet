@@ -30,31 +30,27 @@ pub const store_options: saved_state.Options = saved_state.Options {
   members: members.Options {
     token_transport: :cookie,
     names: :confirmed_emails,
-    // So that an admin who leaves can be removed by another. Any admin can then demote or disable
-    // the rest, so say that in your README.
-    top_role: Role.admin.rank(),
+    top_role: Role.officer.rank(),  // so that an officer who leaves can be removed by another
   },
 }
 
 pub State is saved_state.Stored {
   keeps_members = true
   keeps_jobs = true
-  staff_role = Role.staff.rank()  // The lowest rank for an export that takes `Staff`.
+  staff_role = Role.officer.rank()  // The lowest rank for an export that takes `Staff`.
 
   // This runs after every change, whichever mutation, job or sign-up made it. If a rule is broken,
   // nothing is saved. state.tests breaks each one on purpose.
   fn rules(before: State, after: State, edit tx: saved_state.Tx) {
     State { names, sections } = after
+    by_officer = roles.is_officer(tx.role)
 
     only_own_name = names.all_changes(before.names, (member_id, _, _) => member_id == tx.user_id)
-    tx.guard_rule(
-      "only staff can set someone else's name",
-      only_own_name or tx.role >= Role.staff.rank(),
-    )
+    tx.guard_rule("only an officer can set someone else's name", only_own_name or by_officer)
 
     same_sections = sections.all_changes(before.sections, (_, _, _) => false)
     kept_sections =
-      tx.keeps_rule("only staff change the sections", same_sections or tx.role >= Role.staff.rank())
+      tx.keeps_rule("only an officer changes the sections", same_sections or by_officer)
     proved require kept_sections
   }
 

@@ -1,4 +1,12 @@
 // What the screens share.
+import avatar { Avatar }
+import icons { Icon }
+import router
+import widgets/dialog
+import widgets/menus
+import widgets/toasts
+import widgets/tooltips
+import ../../src/account
 import ./sign_in { SignInAgain }
 
 // Goes around every screen.
@@ -6,15 +14,72 @@ pub view Layout(children: view()) {
   <title>"High Water Dike Patrol"</title>
   if Server.session_ended { <SignInAgain/> }
 
-  // Put any header in here too. An invisible screen keeps its typing and its scroll position.
-  <div class.signed-out={Server.session_ended}>
-    <main class="flow narrow">children()</main>
-  </div>
+  // An invisible screen keeps its typing and its scroll position.
+  <div class.signed-out={Server.session_ended}>children()</div>
 
   // The last title wins, and the screen's may be private.
   if Server.session_ended { <title>"Sign in again"</title> }
 }
 
+// Goes around the screens that need no account.
+pub view Doorway(children: view()) in Layout { <main class="flow narrow">children()</main> }
+
+// Goes around the screens that need one.
+pub view Shell(children: view()) in Layout {
+  live me = await Server.account.me()
+
+  task live { await Server.follow_changes() }
+
+  <div class="shell">
+    <header>
+      <a class="brand" href="/"><Icon name={icons.waves}/>"Dike Patrol"</a>
+      <nav>
+        <NavLink to="/" area=""><Icon name={icons.map}/>"Dike"</NavLink>
+        if @me.is_officer {
+          <NavLink to="/people" area="people"><Icon name={icons.users}/>"People"</NavLink>
+        }
+      </nav>
+      <AccountMenu name={@me.name}/>
+    </header>
+    <main class="flow">children()</main>
+  </div>
+  <dialog.ConfirmDialog/>
+  <toasts.ToastList/>
+  <tooltips.Tooltips/>
+}
+
+// `area` is how the addresses that belong under this link begin.
+view NavLink(to: Href, area: Str, children: view()) {
+  <a href={to} aria-current={if (router.segments().first() else "") == area { "page" }}>
+    children()
+  </a>
+}
+
+view AccountMenu(name: Str) {
+  <menus.Menu class="ghost" aria-label="Your account">
+    view label() {
+      <Avatar name={name}/> <span class="wide-only">{name}</span>
+    }
+    <menus.MenuLink href="/account">"Account"</menus.MenuLink>
+    <menus.MenuItem on.click={Server.sign_out("/")}>"Sign out"</menus.MenuItem>
+  </menus.Menu>
+}
+
 // An input and its label. If what's typed is refused, Stet puts the reason after the label, inside
 // the div.
 pub view Field(label: Str, ...input) {<div><label>{label} <input .../></label></div>}
+
+// A dialog with a heading, for a form.
+pub view FormDialog(title: Str, on.close, children: view()) {
+  <dialog.AlertDialog class="form-dialog" aria-label={title} on.close={on.close()}>
+    <h2>{title}</h2>
+    children()
+  </dialog.AlertDialog>
+}
+
+pub view FormButtons(submit: Str, on.cancel) {
+  <footer>
+    <button type="button" on.click={on.cancel()}>"Cancel"</button>
+    <button class="primary">{submit}</button>
+  </footer>
+}

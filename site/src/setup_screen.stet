@@ -1,8 +1,8 @@
 // Where the officer enters the dike's sections.
 import ../../src/sections
-import ./layout { Field, Layout }
+import ./layout { Field, Shell }
 
-view SetupScreen() at "/" in Layout {
+view SetupScreen() at "/" in Shell {
   live listed = await Server.sections.list()
 
   <h1>"Sections"</h1>
@@ -22,5 +22,4 @@ view SetupScreen() at "/" in Layout {
     <Field label="Ends at (m)" name="to" inputmode="numeric" required/>
     <button class="primary">"Add section"</button>
   </form>
-  <button on.click={Server.sign_out("/")}>"Sign out"</button>
 }
