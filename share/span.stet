@@ -15,7 +15,11 @@ pub fn Span.overlaps(self, other: Span) -> Bool {
   @from < other.to and other.from < @to
 }
 
-pub fn Span.text(self) -> Text { "{@from.with_commas()}–{meters(@to)}" }
+pub fn Span.text(self) -> Text { range_text(@from, @to) }
+
+pub fn range_text(from: Int, to: Int) -> Text {
+  if from == to { meters(from) } else { "{from.with_commas()}–{meters(to)}" }
+}
 
 pub fn meters(count: Int) -> Text { "{count.with_commas()} m" }
 

@@ -2,7 +2,8 @@
 
 @palette { color: #175a8c; gray: cool }
 
-/* Dialogs and tables */
+/* Forms, dialogs and tables */
+.fields { display: grid; gap: .75rem; grid-template-columns: repeat(auto-fit, minmax(6.5rem, 1fr)); align-items: start }
 .form-dialog { width: 32rem }
 .form-dialog > h2 { margin-block-end: 1rem }
 .actions { --gap: .5rem; justify-content: end; flex-wrap: nowrap }

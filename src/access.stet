@@ -2,6 +2,7 @@
 // test the user themselves.
 import calls
 import server/backend { User }
+import ../share/plan { Plan }
 import ./roles
 import ./state { Section, State }
 
@@ -14,6 +15,16 @@ pub fn check_is_crew(user: User) {
 // `deed` finishes the sentence that anyone else is refused with.
 pub fn check_is_officer(user: User, deed: Str) {
   if not roles.is_officer(user.role) { fail calls.forbidden("Only a duty officer can {deed}.") }
+}
+
+pub fn plan(db: State, user: User) -> Plan {
+  check_is_crew(user)
+  db.plan
+}
+
+pub fn section(db: State, user: User, id: Str) -> Section {
+  check_is_crew(user)
+  db.sections.get(id) else fail calls.not_found("That section has been removed.")
 }
 
 // Each section and its id, in order along the dike.

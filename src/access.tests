@@ -33,7 +33,10 @@ const not_for_newcomers = """
   /_calls/* except /_calls/account/* /_calls/reset/* /_calls/session /_calls/sign_out
   """
 
-const not_for_volunteers = "/_calls/people/* /_calls/sections/* except /_calls/sections/list"
+const not_for_volunteers = """
+  /_calls/people/* /_calls/sections/* /_calls/planning/*
+  except /_calls/sections/list /_calls/planning/current
+  """
 
 // This is called for each of two users, on one server.
 fn set_up_users(name: Str) -> Customer {

@@ -42,7 +42,7 @@ test "an officer invites another, demotes them, and disables them" with scenario
 
 test "a newcomer sees the dike only once an officer has let them in" with scenarios, test_tabs {
   play(() => {
-    tab = joined("ann").open_tab("/")
+    tab = joined("ann").open_tab("/setup")
     expect tab.is_visible("A duty officer has to let you in before you can see the dike.")
     signed_in("admin").open_tab("/people").click("Let in ann@example.com")
     expect becomes_true(15s, () => not tab.has_text(css("main"), "has to let you in"))

@@ -1,5 +1,6 @@
 // The officer divides the dike into sections.
-import calls
+import calls { Edit, Seen }
+import unicode
 import server/backend { Tx, User }
 import ../share/span { Meter, Span }
 import ./access
@@ -23,13 +24,38 @@ export mutation add(user: User, edit db: State, edit tx: Tx, details: Details) -
   id
 }
 
+export mutation update(user: User, edit db: State, id: Text, change: Edit<Details>) -> Details {
+  access.check_is_officer(user, "change the sections")
+  details = change.over(Details(access.section(db, user, id)))
+  save(edit db, id, details)
+  details
+}
+
+export mutation remove(user: User, edit db: State, seen: Seen<ListedSection>) {
+  access.check_is_officer(user, "change the sections")
+  id = seen.value.id
+  section = access.section(db, user, id)
+  seen.check_unchanged(ListedSection { id, details: Details(section) })
+  db.sections.remove(id)
+}
+
 fn save(edit db: State, id: Str, details: Details) {
+  check_name_is_free(db, id, details.name)
   span = checked_span(details.from, details.to)
   if db.section_in_the_way(id, span) is some(other) {
     fail calls.invalid("That overlaps {other.name}, which is {other.span.text()}.")
   }
 
   db.sections.put(id, Section { name: details.name, span })
+}
+
+// People call for a section by its name, so two can't share one.
+fn check_name_is_free(db: State, id: Str, name: Str) {
+  for other_id, other in db.sections.all().to_map() {
+    if other_id != id and unicode.name_key(other.name) == unicode.name_key(name) {
+      fail calls.invalid("There's already a section called {other.name}.", field: "name")
+    }
+  }
 }
 
 fn checked_span(from: Meter, to: Meter) -> Span {

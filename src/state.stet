@@ -3,6 +3,7 @@
 import server/members
 import server/saved_state
 import server/store
+import ../share/plan { Plan }
 import ../share/span { Span }
 import ./roles { Role }
 
@@ -18,6 +19,7 @@ pub data Section { name: SectionName, span: Span }
 pub type State {
   // By user id. Show these to others, and not email addresses.
   pub names: store.Table<Text, UserName> = store.Table(),
+  pub plan: Plan = Plan {},
   pub sections: store.Table<Text, Section> = store.Table(),  // by id
 }
 
@@ -42,11 +44,14 @@ pub State is saved_state.Stored {
   // This runs after every change, whichever mutation, job or sign-up made it. If a rule is broken,
   // nothing is saved. state.tests breaks each one on purpose.
   fn rules(before: State, after: State, edit tx: saved_state.Tx) {
-    State { names, sections } = after
+    State { names, plan, sections } = after
     by_officer = roles.is_officer(tx.role)
 
     only_own_name = names.all_changes(before.names, (member_id, _, _) => member_id == tx.user_id)
     tx.guard_rule("only an officer can set someone else's name", only_own_name or by_officer)
+
+    kept_plan = tx.keeps_rule("only an officer changes the plan", plan == before.plan or by_officer)
+    proved require kept_plan
 
     same_sections = sections.all_changes(before.sections, (_, _, _) => false)
     kept_sections =

@@ -18,6 +18,11 @@ test "only an officer can set someone else's name" {
   expect is_allowed("bo", Role.officer.rank(), current => current.names.put("ann", "Ann"))
 }
 
+test "only an officer changes the plan" {
+  expect is_allowed("ann", Role.officer.rank(), current => current.plan.reach = 10)
+  expect not is_allowed("ann", current => current.plan.reach = 10)
+}
+
 test "only an officer changes the sections" {
   next = Section { name: "Sluice", span: Span { from: 1_000, to: 1_500 } }
   expect is_allowed("ann", Role.officer.rank(), current => current.sections.put("sluice", next))

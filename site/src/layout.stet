@@ -36,6 +36,7 @@ pub view Shell(children: view()) in Layout {
       <nav>
         <NavLink to="/" area=""><Icon name={icons.map}/>"Dike"</NavLink>
         if @me.is_officer {
+          <NavLink to="/setup" area="setup"><Icon name={icons.settings}/>"Setup"</NavLink>
           <NavLink to="/people" area="people"><Icon name={icons.users}/>"People"</NavLink>
         }
       </nav>
@@ -68,6 +69,18 @@ view AccountMenu(name: Str) {
 // An input and its label. If what's typed is refused, Stet puts the reason after the label, inside
 // the div.
 pub view Field(label: Str, ...input) {<div><label>{label} <input .../></label></div>}
+
+pub view NumberField(label: Str, unit: Str, ...input) {
+  <div>
+    <label>
+      {label}
+      <span class="input">
+        <input inputmode="numeric" autocomplete="off" required .../>
+        <span aria-hidden="true">{unit}</span>
+      </span>
+    </label>
+  </div>
+}
 
 // A dialog with a heading, for a form.
 pub view FormDialog(title: Str, on.close, children: view()) {
