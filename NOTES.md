@@ -29,3 +29,4 @@ The patrol:
 - Every position is in whole meters from the start of the dike, as on its marker posts, and not from the start of a section. So changing a section moves no walk and no spot.
 - An officer can demote or disable any other officer, but not themselves. Someone who is invited needn't wait to be let in.
 - Two sections can't have the same name. There may be a gap between two, as for a sluice, and its meters count as neither walked nor unseen.
+- A volunteer may hold several sections, and keeps each until they or an officer release it. Disabling someone releases theirs. A section can't be removed while it's held.

@@ -1,10 +1,13 @@
 // Positions on the dike. Each is a whole number of meters from the dike's start.
+import json { Json }
 
 // The upper limit is longer than any dike, and only keeps a typing mistake from being saved.
 pub type Meter = Int where 0 <= it <= 9_999_999, "Enter whole meters, from 0 to 9,999,999."
 
 // The meters from `from` up to, but not including, `to`.
 pub data Span { from: Meter, to: Meter } where from < to
+
+pub Span is Json
 
 pub fn Span.length(self) -> Int { @to - @from }
 pub fn Span.has(self, meter: Int) -> Bool { @from <= meter < @to }

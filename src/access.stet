@@ -4,7 +4,7 @@ import calls
 import server/backend { User }
 import ../share/plan { Plan }
 import ./roles
-import ./state { Section, State }
+import ./state { Hold, Section, State }
 
 pub fn check_is_crew(user: User) {
   if not roles.is_crew(user.role) {
@@ -31,4 +31,16 @@ pub fn section(db: State, user: User, id: Str) -> Section {
 pub fn sections(db: State, user: User) -> List<(Text, Section)> {
   check_is_crew(user)
   db.sections.all().to_list().sorted_by(((_, section)) => section.span.from)
+}
+
+pub fn may_release(user: User, hold: Hold) -> Bool {
+  hold.volunteer_id == user.id or roles.is_officer(user.role)
+}
+
+pub fn check_may_release(user: User, hold: Hold) {
+  if not may_release(user, hold) {
+    fail calls.forbidden(
+      "Someone else holds that section. Only they or a duty officer can release it."
+    )
+  }
 }

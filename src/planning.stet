@@ -1,15 +1,22 @@
 // The officer says how often the dike is walked and its trouble is rechecked.
 import calls { Edit }
-import server/backend { User }
-import ../share/plan { Plan }
+import server/backend { Tx, User }
+import ../share/plan { Plan, Rechecks }
 import ./access
 import ./state { State }
 
 export query current(user: User, db: State) -> Plan { access.plan(db, user) }
 
 // allow(mass-assignment): all of the plan is the officer's to set.
-export mutation update(user: User, edit db: State, change: Edit<Plan>) -> Plan {
+export mutation update(user: User, edit db: State, edit tx: Tx, change: Edit<Plan>) -> Plan {
   access.check_is_officer(user, "change the patrol plan")
   db.plan = change.over(db.plan)
+  db.add_to_log(edit tx, :setup, "Set the plan: {describe(db.plan)}")
   db.plan
+}
+
+fn describe(plan: Plan) -> Text {
+  Rechecks { minor, serious, critical } = plan.rechecks
+  "rechecks every {minor}, {serious} and {critical} min, walks count for {plan.walk_minutes} min, "
+    + "and reports join within {plan.reach} m"
 }

@@ -1,6 +1,5 @@
 import test_tabs { css }
 import server/scenarios
-import ../share/plan { Rechecks }
 import ./account { signed_in }
 import ./main { play }
 

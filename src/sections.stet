@@ -4,6 +4,7 @@ import unicode
 import server/backend { Tx, User }
 import ../share/span { Meter, Span }
 import ./access
+import ./account
 import ./state { Section, SectionName, State }
 
 pub data Details { name: SectionName, from: Meter, to: Meter }
@@ -20,33 +21,46 @@ export query list(user: User, db: State) -> List<ListedSection> {
 export mutation add(user: User, edit db: State, edit tx: Tx, details: Details) -> Text {
   access.check_is_officer(user, "change the sections")
   id = tx.new_id()
-  save(edit db, id, details)
+  save(edit db, edit tx, id, details)
   id
 }
 
-export mutation update(user: User, edit db: State, id: Text, change: Edit<Details>) -> Details {
+export mutation update(
+  user: User,
+  edit db: State,
+  edit tx: Tx,
+  id: Text,
+  change: Edit<Details>,
+) -> Details {
   access.check_is_officer(user, "change the sections")
   details = change.over(Details(access.section(db, user, id)))
-  save(edit db, id, details)
+  save(edit db, edit tx, id, details)
   details
 }
 
-export mutation remove(user: User, edit db: State, seen: Seen<ListedSection>) {
+export mutation remove(user: User, edit db: State, edit tx: Tx, seen: Seen<ListedSection>) {
   access.check_is_officer(user, "change the sections")
   id = seen.value.id
   section = access.section(db, user, id)
   seen.check_unchanged(ListedSection { id, details: Details(section) })
+  if section.hold is some(hold) {
+    holder = account.name_of(db, hold.volunteer_id)
+    fail calls.invalid("{holder} holds {section.name}. Release it first.")
+  }
+
   db.sections.remove(id)
+  db.add_to_log(edit tx, :setup, "Removed the section {section.name}")
 }
 
-fn save(edit db: State, id: Str, details: Details) {
+fn save(edit db: State, edit tx: Tx, id: Str, details: Details) {
   check_name_is_free(db, id, details.name)
   span = checked_span(details.from, details.to)
   if db.section_in_the_way(id, span) is some(other) {
     fail calls.invalid("That overlaps {other.name}, which is {other.span.text()}.")
   }
 
-  db.sections.put(id, Section { name: details.name, span })
+  db.sections.put(id, Section { name: details.name, span, hold: db.sections.get(id)?.hold })
+  db.add_to_log(edit tx, :setup, "Set the section {details.name} to {span.text()}")
 }
 
 // People call for a section by its name, so two can't share one.

@@ -14,13 +14,24 @@ pub type UserName = Text
 pub type SectionName = Text
   where not it.is_blank() and it.char_count() <= 60, "Enter a name of up to 60 characters."
 
-pub data Section { name: SectionName, span: Span }
+pub data Hold { volunteer_id: Text, since: Moment }
+
+// A section has room for just one hold, so two people can't hold it at once.
+pub data Section { name: SectionName, span: Span, hold: Hold? = none }
+
+pub fn Section.is_held_by(self, user_id: Str) -> Bool { @hold?.volunteer_id == user_id }
+
+pub type Topic = setup | patrol | trouble
+
+// A line of the log. It's worded as it happens, so it stays true if a section is renamed later.
+pub data Entry { at: Moment, author_id: Text, topic: Topic, text: Text }
 
 pub type State {
   // By user id. Show these to others, and not email addresses.
   pub names: store.Table<Text, UserName> = store.Table(),
   pub plan: Plan = Plan {},
   pub sections: store.Table<Text, Section> = store.Table(),  // by id
+  pub log: store.Table<Text, Entry> = store.Table(),         // by id, which is the order of time
 }
 
 pub State is store.Tables
@@ -44,8 +55,8 @@ pub State is saved_state.Stored {
   // This runs after every change, whichever mutation, job or sign-up made it. If a rule is broken,
   // nothing is saved. state.tests breaks each one on purpose.
   fn rules(before: State, after: State, edit tx: saved_state.Tx) {
-    State { names, plan, sections } = after
-    by_officer = roles.is_officer(tx.role)
+    State { names, plan, sections, log } = after
+    (by_crew, by_officer) = (roles.is_crew(tx.role), roles.is_officer(tx.role))
 
     only_own_name = names.all_changes(before.names, (member_id, _, _) => member_id == tx.user_id)
     tx.guard_rule("only an officer can set someone else's name", only_own_name or by_officer)
@@ -53,16 +64,37 @@ pub State is saved_state.Stored {
     kept_plan = tx.keeps_rule("only an officer changes the plan", plan == before.plan or by_officer)
     proved require kept_plan
 
-    same_sections = sections.all_changes(before.sections, (_, _, _) => false)
-    kept_sections =
-      tx.keeps_rule("only an officer changes the sections", same_sections or by_officer)
-    proved require kept_sections
+    same_layout = sections.all_changes(before.sections, (_, was, now) => {
+      was?.name == now?.name and was?.span == now?.span
+    })
+
+    kept_layout = tx.keeps_rule("only an officer changes the sections", same_layout or by_officer)
+    proved require kept_layout
+
+    fair_holds = sections.all_changes(before.sections, (_, was, now) => {
+      match (was?.hold, now?.hold) {
+        (none, some(claimed)) => claimed.volunteer_id == tx.user_id and by_crew
+        (some(released), none) => released.volunteer_id == tx.user_id or by_officer
+        (old_hold, new_hold) => old_hold == new_hold
+      }
+    })
+
+    kept_holds =
+      tx.keeps_rule("a section is claimed for oneself, and is never taken over", fair_holds)
+    proved require kept_holds
+
+    honest_log = log.all_changes(before.log, (_, was, now) => {
+      was is none and by_crew and now?.author_id == tx.user_id and now?.at == tx.now
+    })
+
+    kept_log = tx.keeps_rule("the log is only added to, in one's own name", honest_log)
+    proved require kept_log
   }
 
   fn invariants(before: State, after: State, edit checks: saved_state.Checks) {
-    are_apart = after.sections.all_changes(before.sections, (id, _, saved) => {
-      section = saved else return true
-      after.section_in_the_way(id, section.span) is none
+    are_apart = after.sections.all_changes(before.sections, (id, was, now) => {
+      section = now else return true
+      was?.span == section.span or after.section_in_the_way(id, section.span) is none
     })
 
     kept_apart = checks.keeps_rule("no meter is in two sections", are_apart)
@@ -81,4 +113,8 @@ pub fn State.section_in_the_way(self, id: Str, span: Span) -> Section? {
   }
 
   none
+}
+
+pub fn State.add_to_log(edit self, edit tx: saved_state.Tx, topic: Topic, text: Str) {
+  @log.insert(tx.new_id(), Entry { at: tx.now, author_id: tx.user_id, topic, text })
 }

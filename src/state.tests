@@ -1,15 +1,32 @@
 // These tests break each rule in `State.rules` on purpose. The mutations never do, so nothing else
 // would notice if a rule were weakened or removed.
 
-// Returns whether the rules let `user_id` make this edit, starting from a State in which the dike
-// has one section.
+// Returns whether the rules let `user_id` make this edit, starting from a State in which Ann
+// holds Mill, Weir is free, and the log has one entry.
 fn is_allowed(user_id: Str, role: Int = Role.volunteer.rank(), make_edit: fn(edit State)) -> Bool {
   var before = State {}
-  before.sections.insert("mill", Section { name: "Mill", span: Span { from: 0, to: 1_000 } })
+  before.sections.insert("mill", Section {
+    name: "Mill",
+    span: Span { from: 0, to: 1_000 },
+    hold: hold_by("ann"),
+  })
+
+  before.sections.insert("weir", Section { name: "Weir", span: Span { from: 2_000, to: 3_000 } })
+  before.log.insert("first", entry_by("ann"))
   var after = copy before, tx = saved_state.fake_tx(user_id, Moment.epoch(), role)
   make_edit(edit after)
   saved_state.run_rules(before, after, edit tx)
   tx.broken_rule is none  // It's an Error, whose text() is the rule's message, or else its name.
+}
+
+fn hold_by(volunteer_id: Str) -> Hold { Hold { volunteer_id, since: Moment.epoch() } }
+
+fn set_hold(edit current: State, id: Str, hold: Hold?) {
+  _ = current.sections.update(id, section => { section.hold = hold })
+}
+
+fn entry_by(author_id: Str) -> Entry {
+  Entry { at: Moment.epoch(), author_id, topic: :patrol, text: "Claimed Mill" }
 }
 
 test "only an officer can set someone else's name" {
@@ -33,4 +50,30 @@ test "only an officer changes the sections" {
 test "no meter is in two sections" {
   next = Section { name: "Sluice", span: Span { from: 999, to: 1_500 } }
   expect not is_allowed("ann", Role.officer.rank(), current => current.sections.put("sluice", next))
+}
+
+test "a section is claimed for oneself, and is never taken over" {
+  officer = Role.officer.rank()
+  expect is_allowed("bo", current => set_hold(edit current, "weir", hold_by("bo")))
+  expect not is_allowed(
+    "bo",
+    Role.newcomer.rank(),
+    current => set_hold(edit current, "weir", hold_by("bo")),
+  )
+  expect not is_allowed("bo", officer, current => set_hold(edit current, "weir", hold_by("cy")))
+  expect not is_allowed("bo", officer, current => set_hold(edit current, "mill", hold_by("bo")))
+
+  expect is_allowed("ann", current => set_hold(edit current, "mill", none))
+  expect is_allowed("bo", officer, current => set_hold(edit current, "mill", none))
+  expect not is_allowed("bo", current => set_hold(edit current, "mill", none))
+}
+
+test "the log is only added to, in one's own name" {
+  officer = Role.officer.rank()
+  backdated = Entry { ..entry_by("bo"), at: Moment.epoch() - 1h }
+  expect is_allowed("bo", current => current.log.put("next", entry_by("bo")))
+  expect not is_allowed("bo", officer, current => current.log.put("next", entry_by("ann")))
+  expect not is_allowed("bo", officer, current => current.log.put("next", backdated))
+  expect not is_allowed("bo", officer, current => current.log.put("first", entry_by("bo")))
+  expect not is_allowed("ann", officer, current => current.log.remove("first"))
 }

@@ -1,9 +1,21 @@
 // The first screen, which shows the whole dike.
-import ../../src/planning
+import ../../src/board { SectionView }
+import ./holding { HoldButton, HolderLine }
 import ./layout { Shell }
 
 view DikeScreen() at "/" in Shell {
-  live plan = await Server.planning.current()
+  live dike = await Server.board.dike()
 
-  <h1>{@plan.dike}</h1>
+  <h1>{@dike.name}</h1>
+  <ul class="list">
+    for section in @dike.sections { <SectionRow section={section}/> }
+  </ul>
+}
+
+view SectionRow(section: SectionView) {
+  <li class="section-row">
+    <div><strong>{section.name}</strong><small>{section.span.text()}</small></div>
+    <HolderLine holder={section.holder}/>
+    <HoldButton section={section}/>
+  </li>
 }

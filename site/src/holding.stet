@@ -1,0 +1,58 @@
+// Who holds a section, and the buttons that claim and release it.
+import avatar { Avatar }
+import calls
+import widgets/dialog
+import widgets/relative_time { RelativeTime }
+import ../../src/board { Holder, SectionView }
+import ../../src/patrol
+
+pub view HolderLine(holder: Holder?) {
+  <div class="holder">
+    if holder is some(person) {
+      <Avatar name={person.name}/>
+      <div>
+        <span class="holder-name">
+          if person.is_me { "You" } else { {person.name} }
+        </span>
+        <small>"claimed " <RelativeTime at={person.hold.since} is_past={true}/></small>
+      </div>
+    } else {
+      <span class="holder-name muted">"Nobody on patrol"</span>
+    }
+  </div>
+}
+
+pub view HoldButton(section: SectionView) {
+  if section.holder is some(holder) {
+    if holder.may_release {
+      <ReleaseButton section_name={section.name} holder={holder}/>
+    }
+  } else {
+    <button
+      aria-label="Claim {section.name}"
+      on.click={await Server.patrol.claim_section(section.id)}
+    >
+      "Claim"
+    </button>
+  }
+}
+
+view ReleaseButton(section_name: Str, holder: Holder) {
+  live decision = calls.deciding_on(holder.hold)
+
+  <button
+    class="ghost"
+    aria-label="Release {section_name}"
+    on.click={
+      if not holder.is_me {
+        detail = "They won't be able to record a walk there until they claim it again."
+        question: Text = "Take {section_name} from {holder.name}?"
+        if not await dialog.confirm(question, detail: detail, accept: "Release") { return }
+      }
+
+      await Server.patrol.release(@decision.seen)
+    }
+  >
+    "Release"
+  </button>
+}

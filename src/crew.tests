@@ -1,0 +1,22 @@
+// What most scenes start from.
+import server/scenarios { TestClient }
+import ./account { signed_in }
+import ./board { SectionView }
+import ./people { invited }
+import ./sections { Details }
+
+// `mill` and `sluice` are the ids of the dike's two sections.
+pub data Crew { officer: TestClient, ann: TestClient, bo: TestClient, mill: Text, sluice: Text }
+
+// Mill is 0 to 1,000 m, and Sluice is 1,000 to 1,600 m. Ann and Bo are volunteers.
+pub fn gather_crew() -> Crew {
+  officer = signed_in("admin")
+  mill = officer.send(Server.sections.add(Details { name: "Mill", from: 0, to: 1_000 }))
+  sluice = officer.send(Server.sections.add(Details { name: "Sluice", from: 1_000, to: 1_600 }))
+  Crew { officer, ann: invited("ann").0, bo: invited("bo").0, mill, sluice }
+}
+
+pub fn Crew.section(self, id: Str) -> SectionView {
+  @officer.send(Server.board.dike()).sections.first_where(it => it.id == id)
+    else panic("no section")
+}

@@ -1,0 +1,55 @@
+// Claiming a section, and giving it back.
+import calls { Seen }
+import server/backend { Tx, User }
+import ./access
+import ./account
+import ./state { Hold, Section, State }
+
+// A hold as someone saw it, so that a late press can't release whoever holds the section by then.
+pub data SeenHold { section_id: Text, volunteer_id: Text, since: Moment }
+
+pub fn SeenHold.new(section_id: Str, hold: Hold) -> SeenHold {
+  SeenHold { section_id, volunteer_id: hold.volunteer_id, since: hold.since }
+}
+
+export mutation claim_section(user: User, edit db: State, edit tx: Tx, id: Text) {
+  section = access.section(db, user, id)
+  if section.is_held_by(user.id) { return }
+  if section.hold is some(hold) {
+    holder = account.name_of(db, hold.volunteer_id)
+    fail calls.invalid("{holder} has already claimed {section.name}.")
+  }
+
+  db.sections.put(id, Section { ..section, hold: Hold { volunteer_id: user.id, since: tx.now } })
+  db.add_to_log(edit tx, :patrol, "Claimed {section.name}")
+}
+
+export mutation release(user: User, edit db: State, edit tx: Tx, seen: Seen<SeenHold>) {
+  id = seen.value.section_id
+  section = access.section(db, user, id)
+  hold = section.hold else return
+  access.check_may_release(user, hold)
+  seen.check_unchanged(SeenHold(id, hold), message: "{section.name} has changed hands meanwhile.")
+  end_hold(edit db, edit tx, id, section, hold)
+}
+
+// Frees the sections of someone who has left the crew, since they can't give them back themselves.
+pub fn release_all_of(edit db: State, edit tx: Tx, volunteer_id: Str) {
+  for id in db.sections.all().keys() {
+    section = db.sections.get(id) else continue
+    if section.hold is some(hold) and hold.volunteer_id == volunteer_id {
+      end_hold(edit db, edit tx, id, section, hold)
+    }
+  }
+}
+
+fn end_hold(edit db: State, edit tx: Tx, id: Str, section: Section, hold: Hold) {
+  db.sections.put(id, Section { ..section, hold: none })
+  text: Text = if hold.volunteer_id == tx.user_id {
+    "Released {section.name}"
+  } else {
+    "Released {section.name} from {account.name_of(db, hold.volunteer_id)}"
+  }
+
+  db.add_to_log(edit tx, :patrol, text)
+}
