@@ -82,6 +82,7 @@ view SectionRow(section: ListedSection, gap: Int) {
 
 // `start` is where the last section ends, which is where the next one usually starts.
 view NewSectionForm(start: Int) {
+  // allow(unchecked-edit): `start` is only a suggestion, and the form replaces nothing.
   <form
     class="card"
     key={1}
