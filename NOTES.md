@@ -30,3 +30,4 @@ The patrol:
 - An officer can demote or disable any other officer, but not themselves. Someone who is invited needn't wait to be let in.
 - Two sections can't have the same name. There may be a gap between two, as for a sluice, and its meters count as neither walked nor unseen.
 - A volunteer may hold several sections, and keeps each until they or an officer release it. Disabling someone releases theirs. A section can't be removed while it's held.
+- A walk counts from when it's recorded, and can be entered in either direction. Its walker or an officer can take it back, and the log keeps both.

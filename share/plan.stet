@@ -43,6 +43,9 @@ pub data Plan {
   reach: Reach = 25,            // A report joins an open spot that's no more meters away than this.
 }
 
+// A walk that was recorded by this time has lapsed.
+pub fn Plan.walks_count_since(self, now: Moment) -> Moment { now - 1m * @walk_minutes }
+
 pub Plan is Json
 pub Rechecks is Json
 

@@ -12,6 +12,8 @@ pub Span is Json
 pub fn Span.length(self) -> Int { @to - @from }
 pub fn Span.has(self, meter: Int) -> Bool { @from <= meter < @to }
 
+pub fn Span.contains(self, other: Span) -> Bool { @from <= other.from and other.to <= @to }
+
 pub fn Span.overlaps(self, other: Span) -> Bool {
   claim result == any meter: Int { @has(meter) and other.has(meter) }
 

@@ -4,7 +4,7 @@ import calls
 import server/backend { User }
 import ../share/plan { Plan }
 import ./roles
-import ./state { Hold, Section, State }
+import ./state { Hold, Section, State, Walk }
 
 pub fn check_is_crew(user: User) {
   if not roles.is_crew(user.role) {
@@ -33,6 +33,15 @@ pub fn sections(db: State, user: User) -> List<(Text, Section)> {
   db.sections.all().to_list().sorted_by(((_, section)) => section.span.from)
 }
 
+pub fn held_section(db: State, user: User, id: Str) -> Section {
+  found = section(db, user, id)
+  if not found.is_held_by(user.id) {
+    fail calls.forbidden("Claim {found.name} before you record a walk in it.")
+  }
+
+  found
+}
+
 pub fn may_release(user: User, hold: Hold) -> Bool {
   hold.volunteer_id == user.id or roles.is_officer(user.role)
 }
@@ -43,4 +52,24 @@ pub fn check_may_release(user: User, hold: Hold) {
       "Someone else holds that section. Only they or a duty officer can release it."
     )
   }
+}
+
+// Each walk and its id, oldest first.
+pub fn walks_since(db: State, user: User, since: Moment) -> List<(Text, Walk)> {
+  check_is_crew(user)
+  db.walks.all_by(it => it.at).from(since).to_list()
+}
+
+pub fn may_take_back(user: User, walk: Walk) -> Bool {
+  walk.walker_id == user.id or roles.is_officer(user.role)
+}
+
+pub fn walk_to_take_back(db: State, user: User, id: Str) -> Walk {
+  check_is_crew(user)
+  walk = db.walks.get(id) else fail calls.not_found("That walk has already been taken back.")
+  if not may_take_back(user, walk) {
+    fail calls.forbidden("Only its walker or a duty officer can take back a walk.")
+  }
+
+  walk
 }

@@ -1,25 +1,71 @@
 // What the crew sees of the dike.
-import server/backend { User }
+import server/backend { Now, User }
 import ../share/span { Span }
 import ./access
 import ./account
+import ./coverage { Coverage, Pass }
 import ./patrol { SeenHold }
-import ./state { Hold, Section, State }
+import ./state { Hold, Section, State, Walk }
 
 pub data Holder { hold: SeenHold, name: Text, is_me: Bool, may_release: Bool }
-pub data SectionView { key id: Text, name: Text, span: Span, holder: Holder? }
+pub data SectionView { key id: Text, name: Text, span: Span, holder: Holder?, coverage: Coverage }
 pub data Dike { name: Text, sections: List<SectionView> }
+pub data WalkView { key id: Text, span: Span, walker: Text, at: Moment, may_take_back: Bool }
 
-export query dike(user: User, db: State) -> Dike {
-  Dike {
-    name: access.plan(db, user).dike,
-    sections: access.sections(db, user).map(((id, section)) => section_view(db, user, id, section)),
+// `walks` has those that still count, newest first.
+pub data SectionDetail { section: SectionView, walks: List<WalkView> }
+
+// Older walks aren't read, so that the work doesn't grow with the dike's history. A walk counts for
+// a day at most.
+const lookback = 48h
+
+export query dike(user: User, db: State, now: Now) -> Dike {
+  walks = access.walks_since(db, user, now - lookback)
+  sections =
+    access.sections(db, user).map(((id, saved)) => section_view(db, user, now, id, saved, walks))
+  Dike { name: db.plan.dike, sections }
+}
+
+export query section(user: User, db: State, now: Now, id: Text) -> SectionDetail {
+  saved = access.section(db, user, id)
+  walks = access.walks_since(db, user, now - lookback)
+  since = db.plan.walks_count_since(now)
+  counted = walks.filter(((_, walk)) => walk.at > since and walk.span.overlaps(saved.span))
+  SectionDetail {
+    section: section_view(db, user, now, id, saved, walks),
+    walks: counted.reversed().map(((walk_id, walk)) => walk_view(db, user, walk_id, walk)),
   }
 }
 
-fn section_view(db: State, user: User, id: Str, section: Section) -> SectionView {
-  holder = section.hold.map(hold => holder_view(db, user, id, hold))
-  SectionView { id, name: section.name, span: section.span, holder }
+fn section_view(
+  db: State,
+  user: User,
+  now: Moment,
+  id: Str,
+  saved: Section,
+  walks: [(Text, Walk)],
+) -> SectionView {
+  passes = walks
+    .filter(((_, walk)) => walk.span.overlaps(saved.span))
+    .map(((_, walk)) => Pass { span: walk.span, at: walk.at })
+
+  SectionView {
+    id,
+    name: saved.name,
+    span: saved.span,
+    holder: saved.hold.map(hold => holder_view(db, user, id, hold)),
+    coverage: coverage.survey(saved.span, passes, db.plan.walks_count_since(now)),
+  }
+}
+
+fn walk_view(db: State, user: User, id: Str, walk: Walk) -> WalkView {
+  WalkView {
+    id,
+    span: walk.span,
+    walker: account.name_of(db, walk.walker_id),
+    at: walk.at,
+    may_take_back: access.may_take_back(user, walk),
+  }
 }
 
 fn holder_view(db: State, user: User, section_id: Str, hold: Hold) -> Holder {

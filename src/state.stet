@@ -21,6 +21,15 @@ pub data Section { name: SectionName, span: Span, hold: Hold? = none }
 
 pub fn Section.is_held_by(self, user_id: Str) -> Bool { @hold?.volunteer_id == user_id }
 
+// A walk counts wherever its meters are, even if they become part of another section.
+pub data Walk { section_id: Text, walker_id: Text, span: Span, at: Moment }
+
+pub data WalkIndexes { at: store.Index<Moment> }
+
+pub WalkIndexes is store.Indexes<Text, Walk> {
+  fn add_keys(edit self, _id: Text, walk: Walk) { @at.add(walk.at) }
+}
+
 pub type Topic = setup | patrol | trouble
 
 // A line of the log. It's worded as it happens, so it stays true if a section is renamed later.
@@ -31,7 +40,8 @@ pub type State {
   pub names: store.Table<Text, UserName> = store.Table(),
   pub plan: Plan = Plan {},
   pub sections: store.Table<Text, Section> = store.Table(),  // by id
-  pub log: store.Table<Text, Entry> = store.Table(),         // by id, which is the order of time
+  pub walks: store.Table<Text, Walk, store.InMemory, WalkIndexes> = store.Table(),  // by id
+  pub log: store.Table<Text, Entry> = store.Table(),  // by id, which is the order of time
 }
 
 pub State is store.Tables
@@ -55,7 +65,7 @@ pub State is saved_state.Stored {
   // This runs after every change, whichever mutation, job or sign-up made it. If a rule is broken,
   // nothing is saved. state.tests breaks each one on purpose.
   fn rules(before: State, after: State, edit tx: saved_state.Tx) {
-    State { names, plan, sections, log } = after
+    State { names, plan, sections, walks, log } = after
     (by_crew, by_officer) = (roles.is_crew(tx.role), roles.is_officer(tx.role))
 
     only_own_name = names.all_changes(before.names, (member_id, _, _) => member_id == tx.user_id)
@@ -82,6 +92,16 @@ pub State is saved_state.Stored {
     kept_holds =
       tx.keeps_rule("a section is claimed for oneself, and is never taken over", fair_holds)
     proved require kept_holds
+
+    honest_walks = walks.all_changes(before.walks, (_, was, now) => match (was, now) {
+      (none, some(walk)) =>
+        walk.walker_id == tx.user_id and walk.at == tx.now and before.is_on_own_section(walk)
+      (some(walk), none) => walk.walker_id == tx.user_id or by_officer
+      else => false
+    })
+
+    kept_walks = tx.keeps_rule("only a section's holder records a walk in it", honest_walks)
+    proved require kept_walks
 
     honest_log = log.all_changes(before.log, (_, was, now) => {
       was is none and by_crew and now?.author_id == tx.user_id and now?.at == tx.now
@@ -113,6 +133,11 @@ pub fn State.section_in_the_way(self, id: Str, span: Span) -> Section? {
   }
 
   none
+}
+
+fn State.is_on_own_section(self, walk: Walk) -> Bool {
+  section = @sections.get(walk.section_id) else return false
+  section.hold?.volunteer_id == walk.walker_id and section.span.contains(walk.span)
 }
 
 pub fn State.add_to_log(edit self, edit tx: saved_state.Tx, topic: Topic, text: Str) {

@@ -2,7 +2,7 @@
 // would notice if a rule were weakened or removed.
 
 // Returns whether the rules let `user_id` make this edit, starting from a State in which Ann
-// holds Mill, Weir is free, and the log has one entry.
+// holds Mill and has walked it, Weir is free, and the log has one entry.
 fn is_allowed(user_id: Str, role: Int = Role.volunteer.rank(), make_edit: fn(edit State)) -> Bool {
   var before = State {}
   before.sections.insert("mill", Section {
@@ -12,6 +12,7 @@ fn is_allowed(user_id: Str, role: Int = Role.volunteer.rank(), make_edit: fn(edi
   })
 
   before.sections.insert("weir", Section { name: "Weir", span: Span { from: 2_000, to: 3_000 } })
+  before.walks.insert("first", walk_by("ann"))
   before.log.insert("first", entry_by("ann"))
   var after = copy before, tx = saved_state.fake_tx(user_id, Moment.epoch(), role)
   make_edit(edit after)
@@ -23,6 +24,10 @@ fn hold_by(volunteer_id: Str) -> Hold { Hold { volunteer_id, since: Moment.epoch
 
 fn set_hold(edit current: State, id: Str, hold: Hold?) {
   _ = current.sections.update(id, section => { section.hold = hold })
+}
+
+fn walk_by(walker_id: Str) -> Walk {
+  Walk { section_id: "mill", walker_id, span: Span { from: 0, to: 1_000 }, at: Moment.epoch() }
 }
 
 fn entry_by(author_id: Str) -> Entry {
@@ -66,6 +71,23 @@ test "a section is claimed for oneself, and is never taken over" {
   expect is_allowed("ann", current => set_hold(edit current, "mill", none))
   expect is_allowed("bo", officer, current => set_hold(edit current, "mill", none))
   expect not is_allowed("bo", current => set_hold(edit current, "mill", none))
+}
+
+test "only a section's holder records a walk in it" {
+  expect is_allowed("ann", current => current.walks.put("next", walk_by("ann")))
+  expect not is_allowed("bo", current => current.walks.put("next", walk_by(each("ann", "bo"))))
+
+  too_far = Walk { ..walk_by("ann"), span: Span { from: 0, to: 1_001 } }
+  postdated = Walk { ..walk_by("ann"), at: Moment.epoch() + 1h }
+  expect not is_allowed(
+    "ann",
+    current => current.walks.put("next", each(copy too_far, copy postdated)),
+  )
+  expect not is_allowed("ann", current => current.walks.put("first", postdated))
+
+  expect is_allowed("ann", current => current.walks.remove("first"))
+  expect is_allowed("bo", Role.officer.rank(), current => current.walks.remove("first"))
+  expect not is_allowed("bo", current => current.walks.remove("first"))
 }
 
 test "the log is only added to, in one's own name" {

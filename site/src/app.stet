@@ -6,6 +6,7 @@ import ./account_screen
 import ./dike_screen
 import ./people_screen
 import ./reset_screens
+import ./section_screen
 import ./setup_screen
 import ./sign_in { Welcome }
 

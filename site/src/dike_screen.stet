@@ -14,7 +14,9 @@ view DikeScreen() at "/" in Shell {
 
 view SectionRow(section: SectionView) {
   <li class="section-row">
-    <div><strong>{section.name}</strong><small>{section.span.text()}</small></div>
+    <div>
+      <a href="/sections/{section.id}">{section.name}</a><small>{section.span.text()}</small>
+    </div>
     <HolderLine holder={section.holder}/>
     <HoldButton section={section}/>
   </li>

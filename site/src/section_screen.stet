@@ -1,0 +1,119 @@
+// One section, where its holder records their walks.
+import widgets/dialog
+import widgets/relative_time { RelativeTime }
+import widgets/toasts
+import ../../share/span { Meter, meters }
+import ../../src/board { SectionView, WalkView }
+import ../../src/coverage { Stretch }
+import ../../src/walks
+import ./holding { HoldButton, HolderLine }
+import ./layout { NumberField, Shell }
+
+view SectionScreen(id: Text) at "/sections/{id}" in Shell {
+  live detail = await Server.board.section(id)
+  live section = @detail.section
+
+  <title>{@section.name}</title>
+  <header>
+    <hgroup><h1>{@section.name}</h1><p>{@section.span.text()}</p></hgroup>
+    <div class="row"><HolderLine holder={@section.holder}/><HoldButton section={@section}/></div>
+  </header>
+  if @section.holder?.is_me == true {
+    <WalkForm section={@section}/>
+  } else if @section.holder is none {
+    <p class="alert">"Claim this section to record a walk in it."</p>
+  }
+  <dl class="stats">
+    <div><dt>"Walked"</dt><dd>{meters(@section.coverage.walked)}</dd></div>
+    <div><dt>"Unseen"</dt><dd>{meters(@section.coverage.unseen)}</dd></div>
+    <div><dt>"Length"</dt><dd>{meters(@section.span.length())}</dd></div>
+  </dl>
+  <div class="columns">
+    <section>
+      <h2>"Stretches"</h2>
+      <ul class="list stretches">
+        for stretch in @section.coverage.stretches key stretch.span.from {
+          <StretchRow stretch={stretch}/>
+        }
+      </ul>
+    </section>
+    <section>
+      <h2>"Walks that still count"</h2>
+      if @detail.walks.is_empty() { <p class="empty">"Nobody has walked here lately."</p> }
+      <ul class="list">
+        for walk in @detail.walks { <WalkRow walk={walk}/> }
+      </ul>
+    </section>
+  </div>
+}
+
+// The fields start blank, so that a stray tap can't mark a whole section as seen.
+view WalkForm(section: SectionView) {
+  var from: Meter? = none
+  var to: Meter? = none
+
+  <form
+    class="card walk-form"
+    key={section.id}
+    on.submit={
+      await Server.walks.record(section.id, form)
+      (@from, @to) = (none, none)
+      toasts.show("Your walk is recorded.", kind: :success)
+    }
+  >
+    <h2>"Which meters did you just walk?"</h2>
+    <div class="fields">
+      <NumberField label="From" unit="m" name="from" value={edit @from}/>
+      <NumberField label="To" unit="m" name="to" value={edit @to}/>
+    </div>
+    <footer>
+      <button type="button" on.click={(@from, @to) = (section.span.from, section.span.to)}>
+        "Whole section"
+      </button>
+      <button class="primary">"Record walk"</button>
+    </footer>
+  </form>
+}
+
+view StretchRow(stretch: Stretch) {
+  <li>
+    <div>
+      <strong>{stretch.span.text()}</strong>
+      <small>
+        if stretch.last_walked is some(at) {
+          "Last walked " <RelativeTime at={at} is_past={true}/>
+        } else {
+          "No walk in the last two days"
+        }
+      </small>
+    </div>
+    if stretch.is_walked {
+      <span class="status success">"Walked"</span>
+    } else {
+      <span class="status warning">"Unseen"</span>
+    }
+  </li>
+}
+
+view WalkRow(walk: WalkView) {
+  <li>
+    <div>
+      <strong>{walk.span.text()}</strong>
+      <small>"{walk.walker}, " <RelativeTime at={walk.at} is_past={true}/></small>
+    </div>
+    if walk.may_take_back {
+      <button
+        class="ghost small"
+        aria-label="Take back {walk.span.text()}"
+        on.click={
+          detail = "Its meters will no longer count as walked, unless another walk covers them."
+          if await dialog.confirm("Take back this walk?", detail: detail, accept: "Take it back") {
+            await Server.walks.take_back(walk.id)
+          }
+        }
+      >
+        "Take back"
+      </button>
+    }
+  </li>
+}

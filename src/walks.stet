@@ -1,0 +1,41 @@
+// Recording the meters that someone walked, and taking back a walk that was a mistake.
+import calls
+import server/backend { Tx, User }
+import ../share/span { Meter, Span }
+import ./access
+import ./account
+import ./state { Section, State, Walk }
+
+// A walk can go in either direction.
+export mutation record(
+  user: User,
+  edit db: State,
+  edit tx: Tx,
+  section_id: Text,
+  from: Meter,
+  to: Meter,
+) {
+  section = access.held_section(db, user, section_id)
+  check_is_within(section, from, "from")
+  check_is_within(section, to, "to")
+  if from == to {
+    fail calls.invalid("Enter where you started and where you stopped.", field: "to")
+  }
+
+  span = Span { from: min(from, to), to: max(from, to) }
+  db.walks.insert(tx.new_id(), Walk { section_id, walker_id: user.id, span, at: tx.now })
+  db.add_to_log(edit tx, :patrol, "Walked {span.text()} of {section.name}")
+}
+
+fn check_is_within(section: Section, meter: Meter, field: Str) {
+  if meter < section.span.from or meter > section.span.to {
+    fail calls.invalid("{section.name} is {section.span.text()}.", field: field)
+  }
+}
+
+export mutation take_back(user: User, edit db: State, edit tx: Tx, id: Text) {
+  walk = access.walk_to_take_back(db, user, id)
+  db.walks.remove(id)
+  walker = account.name_of(db, walk.walker_id)
+  db.add_to_log(edit tx, :patrol, "Took back {walker}'s walk of {walk.span.text()}")
+}

@@ -1,0 +1,113 @@
+import test_tabs { BrowserTab, css }
+import server/scenarios { wait }
+import ./crew { Crew, gather_crew }
+import ./main { play }
+import ./sections { Details }
+import ./patrol
+import ./board
+
+with scenarios
+
+fn walked_in(crew: Crew, id: Str) -> Int { crew.section(id).coverage.walked }
+
+test "only the person who holds a section can record a walk in it, and only within it" {
+  play(() => {
+    crew = gather_crew()
+    walking = Server.walks.record(crew.mill, 0, 400)
+    expect crew.ann.send(walking) fails e
+      and e.message == "Claim Mill before you record a walk in it."
+    crew.ann.send(Server.patrol.claim_section(crew.mill))
+    expect each(copy crew.bo, copy crew.officer).send(walking) fails e and e.kind is :forbidden
+    expect crew.ann.send(Server.walks.record(crew.mill, 900, 1_001)) fails e
+      and e.message == "Mill is 0–1,000 m."
+    expect crew.ann.send(Server.walks.record(crew.mill, 900, 900)) fails e and e.kind is :invalid
+    expect walked_in(crew, crew.mill) == 0
+  })
+}
+
+test "a walk counts for as long as the plan says" {
+  play(() => {
+    crew = gather_crew()
+    crew.ann.send(Server.patrol.claim_section(crew.mill))
+    crew.ann.send(Server.walks.record(crew.mill, 0, 400))
+    wait(2h)
+    crew.ann.send(Server.walks.record(crew.mill, 300, 550))
+    wait(119m)
+    expect walked_in(crew, crew.mill) == 550
+    wait(1m)
+    expect walked_in(crew, crew.mill) == 250
+  })
+}
+
+test "walked meters stay where they are when a section is split" {
+  play(() => {
+    crew = gather_crew()
+    crew.ann.send(Server.patrol.claim_section(crew.mill))
+    crew.ann.send(Server.walks.record(crew.mill, 500, 900))
+    whole = Details { name: "Mill", from: 0, to: 1_000 }
+    _ = crew.officer.send(Server.sections.update(crew.mill, calls.Edit.of(whole, Details {
+      ..whole,
+      to: 600,
+    })))
+
+    weir = crew.officer.send(Server.sections.add(Details { name: "Weir", from: 600, to: 1_000 }))
+    expect (walked_in(crew, crew.mill), walked_in(crew, weir)) == (100, 300)
+  })
+}
+
+test "a walk can be taken back by its walker or an officer, and by nobody else" {
+  play(() => {
+    crew = gather_crew()
+    crew.ann.send(Server.patrol.claim_section(crew.mill))
+    crew.ann.send(Server.walks.record(crew.mill, 0, 400))
+    [walk] = crew.bo.send(Server.board.section(crew.mill)).walks else panic("one walk")
+    expect not walk.may_take_back
+    expect crew.bo.send(Server.walks.take_back(walk.id)) fails e and e.kind is :forbidden
+    each(copy crew.ann, copy crew.officer).send(Server.walks.take_back(walk.id))
+    expect walked_in(crew, crew.mill) == 0
+  })
+}
+
+// ## Through the page
+
+fn record_walk(tab: BrowserTab, from: Int, to: Int) {
+  tab.type("From", "{from}")
+  tab.type("To", "{to}")
+  tab.click("Record walk")
+}
+
+test "a volunteer records overlapping walks, and sees what's left" with test_tabs {
+  play(() => {
+    tab = gather_crew().ann.open_tab("/")
+    tab.click("Sluice")
+    expect not tab.is_visible("Record walk")
+    tab.click("Claim Sluice")
+    record_walk(tab, 1_000, 1_200)
+    wait(10m)
+    record_walk(tab, 1_350, 1_100)
+    expect tab.texts(css(".stats dd")) == ["350 m", "250 m", "600 m"]
+    expect tab.texts(css(".stretches strong"))
+      == ["1,000–1,100 m", "1,100–1,350 m", "1,350–1,600 m"]
+    expect tab.texts(css(".stretches .status")) == ["Walked", "Walked", "Unseen"]
+
+    tab.click("Take back 1,100–1,350 m")
+    tab.click("Take it back")
+    expect tab.texts(css(".stats dd")) == ["200 m", "400 m", "600 m"]
+
+    tab.click("Whole section")
+    tab.click("Record walk")
+    expect tab.texts(css(".stats dd")) == ["600 m", "0 m", "600 m"]
+  })
+}
+
+test "a walk is recorded once, whatever the network does" with test_tabs {
+  play(() => {
+    crew = gather_crew()
+    crew.ann.send(Server.patrol.claim_section(crew.mill))
+    tab = crew.ann.open_tab("/sections/{crew.mill}")
+    tab.set_network(each(:lost_request(1), :lost_reply(1), :repeat(5s)))
+    record_walk(tab, 0, 400)
+    wait(45s)
+    expect crew.ann.send(Server.board.section(crew.mill)).walks.size == 1
+  })
+}
