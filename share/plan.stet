@@ -1,15 +1,6 @@
-// The kinds of trouble, and the officer's plan for how often the dike and its trouble are looked
-// at.
+// The officer's plan for how often the dike and its trouble are looked at.
 import json { Json }
-
-// From the mildest to the worst.
-pub table Severity | label: Str {
-  minor            | "Minor"
-  serious          | "Serious"
-  critical         | "Critical"
-}
-
-pub fn Severity.is_worse_than(self, other: Severity) -> Bool { Int(self) > Int(other) }
+import ./trouble { Severity }
 
 pub type DikeName = Text
   where not it.is_blank() and it.char_count() <= 80, "Enter a name of up to 80 characters."
@@ -49,5 +40,4 @@ pub fn Plan.walks_count_since(self, now: Moment) -> Moment { now - 1m * @walk_mi
 pub Plan is Json
 pub Rechecks is Json
 
-expect Severity.critical.is_worse_than(:serious) and Severity.serious.is_worse_than(:minor)
 expect Severity.all.map(severity => Rechecks {}.interval(severity)) == [4h, 1h, 20m]

@@ -6,6 +6,7 @@ import server/store
 import ../share/plan { Plan }
 import ../share/span { Span }
 import ./roles { Role }
+import ./spot { Spot }
 
 // A form shows the message that follows each `where`.
 pub type UserName = Text
@@ -30,6 +31,14 @@ pub WalkIndexes is store.Indexes<Text, Walk> {
   fn add_keys(edit self, _id: Text, walk: Walk) { @at.add(walk.at) }
 }
 
+pub data SpotIndexes { open: store.Index<Int> }
+
+pub SpotIndexes is store.Indexes<Int, Spot> {
+  fn add_keys(edit self, number: Int, saved: Spot) {
+    if saved.is_open() { @open.add(number) }
+  }
+}
+
 pub type Topic = setup | patrol | trouble
 
 // A line of the log. It's worded as it happens, so it stays true if a section is renamed later.
@@ -41,6 +50,7 @@ pub type State {
   pub plan: Plan = Plan {},
   pub sections: store.Table<Text, Section> = store.Table(),  // by id
   pub walks: store.Table<Text, Walk, store.InMemory, WalkIndexes> = store.Table(),  // by id
+  pub spots: store.Table<Int, Spot, store.InMemory, SpotIndexes> = store.Table(),  // by number
   pub log: store.Table<Text, Entry> = store.Table(),  // by id, which is the order of time
 }
 
@@ -65,7 +75,7 @@ pub State is saved_state.Stored {
   // This runs after every change, whichever mutation, job or sign-up made it. If a rule is broken,
   // nothing is saved. state.tests breaks each one on purpose.
   fn rules(before: State, after: State, edit tx: saved_state.Tx) {
-    State { names, plan, sections, walks, log } = after
+    State { names, plan, sections, walks, spots, log } = after
     (by_crew, by_officer) = (roles.is_crew(tx.role), roles.is_officer(tx.role))
 
     only_own_name = names.all_changes(before.names, (member_id, _, _) => member_id == tx.user_id)
@@ -102,6 +112,23 @@ pub State is saved_state.Stored {
 
     kept_walks = tx.keeps_rule("only a section's holder records a walk in it", honest_walks)
     proved require kept_walks
+
+    spots_stay = spots.all_changes(before.spots, (_, _, now) => now is not none and by_crew)
+    kept_spots = tx.keeps_rule("only the crew changes a spot, and nobody deletes one", spots_stay)
+    proved require kept_spots
+
+    same_outcomes = spots.all_changes(before.spots, (_, was, now) => was?.outcome == now?.outcome)
+    kept_outcomes =
+      tx.keeps_rule("only an officer closes or reopens a spot", same_outcomes or by_officer)
+    proved require kept_outcomes
+
+    no_delays = spots.all_changes(before.spots, (_, was, now) => {
+      (some(earlier), some(later)) = (was, now) else return true
+      not later.severity.is_worse_than(earlier.severity) or later.due <= earlier.due
+    })
+
+    kept_rechecks = tx.keeps_rule("a worse sighting never delays a recheck", no_delays)
+    proved require kept_rechecks
 
     honest_log = log.all_changes(before.log, (_, was, now) => {
       was is none and by_crew and now?.author_id == tx.user_id and now?.at == tx.now

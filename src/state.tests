@@ -2,7 +2,7 @@
 // would notice if a rule were weakened or removed.
 
 // Returns whether the rules let `user_id` make this edit, starting from a State in which Ann
-// holds Mill and has walked it, Weir is free, and the log has one entry.
+// holds Mill and has walked it, Weir is free, there's a serious leak, and the log has one entry.
 fn is_allowed(user_id: Str, role: Int = Role.volunteer.rank(), make_edit: fn(edit State)) -> Bool {
   var before = State {}
   before.sections.insert("mill", Section {
@@ -13,11 +13,22 @@ fn is_allowed(user_id: Str, role: Int = Role.volunteer.rank(), make_edit: fn(edi
 
   before.sections.insert("weir", Section { name: "Weir", span: Span { from: 2_000, to: 3_000 } })
   before.walks.insert("first", walk_by("ann"))
+  before.spots.insert(1, leak)
   before.log.insert("first", entry_by("ann"))
   var after = copy before, tx = saved_state.fake_tx(user_id, Moment.epoch(), role)
   make_edit(edit after)
   saved_state.run_rules(before, after, edit tx)
   tx.broken_rule is none  // It's an Error, whose text() is the rule's message, or else its name.
+}
+
+const leak = Spot {
+  number: 1,
+  from: 500,
+  to: 500,
+  kinds: [:leak],
+  severity: :serious,
+  rated_at: Moment.epoch(),
+  due: Moment.epoch() + 1h,
 }
 
 fn hold_by(volunteer_id: Str) -> Hold { Hold { volunteer_id, since: Moment.epoch() } }
@@ -88,6 +99,25 @@ test "only a section's holder records a walk in it" {
   expect is_allowed("ann", current => current.walks.remove("first"))
   expect is_allowed("bo", Role.officer.rank(), current => current.walks.remove("first"))
   expect not is_allowed("bo", current => current.walks.remove("first"))
+}
+
+test "only the crew changes a spot, and nobody deletes one" {
+  expect is_allowed("bo", current => current.spots.put(2, leak))
+  expect not is_allowed("bo", Role.newcomer.rank(), current => current.spots.put(2, leak))
+  expect not is_allowed("bo", Role.officer.rank(), current => current.spots.remove(1))
+}
+
+test "only an officer closes or reopens a spot" {
+  fixed = Spot { ..leak, outcome: :fixed }
+  expect is_allowed("bo", Role.officer.rank(), current => current.spots.put(1, fixed))
+  expect not is_allowed("bo", current => current.spots.put(each(1, 2), fixed))
+}
+
+test "a worse sighting never delays a recheck" {
+  worse = Spot { ..leak, severity: :critical }
+  later = Spot { ..worse, due: leak.due + 1ms }
+  expect is_allowed("bo", current => current.spots.put(1, worse))
+  expect not is_allowed("bo", Role.officer.rank(), current => current.spots.put(1, later))
 }
 
 test "the log is only added to, in one's own name" {

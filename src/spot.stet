@@ -1,0 +1,133 @@
+// A trouble spot, and what each sighting does to it. A *report* is a sighting at a position, by
+// someone who may not know of any spot there. A *recheck* is a look at one whole spot.
+import ../share/plan { Rechecks }
+import ../share/span { Meter }
+import ../share/trouble { Kind, Outcome, Severity }
+
+pub data Spot {
+  number: Int,  // What the crew calls it on the radio.
+  from: Meter,  // The first and the last position that was reported.
+  to: Meter,
+  kinds: List<Kind>,
+  severity: Severity,
+  rated_at: Moment,             // When it was opened, was rechecked or was reported to be worse.
+  due: Moment,                  // When it has to be rechecked.
+  worsened_at: Moment? = none,  // It's marked as worsening for as long as this is set.
+  sightings: Int = 1,
+  outcome: Outcome? = none,  // It's open for as long as this is none.
+} where from <= to
+
+pub data Report { position: Meter, kind: Kind, severity: Severity }
+
+pub fn Spot.is_open(self) -> Bool { @outcome is none }
+pub fn Spot.is_overdue(self, now: Moment) -> Bool { @is_open() and @due <= now }
+
+pub fn Spot.distance_to(self, position: Meter) -> Int {
+  claim result == (position.clamp(@from, @to) - position).abs()
+
+  max(0, max(@from - position, position - @to))
+}
+
+pub fn first_sighted(number: Int, report: Report, now: Moment, rechecks: Rechecks) -> Spot {
+  claim result.due == now + rechecks.interval(report.severity)
+
+  Report { position, kind, severity } = report
+  due = now + rechecks.interval(severity)
+  Spot { number, from: position, to: position, kinds: [kind], severity, rated_at: now, due }
+}
+
+// A report may be of a damp patch beside a boil that the reporter hasn't noticed. So it can only
+// make the spot more urgent.
+pub fn Spot.with_report(self, report: Report, now: Moment, rechecks: Rechecks) -> Spot {
+  claim result.due <= @due and not @severity.is_worse_than(result.severity)
+  claim result.due <= now + rechecks.interval(report.severity)
+  claim not report.severity.is_worse_than(result.severity)
+  claim result.from <= report.position <= result.to and result.from <= @from and @to <= result.to
+
+  var spot = @with_sighting(report.severity, now, rechecks)
+  spot.from = min(@from, report.position)
+  spot.to = max(@to, report.position)
+  if not @kinds.has(report.kind) { spot.kinds.push(report.kind) }
+  spot
+}
+
+pub fn Spot.with_recheck(self, found: Severity, now: Moment, rechecks: Rechecks) -> Spot {
+  claim result.severity == found
+  claim if found.is_worse_than(@severity) {
+    result.due == min(@due, now + rechecks.interval(found)) and result.worsened_at == now
+  } else {
+    result.due == now + rechecks.interval(found)
+  }
+
+  if found.is_worse_than(@severity) { return @with_sighting(found, now, rechecks) }
+
+  // A spot that got worse has to hold steady for a whole interval before it loses its mark.
+  interval = rechecks.interval(found)
+  is_unsettled = found == @severity and @worsened_at is some(at) and now < at + interval
+  Spot {
+    ..self,
+    severity: found,
+    rated_at: now,
+    due: now + interval,
+    worsened_at: if is_unsettled { @worsened_at } else { none },
+    sightings: @sightings + 1,
+  }
+}
+
+// Counts a sighting that may raise the severity and bring the recheck forward, but never the
+// reverse.
+fn Spot.with_sighting(self, seen: Severity, now: Moment, rechecks: Rechecks) -> Spot {
+  spot = Spot { ..self, due: min(@due, now + rechecks.interval(seen)), sightings: @sightings + 1 }
+  if not seen.is_worse_than(@severity) { return spot }
+  Spot { ..spot, severity: seen, rated_at: now, worsened_at: now }
+}
+
+// When the plan changes, a shorter interval applies at once, and a longer one waits for the next
+// recheck.
+pub fn Spot.with_plan(self, rechecks: Rechecks) -> Spot {
+  claim result.due <= @due and result.due <= @rated_at + rechecks.interval(@severity)
+
+  Spot { ..self, due: min(@due, @rated_at + rechecks.interval(@severity)) }
+}
+
+// Nobody ever buys time by saying that things are worse: whatever a spot is like, the worse of two
+// possible sightings doesn't leave it with the later recheck.
+pub proof fn worse_is_never_later(
+  spot: Spot,
+  mild: Report,
+  bad: Report,
+  now: Moment,
+  rechecks: Rechecks,
+) {
+  require bad.severity.is_worse_than(mild.severity)
+  claim spot.with_report(bad, now, rechecks).due <= spot.with_report(mild, now, rechecks).due
+  claim spot.with_recheck(bad.severity, now, rechecks).due
+    <= spot.with_recheck(mild.severity, now, rechecks).due
+}
+
+// The open spot that a report at this position joins. Of two that are as near, it's the first.
+pub fn nearest(spots: [Spot], position: Meter, reach: Int) -> Spot? {
+  claim (result is none)
+    == every spot in spots { not spot.is_open() or spot.distance_to(position) > reach }
+  claim if result is some(found) {
+    spots.has(found)
+      and found.is_open()
+      and found.distance_to(position) <= reach
+      and every spot in spots {
+        not spot.is_open() or found.distance_to(position) <= spot.distance_to(position)
+      }
+  }
+
+  near = spots.filter(spot => spot.is_open() and spot.distance_to(position) <= reach)
+  near.min_by(spot => spot.distance_to(position))
+}
+
+// The overdue spots come first, from the worst down. The rest follow in the order that they're due.
+pub fn by_urgency(spots: [Spot], now: Moment) -> List<Spot> {
+  claim is_permutation(result, spots)
+  claim every i in 1..result.size {
+    result[i - 1].is_overdue(now) or not result[i].is_overdue(now)
+  }
+
+  spots.sorted_by(spot => (if spot.is_overdue(now) { -Int(spot.severity) } else { 1 }, spot.due))
+}

@@ -1,0 +1,69 @@
+// Minor trouble is rechecked every 240 minutes, serious every 60, and critical every 20.
+const usual = Rechecks {}
+
+fn minute(count: Int) -> Moment { Moment.epoch() + 1m * count }
+
+fn leak(severity: Severity, position: Meter = 500) -> Report {
+  Report { position, kind: :leak, severity }
+}
+
+fn spot_of(report: Report, at: Int = 0, number: Int = 1) -> Spot {
+  first_sighted(number, report, minute(at), usual)
+}
+
+test "a worse sighting brings the recheck forward, unless it's due sooner already" {
+  minor = spot_of(leak(:minor))
+  expect minor.due == minute(240)
+  expect minor.with_report(leak(:serious), minute(30), usual).due == minute(90)
+  expect minor.with_report(leak(:serious), minute(230), usual).due == minute(240)
+  expect minor.with_recheck(:critical, minute(30), usual).due == minute(50)
+  expect minor.with_recheck(:critical, minute(300), usual).is_overdue(minute(300))
+}
+
+test "a milder report beside a spot widens it, and changes neither its severity nor its recheck" {
+  crack = Report { position: 480, kind: :crack, severity: :minor }
+  critical = spot_of(leak(:critical))
+  expect critical.with_report(crack, minute(15), usual)
+    == Spot { ..critical, from: 480, kinds: [:leak, :crack], sightings: 2 }
+}
+
+test "a recheck that's no worse restarts the clock" {
+  serious = spot_of(leak(:serious))
+  expect serious.with_recheck(:serious, minute(70), usual).due == minute(130)
+  expect serious.with_recheck(:minor, minute(70), usual).due == minute(310)
+}
+
+test "a spot is worsening until it eases, or has held steady for a whole interval" {
+  worse = spot_of(leak(:minor)).with_report(leak(:serious), minute(10), usual)
+  confirmed = worse.with_recheck(:serious, minute(69), usual)
+  expect confirmed.worsened_at == minute(10)
+  expect confirmed.with_report(leak(:minor), minute(70), usual).worsened_at == minute(10)
+  expect confirmed.with_recheck(:serious, minute(70), usual).worsened_at is none
+  expect worse.with_recheck(:minor, minute(11), usual).worsened_at is none
+}
+
+test "a new plan counts from when the spot was last rated, and never puts off its recheck" {
+  spot = spot_of(leak(:minor)).with_report(leak(:serious), minute(10), usual)
+  expect spot.with_plan(Rechecks { serious: 30 }).due == minute(40)
+  expect spot.with_plan(Rechecks { serious: 120 }).due == minute(70)
+}
+
+test "a report joins the nearest open spot within reach, and the first of two that are as near" {
+  closed = Spot { ..spot_of(leak(:minor, 520), number: 3), outcome: :fixed }
+  spots = [spot_of(leak(:minor, 500)), spot_of(leak(:minor, 540), number: 2), closed]
+  joined =
+    [474, 475, 520, 521, 565, 566].map(position => nearest(spots, position, 25)?.number else 0)
+  expect joined == [0, 1, 1, 2, 2, 0]
+}
+
+test "overdue spots come first, from the worst down, and the rest by when they're due" {
+  spots = [
+    spot_of(leak(:critical), at: 295, number: 1),  // due at 315
+    spot_of(leak(:minor), at: 0, number: 2),       // due at 240
+    spot_of(leak(:minor), at: 61, number: 3),      // due at 301
+    spot_of(leak(:critical), at: 280, number: 4),  // due at 300
+    spot_of(leak(:critical), at: 270, number: 5),  // due at 290
+  ]
+
+  expect by_urgency(spots, minute(300)).map(spot => spot.number) == [5, 4, 2, 3, 1]
+}
