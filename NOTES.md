@@ -31,3 +31,8 @@ The patrol:
 - Two sections can't have the same name. There may be a gap between two, as for a sluice, and its meters count as neither walked nor unseen.
 - A volunteer may hold several sections, and keeps each until they or an officer release it. Disabling someone releases theirs. A section can't be removed while it's held.
 - A walk counts from when it's recorded, and can be entered in either direction. Its walker or an officer can take it back, and the log keeps both.
+- Anyone in the crew can report trouble anywhere between the dike's first and last meter, without holding the section.
+- A report joins the nearest open spot that's within reach of either end, whatever its kind or section, and widens it. Of two that are as near, it joins the older. Two spots are never merged, and a report near a closed one opens a new one.
+- Among the overdue spots the worst is first, and then the one that has waited longest. The rest follow by when they're due.
+- A spot is marked as worsening from when its severity rises, until a recheck finds it milder, or finds it the same a whole interval later.
+- A shorter recheck time applies to the open spots at once. A longer one waits for each spot's next recheck.

@@ -4,6 +4,7 @@ import calls
 import server/backend { User }
 import ../share/plan { Plan }
 import ./roles
+import ./spot { Spot }
 import ./state { Hold, Section, State, Walk }
 
 pub fn check_is_crew(user: User) {
@@ -72,4 +73,10 @@ pub fn walk_to_take_back(db: State, user: User, id: Str) -> Walk {
   }
 
   walk
+}
+
+// The oldest is first.
+pub fn open_spots(db: State, user: User) -> List<Spot> {
+  check_is_crew(user)
+  db.spots.all_by(it => it.open).values()
 }

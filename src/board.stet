@@ -5,15 +5,16 @@ import ./access
 import ./account
 import ./coverage { Coverage, Pass }
 import ./patrol { SeenHold }
+import ./spot_board { SpotView }
 import ./state { Hold, Section, State, Walk }
 
 pub data Holder { hold: SeenHold, name: Text, is_me: Bool, may_release: Bool }
 pub data SectionView { key id: Text, name: Text, span: Span, holder: Holder?, coverage: Coverage }
-pub data Dike { name: Text, sections: List<SectionView> }
+pub data Dike { name: Text, sections: List<SectionView>, spots: List<SpotView> }
 pub data WalkView { key id: Text, span: Span, walker: Text, at: Moment, may_take_back: Bool }
 
 // `walks` has those that still count, newest first.
-pub data SectionDetail { section: SectionView, walks: List<WalkView> }
+pub data SectionDetail { section: SectionView, walks: List<WalkView>, spots: List<SpotView> }
 
 // Older walks aren't read, so that the work doesn't grow with the dike's history. A walk counts for
 // a day at most.
@@ -23,7 +24,7 @@ export query dike(user: User, db: State, now: Now) -> Dike {
   walks = access.walks_since(db, user, now - lookback)
   sections =
     access.sections(db, user).map(((id, saved)) => section_view(db, user, now, id, saved, walks))
-  Dike { name: db.plan.dike, sections }
+  Dike { name: db.plan.dike, sections, spots: spot_board.urgent_first(db, user, now) }
 }
 
 export query section(user: User, db: State, now: Now, id: Text) -> SectionDetail {
@@ -34,6 +35,7 @@ export query section(user: User, db: State, now: Now, id: Text) -> SectionDetail
   SectionDetail {
     section: section_view(db, user, now, id, saved, walks),
     walks: counted.reversed().map(((walk_id, walk)) => walk_view(db, user, walk_id, walk)),
+    spots: spot_board.urgent_first(db, user, now, span: saved.span),
   }
 }
 

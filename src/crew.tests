@@ -1,9 +1,12 @@
 // What most scenes start from.
 import server/scenarios { TestClient }
+import ../share/trouble { Severity }
 import ./account { signed_in }
 import ./board { SectionView }
 import ./people { invited }
 import ./sections { Details }
+import ./sightings { Filed }
+import ./spot_board { SpotView }
 
 // `mill` and `sluice` are the ids of the dike's two sections.
 pub data Crew { officer: TestClient, ann: TestClient, bo: TestClient, mill: Text, sluice: Text }
@@ -19,4 +22,11 @@ pub fn gather_crew() -> Crew {
 pub fn Crew.section(self, id: Str) -> SectionView {
   @officer.send(Server.board.dike()).sections.first_where(it => it.id == id)
     else panic("no section")
+}
+
+// The open spots, with the most urgent first.
+pub fn Crew.spots(self) -> List<SpotView> { @officer.send(Server.board.dike()).spots }
+
+pub fn report_leak(reporter: TestClient, position: Int, severity: Severity) -> Filed {
+  reporter.send(Server.sightings.report(position, :leak, severity, ""))
 }

@@ -11,6 +11,11 @@ export query current(user: User, db: State) -> Plan { access.plan(db, user) }
 export mutation update(user: User, edit db: State, edit tx: Tx, change: Edit<Plan>) -> Plan {
   access.check_is_officer(user, "change the patrol plan")
   db.plan = change.over(db.plan)
+  for number in db.spots.all_by(it => it.open).keys() {
+    saved = db.spots.get(number) else continue
+    db.spots.put(number, saved.with_plan(db.plan.rechecks))
+  }
+
   db.add_to_log(edit tx, :setup, "Set the plan: {describe(db.plan)}")
   db.plan
 }

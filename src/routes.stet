@@ -9,6 +9,8 @@ import ./people
 import ./planning
 import ./reset
 import ./sections
+import ./sightings
+import ./spot_board
 import ./state { database }
 import ./walks
 
@@ -28,6 +30,8 @@ pub fn add(edit router: backend.Router) {
   planning.add_routes(edit router)
   reset.add_routes(edit router)
   sections.add_routes(edit router)
+  sightings.add_routes(edit router)
+  spot_board.add_routes(edit router)
   walks.add_routes(edit router)
   backend.add_sign_out(edit router, database)
   router.background(() => account_mail.send_codes(database))

@@ -1,7 +1,7 @@
 // A trouble spot, and what each sighting does to it. A *report* is a sighting at a position, by
 // someone who may not know of any spot there. A *recheck* is a look at one whole spot.
 import ../share/plan { Rechecks }
-import ../share/span { Meter }
+import ../share/span { Meter, Span }
 import ../share/trouble { Kind, Outcome, Severity }
 
 pub data Spot {
@@ -21,6 +21,9 @@ pub data Report { position: Meter, kind: Kind, severity: Severity }
 
 pub fn Spot.is_open(self) -> Bool { @outcome is none }
 pub fn Spot.is_overdue(self, now: Moment) -> Bool { @is_open() and @due <= now }
+
+// A spot where two sections meet is in both.
+pub fn Spot.touches(self, span: Span) -> Bool { @from <= span.to and span.from <= @to }
 
 pub fn Spot.distance_to(self, position: Meter) -> Int {
   claim result == (position.clamp(@from, @to) - position).abs()

@@ -5,6 +5,7 @@ import server/saved_state
 import server/store
 import ../share/plan { Plan }
 import ../share/span { Span }
+import ../share/trouble { Severity }
 import ./roles { Role }
 import ./spot { Spot }
 
@@ -14,6 +15,8 @@ pub type UserName = Text
 
 pub type SectionName = Text
   where not it.is_blank() and it.char_count() <= 60, "Enter a name of up to 60 characters."
+
+pub type Note = Text where it.char_count() <= 1_000, "Keep the note to 1,000 characters."
 
 pub data Hold { volunteer_id: Text, since: Moment }
 
@@ -42,16 +45,32 @@ pub SpotIndexes is store.Indexes<Int, Spot> {
 pub type Topic = setup | patrol | trouble
 
 // A line of the log. It's worded as it happens, so it stays true if a section is renamed later.
-pub data Entry { at: Moment, author_id: Text, topic: Topic, text: Text }
+pub data Entry {
+  at: Moment,
+  author_id: Text,
+  topic: Topic,
+  text: Text,
+  spot_number: Int? = none,
+  severity: Severity? = none,
+  note: Note = "",
+}
+
+pub data EntryIndexes { spot: store.Index<Int> }
+
+pub EntryIndexes is store.Indexes<Text, Entry> {
+  fn add_keys(edit self, _id: Text, entry: Entry) {
+    if entry.spot_number is some(number) { @spot.add(number) }
+  }
+}
 
 pub type State {
   // By user id. Show these to others, and not email addresses.
   pub names: store.Table<Text, UserName> = store.Table(),
   pub plan: Plan = Plan {},
-  pub sections: store.Table<Text, Section> = store.Table(),  // by id
+  pub sections: store.Table<Text, Section> = store.Table(),                         // by id
   pub walks: store.Table<Text, Walk, store.InMemory, WalkIndexes> = store.Table(),  // by id
-  pub spots: store.Table<Int, Spot, store.InMemory, SpotIndexes> = store.Table(),  // by number
-  pub log: store.Table<Text, Entry> = store.Table(),  // by id, which is the order of time
+  pub spots: store.Table<Int, Spot, store.InMemory, SpotIndexes> = store.Table(),   // by number
+  pub log: store.Table<Text, Entry, store.InMemory, EntryIndexes> = store.Table(),  // by id
 }
 
 pub State is store.Tables
@@ -167,6 +186,15 @@ fn State.is_on_own_section(self, walk: Walk) -> Bool {
   section.hold?.volunteer_id == walk.walker_id and section.span.contains(walk.span)
 }
 
-pub fn State.add_to_log(edit self, edit tx: saved_state.Tx, topic: Topic, text: Str) {
-  @log.insert(tx.new_id(), Entry { at: tx.now, author_id: tx.user_id, topic, text })
+pub fn State.add_to_log(
+  edit self,
+  edit tx: saved_state.Tx,
+  topic: Topic,
+  text: Str,
+  spot_number: Int? = none,
+  severity: Severity? = none,
+  note: Note = "",
+) {
+  entry = Entry { at: tx.now, author_id: tx.user_id, topic, text, spot_number, severity, note }
+  @log.insert(tx.new_id(), entry)
 }

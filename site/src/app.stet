@@ -5,6 +5,7 @@ import ./layout { Layout }
 import ./account_screen
 import ./dike_screen
 import ./people_screen
+import ./report_screen
 import ./reset_screens
 import ./section_screen
 import ./setup_screen

@@ -2,11 +2,13 @@
 import ../../src/board { SectionView }
 import ./holding { HoldButton, HolderLine }
 import ./layout { Shell }
+import ./spot_parts { SpotList }
 
 view DikeScreen() at "/" in Shell {
   live dike = await Server.board.dike()
 
   <h1>{@dike.name}</h1>
+  <SpotList spots={@dike.spots} empty="No trouble is open."/>
   <ul class="list">
     for section in @dike.sections { <SectionRow section={section}/> }
   </ul>

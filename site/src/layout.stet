@@ -35,6 +35,7 @@ pub view Shell(children: view()) in Layout {
       <a class="brand" href="/"><Icon name={icons.waves}/>"Dike Patrol"</a>
       <nav>
         <NavLink to="/" area=""><Icon name={icons.map}/>"Dike"</NavLink>
+        <NavLink to="/report" area="report"><Icon name={icons.triangle_alert}/>"Report"</NavLink>
         if @me.is_officer {
           <NavLink to="/setup" area="setup"><Icon name={icons.settings}/>"Setup"</NavLink>
           <NavLink to="/people" area="people"><Icon name={icons.users}/>"People"</NavLink>

@@ -8,6 +8,7 @@ import ../../src/coverage { Stretch }
 import ../../src/walks
 import ./holding { HoldButton, HolderLine }
 import ./layout { NumberField, Shell }
+import ./spot_parts { SpotList }
 
 view SectionScreen(id: Text) at "/sections/{id}" in Shell {
   live detail = await Server.board.section(id)
@@ -28,6 +29,10 @@ view SectionScreen(id: Text) at "/sections/{id}" in Shell {
     <div><dt>"Unseen"</dt><dd>{meters(@section.coverage.unseen)}</dd></div>
     <div><dt>"Length"</dt><dd>{meters(@section.span.length())}</dd></div>
   </dl>
+  <section>
+    <header><h2>"Trouble here"</h2><a class="button" href="/report">"Report trouble"</a></header>
+    <SpotList spots={@detail.spots} empty="No trouble is open in this section."/>
+  </section>
   <div class="columns">
     <section>
       <h2>"Stretches"</h2>

@@ -1,0 +1,66 @@
+// Reporting a leak or a crack.
+import router
+import widgets/toasts
+import ../../share/span { Meter }
+import ../../share/trouble { Kind, Severity }
+import ../../src/board
+import ../../src/sightings
+import ../../src/spot_board { SpotView }
+import ./layout { NumberField, Shell }
+import ./sighting_fields { NoteField, SeverityChoice }
+import ./spot_parts { spot_title }
+
+view ReportScreen() at "/report" in Shell {
+  live dike = await Server.board.dike()
+  var position: Meter? = none
+  var kind = Kind.leak
+  var severity: Severity? = none
+  live nearby = Server.spot_board.nearby(@position)
+
+  <title>"Report trouble"</title>
+  <form
+    class="report-form"
+    key={1}
+    on.submit={
+      filed = await Server.sightings.report(form)
+      news = if filed.is_new { "opened" } else { "was added to" }
+      toasts.show("Your report {news} spot {filed.number}.", kind: :success)
+      router.push("/")
+    }
+  >
+    <h1>"Report trouble"</h1>
+    <NumberField label="Position on the dike" unit="m" name="position" value={edit @position}/>
+    if @position is some(meter)
+        and @dike.sections.first_where(it => it.span.has(meter)) is some(section) {
+      <p class="muted">"That's in {section.name}, {section.span.text()}."</p>
+    }
+    if @nearby is some(some(spot)) { <JoinNotice spot={spot}/> }
+    <fieldset class="choices">
+      <legend>"What is it?"</legend>
+      for choice in Kind.all {
+        <label class="choice">
+          <input
+            type="radio"
+            name="kind"
+            value={choice.name}
+            checked={@kind == choice}
+            on.change={@kind = choice}
+          />
+          <strong>{choice.label}</strong>
+        </label>
+      }
+    </fieldset>
+    <SeverityChoice legend="How bad is it?" kinds={[@kind]} chosen={edit @severity}/>
+    <NoteField placeholder="Which side of the dike? How large?"/>
+    <footer><button class="primary">"Send report"</button></footer>
+  </form>
+}
+
+view JoinNotice(spot: SpotView) {
+  <p class="alert join-notice">
+    <span>
+      "This will join " <a href="/spots/{spot.number}">"spot {spot.number}: {spot_title(spot)}"</a>
+      ". If you came to look at that spot, record a recheck there instead."
+    </span>
+  </p>
+}

@@ -1,0 +1,50 @@
+// The fields that a report and a recheck share.
+import icons { Icon }
+import ../../share/trouble { Kind, Severity }
+
+// What each severity looks like, so that two volunteers rate the same trouble alike.
+table signs(kind: Kind, severity: Severity) -> Str {
+  :leak  | :minor    => "A damp patch, or a clear trickle."
+  :leak  | :serious  => "A steady flow of clear water, or soft ground."
+  :leak  | :critical => "Muddy water, or sand welling up."
+  :crack | :minor    => "Narrow, dry and shallow."
+  :crack | :serious  => "Wider than a finger, or growing."
+  :crack | :critical => "Wet, or with one side sinking or sliding."
+}
+
+pub view SeverityChoice(legend: Str, kinds: [Kind], edit chosen: Severity?) {
+  <fieldset class="choices">
+    <legend>{legend}</legend>
+    for severity in Severity.all {
+      <label class="choice {severity.name}">
+        <input
+          type="radio"
+          name="severity"
+          value={severity.name}
+          aria-label={severity.label}
+          required
+          checked={@chosen == severity}
+          on.change={@chosen = severity}
+        />
+        <span>
+          <strong>{severity.label}</strong>
+          for kind in kinds { <small>{signs(kind, severity)}</small> }
+        </span>
+      </label>
+    }
+  </fieldset>
+  if @chosen is some(:critical) {
+    <p class="alert danger">
+      <Icon name={icons.triangle_alert}/>
+      "Get to safe ground first, and call the duty officer. Don't rely on this app alone."
+    </p>
+  }
+}
+
+pub view NoteField(placeholder: Str) {
+  <div>
+    <label>
+      "Note (optional)" <textarea name="note" rows="2" placeholder={placeholder}></textarea>
+    </label>
+  </div>
+}

@@ -1,0 +1,106 @@
+import tasks
+import test_tabs { BrowserTab, css }
+import server/scenarios { wait }
+import ../share/plan
+import ./account { signed_in }
+import ./crew { gather_crew, report_leak }
+import ./main { play }
+import ./planning
+
+with scenarios
+
+test "reports that are near each other make one spot, even across the end of a section" {
+  play(() => {
+    crew = gather_crew()
+    expect report_leak(crew.ann, 990, :minor) == Filed { number: 1, is_new: true }
+    expect report_leak(crew.bo, 1_015, :minor) == Filed { number: 1, is_new: false }
+    expect report_leak(crew.bo, 1_041, :minor) == Filed { number: 2, is_new: true }
+    [first, _] = crew.spots() else panic("two spots")
+    expect (first.from, first.to, first.sightings) == (990, 1_015, 2)
+    expect first.sections == ["Mill", "Sluice"]
+  })
+}
+
+test "three reports of one leak at the same moment make one spot, at the worst severity" {
+  play(() => {
+    simulate(only: [], () => {
+      crew = gather_crew()
+      people = [copy crew.ann, copy crew.bo, copy crew.officer]
+      _ = tasks.map_index(3, i => report_leak(people[i], 500 + 10 * i, Severity.all[i]))
+      [only] = crew.spots() else panic("one spot")
+      expect (only.severity, only.sightings, only.minutes_left) == (:critical, 3, 20)
+    })
+  })
+}
+
+test "a report is saved once, even if the server crashes or its disk fails" {
+  play(() => {
+    crew = gather_crew()
+    same_call = crew.ann.with_header("idempotency-key", "first-report")
+    _ = simulate(() => same_call.post_call(Server.sightings.report(500, :leak, :minor, "")))
+    expect report_leak(same_call, 500, :minor).is_new
+    expect crew.spots().map(it => it.sightings) == [1]
+  })
+}
+
+test "a report has to be on the dike" {
+  play(() => {
+    expect report_leak(signed_in("admin"), 5, :minor) fails e
+      and e.message.contains("sections first")
+    crew = gather_crew()
+    expect report_leak(crew.ann, 1_601, :minor) fails e and e.message == "The dike is 0–1,600 m."
+    expect report_leak(crew.ann, 1_600, :minor).is_new
+  })
+}
+
+test "a shorter recheck time applies at once, and a longer one doesn't put anything off" {
+  play(() => {
+    crew = gather_crew()
+    _ = (report_leak(crew.ann, 100, :minor), report_leak(crew.ann, 500, :critical))
+    wait(10m)
+    changed = plan.Plan { rechecks: plan.Rechecks { minor: 90, critical: 45 } }
+    _ = crew.officer.send(Server.planning.update(calls.Edit.of(plan.Plan {}, changed)))
+    expect crew.spots().map(it => (it.number, it.minutes_left)) == [(2, 10), (1, 80)]
+  })
+}
+
+// ## Through the page
+
+fn fill_in_report(tab: BrowserTab, position: Int, kind: Str, severity: Str) {
+  tab.visit("/report")
+  tab.type("Position on the dike", "{position}")
+  tab.click(kind)
+  tab.click(severity)
+}
+
+test "a volunteer is told which spot their report will join, and it's then marked as worse"
+    with test_tabs {
+  play(() => {
+    crew = gather_crew()
+    _ = report_leak(crew.bo, 500, :minor)
+    tab = crew.ann.open_tab("/")
+    fill_in_report(tab, 480, "Crack", "Serious")
+    expect tab.is_visible("That's in Mill, 0–1,000 m.")
+    expect tab.texts(css(".join-notice a")) == ["spot 1: Leak at 500 m"]
+    tab.click("Send report")
+    expect tab.is_visible("Your report was added to spot 1.")
+    tab.visit("/")
+    expect tab.texts(css(".spots .row-title")) == ["Leak and crack at 480–500 m"]
+    expect tab.texts(css(".spots .badge")) == ["Serious", "Worsening"]
+  })
+}
+
+test "overdue rechecks are listed first, and the list keeps up with the clock" with test_tabs {
+  play(() => {
+    crew = gather_crew()
+    _ = (report_leak(crew.ann, 100, :minor), report_leak(crew.ann, 300, :serious))
+    wait(65m)
+    _ = report_leak(crew.ann, 1_200, :critical)
+    tab = crew.officer.open_tab("/")
+    expect tab.texts(css(".spots .spot-number")) == ["2", "3", "1"]
+    expect tab.texts(css(".spots .due")) == ["5 min overdue", "Due in 20 min", "Due in 2 h 55 min"]
+    wait(20m + 10s)
+    expect tab.texts(css(".spots .spot-number")) == ["3", "2", "1"]
+    expect tab.texts(css(".spots .overdue .due")) == ["Due now", "25 min overdue"]
+  })
+}
