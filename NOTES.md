@@ -36,3 +36,5 @@ The patrol:
 - Among the overdue spots the worst is first, and then the one that has waited longest. The rest follow by when they're due.
 - A spot is marked as worsening from when its severity rises, until a recheck finds it milder, or finds it the same a whole interval later.
 - A shorter recheck time applies to the open spots at once. A longer one waits for each spot's next recheck.
+- A recheck or a closing is refused once if the spot has news that the person hadn't seen. The server never refuses a recheck of an open spot that finds it worse.
+- An officer closes a spot as fixed or as a false alarm. A reopened spot is due when it was before, so it may be overdue at once.

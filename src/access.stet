@@ -5,7 +5,7 @@ import server/backend { User }
 import ../share/plan { Plan }
 import ./roles
 import ./spot { Spot }
-import ./state { Hold, Section, State, Walk }
+import ./state { Entry, Hold, Section, State, Walk }
 
 pub fn check_is_crew(user: User) {
   if not roles.is_crew(user.role) {
@@ -79,4 +79,17 @@ pub fn walk_to_take_back(db: State, user: User, id: Str) -> Walk {
 pub fn open_spots(db: State, user: User) -> List<Spot> {
   check_is_crew(user)
   db.spots.all_by(it => it.open).values()
+}
+
+pub fn one_spot(db: State, user: User, number: Int) -> Spot {
+  check_is_crew(user)
+  db.spots.get(number) else fail calls.not_found("There's no spot {number}.")
+}
+
+pub fn may_close_spots(user: User) -> Bool { roles.is_officer(user.role) }
+
+// The log's entries about one spot, newest first.
+pub fn history(db: State, user: User, number: Int) -> List<(Text, Entry)> {
+  check_is_crew(user)
+  db.log.all_with_key(it => it.spot, number).reversed().to_list()
 }

@@ -4,6 +4,7 @@ import server/http
 import ./account
 import ./account_mail
 import ./board
+import ./follow_up
 import ./patrol
 import ./people
 import ./planning
@@ -25,6 +26,7 @@ pub fn config() -> http.Config {
 pub fn add(edit router: backend.Router) {
   account.add_routes(edit router)
   board.add_routes(edit router)
+  follow_up.add_routes(edit router)
   patrol.add_routes(edit router)
   people.add_routes(edit router)
   planning.add_routes(edit router)

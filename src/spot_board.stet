@@ -3,8 +3,10 @@ import server/backend { Now, User }
 import ../share/span { Meter, Span }
 import ../share/trouble { Kind, Outcome, Severity }
 import ./access
+import ./follow_up { SeenSpot }
+import ./logbook { Line }
 import ./spot { Spot }
-import ./state { State }
+import ./state { Section, State }
 
 pub data SpotView {
   key number: Int,
@@ -23,26 +25,38 @@ pub data SpotView {
   outcome: Outcome?,
 }
 
+pub data SpotDetail { spot: SpotView, seen: SeenSpot, history: List<Line>, may_close: Bool }
+
+export query one(user: User, db: State, now: Now, number: Int) -> SpotDetail {
+  SpotDetail {
+    spot: spot_view(access.one_spot(db, user, number), access.sections(db, user), now),
+    seen: SeenSpot(db, number),
+    history: logbook.lines(db, access.history(db, user, number)),
+    may_close: access.may_close_spots(user),
+  }
+}
+
 // The open spot that a report at this position would join.
 export query nearby(user: User, db: State, now: Now, position: Meter?) -> SpotView? {
   spots = access.open_spots(db, user)
   found = try spot.nearest(spots, try position, db.plan.reach)
-  views(db, user, now, [found]).first()
+  spot_view(found, access.sections(db, user), now)
 }
 
 // The open spots that touch `span`, or else all of them, with the most urgent first.
 pub fn urgent_first(db: State, user: User, now: Moment, span: Span? = none) -> List<SpotView> {
   spots = access.open_spots(db, user).filter(it => span is not some(part) or it.touches(part))
-  views(db, user, now, spot.by_urgency(spots, now))
+  sections = access.sections(db, user)
+  spot.by_urgency(spots, now).map(saved => spot_view(saved, sections, now))
 }
 
-fn views(db: State, user: User, now: Moment, spots: [Spot]) -> List<SpotView> {
-  sections = access.sections(db, user).map(((_, section)) => section)
-  spots.map(saved => SpotView {
+fn spot_view(saved: Spot, sections: [(Text, Section)], now: Moment) -> SpotView {
+  touched = sections.filter(((_, section)) => saved.touches(section.span))
+  SpotView {
     number: saved.number,
     from: saved.from,
     to: saved.to,
-    sections: sections.filter(section => saved.touches(section.span)).map(section => section.name),
+    sections: touched.map(((_, section)) => section.name),
     kinds: saved.kinds,
     severity: saved.severity,
     is_worsening: saved.is_open() and saved.worsened_at is not none,
@@ -51,5 +65,5 @@ fn views(db: State, user: User, now: Moment, spots: [Spot]) -> List<SpotView> {
     due: saved.due,
     sightings: saved.sightings,
     outcome: saved.outcome,
-  })
+  }
 }

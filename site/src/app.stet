@@ -10,6 +10,7 @@ import ./reset_screens
 import ./section_screen
 import ./setup_screen
 import ./sign_in { Welcome }
+import ./spot_screen
 
 const config = site.Config {}
 

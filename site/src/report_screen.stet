@@ -25,7 +25,7 @@ view ReportScreen() at "/report" in Shell {
       filed = await Server.sightings.report(form)
       news = if filed.is_new { "opened" } else { "was added to" }
       toasts.show("Your report {news} spot {filed.number}.", kind: :success)
-      router.push("/")
+      router.push("/spots/{filed.number}")
     }
   >
     <h1>"Report trouble"</h1>

@@ -1,0 +1,127 @@
+// One trouble spot, with its history and the form for a recheck.
+import calls
+import icons { Icon }
+import locale
+import widgets/toasts
+import ../../share/trouble { Outcome, Severity }
+import ../../src/follow_up { SeenSpot }
+import ../../src/logbook { Line }
+import ../../src/spot_board { SpotView }
+import ./layout { FormButtons, FormDialog, Shell }
+import ./sighting_fields { NoteField, SeverityChoice }
+import ./spot_parts { SeverityBadge, SpotBadges, due_text, spot_place, spot_title }
+
+view SpotScreen(number: Int) at "/spots/{number}" in Shell {
+  live detail = await Server.spot_board.one(number)
+  live spot = @detail.spot
+
+  <title>"Spot {number}"</title>
+  <header>
+    <hgroup>
+      <h1>"Spot {number}: {spot_title(@spot)}"</h1>
+      <p class="tags"><SpotBadges spot={@spot}/><span>{spot_place(@spot)}</span></p>
+    </hgroup>
+    if @detail.may_close { <OfficerButtons spot={@spot} seen={@detail.seen}/> }
+  </header>
+  <DueNotice spot={@spot}/>
+  <div class="columns">
+    if @spot.outcome is none {
+      <section><RecheckForm spot={@spot} seen={@detail.seen}/></section>
+    }
+    <section>
+      <h2>"History"</h2>
+      <ol class="history">
+        for line in @detail.history { <HistoryItem line={line}/> }
+      </ol>
+    </section>
+  </div>
+}
+
+view DueNotice(spot: SpotView) {
+  if spot.outcome is some(outcome) {
+    <p class="alert success due-notice">
+      <Icon name={icons.check}/>"Closed: {outcome.label.lower_ascii()}"
+    </p>
+  } else {
+    <p class="alert due-notice" class.danger={spot.is_overdue}>
+      <Icon name={icons.clock}/>
+      <span><strong>{due_text(spot)}</strong>" · recheck by {locale.moment_time(spot.due)}"</span>
+    </p>
+  }
+}
+
+view RecheckForm(spot: SpotView, seen: SeenSpot) {
+  live decision = calls.deciding_on(seen)
+  var found: Severity? = none
+
+  <form
+    class="card"
+    key={spot.number}
+    on.submit={
+      await Server.follow_up.recheck(@decision.seen, form)
+      form.reset()
+      @found = none
+      toasts.show("Your recheck is recorded.", kind: :success)
+    }
+  >
+    <h2>"Recheck"</h2>
+    <SeverityChoice
+      legend="How bad is the worst of it now?"
+      kinds={spot.kinds}
+      chosen={edit @found}
+    />
+    if @found is some(severity) and severity.is_worse_than(spot.severity) {
+      <p class="muted">
+        "Finding it worse never puts off a recheck. The clock restarts once a later look finds it no worse."
+      </p>
+    }
+    <NoteField placeholder="What has changed?"/>
+    <footer><button class="primary">"Record recheck"</button></footer>
+  </form>
+}
+
+view HistoryItem(line: Line) {
+  <li class={line.severity?.name else "decision"}>
+    <div class="tags">
+      <strong>{line.text}</strong>
+      if line.severity is some(severity) { <SeverityBadge severity={severity}/> }
+    </div>
+    if not line.note.is_blank() { <p class="note">{line.note}</p> }
+    <small class="muted">"{line.author}, {locale.date_time(line.at)}"</small>
+  </li>
+}
+
+view OfficerButtons(spot: SpotView, seen: SeenSpot) {
+  live decision = calls.deciding_on(seen)
+  var is_closing = false
+
+  if spot.outcome is none {
+    <button on.click={@is_closing = true}><Icon name={icons.check}/>"Close spot"</button>
+  } else {
+    <button on.click={await Server.follow_up.reopen(@decision.seen)}>"Reopen"</button>
+  }
+  if @is_closing {
+    <FormDialog title="Close spot {spot.number}" on.close={@is_closing = false}>
+      <form
+        on.submit={
+          await Server.follow_up.close(@decision.seen, form)
+          @is_closing = false
+        }
+      >
+        <p>
+          "{spot_title(spot)} is rated {spot.severity.name}. Once it's closed, nobody will be asked to recheck it."
+        </p>
+        <label>
+          "Why?"
+          <select name="outcome">
+            for outcome in Outcome.all { <option value={outcome}>{outcome.label}</option> }
+          </select>
+        </label>
+        <div>
+          <label>"What was done? (optional)" <textarea name="note" rows="2"></textarea></label>
+        </div>
+        <FormButtons submit="Close it" on.cancel={@is_closing = false}/>
+      </form>
+    </FormDialog>
+  }
+}

@@ -1,0 +1,80 @@
+// What happens to a spot once it's known: the crew rechecks it, and an officer closes it.
+import calls { Seen }
+import server/backend { Tx, User }
+import ../share/trouble { Outcome, Severity }
+import ./access
+import ./spot { Spot }
+import ./state { Note, State }
+
+// A spot as someone saw it. Its history gets an entry whenever anyone does anything to it.
+pub data SeenSpot { number: Int, history_size: Int }
+
+pub fn SeenSpot.new(db: State, number: Int) -> SeenSpot {
+  SeenSpot { number, history_size: db.log.count_by(it => it.spot, number) }
+}
+
+const has_news = "There's news of this spot since you opened it. Read its history, and try again."
+
+export mutation recheck(
+  user: User,
+  edit db: State,
+  edit tx: Tx,
+  seen: Seen<SeenSpot>,
+  severity: Severity,
+  note: Note,
+) {
+  number = seen.value.number
+  saved = access.one_spot(db, user, number)
+  if not saved.is_open() {
+    fail calls.invalid("Spot {number} has been closed. If there's still trouble, report it anew.")
+  }
+
+  // Bad news always gets through. Any other finding mustn't undo a sighting that it didn't know of.
+  is_worse = severity.is_worse_than(saved.severity)
+  if not is_worse {
+    seen.check_unchanged(SeenSpot(db, number), message: has_news)
+  }
+
+  db.spots.put(number, saved.with_recheck(severity, tx.now, db.plan.rechecks))
+  finding = if is_worse {
+    "worse"
+  } else if severity == saved.severity {
+    "no worse"
+  } else {
+    "milder"
+  }
+
+  text: Text = "Rechecked it, and found it {finding}"
+  db.add_to_log(edit tx, :trouble, text, spot_number: number, severity: severity, note: note)
+}
+
+export mutation close(
+  user: User,
+  edit db: State,
+  edit tx: Tx,
+  seen: Seen<SeenSpot>,
+  outcome: Outcome,
+  note: Note,
+) {
+  access.check_is_officer(user, "close a trouble spot")
+  number = seen.value.number
+  saved = access.one_spot(db, user, number)
+  if not saved.is_open() { fail calls.invalid("Spot {number} has already been closed.") }
+  seen.check_unchanged(SeenSpot(db, number), message: has_news)
+
+  db.spots.put(number, Spot { ..saved, outcome })
+  text: Text = "Closed it: {outcome.label.lower_ascii()}"
+  db.add_to_log(edit tx, :trouble, text, spot_number: number, note: note)
+}
+
+// Nobody has looked at it meanwhile, so it's due no later than it was.
+export mutation reopen(user: User, edit db: State, edit tx: Tx, seen: Seen<SeenSpot>) {
+  access.check_is_officer(user, "reopen a trouble spot")
+  number = seen.value.number
+  saved = access.one_spot(db, user, number)
+  if saved.is_open() { return }
+  seen.check_unchanged(SeenSpot(db, number), message: has_news)
+
+  db.spots.put(number, Spot { ..saved.with_plan(db.plan.rechecks), outcome: none })
+  db.add_to_log(edit tx, :trouble, "Reopened it", spot_number: number)
+}

@@ -1,0 +1,116 @@
+import test_tabs { css }
+import server/scenarios { becomes_true, kill, start, wait }
+import ./crew { Crew, gather_crew, report_leak }
+import ./main { play }
+import ./spot_board
+
+with scenarios
+
+fn as_now(crew: Crew, number: Int) -> Seen<SeenSpot> {
+  Seen.of(crew.officer.send(Server.spot_board.one(number)).seen)
+}
+
+test "a recheck restarts an overdue spot's clock, but a report doesn't, and nor does bad news" {
+  play(() => {
+    crew = gather_crew()
+    _ = report_leak(crew.ann, 500, :serious)
+    wait(70m)
+    _ = report_leak(crew.bo, 510, :minor)
+    expect crew.spots().map(it => (it.severity, it.minutes_left)) == [(:serious, -10)]
+    crew.bo.send(Server.follow_up.recheck(as_now(crew, 1), :critical, ""))
+    expect crew.spots().map(it => (it.severity, it.minutes_left)) == [(:critical, -10)]
+    crew.bo.send(Server.follow_up.recheck(as_now(crew, 1), :critical, ""))
+    expect crew.spots().map(it => (it.is_worsening, it.minutes_left)) == [(true, 20)]
+  })
+}
+
+test "a screen that's behind can't ease or close a spot, but can still say that it's worse" {
+  play(() => {
+    crew = gather_crew()
+    _ = report_leak(crew.ann, 500, :minor)
+    behind = as_now(crew, 1)
+    _ = report_leak(crew.bo, 500, :serious)
+    easing = Server.follow_up.recheck(behind, each(:minor, :serious), "")
+    expect crew.ann.send(easing) fails e and e.message == has_news
+    expect crew.officer.send(Server.follow_up.close(behind, :fixed, "")) fails e
+      and e.message == has_news
+    crew.ann.send(Server.follow_up.recheck(behind, :critical, ""))
+    expect crew.spots().map(it => it.severity) == [:critical]
+  })
+}
+
+test "only an officer can close a spot, or reopen it" {
+  play(() => {
+    crew = gather_crew()
+    _ = report_leak(crew.ann, 500, :serious)
+    closing = Server.follow_up.close(as_now(crew, 1), :fixed, "")
+    expect crew.ann.send(closing) fails e
+      and e.message == "Only a duty officer can close a trouble spot."
+    crew.officer.send(closing)
+    kill()
+    start([])
+    expect crew.spots().is_empty()
+
+    wait(90m)
+    reopening = Server.follow_up.reopen(as_now(crew, 1))
+    expect crew.ann.send(reopening) fails e and e.kind is :forbidden
+    crew.officer.send(reopening)
+    expect crew.officer.send(closing) fails e and e.message == has_news
+    expect crew.spots().map(it => it.minutes_left) == [-30]
+  })
+}
+
+test "a closed spot can't be rechecked, and trouble that comes back there is a new spot" {
+  play(() => {
+    crew = gather_crew()
+    _ = report_leak(crew.ann, 500, :minor)
+    before_closing = as_now(crew, 1)
+    crew.officer.send(Server.follow_up.close(before_closing, :fixed, ""))
+    expect crew.ann.send(Server.follow_up.recheck(before_closing, :critical, "")) fails e
+      and e.message.contains("report it anew")
+    expect report_leak(crew.ann, 500, :critical).number == 2
+  })
+}
+
+// ## Through the page
+
+test "a volunteer rechecks a spot, and the officer reads its history and closes it" with test_tabs {
+  play(() => {
+    crew = gather_crew()
+    _ = (report_leak(crew.bo, 500, :serious), report_leak(crew.bo, 900, :minor))
+    wait(75m)
+    ann = crew.ann.open_tab("/")
+    ann.click("Leak at 500 m")
+    expect ann.texts(css(".due-notice strong")) == ["15 min overdue"]
+    expect not ann.is_visible("Close spot")
+    ann.click("Minor")
+    ann.type("Note (optional)", "The sandbags are holding.")
+    ann.click("Record recheck")
+    expect ann.texts(css(".due-notice strong")) == ["Due in 4 h"]
+
+    office = crew.officer.open_tab("/spots/1")
+    office.click("Close spot")
+    office.click("Close it")
+    expect office.texts(css(".history strong"))
+      == ["Closed it: fixed", "Rechecked it, and found it milder", "Reported a leak at 500 m"]
+    expect office.texts(css(".history .badge")) == ["Minor", "Serious"]
+    expect office.texts(css(".history .note")) == ["The sandbags are holding."]
+    expect becomes_true(5s, () => ann.is_visible("Closed: fixed"))
+      and not ann.is_visible("Record recheck")
+  })
+}
+
+test "an officer who is closing a spot is stopped if a report comes in meanwhile" with test_tabs {
+  play(() => {
+    crew = gather_crew()
+    _ = report_leak(crew.bo, 500, :minor)
+    office = crew.officer.open_tab("/spots/1")
+    office.click("Close spot")
+    _ = report_leak(crew.ann, 505, :critical)
+    wait(5s)
+    office.click("Close it")
+    expect crew.spots().size == 1 and office.has_text(css("dialog"), "is rated critical")
+    office.click("Close it")
+    expect crew.spots().is_empty()
+  })
+}
