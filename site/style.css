@@ -2,6 +2,77 @@
 
 @palette { color: #175a8c; gray: cool }
 
+:root {
+  --walked: light-dark(#2f8557, #3c9a69);
+  --unseen: light-dark(#e9a93a, #b9822a);
+  --unseen-stripe: light-dark(#fdeec6, #4a3716);
+  --water: light-dark(#cfe6f7, #173a56);
+}
+
+/* Severities. Whatever is inside one of these takes its colors. */
+.minor { --tone: light-dark(#51688a, #9db4d6); --on-tone: light-dark(white, #0d1a2b) }
+.serious { --tone: light-dark(#b8500a, #ffa35c); --on-tone: light-dark(white, #2b1300) }
+.critical { --tone: light-dark(#b3122b, #ff7d8c); --on-tone: light-dark(white, #30040a) }
+.badge.severity { background: color-mix(in srgb, var(--tone) 14%, transparent); color: var(--tone) }
+.spot-number {
+  display: inline-flex; flex: none; align-items: center; justify-content: center;
+  min-width: 1.8rem; height: 1.8rem; padding-inline: .4rem; border-radius: 1rem;
+  background: var(--tone); color: var(--on-tone); font-size: .85rem; font-weight: 700;
+}
+
+/* Lists of spots and sections */
+.overview { --column-width: 26rem }
+.row-title { color: inherit; font-weight: 600; text-decoration: none }
+.row-title:hover { text-decoration: underline }
+.tags { display: flex; flex-wrap: wrap; align-items: center; gap: .25rem .5rem }
+.spots > li { position: relative; flex-wrap: nowrap; padding-inline: .6rem }
+.spots > li > div { flex: 1; min-width: 0; display: grid; gap: .2rem }
+.spots .row-title::after { content: ""; position: absolute; inset: 0 }
+.spots .due { flex: none; max-width: 30%; color: var(--muted-foreground); font-size: .9rem; text-align: end }
+.spots .overdue { background: color-mix(in srgb, var(--destructive) 8%, transparent) }
+.spots .overdue .due { color: var(--destructive); font-weight: 650 }
+.list > .section-row { display: grid; grid-template-columns: 1fr 11.5rem 5rem; gap: .5rem 1rem }
+.hold-button { justify-self: end }
+.mini-band { position: relative; height: .45rem; margin-block: .3rem; overflow: hidden; border-radius: 3px }
+.holder { display: flex; align-items: center; gap: .5rem }
+.holder > div { display: grid; line-height: 1.3 }
+.holder small { color: var(--muted-foreground) }
+.own-section {
+  display: flex; flex-wrap: wrap; align-items: center; gap: .5rem .75rem;
+  padding: .7rem 1rem; border-radius: var(--radius); background: var(--water);
+}
+.own-section > p { flex: 1 1 12rem; margin: 0 }
+
+@media (max-width: 48rem) {
+  .list > .section-row { grid-template-columns: 1fr auto }
+  .section-row > :first-child { grid-column: 1 / -1 }
+}
+
+/* A spot's history, as a line with a dot for each entry */
+.history { margin: 0; padding: 0; list-style: none }
+.history > li { position: relative; margin: 0 0 0 .4rem; padding: 0 0 1.1rem 1.3rem; border-left: 2px solid var(--border) }
+.history > li:last-child { border-color: transparent }
+.history > li::before {
+  content: ""; position: absolute; top: .3rem; left: calc(-.45rem - 1px); width: .9rem; height: .9rem;
+  border-radius: 50%; background: var(--tone, var(--walked));
+}
+.note { margin-block: .2rem; white-space: pre-wrap; overflow-wrap: anywhere }
+
+/* Choices are large, since they're made outdoors, with cold hands. */
+.choices { display: grid; gap: .5rem; grid-template-columns: repeat(auto-fit, minmax(9.5rem, 1fr)) }
+.choice {
+  display: flex; align-items: start; gap: .6rem; padding: .75rem;
+  border: 1px solid var(--input); border-radius: var(--radius); cursor: pointer;
+}
+.choice > span { display: grid; gap: .15rem }
+.choice strong { color: var(--tone, inherit) }
+.choice:has(:checked) {
+  --chosen: var(--tone, var(--primary));
+  border-color: var(--chosen); box-shadow: 0 0 0 1px var(--chosen);
+  background: color-mix(in srgb, var(--chosen) 8%, transparent);
+}
+.report-form { width: 100%; max-width: 40rem; margin-inline: auto }
+
 /* Forms, dialogs and tables */
 .fields { display: grid; gap: .75rem; grid-template-columns: repeat(auto-fit, minmax(6.5rem, 1fr)); align-items: start }
 .form-dialog { width: 32rem }

@@ -10,7 +10,7 @@ import ./state { Hold, Section, State, Walk }
 
 pub data Holder { hold: SeenHold, name: Text, is_me: Bool, may_release: Bool }
 pub data SectionView { key id: Text, name: Text, span: Span, holder: Holder?, coverage: Coverage }
-pub data Dike { name: Text, sections: List<SectionView>, spots: List<SpotView> }
+pub data Dike { name: Text, walk_minutes: Int, sections: List<SectionView>, spots: List<SpotView> }
 pub data WalkView { key id: Text, span: Span, walker: Text, at: Moment, may_take_back: Bool }
 
 // `walks` has those that still count, newest first.
@@ -24,7 +24,12 @@ export query dike(user: User, db: State, now: Now) -> Dike {
   walks = access.walks_since(db, user, now - lookback)
   sections =
     access.sections(db, user).map(((id, saved)) => section_view(db, user, now, id, saved, walks))
-  Dike { name: db.plan.dike, sections, spots: spot_board.urgent_first(db, user, now) }
+  Dike {
+    name: db.plan.dike,
+    walk_minutes: db.plan.walk_minutes,
+    sections,
+    spots: spot_board.urgent_first(db, user, now),
+  }
 }
 
 export query section(user: User, db: State, now: Now, id: Text) -> SectionDetail {

@@ -1,25 +1,117 @@
-// The first screen, which shows the whole dike.
-import ../../src/board { SectionView }
+// The first screen, which shows the whole dike and what needs doing.
+import icons { Icon }
+import ../../share/span { meters }
+import ../../src/account
+import ../../src/board { Dike, SectionView }
 import ./holding { HoldButton, HolderLine }
 import ./layout { Shell }
-import ./spot_parts { SpotList }
+import ./spot_parts { SpotList, minutes_text }
+import ./strip { Stretches, Strip }
 
 view DikeScreen() at "/" in Shell {
   live dike = await Server.board.dike()
+  live me = await Server.account.me()
 
-  <h1>{@dike.name}</h1>
-  <SpotList spots={@dike.spots} empty="No trouble is open."/>
-  <ul class="list">
-    for section in @dike.sections { <SectionRow section={section}/> }
-  </ul>
+  <title>{@dike.name}</title>
+  <header>
+    <hgroup>
+      <h1>{@dike.name}</h1>
+      <p>"A stretch is unseen once nobody has walked it for {minutes_text(@dike.walk_minutes)}."</p>
+    </hgroup>
+    <a class="button primary wide-only" href="/report">
+      <Icon name={icons.triangle_alert}/>"Report trouble"
+    </a>
+  </header>
+  if @dike.sections.is_empty() { <NoSections is_officer={@me.is_officer}/> }
+  for section in @dike.sections if section.holder?.is_me == true { <OwnSection section={section}/> }
+  <Strip sections={@dike.sections} spots={@dike.spots}/>
+  if not @dike.sections.is_empty() { <Figures dike={@dike}/> }
+  <div class="columns overview">
+    <section>
+      <h2>"Rechecks"</h2>
+      <SpotList spots={@dike.spots} empty="No trouble is open."/>
+    </section>
+    if not @dike.sections.is_empty() {
+      <section>
+        <h2>"Sections"</h2>
+        <ul class="list">
+          for section in @dike.sections { <SectionRow section={section}/> }
+        </ul>
+      </section>
+    }
+  </div>
+}
+
+view NoSections(is_officer: Bool) {
+  <div class="empty">
+    <p>"The dike has no sections yet."</p>
+    if is_officer {
+      <a class="button" href="/setup">"Enter its sections"</a>
+    } else {
+      <p>"They'll show here as soon as a duty officer has entered them."</p>
+    }
+  </div>
+}
+
+view OwnSection(section: SectionView) {
+  <div class="own-section">
+    <Icon name={icons.footprints}/>
+    <p><strong>"You're patrolling {section.name}."</strong>" {unseen_text(section)}."</p>
+    <a class="button" href="/sections/{section.id}" aria-label="Record a walk in {section.name}">
+      "Record a walk"
+    </a>
+  </div>
+}
+
+fn unseen_text(section: SectionView) -> Text {
+  if section.coverage.unseen == 0 {
+    "All walked"
+  } else {
+    "{meters(section.coverage.unseen)} unseen"
+  }
+}
+
+view Figures(dike: Dike) {
+  walked = dike.sections.sum(section => section.coverage.walked)
+  unseen = dike.sections.sum(section => section.coverage.unseen)
+  overdue = dike.spots.count(spot => spot.is_overdue)
+  worsening = dike.spots.count(spot => spot.is_worsening)
+  held = dike.sections.count(section => section.holder is not none)
+
+  <dl class="stats">
+    <div>
+      <dt>"Overdue rechecks"</dt>
+      <dd class.danger={overdue > 0}>"{overdue}"</dd>
+      <dd>"of {dike.spots.size.with_noun("open spot", "open spots")}"</dd>
+    </div>
+    <div>
+      <dt>"Worsening spots"</dt>
+      <dd class.danger={worsening > 0}>"{worsening}"</dd>
+      <dd>"{dike.spots.count(spot => spot.severity is :critical)} critical"</dd>
+    </div>
+    <div>
+      <dt>"Unseen"</dt>
+      <dd class.warning={unseen > 0}>{meters(unseen)}</dd>
+      <dd>"{meters(walked)} walked"</dd>
+    </div>
+    <div>
+      <dt>"Sections held"</dt>
+      <dd>"{held} of {dike.sections.size}"</dd>
+      <dd>"{dike.sections.size - held} free to claim"</dd>
+    </div>
+  </dl>
 }
 
 view SectionRow(section: SectionView) {
   <li class="section-row">
     <div>
-      <a href="/sections/{section.id}">{section.name}</a><small>{section.span.text()}</small>
+      <a class="row-title" href="/sections/{section.id}">{section.name}</a>
+      <div class="mini-band" aria-hidden="true">
+        <Stretches extent={section.span} section={section}/>
+      </div>
+      <small>"{section.span.text()} · {unseen_text(section)}"</small>
     </div>
     <HolderLine holder={section.holder}/>
-    <HoldButton section={section}/>
+    <div class="hold-button"><HoldButton section={section}/></div>
   </li>
 }

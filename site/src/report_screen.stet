@@ -18,6 +18,8 @@ view ReportScreen() at "/report" in Shell {
   live nearby = Server.spot_board.nearby(@position)
 
   <title>"Report trouble"</title>
+
+  // allow(unchecked-edit): a report is always new, and replaces nothing.
   <form
     class="report-form"
     key={1}

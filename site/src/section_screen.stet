@@ -9,6 +9,7 @@ import ../../src/walks
 import ./holding { HoldButton, HolderLine }
 import ./layout { NumberField, Shell }
 import ./spot_parts { SpotList }
+import ./strip { Strip }
 
 view SectionScreen(id: Text) at "/sections/{id}" in Shell {
   live detail = await Server.board.section(id)
@@ -19,6 +20,7 @@ view SectionScreen(id: Text) at "/sections/{id}" in Shell {
     <hgroup><h1>{@section.name}</h1><p>{@section.span.text()}</p></hgroup>
     <div class="row"><HolderLine holder={@section.holder}/><HoldButton section={@section}/></div>
   </header>
+  <Strip sections={[@section]} spots={@detail.spots}/>
   if @section.holder?.is_me == true {
     <WalkForm section={@section}/>
   } else if @section.holder is none {
@@ -45,7 +47,7 @@ view SectionScreen(id: Text) at "/sections/{id}" in Shell {
     <section>
       <h2>"Walks that still count"</h2>
       if @detail.walks.is_empty() { <p class="empty">"Nobody has walked here lately."</p> }
-      <ul class="list">
+      <ul class="list walks">
         for walk in @detail.walks { <WalkRow walk={walk}/> }
       </ul>
     </section>
