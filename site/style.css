@@ -20,32 +20,42 @@
   background: var(--tone); color: var(--on-tone); font-size: .85rem; font-weight: 700;
 }
 
+.halves { --column-width: 26rem }
+.halves form, .due-notice { max-width: none }
+.stats.three { grid-template-columns: repeat(3, 1fr) }
+
 /* Lists of spots and sections */
-.overview { --column-width: 26rem }
 .row-title { color: inherit; font-weight: 600; text-decoration: none }
 .row-title:hover { text-decoration: underline }
 .tags { display: flex; flex-wrap: wrap; align-items: center; gap: .25rem .5rem }
 .spots > li { position: relative; flex-wrap: nowrap; padding-inline: .6rem }
 .spots > li > div { flex: 1; min-width: 0; display: grid; gap: .2rem }
 .spots .row-title::after { content: ""; position: absolute; inset: 0 }
-.spots .due { flex: none; max-width: 30%; color: var(--muted-foreground); font-size: .9rem; text-align: end }
+.spots .due { flex: none; color: var(--muted-foreground); font-size: .9rem; text-align: end }
 .spots .overdue { background: color-mix(in srgb, var(--destructive) 8%, transparent) }
 .spots .overdue .due { color: var(--destructive); font-weight: 650 }
-.list > .section-row { display: grid; grid-template-columns: 1fr 11.5rem 5rem; gap: .5rem 1rem }
+.list > .section-row { display: grid; align-items: center; grid-template-columns: 1fr 11.5rem 5rem; gap: .5rem 1rem }
 .hold-button { justify-self: end }
 .mini-band { position: relative; height: .45rem; margin-block: .3rem; overflow: hidden; border-radius: 3px }
-.holder { display: flex; align-items: center; gap: .5rem }
+.holder { display: flex; align-self: center; align-items: center; gap: .5rem }
 .holder > div { display: grid; line-height: 1.3 }
 .holder small { color: var(--muted-foreground) }
 .own-section {
   display: flex; flex-wrap: wrap; align-items: center; gap: .5rem .75rem;
   padding: .7rem 1rem; border-radius: var(--radius); background: var(--water);
 }
+.own-section > .button { background: var(--card) }
 .own-section > p { flex: 1 1 12rem; margin: 0 }
 
 @media (max-width: 48rem) {
   .list > .section-row { grid-template-columns: 1fr auto }
   .section-row > :first-child { grid-column: 1 / -1 }
+
+  /* Smaller figures leave the first rechecks in sight. */
+  .stats { gap: .6rem 1rem }
+  .stats > div { padding-top: .4rem }
+  .stats dt + dd { font-size: 1.35rem }
+  .figures dd + dd { display: none }
 }
 
 /* A spot's history, as a line with a dot for each entry */
@@ -59,18 +69,21 @@
 .note { margin-block: .2rem; white-space: pre-wrap; overflow-wrap: anywhere }
 
 /* Choices are large, since they're made outdoors, with cold hands. */
-.choices { display: grid; gap: .5rem; grid-template-columns: repeat(auto-fit, minmax(9.5rem, 1fr)) }
+.choices { display: grid; gap: .5rem; grid-template-columns: 1fr 1fr }
+.choices.stacked { grid-template-columns: 1fr }
 .choice {
   display: flex; align-items: start; gap: .6rem; padding: .75rem;
   border: 1px solid var(--input); border-radius: var(--radius); cursor: pointer;
 }
 .choice > span { display: grid; gap: .15rem }
+.choice small { color: var(--muted-foreground) }
 .choice strong { color: var(--tone, inherit) }
 .choice:has(:checked) {
   --chosen: var(--tone, var(--primary));
   border-color: var(--chosen); box-shadow: 0 0 0 1px var(--chosen);
   background: color-mix(in srgb, var(--chosen) 8%, transparent);
 }
+.report-form > p { max-width: none; margin: 0 }
 .report-form { width: 100%; max-width: 40rem; margin-inline: auto }
 
 /* Forms, dialogs and tables */

@@ -35,7 +35,7 @@ test "the figures count what's overdue, worsening, unseen and held" {
     _ = (report_leak(crew.bo, 1_500, :minor), report_leak(crew.bo, 1_500, :critical))
     tab = crew.officer.open_tab("/")
     expect tab.texts(css(".stats dd")) == [
-      "1", "of 4 open spots", "2", "1 critical", "1,200 m", "400 m walked", "1 of 2",
+      "1", "of 4 open spots", "2", "1 spot is critical", "1,200 m", "400 m walked", "1 of 2",
       "1 free to claim",
     ]
     expect tab.texts(css(".section-row > div:first-child small"))

@@ -90,6 +90,17 @@ test "a volunteer is told which spot their report will join, and it's then marke
   })
 }
 
+test "a position can be typed as the page writes it" with test_tabs {
+  play(() => {
+    crew = gather_crew()
+    tab = crew.ann.open_tab("/report")
+    tab.type("Position on the dike", "1,340")
+    tab.click("Minor")
+    tab.click("Send report")
+    expect crew.spots().map(it => it.from) == [1_340]
+  })
+}
+
 test "overdue rechecks are listed first, and the list keeps up with the clock" with test_tabs {
   play(() => {
     crew = gather_crew()

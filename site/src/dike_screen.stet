@@ -26,7 +26,7 @@ view DikeScreen() at "/" in Shell {
   for section in @dike.sections if section.holder?.is_me == true { <OwnSection section={section}/> }
   <Strip sections={@dike.sections} spots={@dike.spots}/>
   if not @dike.sections.is_empty() { <Figures dike={@dike}/> }
-  <div class="columns overview">
+  <div class="columns halves">
     <section>
       <h2>"Rechecks"</h2>
       <SpotList spots={@dike.spots} empty="No trouble is open."/>
@@ -76,9 +76,10 @@ view Figures(dike: Dike) {
   unseen = dike.sections.sum(section => section.coverage.unseen)
   overdue = dike.spots.count(spot => spot.is_overdue)
   worsening = dike.spots.count(spot => spot.is_worsening)
+  critical = dike.spots.count(spot => spot.severity is :critical)
   held = dike.sections.count(section => section.holder is not none)
 
-  <dl class="stats">
+  <dl class="stats figures">
     <div>
       <dt>"Overdue rechecks"</dt>
       <dd class.danger={overdue > 0}>"{overdue}"</dd>
@@ -87,7 +88,7 @@ view Figures(dike: Dike) {
     <div>
       <dt>"Worsening spots"</dt>
       <dd class.danger={worsening > 0}>"{worsening}"</dd>
-      <dd>"{dike.spots.count(spot => spot.severity is :critical)} critical"</dd>
+      <dd>"{critical.with_noun("spot is", "spots are")} critical"</dd>
     </div>
     <div>
       <dt>"Unseen"</dt>

@@ -1,9 +1,9 @@
 // Reporting a leak or a crack.
 import router
 import widgets/toasts
-import ../../share/span { Meter }
+import ../../share/span { Meter, range_text }
 import ../../share/trouble { Kind, Severity }
-import ../../src/board
+import ../../src/sections
 import ../../src/sightings
 import ../../src/spot_board { SpotView }
 import ./layout { NumberField, Shell }
@@ -11,10 +11,13 @@ import ./sighting_fields { NoteField, SeverityChoice }
 import ./spot_parts { spot_title }
 
 view ReportScreen() at "/report" in Shell {
-  live dike = await Server.board.dike()
+  live listed = await Server.sections.list()
   var position: Meter? = none
   var kind = Kind.leak
   var severity: Severity? = none
+  live section = @listed.first_where(
+    it => @position is some(meter) and it.details.from <= meter <= it.details.to
+  )
   live nearby = Server.spot_board.nearby(@position)
 
   <title>"Report trouble"</title>
@@ -32,9 +35,8 @@ view ReportScreen() at "/report" in Shell {
   >
     <h1>"Report trouble"</h1>
     <NumberField label="Position on the dike" unit="m" name="position" value={edit @position}/>
-    if @position is some(meter)
-        and @dike.sections.first_where(it => it.span.has(meter)) is some(section) {
-      <p class="muted">"That's in {section.name}, {section.span.text()}."</p>
+    if @section?.details is some(found) {
+      <p class="muted">"That's in {found.name}, {range_text(found.from, found.to)}."</p>
     }
     if @nearby is some(some(spot)) { <JoinNotice spot={spot}/> }
     <fieldset class="choices">

@@ -21,21 +21,30 @@ view SectionScreen(id: Text) at "/sections/{id}" in Shell {
     <div class="row"><HolderLine holder={@section.holder}/><HoldButton section={@section}/></div>
   </header>
   <Strip sections={[@section]} spots={@detail.spots}/>
-  if @section.holder?.is_me == true {
-    <WalkForm section={@section}/>
-  } else if @section.holder is none {
-    <p class="alert">"Claim this section to record a walk in it."</p>
-  }
-  <dl class="stats">
+  <dl class="stats three">
     <div><dt>"Walked"</dt><dd>{meters(@section.coverage.walked)}</dd></div>
     <div><dt>"Unseen"</dt><dd>{meters(@section.coverage.unseen)}</dd></div>
     <div><dt>"Length"</dt><dd>{meters(@section.span.length())}</dd></div>
   </dl>
-  <section>
-    <header><h2>"Trouble here"</h2><a class="button" href="/report">"Report trouble"</a></header>
-    <SpotList spots={@detail.spots} empty="No trouble is open in this section."/>
-  </section>
-  <div class="columns">
+  <div class="columns halves">
+    <section>
+      <h2>"Record a walk"</h2>
+      match @section.holder {
+        some(holder) if holder.is_me => <WalkForm section={@section}/>
+        some(holder) => <p class="empty">
+          "{holder.name} holds this section, and records its walks."
+        </p>
+        none => <p class="empty">"Claim this section to record a walk in it."</p>
+      }
+    </section>
+    <section>
+      <header>
+        <h2>"Trouble here"</h2><a class="button small" href="/report">"Report trouble"</a>
+      </header>
+      <SpotList spots={@detail.spots} empty="No trouble is open in this section."/>
+    </section>
+  </div>
+  <div class="columns halves">
     <section>
       <h2>"Stretches"</h2>
       <ul class="list stretches">
@@ -60,7 +69,6 @@ view WalkForm(section: SectionView) {
   var to: Meter? = none
 
   <form
-    class="card walk-form"
     key={section.id}
     on.submit={
       await Server.walks.record(section.id, form)
@@ -68,7 +76,7 @@ view WalkForm(section: SectionView) {
       toasts.show("Your walk is recorded.", kind: :success)
     }
   >
-    <h2>"Which meters did you just walk?"</h2>
+    <p class="muted">"Enter only the meters that you have just seen for yourself."</p>
     <div class="fields">
       <NumberField label="From" unit="m" name="from" value={edit @from}/>
       <NumberField label="To" unit="m" name="to" value={edit @to}/>

@@ -20,13 +20,13 @@ view SetupScreen() at "/setup" in Shell {
       <p>"Every position is in meters from the start of the dike, as on its marker posts."</p>
     </hgroup>
   </header>
-  <div class="columns">
-    <section class="wide">
+  <div class="columns halves">
+    <section>
       <h2>"Sections"</h2>
       if @listed.is_empty() {
         <p class="empty">"Divide the dike into sections that one patrol can walk."</p>
       }
-      <ul class="list setup-sections">
+      <ul class="list">
         for i, section in @listed {
           gap = section.details.from - (@listed.get(i - 1)?.details.to else section.details.from)
           <SectionRow section={section} gap={gap}/>

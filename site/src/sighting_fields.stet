@@ -13,7 +13,7 @@ table signs(kind: Kind, severity: Severity) -> Str {
 }
 
 pub view SeverityChoice(legend: Str, kinds: [Kind], edit chosen: Severity?) {
-  <fieldset class="choices">
+  <fieldset class="choices stacked">
     <legend>{legend}</legend>
     for severity in Severity.all {
       <label class="choice {severity.name}">

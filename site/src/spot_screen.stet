@@ -24,9 +24,9 @@ view SpotScreen(number: Int) at "/spots/{number}" in Shell {
     if @detail.may_close { <OfficerButtons spot={@spot} seen={@detail.seen}/> }
   </header>
   <DueNotice spot={@spot}/>
-  <div class="columns">
+  <div class="columns halves">
     if @spot.outcome is none {
-      <section><RecheckForm spot={@spot} seen={@detail.seen}/></section>
+      <section><h2>"Recheck"</h2><RecheckForm spot={@spot} seen={@detail.seen}/></section>
     }
     <section>
       <h2>"History"</h2>
@@ -45,7 +45,7 @@ view DueNotice(spot: SpotView) {
   } else {
     <p class="alert due-notice" class.danger={spot.is_overdue}>
       <Icon name={icons.clock}/>
-      <span><strong>{due_text(spot)}</strong>" · recheck by {locale.moment_time(spot.due)}"</span>
+      <span><strong>{due_text(spot)}</strong>" · recheck due {locale.date_time(spot.due)}"</span>
     </p>
   }
 }
@@ -55,7 +55,6 @@ view RecheckForm(spot: SpotView, seen: SeenSpot) {
   var found: Severity? = none
 
   <form
-    class="card"
     key={spot.number}
     on.submit={
       await Server.follow_up.recheck(@decision.seen, form)
@@ -64,7 +63,6 @@ view RecheckForm(spot: SpotView, seen: SeenSpot) {
       toasts.show("Your recheck is recorded.", kind: :success)
     }
   >
-    <h2>"Recheck"</h2>
     <SeverityChoice
       legend="How bad is the worst of it now?"
       kinds={spot.kinds}
