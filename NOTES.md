@@ -38,3 +38,4 @@ The patrol:
 - A shorter recheck time applies to the open spots at once. A longer one waits for each spot's next recheck.
 - A recheck or a closing is refused once if the spot has news that the person hadn't seen. The server never refuses a recheck of an open spot that finds it worse.
 - An officer closes a spot as fixed or as a false alarm. A reopened spot is due when it was before, so it may be overdue at once.
+- The log's screen has the latest 1,000 entries, and its download has them all.

@@ -13,6 +13,7 @@
 .minor { --tone: light-dark(#51688a, #9db4d6); --on-tone: light-dark(white, #0d1a2b) }
 .serious { --tone: light-dark(#b8500a, #ffa35c); --on-tone: light-dark(white, #2b1300) }
 .critical { --tone: light-dark(#b3122b, #ff7d8c); --on-tone: light-dark(white, #30040a) }
+.closed { --tone: var(--muted); --on-tone: var(--muted-foreground) }
 .badge.severity { background: color-mix(in srgb, var(--tone) 14%, transparent); color: var(--tone) }
 .spot-number {
   display: inline-flex; flex: none; align-items: center; justify-content: center;

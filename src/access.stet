@@ -81,6 +81,12 @@ pub fn open_spots(db: State, user: User) -> List<Spot> {
   db.spots.all_by(it => it.open).values()
 }
 
+// The newest is first.
+pub fn closed_spots(db: State, user: User) -> List<Spot> {
+  check_is_crew(user)
+  db.spots.all().reversed().values().filter(it => not it.is_open())
+}
+
 pub fn one_spot(db: State, user: User, number: Int) -> Spot {
   check_is_crew(user)
   db.spots.get(number) else fail calls.not_found("There's no spot {number}.")
@@ -92,4 +98,9 @@ pub fn may_close_spots(user: User) -> Bool { roles.is_officer(user.role) }
 pub fn history(db: State, user: User, number: Int) -> List<(Text, Entry)> {
   check_is_crew(user)
   db.log.all_with_key(it => it.spot, number).reversed().to_list()
+}
+
+pub fn newest_entries(db: State, user: User, count: Int) -> List<(Text, Entry)> {
+  check_is_crew(user)
+  db.log.all().reversed().limit(count).to_list()
 }

@@ -30,7 +30,7 @@ test "only an officer can tell what a member's email address is" with scenarios 
 
 // These list what a role may use after `except`, so that a route that's added later is refused too.
 const not_for_newcomers = """
-  /_calls/* except /_calls/account/* /_calls/reset/* /_calls/session /_calls/sign_out
+  /* except /_calls/account/* /_calls/reset/* /_calls/session /_calls/sign_out
   """
 
 const not_for_volunteers = """

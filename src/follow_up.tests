@@ -114,3 +114,16 @@ test "an officer who is closing a spot is stopped if a report comes in meanwhile
     expect crew.spots().is_empty()
   })
 }
+
+test "the list of all spots has the closed ones last" with test_tabs {
+  play(() => {
+    crew = gather_crew()
+    for position in [100, 500, 1_200] { _ = report_leak(crew.bo, position, :minor) }
+    _ = report_leak(crew.bo, 1_210, :serious)
+    crew.officer.send(Server.follow_up.close(as_now(crew, 1), :false_alarm, ""))
+    tab = crew.ann.open_tab("/spots")
+    expect tab.texts(css("td .spot-number")) == ["3", "2", "1"]
+    expect tab.texts(css("td:nth-child(5)")) == ["2", "1", "1"]
+    expect tab.texts(css("td .due")) == ["Due in 1 h", "Due in 4 h", "False alarm"]
+  })
+}

@@ -1,7 +1,14 @@
 // The log, as the crew reads it.
+import csv
+import error
+import fields
+import server/backend { Request, User }
+import server/http
+import server/sheets
 import ../share/trouble { Severity }
+import ./access
 import ./account
-import ./state { Entry, State, Topic }
+import ./state { database, Entry, State, Topic }
 
 pub data Line {
   key id: Text,
@@ -12,6 +19,45 @@ pub data Line {
   spot_number: Int?,
   severity: Severity?,
   note: Text,
+}
+
+pub Line is fields.Fields
+
+// `total` counts the older lines too.
+pub data Latest { lines: List<Line>, total: Int }
+
+// The screen's share of the log is limited, since it's sent again whenever anyone does anything.
+const most_shown = 1_000
+
+export query latest(user: User, db: State) -> Latest {
+  Latest { lines: lines(db, access.newest_entries(db, user, most_shown)), total: db.log.size() }
+}
+
+// The whole log as a spreadsheet, oldest first.
+pub fn download(user: User, request: Request) -> http.Response {
+  database.read(request, db => {
+    entries = access.newest_entries(db, user, db.log.size()) catch _ {
+      fail error.forbidden("A duty officer has to let you in first.")
+    }
+
+    var sheet = csv.Writer.for_people(',')
+    sheet.write_row(["Time (UTC)", "Who", "Topic", "Spot", "What", "Severity", "Note"])
+    for line in reverse lines(db, entries) {
+      number = line.spot_number.map(it => "{it}") else ""
+      severity = line.severity?.name else ""
+      sheet.write_row([
+        "{line.at}",
+        line.author,
+        line.topic.name,
+        number,
+        line.text,
+        severity,
+        line.note,
+      ])
+    }
+
+    sheets.download("dike-patrol-log.csv", sheet)
+  })
 }
 
 pub fn lines(db: State, entries: [(Text, Entry)]) -> List<Line> {

@@ -1,10 +1,12 @@
 // The server's routes.
 import server/backend
 import server/http
+import server/verbs { Verbs }
 import ./account
 import ./account_mail
 import ./board
 import ./follow_up
+import ./logbook
 import ./patrol
 import ./people
 import ./planning
@@ -27,6 +29,7 @@ pub fn add(edit router: backend.Router) {
   account.add_routes(edit router)
   board.add_routes(edit router)
   follow_up.add_routes(edit router)
+  logbook.add_routes(edit router)
   patrol.add_routes(edit router)
   people.add_routes(edit router)
   planning.add_routes(edit router)
@@ -35,6 +38,7 @@ pub fn add(edit router: backend.Router) {
   sightings.add_routes(edit router)
   spot_board.add_routes(edit router)
   walks.add_routes(edit router)
+  router.read("GET /log.csv", logbook.download)
   backend.add_sign_out(edit router, database)
   router.background(() => account_mail.send_codes(database))
   router.background(() => account_mail.send_links(database))

@@ -1,4 +1,5 @@
 // What the crew sees of the trouble spots.
+import fields
 import server/backend { Now, User }
 import ../share/span { Meter, Span }
 import ../share/trouble { Kind, Outcome, Severity }
@@ -23,6 +24,14 @@ pub data SpotView {
   due: Moment,
   sightings: Int,
   outcome: Outcome?,
+}
+
+pub SpotView is fields.Fields
+
+export query all(user: User, db: State, now: Now) -> List<SpotView> {
+  sections = access.sections(db, user)
+  closed = access.closed_spots(db, user).map(saved => spot_view(saved, sections, now))
+  urgent_first(db, user, now) + closed
 }
 
 pub data SpotDetail { spot: SpotView, seen: SeenSpot, history: List<Line>, may_close: Bool }

@@ -4,6 +4,7 @@ import site
 import ./layout { Layout }
 import ./account_screen
 import ./dike_screen
+import ./log_screen
 import ./people_screen
 import ./report_screen
 import ./reset_screens
@@ -11,6 +12,7 @@ import ./section_screen
 import ./setup_screen
 import ./sign_in { Welcome }
 import ./spot_screen
+import ./spots_screen
 
 const config = site.Config {}
 

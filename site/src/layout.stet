@@ -36,6 +36,8 @@ pub view Shell(children: view()) in Layout {
       <nav>
         <NavLink to="/" area=""><Icon name={icons.map}/>"Dike"</NavLink>
         <NavLink to="/report" area="report"><Icon name={icons.triangle_alert}/>"Report"</NavLink>
+        <NavLink to="/spots" area="spots"><Icon name={icons.map_pin}/>"Spots"</NavLink>
+        <NavLink to="/log" area="log"><Icon name={icons.scroll_text}/>"Log"</NavLink>
         if @me.is_officer {
           <NavLink to="/setup" area="setup"><Icon name={icons.settings}/>"Setup"</NavLink>
           <NavLink to="/people" area="people"><Icon name={icons.users}/>"People"</NavLink>
