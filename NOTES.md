@@ -39,3 +39,4 @@ The patrol:
 - A recheck or a closing is refused once if the spot has news that the person hadn't seen. The server never refuses a recheck of an open spot that finds it worse.
 - An officer closes a spot as fixed or as a false alarm. A reopened spot is due when it was before, so it may be overdue at once.
 - The log's screen has the latest 1,000 entries, and its download has them all.
+- The log keeps the name that someone had at the time.

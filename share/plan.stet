@@ -1,5 +1,6 @@
 // The officer's plan for how often the dike and its trouble are looked at.
 import json { Json }
+import ./phone { Phone }
 import ./trouble { Severity }
 
 pub type DikeName = Text
@@ -29,6 +30,7 @@ pub proof fn worse_is_rechecked_as_often(rechecks: Rechecks, one: Severity, othe
 
 pub data Plan {
   dike: DikeName = "The dike",
+  duty_phone: Phone = "",
   rechecks: Rechecks = Rechecks {},
   walk_minutes: Minutes = 240,  // How long a walk counts, before its meters are unseen again.
   reach: Reach = 25,            // A report joins an open spot that's no more meters away than this.

@@ -22,7 +22,7 @@
 }
 
 .halves { --column-width: 26rem }
-.halves form, .due-notice { max-width: none }
+.halves form, .due-notice, .waiting { max-width: none }
 .stats.three { grid-template-columns: repeat(3, 1fr) }
 
 /* Lists of spots and sections */
@@ -35,7 +35,7 @@
 .spots .due { flex: none; color: var(--muted-foreground); font-size: .9rem; text-align: end }
 .spots .overdue { background: color-mix(in srgb, var(--destructive) 8%, transparent) }
 .spots .overdue .due { color: var(--destructive); font-weight: 650 }
-.list > .section-row { display: grid; align-items: center; grid-template-columns: 1fr 11.5rem 5rem; gap: .5rem 1rem }
+.list > .section-row { display: grid; align-items: center; grid-template-columns: 1fr 13.5rem 5rem; gap: .5rem 1rem }
 .hold-button { justify-self: end }
 .mini-band { position: relative; height: .45rem; margin-block: .3rem; overflow: hidden; border-radius: 3px }
 .holder { display: flex; align-self: center; align-items: center; gap: .5rem }

@@ -2,6 +2,8 @@
 // test the user themselves.
 import calls
 import server/backend { User }
+import server/private_rows
+import ../share/phone { Phone }
 import ../share/plan { Plan }
 import ./roles
 import ./spot { Spot }
@@ -16,6 +18,17 @@ pub fn check_is_crew(user: User) {
 // `deed` finishes the sentence that anyone else is refused with.
 pub fn check_is_officer(user: User, deed: Str) {
   if not roles.is_officer(user.role) { fail calls.forbidden("Only a duty officer can {deed}.") }
+}
+
+// Returns none if they haven't given a number, or if `user` may not see it.
+pub fn phone_of(db: State, user: User, person_id: Str) -> Phone? {
+  claim if result is not none {
+    person_id == user.id or user.role >= roles.Role.officer.rank()
+  }
+
+  if person_id != user.id and not roles.is_officer(user.role) { return none }
+  stored = try db.phones.get(person_id)
+  copy try stored.read(private_rows.read_as(person_id))
 }
 
 pub fn plan(db: State, user: User) -> Plan {

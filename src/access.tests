@@ -1,9 +1,16 @@
 import server/access_test { Customer }
-import server/scenarios { anonymous }
+import server/scenarios { TestClient, anonymous }
 import server/two_worlds
+import ../share/plan { Plan, Rechecks }
 import ./account { joined, signed_in }
+import ./crew { Crew, gather_crew, report_leak }
 import ./main { play }
 import ./people { invited }
+import ./profile { Profile }
+import ./sections { Details }
+import ./patrol
+import ./walks
+import ./planning
 
 // The crew shares all of the dike's data, so this is a test of the roles. It finds each export by
 // itself, and fails if a newcomer, a volunteer or someone who has left can use one that they
@@ -18,19 +25,52 @@ test "each route refuses the roles that may not use it" with scenarios {
 test "only an officer can tell what a member's email address is" with scenarios {
   set_time_limit(5m)
   two_worlds.run(play, worlds => {
-    (admin, (bo, _)) = (signed_in("admin"), invited("bo"))
+    Crew { officer: admin, bo, sluice, .. } = gather_crew()
+    bo.send(Server.patrol.claim_section(sluice))
     _ = worlds.secretly_either(
       owner: admin,
-      outsiders: [bo, anonymous()],
-      () => admin.post_call(Server.people.invite("Ann", "ann@example.com", :volunteer)),
-      () => admin.post_call(Server.people.invite("Ann", "amy@example.com", :volunteer)),
+      outsiders: [copy bo, anonymous()],
+      () => admin.post_call(Server.people.invite("Di", "di@example.com", :volunteer)),
+      () => admin.post_call(Server.people.invite("Di", "dee@example.com", :volunteer)),
     )
+    use_the_dike(bo, sluice, 1_000)
   })
+}
+
+test "only an officer can tell what a volunteer's phone number is" with scenarios {
+  set_time_limit(5m)
+  two_worlds.run(play, worlds => {
+    crew = gather_crew()
+    crew.ann.send(Server.patrol.claim_section(crew.mill))
+    crew.bo.send(Server.patrol.claim_section(crew.sluice))
+    outsiders = [copy crew.bo, joined("cy"), anonymous()]
+    _ = worlds.secretly_either(
+      owner: crew.ann,
+      outsiders: copy outsiders,
+      () => crew.ann.post_call(giving_phone("0611111111")),
+      () => crew.ann.post_call(giving_phone("0622222222")),
+    )
+    use_the_dike(crew.bo, crew.sluice, 1_000)
+    for outsider in outsiders {
+      _ = outsider.post_call(Server.planning.update(calls.Edit.of(Plan {}, Plan { reach: 10 })))
+    }
+  })
+}
+
+fn giving_phone(phone: Phone) -> calls.ExportCall<Profile> {
+  blank = Profile { name: "ann", phone: "" }
+  Server.profile.update(calls.Edit.of(blank, Profile { ..blank, phone }))
+}
+
+// These calls need arguments that agree with each other, which a test can't make up by itself.
+fn use_the_dike(holder: TestClient, section: Str, from: Int) {
+  holder.send(Server.walks.record(section, from, from + 100))
+  _ = report_leak(holder, from + 50, :minor)
 }
 
 // These list what a role may use after `except`, so that a route that's added later is refused too.
 const not_for_newcomers = """
-  /* except /_calls/account/* /_calls/reset/* /_calls/session /_calls/sign_out
+  /* except /_calls/account/* /_calls/profile/* /_calls/reset/* /_calls/session /_calls/sign_out
   """
 
 const not_for_volunteers = """
@@ -43,6 +83,13 @@ fn set_up_users(name: Str) -> Customer {
   (officer, (volunteer, _)) = (signed_in("admin"), invited(name))
   (newcomer, signed_out) = (joined("new-{name}"), joined("old-{name}"))
   expect signed_out.post("/_calls/sign_out", "").status() == 204
+  from = if name == access_test.names[0] { 0 } else { 1_000 }
+  section = officer.send(Server.sections.add(Details { name, from, to: from + 1_000 }))
+  volunteer.send(Server.patrol.claim_section(section))
+  use_the_dike(volunteer, section, from)
+  usual = officer.send(Server.planning.current())
+  changed = Plan { ..usual, rechecks: Rechecks { minor: usual.rechecks.minor + 1 } }
+  _ = officer.send(Server.planning.update(calls.Edit.of(usual, changed)))
   (leaver, leaver_id) = invited("left-{name}", :officer)
   officer.send(Server.people.set_disabled(leaver_id, true))
   Customer {

@@ -8,7 +8,7 @@ import ./patrol { SeenHold }
 import ./spot_board { SpotView }
 import ./state { Hold, Section, State, Walk }
 
-pub data Holder { hold: SeenHold, name: Text, is_me: Bool, may_release: Bool }
+pub data Holder { hold: SeenHold, name: Text, phone: Text?, is_me: Bool, may_release: Bool }
 pub data SectionView { key id: Text, name: Text, span: Span, holder: Holder?, coverage: Coverage }
 pub data Dike { name: Text, walk_minutes: Int, sections: List<SectionView>, spots: List<SpotView> }
 pub data WalkView { key id: Text, span: Span, walker: Text, at: Moment, may_take_back: Bool }
@@ -79,6 +79,7 @@ fn holder_view(db: State, user: User, section_id: Str, hold: Hold) -> Holder {
   Holder {
     hold: SeenHold(section_id, hold),
     name: account.name_of(db, hold.volunteer_id),
+    phone: access.phone_of(db, user, hold.volunteer_id),
     is_me: hold.volunteer_id == user.id,
     may_release: access.may_release(user, hold),
   }

@@ -7,7 +7,6 @@ import server/http
 import server/sheets
 import ../share/trouble { Severity }
 import ./access
-import ./account
 import ./state { database, Entry, State, Topic }
 
 pub data Line {
@@ -30,7 +29,7 @@ pub data Latest { lines: List<Line>, total: Int }
 const most_shown = 1_000
 
 export query latest(user: User, db: State) -> Latest {
-  Latest { lines: lines(db, access.newest_entries(db, user, most_shown)), total: db.log.size() }
+  Latest { lines: lines(access.newest_entries(db, user, most_shown)), total: db.log.size() }
 }
 
 // The whole log as a spreadsheet, oldest first.
@@ -42,7 +41,7 @@ pub fn download(user: User, request: Request) -> http.Response {
 
     var sheet = csv.Writer.for_people(',')
     sheet.write_row(["Time (UTC)", "Who", "Topic", "Spot", "What", "Severity", "Note"])
-    for line in reverse lines(db, entries) {
+    for line in reverse lines(entries) {
       number = line.spot_number.map(it => "{it}") else ""
       severity = line.severity?.name else ""
       sheet.write_row([
@@ -60,11 +59,11 @@ pub fn download(user: User, request: Request) -> http.Response {
   })
 }
 
-pub fn lines(db: State, entries: [(Text, Entry)]) -> List<Line> {
+pub fn lines(entries: [(Text, Entry)]) -> List<Line> {
   entries.map(((id, entry)) => Line {
     id,
     at: entry.at,
-    author: account.name_of(db, entry.author_id),
+    author: entry.author,
     topic: entry.topic,
     text: entry.text,
     spot_number: entry.spot_number,

@@ -4,9 +4,10 @@
 // Nothing here sets a password or an address, since whoever can do that can sign in as anyone, and
 // read what's private to them. People choose their own passwords, by a link that's mailed to them.
 import fields
-import server/backend { After, Staff, Tx }
+import server/backend { After, Staff, Tx, User }
 import server/members
 import server/password_reset
+import ./access
 import ./account
 import ./account { UserName }
 import ./account_mail
@@ -31,6 +32,7 @@ pub data Person {
   key id: Text,
   name: Text,
   email: Text,
+  phone: Text?,
   role: Role,
   is_invited: Bool,
   is_disabled: Bool,
@@ -44,11 +46,18 @@ export query list(staff: Staff) -> List<Person> {
     id: member.id,
     name: account.name_of(database.state(), member.id),
     email: member.name,
+    phone: access.phone_of(database.state(), User.of_staff(staff), member.id),
     role: roles.with_rank(member.role),
     is_invited: member.invited,
     is_disabled: member.disabled,
     may_change: member.id != staff.id,
   })
+}
+
+export query waiting_count(_: Staff) -> Int {
+  database.members()
+    .list().items
+    .count(member => not roles.is_crew(member.role) and not member.disabled)
 }
 
 // Adds a member, and mails them a link. Until they've used it, inviting them again sends a new one.

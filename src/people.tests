@@ -44,7 +44,9 @@ test "a newcomer sees the dike only once an officer has let them in" with scenar
   play(() => {
     tab = joined("ann").open_tab("/setup")
     expect tab.is_visible("A duty officer has to let you in before you can see the dike.")
-    signed_in("admin").open_tab("/people").click("Let in ann@example.com")
+    office = signed_in("admin").open_tab("/")
+    office.click("1 person is waiting to be let in.")
+    office.click("Let in ann@example.com")
     expect becomes_true(15s, () => not tab.has_text(css("main"), "has to let you in"))
   })
 }

@@ -10,6 +10,7 @@ import ./logbook
 import ./patrol
 import ./people
 import ./planning
+import ./profile
 import ./reset
 import ./sections
 import ./sightings
@@ -33,6 +34,7 @@ pub fn add(edit router: backend.Router) {
   patrol.add_routes(edit router)
   people.add_routes(edit router)
   planning.add_routes(edit router)
+  profile.add_routes(edit router)
   reset.add_routes(edit router)
   sections.add_routes(edit router)
   sightings.add_routes(edit router)

@@ -40,7 +40,7 @@ export query one(user: User, db: State, now: Now, number: Int) -> SpotDetail {
   SpotDetail {
     spot: spot_view(access.one_spot(db, user, number), access.sections(db, user), now),
     seen: SeenSpot(db, number),
-    history: logbook.lines(db, access.history(db, user, number)),
+    history: logbook.lines(access.history(db, user, number)),
     may_close: access.may_close_spots(user),
   }
 }

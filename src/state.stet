@@ -1,8 +1,10 @@
 // What the server saves, and the rules that it follows. Rows are held in memory, and each change is
 // synced to a log on disk before the reply is sent.
 import server/members
+import server/private_rows { Private }
 import server/saved_state
 import server/store
+import ../share/phone { Phone }
 import ../share/plan { Plan }
 import ../share/span { Span }
 import ../share/trouble { Severity }
@@ -44,10 +46,12 @@ pub SpotIndexes is store.Indexes<Int, Spot> {
 
 pub type Topic = setup | patrol | trouble
 
-// A line of the log. It's worded as it happens, so it stays true if a section is renamed later.
+// A line of the log. It's worded as it happens, so it stays true if a section or a person is
+// renamed later.
 pub data Entry {
   at: Moment,
   author_id: Text,
+  author: Text,
   topic: Topic,
   text: Text,
   spot_number: Int? = none,
@@ -66,6 +70,7 @@ pub EntryIndexes is store.Indexes<Text, Entry> {
 pub type State {
   // By user id. Show these to others, and not email addresses.
   pub names: store.Table<Text, UserName> = store.Table(),
+  pub phones: store.Table<Text, Private<Phone>> = store.Table(),  // by user id
   pub plan: Plan = Plan {},
   pub sections: store.Table<Text, Section> = store.Table(),                         // by id
   pub walks: store.Table<Text, Walk, store.InMemory, WalkIndexes> = store.Table(),  // by id
@@ -94,11 +99,18 @@ pub State is saved_state.Stored {
   // This runs after every change, whichever mutation, job or sign-up made it. If a rule is broken,
   // nothing is saved. state.tests breaks each one on purpose.
   fn rules(before: State, after: State, edit tx: saved_state.Tx) {
-    State { names, plan, sections, walks, spots, log } = after
+    State { names, phones, plan, sections, walks, spots, log } = after
     (by_crew, by_officer) = (roles.is_crew(tx.role), roles.is_officer(tx.role))
 
     only_own_name = names.all_changes(before.names, (member_id, _, _) => member_id == tx.user_id)
     tx.guard_rule("only an officer can set someone else's name", only_own_name or by_officer)
+
+    only_own_phone = phones.all_changes(before.phones, (id, _, now) => {
+      id == tx.user_id and (now is not some(saved) or saved.owner == id)
+    })
+
+    kept_phones = tx.keeps_rule("everyone sets only their own phone number", only_own_phone)
+    proved require kept_phones
 
     kept_plan = tx.keeps_rule("only an officer changes the plan", plan == before.plan or by_officer)
     proved require kept_plan
@@ -195,6 +207,17 @@ pub fn State.add_to_log(
   severity: Severity? = none,
   note: Note = "",
 ) {
-  entry = Entry { at: tx.now, author_id: tx.user_id, topic, text, spot_number, severity, note }
+  author = @names.get(tx.user_id) else ""
+  entry = Entry {
+    at: tx.now,
+    author_id: tx.user_id,
+    author,
+    topic,
+    text,
+    spot_number,
+    severity,
+    note,
+  }
+
   @log.insert(tx.new_id(), entry)
 }

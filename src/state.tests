@@ -42,13 +42,23 @@ fn walk_by(walker_id: Str) -> Walk {
 }
 
 fn entry_by(author_id: Str) -> Entry {
-  Entry { at: Moment.epoch(), author_id, topic: :patrol, text: "Claimed Mill" }
+  Entry { at: Moment.epoch(), author_id, author: "Someone", topic: :patrol, text: "Claimed Mill" }
 }
 
 test "only an officer can set someone else's name" {
   expect is_allowed("ann", current => current.names.put("ann", "Ann"))
   expect not is_allowed("bo", current => current.names.put("ann", "Ann"))
   expect is_allowed("bo", Role.officer.rank(), current => current.names.put("ann", "Ann"))
+}
+
+test "everyone sets only their own phone number" {
+  expect is_allowed("ann", current => current.phones.put("ann", Private("ann", "112")))
+  expect not is_allowed("ann", current => current.phones.put("ann", Private("bo", "112")))
+  expect not is_allowed(
+    "bo",
+    Role.officer.rank(),
+    current => current.phones.put("ann", Private("ann", "112")),
+  )
 }
 
 test "only an officer changes the plan" {

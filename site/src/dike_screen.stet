@@ -3,6 +3,7 @@ import icons { Icon }
 import ../../share/span { meters }
 import ../../src/account
 import ../../src/board { Dike, SectionView }
+import ../../src/people
 import ./holding { HoldButton, HolderLine }
 import ./layout { Shell }
 import ./spot_parts { SpotList, minutes_text }
@@ -23,6 +24,7 @@ view DikeScreen() at "/" in Shell {
     </a>
   </header>
   if @dike.sections.is_empty() { <NoSections is_officer={@me.is_officer}/> }
+  if @me.is_officer { <WaitingNotice/> }
   for section in @dike.sections if section.holder?.is_me == true { <OwnSection section={section}/> }
   <Strip sections={@dike.sections} spots={@dike.spots}/>
   if not @dike.sections.is_empty() { <Figures dike={@dike}/> }
@@ -51,6 +53,17 @@ view NoSections(is_officer: Bool) {
       <p>"They'll show here as soon as a duty officer has entered them."</p>
     }
   </div>
+}
+
+view WaitingNotice() {
+  live waiting = Server.people.waiting_count()
+
+  if @waiting is some(count) and count > 0 {
+    <p class="alert waiting">
+      <Icon name={icons.user_plus}/>
+      <a href="/people">"{count.with_noun("person is", "people are")} waiting to be let in."</a>
+    </p>
+  }
 }
 
 view OwnSection(section: SectionView) {

@@ -1,6 +1,7 @@
 // Who holds a section, and the buttons that claim and release it.
 import avatar { Avatar }
 import calls
+import icons { Icon }
 import widgets/dialog
 import widgets/relative_time { RelativeTime }
 import ../../src/board { Holder, SectionView }
@@ -16,6 +17,16 @@ pub view HolderLine(holder: Holder?) {
         </span>
         <small>"claimed " <RelativeTime at={person.hold.since} is_past={true}/></small>
       </div>
+      if person.phone is some(phone) and not person.is_me {
+        <a
+          class="button ghost icon"
+          href="tel:{phone}"
+          aria-label="Call {person.name}"
+          data-tip={phone}
+        >
+          <Icon name={icons.phone}/>
+        </a>
+      }
     } else {
       <span class="holder-name muted">"Nobody on patrol"</span>
     }

@@ -18,6 +18,7 @@ view PeopleScreen() at "/people" in Shell {
   live columns = [
     data_table.column("name", "Name"),
     data_table.column("email", "Email"),
+    data_table.column("phone", "Phone", sortable: false),
     data_table.column("role", "Role"),
     data_table.actions_column("Manage", width: 150),
   ]
@@ -35,6 +36,7 @@ view PeopleScreen() at "/people" in Shell {
   <data_table.DataTable table={@table} label="People">
     view cell(person, field) {
       match field {
+        "phone" => if person.phone is some(phone) { <a href="tel:{phone}">{phone}</a> }
         "role" => <RoleBadge person={person}/>
         "actions" => if person.may_change { <PersonActions person={person}/> }
         else => "{@table.cell_text(person, field)}"

@@ -17,6 +17,12 @@ pub view PlanForm(plan: Plan) {
     }
   >
     <Field label="Name of the dike" value={edit @draft.dike} required/>
+    <Field
+      label="Duty phone"
+      type="tel"
+      value={edit @draft.duty_phone}
+      placeholder="For volunteers to call about critical trouble"
+    />
     <fieldset>
       <legend>"Recheck trouble every"</legend>
       <div class="fields">

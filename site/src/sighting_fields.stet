@@ -1,6 +1,7 @@
 // The fields that a report and a recheck share.
 import icons { Icon }
 import ../../share/trouble { Kind, Severity }
+import ../../src/planning
 
 // What each severity looks like, so that two volunteers rate the same trouble alike.
 table signs(kind: Kind, severity: Severity) -> Str {
@@ -33,12 +34,21 @@ pub view SeverityChoice(legend: Str, kinds: [Kind], edit chosen: Severity?) {
       </label>
     }
   </fieldset>
-  if @chosen is some(:critical) {
-    <p class="alert danger">
-      <Icon name={icons.triangle_alert}/>
-      "Get to safe ground first, and call the duty officer. Don't rely on this app alone."
-    </p>
-  }
+  if @chosen is some(:critical) { <CallForHelp/> }
+}
+
+view CallForHelp() {
+  live plan = Server.planning.current()
+
+  <p class="alert danger">
+    <Icon name={icons.triangle_alert}/>
+    <span>
+      "Get to safe ground first, and tell the duty officer yourself. Don't rely on this app alone. "
+      if @plan?.duty_phone is some(phone) and not phone.is_blank() {
+        <a href="tel:{phone}">"Call {phone}"</a>
+      }
+    </span>
+  </p>
 }
 
 pub view NoteField(placeholder: Str) {
