@@ -40,3 +40,4 @@ The patrol:
 - An officer closes a spot as fixed or as a false alarm. A reopened spot is due when it was before, so it may be overdue at once.
 - The log's screen has the latest 1,000 entries, and its download has them all.
 - The log keeps the name that someone had at the time.
+- Anyone in the crew can add photos to a spot, of up to 15 MB each and 2 GB a person. A photo isn't a recheck. It's kept as it came, so the crew can read whatever the camera wrote in it, such as where it was taken.

@@ -65,9 +65,14 @@
 .history > li:last-child { border-color: transparent }
 .history > li::before {
   content: ""; position: absolute; top: .3rem; left: calc(-.45rem - 1px); width: .9rem; height: .9rem;
-  border-radius: 50%; background: var(--tone, var(--walked));
+  border-radius: 50%; background: var(--tone, var(--muted-foreground));
 }
 .note { margin-block: .2rem; white-space: pre-wrap; overflow-wrap: anywhere }
+.photo { display: block; margin-block: .3rem; color: var(--primary-text); text-decoration: underline }
+.photo > img { width: 12rem; height: 8rem; background: var(--muted); border-radius: var(--radius); object-fit: cover }
+.photo-dialog { width: 60rem }
+.photo-dialog img { display: block; width: 100%; max-height: 72dvh; object-fit: contain }
+.photo-dialog > .row { margin-top: .75rem }
 
 /* Choices are large, since they're made outdoors, with cold hands. */
 .choices { display: grid; gap: .5rem; grid-template-columns: 1fr 1fr }

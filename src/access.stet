@@ -2,6 +2,7 @@
 // test the user themselves.
 import calls
 import server/backend { User }
+import server/backend_uploads { SavedFile }
 import server/private_rows
 import ../share/phone { Phone }
 import ../share/plan { Plan }
@@ -116,4 +117,9 @@ pub fn history(db: State, user: User, number: Int) -> List<(Text, Entry)> {
 pub fn newest_entries(db: State, user: User, count: Int) -> List<(Text, Entry)> {
   check_is_crew(user)
   db.log.all().reversed().limit(count).to_list()
+}
+
+pub fn photo(db: State, user: User, entry_id: Str) -> SavedFile {
+  check_is_crew(user)
+  db.log.get(entry_id)?.photo else fail calls.not_found()
 }

@@ -10,6 +10,7 @@ import ./profile { Profile }
 import ./sections { Details }
 import ./patrol
 import ./walks
+import ./photos { adding_photo }
 import ./planning
 
 // The crew shares all of the dike's data, so this is a test of the roles. It finds each export by
@@ -65,7 +66,7 @@ fn giving_phone(phone: Phone) -> calls.ExportCall<Profile> {
 // These calls need arguments that agree with each other, which a test can't make up by itself.
 fn use_the_dike(holder: TestClient, section: Str, from: Int) {
   holder.send(Server.walks.record(section, from, from + 100))
-  _ = report_leak(holder, from + 50, :minor)
+  holder.send(adding_photo(report_leak(holder, from + 50, :minor).number))
 }
 
 // These list what a role may use after `except`, so that a route that's added later is refused too.

@@ -18,6 +18,7 @@ pub data Line {
   spot_number: Int?,
   severity: Severity?,
   note: Text,
+  has_photo: Bool,
 }
 
 pub Line is fields.Fields
@@ -69,5 +70,6 @@ pub fn lines(entries: [(Text, Entry)]) -> List<Line> {
     spot_number: entry.spot_number,
     severity: entry.severity,
     note: entry.note,
+    has_photo: entry.photo is not none,
   })
 }

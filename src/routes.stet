@@ -9,6 +9,7 @@ import ./follow_up
 import ./logbook
 import ./patrol
 import ./people
+import ./photos
 import ./planning
 import ./profile
 import ./reset
@@ -33,6 +34,7 @@ pub fn add(edit router: backend.Router) {
   logbook.add_routes(edit router)
   patrol.add_routes(edit router)
   people.add_routes(edit router)
+  photos.add_routes(edit router)
   planning.add_routes(edit router)
   profile.add_routes(edit router)
   reset.add_routes(edit router)
@@ -41,6 +43,7 @@ pub fn add(edit router: backend.Router) {
   spot_board.add_routes(edit router)
   walks.add_routes(edit router)
   router.read("GET /log.csv", logbook.download)
+  router.stream("GET /photos/:id", photos.send)
   backend.add_sign_out(edit router, database)
   router.background(() => account_mail.send_codes(database))
   router.background(() => account_mail.send_links(database))

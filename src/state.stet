@@ -1,5 +1,7 @@
 // What the server saves, and the rules that it follows. Rows are held in memory, and each change is
 // synced to a log on disk before the reply is sent.
+import server/attachments
+import server/backend_uploads { SavedFile }
 import server/members
 import server/private_rows { Private }
 import server/saved_state
@@ -57,6 +59,7 @@ pub data Entry {
   spot_number: Int? = none,
   severity: Severity? = none,
   note: Note = "",
+  photo: SavedFile? = none,
 }
 
 pub data EntryIndexes { spot: store.Index<Int> }
@@ -89,11 +92,13 @@ pub const store_options: saved_state.Options = saved_state.Options {
     names: :confirmed_emails,
     top_role: Role.officer.rank(),  // so that an officer who leaves can be removed by another
   },
+  files: attachments.Options { max_bytes_per_owner: 2_000_000_000 },
 }
 
 pub State is saved_state.Stored {
   keeps_members = true
   keeps_jobs = true
+  keeps_files = true
   staff_role = Role.officer.rank()  // The lowest rank for an export that takes `Staff`.
 
   // This runs after every change, whichever mutation, job or sign-up made it. If a rule is broken,
@@ -206,6 +211,7 @@ pub fn State.add_to_log(
   spot_number: Int? = none,
   severity: Severity? = none,
   note: Note = "",
+  photo: SavedFile? = none,
 ) {
   author = @names.get(tx.user_id) else ""
   entry = Entry {
@@ -217,6 +223,7 @@ pub fn State.add_to_log(
     spot_number,
     severity,
     note,
+    photo,
   }
 
   @log.insert(tx.new_id(), entry)

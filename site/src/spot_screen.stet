@@ -5,11 +5,11 @@ import locale
 import widgets/toasts
 import ../../share/trouble { Outcome, Severity }
 import ../../src/follow_up { SeenSpot }
-import ../../src/logbook { Line }
 import ../../src/spot_board { SpotView }
+import ./history { History }
 import ./layout { FormButtons, FormDialog, Shell }
 import ./sighting_fields { NoteField, SeverityChoice }
-import ./spot_parts { SeverityBadge, SpotBadges, due_text, spot_place, spot_title }
+import ./spot_parts { SpotBadges, due_text, spot_place, spot_title }
 
 view SpotScreen(number: Int) at "/spots/{number}" in Shell {
   live detail = await Server.spot_board.one(number)
@@ -28,12 +28,7 @@ view SpotScreen(number: Int) at "/spots/{number}" in Shell {
     if @spot.outcome is none {
       <section><h2>"Recheck"</h2><RecheckForm spot={@spot} seen={@detail.seen}/></section>
     }
-    <section>
-      <h2>"History"</h2>
-      <ol class="history">
-        for line in @detail.history { <HistoryItem line={line}/> }
-      </ol>
-    </section>
+    <section><History spot_number={number} lines={@detail.history}/></section>
   </div>
 }
 
@@ -76,17 +71,6 @@ view RecheckForm(spot: SpotView, seen: SeenSpot) {
     <NoteField placeholder="What has changed?"/>
     <footer><button class="primary">"Record recheck"</button></footer>
   </form>
-}
-
-view HistoryItem(line: Line) {
-  <li class={line.severity?.name else "decision"}>
-    <div class="tags">
-      <strong>{line.text}</strong>
-      if line.severity is some(severity) { <SeverityBadge severity={severity}/> }
-    </div>
-    if not line.note.is_blank() { <p class="note">{line.note}</p> }
-    <small class="muted">"{line.author}, {locale.date_time(line.at)}"</small>
-  </li>
 }
 
 view OfficerButtons(spot: SpotView, seen: SeenSpot) {

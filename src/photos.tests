@@ -1,0 +1,66 @@
+import codec
+import test_tabs { css }
+import server/scenarios { anonymous, becomes_true, kill, start, wait }
+import ./account { joined }
+import ./crew { gather_crew, report_leak }
+import ./main { play }
+import ./spot_board
+
+with scenarios
+
+// A picture of one pixel.
+const png = codec.from_base64(
+  "iVBORw0KGgoAAAANSUhEUgAAAAEAAAABCAYAAAAfFcSJAAAADUlEQVR42mNk+M9QDwADhgGAWjR9awAAAABJRU5ErkJggg=="
+) else []
+
+pub fn adding_photo(spot_number: Int, bytes: [u8] = png) -> calls.ExportCall<()> {
+  photo = calls.Upload<15_000_000> {
+    client_file_name: "leak.png",
+    client_content_type: "image/png",
+    bytes,
+  }
+
+  Server.photos.add(spot_number, photo)
+}
+
+test "a photo lasts through a restart, is only for the crew, and doesn't count as a recheck" {
+  play(() => {
+    crew = gather_crew()
+    _ = report_leak(crew.ann, 500, :serious)
+    wait(70m)
+    crew.ann.send(adding_photo(1))
+    kill()
+    start([])
+    detail = crew.bo.send(Server.spot_board.one(1))
+    expect detail.spot.is_overdue and detail.history.map(line => line.has_photo) == [true, false]
+
+    address: Text = "/photos/{detail.history[0].id}"
+    statuses =
+      [copy crew.bo, joined("mal"), anonymous()].map(person => person.get(address).status())
+    expect statuses == [200, 403, 401]
+  })
+}
+
+test "a photo has to be a picture, of a spot that exists" {
+  play(() => {
+    crew = gather_crew()
+    _ = report_leak(crew.ann, 500, :serious)
+    expect crew.ann.send(adding_photo(1, bytes: "<script>")) fails e and e.kind is :invalid
+    expect crew.ann.send(adding_photo(2)) fails e and e.message == "There's no spot 2."
+  })
+}
+
+test "a volunteer adds a photo, and the officer opens it" with test_tabs {
+  play(() => {
+    crew = gather_crew()
+    _ = report_leak(crew.ann, 500, :serious)
+    (ann, office) = (crew.ann.open_tab("/spots/1"), crew.officer.open_tab("/spots/1"))
+    ann.add_file("leak.png", "image/png", png)
+    ann.drop_files(css(".history"), ["leak.png"])
+    expect becomes_true(5s, () => office.is_visible("View photo"))
+    wait(1s)
+    office.click("View photo")
+    photo_id = crew.ann.send(Server.spot_board.one(1)).history[0].id
+    expect office.attribute(css("dialog img"), "src") == "/photos/{photo_id}"
+  })
+}
