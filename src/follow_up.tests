@@ -123,7 +123,9 @@ test "the list of all spots has the closed ones last" with test_tabs {
     crew.officer.send(Server.follow_up.close(as_now(crew, 1), :false_alarm, ""))
     tab = crew.ann.open_tab("/spots")
     expect tab.texts(css("td .spot-number")) == ["3", "2", "1"]
-    expect tab.texts(css("td:nth-child(5)")) == ["2", "1", "1"]
+    expect tab.texts(css("td:nth-child(4)")) == ["2", "1", "1"]
     expect tab.texts(css("td .due")) == ["Due in 1 h", "Due in 4 h", "False alarm"]
+    tab.type("Search", "sluice")
+    expect tab.texts(css("td .spot-number")) == ["3"]
   })
 }

@@ -16,8 +16,10 @@ view LogScreen() at "/log" in Shell {
   live log = await Server.logbook.latest()
   live columns = [
     data_table.column("at", "Time", width: 200),
-    data_table.column("text", "What", sortable: false, cell_class: "wrap", also_shows: ["note"]),
-    data_table.column("author", "Who", filter: true),
+    data_table.column("text", "What", sortable: false, cell_class: "wrap", also_shows: [
+      "note", "spot_number", "severity",
+    ]),
+    data_table.column("author", "Who", filter: true, cell_class: "card-top"),
     data_table.column("topic", "Topic", options: topics, cell_class: "wide-only"),
   ]
   live table = data_table.table(@log.lines, line => line.id, @columns)

@@ -1,20 +1,30 @@
 // Every trouble spot that there has been, including the closed ones.
+import fields
 import extra/data_table
-import ../../src/spot_board
+import ../../src/spot_board { SpotView }
 import ./layout { Shell }
 import ./spot_parts { SpotBadges, due_text, spot_place, spot_title }
 
+// The table searches a row's fields, so these have the words that it shows.
+data SpotRow { title: Text, place: Text, status: Text, spot: SpotView }
+
+SpotRow is fields.Fields
+
+fn SpotRow.new(spot: SpotView) -> SpotRow {
+  SpotRow { title: spot_title(spot), place: spot_place(spot), status: due_text(spot), spot }
+}
+
 view SpotsScreen() at "/spots" in Shell {
   live spots = await Server.spot_board.all()
+  live rows = @spots.map(spot => SpotRow(spot))
   live columns = [
-    data_table.column("number", "Spot", width: 90),
-    data_table.column("from", "Trouble"),
-    data_table.column("sections", "Section", has_data: false),
-    data_table.column("severity", "Severity", filter: true),
-    data_table.column("sightings", "Sightings"),
-    data_table.column("status", "Status", has_data: false),
+    data_table.column("title", "Spot", sortable: false, also_shows: ["spot.number"]),
+    data_table.column("place", "Section", filter: true),
+    data_table.column("spot.severity", "Severity", filter: true),
+    data_table.column("spot.sightings", "Sightings", cell_class: "wide-only", searchable: false),
+    data_table.column("status", "Status", sortable: false),
   ]
-  live table = data_table.table(@spots, spot => "{spot.number}", @columns)
+  live table = data_table.table(@rows, row => "{row.spot.number}", @columns)
 
   <title>"Trouble spots"</title>
   <header>
@@ -23,26 +33,23 @@ view SpotsScreen() at "/spots" in Shell {
       <p>"The open ones come first, from the most urgent. The closed ones follow."</p>
     </hgroup>
   </header>
-  <data_table.DataTable
-    table={@table}
-    label="Trouble spots"
-    empty="No trouble has been reported."
-    class="all-spots"
-  >
-    view cell(spot, field) {
+  <data_table.DataTable table={@table} label="Trouble spots" empty="No trouble has been reported.">
+    view cell(row, field) {
       match field {
-        "number" => <span
-          class="spot-number {spot.severity.name}"
-          class.closed={spot.outcome is not none}
-        >
-          "{spot.number}"
-        </span>
-        "from" => <a class="row-link" href="/spots/{spot.number}">{spot_title(spot)}</a>
-        "sections" => "{spot_place(spot)}"
-        "severity" => <span class="tags"><SpotBadges spot={spot}/></span>
-        "status" => <span class="due" class.danger={spot.is_overdue}>{due_text(spot)}</span>
-        else => "{@table.cell_text(spot, field)}"
+        "title" => <SpotLink spot={row.spot}/>
+        "spot.severity" => <span class="tags"><SpotBadges spot={row.spot}/></span>
+        "status" => <span class="due" class.danger={row.spot.is_overdue}>{row.status}</span>
+        else => "{@table.cell_text(row, field)}"
       }
     }
   </data_table.DataTable>
+}
+
+view SpotLink(spot: SpotView) {
+  <span class="tags">
+    <span class="spot-number {spot.severity.name}" class.closed={spot.outcome is not none}>
+      "{spot.number}"
+    </span>
+    <a class="row-link" href="/spots/{spot.number}">{spot_title(spot)}</a>
+  </span>
 }
