@@ -12,7 +12,7 @@ import ./state { Entry, Hold, Section, State, Walk }
 
 pub fn check_is_crew(user: User) {
   if not roles.is_crew(user.role) {
-    fail calls.forbidden("A duty officer has to let you in before you can see the dike.")
+    fail calls.forbidden("A duty officer has to let you in first.").with_code("waiting")
   }
 }
 

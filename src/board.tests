@@ -107,3 +107,15 @@ test "a new server leads its officer to the setup" {
     expect tab.address() == "/setup"
   })
 }
+
+test "the tab's title counts the overdue rechecks, even while it's hidden" {
+  play(() => {
+    crew = gather_crew()
+    _ = report_leak(crew.ann, 500, :critical)
+    tab = crew.officer.open_tab("/")
+    expect tab.title() == "The dike"
+    tab.hide()
+    wait(21m)
+    expect tab.title() == "(1 overdue) The dike"
+  })
+}

@@ -1,4 +1,4 @@
-import test_tabs { css }
+import test_tabs
 import server/scenarios { TestClient, anonymous, becomes_true, checkpoint }
 import ./account { joined, mailed_code, signed_in }
 import ./main { play }
@@ -42,12 +42,12 @@ test "an officer invites another, demotes them, and disables them" with scenario
 
 test "a newcomer sees the dike only once an officer has let them in" with scenarios, test_tabs {
   play(() => {
-    tab = joined("ann").open_tab("/setup")
-    expect tab.is_visible("A duty officer has to let you in before you can see the dike.")
+    tab = joined("ann").open_tab("/")
+    expect tab.is_visible("A duty officer has to let you in first.")
     office = signed_in("admin").open_tab("/")
     office.click("1 person is waiting to be let in.")
     office.click("Let in ann@example.com")
-    expect becomes_true(15s, () => not tab.has_text(css("main"), "has to let you in"))
+    expect becomes_true(15s, () => tab.is_visible("The dike has no sections yet."))
   })
 }
 

@@ -5,7 +5,12 @@ import ../share/plan { Plan, Rechecks }
 import ./access
 import ./state { State }
 
-export query current(user: User, db: State) -> Plan { access.plan(db, user) }
+export query current(user: User, db: State) -> Plan {
+  access.check_is_officer(user, "set up the dike")
+  access.plan(db, user)
+}
+
+export query duty_phone(user: User, db: State) -> Text { access.plan(db, user).duty_phone }
 
 // allow(mass-assignment): all of the plan is the officer's to set.
 export mutation update(user: User, edit db: State, edit tx: Tx, change: Edit<Plan>) -> Plan {

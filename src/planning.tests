@@ -2,6 +2,7 @@ import test_tabs { css }
 import server/scenarios
 import ./account { signed_in }
 import ./main { play }
+import ./people { invited }
 
 with scenarios
 
@@ -33,5 +34,13 @@ test "a plan that was edited on an old screen doesn't undo another officer's cha
     late = Server.planning.update(Edit.of(Plan {}, Plan { walk_minutes: 60 }))
     expect officer.send(late) fails e and e.code == "changed_elsewhere"
     expect officer.send(Server.planning.current()) == Plan { reach: 10 }
+  })
+}
+
+test "a volunteer who opens the setup is told that it's for officers" with test_tabs {
+  play(() => {
+    tab = invited("ann").0.open_tab("/setup")
+    expect tab.is_visible("Only a duty officer can set up the dike.")
+      and not tab.is_visible("Setup")
   })
 }

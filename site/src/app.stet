@@ -22,6 +22,12 @@ view ErrorPage(error: CallError) at else in Layout {
   // If a session has just ended, the layout is already offering a sign-in.
   if error.kind is :signed_out and not Server.session_ended {
     <Welcome/>
+  } else if error.code == "waiting" {
+    <div class="refusal stack">
+      <h1>{error.message}</h1>
+      <p>"They can see that you're waiting, and this page will open by itself once you're in."</p>
+      <a href="/account">"Add your phone number meanwhile"</a>
+    </div>
   } else {
     <div class="refusal stack">
       <h1>{error.message}</h1>

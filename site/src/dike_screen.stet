@@ -1,5 +1,6 @@
 // The first screen, which shows the whole dike and what needs doing.
 import icons { Icon }
+import tab
 import ../../share/span { meters }
 import ../../src/account
 import ../../src/board { Dike, SectionView }
@@ -12,8 +13,21 @@ import ./strip { Stretches, Strip }
 view DikeScreen() at "/" in Shell {
   live dike = await Server.board.dike()
   live me = await Server.account.me()
+  live overdue = @dike.spots.count(spot => spot.is_overdue)
 
-  <title>{@dike.name}</title>
+  // The title counts what's overdue, so it has to keep up while the officer works in another tab.
+  task refresh_while_hidden {
+    run while not tab.visible
+
+    loop {
+      await sleep(30s)
+      Server.refresh()
+    }
+  }
+
+  <title>
+    if @overdue > 0 { "({@overdue} overdue) {@dike.name}" } else { "{@dike.name}" }
+  </title>
   <header>
     <hgroup>
       <h1>{@dike.name}</h1>

@@ -33,16 +33,7 @@ pub view Shell(children: view()) in Layout {
   <div class="shell">
     <header>
       <a class="brand" href="/"><Icon name={icons.waves}/>"Dike Patrol"</a>
-      <nav>
-        <NavLink to="/" area=""><Icon name={icons.map}/>"Dike"</NavLink>
-        <NavLink to="/report" area="report"><Icon name={icons.triangle_alert}/>"Report"</NavLink>
-        <NavLink to="/spots" area="spots"><Icon name={icons.map_pin}/>"Spots"</NavLink>
-        <NavLink to="/log" area="log"><Icon name={icons.scroll_text}/>"Log"</NavLink>
-        if @me.is_officer {
-          <NavLink to="/setup" area="setup"><Icon name={icons.settings}/>"Setup"</NavLink>
-          <NavLink to="/people" area="people"><Icon name={icons.users}/>"People"</NavLink>
-        }
-      </nav>
+      if @me.role is not :newcomer { <MainNav is_officer={@me.is_officer}/> }
       <AccountMenu name={@me.name}/>
     </header>
     <main class="flow">children()</main>
@@ -50,6 +41,19 @@ pub view Shell(children: view()) in Layout {
   <dialog.ConfirmDialog/>
   <toasts.ToastList/>
   <tooltips.Tooltips/>
+}
+
+view MainNav(is_officer: Bool) {
+  <nav>
+    <NavLink to="/" area=""><Icon name={icons.map}/>"Dike"</NavLink>
+    <NavLink to="/report" area="report"><Icon name={icons.triangle_alert}/>"Report"</NavLink>
+    <NavLink to="/spots" area="spots"><Icon name={icons.map_pin}/>"Spots"</NavLink>
+    <NavLink to="/log" area="log"><Icon name={icons.scroll_text}/>"Log"</NavLink>
+    if is_officer {
+      <NavLink to="/setup" area="setup"><Icon name={icons.settings}/>"Setup"</NavLink>
+      <NavLink to="/people" area="people"><Icon name={icons.users}/>"People"</NavLink>
+    }
+  </nav>
 }
 
 // `area` is how the addresses that belong under this link begin.
@@ -60,7 +64,7 @@ view NavLink(to: Href, area: Str, children: view()) {
 }
 
 view AccountMenu(name: Str) {
-  <menus.Menu class="ghost" aria-label="Your account">
+  <menus.Menu class="ghost end" aria-label="Your account">
     view label() {
       <Avatar name={name}/> <span class="wide-only">{name}</span>
     }

@@ -38,13 +38,13 @@ pub view SeverityChoice(legend: Str, kinds: [Kind], edit chosen: Severity?) {
 }
 
 view CallForHelp() {
-  live plan = Server.planning.current()
+  live duty_phone = Server.planning.duty_phone()
 
   <p class="alert danger">
     <Icon name={icons.triangle_alert}/>
     <span>
       "Get to safe ground first, and tell the duty officer yourself. Don't rely on this app alone. "
-      if @plan?.duty_phone is some(phone) and not phone.is_blank() {
+      if @duty_phone is some(phone) and not phone.is_blank() {
         <a href="tel:{phone}">"Call {phone}"</a>
       }
     </span>

@@ -14,6 +14,7 @@
 .pin:hover { filter: brightness(1.1) }
 .pin :global(svg) { width: .9rem; height: .9rem; stroke-width: 3.5 }
 .overdue { outline: 2px solid var(--foreground); outline-offset: 2px }
+.pin:focus-visible { outline: 3px solid var(--ring); outline-offset: 2px }
 
 /* The water lies along the dike's lower edge. */
 .band { height: 2.5rem; background: var(--muted) }
