@@ -6,9 +6,10 @@ import server/backend_uploads { SavedFile }
 import server/private_rows
 import ../share/phone { Phone }
 import ../share/plan { Plan }
+import ./records { Entry, Hold, Section, Walk }
 import ./roles
 import ./spot { Spot }
-import ./state { Entry, Hold, Section, State, Walk }
+import ./state { State }
 
 pub fn check_is_crew(user: User) {
   if not roles.is_crew(user.role) {

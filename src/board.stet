@@ -5,8 +5,9 @@ import ./access
 import ./account
 import ./coverage { Coverage, Pass }
 import ./patrol { SeenHold }
+import ./records { Hold, Section, Walk }
 import ./spot_board { SpotView }
-import ./state { Hold, Section, State, Walk }
+import ./state { State }
 
 pub data Holder { hold: SeenHold, name: Text, phone: Text?, is_me: Bool, may_release: Bool }
 pub data SectionView { key id: Text, name: Text, span: Span, holder: Holder?, coverage: Coverage }

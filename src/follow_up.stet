@@ -3,8 +3,9 @@ import calls { Seen }
 import server/backend { Tx, User }
 import ../share/trouble { Outcome, Severity }
 import ./access
+import ./records { Note }
 import ./spot { Spot }
-import ./state { Note, State }
+import ./state { State }
 
 // A spot as someone saw it. Its history gets an entry whenever anyone does anything to it.
 pub data SeenSpot { number: Int, history_size: Int }

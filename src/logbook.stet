@@ -7,7 +7,8 @@ import server/http
 import server/sheets
 import ../share/trouble { Severity }
 import ./access
-import ./state { database, Entry, State, Topic }
+import ./records { Entry, Topic }
+import ./state { database, State }
 
 pub data Line {
   key id: Text,

@@ -3,7 +3,8 @@ import calls { Seen }
 import server/backend { Tx, User }
 import ./access
 import ./account
-import ./state { Hold, Section, State }
+import ./records { Hold, Section }
+import ./state { State }
 
 // A hold as someone saw it, so that a late press can't release whoever holds the section by then.
 pub data SeenHold { section_id: Text, volunteer_id: Text, since: Moment }

@@ -4,7 +4,8 @@ import server/backend { User }
 import server/private_rows { Private }
 import ../share/phone { Phone }
 import ./access
-import ./state { State, UserName }
+import ./records { UserName }
+import ./state { State }
 
 pub data Profile { name: UserName, phone: Phone }
 

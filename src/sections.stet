@@ -5,7 +5,8 @@ import server/backend { Tx, User }
 import ../share/span { Meter, Span }
 import ./access
 import ./account
-import ./state { Section, SectionName, State }
+import ./records { Section, SectionName }
+import ./state { State }
 
 pub data Details { name: SectionName, from: Meter, to: Meter }
 pub data ListedSection { key id: Text, details: Details }

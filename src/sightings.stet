@@ -4,8 +4,9 @@ import server/backend { Tx, User }
 import ../share/span { Meter, meters, range_text }
 import ../share/trouble { Kind, Severity }
 import ./access
+import ./records { Note }
 import ./spot { Report }
-import ./state { Note, State }
+import ./state { State }
 
 // The spot that a report went to.
 pub data Filed { number: Int, is_new: Bool }

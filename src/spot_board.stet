@@ -6,8 +6,9 @@ import ../share/trouble { Kind, Outcome, Severity }
 import ./access
 import ./follow_up { SeenSpot }
 import ./logbook { Line }
+import ./records { Section }
 import ./spot { Spot }
-import ./state { Section, State }
+import ./state { State }
 
 pub data SpotView {
   key number: Int,

@@ -1,4 +1,4 @@
-// What the server saves, and the rules that it follows. Rows are held in memory, and each change is
+// The server's tables. Rows are held in memory, and each change is
 // synced to a log on disk before the reply is sent.
 import server/attachments
 import server/backend_uploads { SavedFile }
@@ -10,27 +10,10 @@ import ../share/phone { Phone }
 import ../share/plan { Plan }
 import ../share/span { Span }
 import ../share/trouble { Severity }
+import ./change_rules
+import ./records { Entry, Note, Section, Topic, UserName, Walk }
 import ./roles { Role }
 import ./spot { Spot }
-
-// A form shows the message that follows each `where`.
-pub type UserName = Text
-  where not it.is_blank() and it.char_count() <= 100, "Enter a name of up to 100 characters."
-
-pub type SectionName = Text
-  where not it.is_blank() and it.char_count() <= 60, "Enter a name of up to 60 characters."
-
-pub type Note = Text where it.char_count() <= 1_000, "Keep the note to 1,000 characters."
-
-pub data Hold { volunteer_id: Text, since: Moment }
-
-// A section has room for just one hold, so two people can't hold it at once.
-pub data Section { name: SectionName, span: Span, hold: Hold? = none }
-
-pub fn Section.is_held_by(self, user_id: Str) -> Bool { @hold?.volunteer_id == user_id }
-
-// A walk counts wherever its meters are, even if they become part of another section.
-pub data Walk { section_id: Text, walker_id: Text, span: Span, at: Moment }
 
 pub data WalkIndexes { at: store.Index<Moment> }
 
@@ -44,22 +27,6 @@ pub SpotIndexes is store.Indexes<Int, Spot> {
   fn add_keys(edit self, number: Int, saved: Spot) {
     if saved.is_open() { @open.add(number) }
   }
-}
-
-pub type Topic = setup | patrol | trouble
-
-// A line of the log. It's worded as it happens, so it stays true if a section or a person is
-// renamed later.
-pub data Entry {
-  at: Moment,
-  author_id: Text,
-  author: Text,
-  topic: Topic,
-  text: Text,
-  spot_number: Int? = none,
-  severity: Severity? = none,
-  note: Note = "",
-  photo: SavedFile? = none,
 }
 
 pub data EntryIndexes { spot: store.Index<Int> }
@@ -101,76 +68,63 @@ pub State is saved_state.Stored {
   keeps_files = true
   staff_role = Role.officer.rank()  // The lowest rank for an export that takes `Staff`.
 
-  // This runs after every change, whichever mutation, job or sign-up made it. If a rule is broken,
-  // nothing is saved. state.tests breaks each one on purpose.
+  // A change that breaks a rule saves nothing, whichever mutation, job or sign-up made it. Each
+  // `proved require` has `stet prove` show that none can.
   fn rules(before: State, after: State, edit tx: saved_state.Tx) {
-    State { names, phones, plan, sections, walks, spots, log } = after
-    (by_crew, by_officer) = (roles.is_crew(tx.role), roles.is_officer(tx.role))
+    // A new table won't compile until it's listed here, as a reminder to give it a rule.
+    State { names: _, phones: _, plan: _, sections: _, walks: _, spots: _, log: _ } = after
 
-    only_own_name = names.all_changes(before.names, (member_id, _, _) => member_id == tx.user_id)
-    tx.guard_rule("only an officer can set someone else's name", only_own_name or by_officer)
+    tx.guard_rule(
+      "only an officer can set someone else's name",
+      change_rules.names_are_own(before, after, tx),
+    )
 
-    only_own_phone = phones.all_changes(before.phones, (id, _, now) => {
-      id == tx.user_id and (now is not some(saved) or saved.owner == id)
-    })
-
-    kept_phones = tx.keeps_rule("everyone sets only their own phone number", only_own_phone)
+    kept_phones = tx.keeps_rule(
+      "everyone sets only their own phone number",
+      change_rules.phones_are_own(before, after, tx),
+    )
     proved require kept_phones
 
-    kept_plan = tx.keeps_rule("only an officer changes the plan", plan == before.plan or by_officer)
-    proved require kept_plan
+    kept_setup = tx.keeps_rule(
+      "only an officer changes the plan or the sections",
+      change_rules.setup_is_by_officer(before, after, tx),
+    )
+    proved require kept_setup
 
-    same_layout = sections.all_changes(before.sections, (_, was, now) => {
-      was?.name == now?.name and was?.span == now?.span
-    })
-
-    kept_layout = tx.keeps_rule("only an officer changes the sections", same_layout or by_officer)
-    proved require kept_layout
-
-    fair_holds = sections.all_changes(before.sections, (_, was, now) => {
-      match (was?.hold, now?.hold) {
-        (none, some(claimed)) => claimed.volunteer_id == tx.user_id and by_crew
-        (some(released), none) => released.volunteer_id == tx.user_id or by_officer
-        (old_hold, new_hold) => old_hold == new_hold
-      }
-    })
-
-    kept_holds =
-      tx.keeps_rule("a section is claimed for oneself, and is never taken over", fair_holds)
+    kept_holds = tx.keeps_rule(
+      "a section is claimed for oneself, and is never taken over",
+      change_rules.holds_are_fair(before, after, tx),
+    )
     proved require kept_holds
 
-    honest_walks = walks.all_changes(before.walks, (_, was, now) => match (was, now) {
-      (none, some(walk)) =>
-        walk.walker_id == tx.user_id and walk.at == tx.now and before.is_on_own_section(walk)
-      (some(walk), none) => walk.walker_id == tx.user_id or by_officer
-      else => false
-    })
-
-    kept_walks = tx.keeps_rule("only a section's holder records a walk in it", honest_walks)
+    kept_walks = tx.keeps_rule(
+      "only a section's holder records a walk in it",
+      change_rules.walks_are_by_holder(before, after, tx),
+    )
     proved require kept_walks
 
-    spots_stay = spots.all_changes(before.spots, (_, _, now) => now is not none and by_crew)
-    kept_spots = tx.keeps_rule("only the crew changes a spot, and nobody deletes one", spots_stay)
+    kept_spots = tx.keeps_rule(
+      "only the crew changes a spot, and nobody deletes one",
+      change_rules.spots_stay(before, after, tx),
+    )
     proved require kept_spots
 
-    same_outcomes = spots.all_changes(before.spots, (_, was, now) => was?.outcome == now?.outcome)
-    kept_outcomes =
-      tx.keeps_rule("only an officer closes or reopens a spot", same_outcomes or by_officer)
-    proved require kept_outcomes
+    kept_closing = tx.keeps_rule(
+      "only an officer closes or reopens a spot",
+      change_rules.closing_is_by_officer(before, after, tx),
+    )
+    proved require kept_closing
 
-    no_delays = spots.all_changes(before.spots, (_, was, now) => {
-      (some(earlier), some(later)) = (was, now) else return true
-      not later.severity.is_worse_than(earlier.severity) or later.due <= earlier.due
-    })
-
-    kept_rechecks = tx.keeps_rule("a worse sighting never delays a recheck", no_delays)
+    kept_rechecks = tx.keeps_rule(
+      "a worse sighting never delays a recheck",
+      change_rules.worse_never_delays(before, after),
+    )
     proved require kept_rechecks
 
-    honest_log = log.all_changes(before.log, (_, was, now) => {
-      was is none and by_crew and now?.author_id == tx.user_id and now?.at == tx.now
-    })
-
-    kept_log = tx.keeps_rule("the log is only added to, in one's own name", honest_log)
+    kept_log = tx.keeps_rule(
+      "the log is only added to, in one's own name",
+      change_rules.log_only_grows(before, after, tx),
+    )
     proved require kept_log
   }
 
@@ -196,11 +150,6 @@ pub fn State.section_in_the_way(self, id: Str, span: Span) -> Section? {
   }
 
   none
-}
-
-fn State.is_on_own_section(self, walk: Walk) -> Bool {
-  section = @sections.get(walk.section_id) else return false
-  section.hold?.volunteer_id == walk.walker_id and section.span.contains(walk.span)
 }
 
 pub fn State.add_to_log(

@@ -4,7 +4,8 @@ import server/backend { Tx, User }
 import ../share/span { Meter, Span }
 import ./access
 import ./account
-import ./state { Section, State, Walk }
+import ./records { Section, Walk }
+import ./state { State }
 
 // A walk can go in either direction.
 export mutation record(

@@ -1,5 +1,10 @@
-// These tests break each rule in `State.rules` on purpose. The mutations never do, so nothing else
+// These tests break each rule on purpose. The mutations never do, so nothing else
 // would notice if a rule were weakened or removed.
+import server/private_rows { Private }
+import ../share/span { Span }
+import ./records { Entry, Hold, Section }
+import ./roles { Role }
+import ./spot { Spot }
 
 // Returns whether the rules let `user_id` make this edit, starting from a State in which Ann
 // holds Mill and has walked it, Weir is free, there's a serious leak, and the log has one entry.

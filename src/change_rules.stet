@@ -1,0 +1,68 @@
+// Each function says whether a change, from `before` to `after`, keeps one rule. `State.rules` runs
+// them all on every change. A row's `was` is none if it's new, and its `now` if it's removed.
+import server/saved_state { Tx }
+import ./records { Walk }
+import ./roles { is_crew, is_officer }
+import ./state { State }
+
+pub fn names_are_own(before: State, after: State, tx: Tx) -> Bool {
+  is_officer(tx.role) or after.names.all_changes(before.names, (id, _, _) => id == tx.user_id)
+}
+
+pub fn phones_are_own(before: State, after: State, tx: Tx) -> Bool {
+  after.phones.all_changes(before.phones, (id, _, now) => {
+    id == tx.user_id and (now is not some(saved) or saved.owner == id)
+  })
+}
+
+pub fn setup_is_by_officer(before: State, after: State, tx: Tx) -> Bool {
+  same_sections = after.sections.all_changes(before.sections, (_, was, now) => {
+    was?.name == now?.name and was?.span == now?.span
+  })
+
+  is_officer(tx.role) or (same_sections and after.plan == before.plan)
+}
+
+pub fn holds_are_fair(before: State, after: State, tx: Tx) -> Bool {
+  after.sections.all_changes(before.sections, (_, was, now) => match (was?.hold, now?.hold) {
+    (none, some(claimed)) => claimed.volunteer_id == tx.user_id and is_crew(tx.role)
+    (some(released), none) => released.volunteer_id == tx.user_id or is_officer(tx.role)
+    (old_hold, new_hold) => old_hold == new_hold
+  })
+}
+
+pub fn walks_are_by_holder(before: State, after: State, tx: Tx) -> Bool {
+  after.walks.all_changes(before.walks, (_, was, now) => match (was, now) {
+    (none, some(walk)) =>
+      walk.walker_id == tx.user_id and walk.at == tx.now and is_on_own_section(before, walk)
+    (some(walk), none) => walk.walker_id == tx.user_id or is_officer(tx.role)
+    else => false
+  })
+}
+
+fn is_on_own_section(db: State, walk: Walk) -> Bool {
+  section = db.sections.get(walk.section_id) else return false
+  section.hold?.volunteer_id == walk.walker_id and section.span.contains(walk.span)
+}
+
+pub fn spots_stay(before: State, after: State, tx: Tx) -> Bool {
+  after.spots.all_changes(before.spots, (_, _, now) => now is not none and is_crew(tx.role))
+}
+
+pub fn closing_is_by_officer(before: State, after: State, tx: Tx) -> Bool {
+  is_officer(tx.role)
+    or after.spots.all_changes(before.spots, (_, was, now) => was?.outcome == now?.outcome)
+}
+
+pub fn worse_never_delays(before: State, after: State) -> Bool {
+  after.spots.all_changes(before.spots, (_, was, now) => {
+    (some(earlier), some(later)) = (was, now) else return true
+    not later.severity.is_worse_than(earlier.severity) or later.due <= earlier.due
+  })
+}
+
+pub fn log_only_grows(before: State, after: State, tx: Tx) -> Bool {
+  after.log.all_changes(before.log, (_, was, now) => {
+    was is none and is_crew(tx.role) and now?.author_id == tx.user_id and now?.at == tx.now
+  })
+}

@@ -1,0 +1,39 @@
+// The rows that the server saves, apart from the trouble spots, which are in spot.stet.
+import server/backend_uploads { SavedFile }
+import ../share/span { Span }
+import ../share/trouble { Severity }
+
+// A form shows the message that follows each `where`.
+pub type UserName = Text
+  where not it.is_blank() and it.char_count() <= 100, "Enter a name of up to 100 characters."
+
+pub type SectionName = Text
+  where not it.is_blank() and it.char_count() <= 60, "Enter a name of up to 60 characters."
+
+pub type Note = Text where it.char_count() <= 1_000, "Keep the note to 1,000 characters."
+
+pub data Hold { volunteer_id: Text, since: Moment }
+
+// A section has room for just one hold, so two people can't hold it at once.
+pub data Section { name: SectionName, span: Span, hold: Hold? = none }
+
+pub fn Section.is_held_by(self, user_id: Str) -> Bool { @hold?.volunteer_id == user_id }
+
+// A walk counts wherever its meters are, even if they become part of another section.
+pub data Walk { section_id: Text, walker_id: Text, span: Span, at: Moment }
+
+pub type Topic = setup | patrol | trouble
+
+// A line of the log. It's worded as it happens, so it stays true if a section or a person is
+// renamed later.
+pub data Entry {
+  at: Moment,
+  author_id: Text,
+  author: Text,
+  topic: Topic,
+  text: Text,
+  spot_number: Int? = none,
+  severity: Severity? = none,
+  note: Note = "",
+  photo: SavedFile? = none,
+}
