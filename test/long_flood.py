@@ -1,0 +1,87 @@
+#!/usr/bin/env python3
+"""Runs the built server through a long flood on a long dike, and checks its figures afterward."""
+import csv
+import http.client
+import io
+import json
+import os
+import random
+import subprocess
+import time
+
+SECTIONS, SECTION_LENGTH, WALKS_EACH, REPORTS = 60, 1_000, 50, 600
+PORT = int(os.environ["PORT"])
+
+
+class Officer:
+    def __init__(self):
+        self.connection = http.client.HTTPConnection("127.0.0.1", PORT, timeout=60)
+        self.headers = {"content-type": "application/json", "origin": f"http://127.0.0.1:{PORT}"}
+        self.call("account/sign_in", email="officer@example.com", password="a-long-password")
+
+    def request(self, method, path, body=None):
+        self.connection.request(method, path, body, self.headers)
+        reply = self.connection.getresponse()
+        text = reply.read().decode("utf-8-sig")
+        assert reply.status < 300, f"{path} got {reply.status}: {text}"
+        if cookie := reply.getheader("set-cookie"):
+            self.headers["cookie"] = cookie.split(";")[0]
+        return text
+
+    def call(self, export, **arguments):
+        return json.loads(self.request("POST", f"/_calls/{export}", json.dumps(arguments)) or "null")
+
+
+def sign_in_once_started():
+    for _ in range(300):
+        try:
+            return Officer()
+        except ConnectionError:
+            time.sleep(0.1)
+    raise TimeoutError("the server didn't start")
+
+
+def patrol_section(officer, index, rng):
+    """Adds a section and walks parts of it. Returns how many of its meters were covered."""
+    start, end = index * SECTION_LENGTH, (index + 1) * SECTION_LENGTH
+    section = officer.call("sections/add", details={"name": f"Km {index}", "from": start, "to": end})
+    officer.call("patrol/claim_section", id=section)
+    covered = set()
+    for _ in range(WALKS_EACH):
+        first = rng.randrange(start, end)
+        last = min(end, first + rng.randint(1, 80))
+        officer.call("walks/record", section_id=section, to=last, **{"from": first})
+        covered.update(range(first, last))
+    return len(covered)
+
+
+def check_flood(officer):
+    rng = random.Random(1953)
+    walked = [patrol_section(officer, index, rng) for index in range(SECTIONS)]
+    for _ in range(REPORTS):
+        position = rng.randrange(SECTIONS * SECTION_LENGTH)
+        severity = rng.choice(["minor", "serious", "critical"])
+        officer.call("sightings/report", position=position, kind="leak", severity=severity, note="")
+
+    started = time.monotonic()
+    dike = officer.call("board/dike")
+    print(f"The whole dike took {(time.monotonic() - started) * 1000:.0f} ms.")
+    figures = [(it["coverage"]["walked"], it["coverage"]["unseen"]) for it in dike["sections"]]
+    assert figures == [(meters, SECTION_LENGTH - meters) for meters in walked]
+    assert sum(spot["sightings"] for spot in dike["spots"]) == REPORTS
+
+    entries = SECTIONS * (2 + WALKS_EACH) + REPORTS
+    latest = officer.call("logbook/latest")
+    assert (len(latest["lines"]), latest["total"]) == (1_000, entries)
+    assert latest["lines"][0]["text"] == f"Reported a leak at {position:,} m"
+    assert len(list(csv.DictReader(io.StringIO(officer.request("GET", "/log.csv"))))) == entries
+
+
+settings = {"ADMIN_EMAIL": "officer@example.com", "ADMIN_PASSWORD": "a-long-password"}
+with open("server.log", "w") as log:
+    server = subprocess.Popen([os.environ["PROGRAM"]], env=os.environ | settings, stderr=log)
+try:
+    check_flood(sign_in_once_started())
+finally:
+    server.terminate()
+    server.wait()
