@@ -71,7 +71,7 @@
 .photo { display: block; margin-block: .3rem; color: var(--primary-text); text-decoration: underline }
 .photo > img { width: 12rem; height: 8rem; background: var(--muted); border-radius: var(--radius); object-fit: cover }
 .photo-dialog { width: 60rem }
-.photo-dialog img { display: block; width: 100%; max-height: 72dvh; object-fit: contain }
+.photo-frame { height: 68dvh }
 .photo-dialog > .row { margin-top: .75rem }
 
 /* Choices are large, since they're made outdoors, with cold hands. */

@@ -95,8 +95,27 @@ test "a spot stays on the strip and in the list when its section is removed" {
     details = Details { name: "Sluice", from: 1_000, to: 1_600 }
     crew.officer.send(Server.sections.remove(Seen.of(ListedSection { id: crew.sluice, details })))
     tab = crew.officer.open_tab("/")
-    expect tab.attribute(css(".strip"), "aria-label") == "The dike, 0–1,400 m"
+    expect tab.attribute(css(".strip-row"), "aria-label") == "0–1,400 m"
     expect tab.texts(css(".spots small")) == ["Mill", "Outside any section", "Outside any section"]
+  })
+}
+
+test "a long dike's strip has several rows, and each spot is in just one" {
+  play(() => {
+    officer = signed_in("admin")
+    for km in 0..10 {
+      _ = officer.send(Server.sections.add(Details {
+        name: "Km {km}",
+        from: km * 1_000,
+        to: (km + 1) * 1_000,
+      }))
+    }
+
+    _ = (report_leak(officer, 5_000, :minor), report_leak(officer, 4_000, :minor))
+    tab = officer.open_tab("/")
+    expect tab.texts(css("[aria-label='0–5,000 m'] .pin")) == ["2"]
+    expect tab.texts(css("[aria-label='5,000–10,000 m'] .pin")) == ["1"]
+    expect tab.count(css(".band .unseen")) == 10
   })
 }
 

@@ -63,7 +63,11 @@ view Photo(line: Line) {
   </button>
   if @is_open {
     <dialog.Dialog class="photo-dialog" aria-label="Photo" on.close={@is_open = false}>
-      <Zoomable label="Photo"><img src="/photos/{line.id}" alt={@caption}/></Zoomable>
+      <div class="photo-frame">
+        <Zoomable label="Photo" fills={true}>
+          <img src="/photos/{line.id}" alt={@caption}/>
+        </Zoomable>
+      </div>
       <div class="row">
         <p class="muted">{@caption}</p>
         <button class="end" on.click={@is_open = false}>"Done"</button>

@@ -40,7 +40,9 @@ view DueNotice(spot: SpotView) {
   } else {
     <p class="alert due-notice" class.danger={spot.is_overdue}>
       <Icon name={icons.clock}/>
-      <span><strong>{due_text(spot)}</strong>" · recheck due {locale.date_time(spot.due)}"</span>
+      <span>
+        <strong>{due_text(spot)}</strong>" · recheck set for {locale.date_time(spot.due)}"
+      </span>
     </p>
   }
 }

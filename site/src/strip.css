@@ -5,6 +5,7 @@
   background: var(--card);
   print-color-adjust: exact;
 }
+.strip-row + .strip-row { margin-top: 1rem }
 .pins, .band, .ruler, .names { position: relative }
 
 /* A pin stands on a stem, which is longer in a higher lane. */
@@ -19,6 +20,7 @@
 /* The water lies along the dike's lower edge. */
 .band { height: 2.5rem; background: var(--muted) }
 .stretch { position: absolute; inset-block: 0; background: var(--walked) }
+.band > .stretch:not(.unseen) { box-shadow: 1px 0 var(--walked) }  /* hides the seam between two walks */
 .unseen {
   z-index: 1; min-width: 3px;  /* so that even one missed meter shows */
   background: repeating-linear-gradient(135deg, var(--unseen) 0 5px, var(--unseen-stripe) 5px 10px);

@@ -4,17 +4,33 @@ import ../../share/span { Span }
 import ../../src/board { SectionView }
 import ../../src/spot_board { SpotView }
 import ./spot_parts { due_text, spot_title }
-import ./strip_layout { lanes, place, ticks, width }
+import ./strip_layout { lanes, place, row_of, sections_per_row, ticks, width }
 
 // Pins that are closer than this, in percent of the strip, are drawn one above the other.
 const pin_gap = 4.5
 const pin_gap_on_phone = 11.0
 
-// `sections` are in order along the dike.
+// `sections` are in order along the dike. A long dike goes on over several rows, as a text does.
 pub view Strip(sections: [SectionView], spots: [SpotView]) {
+  if sections.is_empty() { return }
+
+  per_row = sections_per_row(sections.size)
+  starts = sections.chunks(per_row).map(row => Int(row[0].span.from))
+
+  <figure class="strip" aria-label="The dike as a strip">
+    for i, row in sections.chunks(per_row) key i {
+      <StripRow sections={row} spots={spots.filter(spot => row_of(starts, middle(spot)) == i)}/>
+    }
+    <Legend/>
+  </figure>
+}
+
+fn middle(spot: SpotView) -> Int { (spot.from + spot.to) / 2 }
+
+view StripRow(sections: [SectionView], spots: [SpotView]) {
   extent = extent_of(sections, spots) else return
 
-  <figure class="strip" aria-label="The dike, {extent.text()}">
+  <div class="strip-row" role="group" aria-label={extent.text()}>
     <Pins extent={extent} spots={spots}/>
     <div class="band">
       for section in sections { <Stretches extent={extent} section={section}/> }
@@ -25,8 +41,7 @@ pub view Strip(sections: [SectionView], spots: [SpotView]) {
       }
     </div>
     if sections.size > 1 { <SectionNames extent={extent} sections={sections}/> }
-    <Legend/>
-  </figure>
+  </div>
 }
 
 // It takes in every spot, even one whose section has been removed.
@@ -52,7 +67,7 @@ pub view Stretches(extent: Span, section: SectionView) {
 }
 
 view Pins(extent: Span, spots: [SpotView]) {
-  places = spots.map(spot => place(extent, (spot.from + spot.to) / 2))
+  places = spots.map(spot => place(extent, middle(spot)))
   (wide, narrow) = (lanes(places, pin_gap), lanes(places, pin_gap_on_phone))
 
   <div class="pins" style.--wide={wide.max() else 0} style.--narrow={narrow.max() else 0}>

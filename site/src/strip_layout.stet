@@ -4,6 +4,21 @@ import ../../share/span { Span }
 pub fn place(extent: Span, meter: Int) -> F64 { width(extent, meter - extent.from) }
 pub fn width(extent: Span, length: Int) -> F64 { 100.0 * F64(length) / F64(extent.length()) }
 
+const most_sections_per_row = 8
+
+// Shares the sections evenly among as few rows as will hold them.
+pub fn sections_per_row(count: Int) -> Int {
+  require count > 0
+
+  count.ceil_div(count.ceil_div(most_sections_per_row))
+}
+
+// The row that a position is drawn in, given where each starts. One that's before them all goes in
+// the first.
+pub fn row_of(starts: [Int], meter: Int) -> Int {
+  starts.find_last_where(start => start <= meter) else 0
+}
+
 // Round positions to label the ruler with. There are at most nine.
 pub fn ticks(extent: Span) -> List<Int> {
   step = round_step(extent.length().ceil_div(8))
@@ -36,6 +51,8 @@ pub fn lanes(places: [F64], gap: F64) -> List<Int> {
   given
 }
 
+expect [1, 8, 9, 60].map(sections_per_row) == [1, 8, 5, 8]
+expect [0, 100, 499, 500, 9_000].map(meter => row_of([100, 500], meter)) == [0, 0, 0, 1, 1]
 expect place(Span { from: 1_000, to: 1_600 }, 1_150) == 25.0
 expect ticks(Span { from: 0, to: 1_600 }) == [0, 200, 400, 600, 800, 1_000, 1_200, 1_400, 1_600]
 expect ticks(Span { from: 1_250, to: 4_100 }) == [1_500, 2_000, 2_500, 3_000, 3_500, 4_000]
