@@ -43,6 +43,9 @@ test "the figures count what's overdue, worsening, unseen and held" {
     expect tab.count(css(".own-section")) == 0
     expect crew.ann.open_tab("/").texts(css(".own-section p"))
       == ["You're patrolling Mill. 600 m unseen."]
+
+    crew.bo.send(Server.patrol.claim_section(crew.sluice))
+    expect becomes_true(5s, () => tab.texts(css(".stats dd"))[6..] == ["2 of 2", "0 free to claim"])
   })
 }
 
@@ -69,6 +72,7 @@ test "a section's screen has only its own spots and walks, on a strip of its own
     tab = crew.bo.open_tab("/sections/{crew.mill}")
     expect tab.texts(css(".spots .row-title")) == ["Leak at 80 m"]
     expect tab.texts(css(".walks strong")) == ["600–800 m", "400–700 m"]
+    expect tab.count(css(".walks button")) == 0 and not tab.is_visible("Record walk")
     expect tab.texts(css(".stretches small"))[..2]
       == ["Last walked 4 hours ago", "No walk in the last two days"]
     expect drawn_at(tab, ".stem").starts_with("left: 8%")

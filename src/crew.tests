@@ -1,9 +1,12 @@
 // What most scenes start from.
+import calls { Edit }
 import server/scenarios { TestClient }
+import ../share/plan { Plan }
 import ../share/trouble { Severity }
 import ./account { signed_in }
 import ./board { SectionView }
 import ./people { invited }
+import ./planning
 import ./sections { Details }
 import ./sightings { Filed }
 import ./spot_board { SpotView }
@@ -17,6 +20,12 @@ pub fn gather_crew() -> Crew {
   mill = officer.send(Server.sections.add(Details { name: "Mill", from: 0, to: 1_000 }))
   sluice = officer.send(Server.sections.add(Details { name: "Sluice", from: 1_000, to: 1_600 }))
   Crew { officer, ann: invited("ann").0, bo: invited("bo").0, mill, sluice }
+}
+
+pub fn Crew.set_plan(self, changed: Plan) {
+  _ = @officer.send(
+    Server.planning.update(Edit.of(@officer.send(Server.planning.current()), changed))
+  )
 }
 
 pub fn Crew.section(self, id: Str) -> SectionView {

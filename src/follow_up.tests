@@ -1,5 +1,6 @@
 import test_tabs { css }
 import server/scenarios { becomes_true, kill, start, wait }
+import ../share/plan { Plan, Rechecks }
 import ./crew { Crew, gather_crew, report_leak }
 import ./main { play }
 import ./spot_board
@@ -57,6 +58,20 @@ test "only an officer can close a spot, or reopen it" {
     crew.officer.send(reopening)
     expect crew.officer.send(closing) fails e and e.message == has_news
     expect crew.spots().map(it => it.minutes_left) == [-30]
+  })
+}
+
+test "a recheck and a reopening follow the recheck times as they are by then" {
+  play(() => {
+    crew = gather_crew()
+    _ = report_leak(crew.ann, 500, :serious)
+    crew.officer.send(Server.follow_up.close(as_now(crew, 1), :fixed, ""))
+    crew.set_plan(Plan { rechecks: Rechecks { serious: 30 } })
+    wait(10m)
+    crew.officer.send(Server.follow_up.reopen(as_now(crew, 1)))
+    expect crew.spots().map(it => it.minutes_left) == [20]
+    crew.ann.send(Server.follow_up.recheck(as_now(crew, 1), :serious, ""))
+    expect crew.spots().map(it => it.minutes_left) == [30]
   })
 }
 
@@ -119,11 +134,12 @@ test "the list of all spots has the closed ones last" with test_tabs {
   play(() => {
     crew = gather_crew()
     for position in [100, 500, 1_200] { _ = report_leak(crew.bo, position, :minor) }
-    _ = report_leak(crew.bo, 1_210, :serious)
+    _ = (report_leak(crew.bo, 1_210, :serious), report_leak(crew.bo, 100, :critical))
     crew.officer.send(Server.follow_up.close(as_now(crew, 1), :false_alarm, ""))
     tab = crew.ann.open_tab("/spots")
     expect tab.texts(css("td .spot-number")) == ["3", "2", "1"]
-    expect tab.texts(css("td:nth-child(4)")) == ["2", "1", "1"]
+    expect tab.texts(css("td:nth-child(4)")) == ["2", "1", "2"]
+    expect tab.texts(css("td .badge")) == ["Serious", "Worsening", "Minor", "Critical"]
     expect tab.texts(css("td .due")) == ["Due in 1 h", "Due in 4 h", "False alarm"]
     tab.type("Search", "sluice")
     expect tab.texts(css("td .spot-number")) == ["3"]

@@ -51,6 +51,14 @@ test "a newcomer sees the dike only once an officer has let them in" with scenar
   })
 }
 
+test "a newcomer who has been turned away no longer counts as waiting" with scenarios {
+  play(() => {
+    (officer, _, _) = (signed_in("admin"), joined("ann"), joined("mal"))
+    officer.send(Server.people.set_disabled(id_of(officer, "mal"), true))
+    expect officer.send(Server.people.waiting_count()) == 1
+  })
+}
+
 test "a volunteer can't invite anyone, give a role, or disable anyone" with scenarios {
   play(() => {
     ((ann, ann_id), (_, bo_id)) = (invited("ann"), invited("bo"))

@@ -1,11 +1,10 @@
 import tasks
 import test_tabs { BrowserTab, css }
 import server/scenarios { wait }
-import ../share/plan
+import ../share/plan { Plan, Rechecks }
 import ./account { signed_in }
 import ./crew { gather_crew, report_leak }
 import ./main { play }
-import ./planning
 
 with scenarios
 
@@ -53,13 +52,23 @@ test "a report has to be on the dike" {
   })
 }
 
+test "reports follow the officer's own reach and recheck times" {
+  play(() => {
+    crew = gather_crew()
+    crew.set_plan(Plan { reach: 100, rechecks: Rechecks { minor: 90, serious: 45 } })
+    _ = (report_leak(crew.ann, 100, :minor), report_leak(crew.ann, 200, :serious))
+    _ = report_leak(crew.ann, 301, :minor)
+    expect crew.spots().map(it => (it.from, it.to, it.minutes_left))
+      == [(100, 200, 45), (301, 301, 90)]
+  })
+}
+
 test "a shorter recheck time applies at once, and a longer one doesn't put anything off" {
   play(() => {
     crew = gather_crew()
     _ = (report_leak(crew.ann, 100, :minor), report_leak(crew.ann, 500, :critical))
     wait(10m)
-    changed = plan.Plan { rechecks: plan.Rechecks { minor: 90, critical: 45 } }
-    _ = crew.officer.send(Server.planning.update(calls.Edit.of(plan.Plan {}, changed)))
+    crew.set_plan(Plan { rechecks: Rechecks { minor: 90, critical: 45 } })
     expect crew.spots().map(it => (it.number, it.minutes_left)) == [(2, 10), (1, 80)]
   })
 }

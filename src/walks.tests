@@ -1,5 +1,6 @@
 import test_tabs { BrowserTab, css }
 import server/scenarios { wait }
+import ../share/plan { Plan }
 import ./crew { Crew, gather_crew }
 import ./main { play }
 import ./sections { Details }
@@ -36,6 +37,8 @@ test "a walk counts for as long as the plan says" {
     expect walked_in(crew, crew.mill) == 550
     wait(1m)
     expect walked_in(crew, crew.mill) == 250
+    crew.set_plan(Plan { walk_minutes: 119 })
+    expect walked_in(crew, crew.mill) == 0
   })
 }
 
