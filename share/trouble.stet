@@ -14,7 +14,13 @@ pub table Severity | label: Str {
 
 pub fn Severity.is_worse_than(self, other: Severity) -> Bool { Int(self) > Int(other) }
 
-claim Severity.critical.is_worse_than(:serious) and Severity.serious.is_worse_than(:minor)
+// The rules and the code both compare severities this way, so only this would notice a slip in it.
+claim every one: Severity {
+  every other: Severity {
+    one.is_worse_than(other)
+      == ((one, other) is (:serious, :minor) | (:critical, :minor) | (:critical, :serious))
+  }
+}
 
 // Why an officer closed a spot.
 pub table Outcome | label: Str {
