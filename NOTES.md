@@ -12,7 +12,7 @@ Who may see and do what:
 - A volunteer sees the whole dike, its trouble spots and its log. They claim sections, record their walks, report trouble and recheck spots.
 - A duty officer can do all that too. Only an officer enters the sections and the recheck times, takes a section from someone else, and manages people.
 - Only an officer can close a trouble spot, or reopen one.
-- Only you and the officers can see your email address and your phone number.
+- Only you and the officers can see your email address and your phone number. The duty phone in the plan is for the whole crew.
 
 The patrol:
 - No meter of the dike is in two sections.
@@ -30,7 +30,7 @@ The patrol:
 - An officer can demote or disable any other officer, but not themselves. Someone who is invited needn't wait to be let in.
 - Two sections can't have the same name. There may be a gap between two, as for a sluice, and its meters count as neither walked nor unseen.
 - A volunteer may hold several sections, and keeps each until they or an officer release it. Disabling someone releases theirs. A section can't be removed while it's held.
-- A walk counts from when it's recorded, and can be entered in either direction. Its walker or an officer can take it back, and the log keeps both.
+- A walk counts from when it's recorded, for as long as the plan says now, and can be entered in either direction. Its walker or an officer can take it back, and the log keeps both.
 - Anyone in the crew can report trouble anywhere between the dike's first and last meter, without holding the section.
 - A report joins the nearest open spot that's within reach of either end, whatever its kind or section, and widens it. Of two that are as near, it joins the older. Two spots are never merged, and a report near a closed one opens a new one.
 - Among the overdue spots the worst is first, and then the one that has waited longest. The rest follow by when they're due.
