@@ -35,7 +35,7 @@ The patrol:
 - A report joins the nearest open spot that's within reach of either end, whatever its kind or section, and widens it. Of two that are as near, it joins the older. Two spots are never merged, and a report near a closed one opens a new one.
 - Among the overdue spots the worst is first, and then the one that has waited longest. The rest follow by when they're due.
 - A spot is marked as worsening from when its severity rises, until a recheck finds it milder, or finds it the same a whole interval later.
-- A shorter recheck time applies to the open spots at once. A longer one waits for each spot's next recheck.
+- A shorter recheck time applies to the open spots at once, counting from when each was last rated. A spot that has got worse is also due as soon as it would have been if it hadn't. A longer time waits for each spot's next recheck.
 - A recheck or a closing is refused once if the spot has news that the person hadn't seen. The server never refuses a recheck of an open spot that finds it worse.
 - An officer closes a spot as fixed or as a false alarm. A reopened spot is due when it was before, so it may be overdue at once.
 - The log's screen has the latest 1,000 entries, and its download has them all.

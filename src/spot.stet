@@ -15,7 +15,12 @@ pub data Spot {
   worsened_at: Moment? = none,  // It's marked as worsening for as long as this is set.
   sightings: Int = 1,
   outcome: Outcome? = none,  // It's open for as long as this is none.
+  // The milder ratings that it has had since it was opened, or since a recheck last found it no
+  // worse. Their clocks keep running, so that a new plan finds it due as soon as they'd have been.
+  outgrown: List<Rating> = [],
 } where from <= to
+
+pub data Rating { severity: Severity, at: Moment }
 
 pub data Report { position: Meter, kind: Kind, severity: Severity }
 
@@ -74,6 +79,7 @@ pub fn Spot.with_recheck(self, found: Severity, now: Moment, rechecks: Rechecks)
     due: now + interval,
     worsened_at: if is_unsettled { @worsened_at } else { none },
     sightings: @sightings + 1,
+    outgrown: [],
   }
 }
 
@@ -82,15 +88,26 @@ pub fn Spot.with_recheck(self, found: Severity, now: Moment, rechecks: Rechecks)
 fn Spot.with_sighting(self, seen: Severity, now: Moment, rechecks: Rechecks) -> Spot {
   spot = Spot { ..self, due: min(@due, now + rechecks.interval(seen)), sightings: @sightings + 1 }
   if not seen.is_worse_than(@severity) { return spot }
-  Spot { ..spot, severity: seen, rated_at: now, worsened_at: now }
+  outgrown = @outgrown + [Rating { severity: @severity, at: @rated_at }]
+  Spot { ..spot, severity: seen, rated_at: now, worsened_at: now, outgrown }
 }
 
 // When the plan changes, a shorter interval applies at once, and a longer one waits for the next
 // recheck.
 pub fn Spot.with_plan(self, rechecks: Rechecks) -> Spot {
+  claim identical(result, Spot { ..self, due: result.due })
   claim result.due <= @due and result.due <= @rated_at + rechecks.interval(@severity)
+  claim every rating in @outgrown { result.due <= rating.at + rechecks.interval(rating.severity) }
+  claim result.due == @due
+    or result.due == @rated_at + rechecks.interval(@severity)
+    or any rating in @outgrown { result.due == rating.at + rechecks.interval(rating.severity) }
 
-  Spot { ..self, due: min(@due, @rated_at + rechecks.interval(@severity)) }
+  var due = min(@due, @rated_at + rechecks.interval(@severity))
+  for rating in @outgrown {
+    due = min(due, rating.at + rechecks.interval(rating.severity))
+  }
+
+  Spot { ..self, due }
 }
 
 // Nobody ever buys time by saying that things are worse: whatever a spot is like, the worse of two
@@ -106,6 +123,23 @@ pub proof fn worse_is_never_later(
   claim spot.with_report(bad, now, rechecks).due <= spot.with_report(mild, now, rechecks).due
   claim spot.with_recheck(bad.severity, now, rechecks).due
     <= spot.with_recheck(mild.severity, now, rechecks).due
+}
+
+// Nor do they if the officer changes the plan afterward.
+pub proof fn worse_is_never_later_under_a_new_plan(
+  spot: Spot,
+  mild: Report,
+  bad: Report,
+  now: Moment,
+  rechecks: Rechecks,
+  next: Rechecks,
+) {
+  require bad.severity.is_worse_than(mild.severity)
+  claim spot.with_report(bad, now, rechecks).with_plan(next).due <= spot.with_plan(next).due
+  claim spot.with_report(bad, now, rechecks).with_plan(next).due
+    <= spot.with_report(mild, now, rechecks).with_plan(next).due
+  claim spot.with_recheck(bad.severity, now, rechecks).with_plan(next).due
+    <= spot.with_recheck(mild.severity, now, rechecks).with_plan(next).due
 }
 
 // The open spot that a report at this position joins. Of two that are as near, it's the first.

@@ -48,6 +48,16 @@ test "a new plan counts from when the spot was last rated, and never puts off it
   expect spot.with_plan(Rechecks { serious: 120 }).due == minute(70)
 }
 
+test "a spot that got worse is due under a new plan as soon as if it hadn't" {
+  serious = spot_of(leak(:minor)).with_report(leak(:serious), minute(50), usual)
+  critical = serious.with_recheck(:critical, minute(55), usual)
+  expect each(copy serious, copy critical).with_plan(Rechecks { minor: 60 }).due == minute(60)
+
+  // A recheck that finds it no worse restarts every clock.
+  confirmed = serious.with_recheck(:serious, minute(55), usual)
+  expect confirmed.with_plan(Rechecks { minor: 60 }).due == minute(115)
+}
+
 test "a report joins the nearest open spot within reach, and the first of two that are as near" {
   closed = Spot { ..spot_of(leak(:minor, 520), number: 3), outcome: :fixed }
   spots = [spot_of(leak(:minor, 500)), spot_of(leak(:minor, 540), number: 2), closed]
