@@ -24,6 +24,13 @@ pub fn Rechecks.minutes(self, severity: Severity) -> Minutes {
 
 pub fn Rechecks.interval(self, severity: Severity) -> Duration { 1m * @minutes(severity) }
 
+// The rules and the code both get their intervals this way, so only this would notice a slip in it.
+pub proof fn intervals_are_as_entered(rechecks: Rechecks) {
+  claim rechecks.interval(:minor).ms() == rechecks.minor * 60_000
+  claim rechecks.interval(:serious).ms() == rechecks.serious * 60_000
+  claim rechecks.interval(:critical).ms() == rechecks.critical * 60_000
+}
+
 pub proof fn worse_is_rechecked_as_often(rechecks: Rechecks, one: Severity, other: Severity) {
   claim if one.is_worse_than(other) { rechecks.interval(one) <= rechecks.interval(other) }
 }

@@ -92,6 +92,18 @@ pub fn walk_to_take_back(db: State, user: User, id: Str) -> Walk {
 
 // The oldest is first.
 pub fn open_spots(db: State, user: User) -> List<Spot> {
+  claim if succeeds {
+    every _, saved in db.spots.contents() {
+      if saved.outcome is none { result.has(saved) }
+    }
+  }
+
+  claim if succeeds {
+    every found in result {
+      found.outcome is none and any _, saved in db.spots.contents() { saved == found }
+    }
+  }
+
   check_is_crew(user)
   db.spots.all_by(it => it.open).values()
 }

@@ -22,6 +22,11 @@ pub data SectionDetail { section: SectionView, walks: List<WalkView>, spots: Lis
 const lookback = 48h
 
 export query dike(user: User, db: State, now: Now) -> Dike {
+  claim if succeeds {
+    spot_board.lists_open_spots(result.spots, db, now, none)
+      and spot_board.is_urgent_first(result.spots)
+  }
+
   walks = access.walks_since(db, user, now - lookback)
   sections =
     access.sections(db, user).map(((id, saved)) => section_view(db, user, now, id, saved, walks))
@@ -34,6 +39,11 @@ export query dike(user: User, db: State, now: Now) -> Dike {
 }
 
 export query section(user: User, db: State, now: Now, id: Text) -> SectionDetail {
+  claim if succeeds {
+    spot_board.lists_open_spots(result.spots, db, now, result.section.span)
+      and spot_board.is_urgent_first(result.spots)
+  }
+
   saved = access.section(db, user, id)
   walks = access.walks_since(db, user, now - lookback)
   since = db.plan.walks_count_since(now)

@@ -38,6 +38,7 @@ pub fn Spot.distance_to(self, position: Meter) -> Int {
 
 pub fn first_sighted(number: Int, report: Report, now: Moment, rechecks: Rechecks) -> Spot {
   claim result.due == now + rechecks.interval(report.severity)
+  claim result.severity == report.severity and result.worsened_at is none
 
   Report { position, kind, severity } = report
   due = now + rechecks.interval(severity)
@@ -51,6 +52,8 @@ pub fn Spot.with_report(self, report: Report, now: Moment, rechecks: Rechecks) -
   claim result.due <= now + rechecks.interval(report.severity)
   claim not report.severity.is_worse_than(result.severity)
   claim result.from <= report.position <= result.to and result.from <= @from and @to <= result.to
+  claim result.worsened_at
+    == if report.severity.is_worse_than(@severity) { some(now) } else { @worsened_at }
 
   var spot = @with_sighting(report.severity, now, rechecks)
   spot.from = min(@from, report.position)
@@ -65,6 +68,14 @@ pub fn Spot.with_recheck(self, found: Severity, now: Moment, rechecks: Rechecks)
     result.due == min(@due, now + rechecks.interval(found)) and result.worsened_at == now
   } else {
     result.due == now + rechecks.interval(found)
+  }
+
+  claim if @severity.is_worse_than(found) { result.worsened_at is none }
+  claim if found == @severity {
+    result.worsened_at == match @worsened_at {
+      some(at) if now < at + rechecks.interval(found) => some(at)
+      else => none
+    }
   }
 
   if found.is_worse_than(@severity) { return @with_sighting(found, now, rechecks) }
@@ -159,7 +170,8 @@ pub fn nearest(spots: [Spot], position: Meter, reach: Int) -> Spot? {
   near.min_by(spot => spot.distance_to(position))
 }
 
-// The overdue spots come first, from the worst down. The rest follow in the order that they're due.
+// The overdue spots come first, from the worst down, and then by how long they've waited. The rest
+// follow in the order that they're due. spot_board.stet claims that of the lists that are sent.
 pub fn by_urgency(spots: [Spot], now: Moment) -> List<Spot> {
   claim is_permutation(result, spots)
   claim every i in 1..result.size {

@@ -38,6 +38,10 @@ export query all(user: User, db: State, now: Now) -> List<SpotView> {
 pub data SpotDetail { spot: SpotView, seen: SeenSpot, history: List<Line>, may_close: Bool }
 
 export query one(user: User, db: State, now: Now, number: Int) -> SpotDetail {
+  claim if succeeds {
+    db.spots.row(number) is some(saved) and shows(result.spot, saved, now)
+  }
+
   SpotDetail {
     spot: spot_view(access.one_spot(db, user, number), access.sections(db, user), now),
     seen: SeenSpot(db, number),
@@ -55,12 +59,18 @@ export query nearby(user: User, db: State, now: Now, position: Meter?) -> SpotVi
 
 // The open spots that touch `span`, or else all of them, with the most urgent first.
 pub fn urgent_first(db: State, user: User, now: Moment, span: Span? = none) -> List<SpotView> {
+  claim if succeeds {
+    lists_open_spots(result, db, now, span) and is_urgent_first(result)
+  }
+
   spots = access.open_spots(db, user).filter(it => span is not some(part) or it.touches(part))
   sections = access.sections(db, user)
   spot.by_urgency(spots, now).map(saved => spot_view(saved, sections, now))
 }
 
 fn spot_view(saved: Spot, sections: [(Text, Section)], now: Moment) -> SpotView {
+  claim shows(result, saved, now)
+
   touched = sections.filter(((_, section)) => saved.touches(section.span))
   SpotView {
     number: saved.number,
@@ -75,5 +85,54 @@ fn spot_view(saved: Spot, sections: [(Text, Section)], now: Moment) -> SpotView 
     due: saved.due,
     sightings: saved.sightings,
     outcome: saved.outcome,
+  }
+}
+
+// ## What the claims say
+
+// What the officer acts on is true of the saved spot. It's overdue from the moment that it's due.
+spec fn shows(shown: SpotView, saved: Spot, now: Moment) -> Bool {
+  is_open = saved.outcome is none
+  (shown.number, shown.from, shown.to) == (saved.number, saved.from, saved.to)
+    and (shown.severity, shown.due, shown.outcome) == (saved.severity, saved.due, saved.outcome)
+    and shown.is_overdue == (is_open and now >= saved.due)
+    and shown.is_worsening == (is_open and saved.worsened_at is not none)
+    and if is_open {
+      0 <= shown.minutes_left * 60_000 - (saved.due - now).ms() < 60_000
+    }
+}
+
+spec fn is_wanted(saved: Spot, span: Span?) -> Bool {
+  saved.outcome is none
+    and if span is some(part) { saved.from <= part.to and saved.to >= part.from }
+}
+
+// No open spot is left out, and nothing else is listed.
+pub spec fn lists_open_spots(listed: [SpotView], db: State, now: Moment, span: Span?) -> Bool {
+  (every _, saved in db.spots.contents() {
+    if is_wanted(saved, span) {
+      any shown in listed { shows(shown, saved, now) }
+    }
+  })
+    and every shown in listed {
+      any _, saved in db.spots.contents() { is_wanted(saved, span) and shows(shown, saved, now) }
+    }
+}
+
+pub spec fn is_urgent_first(listed: [SpotView]) -> Bool {
+  every j in 0..listed.size {
+    every i in 0..j { may_come_before(listed[i], listed[j]) }
+  }
+}
+
+// The overdue spots come first, from the worst down, and then by how long they've waited. The rest
+// follow in the order that they're due.
+spec fn may_come_before(first: SpotView, second: SpotView) -> Bool {
+  match (first.is_overdue, second.is_overdue) {
+    (true, true) => first.severity.is_worse_than(second.severity)
+      or (first.severity == second.severity and first.due <= second.due)
+    (true, false) => true
+    (false, true) => false
+    (false, false) => first.due <= second.due
   }
 }
