@@ -45,6 +45,8 @@ pub fn section(db: State, user: User, id: Str) -> Section {
 
 // Each section and its id, in order along the dike.
 pub fn sections(db: State, user: User) -> List<(Text, Section)> {
+  claim if succeeds { is_permutation(result, db.sections.entries()) }
+
   check_is_crew(user)
   db.sections.all().to_list().sorted_by(((_, section)) => section.span.from)
 }
@@ -72,6 +74,16 @@ pub fn check_may_release(user: User, hold: Hold) {
 
 // Each walk and its id, oldest first.
 pub fn walks_since(db: State, user: User, since: Moment) -> List<(Text, Walk)> {
+  claim if succeeds {
+    every id, walk in db.walks.contents() {
+      if walk.at >= since { result.has((id, walk)) }
+    }
+  }
+
+  claim if succeeds {
+    every found in result { db.walks.row(found.0) == found.1 }
+  }
+
   check_is_crew(user)
   db.walks.all_by(it => it.at).from(since).to_list()
 }

@@ -9,7 +9,7 @@ pub data Stretch { span: Span, last_walked: Moment?, is_walked: Bool }
 
 pub data Coverage { stretches: List<Stretch>, walked: Int, unseen: Int }
 
-spec fn was_walked(meter: Int, passes: [Pass], since: Moment) -> Bool {
+pub spec fn was_walked(meter: Int, passes: [Pass], since: Moment) -> Bool {
   any pass in passes { pass.at > since and pass.span.from <= meter < pass.span.to }
 }
 

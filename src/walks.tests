@@ -42,6 +42,26 @@ test "a walk counts for as long as the plan says" {
   })
 }
 
+test "under the longest plan a walk counts for a day, and its time is shown for two" {
+  play(() => {
+    crew = gather_crew()
+    crew.ann.send(Server.patrol.claim_section(crew.mill))
+    crew.ann.send(Server.walks.record(crew.mill, 0, 400))
+    wait(24h - 1m)
+    expect walked_in(crew, crew.mill) == 0
+    crew.set_plan(Plan { walk_minutes: 1_440 })
+    expect walked_in(crew, crew.mill) == 400
+    wait(1m)
+    expect walked_in(crew, crew.mill) == 0
+
+    // The page says "No walk in the last two days" of a stretch that has no time.
+    wait(24h - 1m)
+    expect crew.section(crew.mill).coverage.stretches[0].last_walked is not none
+    wait(2m)
+    expect crew.section(crew.mill).coverage.stretches[0].last_walked is none
+  })
+}
+
 test "walked meters stay where they are when a section is split" {
   play(() => {
     crew = gather_crew()
