@@ -1,8 +1,9 @@
 // Each function says whether a change, from `before` to `after`, keeps one rule. `State.rules` runs
 // them all on every change. A row's `was` is none if it's new, and its `now` if it's removed.
 import server/saved_state { Tx }
-import ./records { Walk }
+import ./records { Deed, Entry, Walk }
 import ./roles { is_crew, is_officer }
+import ./spot { Spot }
 import ./state { State }
 
 pub fn names_are_own(before: State, after: State, tx: Tx) -> Bool {
@@ -65,4 +66,63 @@ pub fn log_only_grows(before: State, after: State, tx: Tx) -> Bool {
   after.log.all_changes(before.log, (_, was, now) => {
     was is none and is_crew(tx.role) and now?.author_id == tx.user_id and now?.at == tx.now
   })
+}
+
+pub fn setup_is_logged(before: State, after: State) -> Bool {
+  sections_are_logged = after.sections.all_changes(before.sections, (id, was, now) => {
+    section = now else return logs(before, after, :removed_section(id))
+    is_same = was?.name == section.name and was?.span == section.span
+    is_same or logs(before, after, :set_section(id))
+  })
+
+  sections_are_logged and (after.plan == before.plan or logs(before, after, :set_plan))
+}
+
+pub fn patrol_is_logged(before: State, after: State) -> Bool {
+  holds_are_logged = after.sections.all_changes(before.sections, (id, was, now) => {
+    was?.hold == now?.hold
+      or logs(before, after, if now?.hold is none { :released(id) } else { :claimed(id) })
+  })
+
+  holds_are_logged and after.walks.all_changes(before.walks, (id, _, now) => {
+    logs(before, after, if now is none { :took_back(id) } else { :walked(id) })
+  })
+}
+
+pub fn trouble_is_logged(before: State, after: State) -> Bool {
+  after.spots.all_changes(before.spots, (number, was, now) => {
+    later = now else return true
+    earlier = was else return logs_report(before, after, number)
+    outcome_is_logged = later.outcome == earlier.outcome
+      or logs(before, after, if later.outcome is none { :reopened } else { :closed }, number)
+
+    // A new plan can move a recheck. It takes a sighting to change anything else.
+    is_sighted = later != Spot { ..earlier, due: later.due, outcome: later.outcome }
+    outcome_is_logged
+      and (not is_sighted
+        or logs_report(before, after, number)
+        or logs(before, after, :rechecked, number))
+  })
+}
+
+// These read only the change's own entries, however long the log is.
+
+fn logs(before: State, after: State, deed: Deed, spot_number: Int? = none) -> Bool {
+  claim if times_logged(before, after, deed, spot_number) is some(times) { result == (times > 0) }
+
+  after.log.total_change(before.log, entry => count_of(entry, deed, spot_number)) > 0
+}
+
+pub spec fn times_logged(before: State, after: State, deed: Deed, spot_number: Int?) -> Int? {
+  after.log.sum_change(before.log, entry => count_of(entry, deed, spot_number))
+}
+
+fn count_of(entry: Entry, deed: Deed, spot_number: Int?) -> Int {
+  if entry.deed == deed and entry.spot_number == spot_number { 1 } else { 0 }
+}
+
+fn logs_report(before: State, after: State, number: Int) -> Bool {
+  after.log.total_change(before.log, entry => {
+    if entry.deed is some(:reported(_)) and entry.spot_number == number { 1 } else { 0 }
+  }) > 0
 }

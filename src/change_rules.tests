@@ -4,143 +4,208 @@ import server/private_rows { Private }
 import ../share/span { Span }
 import ./records { Entry, Hold, Section }
 import ./roles { Role }
-import ./spot { Spot }
 
-// Returns whether the rules let `user_id` make this edit, starting from a State in which Ann
-// holds Mill and has walked it, Weir is free, there's a serious leak, and the log has one entry.
-fn is_allowed(user_id: Str, role: Int = Role.volunteer.rank(), make_edit: fn(edit State)) -> Bool {
-  var before = State {}
-  before.sections.insert("mill", Section {
+data Person { id: Text, role: Role }
+
+const ann = Person { id: "ann", role: :volunteer }
+const bo = Person { id: "bo", role: :volunteer }
+const officer = Person { id: "olga", role: :officer }
+const newcomer = Person { id: "nia", role: :newcomer }
+
+// The time of each change.
+const now = Moment.epoch() + 10h
+
+const allowed = "allowed"
+
+// Ann holds Mill and has walked it, Weir is free, spot 1 is a serious leak, spot 2 has been fixed,
+// and the log has one entry.
+fn usual_state() -> State {
+  var db = State {}
+  db.sections.insert("mill", Section {
     name: "Mill",
     span: Span { from: 0, to: 1_000 },
     hold: hold_by("ann"),
   })
 
-  before.sections.insert("weir", Section { name: "Weir", span: Span { from: 2_000, to: 3_000 } })
-  before.walks.insert("first", walk_by("ann"))
-  before.spots.insert(1, leak)
-  before.log.insert("first", entry_by("ann"))
-  var after = copy before, tx = saved_state.fake_tx(user_id, Moment.epoch(), role)
+  db.sections.insert("weir", Section { name: "Weir", span: Span { from: 2_000, to: 3_000 } })
+  db.walks.insert("first", walk_by("ann"))
+  db.spots.insert(1, leak)
+  db.spots.insert(2, Spot { ..leak, number: 2, outcome: :fixed })
+  db.log.insert("first", Entry { ..entry_by("ann"), deed: :claimed("weir") })
+  db
+}
+
+// Returns the name of the first rule that this edit breaks, so that a test can't pass because some
+// other rule refused it. If there's a `deed`, the change logs it too.
+fn Person.tries(self, deed: Deed?, make_edit: fn(edit State), spot_number: Int? = none) -> Text {
+  before = usual_state()
+  var after = copy before, tx = saved_state.fake_tx(@id, now, @role.rank())
   make_edit(edit after)
+  if deed is some(done) {
+    severity = spot_number.map(number => after.spots.get(number)?.severity else :minor)
+    after.add_to_log(edit tx, done, "Did it", spot_number: spot_number, severity: severity)
+  }
+
   saved_state.run_rules(before, after, edit tx)
-  tx.broken_rule is none  // It's an Error, whose text() is the rule's message, or else its name.
+  if tx.broken_rule is some(broken) { "{broken.text()}" } else { allowed }
+}
+
+// Like `tries`, for a change that saves this spot.
+fn Person.saves(self, deed: Deed?, saved: Spot) -> Text {
+  @tries(deed, db => db.spots.put(saved.number, saved), spot_number: saved.number)
 }
 
 const leak = Spot {
   number: 1,
-  from: 500,
-  to: 500,
+  from: 490,
+  to: 510,
   kinds: [:leak],
   severity: :serious,
-  rated_at: Moment.epoch(),
-  due: Moment.epoch() + 1h,
+  rated_at: now - 50m,
+  due: now + 10m,
 }
 
-fn hold_by(volunteer_id: Str) -> Hold { Hold { volunteer_id, since: Moment.epoch() } }
+const new_leak = Spot { ..leak, number: 3, from: 500, to: 500, rated_at: now, due: now + 1h }
 
-fn set_hold(edit current: State, id: Str, hold: Hold?) {
-  _ = current.sections.update(id, section => { section.hold = hold })
+fn hold_by(volunteer_id: Str) -> Hold { Hold { volunteer_id, since: now } }
+
+fn set_hold(edit db: State, id: Str, hold: Hold?) {
+  _ = db.sections.update(id, section => { section.hold = hold })
 }
 
 fn walk_by(walker_id: Str) -> Walk {
-  Walk { section_id: "mill", walker_id, span: Span { from: 0, to: 1_000 }, at: Moment.epoch() }
+  Walk { section_id: "mill", walker_id, span: Span { from: 0, to: 1_000 }, at: now }
 }
 
 fn entry_by(author_id: Str) -> Entry {
-  Entry { at: Moment.epoch(), author_id, author: "Someone", topic: :patrol, text: "Claimed Mill" }
+  Entry { at: now, author_id, author: "Someone", topic: :patrol, text: "Claimed Mill" }
+}
+
+fn add_sluice(edit db: State, from: Int = 1_000) {
+  db.sections.put("sluice", Section { name: "Sluice", span: Span { from, to: 1_500 } })
 }
 
 test "only an officer can set someone else's name" {
-  expect is_allowed("ann", current => current.names.put("ann", "Ann"))
-  expect not is_allowed("bo", current => current.names.put("ann", "Ann"))
-  expect is_allowed("bo", Role.officer.rank(), current => current.names.put("ann", "Ann"))
+  rule = "only an officer can set someone else's name"
+  expect ann.tries(none, db => db.names.put("ann", "Ann")) == allowed
+  expect bo.tries(none, db => db.names.put("ann", "Ann")) == rule
+  expect officer.tries(none, db => db.names.put("ann", "Ann")) == allowed
 }
 
 test "everyone sets only their own phone number" {
-  expect is_allowed("ann", current => current.phones.put("ann", Private("ann", "112")))
-  expect not is_allowed("ann", current => current.phones.put("ann", Private("bo", "112")))
-  expect not is_allowed(
-    "bo",
-    Role.officer.rank(),
-    current => current.phones.put("ann", Private("ann", "112")),
-  )
+  rule = "everyone sets only their own phone number"
+  expect ann.tries(none, db => db.phones.put("ann", Private("ann", "112"))) == allowed
+  expect ann.tries(none, db => db.phones.put("ann", Private("bo", "112"))) == rule
+  expect officer.tries(none, db => db.phones.put("ann", Private("ann", "112"))) == rule
 }
 
-test "only an officer changes the plan" {
-  expect is_allowed("ann", Role.officer.rank(), current => current.plan.reach = 10)
-  expect not is_allowed("ann", current => current.plan.reach = 10)
-}
-
-test "only an officer changes the sections" {
-  next = Section { name: "Sluice", span: Span { from: 1_000, to: 1_500 } }
-  expect is_allowed("ann", Role.officer.rank(), current => current.sections.put("sluice", next))
-  expect not is_allowed("ann", current => current.sections.put("sluice", next))
-  expect not is_allowed("ann", current => current.sections.remove("mill"))
+test "only an officer changes the plan or the sections" {
+  rule = "only an officer changes the plan or the sections"
+  expect officer.tries(:set_plan, db => db.plan.reach = 10) == allowed
+  expect ann.tries(:set_plan, db => db.plan.reach = 10) == rule
+  expect officer.tries(:set_section("sluice"), db => add_sluice(edit db)) == allowed
+  expect ann.tries(:set_section("sluice"), db => add_sluice(edit db)) == rule
+  expect officer.tries(:removed_section("weir"), db => db.sections.remove("weir")) == allowed
+  expect ann.tries(:removed_section("mill"), db => db.sections.remove("mill")) == rule
 }
 
 test "no meter is in two sections" {
-  next = Section { name: "Sluice", span: Span { from: 999, to: 1_500 } }
-  expect not is_allowed("ann", Role.officer.rank(), current => current.sections.put("sluice", next))
+  rule = "no meter is in two sections"
+  expect officer.tries(:set_section("sluice"), db => add_sluice(edit db, from: 999)) == rule
 }
 
 test "a section is claimed for oneself, and is never taken over" {
-  officer = Role.officer.rank()
-  expect is_allowed("bo", current => set_hold(edit current, "weir", hold_by("bo")))
-  expect not is_allowed(
-    "bo",
-    Role.newcomer.rank(),
-    current => set_hold(edit current, "weir", hold_by("bo")),
-  )
-  expect not is_allowed("bo", officer, current => set_hold(edit current, "weir", hold_by("cy")))
-  expect not is_allowed("bo", officer, current => set_hold(edit current, "mill", hold_by("bo")))
+  rule = "a section is claimed for oneself, and is never taken over"
+  expect bo.tries(:claimed("weir"), db => set_hold(edit db, "weir", hold_by("bo"))) == allowed
+  expect newcomer.tries(:claimed("weir"), db => set_hold(edit db, "weir", hold_by("nia"))) == rule
+  expect officer.tries(:claimed("weir"), db => set_hold(edit db, "weir", hold_by("bo"))) == rule
+  expect officer.tries(:claimed("mill"), db => set_hold(edit db, "mill", hold_by("olga"))) == rule
 
-  expect is_allowed("ann", current => set_hold(edit current, "mill", none))
-  expect is_allowed("bo", officer, current => set_hold(edit current, "mill", none))
-  expect not is_allowed("bo", current => set_hold(edit current, "mill", none))
+  expect ann.tries(:released("mill"), db => set_hold(edit db, "mill", none)) == allowed
+  expect officer.tries(:released("mill"), db => set_hold(edit db, "mill", none)) == allowed
+  expect bo.tries(:released("mill"), db => set_hold(edit db, "mill", none)) == rule
 }
 
 test "only a section's holder records a walk in it" {
-  expect is_allowed("ann", current => current.walks.put("next", walk_by("ann")))
-  expect not is_allowed("bo", current => current.walks.put("next", walk_by(each("ann", "bo"))))
+  rule = "only a section's holder records a walk in it"
+  expect ann.tries(:walked("next"), db => db.walks.put("next", walk_by("ann"))) == allowed
+  expect bo.tries(:walked("next"), db => db.walks.put("next", walk_by(each("ann", "bo")))) == rule
 
   too_far = Walk { ..walk_by("ann"), span: Span { from: 0, to: 1_001 } }
-  postdated = Walk { ..walk_by("ann"), at: Moment.epoch() + 1h }
-  expect not is_allowed(
-    "ann",
-    current => current.walks.put("next", each(copy too_far, copy postdated)),
-  )
-  expect not is_allowed("ann", current => current.walks.put("first", postdated))
+  postdated = Walk { ..walk_by("ann"), at: now + 1h }
+  expect ann.tries(:walked("next"), db => db.walks.put("next", too_far)) == rule
+  expect ann.tries(:walked("next"), db => db.walks.put("next", postdated)) == rule
+  expect ann.tries(:walked("first"), db => db.walks.put("first", postdated)) == rule
 
-  expect is_allowed("ann", current => current.walks.remove("first"))
-  expect is_allowed("bo", Role.officer.rank(), current => current.walks.remove("first"))
-  expect not is_allowed("bo", current => current.walks.remove("first"))
+  expect ann.tries(:took_back("first"), db => db.walks.remove("first")) == allowed
+  expect officer.tries(:took_back("first"), db => db.walks.remove("first")) == allowed
+  expect bo.tries(:took_back("first"), db => db.walks.remove("first")) == rule
 }
 
 test "only the crew changes a spot, and nobody deletes one" {
-  expect is_allowed("bo", current => current.spots.put(2, leak))
-  expect not is_allowed("bo", Role.newcomer.rank(), current => current.spots.put(2, leak))
-  expect not is_allowed("bo", Role.officer.rank(), current => current.spots.remove(1))
+  rule = "only the crew changes a spot, and nobody deletes one"
+  expect bo.saves(:reported(500), new_leak) == allowed
+  expect newcomer.saves(:reported(500), new_leak) == rule
+  expect officer.tries(none, db => db.spots.remove(1)) == rule
 }
 
 test "only an officer closes or reopens a spot" {
-  fixed = Spot { ..leak, outcome: :fixed }
-  expect is_allowed("bo", Role.officer.rank(), current => current.spots.put(1, fixed))
-  expect not is_allowed("bo", current => current.spots.put(each(1, 2), fixed))
+  rule = "only an officer closes or reopens a spot"
+  expect officer.saves(:closed, Spot { ..leak, outcome: :fixed }) == allowed
+  expect bo.saves(:closed, Spot { ..leak, outcome: :fixed }) == rule
+  expect bo.saves(:reported(500), Spot { ..new_leak, outcome: :fixed }) == rule
+  expect officer.saves(:reopened, Spot { ..leak, number: 2 }) == allowed
+  expect bo.saves(:reopened, Spot { ..leak, number: 2 }) == rule
 }
 
 test "a worse sighting never delays a recheck" {
-  worse = Spot { ..leak, severity: :critical }
-  later = Spot { ..worse, due: leak.due + 1ms }
-  expect is_allowed("bo", current => current.spots.put(1, worse))
-  expect not is_allowed("bo", Role.officer.rank(), current => current.spots.put(1, later))
+  rule = "a worse sighting never delays a recheck"
+  worse = Spot { ..leak, severity: :critical, rated_at: now, worsened_at: now }
+  deed = each(Deed.reported(500), Deed.rechecked)
+  expect bo.saves(deed, worse) == allowed
+  expect officer.saves(deed, Spot { ..worse, due: leak.due + 1ms }) == rule
 }
 
 test "the log is only added to, in one's own name" {
-  officer = Role.officer.rank()
-  backdated = Entry { ..entry_by("bo"), at: Moment.epoch() - 1h }
-  expect is_allowed("bo", current => current.log.put("next", entry_by("bo")))
-  expect not is_allowed("bo", officer, current => current.log.put("next", entry_by("ann")))
-  expect not is_allowed("bo", officer, current => current.log.put("next", backdated))
-  expect not is_allowed("bo", officer, current => current.log.put("first", entry_by("bo")))
-  expect not is_allowed("ann", officer, current => current.log.remove("first"))
+  rule = "the log is only added to, in one's own name"
+  backdated = Entry { ..entry_by("olga"), at: now - 1h }
+  expect bo.tries(none, db => db.log.put("next", entry_by("bo"))) == allowed
+  expect newcomer.tries(none, db => db.log.put("next", entry_by("nia"))) == rule
+  expect officer.tries(none, db => db.log.put("next", entry_by("ann"))) == rule
+  expect officer.tries(none, db => db.log.put("next", backdated)) == rule
+  expect officer.tries(none, db => db.log.put("first", entry_by("olga"))) == rule
+  expect officer.tries(none, db => db.log.remove("first")) == rule
+}
+
+// The tests above have these same changes allowed, when they log the right deed.
+
+test "each change to the plan or a section is logged" {
+  rule = "each change to the plan or a section is logged"
+  deed = each(none, some(Deed.set_section("mill")))
+  expect officer.tries(deed, db => db.plan.reach = 10) == rule
+  expect officer.tries(deed, db => add_sluice(edit db)) == rule
+  expect officer.tries(deed, db => db.sections.remove("weir")) == rule
+}
+
+test "each claim, release and walk is logged" {
+  rule = "each claim, release and walk is logged"
+  deed = each(none, some(Deed.claimed("mill")), some(Deed.walked("first")))
+  expect bo.tries(deed, db => set_hold(edit db, "weir", hold_by("bo"))) == rule
+  expect ann.tries(deed, db => set_hold(edit db, "mill", none)) == rule
+  expect ann.tries(deed, db => db.walks.put("next", walk_by("ann"))) == rule
+  expect ann.tries(deed, db => db.walks.remove("first")) == rule
+}
+
+test "each report, recheck, closing and reopening is logged" {
+  rule = "each report, recheck, closing and reopening is logged"
+  deed = each(none, some(Deed.added_photo))
+  expect bo.saves(deed, new_leak) == rule
+  expect bo.saves(deed, Spot { ..leak, sightings: 2 }) == rule
+  expect officer.saves(deed, Spot { ..leak, outcome: :fixed }) == rule
+  expect officer.saves(deed, Spot { ..leak, number: 2 }) == rule
+
+  // The entry has to be in that spot's own history.
+  expect bo.tries(:reported(500), db => db.spots.put(3, new_leak), spot_number: 1) == rule
+  closed = Spot { ..leak, outcome: :fixed }
+  expect officer.tries(:closed, db => db.spots.put(1, closed), spot_number: 2) == rule
 }

@@ -46,7 +46,7 @@ export mutation recheck(
   }
 
   text: Text = "Rechecked it, and found it {finding}"
-  db.add_to_log(edit tx, :trouble, text, spot_number: number, severity: severity, note: note)
+  db.add_to_log(edit tx, :rechecked, text, spot_number: number, severity: severity, note: note)
 }
 
 export mutation close(
@@ -65,7 +65,7 @@ export mutation close(
 
   db.spots.put(number, Spot { ..saved, outcome })
   text: Text = "Closed it: {outcome.label.lower_ascii()}"
-  db.add_to_log(edit tx, :trouble, text, spot_number: number, note: note)
+  db.add_to_log(edit tx, :closed, text, spot_number: number, note: note)
 }
 
 // Nobody has looked at it meanwhile, so it's due no later than it was.
@@ -77,5 +77,5 @@ export mutation reopen(user: User, edit db: State, edit tx: Tx, seen: Seen<SeenS
   seen.check_unchanged(SeenSpot(db, number), message: has_news)
 
   db.spots.put(number, Spot { ..saved.with_plan(db.plan.rechecks), outcome: none })
-  db.add_to_log(edit tx, :trouble, "Reopened it", spot_number: number)
+  db.add_to_log(edit tx, :reopened, "Reopened it", spot_number: number)
 }

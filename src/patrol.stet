@@ -3,6 +3,7 @@ import calls { Seen }
 import server/backend { Tx, User }
 import ./access
 import ./account
+import ./change_rules
 import ./records { Hold, Section }
 import ./state { State }
 
@@ -22,7 +23,7 @@ export mutation claim_section(user: User, edit db: State, edit tx: Tx, id: Text)
   }
 
   db.sections.put(id, Section { ..section, hold: Hold { volunteer_id: user.id, since: tx.now } })
-  db.add_to_log(edit tx, :patrol, "Claimed {section.name}")
+  db.add_to_log(edit tx, :claimed(id), "Claimed {section.name}")
 }
 
 export mutation release(user: User, edit db: State, edit tx: Tx, seen: Seen<SeenHold>) {
@@ -36,7 +37,14 @@ export mutation release(user: User, edit db: State, edit tx: Tx, seen: Seen<Seen
 
 // Frees the sections of someone who has left the crew, since they can't give them back themselves.
 pub fn release_all_of(edit db: State, edit tx: Tx, volunteer_id: Str) {
-  for id in db.sections.all().keys() {
+  claim every _, section in db.sections.contents() { not section.is_held_by(volunteer_id) }
+  claim only_releases(old db, db)
+
+  ids = db.sections.all().keys()
+  for at, id in ids {
+    invariant only_releases(old db, db)
+    invariant every done in ids[..at] { db.sections.row(done)?.hold?.volunteer_id != volunteer_id }
+
     section = db.sections.get(id) else continue
     if section.hold is some(hold) and hold.volunteer_id == volunteer_id {
       end_hold(edit db, edit tx, id, section, hold)
@@ -52,5 +60,17 @@ fn end_hold(edit db: State, edit tx: Tx, id: Str, section: Section, hold: Hold) 
     "Released {section.name} from {account.name_of(db, hold.volunteer_id)}"
   }
 
-  db.add_to_log(edit tx, :patrol, text)
+  db.add_to_log(edit tx, :released(id), text)
+}
+
+// Each section is as it was, or else it has been released, and a new entry says so.
+spec fn only_releases(before: State, after: State) -> Bool {
+  every id: Text {
+    added = change_rules.times_logged(before, after, :released(id), none)
+    match (before.sections.row(id), after.sections.row(id)) {
+      (some(was), some(now)) =>
+        (now == was and added == 0) or (now == Section { ..was, hold: none } and added == 1)
+      (was, now) => was is none and now is none
+    }
+  }
 }

@@ -16,7 +16,7 @@ NewPhoto is backend_uploads.Change {
       fail calls.invalid("That isn't a JPEG, PNG, WebP or GIF picture.")
     }
 
-    db.add_to_log(edit tx, :trouble, "Added a photo", spot_number: @spot_number, photo: file)
+    db.add_to_log(edit tx, :added_photo, "Added a photo", spot_number: @spot_number, photo: file)
   }
 }
 

@@ -3,6 +3,7 @@ import calls { Edit }
 import server/backend { Tx, User }
 import ../share/plan { Plan, Rechecks }
 import ./access
+import ./spot { Spot }
 import ./state { State }
 
 export query current(user: User, db: State) -> Plan {
@@ -16,13 +17,29 @@ export query duty_phone(user: User, db: State) -> Text { access.plan(db, user).d
 export mutation update(user: User, edit db: State, edit tx: Tx, change: Edit<Plan>) -> Plan {
   access.check_is_officer(user, "change the patrol plan")
   db.plan = change.over(db.plan)
+  bring_rechecks_forward(edit db)
+  db.add_to_log(edit tx, :set_plan, "Set the plan: {describe(db.plan)}")
+  db.plan
+}
+
+fn bring_rechecks_forward(edit db: State) {
+  claim only_brings_forward(old db, db)
+
   for number in db.spots.all_by(it => it.open).keys() {
+    invariant only_brings_forward(old db, db)
+
     saved = db.spots.get(number) else continue
     db.spots.put(number, saved.with_plan(db.plan.rechecks))
   }
+}
 
-  db.add_to_log(edit tx, :setup, "Set the plan: {describe(db.plan)}")
-  db.plan
+spec fn only_brings_forward(before: State, after: State) -> Bool {
+  every number: Int {
+    match (before.spots.row(number), after.spots.row(number)) {
+      (some(was), some(now)) => now.due <= was.due and now == Spot { ..was, due: now.due }
+      (was, now) => was is none and now is none
+    }
+  }
 }
 
 fn describe(plan: Plan) -> Text {

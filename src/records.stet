@@ -1,6 +1,6 @@
 // The rows that the server saves, apart from the trouble spots, which are in spot.stet.
 import server/backend_uploads { SavedFile }
-import ../share/span { Span }
+import ../share/span { Meter, Span }
 import ../share/trouble { Severity }
 
 // A form shows the message that follows each `where`.
@@ -24,6 +24,29 @@ pub data Walk { section_id: Text, walker_id: Text, span: Span, at: Moment }
 
 pub type Topic = setup | patrol | trouble
 
+// What an entry records, in a form that the rules can compare with the change that added it.
+pub type Deed =
+  | set_plan
+  | set_section(section_id: Text)
+  | removed_section(section_id: Text)
+  | claimed(section_id: Text)
+  | released(section_id: Text)
+  | walked(walk_id: Text)
+  | took_back(walk_id: Text)
+  | reported(position: Meter)
+  | rechecked
+  | closed
+  | reopened
+  | added_photo
+
+pub fn Deed.topic(self) -> Topic {
+  match self {
+    :set_plan | :set_section(_) | :removed_section(_) => :setup
+    :claimed(_) | :released(_) | :walked(_) | :took_back(_) => :patrol
+    :reported(_) | :rechecked | :closed | :reopened | :added_photo => :trouble
+  }
+}
+
 // A line of the log. It's worded as it happens, so it stays true if a section or a person is
 // renamed later.
 pub data Entry {
@@ -36,4 +59,5 @@ pub data Entry {
   severity: Severity? = none,
   note: Note = "",
   photo: SavedFile? = none,
+  deed: Deed? = none,  // Entries that an earlier release saved have none.
 }

@@ -50,7 +50,7 @@ export mutation remove(user: User, edit db: State, edit tx: Tx, seen: Seen<Liste
   }
 
   db.sections.remove(id)
-  db.add_to_log(edit tx, :setup, "Removed the section {section.name}")
+  db.add_to_log(edit tx, :removed_section(id), "Removed the section {section.name}")
 }
 
 fn save(edit db: State, edit tx: Tx, id: Str, details: Details) {
@@ -61,7 +61,7 @@ fn save(edit db: State, edit tx: Tx, id: Str, details: Details) {
   }
 
   db.sections.put(id, Section { name: details.name, span, hold: db.sections.get(id)?.hold })
-  db.add_to_log(edit tx, :setup, "Set the section {details.name} to {span.text()}")
+  db.add_to_log(edit tx, :set_section(id), "Set the section {details.name} to {span.text()}")
 }
 
 // People call for a section by its name, so two can't share one.

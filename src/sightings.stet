@@ -33,7 +33,14 @@ export mutation report(
 
   db.spots.put(number, saved)
   text: Text = "Reported a {kind.name} at {meters(position)}"
-  db.add_to_log(edit tx, :trouble, text, spot_number: number, severity: severity, note: note)
+  db.add_to_log(
+    edit tx,
+    :reported(position),
+    text,
+    spot_number: number,
+    severity: severity,
+    note: note,
+  )
   Filed { number, is_new: joined is none }
 }
 

@@ -11,7 +11,7 @@ import ../share/plan { Plan }
 import ../share/span { Span }
 import ../share/trouble { Severity }
 import ./change_rules
-import ./records { Entry, Note, Section, Topic, UserName, Walk }
+import ./records { Deed, Entry, Note, Section, UserName, Walk }
 import ./roles { Role }
 import ./spot { Spot }
 
@@ -126,6 +126,24 @@ pub State is saved_state.Stored {
       change_rules.log_only_grows(before, after, tx),
     )
     proved require kept_log
+
+    kept_setup_logged = tx.keeps_rule(
+      "each change to the plan or a section is logged",
+      change_rules.setup_is_logged(before, after),
+    )
+    proved require kept_setup_logged
+
+    kept_patrol_logged = tx.keeps_rule(
+      "each claim, release and walk is logged",
+      change_rules.patrol_is_logged(before, after),
+    )
+    proved require kept_patrol_logged
+
+    kept_trouble_logged = tx.keeps_rule(
+      "each report, recheck, closing and reopening is logged",
+      change_rules.trouble_is_logged(before, after),
+    )
+    proved require kept_trouble_logged
   }
 
   fn invariants(before: State, after: State, edit checks: saved_state.Checks) {
@@ -155,7 +173,7 @@ pub fn State.section_in_the_way(self, id: Str, span: Span) -> Section? {
 pub fn State.add_to_log(
   edit self,
   edit tx: saved_state.Tx,
-  topic: Topic,
+  deed: Deed,
   text: Str,
   spot_number: Int? = none,
   severity: Severity? = none,
@@ -167,12 +185,13 @@ pub fn State.add_to_log(
     at: tx.now,
     author_id: tx.user_id,
     author,
-    topic,
+    topic: deed.topic(),
     text,
     spot_number,
     severity,
     note,
     photo,
+    deed,
   }
 
   @log.insert(tx.new_id(), entry)

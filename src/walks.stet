@@ -24,8 +24,9 @@ export mutation record(
   }
 
   span = Span { from: min(from, to), to: max(from, to) }
-  db.walks.insert(tx.new_id(), Walk { section_id, walker_id: user.id, span, at: tx.now })
-  db.add_to_log(edit tx, :patrol, "Walked {span.text()} of {section.name}")
+  id = tx.new_id()
+  db.walks.insert(id, Walk { section_id, walker_id: user.id, span, at: tx.now })
+  db.add_to_log(edit tx, :walked(id), "Walked {span.text()} of {section.name}")
 }
 
 fn check_is_within(section: Section, meter: Meter, field: Str) {
@@ -38,5 +39,5 @@ export mutation take_back(user: User, edit db: State, edit tx: Tx, id: Text) {
   walk = access.walk_to_take_back(db, user, id)
   db.walks.remove(id)
   walker = account.name_of(db, walk.walker_id)
-  db.add_to_log(edit tx, :patrol, "Took back {walker}'s walk of {walk.span.text()}")
+  db.add_to_log(edit tx, :took_back(id), "Took back {walker}'s walk of {walk.span.text()}")
 }
