@@ -62,6 +62,49 @@ pub fn worse_never_delays(before: State, after: State) -> Bool {
   })
 }
 
+pub fn spots_never_shrink(before: State, after: State) -> Bool {
+  after.spots.all_changes(before.spots, (_, was, now) => {
+    (some(earlier), some(later)) = (was, now) else return true
+    later.from <= earlier.from
+      and later.to >= earlier.to
+      and earlier.kinds.all(kind => later.kinds.has(kind))
+  })
+}
+
+pub fn only_a_recheck_eases(before: State, after: State) -> Bool {
+  after.spots.all_changes(before.spots, (number, was, now) => {
+    (some(earlier), some(later)) = (was, now) else return true
+    is_eased = later.due > earlier.due
+      or earlier.severity.is_worse_than(later.severity)
+      or (earlier.worsened_at is not none and later.worsened_at is none)
+
+    not is_eased or logs(before, after, :rechecked, number)
+  })
+}
+
+// A recheck is due an interval after the rating, so a false time here could put one off.
+pub fn ratings_are_dated(before: State, after: State, tx: Tx) -> Bool {
+  after.spots.all_changes(before.spots, (number, was, now) => {
+    later = now else return true
+    is_rated = was?.severity != later.severity or logs(before, after, :rechecked, number)
+    later.rated_at == if is_rated { some(tx.now) } else { was?.rated_at }
+  })
+}
+
+pub fn worsening_is_marked(before: State, after: State, tx: Tx) -> Bool {
+  after.spots.all_changes(before.spots, (number, was, now) => {
+    (some(earlier), some(later)) = (was, now) else return now?.worsened_at is none
+    if later.severity.is_worse_than(earlier.severity) { return later.worsened_at == tx.now }
+
+    has_held_steady = earlier.worsened_at is some(since)
+      and tx.now >= since + after.plan.rechecks.interval(later.severity)
+      and logs(before, after, :rechecked, number)
+
+    is_settled = has_held_steady or later.severity != earlier.severity
+    later.worsened_at == if is_settled { none } else { earlier.worsened_at }
+  })
+}
+
 pub fn log_only_grows(before: State, after: State, tx: Tx) -> Bool {
   after.log.all_changes(before.log, (_, was, now) => {
     was is none and is_crew(tx.role) and now?.author_id == tx.user_id and now?.at == tx.now

@@ -18,7 +18,7 @@ const now = Moment.epoch() + 10h
 const allowed = "allowed"
 
 // Ann holds Mill and has walked it, Weir is free, spot 1 is a serious leak, spot 2 has been fixed,
-// and the log has one entry.
+// spots 3 and 4 are worsening, and the log has one entry.
 fn usual_state() -> State {
   var db = State {}
   db.sections.insert("mill", Section {
@@ -31,6 +31,8 @@ fn usual_state() -> State {
   db.walks.insert("first", walk_by("ann"))
   db.spots.insert(1, leak)
   db.spots.insert(2, Spot { ..leak, number: 2, outcome: :fixed })
+  db.spots.insert(3, unsettled)
+  db.spots.insert(4, steady)
   db.log.insert("first", Entry { ..entry_by("ann"), deed: :claimed("weir") })
   db
 }
@@ -65,7 +67,11 @@ const leak = Spot {
   due: now + 10m,
 }
 
-const new_leak = Spot { ..leak, number: 3, from: 500, to: 500, rated_at: now, due: now + 1h }
+// A serious spot has to hold steady for an hour.
+const unsettled = Spot { ..leak, number: 3, worsened_at: now - 1h + 1ms }
+const steady = Spot { ..leak, number: 4, worsened_at: now - 1h }
+
+const new_leak = Spot { ..leak, number: 5, from: 500, to: 500, rated_at: now, due: now + 1h }
 
 fn hold_by(volunteer_id: Str) -> Hold { Hold { volunteer_id, since: now } }
 
@@ -166,6 +172,60 @@ test "a worse sighting never delays a recheck" {
   expect officer.saves(deed, Spot { ..worse, due: leak.due + 1ms }) == rule
 }
 
+test "a spot never shrinks, or loses a kind of trouble" {
+  rule = "a spot never shrinks, or loses a kind of trouble"
+  wider = Spot { ..leak, from: 489, to: 511, kinds: [:leak, :crack] }
+  expect bo.saves(:reported(489), wider) == allowed
+
+  deed = each(Deed.reported(500), Deed.rechecked)
+  expect officer.saves(deed, Spot { ..leak, from: 491 }) == rule
+  expect officer.saves(deed, Spot { ..leak, to: 509 }) == rule
+  expect officer.saves(deed, Spot { ..leak, kinds: [:crack] }) == rule
+}
+
+test "only a recheck of a spot eases it" {
+  rule = "only a recheck of a spot eases it"
+  eased = each(
+    Spot { ..leak, due: leak.due + 1ms },
+    Spot { ..leak, severity: :minor },
+    Spot { ..steady, worsened_at: none },
+  )
+
+  rated = Spot { ..eased, rated_at: now }
+  expect bo.saves(:rechecked, rated) == allowed
+  expect bo.tries(:rechecked, db => db.spots.put(rated.number, rated), spot_number: 3) == rule
+  for deed in [Deed.reported(500), :added_photo, :set_plan, :closed] {
+    expect officer.saves(deed, eased) == rule
+  }
+
+  expect officer.saves(:reopened, Spot { ..leak, number: 2, due: leak.due + 1ms }) == rule
+  expect officer.saves(:set_plan, Spot { ..leak, due: leak.due - 1ms }) == allowed
+}
+
+test "a spot is rated just when it's opened, rechecked or found worse" {
+  rule = "a spot is rated just when it's opened, rechecked or found worse"
+  expect bo.saves(:reported(500), Spot { ..new_leak, rated_at: now + 1ms }) == rule
+  expect bo.saves(:reported(500), Spot { ..leak, rated_at: now }) == rule
+  expect bo.saves(:reported(500), Spot { ..leak, severity: :critical, worsened_at: now }) == rule
+  expect bo.saves(:rechecked, Spot { ..leak, sightings: 2 }) == rule
+  expect bo.saves(:rechecked, Spot { ..leak, rated_at: now + 1ms }) == rule
+}
+
+test "a spot is marked as worsening until it eases or holds steady" {
+  rule = "a spot is marked as worsening until it eases or holds steady"
+  expect bo.saves(:reported(500), Spot { ..leak, severity: :critical, rated_at: now }) == rule
+  expect bo.saves(:reported(500), Spot { ..leak, worsened_at: now }) == rule
+  expect bo.saves(:reported(500), Spot { ..new_leak, worsened_at: now }) == rule
+  expect bo.saves(:reported(500), Spot { ..steady, sightings: 2 }) == allowed
+
+  confirmed = Spot { ..unsettled, rated_at: now }
+  expect bo.saves(:rechecked, confirmed) == allowed
+  expect bo.saves(:rechecked, Spot { ..confirmed, worsened_at: none }) == rule
+  expect bo.saves(:rechecked, Spot { ..confirmed, severity: :minor }) == rule
+  expect bo.saves(:rechecked, Spot { ..confirmed, severity: :minor, worsened_at: none }) == allowed
+  expect bo.saves(:rechecked, Spot { ..steady, rated_at: now }) == rule
+}
+
 test "the log is only added to, in one's own name" {
   rule = "the log is only added to, in one's own name"
   backdated = Entry { ..entry_by("olga"), at: now - 1h }
@@ -205,7 +265,7 @@ test "each report, recheck, closing and reopening is logged" {
   expect officer.saves(deed, Spot { ..leak, number: 2 }) == rule
 
   // The entry has to be in that spot's own history.
-  expect bo.tries(:reported(500), db => db.spots.put(3, new_leak), spot_number: 1) == rule
+  expect bo.tries(:reported(500), db => db.spots.put(5, new_leak), spot_number: 1) == rule
   closed = Spot { ..leak, outcome: :fixed }
   expect officer.tries(:closed, db => db.spots.put(1, closed), spot_number: 2) == rule
 }

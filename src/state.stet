@@ -121,6 +121,30 @@ pub State is saved_state.Stored {
     )
     proved require kept_rechecks
 
+    kept_extent = tx.keeps_rule(
+      "a spot never shrinks, or loses a kind of trouble",
+      change_rules.spots_never_shrink(before, after),
+    )
+    proved require kept_extent
+
+    kept_easing = tx.keeps_rule(
+      "only a recheck of a spot eases it",
+      change_rules.only_a_recheck_eases(before, after),
+    )
+    proved require kept_easing
+
+    kept_ratings = tx.keeps_rule(
+      "a spot is rated just when it's opened, rechecked or found worse",
+      change_rules.ratings_are_dated(before, after, tx),
+    )
+    proved require kept_ratings
+
+    kept_marks = tx.keeps_rule(
+      "a spot is marked as worsening until it eases or holds steady",
+      change_rules.worsening_is_marked(before, after, tx),
+    )
+    proved require kept_marks
+
     kept_log = tx.keeps_rule(
       "the log is only added to, in one's own name",
       change_rules.log_only_grows(before, after, tx),
