@@ -3,7 +3,7 @@
 import server/saved_state { Tx }
 import ./records { Deed, Entry, Walk }
 import ./roles { is_crew, is_officer }
-import ./spot { Spot }
+import ./spot { Rating, Spot }
 import ./state { State }
 
 pub fn names_are_own(before: State, after: State, tx: Tx) -> Bool {
@@ -58,8 +58,17 @@ pub fn closing_is_by_officer(before: State, after: State, tx: Tx) -> Bool {
 pub fn worse_never_delays(before: State, after: State) -> Bool {
   after.spots.all_changes(before.spots, (_, was, now) => {
     (some(earlier), some(later)) = (was, now) else return true
-    not later.severity.is_worse_than(earlier.severity) or later.due <= earlier.due
+    if not later.severity.is_worse_than(earlier.severity) { return true }
+
+    // Nor can it under a later plan, since the milder ratings still count.
+    later.due <= earlier.due
+      and later.outgrown.has(Rating { severity: earlier.severity, at: earlier.rated_at })
+      and keeps_outgrown(earlier, later)
   })
+}
+
+fn keeps_outgrown(earlier: Spot, later: Spot) -> Bool {
+  earlier.outgrown.all(rating => later.outgrown.has(rating))
 }
 
 pub fn spots_never_shrink(before: State, after: State) -> Bool {
@@ -77,6 +86,7 @@ pub fn only_a_recheck_eases(before: State, after: State) -> Bool {
     is_eased = later.due > earlier.due
       or earlier.severity.is_worse_than(later.severity)
       or (earlier.worsened_at is not none and later.worsened_at is none)
+      or not keeps_outgrown(earlier, later)
 
     not is_eased or logs(before, after, :rechecked, number)
   })

@@ -1,9 +1,11 @@
 // These tests break each rule on purpose. The mutations never do, so nothing else
 // would notice if a rule were weakened or removed.
 import server/private_rows { Private }
+import ../share/plan { Rechecks }
 import ../share/span { Span }
 import ./records { Entry, Hold, Section }
 import ./roles { Role }
+import ./row_rules
 
 data Person { id: Text, role: Role }
 
@@ -69,7 +71,21 @@ const leak = Spot {
 
 // A serious spot has to hold steady for an hour.
 const unsettled = Spot { ..leak, number: 3, worsened_at: now - 1h + 1ms }
-const steady = Spot { ..leak, number: 4, worsened_at: now - 1h }
+
+const steady = Spot {
+  ..leak,
+  number: 4,
+  worsened_at: now - 1h,
+  outgrown: [Rating { severity: :minor, at: now - 2h }],
+}
+
+const worse = Spot {
+  ..leak,
+  severity: :critical,
+  rated_at: now,
+  worsened_at: now,
+  outgrown: [Rating { severity: :serious, at: leak.rated_at }],
+}
 
 const new_leak = Spot { ..leak, number: 5, from: 500, to: 500, rated_at: now, due: now + 1h }
 
@@ -113,11 +129,6 @@ test "only an officer changes the plan or the sections" {
   expect ann.tries(:set_section("sluice"), db => add_sluice(edit db)) == rule
   expect officer.tries(:removed_section("weir"), db => db.sections.remove("weir")) == allowed
   expect ann.tries(:removed_section("mill"), db => db.sections.remove("mill")) == rule
-}
-
-test "no meter is in two sections" {
-  rule = "no meter is in two sections"
-  expect officer.tries(:set_section("sluice"), db => add_sluice(edit db, from: 999)) == rule
 }
 
 test "a section is claimed for oneself, and is never taken over" {
@@ -166,10 +177,11 @@ test "only an officer closes or reopens a spot" {
 
 test "a worse sighting never delays a recheck" {
   rule = "a worse sighting never delays a recheck"
-  worse = Spot { ..leak, severity: :critical, rated_at: now, worsened_at: now }
   deed = each(Deed.reported(500), Deed.rechecked)
   expect bo.saves(deed, worse) == allowed
   expect officer.saves(deed, Spot { ..worse, due: leak.due + 1ms }) == rule
+  expect officer.saves(deed, Spot { ..worse, outgrown: [] }) == rule
+  expect officer.saves(deed, Spot { ..worse, number: steady.number }) == rule
 }
 
 test "a spot never shrinks, or loses a kind of trouble" {
@@ -189,9 +201,10 @@ test "only a recheck of a spot eases it" {
     Spot { ..leak, due: leak.due + 1ms },
     Spot { ..leak, severity: :minor },
     Spot { ..steady, worsened_at: none },
+    Spot { ..steady, outgrown: [] },
   )
 
-  rated = Spot { ..eased, rated_at: now }
+  rated = Spot { ..eased, rated_at: now, worsened_at: none }
   expect bo.saves(:rechecked, rated) == allowed
   expect bo.tries(:rechecked, db => db.spots.put(rated.number, rated), spot_number: 3) == rule
   for deed in [Deed.reported(500), :added_photo, :set_plan, :closed] {
@@ -206,14 +219,14 @@ test "a spot is rated just when it's opened, rechecked or found worse" {
   rule = "a spot is rated just when it's opened, rechecked or found worse"
   expect bo.saves(:reported(500), Spot { ..new_leak, rated_at: now + 1ms }) == rule
   expect bo.saves(:reported(500), Spot { ..leak, rated_at: now }) == rule
-  expect bo.saves(:reported(500), Spot { ..leak, severity: :critical, worsened_at: now }) == rule
+  expect bo.saves(:reported(500), Spot { ..worse, rated_at: leak.rated_at }) == rule
   expect bo.saves(:rechecked, Spot { ..leak, sightings: 2 }) == rule
   expect bo.saves(:rechecked, Spot { ..leak, rated_at: now + 1ms }) == rule
 }
 
 test "a spot is marked as worsening until it eases or holds steady" {
   rule = "a spot is marked as worsening until it eases or holds steady"
-  expect bo.saves(:reported(500), Spot { ..leak, severity: :critical, rated_at: now }) == rule
+  expect bo.saves(:reported(500), Spot { ..worse, worsened_at: none }) == rule
   expect bo.saves(:reported(500), Spot { ..leak, worsened_at: now }) == rule
   expect bo.saves(:reported(500), Spot { ..new_leak, worsened_at: now }) == rule
   expect bo.saves(:reported(500), Spot { ..steady, sightings: 2 }) == allowed
@@ -268,4 +281,62 @@ test "each report, recheck, closing and reopening is logged" {
   expect bo.tries(:reported(500), db => db.spots.put(5, new_leak), spot_number: 1) == rule
   closed = Spot { ..leak, outcome: :fixed }
   expect officer.tries(:closed, db => db.spots.put(1, closed), spot_number: 2) == rule
+}
+
+// ## The rules in row_rules.stet
+
+test "no meter is in two sections" {
+  rule = "no meter is in two sections"
+  expect officer.tries(:set_section("sluice"), db => add_sluice(edit db, from: 999)) == rule
+}
+
+test "spots are numbered from 1, with no gaps" {
+  rule = "spots are numbered from 1, with no gaps"
+  expect bo.saves(:reported(500), Spot { ..new_leak, number: each(0, 6) }) == rule
+  misnamed = Spot { ..leak, number: 2 }
+  expect bo.tries(:reported(500), db => db.spots.put(1, misnamed), spot_number: 1) == rule
+}
+
+fn set_rechecks(edit db: State, rechecks: Rechecks, due: Moment) {
+  db.plan.rechecks = rechecks
+  for number in [1, 3, 4] {
+    _ = db.spots.update(number, saved => { saved.due = due })
+  }
+}
+
+test "an open spot is due within an interval of its rating" {
+  rule = "an open spot is due within an interval of its rating"
+  expect bo.saves(:reported(500), Spot { ..new_leak, due: now + 1h + 1ms }) == rule
+  expect bo.saves(:rechecked, Spot { ..leak, rated_at: now, due: now + 1h }) == allowed
+  expect bo.saves(:rechecked, Spot { ..leak, rated_at: now, due: now + 1h + 1ms }) == rule
+
+  // A shorter plan has to bring the open spots forward, by the ratings they've outgrown too.
+  for shorter in [Rechecks { serious: 50 }, Rechecks { minor: 120 }] {
+    expect officer.tries(:set_plan, db => db.plan.rechecks = shorter) == rule
+    expect officer.tries(:set_plan, db => set_rechecks(edit db, shorter, now + 1ms)) == rule
+    expect officer.tries(:set_plan, db => set_rechecks(edit db, shorter, now)) == allowed
+  }
+}
+
+test "a release doesn't start on rows that break a rule" {
+  var db = usual_state()
+  expect passes_a_start(db)
+  match each(0, 1, 2) {
+    0 => add_sluice(edit db, from: 999)
+    1 => db.spots.remove(3)
+    else => db.spots.put(1, Spot { ..leak, due: leak.due + 1ms })
+  }
+
+  expect not passes_a_start(db)
+}
+
+// A start runs the invariants as a change from an empty State.
+fn passes_a_start(saved: State) -> Bool {
+  before = State {}
+  var after = copy before
+  for id, section in saved.sections.all().to_map() { after.sections.put(id, section) }
+  for number, one in saved.spots.all().to_map() { after.spots.put(number, one) }
+  row_rules.sections_stay_apart(before, after)
+    and row_rules.spots_stay_numbered(before, after)
+    and row_rules.spots_stay_due_in_time(before, after)
 }

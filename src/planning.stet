@@ -3,6 +3,7 @@ import calls { Edit }
 import server/backend { Tx, User }
 import ../share/plan { Plan, Rechecks }
 import ./access
+import ./row_rules
 import ./spot { Spot }
 import ./state { State }
 
@@ -23,10 +24,15 @@ export mutation update(user: User, edit db: State, edit tx: Tx, change: Edit<Pla
 }
 
 fn bring_rechecks_forward(edit db: State) {
-  claim only_brings_forward(old db, db)
+  claim only_brings_forward(old db, db) and row_rules.are_due_in_time(db)
+  claim db.spots.size() == old db.spots.size()
 
-  for number in db.spots.all_by(it => it.open).keys() {
-    invariant only_brings_forward(old db, db)
+  numbers = db.spots.all_by(it => it.open).keys()
+  for at, number in numbers {
+    invariant only_brings_forward(old db, db) and db.spots.size() == old db.spots.size()
+    invariant every done in numbers[..at] {
+      if db.spots.row(done) is some(saved) { row_rules.is_due_in_time(saved, db.plan.rechecks) }
+    }
 
     saved = db.spots.get(number) else continue
     db.spots.put(number, saved.with_plan(db.plan.rechecks))

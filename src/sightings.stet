@@ -26,12 +26,13 @@ export mutation report(
 
   sighting = Report { position, kind, severity }
   number = joined?.number else (db.spots.size() + 1)
-  saved = match db.spots.get(number) {
-    some(known) => known.with_report(sighting, tx.now, db.plan.rechecks)
-    none => spot.first_sighted(number, sighting, tx.now, db.plan.rechecks)
+  if joined is none {
+    db.spots.insert(number, spot.first_sighted(number, sighting, tx.now, db.plan.rechecks))
+  } else {
+    known = access.one_spot(db, user, number)
+    db.spots.put(number, known.with_report(sighting, tx.now, db.plan.rechecks))
   }
 
-  db.spots.put(number, saved)
   text: Text = "Reported a {kind.name} at {meters(position)}"
   db.add_to_log(
     edit tx,

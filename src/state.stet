@@ -13,6 +13,7 @@ import ../share/trouble { Severity }
 import ./change_rules
 import ./records { Deed, Entry, Note, Section, UserName, Walk }
 import ./roles { Role }
+import ./row_rules
 import ./spot { Spot }
 
 pub data WalkIndexes { at: store.Index<Moment> }
@@ -171,13 +172,30 @@ pub State is saved_state.Stored {
   }
 
   fn invariants(before: State, after: State, edit checks: saved_state.Checks) {
-    are_apart = after.sections.all_changes(before.sections, (id, was, now) => {
-      section = now else return true
-      was?.span == section.span or after.section_in_the_way(id, section.span) is none
-    })
-
-    kept_apart = checks.keeps_rule("no meter is in two sections", are_apart)
+    stay_apart = row_rules.sections_stay_apart(before, after)
+    kept_apart = checks.keeps_rule("no meter is in two sections", stay_apart)
     proved require kept_apart
+
+    stay_numbered = row_rules.spots_stay_numbered(before, after)
+    kept_numbers = checks.keeps_rule("spots are numbered from 1, with no gaps", stay_numbered)
+    proved require kept_numbers
+
+    stay_due = row_rules.spots_stay_due_in_time(before, after)
+    kept_due = checks.keeps_rule("an open spot is due within an interval of its rating", stay_due)
+    proved require kept_due
+
+    // Those read only what has changed, but that's enough for each to be true of all the rows.
+    proved require if checks.have_passed() and stay_due and row_rules.are_due_in_time(before) {
+      row_rules.are_due_in_time(after)
+    }
+
+    proved require if checks.have_passed() and stay_numbered and row_rules.are_numbered(before) {
+      row_rules.are_numbered(after)
+    }
+
+    proved require if checks.have_passed() and stay_apart and row_rules.are_apart(before) {
+      row_rules.are_apart(after)
+    }
   }
 }
 
