@@ -4,6 +4,7 @@ import server/backend { Tx, User }
 import ../share/trouble { Outcome, Severity }
 import ./access
 import ./records { Note }
+import ./roles
 import ./spot { Spot }
 import ./state { State }
 
@@ -24,13 +25,26 @@ export mutation recheck(
   severity: Severity,
   note: Note,
 ) {
+  spec known = old db.spots.row(seen.value.number)
+  claim if succeeds {
+    known is some(was)
+      and was.outcome is none
+      and db.spots.differs_only_at(old db.spots, seen.value.number)
+      and db.spots.row(seen.value.number) == was.with_recheck(severity, tx.now, db.plan.rechecks)
+  }
+
+  // Bad news always gets through.
+  claim if roles.is_crew(user.role) and known is some(was) and was.outcome is none {
+    if severity.is_worse_than(was.severity) { succeeds }
+  }
+
   number = seen.value.number
   saved = access.one_spot(db, user, number)
   if not saved.is_open() {
     fail calls.invalid("Spot {number} has been closed. If there's still trouble, report it anew.")
   }
 
-  // Bad news always gets through. Any other finding mustn't undo a sighting that it didn't know of.
+  // A finding that's no worse mustn't undo a sighting that it didn't know of.
   is_worse = severity.is_worse_than(saved.severity)
   if not is_worse {
     seen.check_unchanged(SeenSpot(db, number), message: has_news)
@@ -57,6 +71,11 @@ export mutation close(
   outcome: Outcome,
   note: Note,
 ) {
+  claim if succeeds {
+    db.spots.differs_only_at(old db.spots, seen.value.number)
+      and db.spots.row(seen.value.number)?.outcome == outcome
+  }
+
   access.check_is_officer(user, "close a trouble spot")
   number = seen.value.number
   saved = access.one_spot(db, user, number)

@@ -5,6 +5,7 @@ import ./access
 import ./account
 import ./change_rules
 import ./records { Hold, Section }
+import ./roles
 import ./state { State }
 
 // A hold as someone saw it, so that a late press can't release whoever holds the section by then.
@@ -15,6 +16,12 @@ pub fn SeenHold.new(section_id: Str, hold: Hold) -> SeenHold {
 }
 
 export mutation claim_section(user: User, edit db: State, edit tx: Tx, id: Text) {
+  claim succeeds
+    == (roles.is_crew(user.role)
+      and old db.sections.row(id) is some(was)
+      and (was.hold is not some(hold) or hold.volunteer_id == user.id))
+  claim if succeeds { db.sections.row(id)?.hold?.volunteer_id == user.id }
+
   section = access.section(db, user, id)
   if section.is_held_by(user.id) { return }
   if section.hold is some(hold) {

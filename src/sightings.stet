@@ -5,7 +5,9 @@ import ../share/span { Meter, meters, range_text }
 import ../share/trouble { Kind, Severity }
 import ./access
 import ./records { Note }
-import ./spot { Report }
+import ./roles
+import ./row_rules
+import ./spot { Report, Spot }
 import ./state { State }
 
 // The spot that a report went to.
@@ -21,6 +23,20 @@ export mutation report(
   severity: Severity,
   note: Note,
 ) -> Filed {
+  spec was_numbered = row_rules.are_numbered(old db)
+  claim if was_numbered and succeeds {
+    is_nearest(result, old db, position)
+      and db.spots.differs_only_at(old db.spots, result.number)
+      and db.spots.row(result.number) is some(saved)
+      and tells_of(saved, Report { position, kind, severity })
+      and saved.due <= tx.now + db.plan.rechecks.interval(severity)
+  }
+
+  // The crew's reports are never refused in a section, or in a gap between two.
+  claim if was_numbered and row_rules.are_apart(old db) and roles.is_crew(user.role) {
+    if is_on_dike(old db, position) { succeeds }
+  }
+
   joined = spot.nearest(access.open_spots(db, user), position, db.plan.reach)
   if joined is none { check_is_on_dike(db, user, position) }
 
@@ -54,4 +70,33 @@ fn check_is_on_dike(db: State, user: User, position: Meter) {
   if position < first.from or position > last.to {
     fail calls.invalid("The dike is {range_text(first.from, last.to)}.", field: "position")
   }
+}
+
+// ## What the claims say
+
+spec fn is_on_dike(db: State, position: Meter) -> Bool {
+  (any _, section in db.sections.contents() { section.span.from <= position })
+    and any _, section in db.sections.contents() { position <= section.span.to }
+}
+
+// It went to the nearest open spot within reach, or else to a new one if there was none.
+spec fn is_nearest(filed: Filed, db: State, position: Meter) -> Bool {
+  match db.spots.row(filed.number) {
+    none => filed.is_new and every _, other in db.spots.contents() {
+      other.outcome is not none or other.distance_to(position) > db.plan.reach
+    }
+    some(joined) => not filed.is_new
+      and joined.outcome is none
+      and joined.distance_to(position) <= db.plan.reach
+      and every _, other in db.spots.contents() {
+        other.outcome is not none or other.distance_to(position) >= joined.distance_to(position)
+      }
+  }
+}
+
+spec fn tells_of(saved: Spot, sighting: Report) -> Bool {
+  saved.outcome is none
+    and saved.from <= sighting.position <= saved.to
+    and saved.kinds.has(sighting.kind)
+    and not sighting.severity.is_worse_than(saved.severity)
 }

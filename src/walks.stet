@@ -5,6 +5,7 @@ import ../share/span { Meter, Span }
 import ./access
 import ./account
 import ./records { Section, Walk }
+import ./roles
 import ./state { State }
 
 // A walk can go in either direction.
@@ -16,6 +17,19 @@ export mutation record(
   from: Meter,
   to: Meter,
 ) {
+  claim succeeds
+    == (roles.is_crew(user.role)
+      and old db.sections.row(section_id) is some(held)
+      and held.hold?.volunteer_id == user.id
+      and held.span.from <= min(from, to) < max(from, to) <= held.span.to)
+  claim if succeeds {
+    any key, walk in db.walks.contents() {
+      old db.walks.row(key) is none
+        and db.walks.differs_only_at(old db.walks, key)
+        and (walk.span.from, walk.span.to) == (min(from, to), max(from, to))
+    }
+  }
+
   section = access.held_section(db, user, section_id)
   check_is_within(section, from, "from")
   check_is_within(section, to, "to")
