@@ -58,6 +58,24 @@ test "only an officer can tell what a volunteer's phone number is" with scenario
   })
 }
 
+// The number itself is in a private row, but any code could ask whether that row is there.
+test "only an officer can tell whether a volunteer has given a phone number" with scenarios {
+  set_time_limit(5m)
+  two_worlds.run(play, worlds => {
+    crew = gather_crew()
+    crew.ann.send(Server.patrol.claim_section(crew.mill))
+    crew.bo.send(Server.patrol.claim_section(crew.sluice))
+    _ = worlds.secretly(
+      owner: crew.ann,
+      outsiders: [copy crew.bo],
+      () => crew.ann.post_call(giving_phone("0611111111")),
+    )
+    _ = crew.bo.post_call(Server.patrol.claim_section(crew.mill))
+    _ = crew.bo.post_call(Server.planning.update(calls.Edit.of(Plan {}, Plan { reach: 10 })))
+    use_the_dike(crew.bo, crew.sluice, 1_000)
+  })
+}
+
 fn giving_phone(phone: Phone) -> calls.ExportCall<Profile> {
   blank = Profile { name: "ann", phone: "" }
   Server.profile.update(calls.Edit.of(blank, Profile { ..blank, phone }))

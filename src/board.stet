@@ -80,15 +80,18 @@ fn section_view(
   saved: Section,
   walks: [(Text, Walk)],
 ) -> SectionView {
-  proved require db.sections.row(id) == saved and has_walks_that_count(walks, db, now)
-  claim result.id == id and shows_section(result, db, now)
+  spec is_as_saved = db.sections.row(id) == saved and has_walks_that_count(walks, db, now)
+  claim result.id == id and if is_as_saved { shows_section(result, db, now) }
 
   passes = walks
     .filter(((_, walk)) => walk.span.overlaps(saved.span))
     .map(((_, walk)) => Pass { span: walk.span, at: walk.at })
 
   prove every meter in saved.span.from..saved.span.to {
-    coverage.was_walked(meter, passes, db.plan.walks_count_since(now)) == is_walked(meter, db, now)
+    if is_as_saved {
+      coverage.was_walked(meter, passes, db.plan.walks_count_since(now))
+        == is_walked(meter, db, now)
+    }
   }
 
   SectionView {
