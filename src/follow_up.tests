@@ -1,8 +1,13 @@
+import tasks
 import test_tabs { css }
 import server/scenarios { becomes_true, kill, start, wait }
 import ../share/plan { Plan, Rechecks }
+import ./account { signed_in }
 import ./crew { Crew, gather_crew, report_leak }
 import ./main { play }
+import ./planning
+import ./sections { Details }
+import ./sightings
 import ./spot_board
 
 with scenarios
@@ -84,6 +89,33 @@ test "a closed spot can't be rechecked, and trouble that comes back there is a n
     expect crew.ann.send(Server.follow_up.recheck(before_closing, :critical, "")) fails e
       and e.message.contains("report it anew")
     expect report_leak(crew.ann, 500, :critical).number == 2
+  })
+}
+
+// One officer makes all the calls, since a short scene can be tried in more orders.
+test "a critical report is never lost to a recheck, a closing or a new plan at the same moment" {
+  play(() => {
+    officer = signed_in("admin")
+    _ = officer.send(Server.sections.add(Details { name: "Mill", from: 0, to: 1_000 }))
+    _ = report_leak(officer, 500, :serious)
+    seen = Seen.of(officer.send(Server.spot_board.one(1)).seen)
+    shorter = calls.Edit.of(Plan {}, Plan { rechecks: Rechecks { critical: 5 } })
+    racing = [
+      officer.new_call(Server.sightings.report(510, :leak, :critical, "")),
+      officer.new_call(Server.planning.update(shorter)),
+      officer.new_call(Server.follow_up.recheck(seen, :minor, "")),
+      officer.new_call(Server.follow_up.close(seen, :fixed, "")),
+    ]
+
+    statuses =
+      simulate(only: [], () => tasks.map_index(racing.size, i => racing[i].send().status()))
+    expect statuses[..2] == [200, 200] and statuses.all(status => status < 500)
+    expect statuses[2] != 200 or statuses[3] != 200
+
+    [open] = officer.send(Server.spot_board.all()).filter(it => it.outcome is none)
+      else panic("one open spot")
+    expect (open.severity, open.minutes_left) == (:critical, 5)
+    expect open.number == if statuses[3] == 200 { 2 } else { 1 }
   })
 }
 

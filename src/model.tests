@@ -10,7 +10,6 @@ import ./logbook
 import ./main { play }
 import ./patrol
 import ./sightings
-import ./spot_board
 import ./walks
 import ./board
 
@@ -39,8 +38,12 @@ const pauses = [10m, 20m, 60m]
 
 const plans = [
   Plan {},
-  Plan { rechecks: Rechecks { minor: 60, serious: 60, critical: 10 }, walk_minutes: 30, reach: 20 },
-  Plan { rechecks: Rechecks { minor: 300, serious: 30, critical: 30 }, walk_minutes: 60, reach: 0 },
+  Plan {
+    rechecks: Rechecks { minor: 300, serious: 90, critical: 10 },
+    walk_minutes: 30,
+    reach: 20,
+  },
+  Plan { rechecks: Rechecks { minor: 30, serious: 30, critical: 30 }, walk_minutes: 60, reach: 0 },
 ]
 
 // `ratings` has each severity that it has had since its clock was last restarted, and when.

@@ -1,6 +1,8 @@
 import tasks
 import test_tabs { css }
 import server/scenarios { becomes_true, kill, start, wait }
+import ./account { signed_in }
+import ./board
 import ./crew { Crew, gather_crew }
 import ./main { play }
 import ./people { invited }
@@ -64,6 +66,39 @@ test "someone who leaves the crew loses their sections, and nobody else does" {
     )
     expect crew.section(crew.mill).holder is none
     expect crew.section(crew.sluice).holder?.name == "ann"
+  })
+}
+
+test "someone who claims a section just as they leave the crew isn't left holding it" {
+  play(() => {
+    (officer, (cy, cy_id)) = (signed_in("admin"), invited("cy"))
+    mill = officer.send(Server.sections.add(Details { name: "Mill", from: 0, to: 1_000 }))
+    leaving =
+      each(Server.people.set_disabled(cy_id, true), Server.people.set_role(cy_id, :newcomer))
+    racing = [officer.new_call(leaving), cy.new_call(Server.patrol.claim_section(mill))]
+    statuses = simulate(only: [], () => tasks.map_index(2, i => racing[i].send().status()))
+    expect statuses[0] == 200 and statuses[1] != 500
+    expect officer.send(Server.board.section(mill)).section.holder is none
+  })
+}
+
+test "a claim that's still on its way when its sender leaves the crew is refused" {
+  play(() => {
+    (crew, (cy, cy_id)) = (gather_crew(), invited("cy"))
+    slow_claim = cy.with_slow_body(4s).new_call(Server.patrol.claim_section(crew.mill))
+    leaving =
+      each(Server.people.set_disabled(cy_id, true), Server.people.set_role(cy_id, :newcomer))
+    statuses = tasks.map_index(2, i => {
+      if i == 0 { return slow_claim.send().status() }
+      wait(2s)
+      crew.officer.post_call(leaving).status()
+    })
+
+    // The library has the page send such a call again, and it's then judged by who they are now.
+    expect statuses == [503, 200]
+    expect cy.send(Server.patrol.claim_section(crew.mill)) fails e
+      and e.kind is :signed_out | :forbidden
+    expect crew.section(crew.mill).holder is none
   })
 }
 
