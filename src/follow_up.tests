@@ -12,7 +12,7 @@ import ./spot_board
 
 with scenarios
 
-fn as_now(crew: Crew, number: Int) -> Seen<SeenSpot> {
+pub fn as_now(crew: Crew, number: Int) -> Seen<SeenSpot> {
   Seen.of(crew.officer.send(Server.spot_board.one(number)).seen)
 }
 

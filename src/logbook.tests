@@ -1,11 +1,17 @@
 import calls { Seen }
 import test_tabs { css }
 import server/scenarios { anonymous }
+import ../share/plan { Plan }
 import ./account { joined }
+import ./board
 import ./crew { Crew, gather_crew }
+import ./follow_up { as_now }
 import ./main { play }
 import ./patrol
+import ./photos { adding_photo }
+import ./sections
 import ./sightings
+import ./spot_board
 import ./walks
 
 with scenarios
@@ -36,6 +42,41 @@ test "the log says who did what, newest first, and can be searched" with test_ta
     expect tab.count(css(".happening")) == 1
     tab.click("Spot 1")
     expect tab.address() == "/spots/1"
+  })
+}
+
+// It's proved that each of these has an entry, but not that the entry says the right thing.
+test "the log words the rest of the deeds, each under its topic" {
+  play(() => {
+    crew = short_shift()
+    officer = crew.officer
+    crew.ann.send(Server.walks.take_back(officer.send(Server.board.section(crew.mill)).walks[0].id))
+    crew.bo.send(Server.patrol.claim_section(crew.mill))
+    hold = crew.section(crew.mill).holder?.hold else panic("Bo holds it")
+    crew.bo.send(Server.patrol.release(Seen.of(hold)))
+    crew.bo.send(adding_photo(1))
+    crew.bo.send(Server.follow_up.recheck(as_now(crew, 1), :critical, ""))
+    crew.bo.send(Server.follow_up.recheck(as_now(crew, 1), :critical, ""))
+    officer.send(Server.follow_up.close(as_now(crew, 1), :false_alarm, ""))
+    officer.send(Server.follow_up.reopen(as_now(crew, 1)))
+    officer.send(Server.sections.remove(Seen.of(officer.send(Server.sections.list())[1])))
+    crew.set_plan(Plan { reach: 10 })
+
+    lines = officer.send(Server.logbook.latest()).lines.reversed()
+    expect lines[..6].map(it => it.topic) == [:setup, :setup, :patrol, :patrol, :trouble, :patrol]
+    expect lines[6..].map(it => "{it.topic.name}, {it.author}: {it.text}") == [
+      "patrol, ann: Took back ann's walk of 0–400 m",
+      "patrol, bo: Claimed Mill",
+      "patrol, bo: Released Mill",
+      "trouble, bo: Added a photo",
+      "trouble, bo: Rechecked it, and found it worse",
+      "trouble, bo: Rechecked it, and found it no worse",
+      "trouble, Duty officer: Closed it: false alarm",
+      "trouble, Duty officer: Reopened it",
+      "setup, Duty officer: Removed the section Sluice",
+      "setup, Duty officer: Set the plan: rechecks every 240, 60 and 20 min, "
+        + "walks count for 240 min, and reports join within 10 m",
+    ]
   })
 }
 
