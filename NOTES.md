@@ -2,6 +2,7 @@
 
 ## Open questions
 - **Does a recheck that finds a spot worse restart its clock?** The brief says that a worse sighting never delays a recheck, and we take that literally. So a spot that's overdue and is found worse stays overdue, until another look finds it no worse.
+- **Does "never delays" reach past a change of plan?** We say that it does. Say that a spot is minor at 09:00 and serious at 09:50, and the officer then has minor trouble rechecked hourly. It's due at 10:00, as it would have been without the worse report, and not at 10:50.
 - **When has a stretch "gone unseen"?** The brief gives no limit. The officer sets how long a walk counts, which starts at 4 hours. There's no switch for the start or the end of high water: walks simply lapse.
 - **How near is "nearby"?** The officer sets that too, and it starts at 25 m.
 - **Is there one officer, and one dike?** A server has one dike. It can have several duty officers, for shifts, who all have the same powers.
@@ -21,8 +22,10 @@ The patrol:
 - Walked and unseen meters always add up to a section's length, however the walks overlap. A meter counts as walked just if a walk that still counts covered it.
 - Worse trouble is never rechecked less often than milder trouble.
 - A worse sighting never delays a recheck.
-- A report near an open spot never makes it look milder, or puts off its recheck. Only a recheck of that spot can.
+- Only a recheck of a spot makes it look milder, or puts off its next recheck. A report, a photo, a new plan or a reopening never does, and nothing shrinks it.
+- An open spot is due no later than one interval of its severity, under today's plan, after it was last opened, rechecked or reported to be worse.
 - Overdue rechecks are listed first.
+- Each claim, release, walk, report, recheck, closing and reopening is logged, as is each walk that's taken back, and each change to the plan or a section.
 - No trouble spot is ever deleted, and nothing in the log is ever changed or removed.
 
 ## Other rules
@@ -31,7 +34,7 @@ The patrol:
 - Two sections can't have the same name. There may be a gap between two, as for a sluice, and its meters count as neither walked nor unseen.
 - A volunteer may hold several sections, and keeps each until they or an officer release it. Disabling someone releases theirs. A section can't be removed while it's held.
 - A walk counts from when it's recorded, for as long as the plan says now, and can be entered in either direction. Its walker or an officer can take it back, and the log keeps both.
-- Anyone in the crew can report trouble anywhere between the dike's first and last meter, without holding the section.
+- Anyone in the crew can report trouble anywhere between the dike's first and last meter, without holding the section. Beyond those, a report is accepted only if it joins an open spot.
 - A report joins the nearest open spot that's within reach of either end, whatever its kind or section, and widens it. Of two that are as near, it joins the older. Two spots are never merged, and a report near a closed one opens a new one.
 - Among the overdue spots the worst is first, and then the one that has waited longest. The rest follow by when they're due.
 - A spot is marked as worsening from when its severity rises, until a recheck finds it milder, or finds it the same a whole interval later.

@@ -18,27 +18,47 @@ Open http://127.0.0.1:8081, sign in with those, and enter the sections under Set
 
 ## What's proved
 
-For every change that the server can save, including any that's added later (src/change_rules.stet):
+The proofs take Stet's store and its accounts on trust, and say nothing of a call that panics or times out.
+
+**For every change that the server can save,** including any that's added later (src/change_rules.stet):
 - A section is claimed only for oneself, is never taken over while it's held, and is released only by its holder or an officer.
-- A walk is recorded only by its section's holder, within that section.
+- A walk is recorded only by its section's holder, within that section, and is taken back only by its walker or an officer.
 - A change that makes a spot worse never delays its recheck.
-- Only an officer closes or reopens a spot, or changes the plan or the sections. No spot is deleted.
-- No meter is in two sections.
+- Only a recheck of a spot puts off its next one, makes it milder or clears its worsening mark. To these rules, a recheck is any change that logs one for that spot.
+- A spot is marked as worsening when its severity rises, and at no other time. The mark stays until a recheck finds it milder, or the same a whole interval later.
+- Only an officer closes or reopens a spot, or changes the plan or the sections. No spot shrinks or is deleted.
+- Each claim, release, walk, taking back, report, recheck, closing and reopening adds an entry of its kind to the log, as does each change to the plan or a section. What the entry says in words is only tested.
 - No entry in the log is changed or removed, or added under someone else's account.
 
-For the functions that work things out, with any input (src/coverage.stet and src/spot.stet):
-- Walked and unseen meters add up to the section's length, however the walks overlap, and a meter is walked just if a recent enough walk covers it. Fetching the right walks, and the time from which they count, is only tested.
-- Of two sightings that someone could make of a spot, the worse never leaves it with the later recheck. A report never makes a spot milder or puts off its recheck.
-- The spot that's found for a report is the nearest open one within reach, if there is one. That the report is then saved to it is only tested.
-- Sorting the spots loses none, and puts the overdue ones first. When a spot counts as overdue is only tested.
+**Of all the saved rows** (src/row_rules.stet). A new release also tests these on the rows that it finds, and won't start if one is false:
+- An open spot is due no later than one interval of its severity, under today's plan, after it was last opened, rechecked or reported to be worse.
+- No meter is in two sections, and the spots are numbered from 1 with no gaps.
 
-One function alone can read a saved phone number, and it gives it only to its owner or an officer.
+**Of what the server sends** for the dike's screen and for a section's (src/board.stet and src/spot_board.stet):
+- Walked and unseen meters add up to the section's length, however the walks overlap. A meter is walked just if any saved walk that still counts covers it, though only the last 48 hours are read. When a stretch was last walked is only tested.
+- Every open spot of the dike, or of that section, is listed, with its saved severity, mark and minutes left. It's overdue from the moment that it's due.
+- The overdue spots come first, from the worst down and then by how long they've waited. The rest follow by when they're due.
+
+**Of what the crew sends** (src/patrol.stet, src/walks.stet, src/sightings.stet, src/follow_up.stet and src/spot.stet):
+- A claim of a free section, a holder's walk within their section, a report on the dike, and a recheck that finds an open spot worse are always accepted, and are saved as they were sent. Their notes are only tested.
+- A report goes to the nearest open spot within reach, or else opens a new one, and changes no other. Which of two that are as near is only tested.
+- Of two sightings that someone could make of a spot, the worse never leaves it with the later recheck, even if the plan is changed next.
+
+**Of what's private** (src/privacy.stet). These cover the queries that are listed there, which today is all but the two that list and count people for the officers. They don't cover writes, the log's download, photos or timing:
+- A newcomer gets the same refusal from each query about the dike, whatever is saved.
+- Whether someone has given a phone number, and which, makes no difference to what anyone but they and the officers are sent. Also, one function alone in the whole server can read a number.
+
+## What's only checked as it runs
+
+- Only an officer sets someone else's name.
 
 ## What's only tested
 
-- That those who may do something can, and that it's logged.
-- That visitors, newcomers and people who have left see nothing of the dike, and that no reply gives away an email address or a phone number.
-- Races, screens that are out of date, lost replies, crashes and restarts.
+- That the other things that people may do are accepted, such as releasing, closing and changing the plan.
+- That someone who leaves the crew loses their sections, that a held section can't be removed, and that a screen that's out of date can't ease or close a spot.
+- That visitors and people who have left see nothing of the dike, that newcomers can't fetch the log's download or a photo, and that no reply gives away an email address, nor any write a phone number.
+- Generated nights of 30 to 50 steps, against a plain model of the rules (src/model.tests).
+- Races, lost replies, crashes and restarts.
 - Everything that the page shows, including its figures and the strip.
 - A 60 km dike with 3,000 walks and 600 reports, on the built server (test/long_flood.py).
 
