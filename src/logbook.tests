@@ -11,7 +11,6 @@ import ./patrol
 import ./photos { adding_photo }
 import ./sections
 import ./sightings
-import ./spot_board
 import ./walks
 
 with scenarios

@@ -29,6 +29,7 @@ export mutation report(
       and db.spots.differs_only_at(old db.spots, result.number)
       and db.spots.row(result.number) is some(saved)
       and tells_of(saved, Report { position, kind, severity })
+      and adds_no_more(old db.spots.row(result.number), saved, Report { position, kind, severity })
       and saved.due <= tx.now + db.plan.rechecks.interval(severity)
   }
 
@@ -99,4 +100,13 @@ spec fn tells_of(saved: Spot, sighting: Report) -> Bool {
     and saved.from <= sighting.position <= saved.to
     and saved.kinds.has(sighting.kind)
     and not sighting.severity.is_worse_than(saved.severity)
+}
+
+spec fn adds_no_more(was: Spot?, saved: Spot, sighting: Report) -> Bool {
+  (saved.from == sighting.position or saved.from == was?.from)
+    and (saved.to == sighting.position or saved.to == was?.to)
+    and (saved.severity == sighting.severity or saved.severity == was?.severity)
+    and every kind in saved.kinds {
+      kind == sighting.kind or (was is some(earlier) and earlier.kinds.has(kind))
+    }
 }
