@@ -5,6 +5,7 @@ import ../share/plan { Plan, Rechecks }
 import ./account { signed_in }
 import ./crew { Crew, gather_crew, report_leak }
 import ./main { play }
+import ./photos { adding_photo }
 import ./planning
 import ./sections { Details }
 import ./sightings
@@ -159,6 +160,20 @@ test "an officer who is closing a spot is stopped if a report comes in meanwhile
     expect crew.spots().size == 1 and office.has_text(css("dialog"), "is rated critical")
     office.click("Close it")
     expect crew.spots().is_empty()
+  })
+}
+
+test "a critical recheck is saved at the first press, though a photo has just come in"
+    with test_tabs {
+  play(() => {
+    crew = gather_crew()
+    _ = report_leak(crew.bo, 500, :minor)
+    tab = crew.ann.open_tab("/spots/1")
+    tab.click("Critical")
+    crew.bo.send(adding_photo(1))
+    wait(5s)
+    tab.click("Record recheck")
+    expect crew.spots().map(it => it.severity) == [:critical]
   })
 }
 

@@ -64,3 +64,18 @@ test "a volunteer adds a photo, and the officer opens it" with test_tabs {
     expect office.attribute(css("dialog img"), "src") == "/photos/{photo_id}"
   })
 }
+
+test "a critical recheck doesn't wait for its sender's photo to finish uploading" with test_tabs {
+  play(() => {
+    crew = gather_crew()
+    _ = report_leak(crew.ann, 500, :minor)
+    tab = crew.ann.open_tab("/spots/1")
+    tab.add_file("leak.png", "image/png", png)
+    tab.set_network(:late_request(8s))
+    tab.drop_files(css(".history"), ["leak.png"])
+    tab.click("Critical")
+    tab.click("Record recheck")
+    expect crew.spots().map(it => it.severity) == [:critical]
+    expect becomes_true(20s, () => tab.is_visible("View photo"))
+  })
+}
