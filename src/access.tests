@@ -95,6 +95,7 @@ const not_for_newcomers = """
 const not_for_volunteers = """
   /_calls/people/* /_calls/sections/* /_calls/planning/* /_calls/follow_up/*
   except /_calls/sections/list /_calls/planning/duty_phone /_calls/follow_up/recheck
+  /_calls/follow_up/recheck_at_once
   """
 
 // This is called for each of two users, on one server.

@@ -63,6 +63,26 @@ export mutation recheck(
   db.add_to_log(edit tx, :rechecked, text, spot_number: number, severity: severity, note: note)
 }
 
+// The page holds back a call that has a `Seen`, if there's news or if a photo is uploading. So it
+// sends a finding that's worse this way, and only the server checks it.
+export mutation recheck_at_once(
+  user: User,
+  edit db: State,
+  edit tx: Tx,
+  seen: SeenSpot,
+  severity: Severity,
+  note: Note,
+) {
+  spec known = old db.spots.row(seen.number)
+  claim if roles.is_crew(user.role) and known is some(was) and was.outcome is none {
+    if severity.is_worse_than(was.severity) {
+      succeeds and db.spots.row(seen.number) == was.with_recheck(severity, tx.now, db.plan.rechecks)
+    }
+  }
+
+  recheck(user, edit db, edit tx, Seen.of(seen), severity, note)
+}
+
 export mutation close(
   user: User,
   edit db: State,

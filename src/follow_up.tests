@@ -39,6 +39,8 @@ test "a screen that's behind can't ease or close a spot, but can still say that 
     _ = report_leak(crew.bo, 500, :serious)
     easing = Server.follow_up.recheck(behind, each(:minor, :serious), "")
     expect crew.ann.send(easing) fails e and e.message == has_news
+    hurried = Server.follow_up.recheck_at_once(behind.value, each(:minor, :serious), "")
+    expect crew.ann.send(hurried) fails e and e.message == has_news
     expect crew.officer.send(Server.follow_up.close(behind, :fixed, "")) fails e
       and e.message == has_news
     crew.ann.send(Server.follow_up.recheck(behind, :critical, ""))

@@ -50,11 +50,17 @@ view DueNotice(spot: SpotView) {
 view RecheckForm(spot: SpotView, seen: SeenSpot) {
   live decision = calls.deciding_on(seen)
   var found: Severity? = none
+  live is_worse = @found is some(severity) and severity.is_worse_than(spot.severity)
 
   <form
     key={spot.number}
     on.submit={
-      await Server.follow_up.recheck(@decision.seen, form)
+      if @is_worse {
+        await Server.follow_up.recheck_at_once(seen, form)
+      } else {
+        await Server.follow_up.recheck(@decision.seen, form)
+      }
+
       form.reset()
       @found = none
       toasts.show("Your recheck is recorded.", kind: :success)
@@ -65,7 +71,7 @@ view RecheckForm(spot: SpotView, seen: SeenSpot) {
       kinds={spot.kinds}
       chosen={edit @found}
     />
-    if @found is some(severity) and severity.is_worse_than(spot.severity) {
+    if @is_worse {
       <p class="muted">
         "Finding it worse never puts off a recheck. The clock restarts once a later look finds it no worse."
       </p>
