@@ -179,6 +179,19 @@ test "a critical recheck is saved at the first press, though a photo has just co
   })
 }
 
+test "a reload doesn't let a finding from before a critical report ease the spot" with test_tabs {
+  play(() => {
+    crew = gather_crew()
+    _ = report_leak(crew.bo, 500, :minor)
+    tab = crew.ann.open_tab("/spots/1")
+    tab.click("Minor")
+    _ = report_leak(crew.bo, 510, :critical)
+    tab.reload()
+    tab.click("Record recheck")
+    expect crew.spots().map(it => (it.severity, it.minutes_left)) == [(:critical, 20)]
+  })
+}
+
 test "the list of all spots has the closed ones last" with test_tabs {
   play(() => {
     crew = gather_crew()
