@@ -1,6 +1,6 @@
 // Others may change a spot between when a volunteer chooses what they found, and when they press
 // the button. The claims in follow_up.stet only cover the calls that the page then sends.
-import test_tabs
+import test_tabs { BrowserTab }
 import server/scenarios { wait }
 import ../share/trouble { Severity }
 import ./crew { Crew, gather_crew, report_leak }
@@ -50,5 +50,45 @@ test "news stops a recheck once, unless that finds the spot worse" {
     }
 
     expect rechecks_by_ann(crew) == [found]
+  })
+}
+
+// Each of these has the page put back what was entered.
+type Absence = reload | back | link
+
+fn come_back(tab: BrowserTab, absence: Absence) {
+  match absence {
+    :reload => tab.reload()
+    :back => tab.back()
+    :link => tab.click("Leak at 500–510 m")
+  }
+
+  wait(2s)
+}
+
+test "a finding outlasts an absence just if there's no news, and its note is never lost" {
+  set_time_limit(2m)
+  news = each(News.nothing, :photo, :report(:critical), :recheck(:serious))
+  absence = each(Absence.reload, :back, :link)
+  play(() => {
+    crew = gather_crew()
+    _ = (report_leak(crew.bo, 500, :serious), report_leak(crew.bo, 510, :serious))
+    tab = crew.ann.open_tab("/spots/1")
+    tab.click("Minor")
+    tab.type("Note (optional)", "Nearly dry.")
+    if absence is not :reload { tab.click("Dike") }
+    bring_news(crew, news)
+    come_back(tab, absence)
+    expect tab.screen().contains("Nearly dry.")
+
+    tab.click("Record recheck")
+    if news is not :nothing {
+      expect rechecks_by_ann(crew).is_empty()
+      wait(1s)
+      tab.click("Minor")
+      tab.click("Record recheck")
+    }
+
+    expect rechecks_by_ann(crew) == [:minor]
   })
 }
