@@ -40,6 +40,7 @@ The patrol:
 - A spot is marked as worsening from when its severity rises, until a recheck finds it milder, or finds it the same a whole interval later.
 - A shorter recheck time applies to the open spots at once, counting from when each was last rated. A spot that has got worse is also due as soon as it would have been if it hadn't. A longer time waits for each spot's next recheck.
 - A recheck or a closing is refused once if the spot has news that the person hadn't seen. A recheck that finds an open spot worse is never refused, and doesn't wait for a photo to upload.
+- A half-filled recheck comes back after a reload or Back, unless the spot has had news since its screen was opened. Then the severity has to be chosen again, and the note is quoted.
 - An officer closes a spot as fixed or as a false alarm. A reopened spot is due when it was before, so it may be overdue at once.
 - The log's screen has the latest 1,000 entries, and its download has them all.
 - The log keeps the name that someone had at the time.

@@ -52,8 +52,12 @@ view RecheckForm(spot: SpotView, seen: SeenSpot) {
   var found: Severity? = none
   live is_worse = @found is some(severity) and severity.is_worse_than(spot.severity)
 
+  // After a reload or Back, `decision` starts afresh, and the page puts back what was entered if
+  // the form has the same key. With this one, a finding from before any news is only quoted.
+  var first_seen = seen
+
   <form
-    key={spot.number}
+    key={@first_seen}
     on.submit={
       if @is_worse {
         await Server.follow_up.recheck_at_once(seen, form)
