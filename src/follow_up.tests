@@ -1,5 +1,5 @@
 import tasks
-import test_tabs { css }
+import test_tabs { css, role }
 import server/scenarios { becomes_true, kill, start, wait }
 import ../share/plan { Plan, Rechecks }
 import ./account { signed_in }
@@ -205,5 +205,19 @@ test "the list of all spots has the closed ones last" with test_tabs {
     expect tab.texts(css("td .due")) == ["Due in 1 h", "Due in 4 h", "False alarm"]
     tab.type("Search", "sluice")
     expect tab.texts(css("td .spot-number")) == ["3"]
+  })
+}
+
+test "the list's filter finds a spot under each section that it's in" with test_tabs {
+  play(() => {
+    crew = gather_crew()
+    _ = (report_leak(crew.bo, 990, :critical), report_leak(crew.bo, 1_010, :critical))
+    _ = (report_leak(crew.bo, 500, :minor), report_leak(crew.bo, 1_300, :minor))
+    tab = crew.ann.open_tab("/spots")
+    (section, other_spot) = each(("Mill", "2"), ("Sluice", "3"))
+    tab.click("Filter by Section")
+    tab.click(role(:checkbox, section))
+    expect tab.texts(css("td .spot-number")) == ["1", other_spot]
+    expect tab.texts(css("td:nth-child(2)")) == ["Mill / Sluice", section]
   })
 }
