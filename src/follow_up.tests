@@ -203,6 +203,8 @@ test "the list of all spots has the closed ones last" with test_tabs {
     expect tab.texts(css("td:nth-child(4)")) == ["2", "1", "2"]
     expect tab.texts(css("td .badge")) == ["Serious", "Worsening", "Minor", "Critical"]
     expect tab.texts(css("td .due")) == ["Due in 1 h", "Due in 4 h", "False alarm"]
+    tab.click("Section")
+    expect tab.texts(css("td:nth-child(2)")) == ["Mill", "Mill", "Sluice"]
     tab.type("Search", "sluice")
     expect tab.texts(css("td .spot-number")) == ["3"]
   })

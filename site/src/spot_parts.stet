@@ -10,9 +10,11 @@ pub fn spot_title(spot: SpotView) -> Text {
   "{kinds} at {range_text(spot.from, spot.to)}"
 }
 
-pub fn spot_place(spot: SpotView) -> Text {
-  if spot.sections.is_empty() { "Outside any section" } else { spot.sections.join(" / ") }
+pub fn spot_places(spot: SpotView) -> List<Text> {
+  if spot.sections.is_empty() { ["Outside any section"] } else { spot.sections }
 }
+
+pub fn spot_place(spot: SpotView) -> Text { spot_places(spot).join(" / ") }
 
 pub fn minutes_text(minutes: Int) -> Text {
   match (minutes / 60, minutes % 60) {

@@ -3,15 +3,15 @@ import fields
 import extra/data_table
 import ../../src/spot_board { SpotView }
 import ./layout { Shell }
-import ./spot_parts { SpotBadges, due_text, spot_place, spot_title }
+import ./spot_parts { SpotBadges, due_text, spot_place, spot_places, spot_title }
 
 // The table searches a row's fields, so these have the words that it shows.
-data SpotRow { title: Text, place: Text, status: Text, spot: SpotView }
+data SpotRow { title: Text, places: List<Text>, status: Text, spot: SpotView }
 
 SpotRow is fields.Fields
 
 fn SpotRow.new(spot: SpotView) -> SpotRow {
-  SpotRow { title: spot_title(spot), place: spot_place(spot), status: due_text(spot), spot }
+  SpotRow { title: spot_title(spot), places: spot_places(spot), status: due_text(spot), spot }
 }
 
 view SpotsScreen() at "/spots" in Shell {
@@ -19,7 +19,7 @@ view SpotsScreen() at "/spots" in Shell {
   live rows = @spots.map(spot => SpotRow(spot))
   live columns = [
     data_table.column("title", "Spot", sortable: false, also_shows: ["spot.number"]),
-    data_table.column("place", "Section", filter: true),
+    data_table.column("places", "Section", filter: true),
     data_table.column("spot.severity", "Severity", filter: true),
     data_table.column("spot.sightings", "Sightings", cell_class: "wide-only", searchable: false),
     data_table.column("status", "Status", sortable: false),
@@ -37,6 +37,7 @@ view SpotsScreen() at "/spots" in Shell {
     view cell(row, field) {
       match field {
         "title" => <SpotLink spot={row.spot}/>
+        "places" => "{spot_place(row.spot)}"
         "spot.severity" => <span class="tags"><SpotBadges spot={row.spot}/></span>
         "status" => <span class="due" class.danger={row.spot.is_overdue}>{row.status}</span>
         else => "{@table.cell_text(row, field)}"
