@@ -9,7 +9,7 @@ import ./follow_up { as_now }
 import ./main { play }
 import ./patrol
 import ./photos { adding_photo }
-import ./sections
+import ./sections { Details }
 import ./sightings
 import ./walks
 
@@ -76,6 +76,18 @@ test "the log words the rest of the deeds, each under its topic" {
       "setup, Duty officer: Set the plan: rechecks every 240, 60 and 20 min, "
         + "walks count for 240 min, and reports join within 10 m",
     ]
+  })
+}
+
+test "the log says what the duty phone was changed to, and what a renamed section was called" {
+  play(() => {
+    crew = gather_crew()
+    crew.set_plan(Plan { duty_phone: "0612345678" })
+    mill = Details { name: "Mill", from: 0, to: 1_000 }
+    renaming = calls.Edit.of(mill, Details { ..mill, name: "North" })
+    _ = crew.officer.send(Server.sections.update(crew.mill, renaming))
+    lines = crew.ann.send(Server.logbook.latest()).lines
+    expect (lines[1].text.contains("0612345678"), lines[0].text.contains("Mill")) == (true, true)
   })
 }
 
