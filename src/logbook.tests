@@ -2,7 +2,8 @@ import calls { Seen }
 import test_tabs { css }
 import server/scenarios { anonymous }
 import ../share/plan { Plan }
-import ./account { joined }
+import ../share/span { Span }
+import ./account { joined, signed_in }
 import ./board
 import ./crew { Crew, gather_crew }
 import ./follow_up { as_now }
@@ -88,6 +89,18 @@ test "the log says what the duty phone was changed to, and what a renamed sectio
     _ = crew.officer.send(Server.sections.update(crew.mill, renaming))
     lines = crew.ann.send(Server.logbook.latest()).lines
     expect (lines[1].text.contains("0612345678"), lines[0].text.contains("Mill")) == (true, true)
+  })
+}
+
+test "the entry for a changed section has both of its names, and its new ends" {
+  (name, span) = (each("Mill", "North"), each(Span { from: 0, to: 900 }, Span { from: 5, to: 70 }))
+  play(() => {
+    (officer, was) = (signed_in("admin"), Details { name: "Mill", from: 0, to: 900 })
+    id = officer.send(Server.sections.add(was))
+    change = calls.Edit.of(was, Details { name, from: span.from, to: span.to })
+    _ = officer.send(Server.sections.update(id, change))
+    words = copy officer.send(Server.logbook.latest()).lines[0].text
+    for part in [was.name, name, span.text()] { expect words.contains(part) }
   })
 }
 

@@ -1,3 +1,4 @@
+import json
 import test_tabs { css }
 import server/scenarios
 import ./account { signed_in }
@@ -43,4 +44,19 @@ test "a volunteer who opens the setup is told that it's for officers" with test_
     expect tab.is_visible("Only a duty officer can set up the dike.")
       and not tab.is_visible("Setup")
   })
+}
+
+// This finds the settings by itself, so it covers one that's added later.
+fn settings_in(tree: json.Tree) -> List<Text> {
+  match tree {
+    :object(members) => members.values.flat_map(settings_in)
+    :text(text) => [text]
+    else => [json.encode(tree)]
+  }
+}
+
+test "the log's words for a plan have every one of its settings" (plan: Plan) {
+  for setting in settings_in(json.decode<json.Tree>(json.encode(plan))) {
+    expect describe(plan).contains(setting)
+  }
 }
