@@ -49,7 +49,9 @@ spec fn only_brings_forward(before: State, after: State) -> Bool {
 }
 
 fn describe(plan: Plan) -> Text {
-  Rechecks { minor, serious, critical } = plan.rechecks
-  "rechecks every {minor}, {serious} and {critical} min, walks count for {plan.walk_minutes} min, "
-    + "and reports join within {plan.reach} m"
+  Plan { dike, duty_phone: phone, rechecks, walk_minutes, reach } = plan
+  Rechecks { minor, serious, critical } = rechecks
+  contact: Text = if phone.is_empty() { "no duty phone" } else { "the duty phone {phone}" }
+  "rechecks every {minor}, {serious} and {critical} min, walks count for {walk_minutes} min, "
+    + "and reports join within {reach} m. {dike} has {contact}"
 }

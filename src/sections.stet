@@ -60,8 +60,14 @@ fn save(edit db: State, edit tx: Tx, id: Str, details: Details) {
     fail calls.invalid("That overlaps {other.name}, which is {other.span.text()}.")
   }
 
-  db.sections.put(id, Section { name: details.name, span, hold: db.sections.get(id)?.hold })
-  db.add_to_log(edit tx, :set_section(id), "Set the section {details.name} to {span.text()}")
+  was = db.sections.get(id)
+  var text: Text = "Set the section {details.name} to {span.text()}"
+  if was?.name is some(old_name) and old_name != details.name {
+    text.add(". It was called {old_name}")
+  }
+
+  db.sections.put(id, Section { name: details.name, span, hold: was?.hold })
+  db.add_to_log(edit tx, :set_section(id), text)
 }
 
 // People call for a section by its name, so two can't share one.
