@@ -56,6 +56,7 @@ view RecheckForm(spot: SpotView, seen: SeenSpot) {
   // the form has the same key. With this one, a finding from before any news is only quoted.
   var first_seen = seen
 
+  // allow(unchecked-edit): the fields start blank, and the server checks `seen` either way.
   <form
     key={@first_seen}
     on.submit={
