@@ -1,5 +1,6 @@
 #!/usr/bin/env python3
 """Runs the built server through a long flood on a long dike, and checks its figures afterward."""
+import concurrent.futures
 import csv
 import http.client
 import io
@@ -10,6 +11,7 @@ import subprocess
 import time
 
 SECTIONS, SECTION_LENGTH, WALKS_EACH, REPORTS = 60, 1_000, 50, 600
+LONG_REPORTS, CONNECTIONS = 40_000, 16
 PORT = int(os.environ["PORT"])
 
 
@@ -77,11 +79,39 @@ def check_flood(officer):
     assert len(list(csv.DictReader(io.StringIO(officer.request("GET", "/log.csv"))))) == entries
 
 
+def send_many(count, send):
+    """Calls send(officer, index) that many times, over several connections."""
+
+    def send_share(officer, first):
+        for index in range(first, count, CONNECTIONS):
+            send(officer, index)
+
+    officers = [Officer() for _ in range(CONNECTIONS)]
+    with concurrent.futures.ThreadPoolExecutor(CONNECTIONS) as pool:
+        list(pool.map(send_share, officers, range(CONNECTIONS)))
+
+
+def check_long_history(officer):
+    """One spot gets more notes than a request has the memory for."""
+    before = officer.call("logbook/latest")["total"]
+    report = {"position": 500, "kind": "leak", "severity": "minor", "note": "🌊" * 1_000}
+    number = officer.call("sightings/report", **report)["number"]
+    send_many(LONG_REPORTS, lambda sender, _: sender.call("sightings/report", **report))
+
+    seen = officer.call("spot_board/one", number=number)["seen"]
+    officer.call("follow_up/close", seen=seen, outcome="false_alarm", note="")
+    rows = officer.request("GET", "/log.csv").splitlines()
+    assert len(rows) == 1 + before + 1 + LONG_REPORTS + 1
+    assert "Closed it: false alarm" in rows[-1]
+
+
 settings = {"ADMIN_EMAIL": "officer@example.com", "ADMIN_PASSWORD": "a-long-password"}
 with open("server.log", "w") as log:
     server = subprocess.Popen([os.environ["PROGRAM"]], env=os.environ | settings, stderr=log)
 try:
-    check_flood(sign_in_once_started())
+    duty_officer = sign_in_once_started()
+    check_flood(duty_officer)
+    check_long_history(duty_officer)
 finally:
     server.terminate()
     server.wait()
