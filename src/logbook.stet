@@ -62,6 +62,9 @@ pub fn download(user: User, request: Request) -> http.Response {
 }
 
 pub fn lines(entries: [(Text, Entry)]) -> List<Line> {
+  // The log only grows, so a request that held all of it, or of a spot's, would fail in the end.
+  proved require entries.size <= most_shown
+
   entries.map(((id, entry)) => Line {
     id,
     at: entry.at,
