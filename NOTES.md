@@ -42,6 +42,6 @@ The patrol:
 - A recheck or a closing is refused once if the spot has news that the person hadn't seen. A recheck that finds an open spot worse is never refused, and doesn't wait for a photo to upload.
 - A half-filled recheck comes back after a reload or Back, unless the spot has had news since its screen was opened. Then the severity has to be chosen again, and the note is quoted.
 - An officer closes a spot as fixed or as a false alarm. A reopened spot is due when it was before, so it may be overdue at once.
-- The log's screen has the latest 1,000 entries, and its download has them all.
+- The log's screen has the latest 1,000 entries, and a spot's screen has its own latest 1,000, with their photos. The download has all the entries, but no photos.
 - The log keeps the name that someone had at the time.
 - Anyone in the crew can add photos to a spot, of up to 15 MB each and 2 GB a person. A photo isn't a recheck. It's kept as it came, so the crew can read whatever the camera wrote in it, such as where it was taken.

@@ -133,15 +133,21 @@ pub fn one_spot(db: State, user: User, number: Int) -> Spot {
 
 pub fn may_close_spots(user: User) -> Bool { roles.is_officer(user.role) }
 
-// The log's entries about one spot, newest first.
-pub fn history(db: State, user: User, number: Int) -> List<(Text, Entry)> {
+// The log's latest entries about one spot, newest first.
+pub fn history(db: State, user: User, number: Int, count: Int) -> List<(Text, Entry)> {
   check_is_crew(user)
-  db.log.all_with_key(it => it.spot, number).reversed().to_list()
+  db.log.all_with_key(it => it.spot, number).reversed().limit(count).to_list()
 }
 
 pub fn newest_entries(db: State, user: User, count: Int) -> List<(Text, Entry)> {
   check_is_crew(user)
   db.log.all().reversed().limit(count).to_list()
+}
+
+// The entries that follow the one with this id, or else the first ones. The oldest is first.
+pub fn entries_after(db: State, user: User, id: Text?, count: Int) -> List<(Text, Entry)> {
+  check_is_crew(user)
+  db.log.all().after(id).limit(count).to_list()
 }
 
 pub fn photo(db: State, user: User, entry_id: Str) -> SavedFile {

@@ -2,7 +2,7 @@
 import csv
 import error
 import fields
-import server/backend { Request, User }
+import server/backend { User }
 import server/http
 import server/sheets
 import ../share/trouble { Severity }
@@ -27,38 +27,41 @@ pub Line is fields.Fields
 // `total` counts the older lines too.
 pub data Latest { lines: List<Line>, total: Int }
 
-// The screen's share of the log is limited, since it's sent again whenever anyone does anything.
-const most_shown = 1_000
+// A screen's share of the log is limited, since it's sent again whenever anyone does anything.
+pub const most_shown = 1_000
 
 export query latest(user: User, db: State) -> Latest {
   Latest { lines: lines(access.newest_entries(db, user, most_shown)), total: db.log.size() }
 }
 
-// The whole log as a spreadsheet, oldest first.
-pub fn download(user: User, request: Request) -> http.Response {
-  database.read(request, db => {
-    entries = access.newest_entries(db, user, db.log.size()) catch _ {
-      fail error.forbidden("A duty officer has to let you in first.")
-    }
-
-    var sheet = csv.Writer.for_people(',')
+// The whole log as a spreadsheet, oldest first. It's sent a batch at a time, however long it is.
+pub fn download(user: User, edit out: http.Stream) {
+  head = http.bytes(200, sheets.content_type, []).as_attachment("dike-patrol-log.csv")
+  out.send_with(head, body => {
+    body.add("\u{feff}")  // Excel needs this mark to read the text as UTF-8.
+    var sheet = csv.Writer.for_people(','), last_id: Text? = none
     sheet.write_row(["Time (UTC)", "Who", "Topic", "Spot", "What", "Severity", "Note"])
-    for line in reverse lines(entries) {
-      number = line.spot_number.map(it => "{it}") else ""
-      severity = line.severity?.name else ""
-      sheet.write_row([
-        "{line.at}",
-        line.author,
-        line.topic.name,
-        number,
-        line.text,
-        severity,
-        line.note,
-      ])
+    loop {
+      batch = lines_after(user, last_id)
+      for line in batch { sheet.write_row(cells_of(line)) }
+      body.add(sheet.take_text())
+      last_id = (batch.last() else return).id
     }
-
-    sheets.download("dike-patrol-log.csv", sheet)
   })
+}
+
+fn lines_after(user: User, id: Text?) -> List<Line> {
+  entries = access.entries_after(database.state(), user, id, most_shown) catch _ {
+    fail error.forbidden("A duty officer has to let you in first.")
+  }
+
+  lines(entries)
+}
+
+fn cells_of(line: Line) -> List<Text> {
+  number = line.spot_number.map(it => "{it}") else ""
+  severity = line.severity?.name else ""
+  ["{line.at}", line.author, line.topic.name, number, line.text, severity, line.note]
 }
 
 pub fn lines(entries: [(Text, Entry)]) -> List<Line> {

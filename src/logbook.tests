@@ -115,3 +115,30 @@ test "the crew can download the whole log, oldest first, and nobody else can" {
       == (403, 401)
   })
 }
+
+test "the download of an empty log has its headings, and is a file that Excel can read" {
+  play(() => {
+    reply = signed_in("admin").get("/log.csv")
+    expect reply.body.lines().size == 1 and reply.body.starts_with("\u{feff}")
+    expect reply.header("content-disposition").contains("dike-patrol-log.csv")
+  })
+}
+
+test "a spot with a long history shows the latest of it, and the download has it all"
+    with test_tabs {
+  set_time_limit(2m)
+  play(() => {
+    crew = gather_crew()
+    for count in 1..=1_001 {
+      _ = crew.bo.send(Server.sightings.report(5, :leak, :minor, "{count}"))
+    }
+
+    tab = crew.ann.open_tab("/spots/1")
+    expect tab.texts(css(".history .note")) == List.filled_by(1_000, i => "{1_001 - i}")
+    expect tab.is_visible("These are the latest 1,000 entries. The log's download has all 1,001.")
+
+    reply = crew.ann.get("/log.csv")
+    notes = reply.body.lines()[3..].map(row => Text(row.cut_last(',').1 else ""))
+    expect notes == List.filled_by(1_001, i => "{i + 1}")
+  })
+}

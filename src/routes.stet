@@ -42,7 +42,7 @@ pub fn add(edit router: backend.Router) {
   sightings.add_routes(edit router)
   spot_board.add_routes(edit router)
   walks.add_routes(edit router)
-  router.read("GET /log.csv", logbook.download)
+  router.stream("GET /log.csv", logbook.download)
   router.stream("GET /photos/:id", photos.send)
   backend.add_sign_out(edit router, database)
   router.background(() => account_mail.send_codes(database))

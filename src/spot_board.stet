@@ -35,6 +35,7 @@ export query all(user: User, db: State, now: Now) -> List<SpotView> {
   urgent_first(db, user, now) + closed
 }
 
+// `history` has the latest entries, and `seen` counts them all.
 pub data SpotDetail { spot: SpotView, seen: SeenSpot, history: List<Line>, may_close: Bool }
 
 export query one(user: User, db: State, now: Now, number: Int) -> SpotDetail {
@@ -45,7 +46,7 @@ export query one(user: User, db: State, now: Now, number: Int) -> SpotDetail {
   SpotDetail {
     spot: spot_view(access.one_spot(db, user, number), access.sections(db, user), now),
     seen: SeenSpot(db, number),
-    history: logbook.lines(access.history(db, user, number)),
+    history: logbook.lines(access.history(db, user, number, logbook.most_shown)),
     may_close: access.may_close_spots(user),
   }
 }

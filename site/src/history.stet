@@ -20,7 +20,8 @@ action add_photo(file: File, spot_number: Int) {
   )
 }
 
-pub view History(spot_number: Int, lines: [Line]) {
+// `total` counts the older lines too.
+pub view History(spot_number: Int, lines: [Line], total: Int) {
   <header>
     <h2>"History"</h2>
     <uploads.FileButton
@@ -38,6 +39,11 @@ pub view History(spot_number: Int, lines: [Line]) {
       for line in lines { <HistoryItem line={line}/> }
     </ol>
   </uploads.DropZone>
+  if total > lines.size {
+    <p class="muted">
+      "These are the latest {lines.size.with_commas()} entries. The log's download has all {total.with_commas()}."
+    </p>
+  }
 }
 
 view HistoryItem(line: Line) {

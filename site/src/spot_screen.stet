@@ -28,7 +28,9 @@ view SpotScreen(number: Int) at "/spots/{number}" in Shell {
     if @spot.outcome is none {
       <section><h2>"Recheck"</h2><RecheckForm spot={@spot} seen={@detail.seen}/></section>
     }
-    <section><History spot_number={number} lines={@detail.history}/></section>
+    <section>
+      <History spot_number={number} lines={@detail.history} total={@detail.seen.history_size}/>
+    </section>
   </div>
 }
 
