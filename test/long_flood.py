@@ -11,7 +11,7 @@ import subprocess
 import time
 
 SECTIONS, SECTION_LENGTH, WALKS_EACH, REPORTS = 60, 1_000, 50, 600
-LONG_REPORTS, CONNECTIONS = 40_000, 16
+SHORT_WALKS, LONG_REPORTS, CONNECTIONS = 40_000, 40_000, 8
 PORT = int(os.environ["PORT"])
 
 
@@ -91,6 +91,26 @@ def send_many(count, send):
         list(pool.map(send_share, officers, range(CONNECTIONS)))
 
 
+def check_many_walks(officer):
+    """One section gets a walk of every other meter."""
+    start = SECTIONS * SECTION_LENGTH
+    details = {"name": "Sea dike", "from": start, "to": start + 2 * SHORT_WALKS}
+    section = officer.call("sections/add", details=details)
+    officer.call("patrol/claim_section", id=section)
+
+    def walk(sender, index):
+        first = start + 2 * index
+        sender.call("walks/record", section_id=section, to=first + 1, **{"from": first})
+
+    send_many(SHORT_WALKS, walk)
+    started = time.monotonic()
+    coverage = officer.call("board/dike")["sections"][-1]["coverage"]
+    seconds = time.monotonic() - started
+    print(f"With {SHORT_WALKS:,} more walks it took {seconds * 1000:.0f} ms.")
+    assert seconds < 2, "each open screen asks for the dike every 2 seconds"
+    assert (coverage["walked"], coverage["unseen"]) == (SHORT_WALKS, SHORT_WALKS)
+
+
 def check_long_history(officer):
     """One spot gets more notes than a request has the memory for."""
     before = officer.call("logbook/latest")["total"]
@@ -111,6 +131,7 @@ with open("server.log", "w") as log:
 try:
     duty_officer = sign_in_once_started()
     check_flood(duty_officer)
+    check_many_walks(duty_officer)
     check_long_history(duty_officer)
 finally:
     server.terminate()
