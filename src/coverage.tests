@@ -39,3 +39,31 @@ test "each meter matches a count that goes meter by meter" (drawn: List<Drawn>, 
 
   expect (coverage.walked, coverage.unseen) == (walked, 40 - walked)
 }
+
+// A survey that compared each pass with every other would run out of time here.
+type Layout = apart | staggered | nested | all_alike | under_one
+
+test "100,000 passes are surveyed in time, however they lie and whichever is the newest" {
+  (layout, direction) =
+    (each(Layout.apart, :staggered, :nested, :all_alike, :under_one), each(1, -1))
+  count = 100_000
+  passes = List.filled_by(count, i => {
+    (from, to) = match layout {
+      :apart => (2 * i, 2 * i + 1)
+      :staggered => (i, count + i)
+      :nested => (i, 2 * count - i)
+      :all_alike => (1, count)
+      :under_one => if i == 0 { (0, 2 * count) } else { (2 * i, 2 * i + 1) }
+    }
+
+    pass(from, to, count + direction * i)
+  })
+
+  coverage = survey(Span { from: 0, to: 2 * count }, passes, minute(0))
+  expect coverage.unseen == match layout {
+    :apart => count
+    :staggered => 1
+    :nested | :under_one => 0
+    :all_alike => count + 1
+  }
+}
