@@ -22,6 +22,7 @@ pub fn survey(section: Span, passes: [Pass], since: Moment) -> Coverage {
   // The stretches lie end to end along the whole section, and each is right about all its meters.
   claim result.stretches.first()?.span.from == section.from
   claim result.stretches.last()?.span.to == section.to
+  claim every stretch in result.stretches { section.contains(stretch.span) }
   claim every i in 1..result.stretches.size {
     result.stretches[i - 1].span.to == result.stretches[i].span.from
   }
@@ -32,37 +33,53 @@ pub fn survey(section: Span, passes: [Pass], since: Moment) -> Coverage {
     }
   }
 
-  var coverage = Coverage { stretches: [], walked: 0, unseen: 0 }, from = section.from
-  while from < section.to {
-    stretch = first_stretch(Span { from, to: section.to }, passes, since)
-    if stretch.is_walked {
-      coverage.walked += stretch.span.length()
-    } else {
-      coverage.unseen += stretch.span.length()
-    }
+  claim terminates
+  decreases section.to - section.from
 
-    from = stretch.span.to
-    coverage.stretches.push(stretch)
+  // The newest pass along all of it hides any others that are no newer.
+  cover = passes.filter(pass => pass.span.contains(section)).max_by(pass => pass.at)
+  var visible = passes.filter(pass => {
+    pass.span.overlaps(section) and (cover is not some(whole) or pass.at > whole.at)
+  })
+
+  if visible.is_empty() { return all_alike(section, cover?.at, since) }
+  if cover is some(whole) { visible.push(whole) }
+  prove every meter in section.from..section.to {
+    was_walked(meter, visible, since) == was_walked(meter, passes, since)
   }
 
-  coverage
+  // Each half hands on only the passes that end inside it, and one more, so the work doesn't grow
+  // with the square of their number.
+  middle = (section.from + section.to) / 2
+
+  // allow(deep-input): a section can be halved at most 24 times.
+  first = survey(Span { from: section.from, to: middle }, visible, since)
+  second = survey(Span { from: middle, to: section.to }, visible, since)
+  Coverage {
+    stretches: joined(first.stretches, second.stretches),
+    walked: first.walked + second.walked,
+    unseen: first.unseen + second.unseen,
+  }
 }
 
-// The stretch that `rest` begins with. It goes on until its newest pass ends, or a newer one
-// starts.
-fn first_stretch(rest: Span, passes: [Pass], since: Moment) -> Stretch {
-  claim result.span.from == rest.from and result.span.to <= rest.to
-  claim every meter in result.span.from..result.span.to {
-    result.is_walked == was_walked(meter, passes, since)
+fn all_alike(span: Span, last_walked: Moment?, since: Moment) -> Coverage {
+  is_walked = last_walked is some(at) and at > since
+  walked = if is_walked { span.length() } else { 0 }
+  stretch = Stretch { span, last_walked, is_walked }
+  Coverage { stretches: [stretch], walked, unseen: span.length() - walked }
+}
+
+// `second` starts where `first` ends. A stretch that was cut in two there is made whole again.
+fn joined(first: [Stretch], second: [Stretch]) -> List<Stretch> {
+  require first.size > 0
+    and second.size > 0
+    and first[first.size - 1].span.to == second[0].span.from
+
+  (last, next) = (first[first.size - 1], second[0])
+  if (last.last_walked, last.is_walked) != (next.last_walked, next.is_walked) {
+    return first + second
   }
 
-  newest = passes.filter(pass => pass.span.has(rest.from)).max_by(pass => pass.at)
-  var to: Meter = min(newest?.span.to else rest.to, rest.to)
-  for pass in passes {
-    is_newer = newest is not some(current) or pass.at > current.at
-    if is_newer and rest.from < pass.span.from < to { to = pass.span.from }
-  }
-
-  is_walked = newest is some(pass) and pass.at > since
-  Stretch { span: Span { from: rest.from, to }, last_walked: newest?.at, is_walked }
+  whole = Stretch { ..last, span: Span { from: last.span.from, to: next.span.to } }
+  first[..first.size - 1] + [whole] + second[1..]
 }

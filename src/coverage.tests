@@ -38,6 +38,9 @@ test "each meter matches a count that goes meter by meter" (drawn: List<Drawn>, 
   }
 
   expect (coverage.walked, coverage.unseen) == (walked, 40 - walked)
+  for i in 1..coverage.stretches.size {
+    expect coverage.stretches[i - 1].last_walked != coverage.stretches[i].last_walked
+  }
 }
 
 // A survey that compared each pass with every other would run out of time here.
