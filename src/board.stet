@@ -7,6 +7,7 @@ import ./account
 import ./coverage { Coverage, Pass }
 import ./patrol { SeenHold }
 import ./records { Hold, Section, Walk }
+import ./roles
 import ./spot_board { SpotView }
 import ./state { State }
 
@@ -25,6 +26,7 @@ const lookback = 48h
 claim every minutes: Minutes { 1m * minutes <= lookback }
 
 export query dike(user: User, db: State, now: Now) -> Dike {
+  claim succeeds == roles.is_crew(user.role)
   claim if succeeds {
     every shown in result.sections { shows_section(shown, db, now) }
   }
@@ -52,6 +54,7 @@ export query dike(user: User, db: State, now: Now) -> Dike {
 }
 
 export query section(user: User, db: State, now: Now, id: Text) -> SectionDetail {
+  claim succeeds == (roles.is_crew(user.role) and db.sections.row(id) is not none)
   claim if succeeds {
     result.section.id == id and shows_section(result.section, db, now)
   }
@@ -143,6 +146,7 @@ spec fn shows_section(shown: SectionView, db: State, now: Moment) -> Bool {
   Span { from, to } = shown.span
   Coverage { stretches, walked, unseen } = shown.coverage
   db.sections.row(shown.id)?.span == shown.span
+    and db.sections.row(shown.id)?.hold?.volunteer_id == shown.holder?.hold.volunteer_id
     and walked + unseen == to - from
     and walked == range_list(from, to).count(meter => is_walked(meter, db, now))
     and (stretches.first()?.span.from == from and stretches.last()?.span.to == to)

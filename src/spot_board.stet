@@ -7,6 +7,7 @@ import ./access
 import ./follow_up { SeenSpot }
 import ./logbook { Line }
 import ./records { Section }
+import ./roles
 import ./spot { Spot }
 import ./state { State }
 
@@ -39,6 +40,7 @@ export query all(user: User, db: State, now: Now) -> List<SpotView> {
 pub data SpotDetail { spot: SpotView, seen: SeenSpot, history: List<Line>, may_close: Bool }
 
 export query one(user: User, db: State, now: Now, number: Int) -> SpotDetail {
+  claim succeeds == (roles.is_crew(user.role) and db.spots.row(number) is not none)
   claim if succeeds {
     db.spots.row(number) is some(saved) and shows(result.spot, saved, now)
   }
@@ -95,6 +97,7 @@ fn spot_view(saved: Spot, sections: [(Text, Section)], now: Moment) -> SpotView 
 spec fn shows(shown: SpotView, saved: Spot, now: Moment) -> Bool {
   is_open = saved.outcome is none
   (shown.number, shown.from, shown.to) == (saved.number, saved.from, saved.to)
+    and shown.kinds == saved.kinds
     and (shown.severity, shown.due, shown.outcome) == (saved.severity, saved.due, saved.outcome)
     and shown.is_overdue == (is_open and now >= saved.due)
     and shown.is_worsening == (is_open and saved.worsened_at is not none)
