@@ -1,11 +1,18 @@
 # Notes
 
 ## Open questions
-- **Does a recheck that finds a spot worse restart its clock?** The brief says that a worse sighting never delays a recheck, and we take that literally. So a spot that's overdue and is found worse stays overdue, until another look finds it no worse.
+- **Does a recheck that finds a spot worse restart its clock?** The brief says that a worse sighting never delays a recheck, and we take that literally. So a spot that's overdue and is found worse stays overdue, until another look finds it no worse. But if someone else has just reported it to be that bad, the same look finds it no worse, and does restart the clock.
 - **Does "never delays" reach past a change of plan?** We say that it does. Say that a spot is minor at 09:00 and serious at 09:50, and the officer then has minor trouble rechecked hourly. It's due at 10:00, as it would have been without the worse report, and not at 10:50.
 - **When has a stretch "gone unseen"?** The brief gives no limit. The officer sets how long a walk counts, which starts at 4 hours. There's no switch for the start or the end of high water: walks simply lapse.
 - **How near is "nearby"?** The officer sets that too, and it starts at 25 m.
 - **Is there one officer, and one dike?** A server has one dike. It can have several duty officers, for shifts, who all have the same powers.
+- **Should a spot have a greatest length?** It has none. Reports that are each within reach of the last make one spot, which can be kilometers long and run past the dike's end, and one recheck then eases all of it. The alternative is to open a new spot beyond some length.
+- **Should a longer walk time bring lapsed walks back?** It does, so changing the plan can turn unseen meters to walked with nobody on the dike. The alternative is to have it wait for the next walk, as a longer recheck time does.
+- **Should the meters between sections count as unseen?** They don't, so a mistyped end or a removed section lowers the unseen figure. Only Setup names the gap. If the first or last section is removed, new trouble there can't be reported.
+- **What if a spot is closed while someone is finding it worse?** Their recheck isn't saved, and they have to report it anew. The alternative is to turn it into a report.
+- **May people take any name?** They may, even someone else's or "Duty officer", and the log shows only the name. Nor does it record who was renamed, let in, promoted or disabled. The alternative is unique names, which only an officer can change.
+- **Should one account's entries be limited?** Only its photos are. A member of the crew with a script can record 750,000 walks in two minutes, and the dike's screen then fails for everyone until those are two days old. A limit would stop that, but could refuse a real walk or report.
+- **Should a photo lose what the camera wrote in it?** It doesn't, so the crew can see where it was taken, even if that was someone's home.
 
 ## Rules that always hold
 Who may see and do what:

@@ -18,7 +18,7 @@ Open http://127.0.0.1:8081, sign in with those, and enter the sections under Set
 
 ## What's proved
 
-The proofs take Stet's store and its accounts on trust, and say nothing of a call that panics or times out.
+The proofs take Stet's store and its accounts on trust, and say nothing of a call that panics, times out or runs out of memory.
 
 **For every change that the server can save,** including any that's added later (src/change_rules.stet):
 - A section is claimed only for oneself, is never taken over while it's held, and is released only by its holder or an officer.
@@ -28,21 +28,24 @@ The proofs take Stet's store and its accounts on trust, and say nothing of a cal
 - A spot is marked as worsening when its severity rises, and at no other time. The mark stays until a recheck finds it milder, or the same a whole interval later.
 - Only an officer closes or reopens a spot, or changes the plan or the sections. No spot shrinks or is deleted.
 - Each claim, release, walk, taking back, report, recheck, closing and reopening adds an entry of its kind to the log, as does each change to the plan or a section. What the entry says in words is only tested.
-- No entry in the log is changed or removed, or added under someone else's account.
+- No entry in the log is changed or removed, or added under someone else's account. The log shows a name and not the account, though, and people choose their own names.
 
 **Of all the saved rows** (src/row_rules.stet). A new release also tests these on the rows that it finds, and won't start if one is false:
 - An open spot is due no later than one interval of its severity, under today's plan, after it was last opened, rechecked or reported to be worse.
 - No meter is in two sections, and the spots are numbered from 1 with no gaps.
 
 **Of what the server sends** for the dike's screen and for a section's (src/board.stet and src/spot_board.stet):
+- The crew is never refused these, or a spot's screen. Each section shows whether it's held, and by which account. The holder's name is only tested.
 - Walked and unseen meters add up to the section's length, however the walks overlap. A meter is walked just if any saved walk that still counts covers it, though only the last 48 hours are read. When a stretch was last walked is only tested.
-- Every open spot of the dike, or of that section, is listed, with its saved severity, mark and minutes left. It's overdue from the moment that it's due.
+- Every open spot of the dike, or of that section, is listed, with its saved kinds, severity, mark and minutes left. It's overdue from the moment that it's due.
 - The overdue spots come first, from the worst down and then by how long they've waited. The rest follow by when they're due.
 
 **Of what the crew sends** (src/patrol.stet, src/walks.stet, src/sightings.stet, src/follow_up.stet and src/spot.stet):
-- A claim of a free section, a holder's walk within their section, a report on the dike, and a recheck that finds an open spot worse are always accepted, and are saved as they were sent. Their notes are only tested.
+- A claim of a free section, a holder's walk within their section, a report on the dike, and a recheck that finds an open spot worse are always accepted by the server, and are saved as they were sent. Their notes, and the severity that their log entries show, are only tested. So is that the page sends them.
 - A report goes to the nearest open spot within reach, or else opens a new one, and changes no other. Which of two that are as near is only tested.
 - Of two sightings that someone could make of a spot, the worse never leaves it with the later recheck, even if the plan is changed next.
+
+**Of the log** (src/logbook.stet): the function that makes its lines, for the screens and for the download, is never given more than 1,000 entries at once. That the download has them all is only tested.
 
 **Of what's private** (src/privacy.stet). These cover the queries that are listed there, which today is all but the two that list and count people for the officers. They don't cover writes, the log's download, photos or timing:
 - A newcomer gets the same refusal from each query about the dike, whatever is saved.
@@ -55,12 +58,12 @@ The proofs take Stet's store and its accounts on trust, and say nothing of a cal
 ## What's only tested
 
 - That the other things that people may do are accepted, such as releasing, closing and changing the plan.
-- That someone who leaves the crew loses their sections, that a held section can't be removed, and that a screen that's out of date can't ease or close a spot.
+- That someone who leaves the crew loses their sections, that a held section can't be removed, and that a screen that's out of date can't ease or close a spot, even after a reload or Back (src/recheck_form.tests).
 - That visitors and people who have left see nothing of the dike, that newcomers can't fetch the log's download or a photo, and that no reply gives away an email address, nor any write a phone number.
 - Generated nights of 30 to 50 steps, against a plain model of the rules (src/model.tests).
 - Races, lost replies, crashes and restarts.
 - Everything that the page shows, including its figures and the strip.
-- A 60 km dike with 3,000 walks and 600 reports, on the built server (test/long_flood.py).
+- A 60 km dike with 3,000 walks and 600 reports, on the built server, and then 40,000 walks in one section and 40,000 long reports of one spot (test/long_flood.py).
 
 ## Reading the code
 
