@@ -1,12 +1,13 @@
 // Others may change a spot between when a volunteer chooses what they found, and when they press
 // the button. The claims in follow_up.stet only cover the calls that the page then sends.
-import test_tabs { BrowserTab }
+import test_tabs { BrowserTab, css }
 import server/scenarios { wait }
 import ../share/trouble { Severity }
 import ./crew { Crew, gather_crew, report_leak }
 import ./follow_up { as_now }
 import ./main { play }
 import ./photos { adding_photo }
+import ./sightings
 import ./spot_board
 
 with scenarios, test_tabs
@@ -90,5 +91,49 @@ test "a finding outlasts an absence just if there's no news, and its note is nev
     }
 
     expect rechecks_by_ann(crew) == [:minor]
+  })
+}
+
+// ## A spot that's closed meanwhile
+
+const will_be_a_report =
+  "This spot has been closed, so what you found will now be sent as a report."
+
+fn close_first_spot(crew: Crew) {
+  crew.officer.send(Server.follow_up.close(as_now(crew, 1), :fixed, ""))
+}
+
+test "two findings outlast their spot's closing, and make one new spot" {
+  play(() => {
+    crew = gather_crew()
+    _ = report_leak(crew.ann, 500, :minor)
+    _ = crew.bo.send(Server.sightings.report(515, :crack, :minor, ""))
+    (ann, bo) = (crew.ann.open_tab("/spots/1"), crew.bo.open_tab("/spots/1"))
+    ann.click("Critical")
+    ann.type("Note (optional)", "Sand behind the bags")
+    bo.click("Serious")
+    close_first_spot(crew)
+    wait(30m)
+    expect ann.is_visible(will_be_a_report) and bo.is_visible(will_be_a_report)
+    expect ann.is_checked("Critical") and bo.is_checked("Serious")
+    expect ann.value("Note (optional)") == "Sand behind the bags"
+
+    ann.click("Record recheck")
+    expect ann.is_visible("Your report opened spot 2.")
+    expect ann.texts(css("h1")) == ["Spot 2: Leak at 507 m"]
+    expect ann.texts(css(".history .note")) == ["Sand behind the bags"]
+    [opened] = crew.spots() else panic("one open spot")
+    expect (opened.number, opened.severity, opened.minutes_left) == (2, :critical, 20)
+    expect "{opened.due}".contains("T09:50")
+
+    wait(5m)
+    bo.click("Record recheck")
+    expect bo.is_visible("Your report was added to spot 2.")
+    expect crew.bo.send(Server.spot_board.all()).map(it => (it.number, it.outcome))
+      == [(2, none), (1, some(:fixed))]
+    expect crew.spots().map(it => (it.severity, it.due)) == [(:critical, opened.due)]
+
+    afresh = crew.bo.open_tab("/spots/1")
+    expect afresh.is_visible("Closed: fixed") and not afresh.is_visible("Record recheck")
   })
 }
