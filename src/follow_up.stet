@@ -5,6 +5,8 @@ import ../share/trouble { Outcome, Severity }
 import ./access
 import ./records { Note }
 import ./roles
+import ./row_rules
+import ./sightings
 import ./spot { Spot }
 import ./state { State }
 
@@ -36,6 +38,11 @@ export mutation recheck(
   // Bad news always gets through.
   claim if roles.is_crew(user.role) and known is some(was) and was.outcome is none {
     if severity.is_worse_than(was.severity) { succeeds }
+  }
+
+  // Closing a spot on the dike never loses a finding of it.
+  claim if roles.is_crew(user.role) and known is some(was) and is_closed_on_dike(old db, was) {
+    succeeds and is_followed_up(db, was, severity, tx.now)
   }
 
   number = seen.value.number
@@ -80,6 +87,10 @@ export mutation recheck_at_once(
     }
   }
 
+  claim if roles.is_crew(user.role) and known is some(was) and is_closed_on_dike(old db, was) {
+    succeeds and is_followed_up(db, was, severity, tx.now)
+  }
+
   recheck(user, edit db, edit tx, Seen.of(seen), severity, note)
 }
 
@@ -117,4 +128,26 @@ export mutation reopen(user: User, edit db: State, edit tx: Tx, seen: Seen<SeenS
 
   db.spots.put(number, Spot { ..saved.with_plan(db.plan.rechecks), outcome: none })
   db.add_to_log(edit tx, :reopened, "Reopened it", spot_number: number)
+}
+
+// ## What the claims say
+
+// The two row rules are true of any rows that a server starts on.
+spec fn is_closed_on_dike(db: State, was: Spot) -> Bool {
+  row_rules.are_numbered(db)
+    and row_rules.are_apart(db)
+    and was.outcome is not none
+    and sightings.is_on_dike(db, was.from)
+    and sightings.is_on_dike(db, was.to)
+}
+
+// There's an open spot where `was` is. It's at least as bad as what was found, and due in time.
+spec fn is_followed_up(db: State, was: Spot, found: Severity, now: Moment) -> Bool {
+  any _, saved in db.spots.contents() {
+    saved.outcome is none
+      and saved.from <= was.to
+      and was.from <= saved.to
+      and not found.is_worse_than(saved.severity)
+      and saved.due <= now + db.plan.rechecks.interval(found)
+  }
 }

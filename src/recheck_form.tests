@@ -1,7 +1,7 @@
 // Others may change a spot between when a volunteer chooses what they found, and when they press
 // the button. The claims in follow_up.stet only cover the calls that the page then sends.
 import test_tabs { BrowserTab, css }
-import server/scenarios { wait }
+import server/scenarios { becomes_true, wait }
 import ../share/trouble { Severity }
 import ./crew { Crew, gather_crew, report_leak }
 import ./follow_up { as_now }
@@ -135,5 +135,59 @@ test "two findings outlast their spot's closing, and make one new spot" {
 
     afresh = crew.bo.open_tab("/spots/1")
     expect afresh.is_visible("Closed: fixed") and not afresh.is_visible("Record recheck")
+  })
+}
+
+type Closing = before_the_press | while_it_is_sent
+
+test "any finding that reaches a closed spot is filed at the first press" {
+  set_time_limit(2m)
+  news = each(News.nothing, :photo, :report(:critical))
+  closing = each(Closing.before_the_press, :while_it_is_sent)
+  found = each(Severity.minor, :serious, :critical)
+  play(() => {
+    crew = gather_crew()
+    _ = (report_leak(crew.bo, 500, :serious), report_leak(crew.bo, 510, :serious))
+    tab = crew.ann.open_tab("/spots/1")
+    tab.click(found.label)
+    tab.type("Note (optional)", "By the gate.")
+    if closing is :while_it_is_sent {
+      tab.set_network(:late_request(10s))
+      tab.click("Record recheck")
+      tab.set_network(:ok)
+    }
+
+    bring_news(crew, news)
+    close_first_spot(crew)
+    if closing is :before_the_press { tab.click("Record recheck") }
+    expect becomes_true(20s, () => tab.is_visible("Your report opened spot 2."))
+    history = crew.bo.send(Server.spot_board.one(2)).history
+    expect history.map(line => (line.author, line.text, line.severity, line.note))
+      == [("ann", "Reported a leak at 505 m", some(found), "By the gate.")]
+  })
+}
+
+test "a form outlasts its spot's closing just if something is entered in it" {
+  set_time_limit(2m)
+  (found, note) = (each(none, some(Severity.minor)), each("", "Wet again."))
+  is_reloaded = each(false, true)
+  play(() => {
+    crew = gather_crew()
+    _ = report_leak(crew.bo, 500, :serious)
+    tab = crew.ann.open_tab("/spots/1")
+    if found is some(severity) { tab.click(severity.label) }
+    tab.type("Note (optional)", "Wet")
+    tab.type("Note (optional)", note)
+    if is_reloaded { come_back(tab, :reload) }
+    close_first_spot(crew)
+    wait(5s)
+    is_begun = found is not none or note != ""
+    expect tab.is_visible("Record recheck") == is_begun
+    if not is_begun { return }
+    expect (tab.is_checked("Minor"), tab.value("Note (optional)")) == (found is not none, note)
+
+    // Nor does it go while the note is being rewritten.
+    tab.type("Note (optional)", "")
+    expect tab.is_visible(will_be_a_report)
   })
 }

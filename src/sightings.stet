@@ -75,7 +75,7 @@ fn check_is_on_dike(db: State, user: User, position: Meter) {
 
 // ## What the claims say
 
-spec fn is_on_dike(db: State, position: Meter) -> Bool {
+pub spec fn is_on_dike(db: State, position: Meter) -> Bool {
   (any _, section in db.sections.contents() { section.span.from <= position })
     and any _, section in db.sections.contents() { position <= section.span.to }
 }
