@@ -9,7 +9,7 @@
 - **Should a spot have a greatest length?** It has none. Reports that are each within reach of the last make one spot, which can be kilometers long and run past the dike's end, and one recheck then eases all of it. The alternative is to open a new spot beyond some length.
 - **Should a longer walk time bring lapsed walks back?** It does, so changing the plan can turn unseen meters to walked with nobody on the dike. The alternative is to have it wait for the next walk, as a longer recheck time does.
 - **Should the meters between sections count as unseen?** They don't, so a mistyped end or a removed section lowers the unseen figure. Only Setup names the gap. If the first or last section is removed, new trouble there can't be reported.
-- **What if a spot is closed while someone is finding it worse?** Their recheck isn't saved, and they have to report it anew. The alternative is to turn it into a report.
+- **What if a closed spot's middle is no longer on the dike?** That can happen once a section at an end is shortened or removed, even if part of the spot is still on the dike. A finding of it is then refused, as any report there is, and stays in its form with the reason. The alternative is to file it at the dike's nearest end.
 - **May people take any name?** They may, even someone else's or "Duty officer", and the log shows only the name. Nor does it record who was renamed, let in, promoted or disabled. The alternative is unique names, which only an officer can change.
 - **Should one account's entries be limited?** Only its photos are. A member of the crew with a script can record 750,000 walks in two minutes, and the dike's screen then fails for everyone until those are two days old. A limit would stop that, but could refuse a real walk or report.
 - **Should a photo lose what the camera wrote in it?** It doesn't, so the crew can see where it was taken, even if that was someone's home.
@@ -31,6 +31,7 @@ The patrol:
 - A worse sighting never delays a recheck.
 - Only a recheck of a spot makes it look milder, or puts off its next recheck. A report, a photo, a new plan or a reopening never does, and nothing shrinks it.
 - An open spot is due no later than one interval of its severity, under today's plan, after it was last opened, rechecked or reported to be worse.
+- Closing a spot on the dike never loses a finding of it.
 - Overdue rechecks are listed first.
 - Each claim, release, walk, report, recheck, closing and reopening is logged, as is each walk that's taken back, and each change to the plan or a section.
 - No trouble spot is ever deleted, and nothing in the log is ever changed or removed.
@@ -46,8 +47,10 @@ The patrol:
 - Among the overdue spots the worst is first, and then the one that has waited longest. The rest follow by when they're due.
 - A spot is marked as worsening from when its severity rises, until a recheck finds it milder, or finds it the same a whole interval later.
 - A shorter recheck time applies to the open spots at once, counting from when each was last rated. A spot that has got worse is also due as soon as it would have been if it hadn't. A longer time waits for each spot's next recheck.
-- A recheck or a closing is refused once if the spot has news that the person hadn't seen. A recheck that finds an open spot worse is never refused, and doesn't wait for a photo to upload.
+- A recheck or a closing of an open spot is refused once if it has news that the person hadn't seen. A recheck that finds an open spot worse is never refused, and doesn't wait for a photo to upload.
 - A half-filled recheck comes back after a reload or Back, unless the spot has had news since its screen was opened. Then the severity has to be chosen again, and the note is quoted.
+- A recheck that reaches a closed spot is filed at the first press as a report, with its severity and note, and follows every rule of a report. Its position is the closed spot's middle, rounded down, and its kind is the one first reported there. The closed spot stays closed, and the sender is told which spot it went to, and taken there.
+- A form with a severity chosen or a note typed stays when its spot is closed, and says that it will be sent as a report. Someone who opens a closed spot afresh, reloads it or goes Back to it gets no form, though a note that they'd typed is quoted.
 - An officer closes a spot as fixed or as a false alarm. A reopened spot is due when it was before, so it may be overdue at once.
 - The log's screen has the latest 1,000 entries, and a spot's screen has its own latest 1,000, with their photos. The download has all the entries, but no photos.
 - The log keeps the name that someone had at the time.

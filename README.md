@@ -42,6 +42,7 @@ The proofs take Stet's store and its accounts on trust, and say nothing of a cal
 
 **Of what the crew sends** (src/patrol.stet, src/walks.stet, src/sightings.stet, src/follow_up.stet and src/spot.stet):
 - A claim of a free section, a holder's walk within their section, a report on the dike, and a recheck that finds an open spot worse are always accepted by the server, and are saved as they were sent. Their notes, and the severity that their log entries show, are only tested. So is that the page sends them.
+- A finding of a closed spot that's wholly on the dike is always accepted too. It's saved as a report at that spot's middle, of its first kind, and the closed spot doesn't change. That its form stays on the screen is only tested.
 - A report goes to the nearest open spot within reach, or else opens a new one, and changes no other. Which of two that are as near is only tested.
 - Of two sightings that someone could make of a spot, the worse never leaves it with the later recheck, even if the plan is changed next.
 

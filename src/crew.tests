@@ -1,5 +1,5 @@
 // What most scenes start from.
-import calls { Edit }
+import calls { Edit, Seen }
 import server/scenarios { TestClient }
 import ../share/plan { Plan }
 import ../share/trouble { Severity }
@@ -26,6 +26,10 @@ pub fn Crew.set_plan(self, changed: Plan) {
   _ = @officer.send(
     Server.planning.update(Edit.of(@officer.send(Server.planning.current()), changed))
   )
+}
+
+pub fn Crew.remove_sluice(self) {
+  @officer.send(Server.sections.remove(Seen.of(@officer.send(Server.sections.list())[1])))
 }
 
 pub fn Crew.section(self, id: Str) -> SectionView {

@@ -6,8 +6,8 @@ import ./access
 import ./records { Note }
 import ./roles
 import ./row_rules
-import ./sightings
-import ./spot { Spot }
+import ./sightings { Filed }
+import ./spot { Report, Spot }
 import ./state { State }
 
 // A spot as someone saw it. Its history gets an entry whenever anyone does anything to it.
@@ -19,6 +19,7 @@ pub fn SeenSpot.new(db: State, number: Int) -> SeenSpot {
 
 const has_news = "There's news of this spot since you opened it. Read its history, and try again."
 
+// If the spot has been closed, this files a report instead, and returns where that went.
 export mutation recheck(
   user: User,
   edit db: State,
@@ -26,13 +27,27 @@ export mutation recheck(
   seen: Seen<SeenSpot>,
   severity: Severity,
   note: Note,
-) {
+) -> Filed? {
   spec known = old db.spots.row(seen.value.number)
-  claim if succeeds {
+  claim if succeeds and result is none {
     known is some(was)
       and was.outcome is none
       and db.spots.differs_only_at(old db.spots, seen.value.number)
       and db.spots.row(seen.value.number) == was.with_recheck(severity, tx.now, db.plan.rechecks)
+  }
+
+  // A finding of a closed spot is a report at its middle, of the kind that was first seen there.
+  claim if succeeds and result is some(filed) and row_rules.are_numbered(old db) {
+    known is some(was)
+      and was.outcome is not none
+      and db.spots.row(seen.value.number) == was
+      and sightings.is_filed(
+        Report { position: (was.from + was.to) / 2, kind: was.kinds[0], severity },
+        filed,
+        old db,
+        db,
+        tx.now,
+      )
   }
 
   // Bad news always gets through.
@@ -48,7 +63,8 @@ export mutation recheck(
   number = seen.value.number
   saved = access.one_spot(db, user, number)
   if not saved.is_open() {
-    fail calls.invalid("Spot {number} has been closed. If there's still trouble, report it anew.")
+    middle = (saved.from + saved.to) / 2
+    return sightings.report(user, edit db, edit tx, middle, saved.kinds[0], severity, note)
   }
 
   // A finding that's no worse mustn't undo a sighting that it didn't know of.
@@ -68,10 +84,11 @@ export mutation recheck(
 
   text: Text = "Rechecked it, and found it {finding}"
   db.add_to_log(edit tx, :rechecked, text, spot_number: number, severity: severity, note: note)
+  none
 }
 
 // The page holds back a call that has a `Seen`, if there's news or if a photo is uploading. So it
-// sends a finding that's worse this way, and only the server checks it.
+// sends a finding this way if it's worse or its spot is closed, and only the server checks it.
 export mutation recheck_at_once(
   user: User,
   edit db: State,
@@ -79,7 +96,7 @@ export mutation recheck_at_once(
   seen: SeenSpot,
   severity: Severity,
   note: Note,
-) {
+) -> Filed? {
   spec known = old db.spots.row(seen.number)
   claim if roles.is_crew(user.role) and known is some(was) and was.outcome is none {
     if severity.is_worse_than(was.severity) {

@@ -24,9 +24,9 @@ test "a recheck restarts an overdue spot's clock, but a report doesn't, and nor 
     wait(70m)
     _ = report_leak(crew.bo, 510, :minor)
     expect crew.spots().map(it => (it.severity, it.minutes_left)) == [(:serious, -10)]
-    crew.bo.send(Server.follow_up.recheck(as_now(crew, 1), :critical, ""))
+    _ = crew.bo.send(Server.follow_up.recheck(as_now(crew, 1), :critical, ""))
     expect crew.spots().map(it => (it.severity, it.minutes_left)) == [(:critical, -10)]
-    crew.bo.send(Server.follow_up.recheck(as_now(crew, 1), :critical, ""))
+    _ = crew.bo.send(Server.follow_up.recheck(as_now(crew, 1), :critical, ""))
     expect crew.spots().map(it => (it.is_worsening, it.minutes_left)) == [(true, 20)]
   })
 }
@@ -43,7 +43,7 @@ test "a screen that's behind can't ease or close a spot, but can still say that 
     expect crew.ann.send(hurried) fails e and e.message == has_news
     expect crew.officer.send(Server.follow_up.close(behind, :fixed, "")) fails e
       and e.message == has_news
-    crew.ann.send(Server.follow_up.recheck(behind, :critical, ""))
+    _ = crew.ann.send(Server.follow_up.recheck(behind, :critical, ""))
     expect crew.spots().map(it => it.severity) == [:critical]
   })
 }
@@ -78,20 +78,24 @@ test "a recheck and a reopening follow the recheck times as they are by then" {
     wait(10m)
     crew.officer.send(Server.follow_up.reopen(as_now(crew, 1)))
     expect crew.spots().map(it => it.minutes_left) == [20]
-    crew.ann.send(Server.follow_up.recheck(as_now(crew, 1), :serious, ""))
+    _ = crew.ann.send(Server.follow_up.recheck(as_now(crew, 1), :serious, ""))
     expect crew.spots().map(it => it.minutes_left) == [30]
   })
 }
 
-test "a closed spot can't be rechecked, and trouble that comes back there is a new spot" {
+test "trouble that comes back at a closed spot is a new spot, whether it's rechecked or reported" {
   play(() => {
     crew = gather_crew()
     _ = report_leak(crew.ann, 500, :minor)
     before_closing = as_now(crew, 1)
     crew.officer.send(Server.follow_up.close(before_closing, :fixed, ""))
-    expect crew.ann.send(Server.follow_up.recheck(before_closing, :critical, "")) fails e
-      and e.message.contains("report it anew")
+    if each(false, true) {
+      expect crew.ann.send(Server.follow_up.recheck(before_closing, :critical, ""))
+        == Filed { number: 2, is_new: true }
+    }
+
     expect report_leak(crew.ann, 500, :critical).number == 2
+    expect crew.spots().map(it => it.number) == [2]
   })
 }
 
@@ -113,12 +117,16 @@ test "a critical report is never lost to a recheck, a closing or a new plan at t
     statuses =
       simulate(only: [], () => tasks.map_index(racing.size, i => racing[i].send().status()))
     expect statuses[..2] == [200, 200] and statuses.all(status => status < 500)
-    expect statuses[2] != 200 or statuses[3] != 200
+
+    // The closing only works if it beats the recheck, which is then filed as a report.
+    history = officer.send(Server.spot_board.one(1)).history
+    if statuses[3] == 200 { expect statuses[2] == 200 and history.size == 2 }
 
     [open] = officer.send(Server.spot_board.all()).filter(it => it.outcome is none)
       else panic("one open spot")
     expect (open.severity, open.minutes_left) == (:critical, 5)
     expect open.number == if statuses[3] == 200 { 2 } else { 1 }
+    expect open.sightings == if statuses[3] != 200 and statuses[2] == 200 { 3 } else { 2 }
   })
 }
 

@@ -55,8 +55,8 @@ test "the log words the rest of the deeds, each under its topic" {
     hold = crew.section(crew.mill).holder?.hold else panic("Bo holds it")
     crew.bo.send(Server.patrol.release(Seen.of(hold)))
     crew.bo.send(adding_photo(1))
-    crew.bo.send(Server.follow_up.recheck(as_now(crew, 1), :critical, ""))
-    crew.bo.send(Server.follow_up.recheck(as_now(crew, 1), :critical, ""))
+    _ = crew.bo.send(Server.follow_up.recheck(as_now(crew, 1), :critical, ""))
+    _ = crew.bo.send(Server.follow_up.recheck(as_now(crew, 1), :critical, ""))
     officer.send(Server.follow_up.close(as_now(crew, 1), :false_alarm, ""))
     officer.send(Server.follow_up.reopen(as_now(crew, 1)))
     officer.send(Server.sections.remove(Seen.of(officer.send(Server.sections.list())[1])))

@@ -3,7 +3,7 @@
 import calls { Seen }
 import server/scenarios { TestClient, kill, start, wait }
 import ../share/plan { Plan, Rechecks }
-import ../share/trouble { Severity }
+import ../share/trouble { Kind, Severity }
 import ./crew { Crew, gather_crew }
 import ./follow_up
 import ./logbook
@@ -21,7 +21,7 @@ type Choice = Int where 0 <= it <= 2
 type Person = ann | bo | officer
 
 type Step =
-  | report(Post, Severity)
+  | report(Post, Kind, Severity)
   | recheck(Choice, Severity)
   | close(Choice, Person)
   | reopen(Choice, Person)
@@ -50,6 +50,7 @@ const plans = [
 data Trouble {
   from: Int,
   to: Int,
+  kinds: List<Kind>,
   ratings: List<(Severity, Duration)>,
   due: Duration,
   marked_at: Duration? = none,
@@ -74,10 +75,14 @@ fn Model.interval(self, severity: Severity) -> Duration {
 // Returns whether the server has to accept the step.
 fn Model.take_step(edit self, step: Step) -> Bool {
   match step {
-    :report(post, severity) => @report(post * 20, severity)
+    :report(post, kind, severity) => @report(post * 20, kind, severity)
     :recheck(index, found) => {
-      if @spots.get(index)?.is_open != true { return false }
-      @recheck(index, found)
+      Trouble { from, to, kinds, is_open, .. } = copy @spots.get(index) else return false
+      if is_open {
+        @recheck(index, found)
+      } else {
+        @report(from + (to - from) / 2, kinds[0], found)
+      }
     }
     :close(index, person) => {
       if person != :officer or @spots.get(index)?.is_open != true { return false }
@@ -117,19 +122,26 @@ fn Model.take_step(edit self, step: Step) -> Bool {
   true
 }
 
-fn Model.report(edit self, position: Int, severity: Severity) {
+fn Model.report(edit self, position: Int, kind: Kind, severity: Severity) {
   for distance in 0..=@plan.reach {
     near =
       @spots.find_where(it => it.is_open and it.from - distance <= position <= it.to + distance)
     index = near else continue
     @spots[index].from = min(@spots[index].from, position)
     @spots[index].to = max(@spots[index].to, position)
+    if not @spots[index].kinds.has(kind) { @spots[index].kinds.push(kind) }
     if Int(severity) > Int(@spots[index].severity()) { @worsen(index, severity) }
     return
   }
 
   due = @now + @interval(severity)
-  @spots.push(Trouble { from: position, to: position, ratings: [(severity, @now)], due })
+  @spots.push(Trouble {
+    from: position,
+    to: position,
+    kinds: [kind],
+    ratings: [(severity, @now)],
+    due,
+  })
 }
 
 fn Model.worsen(edit self, index: Int, severity: Severity) {
@@ -161,6 +173,7 @@ fn Model.apply_plan(edit self) {
 data Listed {
   number: Int,
   extent: (Int, Int),
+  kinds: List<Kind>,
   severity: Severity,
   is_overdue: Bool,
   is_worsening: Bool,
@@ -172,6 +185,7 @@ fn Model.listed(self) -> List<Listed> {
   by_due = open.sorted_by(i => @spots[i].due).map(i => Listed {
     number: i + 1,
     extent: (@spots[i].from, @spots[i].to),
+    kinds: @spots[i].kinds,
     severity: @spots[i].severity(),
     is_overdue: @spots[i].due <= @now,
     is_worsening: @spots[i].marked_at is not none,
@@ -193,8 +207,8 @@ fn Model.walked(self) -> Int {
 fn Crew.take_step(self, step: Step) -> Bool {
   people = [copy @ann, copy @bo, copy @officer]
   match step {
-    :report(post, severity) =>
-      accepts(@ann, Server.sightings.report(post * 20, :leak, severity, ""))
+    :report(post, kind, severity) =>
+      accepts(@ann, Server.sightings.report(post * 20, kind, severity, ""))
     :recheck(index, found) => accepts(@bo, Server.follow_up.recheck(@seen(index), found, ""))
     :close(index, person) =>
       accepts(people[Int(person)], Server.follow_up.close(@seen(index), :fixed, ""))
@@ -248,6 +262,7 @@ test "the server agrees with a plain model of a night's patrol" (night: Night) {
       listed = dike.spots.map(it => Listed {
         number: it.number,
         extent: (it.from, it.to),
+        kinds: it.kinds,
         severity: it.severity,
         is_overdue: it.is_overdue,
         is_worsening: it.is_worsening,

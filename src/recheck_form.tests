@@ -19,7 +19,7 @@ fn bring_news(crew: Crew, news: News) {
     :nothing => {}
     :photo => crew.bo.send(adding_photo(1))
     :report(severity) => _ = report_leak(crew.bo, 510, severity)
-    :recheck(severity) => crew.bo.send(Server.follow_up.recheck(as_now(crew, 1), severity, ""))
+    :recheck(severity) => _ = crew.bo.send(Server.follow_up.recheck(as_now(crew, 1), severity, ""))
   }
 
   wait(5s)
@@ -152,14 +152,13 @@ test "any finding that reaches a closed spot is filed at the first press" {
     tab.click(found.label)
     tab.type("Note (optional)", "By the gate.")
     if closing is :while_it_is_sent {
-      tab.set_network(:late_request(10s))
+      tab.set_network(:offline)
       tab.click("Record recheck")
-      tab.set_network(:ok)
     }
 
     bring_news(crew, news)
     close_first_spot(crew)
-    if closing is :before_the_press { tab.click("Record recheck") }
+    if closing is :before_the_press { tab.click("Record recheck") } else { tab.set_network(:ok) }
     expect becomes_true(20s, () => tab.is_visible("Your report opened spot 2."))
     history = crew.bo.send(Server.spot_board.one(2)).history
     expect history.map(line => (line.author, line.text, line.severity, line.note))
@@ -189,5 +188,34 @@ test "a form outlasts its spot's closing just if something is entered in it" {
     // Nor does it go while the note is being rewritten.
     tab.type("Note (optional)", "")
     expect tab.is_visible(will_be_a_report)
+  })
+}
+
+test "someone who was away when their spot was closed has no form, but their note is quoted" {
+  play(() => {
+    crew = gather_crew()
+    _ = report_leak(crew.bo, 500, :minor)
+    tab = crew.ann.open_tab("/spots/1")
+    tab.type("Note (optional)", "Wet again.")
+    absence = each(Absence.reload, :back)
+    if absence is :back { tab.click("Dike") }
+    close_first_spot(crew)
+    come_back(tab, absence)
+    expect tab.screen().contains("Wet again.") and not tab.is_visible("Record recheck")
+  })
+}
+
+test "a finding of a closed spot that's off the dike is refused as a report is, and stays" {
+  play(() => {
+    crew = gather_crew()
+    _ = report_leak(crew.bo, 1_300, :minor)
+    tab = crew.ann.open_tab("/spots/1")
+    tab.click("Critical")
+    tab.type("Note (optional)", "Wet again.")
+    crew.remove_sluice()
+    close_first_spot(crew)
+    tab.click("Record recheck")
+    expect tab.screen().contains("The dike is 0–1,000 m.") and crew.spots().is_empty()
+    expect tab.is_checked("Critical") and tab.value("Note (optional)") == "Wet again."
   })
 }

@@ -25,12 +25,7 @@ export mutation report(
 ) -> Filed {
   spec was_numbered = row_rules.are_numbered(old db)
   claim if was_numbered and succeeds {
-    is_nearest(result, old db, position)
-      and db.spots.differs_only_at(old db.spots, result.number)
-      and db.spots.row(result.number) is some(saved)
-      and tells_of(saved, Report { position, kind, severity })
-      and adds_no_more(old db.spots.row(result.number), saved, Report { position, kind, severity })
-      and saved.due <= tx.now + db.plan.rechecks.interval(severity)
+    is_filed(Report { position, kind, severity }, result, old db, db, tx.now)
   }
 
   // The crew's reports are never refused in a section, or in a gap between two.
@@ -78,6 +73,21 @@ fn check_is_on_dike(db: State, user: User, position: Meter) {
 pub spec fn is_on_dike(db: State, position: Meter) -> Bool {
   (any _, section in db.sections.contents() { section.span.from <= position })
     and any _, section in db.sections.contents() { position <= section.span.to }
+}
+
+pub spec fn is_filed(
+  sighting: Report,
+  filed: Filed,
+  before: State,
+  after: State,
+  now: Moment,
+) -> Bool {
+  is_nearest(filed, before, sighting.position)
+    and after.spots.differs_only_at(before.spots, filed.number)
+    and after.spots.row(filed.number) is some(saved)
+    and tells_of(saved, sighting)
+    and adds_no_more(before.spots.row(filed.number), saved, sighting)
+    and saved.due <= now + after.plan.rechecks.interval(sighting.severity)
 }
 
 // It went to the nearest open spot within reach, or else to a new one if there was none.

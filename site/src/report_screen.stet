@@ -1,13 +1,11 @@
 // Reporting a leak or a crack.
-import router
-import widgets/toasts
 import ../../share/span { Meter, range_text }
 import ../../share/trouble { Kind, Severity }
 import ../../src/sections
 import ../../src/sightings
 import ../../src/spot_board { SpotView }
 import ./layout { NumberField, Shell }
-import ./sighting_fields { NoteField, SeverityChoice }
+import ./sighting_fields { NoteField, SeverityChoice, show_filed }
 import ./spot_parts { spot_title }
 
 view ReportScreen() at "/report" in Shell {
@@ -23,16 +21,7 @@ view ReportScreen() at "/report" in Shell {
   <title>"Report trouble"</title>
 
   // allow(unchecked-edit): a report is always new, and replaces nothing.
-  <form
-    class="report-form"
-    key={1}
-    on.submit={
-      filed = await Server.sightings.report(form)
-      news = if filed.is_new { "opened" } else { "was added to" }
-      toasts.show("Your report {news} spot {filed.number}.", kind: :success)
-      router.push("/spots/{filed.number}")
-    }
-  >
+  <form class="report-form" key={1} on.submit={show_filed(await Server.sightings.report(form))}>
     <h1>"Report trouble"</h1>
     <NumberField label="Position on the dike" unit="m" name="position" value={edit @position}/>
     if @section?.details is some(found) {

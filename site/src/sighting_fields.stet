@@ -1,7 +1,10 @@
-// The fields that a report and a recheck share.
+// What the forms for a report and a recheck share.
 import icons { Icon }
+import router
+import widgets/toasts
 import ../../share/trouble { Kind, Severity }
 import ../../src/planning
+import ../../src/sightings { Filed }
 
 // What each severity looks like, so that two volunteers rate the same trouble alike.
 table signs(kind: Kind, severity: Severity) -> Str {
@@ -51,10 +54,13 @@ view CallForHelp() {
   </p>
 }
 
-pub view NoteField(placeholder: Str) {
-  <div>
-    <label>
-      "Note (optional)" <textarea name="note" rows="2" placeholder={placeholder}></textarea>
-    </label>
-  </div>
+pub view NoteField(...textarea) {
+  <div><label>"Note (optional)" <textarea name="note" rows="2" ...></textarea></label></div>
+}
+
+// Tells a report's sender which spot it went to, and takes them there.
+pub fn show_filed(filed: Filed) {
+  news = if filed.is_new { "opened" } else { "was added to" }
+  toasts.show("Your report {news} spot {filed.number}.", kind: :success)
+  router.push("/spots/{filed.number}")
 }

@@ -8,12 +8,13 @@ import ../../src/follow_up { SeenSpot }
 import ../../src/spot_board { SpotView }
 import ./history { History }
 import ./layout { FormButtons, FormDialog, Shell }
-import ./sighting_fields { NoteField, SeverityChoice }
+import ./sighting_fields { NoteField, SeverityChoice, show_filed }
 import ./spot_parts { SpotBadges, due_text, spot_place, spot_title }
 
 view SpotScreen(number: Int) at "/spots/{number}" in Shell {
   live detail = await Server.spot_board.one(number)
   live spot = @detail.spot
+  var is_begun = false  // A recheck that has been begun stays if the spot is closed.
 
   <title>"Spot {number}"</title>
   <header>
@@ -25,8 +26,11 @@ view SpotScreen(number: Int) at "/spots/{number}" in Shell {
   </header>
   <DueNotice spot={@spot}/>
   <div class="columns halves">
-    if @spot.outcome is none {
-      <section><h2>"Recheck"</h2><RecheckForm spot={@spot} seen={@detail.seen}/></section>
+    if @spot.outcome is none or @is_begun {
+      <section>
+        <h2>"Recheck"</h2>
+        <RecheckForm key={number} spot={@spot} seen={@detail.seen} is_begun={edit @is_begun}/>
+      </section>
     }
     <section>
       <History spot_number={number} lines={@detail.history} total={@detail.seen.history_size}/>
@@ -49,20 +53,30 @@ view DueNotice(spot: SpotView) {
   }
 }
 
-view RecheckForm(spot: SpotView, seen: SeenSpot) {
+view RecheckForm(spot: SpotView, seen: SeenSpot, edit is_begun: Bool) {
   live decision = calls.deciding_on(seen)
   var found: Severity? = none
+  var note = ""
+  live is_closed = spot.outcome is not none
   live is_worse = @found is some(severity) and severity.is_worse_than(spot.severity)
 
   // After a reload or Back, `decision` starts afresh, and the page puts back what was entered if
   // the form has the same key. With this one, a finding from before any news is only quoted.
   var first_seen = seen
 
+  // This stops at a closing, so that erasing a note to write another doesn't take the form away.
+  task follow_entries {
+    run while not @is_closed
+    restart on @found, @note
+
+    @is_begun = @found is not none or not @note.is_empty()
+  }
+
   // allow(unchecked-edit): the fields start blank, and the server checks `seen` either way.
   <form
     key={@first_seen}
     on.submit={
-      if @is_worse {
+      filed = if @is_worse or @is_closed {
         await Server.follow_up.recheck_at_once(seen, form)
       } else {
         await Server.follow_up.recheck(@decision.seen, form)
@@ -70,20 +84,30 @@ view RecheckForm(spot: SpotView, seen: SeenSpot) {
 
       form.reset()
       @found = none
-      toasts.show("Your recheck is recorded.", kind: :success)
+      @note = ""
+      @is_begun = false
+      match filed {
+        some(report) => show_filed(report)
+        none => toasts.show("Your recheck is recorded.", kind: :success)
+      }
     }
   >
+    if @is_closed {
+      <p class="alert warning" role="alert">
+        "This spot has been closed, so what you found will now be sent as a report."
+      </p>
+    }
     <SeverityChoice
       legend="How bad is the worst of it now?"
       kinds={spot.kinds}
       chosen={edit @found}
     />
-    if @is_worse {
+    if @is_worse and not @is_closed {
       <p class="muted">
         "Finding it worse never puts off a recheck. The clock restarts once a later look finds it no worse."
       </p>
     }
-    <NoteField placeholder="What has changed?"/>
+    <NoteField placeholder="What has changed?" value={edit @note}/>
     <footer><button class="primary">"Record recheck"</button></footer>
   </form>
 }
