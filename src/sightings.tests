@@ -52,6 +52,28 @@ test "a report has to be on the dike" {
   })
 }
 
+test "a chain of reports makes several spots, none of them over four times the reach" {
+  play(() => {
+    crew = gather_crew()
+    _ = report_leak(crew.ann, 100, :critical)
+    for position in 125..901 by 25 { _ = report_leak(crew.ann, position, :minor) }
+    expect crew.spots().map(it => (it.from, it.to))
+      == [(100, 200), (225, 325), (350, 450), (475, 575), (600, 700), (725, 825), (850, 900)]
+    expect crew.spots().filter(it => it.severity != :minor).map(it => it.from) == [100]
+  })
+}
+
+test "beyond the dike's ends, a report has to be between an open spot's ends" {
+  play(() => {
+    crew = gather_crew()
+    expect report_leak(crew.ann, 1_600, :minor) == Filed { number: 1, is_new: true }
+    expect report_leak(crew.ann, 1_601, :minor) fails e and e.message == "The dike is 0–1,600 m."
+    crew.remove_sluice()
+    expect report_leak(crew.ann, 1_600, :minor) == Filed { number: 1, is_new: false }
+    expect report_leak(crew.ann, 1_599, :minor) fails e and e.message == "The dike is 0–1,000 m."
+  })
+}
+
 test "reports follow the officer's own reach and recheck times" {
   play(() => {
     crew = gather_crew()
@@ -96,6 +118,24 @@ test "a volunteer is told which spot their report will join, and it's then marke
     tab.visit("/")
     expect tab.texts(css(".spots .row-title")) == ["Leak and crack at 480–500 m"]
     expect tab.texts(css(".spots .badge")) == ["Serious", "Worsening"]
+  })
+}
+
+test "a report passes over a spot that's too long to take it, and its form says so" with test_tabs {
+  play(() => {
+    crew = gather_crew()
+    for position in 100..226 by 25 { _ = report_leak(crew.bo, position, :minor) }
+    expect crew.spots().map(it => (it.number, it.from, it.to)) == [(1, 100, 200), (2, 225, 225)]
+
+    tab = crew.ann.open_tab("/")
+    fill_in_report(tab, 201, "Leak", "Minor")
+    expect tab.texts(css(".join-notice a")) == ["spot 2: Leak at 225 m"]
+    tab.click("Send report")
+    expect tab.texts(css("h1")) == ["Spot 2: Leak at 201–225 m"]
+
+    expect report_leak(crew.bo, 99, :minor) == Filed { number: 3, is_new: true }
+    crew.set_plan(Plan { reach: 10 })
+    expect report_leak(crew.bo, 150, :minor) == Filed { number: 1, is_new: false }
   })
 }
 
