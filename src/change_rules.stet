@@ -80,6 +80,24 @@ pub fn spots_never_shrink(before: State, after: State) -> Bool {
   })
 }
 
+// A spot may already be longer, or off the dike, since the plan and the sections can change.
+pub fn spots_grow_within_bounds(before: State, after: State) -> Bool {
+  after.spots.all_changes(before.spots, (_, was, now) => {
+    later = now else return true
+    (keeps_from, keeps_to) = (was?.from == later.from, was?.to == later.to)
+    if keeps_from and keeps_to { return true }
+
+    later.to - later.from <= 4 * after.plan.reach
+      and (keeps_from or is_on_dike(after, later.from))
+      and (keeps_to or is_on_dike(after, later.to))
+  })
+}
+
+fn is_on_dike(db: State, position: Int) -> Bool {
+  sections = db.sections.all().values()
+  sections.any(it => it.span.from <= position) and sections.any(it => position <= it.span.to)
+}
+
 pub fn only_a_recheck_eases(before: State, after: State) -> Bool {
   after.spots.all_changes(before.spots, (number, was, now) => {
     (some(earlier), some(later)) = (was, now) else return true

@@ -195,6 +195,26 @@ test "a spot never shrinks, or loses a kind of trouble" {
   expect officer.saves(deed, Spot { ..leak, kinds: [:crack] }) == rule
 }
 
+test "no spot grows beyond four times the reach, or past the dike's ends" {
+  rule = "no spot grows beyond four times the reach, or past the dike's ends"
+  expect bo.saves(:reported(590), Spot { ..leak, to: 590 }) == allowed
+  expect bo.saves(:reported(591), Spot { ..leak, to: 591 }) == rule
+  expect bo.saves(:reported(409), Spot { ..leak, from: 409 }) == rule
+  expect bo.saves(:reported(601), Spot { ..new_leak, to: 601 }) == rule
+  expect bo.saves(:reported(1_500), Spot { ..new_leak, from: 1_500, to: 1_500 }) == allowed
+  expect bo.saves(:reported(3_000), Spot { ..new_leak, from: 2_990, to: 3_000 }) == allowed
+  expect bo.saves(:reported(3_001), Spot { ..new_leak, from: 2_990, to: 3_001 }) == rule
+
+  // Under a shorter reach, or without Mill, spot 1 can be sighted but not widened.
+  before = usual_state()
+  var after = copy before
+  if each(true, false) { after.plan.reach = 1 } else { after.sections.remove("mill") }
+  after.spots.put(1, Spot { ..leak, sightings: 2 })
+  expect spots_grow_within_bounds(before, after)
+  after.spots.put(1, each(Spot { ..leak, from: 489 }, Spot { ..leak, to: 511 }))
+  expect not spots_grow_within_bounds(before, after)
+}
+
 test "only a recheck of a spot eases it" {
   rule = "only a recheck of a spot eases it"
   eased = each(

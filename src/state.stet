@@ -128,6 +128,16 @@ pub State is saved_state.Stored {
     )
     proved require kept_extent
 
+    // A report finds its spot by number, so this proof rests on one of the invariants.
+    is_in_bounds = change_rules.spots_grow_within_bounds(before, after)
+    tx.guard_rule(
+      "no spot grows beyond four times the reach, or past the dike's ends",
+      is_in_bounds,
+    )
+    if not tx.skips_proof {
+      proved require if row_rules.are_numbered(before) { is_in_bounds }
+    }
+
     kept_easing = tx.keeps_rule(
       "only a recheck of a spot eases it",
       change_rules.only_a_recheck_eases(before, after),
