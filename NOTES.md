@@ -6,7 +6,6 @@
 - **When has a stretch "gone unseen"?** The brief gives no limit. The officer sets how long a walk counts, which starts at 4 hours. There's no switch for the start or the end of high water: walks simply lapse.
 - **How near is "nearby"?** The officer sets that too, and it starts at 25 m.
 - **Is there one officer, and one dike?** A server has one dike. It can have several duty officers, for shifts, who all have the same powers.
-- **Should a spot have a greatest length?** It has none. Reports that are each within reach of the last make one spot, which can be kilometers long and run past the dike's end, and one recheck then eases all of it. The alternative is to open a new spot beyond some length.
 - **Should a longer walk time bring lapsed walks back?** It does, so changing the plan can turn unseen meters to walked with nobody on the dike. The alternative is to have it wait for the next walk, as a longer recheck time does.
 - **Should the meters between sections count as unseen?** They don't, so a mistyped end or a removed section lowers the unseen figure. Only Setup names the gap. If the first or last section is removed, new trouble there can't be reported.
 - **What if a closed spot's middle is no longer on the dike?** That can happen once a section at an end is shortened or removed, even if part of the spot is still on the dike. A finding of it is then refused, as any report there is, and stays in its form with the reason. The alternative is to file it at the dike's nearest end.
@@ -31,6 +30,7 @@ The patrol:
 - A worse sighting never delays a recheck.
 - Only a recheck of a spot makes it look milder, or puts off its next recheck. A report, a photo, a new plan or a reopening never does, and nothing shrinks it.
 - An open spot is due no later than one interval of its severity, under today's plan, after it was last opened, rechecked or reported to be worse.
+- No report widens a spot beyond four times the reach, or past the dike's ends.
 - Closing a spot on the dike never loses a finding of it.
 - Overdue rechecks are listed first.
 - Each claim, release, walk, report, recheck, closing and reopening is logged, as is each walk that's taken back, and each change to the plan or a section.
@@ -42,8 +42,9 @@ The patrol:
 - Two sections can't have the same name. There may be a gap between two, as for a sluice, and its meters count as neither walked nor unseen.
 - A volunteer may hold several sections, and keeps each until they or an officer release it. Disabling someone releases theirs. A section can't be removed while it's held.
 - A walk counts from when it's recorded, for as long as the plan says now, and can be entered in either direction. Its walker or an officer can take it back, and the log keeps both.
-- Anyone in the crew can report trouble anywhere between the dike's first and last meter, without holding the section. Beyond those, a report is accepted only if it joins an open spot.
-- A report joins the nearest open spot that's within reach of either end, whatever its kind or section, and widens it. Of two that are as near, it joins the older. Two spots are never merged, and a report near a closed one opens a new one.
+- Anyone in the crew can report trouble anywhere between the dike's first and last meter, without holding the section. Beyond those, a report is accepted only if it's between an open spot's ends.
+- A report joins the nearest open spot within reach of either end that can take it, whatever its kind or section, and widens it. Of two that are as near, it joins the older, and if there's none, it opens a new one. The report form names the spot that it will join. Two spots are never merged, and a closed one takes no report.
+- A spot can take a report that leaves it no longer than four times the reach, which is 100 m at first. It can always take one that's between its ends. One that's already longer stays as it is, and one that's off the dike can still widen to a report that's on it.
 - Among the overdue spots the worst is first, and then the one that has waited longest. The rest follow by when they're due.
 - A spot is marked as worsening from when its severity rises, until a recheck finds it milder, or finds it the same a whole interval later.
 - A shorter recheck time applies to the open spots at once, counting from when each was last rated. A spot that has got worse is also due as soon as it would have been if it hadn't. A longer time waits for each spot's next recheck.

@@ -26,6 +26,7 @@ The proofs take Stet's store and its accounts on trust, and say nothing of a cal
 - A change that makes a spot worse never delays its recheck.
 - Only a recheck of a spot puts off its next one, makes it milder or clears its worsening mark. To these rules, a recheck is any change that logs one for that spot.
 - A spot is marked as worsening when its severity rises, and at no other time. The mark stays until a recheck finds it milder, or the same a whole interval later.
+- No spot grows to more than four times the reach, and no end of one is ever put beyond the dike's ends. A spot can still be longer, or off the dike, if it was so before this rule or if the plan or the sections have changed since.
 - Only an officer closes or reopens a spot, or changes the plan or the sections. No spot shrinks or is deleted.
 - Each claim, release, walk, taking back, report, recheck, closing and reopening adds an entry of its kind to the log, as does each change to the plan or a section. What the entry says in words is only tested.
 - No entry in the log is changed or removed, or added under someone else's account. The log shows a name and not the account, though, and people choose their own names.
@@ -43,7 +44,7 @@ The proofs take Stet's store and its accounts on trust, and say nothing of a cal
 **Of what the crew sends** (src/patrol.stet, src/walks.stet, src/sightings.stet, src/follow_up.stet and src/spot.stet):
 - A claim of a free section, a holder's walk within their section, a report on the dike, and a recheck that finds an open spot worse are always accepted by the server, and are saved as they were sent. Their notes, and the severity that their log entries show, are only tested. So is that the page sends them.
 - A finding of a closed spot that's wholly on the dike is always accepted too. It's saved as a report at that spot's middle, of its first kind, and the closed spot doesn't change. That its form stays on the screen is only tested.
-- A report goes to the nearest open spot within reach, or else opens a new one, and changes no other. Which of two that are as near is only tested.
+- A report goes to the nearest open spot within reach that can take it, or else opens a new one, and changes no other. Beyond the dike's ends, it's accepted just if it's between an open spot's ends. Which of two that are as near is only tested, and so is that the form names the same spot.
 - Of two sightings that someone could make of a spot, the worse never leaves it with the later recheck, even if the plan is changed next.
 
 **Of the log** (src/logbook.stet): the function that makes its lines, for the screens and for the download, is never given more than 1,000 entries at once. That the download has them all is only tested.

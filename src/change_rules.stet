@@ -88,14 +88,9 @@ pub fn spots_grow_within_bounds(before: State, after: State) -> Bool {
     if keeps_from and keeps_to { return true }
 
     later.to - later.from <= 4 * after.plan.reach
-      and (keeps_from or is_on_dike(after, later.from))
-      and (keeps_to or is_on_dike(after, later.to))
+      and (keeps_from or after.is_on_dike(later.from))
+      and (keeps_to or after.is_on_dike(later.to))
   })
-}
-
-fn is_on_dike(db: State, position: Int) -> Bool {
-  sections = db.sections.all().values()
-  sections.any(it => it.span.from <= position) and sections.any(it => position <= it.span.to)
 }
 
 pub fn only_a_recheck_eases(before: State, after: State) -> Bool {

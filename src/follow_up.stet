@@ -149,13 +149,11 @@ export mutation reopen(user: User, edit db: State, edit tx: Tx, seen: Seen<SeenS
 
 // ## What the claims say
 
-// The two row rules are true of any rows that a server starts on.
 spec fn is_closed_on_dike(db: State, was: Spot) -> Bool {
   row_rules.are_numbered(db)
-    and row_rules.are_apart(db)
     and was.outcome is not none
-    and sightings.is_on_dike(db, was.from)
-    and sightings.is_on_dike(db, was.to)
+    and db.is_on_dike(was.from)
+    and db.is_on_dike(was.to)
 }
 
 // There's an open spot where `was` is. It's at least as bad as what was found, and due in time.

@@ -9,13 +9,16 @@ import ./follow_up
 import ./logbook
 import ./main { play }
 import ./patrol
+import ./sections
 import ./sightings
+import ./spot_board
 import ./walks
 import ./board
 
 with scenarios
 
-// There are few of each, so that steps often meet. A post is every 20 m, from the start of Mill.
+// There are few of each, so that steps often meet. A post is every 20 m. Walks go by those at the
+// start of Mill, and reports by those round the end of Sluice.
 type Post = Int where 0 <= it <= 6
 type Choice = Int where 0 <= it <= 2
 type Person = ann | bo | officer
@@ -26,6 +29,7 @@ type Step =
   | close(Choice, Person)
   | reopen(Choice, Person)
   | set_plan(Choice)
+  | move_end(Choice)
   | claim_mill(Person)
   | release_mill(Person)
   | walk(Person, Post, Post)
@@ -35,6 +39,9 @@ type Step =
 type Night = List<Step> where 30 <= it.size <= 50
 
 const pauses = [10m, 20m, 60m]
+const ends = [1_560, 1_600, 1_620]
+
+fn position_of(post: Post) -> Int { 1_500 + post * 20 }
 
 const plans = [
   Plan {},
@@ -62,6 +69,7 @@ fn Trouble.severity(self) -> Severity { @ratings[@ratings.size - 1].0 }
 data Model {
   now: Duration = 0s,
   plan: Plan = Plan {},
+  end: Int = 1_600,
   spots: List<Trouble> = [],
   holder: Person? = none,
   walks: List<(Int, Int, Duration)> = [],
@@ -75,14 +83,11 @@ fn Model.interval(self, severity: Severity) -> Duration {
 // Returns whether the server has to accept the step.
 fn Model.take_step(edit self, step: Step) -> Bool {
   match step {
-    :report(post, kind, severity) => @report(post * 20, kind, severity)
+    :report(post, kind, severity) => return @report(position_of(post), kind, severity)
     :recheck(index, found) => {
       Trouble { from, to, kinds, is_open, .. } = copy @spots.get(index) else return false
-      if is_open {
-        @recheck(index, found)
-      } else {
-        @report(from + (to - from) / 2, kinds[0], found)
-      }
+      if not is_open { return @report(from + (to - from) / 2, kinds[0], found) }
+      @recheck(index, found)
     }
     :close(index, person) => {
       if person != :officer or @spots.get(index)?.is_open != true { return false }
@@ -98,6 +103,7 @@ fn Model.take_step(edit self, step: Step) -> Bool {
       @plan = plans[choice]
       @apply_plan()
     }
+    :move_end(choice) => @end = ends[choice]
     :claim_mill(person) => {
       if @holder is some(holder) { return holder == person }
       @holder = person
@@ -122,26 +128,34 @@ fn Model.take_step(edit self, step: Step) -> Bool {
   true
 }
 
-fn Model.report(edit self, position: Int, kind: Kind, severity: Severity) {
+// Returns the index of the spot that a report would join.
+fn Model.joined(self, position: Int) -> Int? {
   for distance in 0..=@plan.reach {
-    near =
-      @spots.find_where(it => it.is_open and it.from - distance <= position <= it.to + distance)
-    index = near else continue
+    for index, trouble in @spots {
+      Trouble { from, to, is_open, .. } = trouble
+      if not is_open or position < from - distance or position > to + distance { continue }
+      is_short = max(to, position) - min(from, position) <= 4 * @plan.reach
+      if distance == 0 or (is_short and position <= @end) { return index }
+    }
+  }
+
+  none
+}
+
+fn Model.report(edit self, position: Int, kind: Kind, severity: Severity) -> Bool {
+  if @joined(position) is some(index) {
     @spots[index].from = min(@spots[index].from, position)
     @spots[index].to = max(@spots[index].to, position)
     if not @spots[index].kinds.has(kind) { @spots[index].kinds.push(kind) }
     if Int(severity) > Int(@spots[index].severity()) { @worsen(index, severity) }
-    return
+  } else {
+    if position > @end { return false }
+    (ratings, due) = ([(severity, @now)], @now + @interval(severity))
+    @spots.push(Trouble { from: position, to: position, kinds: [kind], ratings, due })
   }
 
-  due = @now + @interval(severity)
-  @spots.push(Trouble {
-    from: position,
-    to: position,
-    kinds: [kind],
-    ratings: [(severity, @now)],
-    due,
-  })
+  @entries += 1
+  true
 }
 
 fn Model.worsen(edit self, index: Int, severity: Severity) {
@@ -208,7 +222,7 @@ fn Crew.take_step(self, step: Step) -> Bool {
   people = [copy @ann, copy @bo, copy @officer]
   match step {
     :report(post, kind, severity) =>
-      accepts(@ann, Server.sightings.report(post * 20, kind, severity, ""))
+      accepts(@ann, Server.sightings.report(position_of(post), kind, severity, ""))
     :recheck(index, found) => accepts(@bo, Server.follow_up.recheck(@seen(index), found, ""))
     :close(index, person) =>
       accepts(people[Int(person)], Server.follow_up.close(@seen(index), :fixed, ""))
@@ -223,6 +237,11 @@ fn Crew.take_step(self, step: Step) -> Bool {
     :set_plan(choice) => {
       @set_plan(plans[choice])
       true
+    }
+    :move_end(choice) => {
+      was = copy @officer.send(Server.sections.list())[1].details
+      change = calls.Edit.of(was, sections.Details { ..was, to: ends[choice] })
+      accepts(@officer, Server.sections.update(@sluice, change))
     }
     :pass_time(choice) => {
       wait(pauses[choice])
@@ -251,11 +270,28 @@ fn Crew.seen(self, index: Int) -> Seen<follow_up.SeenSpot> {
 
 test "the server agrees with a plain model of a night's patrol" (night: Night) {
   set_time_limit(2m)
+  compare_with_model(night)
+}
+
+// A night by itself seldom has a long spot, so these begin with a report at each post in turn.
+test "the server agrees with the model once reports have crept along the dike" (night: Night) {
+  set_time_limit(2m)
+  posts: List<Post> = each([0, 1, 2, 3, 4, 5, 6], [6, 5, 4, 3, 2, 1, 0])
+  setup: List<Step> = [:move_end(2), :set_plan(each(0, 1))]
+  compare_with_model(setup + posts.map(post => Step.report(post, :leak, :minor)) + night[..20])
+}
+
+fn compare_with_model(night: [Step]) {
   play(() => {
     crew = gather_crew()
     var model = Model {}
     for step in night {
       model.now += 1ms  // Each step is a little later than the one before it.
+      if step is :report(post, _, _) {
+        foretold = crew.ann.send(Server.spot_board.nearby(position_of(post)))
+        expect foretold?.number == model.joined(position_of(post)).map(index => index + 1)
+      }
+
       expect crew.take_step(step) == model.take_step(step)
 
       dike = crew.ann.send(Server.board.dike())

@@ -28,12 +28,12 @@ export mutation report(
     is_filed(Report { position, kind, severity }, result, old db, db, tx.now)
   }
 
-  // The crew's reports are never refused in a section, or in a gap between two.
-  claim if was_numbered and row_rules.are_apart(old db) and roles.is_crew(user.role) {
-    if is_on_dike(old db, position) { succeeds }
+  // The crew's reports are refused just if they're off the dike, and in no open spot.
+  claim if was_numbered and roles.is_crew(user.role) {
+    succeeds == ((old db).is_on_dike(position) or is_in_open_spot(old db, position))
   }
 
-  joined = spot.nearest(access.open_spots(db, user), position, db.plan.reach)
+  joined = spot_to_join(db, user, position)
   if joined is none { check_is_on_dike(db, user, position) }
 
   sighting = Report { position, kind, severity }
@@ -57,22 +57,28 @@ export mutation report(
   Filed { number, is_new: joined is none }
 }
 
-// A position in a gap between sections is on the dike too.
+pub fn spot_to_join(db: State, user: User, position: Meter) -> Spot? {
+  spots = access.open_spots(db, user)
+
+  // Beyond the dike's ends, no spot reaches any further than its own.
+  spot.nearest(spots, position, if db.is_on_dike(position) { db.plan.reach } else { 0 })
+}
+
 fn check_is_on_dike(db: State, user: User, position: Meter) {
+  if db.is_on_dike(position) { return }
   spans = access.sections(db, user).map(((_, section)) => section.span)
   (some(first), some(last)) = (spans.first(), spans.last())
     else fail calls.invalid("A duty officer has to enter the dike's sections first.")
 
-  if position < first.from or position > last.to {
-    fail calls.invalid("The dike is {range_text(first.from, last.to)}.", field: "position")
-  }
+  fail calls.invalid("The dike is {range_text(first.from, last.to)}.", field: "position")
 }
 
 // ## What the claims say
 
-pub spec fn is_on_dike(db: State, position: Meter) -> Bool {
-  (any _, section in db.sections.contents() { section.span.from <= position })
-    and any _, section in db.sections.contents() { position <= section.span.to }
+spec fn is_in_open_spot(db: State, position: Meter) -> Bool {
+  any _, saved in db.spots.contents() {
+    saved.outcome is none and saved.from <= position <= saved.to
+  }
 }
 
 pub spec fn is_filed(
@@ -90,19 +96,26 @@ pub spec fn is_filed(
     and saved.due <= now + after.plan.rechecks.interval(sighting.severity)
 }
 
-// It went to the nearest open spot within reach, or else to a new one if there was none.
+// It went to the nearest spot that could take it, or else to a new one if there was none.
 spec fn is_nearest(filed: Filed, db: State, position: Meter) -> Bool {
   match db.spots.row(filed.number) {
-    none => filed.is_new and every _, other in db.spots.contents() {
-      other.outcome is not none or other.distance_to(position) > db.plan.reach
-    }
+    none => filed.is_new
+      and every _, other in db.spots.contents() { not may_join(db, other, position) }
     some(joined) => not filed.is_new
-      and joined.outcome is none
-      and joined.distance_to(position) <= db.plan.reach
+      and may_join(db, joined, position)
       and every _, other in db.spots.contents() {
-        other.outcome is not none or other.distance_to(position) >= joined.distance_to(position)
+        not may_join(db, other, position)
+          or other.distance_to(position) >= joined.distance_to(position)
       }
   }
+}
+
+spec fn may_join(db: State, saved: Spot, position: Meter) -> Bool {
+  may_widen = db.is_on_dike(position)
+    and saved.distance_to(position) <= db.plan.reach
+    and max(saved.to, position) - min(saved.from, position) <= 4 * db.plan.reach
+
+  saved.outcome is none and (saved.from <= position <= saved.to or may_widen)
 }
 
 spec fn tells_of(saved: Spot, sighting: Report) -> Bool {

@@ -1,6 +1,6 @@
 // A trouble spot, and what each sighting does to it. A *report* is a sighting at a position, by
 // someone who may not know of any spot there. A *recheck* is a look at one whole spot.
-import ../share/plan { Rechecks }
+import ../share/plan { Reach, Rechecks }
 import ../share/span { Meter, Span }
 import ../share/trouble { Kind, Outcome, Severity }
 
@@ -34,6 +34,12 @@ pub fn Spot.distance_to(self, position: Meter) -> Int {
   claim result == (position.clamp(@from, @to) - position).abs()
 
   max(0, max(@from - position, position - @to))
+}
+
+// One recheck eases all of a spot, so a report doesn't widen it beyond four times the reach.
+fn Spot.can_take(self, position: Meter, reach: Reach) -> Bool {
+  distance = @distance_to(position)
+  @is_open() and distance <= reach and (distance == 0 or @to - @from + distance <= 4 * reach)
 }
 
 pub fn first_sighted(number: Int, report: Report, now: Moment, rechecks: Rechecks) -> Spot {
@@ -153,20 +159,17 @@ pub proof fn worse_is_never_later_under_a_new_plan(
     <= spot.with_recheck(mild.severity, now, rechecks).with_plan(next).due
 }
 
-// The open spot that a report at this position joins. Of two that are as near, it's the first.
-pub fn nearest(spots: [Spot], position: Meter, reach: Int) -> Spot? {
-  claim (result is none)
-    == every spot in spots { not spot.is_open() or spot.distance_to(position) > reach }
+// The nearest spot that can take a report there. Of two that are as near, it's the first.
+pub fn nearest(spots: [Spot], position: Meter, reach: Reach) -> Spot? {
+  claim (result is none) == every spot in spots { not spot.can_take(position, reach) }
   claim if result is some(found) {
-    spots.has(found)
-      and found.is_open()
-      and found.distance_to(position) <= reach
-      and every spot in spots {
-        not spot.is_open() or found.distance_to(position) <= spot.distance_to(position)
-      }
+    spots.has(found) and found.can_take(position, reach) and every spot in spots {
+      not spot.can_take(position, reach)
+        or found.distance_to(position) <= spot.distance_to(position)
+    }
   }
 
-  near = spots.filter(spot => spot.is_open() and spot.distance_to(position) <= reach)
+  near = spots.filter(spot => spot.can_take(position, reach))
   near.min_by(spot => spot.distance_to(position))
 }
 

@@ -8,6 +8,7 @@ import ./follow_up { SeenSpot }
 import ./logbook { Line }
 import ./records { Section }
 import ./roles
+import ./sightings
 import ./spot { Spot }
 import ./state { State }
 
@@ -55,8 +56,8 @@ export query one(user: User, db: State, now: Now, number: Int) -> SpotDetail {
 
 // The open spot that a report at this position would join.
 export query nearby(user: User, db: State, now: Now, position: Meter?) -> SpotView? {
-  spots = access.open_spots(db, user)
-  found = try spot.nearest(spots, try position, db.plan.reach)
+  access.check_is_crew(user)
+  found = try sightings.spot_to_join(db, user, try position)
   spot_view(found, access.sections(db, user), now)
 }
 

@@ -8,7 +8,7 @@ import server/saved_state
 import server/store
 import ../share/phone { Phone }
 import ../share/plan { Plan }
-import ../share/span { Span }
+import ../share/span { Meter, Span }
 import ../share/trouble { Severity }
 import ./change_rules
 import ./records { Deed, Entry, Note, Section, UserName, Walk }
@@ -220,6 +220,16 @@ pub fn State.section_in_the_way(self, id: Str, span: Span) -> Section? {
   }
 
   none
+}
+
+// A position in a gap between sections is on the dike too.
+pub fn State.is_on_dike(self, position: Meter) -> Bool {
+  claim result
+    == ((any _, section in @sections.contents() { section.span.from <= position })
+      and any _, section in @sections.contents() { position <= section.span.to })
+
+  sections = @sections.all().values()
+  sections.any(it => it.span.from <= position) and sections.any(it => position <= it.span.to)
 }
 
 pub fn State.add_to_log(
