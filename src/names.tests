@@ -1,0 +1,82 @@
+import calls { Edit }
+import test_tabs { css }
+import server/scenarios { TestClient, anonymous, as_user, checkpoint }
+import ./account { mailed_code }
+import ./crew { Crew, gather_crew, report_leak }
+import ./logbook
+import ./main { play }
+import ./people { id_of }
+import ./profile { Profile }
+import ./spot_board
+
+with scenarios
+
+fn renaming(person: TestClient, name: Str) -> calls.ExportCall<Profile> {
+  was = person.send(Server.profile.mine())
+  Server.profile.update(Edit.of(was, Profile { ..was, name }))
+}
+
+// Their address is stranger@example.com.
+fn stranger_called(name: Str) -> TestClient {
+  (since, email) = (checkpoint(), "stranger@example.com")
+  anonymous().send(Server.account.join(name, email, "a-password", none))
+  joining = Server.account.join(name, email, "a-password", mailed_code("stranger", since))
+  as_user("stranger").with_login(anonymous().post_call(joining))
+}
+
+fn log_size(officer: TestClient) -> Int { officer.send(Server.logbook.latest()).total }
+
+// The entries that the log has gained since it had this size, oldest first.
+fn gained(officer: TestClient, size: Int) -> List<Text> {
+  lines = officer.send(Server.logbook.latest()).lines.reversed()
+  lines[size..].map(line => "{line.topic.name}, {line.author}: {line.text}")
+}
+
+test "a volunteer's rename is logged with both names, and their phone number isn't" with test_tabs {
+  play(() => {
+    crew = gather_crew()
+    _ = report_leak(crew.ann, 500, :minor)
+    size = log_size(crew.officer)
+    tab = crew.ann.open_tab("/account")
+    tab.type("Name", "Ann Visser")
+    tab.click("Save")
+    expect gained(crew.officer, size) == ["setup, ann: Renamed ann to Ann Visser"]
+    expect crew.bo.send(Server.spot_board.one(1)).history.map(line => line.author) == ["ann"]
+
+    tab.type("Phone", "0612345678")
+    tab.click("Save")
+    expect crew.ann.send(Server.profile.mine()).phone == "0612345678"
+    expect log_size(crew.officer) == size + 1
+  })
+}
+
+test "the log says who was let in, promoted, disabled and enabled, and by whom" with test_tabs {
+  play(() => {
+    crew = gather_crew()
+    size = log_size(crew.officer)
+    stranger = stranger_called("Bo")
+    office = crew.officer.open_tab("/people")
+    _ = stranger.send(renaming(stranger, "Bo Smit"))
+    expect log_size(crew.officer) == size
+
+    office.click("Let in stranger@example.com")
+    for choice in ["Make officer", "Disable", "Enable"] {
+      office.click("Manage stranger@example.com")
+      office.click(choice)
+    }
+
+    deeds: List<Text> = [
+      "Let in Bo Smit as a volunteer",
+      "Made Bo Smit a duty officer",
+      "Disabled Bo Smit",
+      "Enabled Bo Smit",
+    ]
+
+    expect gained(crew.officer, size) == deeds.map(deed => "setup, Duty officer: {deed}")
+    expect crew.ann.open_tab("/log").texts(css(".happening span"))[..4] == deeds.reversed()
+    download = crew.ann.get("/log.csv").body
+    expect download.lines()[1 + size..].map(row => Text(row.cut(',').1 else ""))
+      == deeds.map(deed => "\"Duty officer\",\"setup\",\"\",\"{deed}\",\"\",\"\"")
+    expect not download.contains("@")
+  })
+}
