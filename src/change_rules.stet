@@ -2,7 +2,7 @@
 // them all on every change. A row's `was` is none if it's new, and its `now` if it's removed.
 import server/saved_state { Tx }
 import ./records { Deed, Entry, Walk }
-import ./roles { is_crew, is_officer }
+import ./roles { is_crew, is_in_crew, is_officer }
 import ./spot { Rating, Spot }
 import ./state { State }
 
@@ -142,6 +142,25 @@ pub fn setup_is_logged(before: State, after: State) -> Bool {
   })
 
   sections_are_logged and (after.plan == before.plan or logs(before, after, :set_plan))
+}
+
+// Joining, and adding an officer at a start, are the only ways to give oneself a first name.
+pub fn names_are_logged(before: State, after: State, tx: Tx) -> Bool {
+  after.names.all_changes(before.names, (id, was, now) => match (was, now) {
+    (none, _) => id == tx.user_id or logs(before, after, :invited(id))
+    (_, none) => logs(before, after, :withdrew(id))
+    else => was == now
+      or logs(before, after, :renamed(id))
+      or (id == tx.user_id and not is_in_crew(tx, id))
+  })
+}
+
+pub fn roles_are_logged(before: State, after: State, tx: Tx) -> Bool {
+  tx.members.new_roles().all(given => {
+    logs(before, after, :invited(given.id))
+      or logs(before, after, :let_in(given.id))
+      or logs(before, after, :set_role(given.id))
+  })
 }
 
 pub fn patrol_is_logged(before: State, after: State) -> Bool {

@@ -30,6 +30,7 @@ fn usual_state() -> State {
   })
 
   db.sections.insert("weir", Section { name: "Weir", span: Span { from: 2_000, to: 3_000 } })
+  db.names.insert("bo", "Bo")
   db.walks.insert("first", walk_by("ann"))
   db.spots.insert(1, leak)
   db.spots.insert(2, Spot { ..leak, number: 2, outcome: :fixed })
@@ -111,7 +112,7 @@ test "only an officer can set someone else's name" {
   rule = "only an officer can set someone else's name"
   expect ann.tries(none, db => db.names.put("ann", "Ann")) == allowed
   expect bo.tries(none, db => db.names.put("ann", "Ann")) == rule
-  expect officer.tries(none, db => db.names.put("ann", "Ann")) == allowed
+  expect officer.tries(:invited("ann"), db => db.names.put("ann", "Ann")) == allowed
 }
 
 test "everyone sets only their own phone number" {
@@ -278,6 +279,17 @@ test "each change to the plan or a section is logged" {
   expect officer.tries(deed, db => db.plan.reach = 10) == rule
   expect officer.tries(deed, db => add_sluice(edit db)) == rule
   expect officer.tries(deed, db => db.sections.remove("weir")) == rule
+}
+
+test "each change to a name is logged, except a newcomer's own" {
+  rule = "each change to a name is logged, except a newcomer's own"
+  expect officer.tries(:renamed("bo"), db => db.names.put("bo", "Cy")) == allowed
+  expect officer.tries(:withdrew("bo"), db => db.names.remove("bo")) == allowed
+
+  deed = each(none, some(Deed.renamed("olga")), some(Deed.set_role("bo")))
+  expect officer.tries(deed, db => db.names.put("ann", "Ann")) == rule
+  expect officer.tries(deed, db => db.names.put("bo", "Cy")) == rule
+  expect officer.tries(deed, db => db.names.remove("bo")) == rule
 }
 
 test "each claim, release and walk is logged" {

@@ -1,7 +1,8 @@
 import calls { Edit }
+import tasks
 import test_tabs { css }
 import server/scenarios { TestClient, anonymous, as_user, checkpoint }
-import ./account { mailed_code }
+import ./account { mailed_code, signed_in }
 import ./crew { Crew, gather_crew, report_leak }
 import ./logbook
 import ./main { play }
@@ -11,7 +12,7 @@ import ./spot_board
 
 with scenarios
 
-fn renaming(person: TestClient, name: Str) -> calls.ExportCall<Profile> {
+pub fn renaming(person: TestClient, name: Str) -> calls.ExportCall<Profile> {
   was = person.send(Server.profile.mine())
   Server.profile.update(Edit.of(was, Profile { ..was, name }))
 }
@@ -24,10 +25,10 @@ fn stranger_called(name: Str) -> TestClient {
   as_user("stranger").with_login(anonymous().post_call(joining))
 }
 
-fn log_size(officer: TestClient) -> Int { officer.send(Server.logbook.latest()).total }
+pub fn log_size(officer: TestClient) -> Int { officer.send(Server.logbook.latest()).total }
 
 // The entries that the log has gained since it had this size, oldest first.
-fn gained(officer: TestClient, size: Int) -> List<Text> {
+pub fn gained(officer: TestClient, size: Int) -> List<Text> {
   lines = officer.send(Server.logbook.latest()).lines.reversed()
   lines[size..].map(line => "{line.topic.name}, {line.author}: {line.text}")
 }
@@ -78,5 +79,25 @@ test "the log says who was let in, promoted, disabled and enabled, and by whom" 
     expect download.lines()[1 + size..].map(row => Text(row.cut(',').1 else ""))
       == deeds.map(deed => "\"Duty officer\",\"setup\",\"\",\"{deed}\",\"\",\"\"")
     expect not download.contains("@")
+  })
+}
+
+// The request begins as a newcomer's, and is saved as a volunteer's.
+fn renames_while_let_in(officer: TestClient, name: Str) -> List<Int> {
+  stranger = stranger_called("Mal")
+  racing = [
+    stranger.with_slow_body(2s).new_call(renaming(stranger, name)),
+    officer.new_call(Server.people.set_role(id_of(officer, "stranger"), :volunteer)),
+  ]
+
+  tasks.map_index(racing.size, i => racing[i].send().status())
+}
+
+test "a rename that arrives just after its sender is let in is logged" {
+  play(() => {
+    officer = signed_in("admin")
+    expect renames_while_let_in(officer, "Max") == [200, 200]
+    expect gained(officer, 0)
+      == ["setup, Duty officer: Let in Mal as a volunteer", "setup, Mal: Renamed Mal to Max"]
   })
 }

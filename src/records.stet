@@ -38,10 +38,19 @@ pub type Deed =
   | closed
   | reopened
   | added_photo
+  | renamed(person_id: Text)
+  | invited(person_id: Text)
+  | withdrew(person_id: Text)
+  | let_in(person_id: Text)
+  | set_role(person_id: Text)
+  | disabled(person_id: Text)
+  | enabled(person_id: Text)
 
 pub fn Deed.topic(self) -> Topic {
   match self {
     :set_plan | :set_section(_) | :removed_section(_) => :setup
+    :renamed(_) | :invited(_) | :withdrew(_) => :setup
+    :let_in(_) | :set_role(_) | :disabled(_) | :enabled(_) => :setup
     :claimed(_) | :released(_) | :walked(_) | :took_back(_) => :patrol
     :reported(_) | :rechecked | :closed | :reopened | :added_photo => :trouble
   }

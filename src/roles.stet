@@ -1,5 +1,6 @@
 // Each account has one role, which is saved as its rank (`user.role`). An export that takes `Staff`
 // in place of `User` refuses anyone but a duty officer.
+import server/saved_state { Tx }
 
 // Whoever joins is a newcomer until an officer lets them in.
 pub type Role = newcomer | volunteer | officer
@@ -18,5 +19,11 @@ pub fn with_rank(rank: Int) -> Role {
 // The crew is everyone who has been let in, including the officers.
 pub fn is_crew(rank: Int) -> Bool { rank >= Role.volunteer.rank() }
 pub fn is_officer(rank: Int) -> Bool { rank >= Role.officer.rank() }
+
+// This goes by the saved role, and counts those who are only invited, or are disabled. A caller's
+// `user.role` is from when their request began, and they may have been let in since.
+pub fn is_in_crew(tx: Tx, id: Str) -> Bool {
+  tx.members.get(id) is some(member) and is_crew(member.role)
+}
 
 claim every role: Role { with_rank(role.rank()) == role }

@@ -168,6 +168,15 @@ pub State is saved_state.Stored {
     )
     proved require kept_setup_logged
 
+    kept_names_logged = tx.keeps_rule(
+      "each change to a name is logged, except a newcomer's own",
+      change_rules.names_are_logged(before, after, tx),
+    )
+    proved require kept_names_logged
+
+    // Roles are in the library's tables, where a proof can't follow them.
+    tx.guard_rule("each change of role is logged", change_rules.roles_are_logged(before, after, tx))
+
     kept_patrol_logged = tx.keeps_rule(
       "each claim, release and walk is logged",
       change_rules.patrol_is_logged(before, after),
