@@ -19,6 +19,7 @@ Who may see and do what:
 - A volunteer sees the whole dike, its trouble spots and its log. They claim sections, record their walks, report trouble and recheck spots.
 - A duty officer can do all that too. Only an officer enters the sections and the recheck times, takes a section from someone else, and manages people.
 - Only an officer can close a trouble spot, or reopen one.
+- The crew never changes a name or a role without the log saying so. The log never shows someone's address or phone number.
 - Only you and the officers can see your email address and your phone number. The duty phone in the plan is for the whole crew.
 
 The patrol:
@@ -54,5 +55,7 @@ The patrol:
 - A form with a severity chosen or a note typed stays when its spot is closed, and says that it will be sent as a report. Someone who opens a closed spot afresh, reloads it or goes Back to it gets no form, though a note that they'd typed is quoted.
 - An officer closes a spot as fixed or as a false alarm. A reopened spot is due when it was before, so it may be overdue at once.
 - The log's screen has the latest 1,000 entries, and a spot's screen has its own latest 1,000, with their photos. The download has all the entries, but no photos.
-- The log keeps the name that someone had at the time.
+- The log keeps the name that someone had at the time. A rename is signed with the old one.
+- Under Setup, the log records each rename within the crew, with both names, and each invitation, withdrawal, letting in, change of role, disabling and enabling, with who did it and to whom. It leaves out a press that changes nothing, a newcomer's joining, renaming, disabling and enabling, and an officer who is added at startup.
+- Inviting someone again gives them the name and the role of the new invitation. A new name is logged as a rename.
 - Anyone in the crew can add photos to a spot, of up to 15 MB each and 2 GB a person. A photo isn't a recheck. It's kept as it came, so the crew can read whatever the camera wrote in it, such as where it was taken.

@@ -129,9 +129,12 @@ pub fn worsening_is_marked(before: State, after: State, tx: Tx) -> Bool {
 }
 
 pub fn log_only_grows(before: State, after: State, tx: Tx) -> Bool {
-  after.log.all_changes(before.log, (_, was, now) => {
-    was is none and is_crew(tx.role) and now?.author_id == tx.user_id and now?.at == tx.now
+  is_by_crew = is_crew(tx.role) or is_in_crew(tx, tx.user_id)
+  is_added_to = after.log.all_changes(before.log, (_, was, now) => {
+    was is none and now?.author_id == tx.user_id and now?.at == tx.now
   })
+
+  is_added_to and (is_by_crew or after.log.size() == before.log.size())
 }
 
 pub fn setup_is_logged(before: State, after: State) -> Bool {

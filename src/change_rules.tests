@@ -1,11 +1,13 @@
 // These tests break each rule on purpose. The mutations never do, so nothing else
 // would notice if a rule were weakened or removed.
+import server/members
 import server/private_rows { Private }
 import ../share/plan { Rechecks }
 import ../share/span { Span }
 import ./records { Entry, Hold, Section }
 import ./roles { Role }
 import ./row_rules
+import ./state { database }
 
 data Person { id: Text, role: Role }
 
@@ -51,6 +53,10 @@ fn Person.tries(self, deed: Deed?, make_edit: fn(edit State), spot_number: Int? 
     after.add_to_log(edit tx, done, "Did it", spot_number: spot_number, severity: severity)
   }
 
+  verdict(before, after, edit tx)
+}
+
+fn verdict(before: State, after: State, edit tx: saved_state.Tx) -> Text {
   saved_state.run_rules(before, after, edit tx)
   if tx.broken_rule is some(broken) { "{broken.text()}" } else { allowed }
 }
@@ -290,6 +296,17 @@ test "each change to a name is logged, except a newcomer's own" {
   expect officer.tries(deed, db => db.names.put("ann", "Ann")) == rule
   expect officer.tries(deed, db => db.names.put("bo", "Cy")) == rule
   expect officer.tries(deed, db => db.names.remove("bo")) == rule
+}
+
+test "each change of role is logged" {
+  var db = usual_state(), tx = saved_state.fake_tx(officer.id, now, officer.role.rank())
+  before = copy db
+  id = members.add_account(edit tx, "cy@example.com", members.no_password(), database).id
+  members.set_role(edit tx, id, Role.volunteer.rank(), members.allowed_by_app(), database)
+  deed = each(Deed.let_in(id), :let_in("bo"), :renamed(id))
+  db.add_to_log(edit tx, deed, "Did it")
+  expect verdict(before, db, edit tx)
+    == if deed == :let_in(id) { allowed } else { "each change of role is logged" }
 }
 
 test "each claim, release and walk is logged" {

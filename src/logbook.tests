@@ -34,6 +34,8 @@ test "the log says who did what, newest first, and can be searched" with test_ta
       "Reported a crack at 350 m",
       "Walked 0–400 m of Mill",
       "Claimed Mill",
+      "Invited bo as a volunteer",
+      "Invited ann as a volunteer",
       "Set the section Sluice to 1,000–1,600 m",
       "Set the section Mill to 0–1,000 m",
     ]
@@ -63,8 +65,9 @@ test "the log words the rest of the deeds, each under its topic" {
     crew.set_plan(Plan { reach: 10 })
 
     lines = officer.send(Server.logbook.latest()).lines.reversed()
-    expect lines[..6].map(it => it.topic) == [:setup, :setup, :patrol, :patrol, :trouble, :patrol]
-    expect lines[6..].map(it => "{it.topic.name}, {it.author}: {it.text}") == [
+    expect lines[..8].map(it => it.topic)
+      == [:setup, :setup, :setup, :setup, :patrol, :patrol, :trouble, :patrol]
+    expect lines[8..].map(it => "{it.topic.name}, {it.author}: {it.text}") == [
       "patrol, ann: Took back ann's walk of 0–400 m",
       "patrol, bo: Claimed Mill",
       "patrol, bo: Released Mill",
@@ -107,8 +110,8 @@ test "the entry for a changed section has both of its names, and its new ends" {
 test "the crew can download the whole log, oldest first, and nobody else can" {
   play(() => {
     rows = short_shift().ann.get("/log.csv").body.lines().map(row => Text(row))
-    expect rows.size == 7 and rows[3].contains("Claimed Mill")
-    expect rows[5].ends_with(
+    expect rows.size == 9 and rows[5].contains("Claimed Mill")
+    expect rows[7].ends_with(
       `,"bo","trouble","1","Reported a crack at 350 m","serious","'=by the gate"`
     )
     expect (joined("mal").get("/log.csv").status(), anonymous().get("/log.csv").status())
@@ -138,7 +141,7 @@ test "a spot with a long history shows the latest of it, and the download has it
     expect tab.is_visible("These are the latest 1,000 entries. The log's download has all 1,001.")
 
     reply = crew.ann.get("/log.csv")
-    notes = reply.body.lines()[3..].map(row => Text(row.cut_last(',').1 else ""))
+    notes = reply.body.lines()[5..].map(row => Text(row.cut_last(',').1 else ""))
     expect notes == List.filled_by(1_001, i => "{i + 1}")
   })
 }

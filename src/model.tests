@@ -73,7 +73,7 @@ data Model {
   spots: List<Trouble> = [],
   holder: Person? = none,
   walks: List<(Int, Int, Duration)> = [],
-  entries: Int = 2,  // The officer has entered two sections.
+  entries: Int = 4,  // The officer has entered two sections, and invited two volunteers.
 }
 
 fn Model.interval(self, severity: Severity) -> Duration {

@@ -3,6 +3,7 @@
 //
 // Nothing here sets a password or an address, since whoever can do that can sign in as anyone, and
 // read what's private to them. People choose their own passwords, by a link that's mailed to them.
+import calls
 import fields
 import server/backend { After, Staff, Tx, User }
 import server/members
@@ -11,6 +12,7 @@ import ./access
 import ./account
 import ./account { UserName }
 import ./account_mail
+import ./names
 import ./patrol
 import ./roles
 import ./roles { Role }
@@ -74,19 +76,41 @@ Invitation is backend.Change {
   fn save(self, staff: Staff, edit db: State, edit tx: Tx) {
     member = password_reset.invite(edit tx, @email, members.as_staff(staff), database)
     members.set_role(edit tx, member.id, @role.rank(), members.as_staff(staff), database)
-    db.names.put(member.id, @name)
+    if db.names.has(member.id) {
+      names.rename(edit db, edit tx, member.id, @name)
+    } else {
+      db.names.put(member.id, @name)
+    }
+
+    db.add_to_log(edit tx, :invited(member.id), "Invited {@name} as {title(@role)}")
   }
 }
 
 // Removes someone who hasn't accepted, which ends their link and frees their address.
 export mutation withdraw(staff: Staff, edit db: State, edit tx: Tx, id: Text) {
   members.withdraw_invitation(edit tx, id, members.as_staff(staff), database)
+  db.add_to_log(edit tx, :withdrew(id), "Withdrew the invitation of {account.name_of(db, id)}")
   db.names.remove(id)
 }
 
 export mutation set_role(staff: Staff, edit db: State, edit tx: Tx, id: Text, role: Role) {
+  was = tx.members.get(id)?.role else fail calls.not_found()
+  if was == role.rank() { return }
+
   members.set_role(edit tx, id, role.rank(), members.as_staff(staff), database)
   if role is :newcomer { patrol.release_all_of(edit db, edit tx, id) }
+  name = account.name_of(db, id)
+  if roles.is_crew(was) {
+    db.add_to_log(edit tx, :set_role(id), "Made {name} {title(role)}")
+  } else {
+    db.add_to_log(edit tx, :let_in(id), "Let in {name} as {title(role)}")
+  }
+}
+
+table title(role: Role) -> Str {
+  :newcomer  => "a newcomer"
+  :volunteer => "a volunteer"
+  :officer   => "a duty officer"
 }
 
 // For someone who has left. They're signed out and can't sign in, and their rows stay.
@@ -97,10 +121,14 @@ export mutation set_disabled(
   id: Text,
   is_disabled: Bool,
 ) {
+  is_logged = roles.is_in_crew(tx, id) and tx.members.get(id)?.disabled != is_disabled
+  name = account.name_of(db, id)
   if is_disabled {
     members.disable(edit tx, id, members.as_staff(staff), database)
     patrol.release_all_of(edit db, edit tx, id)
+    if is_logged { db.add_to_log(edit tx, :disabled(id), "Disabled {name}") }
   } else {
     members.enable(edit tx, id, members.as_staff(staff), database)
+    if is_logged { db.add_to_log(edit tx, :enabled(id), "Enabled {name}") }
   }
 }
