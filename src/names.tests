@@ -1,7 +1,7 @@
 import calls { Edit }
 import tasks
 import test_tabs { css }
-import server/scenarios { TestClient, anonymous, as_user, checkpoint }
+import server/scenarios { TestClient, anonymous, as_user, checkpoint, start }
 import ./account { mailed_code, signed_in }
 import ./crew { Crew, gather_crew, report_leak }
 import ./logbook
@@ -99,5 +99,48 @@ test "a rename that arrives just after its sender is let in is logged" {
     expect renames_while_let_in(officer, "Max") == [200, 200]
     expect gained(officer, 0)
       == ["setup, Duty officer: Let in Mal as a volunteer", "setup, Mal: Renamed Mal to Max"]
+  })
+}
+
+// ## Names that are taken
+
+test "a volunteer can't take the officer's name" with test_tabs {
+  play(() => {
+    crew = gather_crew()
+    size = log_size(crew.officer)
+    tab = crew.ann.open_tab("/account")
+    tab.type("Name", "duty OFFICER")
+    tab.click("Save")
+    expect tab.is_visible("The name duty OFFICER is taken by someone else in the crew.")
+    expect crew.ann.send(Server.profile.mine()).name == "ann" and log_size(crew.officer) == size
+  })
+}
+
+test "a newcomer with a taken name is let in only once they've changed it" with test_tabs {
+  play(() => {
+    crew = gather_crew()
+    (size, stranger) = (log_size(crew.officer), stranger_called("Bo"))
+    office = crew.officer.open_tab("/people")
+    office.click("Let in stranger@example.com")
+    expect office.screen().contains("The name Bo is taken by someone else in the crew.")
+    expect stranger.send(Server.account.me()).role is :newcomer
+
+    _ = stranger.send(renaming(stranger, "Bo Smit"))
+    office.click("Let in stranger@example.com")
+    expect gained(crew.officer, size) == ["setup, Duty officer: Let in Bo Smit as a volunteer"]
+  })
+}
+
+test "nobody is invited with a taken name" with test_tabs {
+  play(() => {
+    office = gather_crew().officer.open_tab("/people")
+    office.click("Invite someone")
+    office.type("Their name", "Ann")
+    office.type("Their email", "cy@example.com")
+    since = checkpoint()
+    office.click("Invite")
+    expect office.has_text(css("dialog"), "The name Ann is taken by someone else in the crew.")
+    scenarios.wait(1m)
+    expect since.outgoing_calls("MAIL cy@example.com").is_empty()
   })
 }
