@@ -10,6 +10,15 @@ pub fn names_are_own(before: State, after: State, tx: Tx) -> Bool {
   is_officer(tx.role) or after.names.all_changes(before.names, (id, _, _) => id == tx.user_id)
 }
 
+// Names that are already shared stay, and an officer who is added at a start may share one.
+pub fn names_are_not_borrowed(before: State, after: State, tx: Tx) -> Bool {
+  after.names.all_changes(before.names, (id, was, now) => {
+    name = now else return true
+    is_exempt = was == now or not is_in_crew(tx, id) or (was is none and id == tx.user_id)
+    is_exempt or not after.is_name_taken(tx, id, name)
+  })
+}
+
 pub fn phones_are_own(before: State, after: State, tx: Tx) -> Bool {
   after.phones.all_changes(before.phones, (id, _, now) => {
     id == tx.user_id and (now is not some(saved) or saved.owner == id)

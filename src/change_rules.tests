@@ -121,6 +121,25 @@ test "only an officer can set someone else's name" {
   expect officer.tries(:invited("ann"), db => db.names.put("ann", "Ann")) == allowed
 }
 
+fn add_member(edit tx: saved_state.Tx, address: Str, role: Role) -> Text {
+  id = members.add_account(edit tx, address, members.no_password(), database).id
+  members.set_role(edit tx, id, role.rank(), members.allowed_by_app(), database)
+  id
+}
+
+test "nobody in the crew is given a name that's taken" {
+  rule = "nobody in the crew is given a name that's taken"
+  (first_role, second_name) = each((Role.volunteer, " CY"), (:volunteer, "Di"), (:newcomer, "Cy"))
+  var db = usual_state(), tx = saved_state.fake_tx(officer.id, now, officer.role.rank())
+  before = copy db
+  first = add_member(edit tx, "cy@example.com", first_role)
+  second = add_member(edit tx, "di@example.com", :volunteer)
+  db.names.put(first, "Cy")
+  db.names.put(second, second_name)
+  for id in [first, second] { db.add_to_log(edit tx, :invited(id), "Did it") }
+  expect verdict(before, db, edit tx) == if second_name == " CY" { rule } else { allowed }
+}
+
 test "everyone sets only their own phone number" {
   rule = "everyone sets only their own phone number"
   expect ann.tries(none, db => db.phones.put("ann", Private("ann", "112"))) == allowed
@@ -301,8 +320,7 @@ test "each change to a name is logged, except a newcomer's own" {
 test "each change of role is logged" {
   var db = usual_state(), tx = saved_state.fake_tx(officer.id, now, officer.role.rank())
   before = copy db
-  id = members.add_account(edit tx, "cy@example.com", members.no_password(), database).id
-  members.set_role(edit tx, id, Role.volunteer.rank(), members.allowed_by_app(), database)
+  id = add_member(edit tx, "cy@example.com", :volunteer)
   deed = each(Deed.let_in(id), :let_in("bo"), :renamed(id))
   db.add_to_log(edit tx, deed, "Did it")
   expect verdict(before, db, edit tx)

@@ -1,5 +1,6 @@
 // Plays generated changes to people's accounts. Whatever one does to the officers' list of people,
-// the log has to gain just the entries that tell of it.
+// the log has to gain just the entries that tell of it, and no two of the crew may share a name.
+import unicode
 import server/scenarios { TestClient }
 import ./account { joined, signed_in }
 import ./main { play }
@@ -87,7 +88,23 @@ fn entries_for(step: Step, was: Person?, now: Person?) -> List<Text> {
   deeds.map(deed => "setup, Duty officer: {deed}")
 }
 
-test "the log tells of each change to the crew, and of nothing else" (steps: Steps) {
+fn crew_names(people: [Person]) -> List<Text> {
+  people.filter(it => it.role is not :newcomer).map(it => unicode.name_key(it.name))
+}
+
+// The name that a step would have someone invited by, or have in the crew.
+fn wanted_name(step: Step, person: Person?) -> Text? {
+  match step {
+    :invite(_, name, _) => Text(spellings[name])
+    :rename(_, name) if person?.role != :newcomer => Text(spellings[name])
+    :set_role(_, :volunteer | :officer) => copy person?.name
+    else => none
+  }
+}
+
+test "each change to the crew is logged, and just those that would borrow a name are refused for it" (
+  steps: Steps,
+) {
   set_time_limit(2m)
   play(() => {
     (officer, _, _) = (signed_in("admin"), invited("ann"), joined("bo"))
@@ -98,6 +115,13 @@ test "the log tells of each change to the crew, and of nothing else" (steps: Ste
       reply = take_step(officer, step, was) else continue
       after = officer.send(Server.people.list())
       expect reply.status() < 500
+      expect Set.of(crew_names(after)).size == crew_names(after).size
+
+      others = crew_names(before.filter(it => it.id != was?.id))
+      is_taken = wanted_name(step, was) is some(name) and others.has(unicode.name_key(name))
+      if is_taken { expect reply.status() != 200 } else { expect not reply.contains("in the crew") }
+      if step is :rename(_, _) | :set_role(_, _) { expect (reply.status() == 200) == not is_taken }
+
       if reply.status() == 200 {
         expect gained(officer, size) == entries_for(step, was, find(after, step.who()))
       } else {

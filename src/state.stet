@@ -1,5 +1,6 @@
 // The server's tables. Rows are held in memory, and each change is
 // synced to a log on disk before the reply is sent.
+import unicode
 import server/attachments
 import server/backend_uploads { SavedFile }
 import server/members
@@ -79,6 +80,12 @@ pub State is saved_state.Stored {
       "only an officer can set someone else's name",
       change_rules.names_are_own(before, after, tx),
     )
+
+    kept_names = tx.keeps_rule(
+      "nobody in the crew is given a name that's taken",
+      change_rules.names_are_not_borrowed(before, after, tx),
+    )
+    proved require kept_names
 
     kept_phones = tx.keeps_rule(
       "everyone sets only their own phone number",
@@ -229,6 +236,14 @@ pub fn State.section_in_the_way(self, id: Str, span: Span) -> Section? {
   }
 
   none
+}
+
+// Whether anyone in the crew has this name, other than the person who has this id.
+pub fn State.is_name_taken(self, tx: saved_state.Tx, id: Str, name: Str) -> Bool {
+  key = unicode.name_key(name)
+  @names.all().to_map().any((other_id, other) => {
+    other_id != id and unicode.name_key(other) == key and roles.is_in_crew(tx, other_id)
+  })
 }
 
 // A position in a gap between sections is on the dike too.
