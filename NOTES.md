@@ -9,7 +9,7 @@
 - **Should a longer walk time bring lapsed walks back?** It does, so changing the plan can turn unseen meters to walked with nobody on the dike. The alternative is to have it wait for the next walk, as a longer recheck time does.
 - **Should the meters between sections count as unseen?** They don't, so a mistyped end or a removed section lowers the unseen figure. Only Setup names the gap. If the first or last section is removed, new trouble there can't be reported.
 - **What if a closed spot's middle is no longer on the dike?** That can happen once a section at an end is shortened or removed, even if part of the spot is still on the dike. A finding of it is then refused, as any report there is, and stays in its form with the reason. The alternative is to file it at the dike's nearest end.
-- **May people take any name?** They may, even someone else's or "Duty officer", and the log shows only the name. Nor does it record who was renamed, let in, promoted or disabled. The alternative is unique names, which only an officer can change.
+- **Should names that only look alike count as taken?** They don't. Names are compared as section names are, so "Duty officer" with two spaces, or with a Cyrillic o, is free. The log does show each rename, and a name is free again once its owner drops it.
 - **Should one account's entries be limited?** Only its photos are. A member of the crew with a script can record 750,000 walks in two minutes, and the dike's screen then fails for everyone until those are two days old. A limit would stop that, but could refuse a real walk or report.
 - **Should a photo lose what the camera wrote in it?** It doesn't, so the crew can see where it was taken, even if that was someone's home.
 
@@ -40,6 +40,8 @@ The patrol:
 ## Other rules
 - Every position is in whole meters from the start of the dike, as on its marker posts, and not from the start of a section. So changing a section moves no walk and no spot.
 - An officer can demote or disable any other officer, but not themselves. Someone who is invited needn't wait to be let in.
+- A name is taken if someone else in the crew has it, even if they're only invited or are disabled. Names are compared as section names are, ignoring case and spaces at either end. Renaming yourself to a taken name is refused, with the reason, and so is inviting or letting in someone with one.
+- Joining, a newcomer's own rename and adding an officer at startup are never refused for a taken name, and a stranger can't tell that one is. Names that are already shared stay, and stop no other change, but respelling one is a rename, and is refused.
 - Two sections can't have the same name. There may be a gap between two, as for a sluice, and its meters count as neither walked nor unseen.
 - A volunteer may hold several sections, and keeps each until they or an officer release it. Disabling someone releases theirs. A section can't be removed while it's held.
 - A walk counts from when it's recorded, for as long as the plan says now, and can be entered in either direction. Its walker or an officer can take it back, and the log keeps both.

@@ -30,7 +30,8 @@ The proofs take Stet's store and its accounts on trust, and say nothing of a cal
 - Only an officer closes or reopens a spot, or changes the plan or the sections. No spot shrinks or is deleted.
 - Each claim, release, walk, taking back, report, recheck, closing and reopening adds an entry of its kind to the log, as does each change to the plan or a section. What the entry says in words is only tested.
 - Each name that's changed, given by an invitation or removed adds an entry too, unless it's a newcomer's change to their own.
-- No entry in the log is changed or removed, or added under someone else's account. The log shows a name and not the account, though, and people choose their own names.
+- No entry in the log is changed or removed, or added under someone else's account. The log shows a name and not the account, though.
+- Nobody in the crew is renamed to, or invited by, a name that someone else in it has. An officer who is added at startup may still share one.
 
 **Of all the saved rows** (src/row_rules.stet). A new release also tests these on the rows that it finds, and won't start if one is false:
 - An open spot is due no later than one interval of its severity, under today's plan, after it was last opened, rechecked or reported to be worse.
@@ -65,7 +66,8 @@ The proofs take Stet's store and its accounts on trust, and say nothing of a cal
 - That someone who leaves the crew loses their sections, that a held section can't be removed, and that a screen that's out of date can't ease or close a spot, even after a reload or Back (src/recheck_form.tests).
 - That visitors and people who have left see nothing of the dike, that newcomers can't fetch the log's download or a photo, and that no reply gives away an email address, nor any write a phone number.
 - Generated nights of 30 to 50 steps, against a plain model of the rules (src/model.tests).
-- That disabling and enabling are logged, and what each entry about a person says, on generated changes to accounts (src/crew_changes.tests).
+- On generated changes to accounts (src/crew_changes.tests): that nobody is let in with a taken name, that a free one is accepted, that disabling and enabling are logged, and what each entry about a person says.
+- That a newcomer can't tell which names are taken.
 - Races, lost replies, crashes and restarts.
 - Everything that the page shows, including its figures and the strip.
 - A 60 km dike with 3,000 walks and 600 reports, on the built server, and then 40,000 walks in one section and 40,000 long reports of one spot (test/long_flood.py).

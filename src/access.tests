@@ -5,6 +5,7 @@ import ../share/plan { Plan, Rechecks }
 import ./account { joined, signed_in }
 import ./crew { Crew, gather_crew, report_leak }
 import ./main { play }
+import ./names { renaming }
 import ./people { invited }
 import ./profile { Profile }
 import ./sections { Details }
@@ -73,6 +74,22 @@ test "only an officer can tell whether a volunteer has given a phone number" wit
     _ = crew.bo.post_call(Server.patrol.claim_section(crew.mill))
     _ = crew.bo.post_call(Server.planning.update(calls.Edit.of(Plan {}, Plan { reach: 10 })))
     use_the_dike(crew.bo, crew.sluice, 1_000)
+  })
+}
+
+test "a newcomer can't tell who is in the crew, even by taking their name" with scenarios {
+  set_time_limit(5m)
+  two_worlds.run(play, worlds => {
+    (Crew { officer: admin, bo, sluice, .. }, newcomer) = (gather_crew(), joined("cy"))
+    bo.send(Server.patrol.claim_section(sluice))
+    _ = worlds.secretly_either(
+      owner: admin,
+      outsiders: [copy newcomer, anonymous()],
+      () => admin.post_call(Server.people.invite("Di", "di@example.com", :volunteer)),
+      () => admin.post_call(Server.people.invite("Ed", "di@example.com", :volunteer)),
+    )
+    _ = newcomer.post_call(renaming(newcomer, "Di"))
+    use_the_dike(bo, sluice, 1_000)
   })
 }
 

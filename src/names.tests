@@ -1,13 +1,14 @@
 import calls { Edit }
 import tasks
 import test_tabs { css }
-import server/scenarios { TestClient, anonymous, as_user, checkpoint, start }
+import server/scenarios { TestClient, anonymous, as_user, checkpoint, start, wait }
 import ./account { mailed_code, signed_in }
 import ./crew { Crew, gather_crew, report_leak }
 import ./logbook
 import ./main { play }
 import ./people { id_of }
 import ./profile { Profile }
+import ./roles { Role }
 import ./spot_board
 
 with scenarios
@@ -140,7 +141,74 @@ test "nobody is invited with a taken name" with test_tabs {
     since = checkpoint()
     office.click("Invite")
     expect office.has_text(css("dialog"), "The name Ann is taken by someone else in the crew.")
-    scenarios.wait(1m)
+    wait(1m)
     expect since.outgoing_calls("MAIL cy@example.com").is_empty()
+  })
+}
+
+test "a stranger sees the same whether or not their name is taken" with test_tabs {
+  name = each("Bo", "Cy")
+  play(() => {
+    _ = gather_crew()
+    tab = stranger_called(name).open_tab("/")
+    expect tab.texts(css("main h1")) == ["A duty officer has to let you in first."]
+    tab.visit("/account")
+    tab.type("Name", "{name} ")
+    tab.click("Save")
+    expect tab.is_visible("Your details are saved.") and not tab.screen().contains("taken")
+  })
+}
+
+test "a newcomer can't take a name by having their rename arrive just after they're let in" {
+  play(() => {
+    officer = signed_in("admin")
+    expect renames_while_let_in(officer, "Duty officer") == [400, 200]
+    expect officer.send(Server.people.list()).map(it => it.name) == ["Duty officer", "Mal"]
+  })
+}
+
+test "of three who ask for one name at the same moment, just one gets it" {
+  play(() => {
+    crew = gather_crew()
+    racing = [
+      crew.ann.new_call(renaming(crew.ann, "Cy")),
+      crew.bo.new_call(renaming(crew.bo, "CY")),
+      crew.officer.new_call(Server.people.invite("cy", "cy@example.com", :volunteer)),
+    ]
+
+    statuses = simulate(only: [], () => tasks.map_index(3, i => racing[i].send().status()))
+    expect statuses.sorted() == [200, 400, 400]
+    expect crew.officer.send(Server.people.list()).count(it => it.name.lower_ascii() == "cy") == 1
+  })
+}
+
+test "an officer who is added at a start shares the first one's name, which stops nothing else" {
+  play(() => {
+    start(["ADMIN_EMAIL=relief@example.com"])
+    (first, relief) = (signed_in("admin"), signed_in("relief"))
+    expect first.send(Server.people.list()).map(it => it.name) == ["Duty officer", "Duty officer"]
+    was = relief.send(Server.profile.mine())
+    _ = relief.send(Server.profile.update(Edit.of(was, Profile { ..was, phone: "0612345678" })))
+    expect log_size(first) == 0
+
+    // Another spelling is a rename, though.
+    expect relief.send(renaming(relief, "Duty Officer")) fails e and e.message.contains("taken")
+    id = id_of(first, "relief")
+    for role in [Role.volunteer, :officer] { first.send(Server.people.set_role(id, role)) }
+    for is_disabled in [true, false] { first.send(Server.people.set_disabled(id, is_disabled)) }
+    _ = first.send(renaming(first, "Olga"))
+    expect log_size(first) == 5
+  })
+}
+
+test "someone whose name has come to be shared can be invited again" {
+  play(() => {
+    first = signed_in("admin")
+    _ = first.send(renaming(first, "Olga"))
+    inviting = Server.people.invite("Duty officer", "cy@example.com", :volunteer)
+    first.send(inviting)
+    start(["ADMIN_EMAIL=relief@example.com"])
+    first.send(inviting)
+    expect gained(first, 2) == ["setup, Olga: Invited Duty officer as a volunteer"]
   })
 }

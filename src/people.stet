@@ -77,8 +77,11 @@ Invitation is backend.Change {
     member = password_reset.invite(edit tx, @email, members.as_staff(staff), database)
     members.set_role(edit tx, member.id, @role.rank(), members.as_staff(staff), database)
     if db.names.has(member.id) {
+      // They've been invited before. If that was as a newcomer, even the same name may be taken.
+      if not roles.is_crew(member.role) { names.check_is_free(db, tx, member.id, @name) }
       names.rename(edit db, edit tx, member.id, @name)
     } else {
+      names.check_is_free(db, tx, member.id, @name)
       db.names.put(member.id, @name)
     }
 
@@ -103,6 +106,7 @@ export mutation set_role(staff: Staff, edit db: State, edit tx: Tx, id: Text, ro
   if roles.is_crew(was) {
     db.add_to_log(edit tx, :set_role(id), "Made {name} {title(role)}")
   } else {
+    names.check_is_free(db, tx, id, name)
     db.add_to_log(edit tx, :let_in(id), "Let in {name} as {title(role)}")
   }
 }

@@ -240,6 +240,12 @@ pub fn State.section_in_the_way(self, id: Str, span: Span) -> Section? {
 
 // Whether anyone in the crew has this name, other than the person who has this id.
 pub fn State.is_name_taken(self, tx: saved_state.Tx, id: Str, name: Str) -> Bool {
+  claim result == any other_id, other in @names.contents() {
+    other_id != id
+      and unicode.name_key(other) == unicode.name_key(name)
+      and (tx.members.get(other_id)?.role else 0) >= Role.volunteer.rank()
+  }
+
   key = unicode.name_key(name)
   @names.all().to_map().any((other_id, other) => {
     other_id != id and unicode.name_key(other) == key and roles.is_in_crew(tx, other_id)
