@@ -1,17 +1,8 @@
 # Notes
 
 ## Open questions
-- **Does a recheck that finds a spot worse restart its clock?** The brief says that a worse sighting never delays a recheck, and we take that literally. So a spot that's overdue and is found worse stays overdue, until another look finds it no worse. But if someone else has just reported it to be that bad, the same look finds it no worse, and does restart the clock.
-- **Does "never delays" reach past a change of plan?** We say that it does. Say that a spot is minor at 09:00 and serious at 09:50, and the officer then has minor trouble rechecked hourly. It's due at 10:00, as it would have been without the worse report, and not at 10:50.
-- **When has a stretch "gone unseen"?** The brief gives no limit. The officer sets how long a walk counts, which starts at 4 hours. There's no switch for the start or the end of high water: walks simply lapse.
-- **How near is "nearby"?** The officer sets that too, and it starts at 25 m.
-- **Is there one officer, and one dike?** A server has one dike. It can have several duty officers, for shifts, who all have the same powers.
-- **Should a longer walk time bring lapsed walks back?** It does, so changing the plan can turn unseen meters to walked with nobody on the dike. The alternative is to have it wait for the next walk, as a longer recheck time does.
-- **Should the meters between sections count as unseen?** They don't, so a mistyped end or a removed section lowers the unseen figure. Only Setup names the gap. If the first or last section is removed, new trouble there can't be reported.
 - **What if a closed spot's middle is no longer on the dike?** That can happen once a section at an end is shortened or removed, even if part of the spot is still on the dike. A finding of it is then refused, as any report there is, and stays in its form with the reason. The alternative is to file it at the dike's nearest end.
 - **Should names that only look alike count as taken?** They don't. Names are compared as section names are, so "Duty officer" with two spaces, or with a Cyrillic o, is free. The log does show each rename, and a name is free again once its owner drops it.
-- **Should one account's entries be limited?** Only its photos are. A member of the crew with a script can record 750,000 walks in two minutes, and the dike's screen then fails for everyone until those are two days old. A limit would stop that, but could refuse a real walk or report.
-- **Should a photo lose what the camera wrote in it?** It doesn't, so the crew can see where it was taken, even if that was someone's home.
 
 ## Rules that always hold
 Who may see and do what:
@@ -38,19 +29,23 @@ The patrol:
 - No trouble spot is ever deleted, and nothing in the log is ever changed or removed.
 
 ## Other rules
+- A server has one dike. It can have several duty officers, for shifts, who all have the same powers.
+- Until the officer changes them, a walk counts for 4 hours, and the reach within which reports join is 25 m. There's no switch for the start or the end of high water: walks simply lapse.
 - Every position is in whole meters from the start of the dike, as on its marker posts, and not from the start of a section. So changing a section moves no walk and no spot.
 - An officer can demote or disable any other officer, but not themselves. Someone who is invited needn't wait to be let in.
 - A name is taken if someone else in the crew has it, even if they're only invited or are disabled. Names are compared as section names are, ignoring case and spaces at either end. Renaming yourself to a taken name is refused, with the reason, and so is inviting or letting in someone with one.
 - Joining, a newcomer's own rename and adding an officer at startup are never refused for a taken name, and a stranger can't tell that one is. Names that are already shared stay, and stop no other change, but respelling one is a rename, and is refused.
-- Two sections can't have the same name. There may be a gap between two, as for a sluice, and its meters count as neither walked nor unseen.
+- Two sections can't have the same name. There may be a gap between two, as for a sluice, and its meters count as neither walked nor unseen. So a mistyped end or a removed section lowers the unseen figure, and only Setup names the gap. Removing the first or the last section shortens the dike.
 - A volunteer may hold several sections, and keeps each until they or an officer release it. Disabling someone releases theirs. A section can't be removed while it's held.
-- A walk counts from when it's recorded, for as long as the plan says now, and can be entered in either direction. Its walker or an officer can take it back, and the log keeps both.
+- A walk counts from when it's recorded, for as long as the plan says now, so a longer walk time brings lapsed walks back. It can be entered in either direction. Its walker or an officer can take it back, and the log keeps both.
 - Anyone in the crew can report trouble anywhere between the dike's first and last meter, without holding the section. Beyond those, a report is accepted only if it's between an open spot's ends.
 - A report joins the nearest open spot within reach of either end that can take it, whatever its kind or section, and widens it. Of two that are as near, it joins the older, and if there's none, it opens a new one. The report form names the spot that it will join. Two spots are never merged, and a closed one takes no report.
 - A spot can take a report that leaves it no longer than four times the reach, which is 100 m at first. It can always take one that's between its ends. One that's already longer stays as it is, and one that's off the dike can still widen to a report that's on it.
 - Among the overdue spots the worst is first, and then the one that has waited longest. The rest follow by when they're due.
 - A spot is marked as worsening from when its severity rises, until a recheck finds it milder, or finds it the same a whole interval later.
-- A shorter recheck time applies to the open spots at once, counting from when each was last rated. A spot that has got worse is also due as soon as it would have been if it hadn't. A longer time waits for each spot's next recheck.
+- A recheck that finds a spot worse doesn't restart its clock, so an overdue spot stays overdue until another look finds it no worse. If someone has just reported it to be that bad, the same look is no worse, and does restart the clock.
+- A shorter recheck time applies to the open spots at once, counting from when each was last rated. A longer time waits for each spot's next recheck.
+- A worse sighting doesn't delay a recheck across a change of plan either. Say that a spot is minor at 09:00 and serious at 09:50, and the officer then has minor trouble rechecked hourly. It's due at 10:00, as it would have been without the worse report, and not at 10:50.
 - A recheck or a closing of an open spot is refused once if it has news that the person hadn't seen. A recheck that finds an open spot worse is never refused, and doesn't wait for a photo to upload.
 - A half-filled recheck comes back after a reload or Back, unless the spot has had news since its screen was opened. Then the severity has to be chosen again, and the note is quoted.
 - A recheck that reaches a closed spot is filed at the first press as a report, with its severity and note, and follows every rule of a report. Its position is the closed spot's middle, rounded down, and its kind is the one first reported there. The closed spot stays closed, and the sender is told which spot it went to, and taken there.
@@ -60,4 +55,5 @@ The patrol:
 - The log keeps the name that someone had at the time. A rename is signed with the old one.
 - Under Setup, the log records each rename within the crew, with both names, and each invitation, withdrawal, letting in, change of role, disabling and enabling, with who did it and to whom. It leaves out a press that changes nothing, a newcomer's joining, renaming, disabling and enabling, and an officer who is added at startup.
 - Inviting someone again gives them the name and the role of the new invitation. A new name is logged as a rename.
+- Nothing limits how many entries one account makes, since officers vouch for the crew, and a limit could refuse a real report.
 - Anyone in the crew can add photos to a spot, of up to 15 MB each and 2 GB a person. A photo isn't a recheck. It's kept as it came, so the crew can read whatever the camera wrote in it, such as where it was taken.

@@ -6,6 +6,8 @@ A duty officer enters the dike's sections, and how often trouble of each severit
 
 It needs a connection to save anything, and alerts nobody, so it doesn't replace the radio. NOTES.md has the rules and the open questions.
 
+Nothing limits one account's entries, so only let in people whom you trust. With a script, one of the crew can record 750,000 walks in two minutes, and the dike's screen then fails for everyone until those are two days old. A flood of entries also pushes older ones and their photos off the screens, which show the latest 1,000, and it stays in the log and the server's memory for good. Disabling the account stops the flood, but removes none of it.
+
 ## Starting it
 
     ADMIN_EMAIL=you@example.com ADMIN_PASSWORD=a-long-password stet run --watch
