@@ -31,9 +31,9 @@ The proofs take Stet's store and its accounts on trust, and say nothing of a cal
 - No spot grows to more than four times the reach, and no end of one is ever put beyond the dike's ends. A spot can still be longer, or off the dike, if it was so before this rule or if the plan or the sections have changed since.
 - Only an officer closes or reopens a spot, or changes the plan or the sections. No spot shrinks or is deleted.
 - Each claim, release, walk, taking back, report, recheck, closing and reopening adds an entry of its kind to the log, as does each change to the plan or a section. What the entry says in words is only tested.
-- Each name that's changed, given by an invitation or removed adds an entry too, unless it's a newcomer's change to their own.
+- An entry is also added for each name that's changed, removed or given to someone else, unless it's a newcomer's change to their own.
 - No entry in the log is changed or removed, or added under someone else's account. The log shows a name and not the account, though.
-- Nobody in the crew is renamed to, or invited by, a name that someone else in it has. An officer who is added at startup may still share one.
+- Nobody in the crew is renamed to, or first invited by, a name that someone else in it has. That letting someone in checks their name is only tested. An officer who is added at startup may still share one.
 
 **Of all the saved rows** (src/row_rules.stet). A new release also tests these on the rows that it finds, and won't start if one is false:
 - An open spot is due no later than one interval of its severity, under today's plan, after it was last opened, rechecked or reported to be worse.
@@ -67,7 +67,7 @@ The proofs take Stet's store and its accounts on trust, and say nothing of a cal
 - That the other things that people may do are accepted, such as releasing, closing and changing the plan.
 - That someone who leaves the crew loses their sections, that a held section can't be removed, and that a screen that's out of date can't ease or close a spot, even after a reload or Back (src/recheck_form.tests).
 - That visitors and people who have left see nothing of the dike, that newcomers can't fetch the log's download or a photo, and that no reply gives away an email address, nor any write a phone number.
-- Generated nights of 30 to 50 steps, against a plain model of the rules (src/model.tests).
+- Generated nights of up to 50 steps, against a plain model of the rules (src/model.tests).
 - On generated changes to accounts (src/crew_changes.tests): that nobody is let in with a taken name, that a free one is accepted, that disabling and enabling are logged, and what each entry about a person says.
 - That a newcomer can't tell which names are taken.
 - Races, lost replies, crashes and restarts.

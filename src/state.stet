@@ -248,7 +248,7 @@ pub fn State.is_name_taken(self, tx: saved_state.Tx, id: Str, name: Str) -> Bool
 
   key = unicode.name_key(name)
   @names.all().to_map().any((other_id, other) => {
-    other_id != id and unicode.name_key(other) == key and roles.is_in_crew(tx, other_id)
+    other_id != id and roles.is_in_crew(tx, other_id) and unicode.name_key(other) == key
   })
 }
 
