@@ -180,6 +180,11 @@ test "only a section's holder records a walk in it" {
   expect ann.tries(:walked("next"), db => db.walks.put("next", postdated)) == rule
   expect ann.tries(:walked("first"), db => db.walks.put("first", postdated)) == rule
 
+  oldest = Walk { ..walk_by("ann"), at: now - 12h }
+  too_old = Walk { ..oldest, at: oldest.at - 1ms }
+  expect ann.tries(:walked("next"), db => db.walks.put("next", oldest)) == allowed
+  expect ann.tries(:walked("next"), db => db.walks.put("next", too_old)) == rule
+
   expect ann.tries(:took_back("first"), db => db.walks.remove("first")) == allowed
   expect officer.tries(:took_back("first"), db => db.walks.remove("first")) == allowed
   expect bo.tries(:took_back("first"), db => db.walks.remove("first")) == rule

@@ -1,5 +1,6 @@
 // What most scenes start from.
 import calls { Edit, Seen }
+import csv
 import server/scenarios { TestClient }
 import ../share/plan { Plan }
 import ../share/trouble { Severity }
@@ -42,4 +43,12 @@ pub fn Crew.spots(self) -> List<SpotView> { @officer.send(Server.board.dike()).s
 
 pub fn report_leak(reporter: TestClient, position: Int, severity: Severity) -> Filed {
   reporter.send(Server.sightings.report(position, :leak, severity, ""))
+}
+
+// As in "09:30", in UTC. A scene starts just after 09:00.
+pub fn clock_time(at: Moment) -> Text { "{at}"[11..16] }
+
+// The cells of each row of the log's download, below its headings.
+pub fn Crew.downloaded(self) -> List<List<Text>> {
+  csv.rows(@officer.get("/log.csv").body, ',')[1..]
 }

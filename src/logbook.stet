@@ -13,6 +13,7 @@ import ./state { database, State }
 pub data Line {
   key id: Text,
   at: Moment,
+  seen_at: Moment?,  // Only a walk, a report or a recheck has one.
   author: Text,
   topic: Topic,
   text: Text,
@@ -40,7 +41,9 @@ pub fn download(user: User, edit out: http.Stream) {
   out.send_with(head, body => {
     body.add("\u{feff}")  // Excel needs this mark to read the text as UTF-8.
     var sheet = csv.Writer.for_people(','), last_id: Text? = none
-    sheet.write_row(["Time (UTC)", "Who", "Topic", "Spot", "What", "Severity", "Note"])
+    sheet.write_row([
+      "Time (UTC)", "Who", "Topic", "Spot", "What", "Severity", "Note", "Seen (UTC)",
+    ])
     loop {
       batch = lines_after(user, last_id)
       for line in batch { sheet.write_row(cells_of(line)) }
@@ -61,7 +64,8 @@ fn lines_after(user: User, id: Text?) -> List<Line> {
 fn cells_of(line: Line) -> List<Text> {
   number = line.spot_number.map(it => "{it}") else ""
   severity = line.severity?.name else ""
-  ["{line.at}", line.author, line.topic.name, number, line.text, severity, line.note]
+  seen = line.seen_at.map(it => "{it}") else ""
+  ["{line.at}", line.author, line.topic.name, number, line.text, severity, line.note, seen]
 }
 
 pub fn lines(entries: [(Text, Entry)]) -> List<Line> {
@@ -71,6 +75,7 @@ pub fn lines(entries: [(Text, Entry)]) -> List<Line> {
   entries.map(((id, entry)) => Line {
     id,
     at: entry.at,
+    seen_at: if entry.is_walk() or entry.is_sighting() { some(entry.seen_at()) } else { none },
     author: entry.author,
     topic: entry.topic,
     text: entry.text,

@@ -111,12 +111,40 @@ test "the crew can download the whole log, oldest first, and nobody else can" {
   play(() => {
     rows = short_shift().ann.get("/log.csv").body.lines().map(row => Text(row))
     expect rows.size == 9 and rows[5].contains("Claimed Mill")
+    saved_at = rows[7].cut(',').0
     expect rows[7].ends_with(
-      `,"bo","trouble","1","Reported a crack at 350 m","serious","'=by the gate"`
+      `,"bo","trouble","1","Reported a crack at 350 m","serious","'=by the gate",` + saved_at
     )
     expect (joined("mal").get("/log.csv").status(), anonymous().get("/log.csv").status())
       == (403, 401)
   })
+}
+
+test "the download has a seen time for each walk, report and recheck, and for nothing else" {
+  play(() => {
+    crew = short_shift()
+    _ = crew.bo.send(Server.follow_up.recheck(as_now(crew, 1), :minor, ""))
+    crew.bo.send(adding_photo(1))
+    crew.bo.send(Server.patrol.claim_section(crew.mill))
+    crew.bo.send(Server.walks.record(crew.mill, 0, 900, minutes_ago: 75))
+    expect crew.bo.get("/log.csv").body.lines()[0].ends_with(",Note,Seen (UTC)")
+    expect crew.downloaded().filter(row => row[7] != "").map(row => "{row[7][..16]} {row[4]}") == [
+      "2027-03-01T09:00 Walked 0–400 m of Mill",
+      "2027-03-01T09:00 Reported a crack at 350 m",
+      "2027-03-01T09:00 Rechecked it, and found it milder",
+      "2027-03-01T07:45 Walked 0–900 m of Mill",
+    ]
+  })
+}
+
+test "walks and sightings that an earlier release logged were seen when they were saved" {
+  at = Moment.epoch() + 9h
+  claimed = Entry { at, author_id: "ann", author: "Ann", topic: :patrol, text: "Claimed Mill" }
+  walked = Entry { ..claimed, text: "Walked 0–400 m of Mill" }
+  closed = Entry { ..claimed, topic: :trouble, text: "Closed it: fixed", spot_number: 1 }
+  reported = Entry { ..closed, text: "Reported a leak at 5 m", severity: :minor }
+  entries: List<(Text, Entry)> = [("a", claimed), ("b", walked), ("c", closed), ("d", reported)]
+  expect lines(entries).map(it => it.seen_at) == [none, some(at), none, some(at)]
 }
 
 test "the download of an empty log has its headings, and is a file that Excel can read" {
@@ -140,8 +168,7 @@ test "a spot with a long history shows the latest of it, and the download has it
     expect tab.texts(css(".history .note")) == List.filled_by(1_000, i => "{1_001 - i}")
     expect tab.is_visible("These are the latest 1,000 entries. The log's download has all 1,001.")
 
-    reply = crew.ann.get("/log.csv")
-    notes = reply.body.lines()[5..].map(row => Text(row.cut_last(',').1 else ""))
+    notes = crew.downloaded()[4..].map(row => row[6])
     expect notes == List.filled_by(1_001, i => "{i + 1}")
   })
 }

@@ -1,5 +1,6 @@
 // The rows that the server saves, apart from the trouble spots, which are in spot.stet.
 import server/backend_uploads { SavedFile }
+import ../share/seen { MinutesAgo, seen_time }
 import ../share/span { Meter, Span }
 import ../share/trouble { Severity }
 
@@ -19,7 +20,8 @@ pub data Section { name: SectionName, span: Span, hold: Hold? = none }
 
 pub fn Section.is_held_by(self, user_id: Str) -> Bool { @hold?.volunteer_id == user_id }
 
-// A walk counts wherever its meters are, even if they become part of another section.
+// A walk counts wherever its meters are, even if they become part of another section. `at` is its
+// seen time.
 pub data Walk { section_id: Text, walker_id: Text, span: Span, at: Moment }
 
 pub type Topic = setup | patrol | trouble
@@ -59,7 +61,7 @@ pub fn Deed.topic(self) -> Topic {
 // A line of the log. It's worded as it happens, so it stays true if a section or a person is
 // renamed later.
 pub data Entry {
-  at: Moment,
+  at: Moment,  // When it was saved.
   author_id: Text,
   author: Text,
   topic: Topic,
@@ -69,4 +71,16 @@ pub data Entry {
   note: Note = "",
   photo: SavedFile? = none,
   deed: Deed? = none,  // Entries that an earlier release saved have none.
+  minutes_ago: MinutesAgo = 0,
+}
+
+pub fn Entry.seen_at(self) -> Moment { seen_time(@at, @minutes_ago) }
+
+// Before entries had deeds, only these had a severity.
+pub fn Entry.is_sighting(self) -> Bool {
+  if @deed is some(deed) { deed is :reported(_) | :rechecked } else { @severity is not none }
+}
+
+pub fn Entry.is_walk(self) -> Bool {
+  if @deed is some(deed) { deed is :walked(_) } else { @text.starts_with("Walked ") }
 }

@@ -9,6 +9,7 @@ import server/saved_state
 import server/store
 import ../share/phone { Phone }
 import ../share/plan { Plan }
+import ../share/seen { MinutesAgo }
 import ../share/span { Meter, Span }
 import ../share/trouble { Severity }
 import ./change_rules
@@ -271,6 +272,7 @@ pub fn State.add_to_log(
   severity: Severity? = none,
   note: Note = "",
   photo: SavedFile? = none,
+  minutes_ago: MinutesAgo = 0,
 ) {
   author = @names.get(tx.user_id) else ""
   entry = Entry {
@@ -284,6 +286,7 @@ pub fn State.add_to_log(
     note,
     photo,
     deed,
+    minutes_ago,
   }
 
   @log.insert(tx.new_id(), entry)

@@ -1,6 +1,7 @@
 // Recording the meters that someone walked, and taking back a walk that was a mistake.
 import calls
 import server/backend { Tx, User }
+import ../share/seen { MinutesAgo, seen_time }
 import ../share/span { Meter, Span }
 import ./access
 import ./account
@@ -16,6 +17,7 @@ export mutation record(
   section_id: Text,
   from: Meter,
   to: Meter,
+  minutes_ago: MinutesAgo = 0,
 ) {
   claim succeeds
     == (roles.is_crew(user.role)
@@ -27,6 +29,7 @@ export mutation record(
       old db.walks.row(key) is none
         and db.walks.differs_only_at(old db.walks, key)
         and (walk.span.from, walk.span.to) == (min(from, to), max(from, to))
+        and walk.at == tx.now - 1m * minutes_ago
     }
   }
 
@@ -39,8 +42,15 @@ export mutation record(
 
   span = Span { from: min(from, to), to: max(from, to) }
   id = tx.new_id()
-  db.walks.insert(id, Walk { section_id, walker_id: user.id, span, at: tx.now })
-  db.add_to_log(edit tx, :walked(id), "Walked {span.text()} of {section.name}")
+  db.walks.insert(id, Walk {
+    section_id,
+    walker_id: user.id,
+    span,
+    at: seen_time(tx.now, minutes_ago),
+  })
+
+  text: Text = "Walked {span.text()} of {section.name}"
+  db.add_to_log(edit tx, :walked(id), text, minutes_ago: minutes_ago)
 }
 
 fn check_is_within(section: Section, meter: Meter, field: Str) {

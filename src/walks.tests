@@ -134,3 +134,49 @@ test "a walk is recorded once, whatever the network does" with test_tabs {
     expect crew.ann.send(Server.board.section(crew.mill)).walks.size == 1
   })
 }
+
+test "a walk counts from when it was seen, even if that's before its section was claimed"
+    with test_tabs {
+  play(() => {
+    crew = gather_crew()
+    wait(3h)
+    tab = crew.ann.open_tab("/sections/{crew.mill}")
+    tab.click("Claim Mill")
+    tab.type("Minutes ago", "180")
+    record_walk(tab, 0, 400)
+    expect tab.value("Minutes ago") == "0"
+    record_walk(tab, 300, 600)
+    tab.type("Minutes ago", "240")
+    record_walk(tab, 600, 1_000)
+    expect tab.texts(css(".stats dd")) == ["600 m", "400 m", "1,000 m"]
+    expect tab.texts(css(".walks small")) == ["ann, now", "ann, 3 hours ago"]
+    wait(1h + 2s)  // The screen asks again every 2 seconds.
+    expect tab.texts(css(".stats dd")) == ["300 m", "700 m", "1,000 m"]
+
+    tab.click("Log")
+    expect tab.texts(css(".happening span"))[..3]
+      == ["Walked 600–1,000 m of Mill", "Walked 300–600 m of Mill", "Walked 0–400 m of Mill"]
+    expect tab.texts(css(".radio-note"))
+      == ["Seen Mar 1, 2027, 8:00 AM", "Seen Mar 1, 2027, 9:00 AM"]
+  })
+}
+
+test "a walk can be up to 720 whole minutes ago" with test_tabs {
+  play(() => {
+    crew = gather_crew()
+    crew.ann.send(Server.patrol.claim_section(crew.mill))
+    tab = crew.ann.open_tab("/sections/{crew.mill}")
+    range = "Enter whole minutes, from 0 to 720."
+    for (refused, reason) in [("721", range), ("-1", range), ("1.5", "Enter a whole number.")] {
+      tab.type("Minutes ago", refused)
+      record_walk(tab, 0, 400)
+      expect tab.texts(css(".field-error")) == [reason]
+      body = `{"section_id":"` + crew.mill + `","from":0,"to":400,"minutes_ago":` + refused + "}"
+      expect crew.ann.post("/_calls/walks/record", body).status() == 400
+    }
+
+    tab.type("Minutes ago", "720")
+    record_walk(tab, 0, 400)
+    expect crew.downloaded()[5..].map(row => row[7][..16]) == ["2027-02-28T21:00"]
+  })
+}

@@ -4,6 +4,7 @@ import locale
 import extra/data_table { FilterOption }
 import ../../src/logbook { Line }
 import ./layout { Shell }
+import ./radio { RadioNote }
 import ./spot_parts { SeverityBadge }
 
 const topics = [
@@ -56,5 +57,6 @@ view Happening(line: Line) {
       if line.severity is some(severity) { <SeverityBadge severity={severity}/> }
     </div>
     if not line.note.is_blank() { <p class="note muted">{line.note}</p> }
+    <RadioNote line={line}/>
   </div>
 }

@@ -2,12 +2,14 @@
 import widgets/dialog
 import widgets/relative_time { RelativeTime }
 import widgets/toasts
+import ../../share/seen { MinutesAgo }
 import ../../share/span { Meter, meters }
 import ../../src/board { SectionView, WalkView }
 import ../../src/coverage { Stretch }
 import ../../src/walks
 import ./holding { HoldButton, HolderLine }
 import ./layout { NumberField, Shell }
+import ./radio { MinutesAgoField }
 import ./spot_parts { SpotList }
 import ./strip { Strip }
 
@@ -67,19 +69,21 @@ view SectionScreen(id: Text) at "/sections/{id}" in Shell {
 view WalkForm(section: SectionView) {
   var from: Meter? = none
   var to: Meter? = none
+  var minutes_ago: MinutesAgo? = 0
 
   <form
     key={section.id}
     on.submit={
       await Server.walks.record(section.id, form)
-      (@from, @to) = (none, none)
+      (@from, @to, @minutes_ago) = (none, none, 0)
       toasts.show("Your walk is recorded.", kind: :success)
     }
   >
-    <p class="muted">"Enter only the meters that you have just seen for yourself."</p>
+    <p class="muted">"Enter only the meters that you have seen for yourself."</p>
     <div class="fields">
       <NumberField label="From" unit="m" name="from" value={edit @from}/>
       <NumberField label="To" unit="m" name="to" value={edit @to}/>
+      <MinutesAgoField value={edit @minutes_ago}/>
     </div>
     <footer>
       <button type="button" on.click={(@from, @to) = (section.span.from, section.span.to)}>
