@@ -63,7 +63,7 @@ The patrol:
 - Anyone in the crew can add photos to a spot, of up to 15 MB each and 2 GB a person. A photo isn't a recheck. It's kept as it came, so the crew can read whatever the camera wrote in it, such as where it was taken.
 
 When it was seen:
-- A walk, a report and a recheck each have "Minutes ago", a whole number from 0 to 720. Its *seen time* is that long before it's saved. Entries from before there was such a field were seen when they were saved.
+- A walk, a report and a recheck each have "Minutes ago", a whole number from 0 to 720, and blank is 0. Its *seen time* is that long before it's saved. Entries from before there was such a field were seen when they were saved.
 - Recheck times run from seen times, also under a new plan, so a spot can be overdue at once.
 - A sighting is *overtaken* if its spot has a report or recheck that was seen later. One that was seen at the same moment doesn't overtake it, and one of 0 minutes ago is never overtaken, even if the server's clock has been put back.
 - An overtaken sighting that's no worse than the spot is now goes in the history and counts among its sightings, but leaves the severity, due time and mark alone, and its sender is told so. A report still widens the spot and adds its kind. A worse sighting always counts.

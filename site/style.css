@@ -67,7 +67,8 @@
   content: ""; position: absolute; top: .3rem; left: calc(-.45rem - 1px); width: .9rem; height: .9rem;
   border-radius: 50%; background: var(--tone, var(--muted-foreground));
 }
-.note { margin-block: .2rem; white-space: pre-wrap; overflow-wrap: anywhere }
+.note, .radio-note { margin-block: .2rem; white-space: pre-wrap; overflow-wrap: anywhere }
+.radio-note { color: var(--muted-foreground); font-size: .9rem }
 .photo { display: block; margin-block: .3rem; color: var(--primary-text); text-decoration: underline }
 .photo > img { width: 12rem; height: 8rem; background: var(--muted); border-radius: var(--radius); object-fit: cover }
 .photo-dialog { width: 60rem }

@@ -106,21 +106,33 @@ pub fn spots_grow_within_bounds(before: State, after: State) -> Bool {
 pub fn only_a_recheck_eases(before: State, after: State) -> Bool {
   after.spots.all_changes(before.spots, (number, was, now) => {
     (some(earlier), some(later)) = (was, now) else return true
-    is_eased = later.due > earlier.due
-      or earlier.severity.is_worse_than(later.severity)
-      or (earlier.worsened_at is not none and later.worsened_at is none)
-      or not keeps_outgrown(earlier, later)
-
-    not is_eased or logs(before, after, :rechecked, number)
+    not is_eased(earlier, later) or logs(before, after, :rechecked, number)
   })
 }
 
+pub fn old_news_never_eases(before: State, after: State) -> Bool {
+  after.spots.all_changes(before.spots, (number, was, now) => {
+    (some(earlier), some(later)) = (was, now) else return true
+    not is_eased(earlier, later) or logs_latest_look(before, after, number)
+  })
+}
+
+fn is_eased(earlier: Spot, later: Spot) -> Bool {
+  later.due > earlier.due
+    or earlier.severity.is_worse_than(later.severity)
+    or (earlier.worsened_at is not none and later.worsened_at is none)
+    or not keeps_outgrown(earlier, later)
+}
+
 // A recheck is due an interval after the rating, so a false time here could put one off.
-pub fn ratings_are_dated(before: State, after: State, tx: Tx) -> Bool {
+pub fn ratings_are_dated(before: State, after: State) -> Bool {
   after.spots.all_changes(before.spots, (number, was, now) => {
     later = now else return true
-    is_rated = was?.severity != later.severity or logs(before, after, :rechecked, number)
-    later.rated_at == if is_rated { some(tx.now) } else { was?.rated_at }
+    if was?.severity != later.severity or logs_latest_look(before, after, number) {
+      logs_sighting(before, after, number, later.rated_at)
+    } else {
+      later.rated_at == was?.rated_at
+    }
   })
 }
 
@@ -130,8 +142,8 @@ pub fn worsening_is_marked(before: State, after: State, tx: Tx) -> Bool {
     if later.severity.is_worse_than(earlier.severity) { return later.worsened_at == tx.now }
 
     has_held_steady = earlier.worsened_at is some(since)
-      and tx.now >= since + after.plan.rechecks.interval(later.severity)
-      and logs(before, after, :rechecked, number)
+      and later.rated_at >= since + after.plan.rechecks.interval(later.severity)
+      and logs_latest_look(before, after, number)
 
     is_settled = has_held_steady or later.severity != earlier.severity
     later.worsened_at == if is_settled { none } else { earlier.worsened_at }
@@ -222,5 +234,24 @@ fn count_of(entry: Entry, deed: Deed, spot_number: Int?) -> Int {
 fn logs_report(before: State, after: State, number: Int) -> Bool {
   after.log.total_change(before.log, entry => {
     if entry.deed is some(:reported(_)) and entry.spot_number == number { 1 } else { 0 }
+  }) > 0
+}
+
+fn logs_sighting(before: State, after: State, number: Int, seen: Moment) -> Bool {
+  after.log.total_change(before.log, entry => {
+    if entry.is_sighting() and entry.spot_number == number and entry.seen_at() == seen {
+      1
+    } else {
+      0
+    }
+  }) > 0
+}
+
+// Whether it logs a recheck of this spot, since which nobody has seen it.
+fn logs_latest_look(before: State, after: State, number: Int) -> Bool {
+  last_seen = before.last_seen(number)
+  after.log.total_change(before.log, entry => {
+    is_latest = entry.minutes_ago == 0 or last_seen is not some(last) or last <= entry.seen_at()
+    if is_latest { count_of(entry, :rechecked, number) } else { 0 }
   }) > 0
 }

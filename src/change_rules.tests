@@ -266,6 +266,39 @@ test "only a recheck of a spot eases it" {
   expect officer.saves(:set_plan, Spot { ..leak, due: leak.due - 1ms }) == allowed
 }
 
+// Bo logs a recheck that he made ten minutes ago. Ann has sighted the spot too, as `deed` says.
+fn rechecks_late(saved: Spot, deed: Deed, seen_by_ann: Moment) -> Text {
+  var before = usual_state(), tx = saved_state.fake_tx(bo.id, now, bo.role.rank())
+  before.log.insert("second", Entry {
+    ..entry_by("ann"),
+    at: seen_by_ann,
+    deed,
+    spot_number: saved.number,
+  })
+
+  var after = copy before
+  after.spots.put(saved.number, saved)
+  after.add_to_log(edit tx, :rechecked, "Did it", spot_number: saved.number, minutes_ago: 10)
+  verdict(before, after, edit tx)
+}
+
+test "a sighting never eases a spot that someone has seen since" {
+  rule = "a sighting never eases a spot that someone has seen since"
+  (deed, seen) = (each(Deed.reported(500), Deed.rechecked), now - 10m)
+  eased = each(
+    Spot { ..leak, rated_at: seen, due: leak.due + 1ms },
+    Spot { ..leak, rated_at: seen, severity: :minor },
+    Spot { ..steady, rated_at: seen, outgrown: [] },
+  )
+
+  expect rechecks_late(eased, deed, seen) == allowed
+  expect rechecks_late(eased, :added_photo, now) == allowed
+  expect rechecks_late(eased, deed, seen + 1ms) == rule
+  expect rechecks_late(Spot { ..steady, worsened_at: none }, deed, seen + 1ms) == rule
+  expect rechecks_late(Spot { ..leak, sightings: 2 }, deed, seen + 1ms) == allowed
+  expect rechecks_late(Spot { ..worse, rated_at: seen }, deed, seen + 1ms) == allowed
+}
+
 test "a spot is rated just when it's opened, rechecked or found worse" {
   rule = "a spot is rated just when it's opened, rechecked or found worse"
   expect bo.saves(:reported(500), Spot { ..new_leak, rated_at: now + 1ms }) == rule
@@ -273,6 +306,10 @@ test "a spot is rated just when it's opened, rechecked or found worse" {
   expect bo.saves(:reported(500), Spot { ..worse, rated_at: leak.rated_at }) == rule
   expect bo.saves(:rechecked, Spot { ..leak, sightings: 2 }) == rule
   expect bo.saves(:rechecked, Spot { ..leak, rated_at: now + 1ms }) == rule
+
+  // A late recheck rates it from its seen time, unless it's overtaken.
+  expect rechecks_late(Spot { ..leak, rated_at: now }, :rechecked, now - 1h) == rule
+  expect rechecks_late(Spot { ..leak, rated_at: now - 10m }, :rechecked, now) == rule
 }
 
 test "a spot is marked as worsening until it eases or holds steady" {
@@ -288,6 +325,10 @@ test "a spot is marked as worsening until it eases or holds steady" {
   expect bo.saves(:rechecked, Spot { ..confirmed, severity: :minor }) == rule
   expect bo.saves(:rechecked, Spot { ..confirmed, severity: :minor, worsened_at: none }) == allowed
   expect bo.saves(:rechecked, Spot { ..steady, rated_at: now }) == rule
+
+  // It hadn't held steady for an hour when a late recheck was made.
+  unmarked = Spot { ..steady, rated_at: now - 10m, worsened_at: none }
+  expect rechecks_late(unmarked, :rechecked, now - 1h) == rule
 }
 
 test "the log is only added to, in one's own name" {

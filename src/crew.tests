@@ -41,8 +41,13 @@ pub fn Crew.section(self, id: Str) -> SectionView {
 // The open spots, with the most urgent first.
 pub fn Crew.spots(self) -> List<SpotView> { @officer.send(Server.board.dike()).spots }
 
-pub fn report_leak(reporter: TestClient, position: Int, severity: Severity) -> Filed {
-  reporter.send(Server.sightings.report(position, :leak, severity, ""))
+pub fn report_leak(
+  reporter: TestClient,
+  position: Int,
+  severity: Severity,
+  minutes_ago: Int = 0,
+) -> Filed {
+  reporter.send(Server.sightings.report(position, :leak, severity, "", minutes_ago: minutes_ago))
 }
 
 // As in "09:30", in UTC. A scene starts just after 09:00.

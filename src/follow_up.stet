@@ -1,6 +1,7 @@
 // What happens to a spot once it's known: the crew rechecks it, and an officer closes it.
 import calls { Seen }
 import server/backend { Tx, User }
+import ../share/seen { MinutesAgo }
 import ../share/trouble { Outcome, Severity }
 import ./access
 import ./records { Note }
@@ -19,7 +20,9 @@ pub fn SeenSpot.new(db: State, number: Int) -> SeenSpot {
 
 const has_news = "There's news of this spot since you opened it. Read its history, and try again."
 
-// If the spot has been closed, this files a report instead, and returns where that went.
+// What became of a recheck. If its spot has been closed, it's filed as a report.
+pub type Rechecked = counted | old_news | reported(Filed)
+
 export mutation recheck(
   user: User,
   edit db: State,
@@ -27,17 +30,20 @@ export mutation recheck(
   seen: Seen<SeenSpot>,
   severity: Severity,
   note: Note,
-) -> Filed? {
+  minutes_ago: MinutesAgo = 0,
+) -> Rechecked {
   spec known = old db.spots.row(seen.value.number)
-  claim if succeeds and result is none {
+  spec timed = (old db).timing(seen.value.number, (old tx).now, minutes_ago)
+  claim if succeeds and result is not :reported(_) {
     known is some(was)
       and was.outcome is none
       and db.spots.differs_only_at(old db.spots, seen.value.number)
-      and db.spots.row(seen.value.number) == was.with_recheck(severity, tx.now, db.plan.rechecks)
+      and db.spots.row(seen.value.number) == was.with_recheck(severity, timed, db.plan.rechecks)
+      and (result is :old_news) == (timed.is_overtaken and not severity.is_worse_than(was.severity))
   }
 
   // A finding of a closed spot is a report at its middle, of the kind that was first seen there.
-  claim if succeeds and result is some(filed) and row_rules.are_numbered(old db) {
+  claim if succeeds and result is :reported(filed) and row_rules.are_numbered(old db) {
     known is some(was)
       and was.outcome is not none
       and db.spots.row(seen.value.number) == was
@@ -47,6 +53,7 @@ export mutation recheck(
         old db,
         db,
         tx.now,
+        minutes_ago,
       )
   }
 
@@ -57,14 +64,26 @@ export mutation recheck(
 
   // Closing a spot on the dike never loses a finding of it.
   claim if roles.is_crew(user.role) and known is some(was) and is_closed_on_dike(old db, was) {
-    succeeds and is_followed_up(db, was, severity, tx.now)
+    succeeds and is_followed_up(old db, db, was, severity, tx.now, minutes_ago)
   }
 
   number = seen.value.number
   saved = access.one_spot(db, user, number)
   if not saved.is_open() {
     middle = (saved.from + saved.to) / 2
-    return sightings.report(user, edit db, edit tx, middle, saved.kinds[0], severity, note)
+    kind = saved.kinds[0]
+    return :reported(
+      sightings.report(
+        user,
+        edit db,
+        edit tx,
+        middle,
+        kind,
+        severity,
+        note,
+        minutes_ago: minutes_ago,
+      )
+    )
   }
 
   // A finding that's no worse mustn't undo a sighting that it didn't know of.
@@ -73,18 +92,30 @@ export mutation recheck(
     seen.check_unchanged(SeenSpot(db, number), message: has_news)
   }
 
-  db.spots.put(number, saved.with_recheck(severity, tx.now, db.plan.rechecks))
+  timing = db.timing(number, tx.now, minutes_ago)
+  is_old_news = saved.is_old_news(severity, timing)
+  db.spots.put(number, saved.with_recheck(severity, timing, db.plan.rechecks))
   finding = if is_worse {
-    "worse"
+    "and found it worse"
+  } else if is_old_news {
+    "but someone has seen it since"
   } else if severity == saved.severity {
-    "no worse"
+    "and found it no worse"
   } else {
-    "milder"
+    "and found it milder"
   }
 
-  text: Text = "Rechecked it, and found it {finding}"
-  db.add_to_log(edit tx, :rechecked, text, spot_number: number, severity: severity, note: note)
-  none
+  text: Text = "Rechecked it, {finding}"
+  db.add_to_log(
+    edit tx,
+    :rechecked,
+    text,
+    spot_number: number,
+    severity: severity,
+    note: note,
+    minutes_ago: minutes_ago,
+  )
+  if is_old_news { :old_news } else { :counted }
 }
 
 // The page holds back a call that has a `Seen`, if there's news or if a photo is uploading. So it
@@ -96,19 +127,21 @@ export mutation recheck_at_once(
   seen: SeenSpot,
   severity: Severity,
   note: Note,
-) -> Filed? {
+  minutes_ago: MinutesAgo = 0,
+) -> Rechecked {
   spec known = old db.spots.row(seen.number)
+  spec timed = (old db).timing(seen.number, (old tx).now, minutes_ago)
   claim if roles.is_crew(user.role) and known is some(was) and was.outcome is none {
     if severity.is_worse_than(was.severity) {
-      succeeds and db.spots.row(seen.number) == was.with_recheck(severity, tx.now, db.plan.rechecks)
+      succeeds and db.spots.row(seen.number) == was.with_recheck(severity, timed, db.plan.rechecks)
     }
   }
 
   claim if roles.is_crew(user.role) and known is some(was) and is_closed_on_dike(old db, was) {
-    succeeds and is_followed_up(db, was, severity, tx.now)
+    succeeds and is_followed_up(old db, db, was, severity, tx.now, minutes_ago)
   }
 
-  recheck(user, edit db, edit tx, Seen.of(seen), severity, note)
+  recheck(user, edit db, edit tx, Seen.of(seen), severity, note, minutes_ago: minutes_ago)
 }
 
 export mutation close(
@@ -156,13 +189,22 @@ spec fn is_closed_on_dike(db: State, was: Spot) -> Bool {
     and db.is_on_dike(was.to)
 }
 
-// There's an open spot where `was` is. It's at least as bad as what was found, and due in time.
-spec fn is_followed_up(db: State, was: Spot, found: Severity, now: Moment) -> Bool {
-  any _, saved in db.spots.contents() {
+// There's an open spot where `was` is. It's at least as bad as what was found, and due in time,
+// unless it has been seen since.
+spec fn is_followed_up(
+  before: State,
+  after: State,
+  was: Spot,
+  found: Severity,
+  now: Moment,
+  minutes_ago: MinutesAgo,
+) -> Bool {
+  any number, saved in after.spots.contents() {
     saved.outcome is none
       and saved.from <= was.to
       and was.from <= saved.to
       and not found.is_worse_than(saved.severity)
-      and saved.due <= now + db.plan.rechecks.interval(found)
+      and (saved.due <= now - 1m * minutes_ago + after.plan.rechecks.interval(found)
+        or sightings.adds_nothing(before, number, found, now, minutes_ago))
   }
 }

@@ -91,7 +91,7 @@ test "trouble that comes back at a closed spot is a new spot, whether it's reche
     crew.officer.send(Server.follow_up.close(before_closing, :fixed, ""))
     if each(false, true) {
       expect crew.ann.send(Server.follow_up.recheck(before_closing, :critical, ""))
-        == Filed { number: 2, is_new: true }
+        == :reported(Filed { number: 2, is_new: true })
     }
 
     expect report_leak(crew.ann, 500, :critical).number == 2

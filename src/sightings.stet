@@ -1,6 +1,7 @@
 // Reporting trouble.
 import calls
 import server/backend { Tx, User }
+import ../share/seen { MinutesAgo }
 import ../share/span { Meter, meters, range_text }
 import ../share/trouble { Kind, Severity }
 import ./access
@@ -10,8 +11,8 @@ import ./row_rules
 import ./spot { Report, Spot }
 import ./state { State }
 
-// The spot that a report went to.
-pub data Filed { number: Int, is_new: Bool }
+// The spot that a report went to. Old news is no worse than that spot, which has been seen since.
+pub data Filed { number: Int, is_new: Bool, is_old_news: Bool = false }
 
 // Anyone in the crew can report trouble anywhere, whoever holds the section.
 export mutation report(
@@ -22,10 +23,11 @@ export mutation report(
   kind: Kind,
   severity: Severity,
   note: Note,
+  minutes_ago: MinutesAgo = 0,
 ) -> Filed {
   spec was_numbered = row_rules.are_numbered(old db)
   claim if was_numbered and succeeds {
-    is_filed(Report { position, kind, severity }, result, old db, db, tx.now)
+    is_filed(Report { position, kind, severity }, result, old db, db, tx.now, minutes_ago)
   }
 
   // The crew's reports are refused just if they're off the dike, and in no open spot.
@@ -38,11 +40,14 @@ export mutation report(
 
   sighting = Report { position, kind, severity }
   number = joined?.number else (db.spots.size() + 1)
+  timing = db.timing(number, tx.now, minutes_ago)
+  var is_old_news = false
   if joined is none {
-    db.spots.insert(number, spot.first_sighted(number, sighting, tx.now, db.plan.rechecks))
+    db.spots.insert(number, spot.first_sighted(number, sighting, timing.seen, db.plan.rechecks))
   } else {
     known = access.one_spot(db, user, number)
-    db.spots.put(number, known.with_report(sighting, tx.now, db.plan.rechecks))
+    is_old_news = known.is_old_news(severity, timing)
+    db.spots.put(number, known.with_report(sighting, timing, db.plan.rechecks))
   }
 
   text: Text = "Reported a {kind.name} at {meters(position)}"
@@ -53,8 +58,9 @@ export mutation report(
     spot_number: number,
     severity: severity,
     note: note,
+    minutes_ago: minutes_ago,
   )
-  Filed { number, is_new: joined is none }
+  Filed { number, is_new: joined is none, is_old_news }
 }
 
 pub fn spot_to_join(db: State, user: User, position: Meter) -> Spot? {
@@ -87,13 +93,33 @@ pub spec fn is_filed(
   before: State,
   after: State,
   now: Moment,
+  minutes_ago: MinutesAgo,
 ) -> Bool {
   is_nearest(filed, before, sighting.position)
     and after.spots.differs_only_at(before.spots, filed.number)
     and after.spots.row(filed.number) is some(saved)
     and tells_of(saved, sighting)
     and adds_no_more(before.spots.row(filed.number), saved, sighting)
-    and saved.due <= now + after.plan.rechecks.interval(sighting.severity)
+    and filed.is_old_news == adds_nothing(before, filed.number, sighting.severity, now, minutes_ago)
+    and if filed.is_old_news {
+      before.spots.row(filed.number) is some(was)
+        and (saved.severity, saved.due, saved.worsened_at)
+          == (was.severity, was.due, was.worsened_at)
+    } else {
+      saved.due <= now - 1m * minutes_ago + after.plan.rechecks.interval(sighting.severity)
+    }
+}
+
+pub spec fn adds_nothing(
+  db: State,
+  number: Int,
+  found: Severity,
+  now: Moment,
+  minutes_ago: MinutesAgo,
+) -> Bool {
+  db.spots.row(number) is some(was)
+    and not found.is_worse_than(was.severity)
+    and db.timing(number, now, minutes_ago).is_overtaken
 }
 
 // It went to the nearest spot that could take it, or else to a new one if there was none.

@@ -10,7 +10,7 @@ pub data Spot {
   to: Meter,
   kinds: List<Kind>,
   severity: Severity,
-  rated_at: Moment,             // When it was opened, was rechecked or was reported to be worse.
+  rated_at: Moment,             // The seen time of what opened it, rechecked it or made it worse.
   due: Moment,                  // When it has to be rechecked.
   worsened_at: Moment? = none,  // It's marked as worsening for as long as this is set.
   sightings: Int = 1,
@@ -23,6 +23,9 @@ pub data Spot {
 pub data Rating { severity: Severity, at: Moment }
 
 pub data Report { position: Meter, kind: Kind, severity: Severity }
+
+// A sighting is overtaken if its spot has a report or a recheck that was seen later.
+pub data Timing { seen: Moment, saved: Moment, is_overtaken: Bool }
 
 pub fn Spot.is_open(self) -> Bool { @outcome is none }
 pub fn Spot.is_overdue(self, now: Moment) -> Bool { @is_open() and @due <= now }
@@ -42,58 +45,74 @@ fn Spot.can_take(self, position: Meter, reach: Reach) -> Bool {
   @is_open() and distance <= reach and (distance == 0 or @to - @from + distance <= 4 * reach)
 }
 
-pub fn first_sighted(number: Int, report: Report, now: Moment, rechecks: Rechecks) -> Spot {
-  claim result.due == now + rechecks.interval(report.severity)
+// Such a sighting only goes in the history.
+pub fn Spot.is_old_news(self, found: Severity, timing: Timing) -> Bool {
+  timing.is_overtaken and not found.is_worse_than(@severity)
+}
+
+pub fn first_sighted(number: Int, report: Report, seen: Moment, rechecks: Rechecks) -> Spot {
+  claim result.due == seen + rechecks.interval(report.severity)
   claim result.severity == report.severity and result.worsened_at is none
 
   Report { position, kind, severity } = report
-  due = now + rechecks.interval(severity)
-  Spot { number, from: position, to: position, kinds: [kind], severity, rated_at: now, due }
+  due = seen + rechecks.interval(severity)
+  Spot { number, from: position, to: position, kinds: [kind], severity, rated_at: seen, due }
 }
 
 // A report may be of a damp patch beside a boil that the reporter hasn't noticed. So it can only
 // make the spot more urgent.
-pub fn Spot.with_report(self, report: Report, now: Moment, rechecks: Rechecks) -> Spot {
+pub fn Spot.with_report(self, report: Report, timing: Timing, rechecks: Rechecks) -> Spot {
   claim result.due <= @due and not @severity.is_worse_than(result.severity)
-  claim result.due <= now + rechecks.interval(report.severity)
+  claim if timing.is_overtaken and not report.severity.is_worse_than(@severity) {
+    (result.due, result.rated_at, result.outgrown) == (@due, @rated_at, @outgrown)
+  } else {
+    result.due == min(@due, timing.seen + rechecks.interval(report.severity))
+  }
+
   claim not report.severity.is_worse_than(result.severity)
   claim result.from <= report.position <= result.to and result.from <= @from and @to <= result.to
   claim result.worsened_at
-    == if report.severity.is_worse_than(@severity) { some(now) } else { @worsened_at }
+    == if report.severity.is_worse_than(@severity) { some(timing.saved) } else { @worsened_at }
 
-  var spot = @with_sighting(report.severity, now, rechecks)
+  var spot = @with_sighting(report.severity, timing, rechecks)
   spot.from = min(@from, report.position)
   spot.to = max(@to, report.position)
   if not @kinds.has(report.kind) { spot.kinds.push(report.kind) }
   spot
 }
 
-pub fn Spot.with_recheck(self, found: Severity, now: Moment, rechecks: Rechecks) -> Spot {
-  claim result.severity == found
+pub fn Spot.with_recheck(self, found: Severity, timing: Timing, rechecks: Rechecks) -> Spot {
+  spec next_look = timing.seen + rechecks.interval(found)
   claim if found.is_worse_than(@severity) {
-    result.due == min(@due, now + rechecks.interval(found)) and result.worsened_at == now
+    result.severity == found
+      and result.due == min(@due, next_look)
+      and result.worsened_at == timing.saved
+  } else if timing.is_overtaken {
+    result == Spot { ..self, sightings: result.sightings }
   } else {
-    result.due == now + rechecks.interval(found)
+    result.severity == found and result.due == next_look
   }
 
-  claim if @severity.is_worse_than(found) { result.worsened_at is none }
-  claim if found == @severity {
+  claim if not timing.is_overtaken and @severity.is_worse_than(found) { result.worsened_at is none }
+  claim if not timing.is_overtaken and found == @severity {
     result.worsened_at == match @worsened_at {
-      some(at) if now < at + rechecks.interval(found) => some(at)
+      some(at) if timing.seen < at + rechecks.interval(found) => some(at)
       else => none
     }
   }
 
-  if found.is_worse_than(@severity) { return @with_sighting(found, now, rechecks) }
+  if timing.is_overtaken or found.is_worse_than(@severity) {
+    return @with_sighting(found, timing, rechecks)
+  }
 
   // A spot that got worse has to hold steady for a whole interval before it loses its mark.
   interval = rechecks.interval(found)
-  is_unsettled = found == @severity and @worsened_at is some(at) and now < at + interval
+  is_unsettled = found == @severity and @worsened_at is some(at) and timing.seen < at + interval
   Spot {
     ..self,
     severity: found,
-    rated_at: now,
-    due: now + interval,
+    rated_at: timing.seen,
+    due: timing.seen + interval,
     worsened_at: if is_unsettled { @worsened_at } else { none },
     sightings: @sightings + 1,
     outgrown: [],
@@ -102,11 +121,13 @@ pub fn Spot.with_recheck(self, found: Severity, now: Moment, rechecks: Rechecks)
 
 // Counts a sighting that may raise the severity and bring the recheck forward, but never the
 // reverse.
-fn Spot.with_sighting(self, seen: Severity, now: Moment, rechecks: Rechecks) -> Spot {
-  spot = Spot { ..self, due: min(@due, now + rechecks.interval(seen)), sightings: @sightings + 1 }
-  if not seen.is_worse_than(@severity) { return spot }
+fn Spot.with_sighting(self, found: Severity, timing: Timing, rechecks: Rechecks) -> Spot {
+  counted = Spot { ..self, sightings: @sightings + 1 }
+  if @is_old_news(found, timing) { return counted }
+  spot = Spot { ..counted, due: min(@due, timing.seen + rechecks.interval(found)) }
+  if not found.is_worse_than(@severity) { return spot }
   outgrown = @outgrown + [Rating { severity: @severity, at: @rated_at }]
-  Spot { ..spot, severity: seen, rated_at: now, worsened_at: now, outgrown }
+  Spot { ..spot, severity: found, rated_at: timing.seen, worsened_at: timing.saved, outgrown }
 }
 
 // When the plan changes, a shorter interval applies at once, and a longer one waits for the next
@@ -133,13 +154,13 @@ pub proof fn worse_is_never_later(
   spot: Spot,
   mild: Report,
   bad: Report,
-  now: Moment,
+  timing: Timing,
   rechecks: Rechecks,
 ) {
   require bad.severity.is_worse_than(mild.severity)
-  claim spot.with_report(bad, now, rechecks).due <= spot.with_report(mild, now, rechecks).due
-  claim spot.with_recheck(bad.severity, now, rechecks).due
-    <= spot.with_recheck(mild.severity, now, rechecks).due
+  claim spot.with_report(bad, timing, rechecks).due <= spot.with_report(mild, timing, rechecks).due
+  claim spot.with_recheck(bad.severity, timing, rechecks).due
+    <= spot.with_recheck(mild.severity, timing, rechecks).due
 }
 
 // Nor do they if the officer changes the plan afterward.
@@ -147,16 +168,16 @@ pub proof fn worse_is_never_later_under_a_new_plan(
   spot: Spot,
   mild: Report,
   bad: Report,
-  now: Moment,
+  timing: Timing,
   rechecks: Rechecks,
   next: Rechecks,
 ) {
   require bad.severity.is_worse_than(mild.severity)
-  claim spot.with_report(bad, now, rechecks).with_plan(next).due <= spot.with_plan(next).due
-  claim spot.with_report(bad, now, rechecks).with_plan(next).due
-    <= spot.with_report(mild, now, rechecks).with_plan(next).due
-  claim spot.with_recheck(bad.severity, now, rechecks).with_plan(next).due
-    <= spot.with_recheck(mild.severity, now, rechecks).with_plan(next).due
+  claim spot.with_report(bad, timing, rechecks).with_plan(next).due <= spot.with_plan(next).due
+  claim spot.with_report(bad, timing, rechecks).with_plan(next).due
+    <= spot.with_report(mild, timing, rechecks).with_plan(next).due
+  claim spot.with_recheck(bad.severity, timing, rechecks).with_plan(next).due
+    <= spot.with_recheck(mild.severity, timing, rechecks).with_plan(next).due
 }
 
 // The nearest spot that can take a report there. Of two that are as near, it's the first.

@@ -3,6 +3,11 @@ const usual = Rechecks {}
 
 fn minute(count: Int) -> Moment { Moment.epoch() + 1m * count }
 
+// A sighting that's saved as it's seen.
+fn live_at(count: Int) -> Timing {
+  Timing { seen: minute(count), saved: minute(count), is_overtaken: false }
+}
+
 fn leak(severity: Severity, position: Meter = 500) -> Report {
   Report { position, kind: :leak, severity }
 }
@@ -14,47 +19,47 @@ fn spot_of(report: Report, at: Int = 0, number: Int = 1) -> Spot {
 test "a worse sighting brings the recheck forward, unless it's due sooner already" {
   minor = spot_of(leak(:minor))
   expect minor.due == minute(240)
-  expect minor.with_report(leak(:serious), minute(30), usual).due == minute(90)
-  expect minor.with_report(leak(:serious), minute(230), usual).due == minute(240)
-  expect minor.with_recheck(:critical, minute(30), usual).due == minute(50)
-  expect minor.with_recheck(:critical, minute(300), usual).is_overdue(minute(300))
+  expect minor.with_report(leak(:serious), live_at(30), usual).due == minute(90)
+  expect minor.with_report(leak(:serious), live_at(230), usual).due == minute(240)
+  expect minor.with_recheck(:critical, live_at(30), usual).due == minute(50)
+  expect minor.with_recheck(:critical, live_at(300), usual).is_overdue(minute(300))
 }
 
 test "a milder report beside a spot widens it, and changes neither its severity nor its recheck" {
   crack = Report { position: 480, kind: :crack, severity: :minor }
   critical = spot_of(leak(:critical))
-  expect critical.with_report(crack, minute(15), usual)
+  expect critical.with_report(crack, live_at(15), usual)
     == Spot { ..critical, from: 480, kinds: [:leak, :crack], sightings: 2 }
 }
 
 test "a recheck that's no worse restarts the clock" {
   serious = spot_of(leak(:serious))
-  expect serious.with_recheck(:serious, minute(70), usual).due == minute(130)
-  expect serious.with_recheck(:minor, minute(70), usual).due == minute(310)
+  expect serious.with_recheck(:serious, live_at(70), usual).due == minute(130)
+  expect serious.with_recheck(:minor, live_at(70), usual).due == minute(310)
 }
 
 test "a spot is worsening until it eases, or has held steady for a whole interval" {
-  worse = spot_of(leak(:minor)).with_report(leak(:serious), minute(10), usual)
-  confirmed = worse.with_recheck(:serious, minute(69), usual)
+  worse = spot_of(leak(:minor)).with_report(leak(:serious), live_at(10), usual)
+  confirmed = worse.with_recheck(:serious, live_at(69), usual)
   expect confirmed.worsened_at == minute(10)
-  expect confirmed.with_report(leak(:minor), minute(70), usual).worsened_at == minute(10)
-  expect confirmed.with_recheck(:serious, minute(70), usual).worsened_at is none
-  expect worse.with_recheck(:minor, minute(11), usual).worsened_at is none
+  expect confirmed.with_report(leak(:minor), live_at(70), usual).worsened_at == minute(10)
+  expect confirmed.with_recheck(:serious, live_at(70), usual).worsened_at is none
+  expect worse.with_recheck(:minor, live_at(11), usual).worsened_at is none
 }
 
 test "a new plan counts from when the spot was last rated, and never puts off its recheck" {
-  spot = spot_of(leak(:minor)).with_report(leak(:serious), minute(10), usual)
+  spot = spot_of(leak(:minor)).with_report(leak(:serious), live_at(10), usual)
   expect spot.with_plan(Rechecks { serious: 30 }).due == minute(40)
   expect spot.with_plan(Rechecks { serious: 120 }).due == minute(70)
 }
 
 test "a spot that got worse is due under a new plan as soon as if it hadn't" {
-  serious = spot_of(leak(:minor)).with_report(leak(:serious), minute(50), usual)
-  critical = serious.with_recheck(:critical, minute(55), usual)
+  serious = spot_of(leak(:minor)).with_report(leak(:serious), live_at(50), usual)
+  critical = serious.with_recheck(:critical, live_at(55), usual)
   expect each(copy serious, copy critical).with_plan(Rechecks { minor: 60 }).due == minute(60)
 
   // A recheck that finds it no worse restarts every clock.
-  confirmed = serious.with_recheck(:serious, minute(55), usual)
+  confirmed = serious.with_recheck(:serious, live_at(55), usual)
   expect confirmed.with_plan(Rechecks { minor: 60 }).due == minute(115)
 }
 

@@ -9,14 +9,14 @@ import server/saved_state
 import server/store
 import ../share/phone { Phone }
 import ../share/plan { Plan }
-import ../share/seen { MinutesAgo }
+import ../share/seen { MinutesAgo, seen_time }
 import ../share/span { Meter, Span }
 import ../share/trouble { Severity }
 import ./change_rules
 import ./records { Deed, Entry, Note, Section, UserName, Walk }
 import ./roles { Role }
 import ./row_rules
-import ./spot { Spot }
+import ./spot { Spot, Timing }
 
 pub data WalkIndexes { at: store.Index<Moment> }
 
@@ -32,11 +32,17 @@ pub SpotIndexes is store.Indexes<Int, Spot> {
   }
 }
 
-pub data EntryIndexes { spot: store.Index<Int> }
+pub data EntryIndexes {
+  spot: store.Index<Int>,
+  sighting: store.Index<(Int, Moment)>,  // by spot and seen time
+}
 
 pub EntryIndexes is store.Indexes<Text, Entry> {
   fn add_keys(edit self, _id: Text, entry: Entry) {
-    if entry.spot_number is some(number) { @spot.add(number) }
+    if entry.spot_number is some(number) {
+      @spot.add(number)
+      if entry.is_sighting() { @sighting.add((number, entry.seen_at())) }
+    }
   }
 }
 
@@ -152,11 +158,11 @@ pub State is saved_state.Stored {
     )
     proved require kept_easing
 
-    kept_ratings = tx.keeps_rule(
-      "a spot is rated just when it's opened, rechecked or found worse",
-      change_rules.ratings_are_dated(before, after, tx),
+    kept_order = tx.keeps_rule(
+      "a sighting never eases a spot that someone has seen since",
+      change_rules.old_news_never_eases(before, after),
     )
-    proved require kept_ratings
+    proved require kept_order
 
     kept_marks = tx.keeps_rule(
       "a spot is marked as worsening until it eases or holds steady",
@@ -196,6 +202,12 @@ pub State is saved_state.Stored {
       change_rules.trouble_is_logged(before, after),
     )
     proved require kept_trouble_logged
+
+    kept_ratings = tx.keeps_rule(
+      "a spot is rated just when it's opened, rechecked or found worse",
+      change_rules.ratings_are_dated(before, after),
+    )
+    proved require kept_ratings
   }
 
   fn invariants(before: State, after: State, edit checks: saved_state.Checks) {
@@ -261,6 +273,19 @@ pub fn State.is_on_dike(self, position: Meter) -> Bool {
 
   sections = @sections.all().values()
   sections.any(it => it.span.from <= position) and sections.any(it => position <= it.span.to)
+}
+
+// The latest seen time of a spot's reports and rechecks.
+pub fn State.last_seen(self, number: Int) -> Moment? {
+  latest = @log.all_by(it => it.sighting).under(number).reversed().limit(1).values()
+  latest.first().map(entry => entry.seen_at())
+}
+
+// Nothing was seen later than now, even if the clock has been put back since it was logged.
+pub fn State.timing(self, number: Int, now: Moment, minutes_ago: MinutesAgo) -> Timing {
+  seen = seen_time(now, minutes_ago)
+  is_overtaken = minutes_ago > 0 and @last_seen(number) is some(last) and last > seen
+  Timing { seen, saved: now, is_overtaken }
 }
 
 pub fn State.add_to_log(

@@ -144,7 +144,7 @@ test "a walk counts from when it was seen, even if that's before its section was
     tab.click("Claim Mill")
     tab.type("Minutes ago", "180")
     record_walk(tab, 0, 400)
-    expect tab.value("Minutes ago") == "0"
+    expect tab.value("Minutes ago") == ""
     record_walk(tab, 300, 600)
     tab.type("Minutes ago", "240")
     record_walk(tab, 600, 1_000)

@@ -6,6 +6,7 @@ import extra/zoomable { Zoomable }
 import widgets/dialog
 import ../../src/logbook { Line }
 import ../../src/photos
+import ./radio { RadioNote }
 import ./spot_parts { SeverityBadge }
 
 // This is outside any view, so that an upload goes on when its volunteer walks on to another
@@ -53,6 +54,7 @@ view HistoryItem(line: Line) {
       if line.severity is some(severity) { <SeverityBadge severity={severity}/> }
     </div>
     if not line.note.is_blank() { <p class="note">{line.note}</p> }
+    <RadioNote line={line}/>
     if line.has_photo { <Photo line={line}/> }
     <small class="muted">"{line.author}, {locale.date_time(line.at)}"</small>
   </li>

@@ -77,12 +77,12 @@ view AccountMenu(name: Str) {
 // the div.
 pub view Field(label: Str, ...input) {<div><label>{label} <input .../></label></div>}
 
-pub view NumberField(label: Str, unit: Str, ...input) {
+pub view NumberField(label: Str, unit: Str, is_required: Bool = true, ...input) {
   <div>
     <label>
       {label}
       <span class="input">
-        <input inputmode="numeric" autocomplete="off" required .../>
+        <input inputmode="numeric" autocomplete="off" required={is_required} .../>
         <span aria-hidden="true">{unit}</span>
       </span>
     </label>

@@ -5,6 +5,7 @@ import ../../src/sections
 import ../../src/sightings
 import ../../src/spot_board { SpotView }
 import ./layout { NumberField, Shell }
+import ./radio { MinutesAgoField }
 import ./sighting_fields { NoteField, SeverityChoice, show_filed }
 import ./spot_parts { spot_title }
 
@@ -13,6 +14,7 @@ view ReportScreen() at "/report" in Shell {
   var position: Meter? = none
   var kind = Kind.leak
   var severity: Severity? = none
+  var minutes_ago = ""
   live section = @listed.first_where(
     it => @position is some(meter) and it.details.from <= meter <= it.details.to
   )
@@ -44,6 +46,7 @@ view ReportScreen() at "/report" in Shell {
       }
     </fieldset>
     <SeverityChoice legend="How bad is it?" kinds={[@kind]} chosen={edit @severity}/>
+    <div class="fields"><MinutesAgoField typed={edit @minutes_ago}/></div>
     <NoteField placeholder="Which side of the dike? How large?"/>
     <footer><button class="primary">"Send report"</button></footer>
   </form>

@@ -2,7 +2,6 @@
 import widgets/dialog
 import widgets/relative_time { RelativeTime }
 import widgets/toasts
-import ../../share/seen { MinutesAgo }
 import ../../share/span { Meter, meters }
 import ../../src/board { SectionView, WalkView }
 import ../../src/coverage { Stretch }
@@ -69,13 +68,13 @@ view SectionScreen(id: Text) at "/sections/{id}" in Shell {
 view WalkForm(section: SectionView) {
   var from: Meter? = none
   var to: Meter? = none
-  var minutes_ago: MinutesAgo? = 0
+  var minutes_ago = ""
 
   <form
     key={section.id}
     on.submit={
       await Server.walks.record(section.id, form)
-      (@from, @to, @minutes_ago) = (none, none, 0)
+      (@from, @to, @minutes_ago) = (none, none, "")
       toasts.show("Your walk is recorded.", kind: :success)
     }
   >
@@ -83,7 +82,7 @@ view WalkForm(section: SectionView) {
     <div class="fields">
       <NumberField label="From" unit="m" name="from" value={edit @from}/>
       <NumberField label="To" unit="m" name="to" value={edit @to}/>
-      <MinutesAgoField value={edit @minutes_ago}/>
+      <MinutesAgoField typed={edit @minutes_ago}/>
     </div>
     <footer>
       <button type="button" on.click={(@from, @to) = (section.span.from, section.span.to)}>

@@ -58,9 +58,19 @@ pub view NoteField(...textarea) {
   <div><label>"Note (optional)" <textarea name="note" rows="2" ...></textarea></label></div>
 }
 
+pub fn show_saved(news: Str, is_old_news: Bool) {
+  if is_old_news {
+    toasts.show(
+      "{news}, but someone has seen it since. Its severity and due time stay as they are."
+    )
+  } else {
+    toasts.show("{news}.", kind: :success)
+  }
+}
+
 // Tells a report's sender which spot it went to, and takes them there.
 pub fn show_filed(filed: Filed) {
   news = if filed.is_new { "opened" } else { "was added to" }
-  toasts.show("Your report {news} spot {filed.number}.", kind: :success)
+  show_saved("Your report {news} spot {filed.number}", filed.is_old_news)
   router.push("/spots/{filed.number}")
 }

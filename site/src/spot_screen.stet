@@ -2,13 +2,13 @@
 import calls
 import icons { Icon }
 import locale
-import widgets/toasts
 import ../../share/trouble { Outcome, Severity }
 import ../../src/follow_up { SeenSpot }
 import ../../src/spot_board { SpotView }
 import ./history { History }
 import ./layout { FormButtons, FormDialog, Shell }
-import ./sighting_fields { NoteField, SeverityChoice, show_filed }
+import ./radio { MinutesAgoField }
+import ./sighting_fields { NoteField, SeverityChoice, show_filed, show_saved }
 import ./spot_parts { SpotBadges, due_text, spot_place, spot_title }
 
 view SpotScreen(number: Int) at "/spots/{number}" in Shell {
@@ -57,6 +57,7 @@ view RecheckForm(spot: SpotView, seen: SeenSpot, edit is_begun: Bool) {
   live decision = calls.deciding_on(seen)
   var found: Severity? = none
   var note = ""
+  var minutes_ago = ""
   live is_closed = spot.outcome is not none
   live is_worse = @found is some(severity) and severity.is_worse_than(spot.severity)
 
@@ -76,7 +77,7 @@ view RecheckForm(spot: SpotView, seen: SeenSpot, edit is_begun: Bool) {
   <form
     key={@first_seen}
     on.submit={
-      filed = if @is_worse or @is_closed {
+      rechecked = if @is_worse or @is_closed {
         await Server.follow_up.recheck_at_once(seen, form)
       } else {
         await Server.follow_up.recheck(@decision.seen, form)
@@ -85,10 +86,12 @@ view RecheckForm(spot: SpotView, seen: SeenSpot, edit is_begun: Bool) {
       form.reset()
       @found = none
       @note = ""
+      @minutes_ago = ""
       @is_begun = false
-      match filed {
-        some(report) => show_filed(report)
-        none => toasts.show("Your recheck is recorded.", kind: :success)
+      match rechecked {
+        :reported(filed) => show_filed(filed)
+        :counted => show_saved("Your recheck is recorded", false)
+        :old_news => show_saved("Your recheck is in the spot's history", true)
       }
     }
   >
@@ -107,6 +110,7 @@ view RecheckForm(spot: SpotView, seen: SeenSpot, edit is_begun: Bool) {
         "Finding it worse never puts off a recheck. The clock restarts once a later look finds it no worse."
       </p>
     }
+    <div class="fields"><MinutesAgoField typed={edit @minutes_ago}/></div>
     <NoteField placeholder="What has changed?" value={edit @note}/>
     <footer><button class="primary">"Record recheck"</button></footer>
   </form>
