@@ -1,7 +1,7 @@
 // Who may see and do what. Queries and mutations get their rows from these functions, and don't
 // test the user themselves.
 import calls
-import server/backend { User }
+import server/backend { Tx, User }
 import server/backend_uploads { SavedFile }
 import server/private_rows
 import ../share/phone { Phone }
@@ -20,6 +20,30 @@ pub fn check_is_crew(user: User) {
 // `deed` finishes the sentence that anyone else is refused with.
 pub fn check_is_officer(user: User, deed: Str) {
   if not roles.is_officer(user.role) { fail calls.forbidden("Only a duty officer can {deed}.") }
+}
+
+// `for_id` is none for something that's one's own.
+pub fn check_may_act_for(user: User, tx: Tx, for_id: Text?) {
+  claim succeeds == may_act_for(user, tx, for_id)
+
+  check_is_crew(user)
+  id = for_id else return
+  if id == user.id { return }
+  check_is_officer(user, "act for someone else")
+  if not roles.is_active_in_crew(tx, id) {
+    fail calls.invalid("That person isn't in the crew, or has been disabled.")
+  }
+}
+
+pub spec fn may_act_for(user: User, tx: Tx, for_id: Text?) -> Bool {
+  if for_id is some(id) and id != user.id {
+    user.role >= roles.Role.officer.rank()
+      and tx.members.get(id) is some(other)
+      and other.role >= roles.Role.volunteer.rank()
+      and not other.disabled
+  } else {
+    user.role >= roles.Role.volunteer.rank()
+  }
 }
 
 // Returns none if they haven't given a number, or if `user` may not see it.

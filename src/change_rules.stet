@@ -2,7 +2,7 @@
 // them all on every change. A row's `was` is none if it's new, and its `now` if it's removed.
 import server/saved_state { Tx }
 import ./records { Deed, Entry, Walk }
-import ./roles { is_crew, is_in_crew, is_officer }
+import ./roles { is_active_in_crew, is_crew, is_in_crew, is_officer }
 import ./spot { Rating, Spot }
 import ./state { State }
 
@@ -157,6 +157,18 @@ pub fn log_only_grows(before: State, after: State, tx: Tx) -> Bool {
   })
 
   is_added_to and (is_by_crew or after.log.size() == before.log.size())
+}
+
+pub fn acting_is_by_officer(before: State, after: State, tx: Tx) -> Bool {
+  after.log.all_changes(before.log, (_, _, now) => {
+    entry = now else return true
+    other = entry.acted_for else return true
+    is_officer(tx.role)
+      and is_active_in_crew(tx, other.id)
+      and other.id != entry.author_id
+      and other.name == (before.names.get(other.id) else "")
+      and entry.author == (before.names.get(entry.author_id) else "")
+  })
 }
 
 pub fn setup_is_logged(before: State, after: State) -> Bool {

@@ -4,7 +4,7 @@ import server/members
 import server/private_rows { Private }
 import ../share/plan { Rechecks }
 import ../share/span { Span }
-import ./records { Entry, Hold, Section }
+import ./records { Entry, Hold, Named, Section }
 import ./roles { Role }
 import ./row_rules
 import ./state { database }
@@ -340,6 +340,33 @@ test "the log is only added to, in one's own name" {
   expect officer.tries(none, db => db.log.put("next", backdated)) == rule
   expect officer.tries(none, db => db.log.put("first", entry_by("olga"))) == rule
   expect officer.tries(none, db => db.log.remove("first")) == rule
+}
+
+// Like `tries`, for an edit that's given the id of Cy, who has this role. It has to do its own
+// logging.
+fn Person.tries_for(self, role: Role, make_edit: fn(edit State, edit saved_state.Tx, Str)) -> Text {
+  var before = usual_state(), tx = saved_state.fake_tx(@id, now, @role.rank())
+  id = add_member(edit tx, "cy@example.com", role)
+  before.names.insert(id, "Cy")
+  var after = copy before
+  after.add_to_log(edit tx, :invited(id), "Did it")
+  make_edit(edit after, edit tx, id)
+  verdict(before, after, edit tx)
+}
+
+fn Person.logs_for(self, role: Role, name: Str = "Cy", author: Str = "") -> Text {
+  @tries_for(role, (db, _, id) => {
+    db.log.put("next", Entry { ..entry_by(@id), author, acted_for: Named { id, name } })
+  })
+}
+
+test "only an officer acts for someone else, and the log names both" {
+  rule = "only an officer acts for someone else, and the log names both"
+  expect officer.logs_for(:volunteer) == allowed
+  expect ann.logs_for(:volunteer) == rule
+  expect officer.logs_for(:newcomer) == rule
+  expect officer.logs_for(:volunteer, name: "Bo") == rule
+  expect officer.logs_for(:volunteer, author: "Bo") == rule
 }
 
 // The tests above have these same changes allowed, when they log the right deed.

@@ -6,7 +6,7 @@ import ../share/plan { Plan }
 import ../share/trouble { Severity }
 import ./account { signed_in }
 import ./board { SectionView }
-import ./people { invited }
+import ./people { id_of, invited }
 import ./planning
 import ./sections { Details }
 import ./sightings { Filed }
@@ -28,6 +28,8 @@ pub fn Crew.set_plan(self, changed: Plan) {
     Server.planning.update(Edit.of(@officer.send(Server.planning.current()), changed))
   )
 }
+
+pub fn Crew.id(self, name: Str) -> Text { id_of(@officer, name) }
 
 pub fn Crew.remove_sluice(self) {
   @officer.send(Server.sections.remove(Seen.of(@officer.send(Server.sections.list())[1])))

@@ -5,7 +5,6 @@ import ../share/seen { MinutesAgo }
 import ../share/trouble { Outcome, Severity }
 import ./access
 import ./records { Note }
-import ./roles
 import ./row_rules
 import ./sightings { Filed }
 import ./spot { Report, Spot }
@@ -31,8 +30,10 @@ export mutation recheck(
   severity: Severity,
   note: Note,
   minutes_ago: MinutesAgo = 0,
+  for_id: Text? = none,
 ) -> Rechecked {
   spec known = old db.spots.row(seen.value.number)
+  spec may_send = access.may_act_for(user, old tx, for_id)
   spec timed = (old db).timing(seen.value.number, (old tx).now, minutes_ago)
   claim if succeeds and result is not :reported(_) {
     known is some(was)
@@ -58,15 +59,16 @@ export mutation recheck(
   }
 
   // Bad news always gets through.
-  claim if roles.is_crew(user.role) and known is some(was) and was.outcome is none {
+  claim if may_send and known is some(was) and was.outcome is none {
     if severity.is_worse_than(was.severity) { succeeds }
   }
 
   // Closing a spot on the dike never loses a finding of it.
-  claim if roles.is_crew(user.role) and known is some(was) and is_closed_on_dike(old db, was) {
+  claim if may_send and known is some(was) and is_closed_on_dike(old db, was) {
     succeeds and is_followed_up(old db, db, was, severity, tx.now, minutes_ago)
   }
 
+  access.check_may_act_for(user, tx, for_id)
   number = seen.value.number
   saved = access.one_spot(db, user, number)
   if not saved.is_open() {
@@ -82,6 +84,7 @@ export mutation recheck(
         severity,
         note,
         minutes_ago: minutes_ago,
+        for_id: for_id,
       )
     )
   }
@@ -114,6 +117,7 @@ export mutation recheck(
     severity: severity,
     note: note,
     minutes_ago: minutes_ago,
+    for_id: for_id,
   )
   if is_old_news { :old_news } else { :counted }
 }
@@ -128,20 +132,31 @@ export mutation recheck_at_once(
   severity: Severity,
   note: Note,
   minutes_ago: MinutesAgo = 0,
+  for_id: Text? = none,
 ) -> Rechecked {
   spec known = old db.spots.row(seen.number)
+  spec may_send = access.may_act_for(user, old tx, for_id)
   spec timed = (old db).timing(seen.number, (old tx).now, minutes_ago)
-  claim if roles.is_crew(user.role) and known is some(was) and was.outcome is none {
+  claim if may_send and known is some(was) and was.outcome is none {
     if severity.is_worse_than(was.severity) {
       succeeds and db.spots.row(seen.number) == was.with_recheck(severity, timed, db.plan.rechecks)
     }
   }
 
-  claim if roles.is_crew(user.role) and known is some(was) and is_closed_on_dike(old db, was) {
+  claim if may_send and known is some(was) and is_closed_on_dike(old db, was) {
     succeeds and is_followed_up(old db, db, was, severity, tx.now, minutes_ago)
   }
 
-  recheck(user, edit db, edit tx, Seen.of(seen), severity, note, minutes_ago: minutes_ago)
+  recheck(
+    user,
+    edit db,
+    edit tx,
+    Seen.of(seen),
+    severity,
+    note,
+    minutes_ago: minutes_ago,
+    for_id: for_id,
+  )
 }
 
 export mutation close(

@@ -15,6 +15,7 @@ pub data Line {
   at: Moment,
   seen_at: Moment?,  // Only a walk, a report or a recheck has one.
   author: Text,
+  acted_for: Text?,
   topic: Topic,
   text: Text,
   spot_number: Int?,
@@ -42,7 +43,7 @@ pub fn download(user: User, edit out: http.Stream) {
     body.add("\u{feff}")  // Excel needs this mark to read the text as UTF-8.
     var sheet = csv.Writer.for_people(','), last_id: Text? = none
     sheet.write_row([
-      "Time (UTC)", "Who", "Topic", "Spot", "What", "Severity", "Note", "Seen (UTC)",
+      "Time (UTC)", "Who", "Topic", "Spot", "What", "Severity", "Note", "Seen (UTC)", "For",
     ])
     loop {
       batch = lines_after(user, last_id)
@@ -65,7 +66,17 @@ fn cells_of(line: Line) -> List<Text> {
   number = line.spot_number.map(it => "{it}") else ""
   severity = line.severity?.name else ""
   seen = line.seen_at.map(it => "{it}") else ""
-  ["{line.at}", line.author, line.topic.name, number, line.text, severity, line.note, seen]
+  [
+    "{line.at}",
+    line.author,
+    line.topic.name,
+    number,
+    line.text,
+    severity,
+    line.note,
+    seen,
+    line.acted_for else "",
+  ]
 }
 
 pub fn lines(entries: [(Text, Entry)]) -> List<Line> {
@@ -77,6 +88,7 @@ pub fn lines(entries: [(Text, Entry)]) -> List<Line> {
     at: entry.at,
     seen_at: if entry.is_walk() or entry.is_sighting() { some(entry.seen_at()) } else { none },
     author: entry.author,
+    acted_for: entry.acted_for?.name,
     topic: entry.topic,
     text: entry.text,
     spot_number: entry.spot_number,

@@ -113,7 +113,9 @@ test "the crew can download the whole log, oldest first, and nobody else can" {
     expect rows.size == 9 and rows[5].contains("Claimed Mill")
     saved_at = rows[7].cut(',').0
     expect rows[7].ends_with(
-      `,"bo","trouble","1","Reported a crack at 350 m","serious","'=by the gate",` + saved_at
+      `,"bo","trouble","1","Reported a crack at 350 m","serious","'=by the gate",`
+        + saved_at
+        + `,""`
     )
     expect (joined("mal").get("/log.csv").status(), anonymous().get("/log.csv").status())
       == (403, 401)
@@ -127,7 +129,7 @@ test "the download has a seen time for each walk, report and recheck, and for no
     crew.bo.send(adding_photo(1))
     crew.bo.send(Server.patrol.claim_section(crew.mill))
     crew.bo.send(Server.walks.record(crew.mill, 0, 900, minutes_ago: 75))
-    expect crew.bo.get("/log.csv").body.lines()[0].ends_with(",Note,Seen (UTC)")
+    expect crew.bo.get("/log.csv").body.lines()[0].ends_with(",Note,Seen (UTC),For")
     expect crew.downloaded().filter(row => row[7] != "").map(row => "{row[7][..16]} {row[4]}") == [
       "2027-03-01T09:00 Walked 0–400 m of Mill",
       "2027-03-01T09:00 Reported a crack at 350 m",

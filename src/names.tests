@@ -78,7 +78,7 @@ test "the log says who was let in, promoted, disabled and enabled, and by whom" 
     expect crew.ann.open_tab("/log").texts(css(".happening span"))[..4] == deeds.reversed()
     download = crew.ann.get("/log.csv").body
     expect download.lines()[1 + size..].map(row => Text(row.cut(',').1 else ""))
-      == deeds.map(deed => "Duty officer,setup,,{deed},,,")
+      == deeds.map(deed => "Duty officer,setup,,{deed},,,,")
     expect not download.contains("@")
   })
 }

@@ -5,6 +5,7 @@
 // read what's private to them. People choose their own passwords, by a link that's mailed to them.
 import calls
 import fields
+import unicode
 import server/backend { After, Staff, Tx, User }
 import server/members
 import server/password_reset
@@ -14,6 +15,7 @@ import ./account { UserName }
 import ./account_mail
 import ./names
 import ./patrol
+import ./records { Named }
 import ./roles
 import ./roles { Role }
 import ./state { database, State }
@@ -54,6 +56,15 @@ export query list(staff: Staff) -> List<Person> {
     is_disabled: member.disabled,
     may_change: member.id != staff.id,
   })
+}
+
+// The people whom an officer can act for, by name.
+export query others_in_crew(staff: Staff) -> List<Named> {
+  database.members()
+    .list().items
+    .filter(member => roles.is_crew(member.role) and not member.disabled and member.id != staff.id)
+    .map(member => Named { id: member.id, name: account.name_of(database.state(), member.id) })
+    .sorted_by(person => unicode.name_key(person.name))
 }
 
 export query waiting_count(_: Staff) -> Int {

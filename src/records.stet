@@ -58,6 +58,9 @@ pub fn Deed.topic(self) -> Topic {
   }
 }
 
+// A person, by the name that they had at the time.
+pub data Named { key id: Text, name: Text }
+
 // A line of the log. It's worded as it happens, so it stays true if a section or a person is
 // renamed later.
 pub data Entry {
@@ -72,6 +75,7 @@ pub data Entry {
   photo: SavedFile? = none,
   deed: Deed? = none,  // Entries that an earlier release saved have none.
   minutes_ago: MinutesAgo = 0,
+  acted_for: Named? = none,  // It's none if it's the author's own.
 }
 
 pub fn Entry.seen_at(self) -> Moment { seen_time(@at, @minutes_ago) }

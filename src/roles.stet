@@ -26,4 +26,9 @@ pub fn is_in_crew(tx: Tx, id: Str) -> Bool {
   tx.members.get(id) is some(member) and is_crew(member.role)
 }
 
+// An officer can act for these, even if they're only invited.
+pub fn is_active_in_crew(tx: Tx, id: Str) -> Bool {
+  tx.members.get(id) is some(member) and is_crew(member.role) and not member.disabled
+}
+
 claim every role: Role { with_rank(role.rank()) == role }

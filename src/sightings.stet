@@ -6,7 +6,6 @@ import ../share/span { Meter, meters, range_text }
 import ../share/trouble { Kind, Severity }
 import ./access
 import ./records { Note }
-import ./roles
 import ./row_rules
 import ./spot { Report, Spot }
 import ./state { State }
@@ -24,6 +23,7 @@ export mutation report(
   severity: Severity,
   note: Note,
   minutes_ago: MinutesAgo = 0,
+  for_id: Text? = none,
 ) -> Filed {
   spec was_numbered = row_rules.are_numbered(old db)
   claim if was_numbered and succeeds {
@@ -31,10 +31,11 @@ export mutation report(
   }
 
   // The crew's reports are refused just if they're off the dike, and in no open spot.
-  claim if was_numbered and roles.is_crew(user.role) {
+  claim if was_numbered and access.may_act_for(user, old tx, for_id) {
     succeeds == ((old db).is_on_dike(position) or is_in_open_spot(old db, position))
   }
 
+  access.check_may_act_for(user, tx, for_id)
   joined = spot_to_join(db, user, position)
   if joined is none { check_is_on_dike(db, user, position) }
 
@@ -59,6 +60,7 @@ export mutation report(
     severity: severity,
     note: note,
     minutes_ago: minutes_ago,
+    for_id: for_id,
   )
   Filed { number, is_new: joined is none, is_old_news }
 }

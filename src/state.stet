@@ -13,7 +13,7 @@ import ../share/seen { MinutesAgo, seen_time }
 import ../share/span { Meter, Span }
 import ../share/trouble { Severity }
 import ./change_rules
-import ./records { Deed, Entry, Note, Section, UserName, Walk }
+import ./records { Deed, Entry, Named, Note, Section, UserName, Walk }
 import ./roles { Role }
 import ./row_rules
 import ./spot { Spot, Timing }
@@ -176,6 +176,12 @@ pub State is saved_state.Stored {
     )
     proved require kept_log
 
+    kept_acting = tx.keeps_rule(
+      "only an officer acts for someone else, and the log names both",
+      change_rules.acting_is_by_officer(before, after, tx),
+    )
+    proved require kept_acting
+
     kept_setup_logged = tx.keeps_rule(
       "each change to the plan or a section is logged",
       change_rules.setup_is_logged(before, after),
@@ -298,7 +304,9 @@ pub fn State.add_to_log(
   note: Note = "",
   photo: SavedFile? = none,
   minutes_ago: MinutesAgo = 0,
+  for_id: Text? = none,
 ) {
+  other_id = if for_id == tx.user_id { none } else { for_id }
   author = @names.get(tx.user_id) else ""
   entry = Entry {
     at: tx.now,
@@ -312,6 +320,7 @@ pub fn State.add_to_log(
     photo,
     deed,
     minutes_ago,
+    acted_for: other_id.map(id => Named { id, name: @names.get(id) else "" }),
   }
 
   @log.insert(tx.new_id(), entry)

@@ -18,7 +18,7 @@ view LogScreen() at "/log" in Shell {
   live columns = [
     data_table.column("at", "Time", width: 200),
     data_table.column("text", "What", sortable: false, cell_class: "wrap", also_shows: [
-      "note", "spot_number", "severity",
+      "note", "spot_number", "severity", "acted_for",
     ]),
     data_table.column("author", "Who", filter: true, cell_class: "card-top"),
     data_table.column("topic", "Topic", options: topics, cell_class: "wide-only"),

@@ -1,6 +1,7 @@
 // What the forms and the log add for news that comes late, or by radio.
 import locale
 import ../../src/logbook { Line }
+import ../../src/people
 import ./layout { NumberField }
 
 // It starts blank, since a form that's left by a link only gets its entries back if no field began
@@ -16,8 +17,44 @@ pub view MinutesAgoField(edit typed: Text) {
   />
 }
 
+// `chosen` is someone's id, or is empty for the option that's labeled `blank`.
+pub view CrewChoice(label: Str, blank: Str, edit chosen: Text, ...select) {
+  live others = Server.people.others_in_crew()
+  live listed = @others else []
+
+  <div>
+    <label>
+      {label}
+      <select name="for_id" value={edit @chosen} ...>
+        <option value="">{blank}</option>
+        for person in @listed { <option value={person.id}>{person.name}</option> }
+
+        // Otherwise their news would be saved as the officer's own.
+        if @chosen != "" and not @listed.any(person => person.id == @chosen) {
+          <option value={@chosen}>"Someone who has left the crew"</option>
+        }
+      </select>
+    </label>
+  </div>
+}
+
+// When a report or a recheck was seen, and who by.
+pub view SightingSource(is_officer: Bool, edit minutes_ago: Text, edit for_id: Text) {
+  <div class="fields">
+    <MinutesAgoField typed={edit @minutes_ago}/>
+    if is_officer {
+      <CrewChoice label="Radioed in by" blank="Myself" chosen={edit @for_id}/>
+    }
+  </div>
+}
+
 pub view RadioNote(line: Line) {
-  if line.seen_at is some(at) and at < line.at {
-    <p class="radio-note">"Seen {locale.date_time(at)}"</p>
+  seen = if line.seen_at is some(at) and at < line.at { some(locale.date_time(at)) } else { none }
+
+  match (line.acted_for, seen) {
+    (some(name), some(time)) => <p class="radio-note">"For {name}, seen {time}"</p>
+    (some(name), none) => <p class="radio-note">"For {name}"</p>
+    (none, some(time)) => <p class="radio-note">"Seen {time}"</p>
+    (none, none) => {}
   }
 }

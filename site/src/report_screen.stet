@@ -1,20 +1,23 @@
 // Reporting a leak or a crack.
 import ../../share/span { Meter, range_text }
 import ../../share/trouble { Kind, Severity }
+import ../../src/account
 import ../../src/sections
 import ../../src/sightings
 import ../../src/spot_board { SpotView }
 import ./layout { NumberField, Shell }
-import ./radio { MinutesAgoField }
+import ./radio { SightingSource }
 import ./sighting_fields { NoteField, SeverityChoice, show_filed }
 import ./spot_parts { spot_title }
 
 view ReportScreen() at "/report" in Shell {
   live listed = await Server.sections.list()
+  live me = await Server.account.me()
   var position: Meter? = none
   var kind = Kind.leak
   var severity: Severity? = none
   var minutes_ago = ""
+  var for_id = ""
   live section = @listed.first_where(
     it => @position is some(meter) and it.details.from <= meter <= it.details.to
   )
@@ -46,7 +49,11 @@ view ReportScreen() at "/report" in Shell {
       }
     </fieldset>
     <SeverityChoice legend="How bad is it?" kinds={[@kind]} chosen={edit @severity}/>
-    <div class="fields"><MinutesAgoField typed={edit @minutes_ago}/></div>
+    <SightingSource
+      is_officer={@me.is_officer}
+      minutes_ago={edit @minutes_ago}
+      for_id={edit @for_id}
+    />
     <NoteField placeholder="Which side of the dike? How large?"/>
     <footer><button class="primary">"Send report"</button></footer>
   </form>

@@ -3,16 +3,18 @@ import calls
 import icons { Icon }
 import locale
 import ../../share/trouble { Outcome, Severity }
+import ../../src/account
 import ../../src/follow_up { SeenSpot }
 import ../../src/spot_board { SpotView }
 import ./history { History }
 import ./layout { FormButtons, FormDialog, Shell }
-import ./radio { MinutesAgoField }
+import ./radio { SightingSource }
 import ./sighting_fields { NoteField, SeverityChoice, show_filed, show_saved }
 import ./spot_parts { SpotBadges, due_text, spot_place, spot_title }
 
 view SpotScreen(number: Int) at "/spots/{number}" in Shell {
   live detail = await Server.spot_board.one(number)
+  live me = await Server.account.me()
   live spot = @detail.spot
   var is_begun = false  // A recheck that has been begun stays if the spot is closed.
 
@@ -29,7 +31,13 @@ view SpotScreen(number: Int) at "/spots/{number}" in Shell {
     if @spot.outcome is none or @is_begun {
       <section>
         <h2>"Recheck"</h2>
-        <RecheckForm key={number} spot={@spot} seen={@detail.seen} is_begun={edit @is_begun}/>
+        <RecheckForm
+          key={number}
+          spot={@spot}
+          seen={@detail.seen}
+          is_officer={@me.is_officer}
+          is_begun={edit @is_begun}
+        />
       </section>
     }
     <section>
@@ -53,11 +61,12 @@ view DueNotice(spot: SpotView) {
   }
 }
 
-view RecheckForm(spot: SpotView, seen: SeenSpot, edit is_begun: Bool) {
+view RecheckForm(spot: SpotView, seen: SeenSpot, is_officer: Bool, edit is_begun: Bool) {
   live decision = calls.deciding_on(seen)
   var found: Severity? = none
   var note = ""
   var minutes_ago = ""
+  var for_id = ""
   live is_closed = spot.outcome is not none
   live is_worse = @found is some(severity) and severity.is_worse_than(spot.severity)
 
@@ -87,6 +96,7 @@ view RecheckForm(spot: SpotView, seen: SeenSpot, edit is_begun: Bool) {
       @found = none
       @note = ""
       @minutes_ago = ""
+      @for_id = ""
       @is_begun = false
       match rechecked {
         :reported(filed) => show_filed(filed)
@@ -110,7 +120,7 @@ view RecheckForm(spot: SpotView, seen: SeenSpot, edit is_begun: Bool) {
         "Finding it worse never puts off a recheck. The clock restarts once a later look finds it no worse."
       </p>
     }
-    <div class="fields"><MinutesAgoField typed={edit @minutes_ago}/></div>
+    <SightingSource is_officer={is_officer} minutes_ago={edit @minutes_ago} for_id={edit @for_id}/>
     <NoteField placeholder="What has changed?" value={edit @note}/>
     <footer><button class="primary">"Record recheck"</button></footer>
   </form>

@@ -1,0 +1,156 @@
+// What an officer does for someone else.
+import test_tabs { BrowserTab, css }
+import server/scenarios { wait }
+import ./account { joined }
+import ./crew { Crew, clock_time, gather_crew, report_leak }
+import ./follow_up { as_now }
+import ./logbook
+import ./main { play }
+import ./names { renaming }
+import ./people
+import ./sightings
+
+with scenarios, test_tabs
+
+// The latest entry, as in "Duty officer for bo: Claimed Mill".
+fn Crew.last_logged(self) -> Text {
+  line = copy @officer.send(Server.logbook.latest()).lines[0]
+  "{line.author} for {line.acted_for else "nobody else"}: {line.text}"
+}
+
+// Returns the id of Cy, who hasn't accepted yet.
+fn Crew.invite_cy(self) -> Text {
+  @officer.send(Server.people.invite("Cy", "cy@example.com", :volunteer))
+  @id("cy")
+}
+
+// ## Reports and rechecks
+
+test "an officer reports for Bo, and the log names both as they were called then" {
+  play(() => {
+    crew = gather_crew()
+    wait(1h)
+    tab = crew.officer.open_tab("/report")
+    tab.type("Position on the dike", "500")
+    tab.click("Critical")
+    tab.type("Minutes ago", "30")
+    tab.type("Radioed in by", "bo")
+    tab.click("Send report")
+    expect crew.spots().map(it => (clock_time(it.due), it.is_overdue)) == [("09:50", true)]
+
+    _ = crew.bo.send(renaming(crew.bo, "Boris"))
+    wait(2s)
+    note = "For bo, seen Mar 1, 2027, 9:30 AM"
+    expect tab.texts(css(".history small")) == ["Duty officer, Mar 1, 2027, 10:00 AM"]
+    expect tab.texts(css(".radio-note")) == [note]
+    [saved, who, _, _, _, _, _, seen, whom] = crew.downloaded()[4] else panic("nine columns")
+    expect (saved[11..16], who, seen[11..16], whom) == ("10:00", "Duty officer", "09:30", "bo")
+
+    if each(true, false) { tab.back() } else { tab.click("Report") }
+    expect (tab.value("Minutes ago"), tab.value("Radioed in by")) == ("", "")
+    tab.click("Log")
+    tab.type("Search", "bo leak")
+    expect tab.texts(css(".radio-note")) == [note]
+  })
+}
+
+test "only an officer acts for someone else, who has to be in the crew and not disabled" {
+  set_time_limit(2m)
+  play(() => {
+    (crew, _) = (gather_crew(), joined("mal"))
+    _ = report_leak(crew.ann, 500, :minor)
+    if each(true, false) {
+      crew.officer.send(Server.follow_up.close(as_now(crew, 1), :fixed, ""))
+    }
+
+    (bo, cy) = (crew.id("bo"), crew.invite_cy())
+    crew.officer.send(Server.people.set_disabled(cy, true))
+    before = crew.last_logged()
+    for (sender, id, reason) in [
+      (copy crew.ann, bo, "Only a duty officer can act for someone else."),
+      (copy crew.officer, crew.id("mal"), "That person isn't in the crew, or has been disabled."),
+      (copy crew.officer, cy, "That person isn't in the crew, or has been disabled."),
+      (copy crew.officer, "nobody", "That person isn't in the crew, or has been disabled."),
+    ] {
+      seen = as_now(crew, 1)
+      expect sender.send(Server.sightings.report(500, :leak, :critical, "", for_id: id)) fails e
+        and e.message == reason
+      expect sender.send(Server.follow_up.recheck(seen, :critical, "", for_id: id)) fails e
+        and e.message == reason
+      expect sender.send(
+        Server.follow_up.recheck_at_once(seen.value, :critical, "", for_id: id)
+      ) fails e and e.message == reason
+    }
+
+    expect crew.last_logged() == before
+    expect crew.officer.send(Server.people.others_in_crew()).map(it => it.name) == ["ann", "bo"]
+  })
+}
+
+test "an officer can act for someone who is only invited, and what's for oneself is one's own" {
+  play(() => {
+    crew = gather_crew()
+    _ = crew.officer.send(Server.sightings.report(5, :leak, :minor, "", for_id: crew.invite_cy()))
+    expect crew.last_logged() == "Duty officer for Cy: Reported a leak at 5 m"
+    _ = crew.officer.send(Server.sightings.report(6, :leak, :minor, "", for_id: crew.id("admin")))
+    expect crew.last_logged() == "Duty officer for nobody else: Reported a leak at 6 m"
+    expect crew.downloaded()[5..].map(row => row[8]) == ["Cy", ""]
+    expect not crew.ann.open_tab(each("/report", "/spots/1")).is_visible("Radioed in by")
+  })
+}
+
+fn fill_in_recheck(crew: Crew) -> BrowserTab {
+  _ = report_leak(crew.ann, 500, :serious, minutes_ago: 30)
+  tab = crew.officer.open_tab("/spots/1")
+  tab.click("Minor")
+  tab.type("Minutes ago", "10")
+  tab.type("Radioed in by", "bo")
+  tab
+}
+
+test "after a recheck for Bo, even one that outlasted a reload, the next is the officer's own" {
+  play(() => {
+    crew = gather_crew()
+    tab = fill_in_recheck(crew)
+    absence = each("none", "reload", "back")
+    if absence == "reload" { tab.reload() }
+    if absence == "back" {
+      tab.click("Dike")
+      tab.back()
+    }
+
+    wait(2s)
+    tab.click("Record recheck")
+    expect crew.last_logged() == "Duty officer for bo: Rechecked it, and found it milder"
+    wait(2s)
+    tab.click("Minor")
+    tab.click("Record recheck")
+    expect crew.last_logged() == "Duty officer for nobody else: Rechecked it, and found it no worse"
+    expect tab.texts(css(".radio-note"))
+      == ["For bo, seen Mar 1, 2027, 8:50 AM", "Seen Mar 1, 2027, 8:30 AM"]
+  })
+}
+
+test "a recheck that becomes a report is still for Bo" {
+  play(() => {
+    crew = gather_crew()
+    tab = fill_in_recheck(crew)
+    crew.officer.send(Server.follow_up.close(as_now(crew, 1), :fixed, ""))
+    wait(each(0s, 5s))
+    tab.click("Record recheck")
+    expect crew.last_logged() == "Duty officer for bo: Reported a leak at 500 m"
+    expect tab.texts(css(".radio-note")) == ["For bo, seen Mar 1, 2027, 8:50 AM"]
+  })
+}
+
+test "a recheck for someone who is disabled meanwhile is refused, and isn't saved as one's own" {
+  play(() => {
+    crew = gather_crew()
+    tab = fill_in_recheck(crew)
+    crew.officer.send(Server.people.set_disabled(crew.id("bo"), true))
+    wait(5s)
+    tab.click("Record recheck")
+    expect tab.is_visible("That person isn't in the crew, or has been disabled.")
+    expect crew.last_logged() == "Duty officer for nobody else: Disabled bo"
+  })
+}
