@@ -35,8 +35,8 @@
 .spots .due { flex: none; color: var(--muted-foreground); font-size: .9rem; text-align: end }
 .spots .overdue { background: color-mix(in srgb, var(--destructive) 8%, transparent) }
 .spots .overdue .due { color: var(--destructive); font-weight: 650 }
-.list > .section-row { display: grid; align-items: center; grid-template-columns: 1fr 13.5rem 5rem; gap: .5rem 1rem }
-.hold-button { justify-self: end }
+.list > .section-row { display: grid; align-items: center; grid-template-columns: 1fr 13.5rem auto; gap: .5rem 1rem }
+.hold-buttons { display: flex; justify-self: end; gap: .25rem }
 .mini-band { position: relative; height: .45rem; margin-block: .3rem; overflow: hidden; border-radius: 3px }
 .holder { display: flex; align-self: center; align-items: center; gap: .5rem }
 .holder > div { display: grid; line-height: 1.3 }

@@ -4,12 +4,15 @@ import server/two_worlds
 import ../share/plan { Plan, Rechecks }
 import ./account { joined, signed_in }
 import ./crew { Crew, gather_crew, report_leak }
+import ./follow_up
 import ./main { play }
 import ./names { renaming }
 import ./people { invited }
 import ./profile { Profile }
 import ./sections { Details }
 import ./patrol
+import ./sightings
+import ./spot_board
 import ./walks
 import ./photos { adding_photo }
 import ./planning
@@ -99,9 +102,13 @@ fn giving_phone(phone: Phone) -> calls.ExportCall<Profile> {
 }
 
 // These calls need arguments that agree with each other, which a test can't make up by itself.
-fn use_the_dike(holder: TestClient, section: Str, from: Int) {
-  holder.send(Server.walks.record(section, from, from + 100))
-  holder.send(adding_photo(report_leak(holder, from + 50, :minor).number))
+fn use_the_dike(sender: TestClient, section: Str, from: Int, for_id: Text? = none) {
+  if for_id is none { sender.send(Server.walks.record(section, from, from + 100)) }
+  number = sender.send(Server.sightings.report(from + 50, :leak, :minor, "", for_id: for_id)).number
+  sender.send(adding_photo(number))
+  seen = sender.send(Server.spot_board.one(number)).seen
+  _ = sender.send(Server.follow_up.recheck(calls.Seen.of(seen), :minor, "", for_id: for_id))
+  _ = sender.send(Server.follow_up.recheck_at_once(seen, :serious, "", for_id: for_id))
 }
 
 // These list what a role may use after `except`, so that a route that's added later is refused too.
@@ -111,19 +118,22 @@ const not_for_newcomers = """
 
 const not_for_volunteers = """
   /_calls/people/* /_calls/sections/* /_calls/planning/* /_calls/follow_up/*
+  /_calls/patrol/give
   except /_calls/sections/list /_calls/planning/duty_phone /_calls/follow_up/recheck
   /_calls/follow_up/recheck_at_once
   """
 
 // This is called for each of two users, on one server.
 fn set_up_users(name: Str) -> Customer {
-  (officer, (volunteer, _)) = (signed_in("admin"), invited(name))
+  (officer, (volunteer, volunteer_id)) = (signed_in("admin"), invited(name))
   (newcomer, signed_out) = (joined("new-{name}"), joined("old-{name}"))
   expect signed_out.post("/_calls/sign_out", "").status() == 204
   from = if name == access_test.names[0] { 0 } else { 1_000 }
   section = officer.send(Server.sections.add(Details { name, from, to: from + 1_000 }))
+  officer.send(Server.patrol.give(section, volunteer_id))
   volunteer.send(Server.patrol.claim_section(section))
   use_the_dike(volunteer, section, from)
+  use_the_dike(officer, section, from, for_id: volunteer_id)
   usual = officer.send(Server.planning.current())
   changed = Plan { ..usual, rechecks: Rechecks { minor: usual.rechecks.minor + 1 } }
   _ = officer.send(Server.planning.update(calls.Edit.of(usual, changed)))

@@ -1,4 +1,6 @@
 // What an officer does for someone else.
+import calls
+import tasks
 import test_tabs { BrowserTab, css }
 import server/scenarios { wait }
 import ./account { joined }
@@ -7,6 +9,7 @@ import ./follow_up { as_now }
 import ./logbook
 import ./main { play }
 import ./names { renaming }
+import ./patrol
 import ./people
 import ./sightings
 
@@ -152,5 +155,84 @@ test "a recheck for someone who is disabled meanwhile is refused, and isn't save
     tab.click("Record recheck")
     expect tab.is_visible("That person isn't in the crew, or has been disabled.")
     expect crew.last_logged() == "Duty officer for nobody else: Disabled bo"
+  })
+}
+
+// ## Sections
+
+test "an officer gives Bo a free section, but nobody gives a held one, and Ann gives none" {
+  play(() => {
+    crew = gather_crew()
+    tab = crew.officer.open_tab(each("/", "/sections/{crew.mill}"))
+    tab.click("Give Mill")
+    tab.type("Who will patrol it?", "bo")
+    tab.click("Give it")
+    expect tab.texts(css(".holder-name"))[0] == "bo" and not tab.is_visible("Give Mill")
+    expect crew.last_logged() == "Duty officer for bo: Gave Mill to bo"
+    expect crew.bo.open_tab("/").is_visible("Record a walk in Mill")
+
+    for name in ["ann", "bo"] {
+      expect crew.officer.send(Server.patrol.give(crew.mill, crew.id(name))) fails e
+        and e.message == "bo already holds Mill."
+      expect crew.ann.send(Server.patrol.give(crew.sluice, crew.id(name))) fails e
+        and e.message == "Only a duty officer can give someone a section."
+    }
+
+    expect not crew.ann.open_tab("/").is_visible("Give Sluice")
+  })
+}
+
+test "an officer who is giving a section is told if it's claimed meanwhile" {
+  play(() => {
+    crew = gather_crew()
+    tab = crew.officer.open_tab("/")
+    tab.click("Give Mill")
+    tab.type("Who will patrol it?", "bo")
+    crew.ann.send(Server.patrol.claim_section(crew.mill))
+    wait(5s)
+    tab.click("Give it")
+    expect tab.is_visible("ann already holds Mill.")
+  })
+}
+
+// Each way in which someone who is only invited can leave the crew.
+fn leaving(id: Str) -> calls.ExportCall<()> {
+  each(
+    Server.people.withdraw(id),
+    Server.people.invite("Cy", "cy@example.com", :newcomer),
+    Server.people.set_role(id, :newcomer),
+    Server.people.set_disabled(id, true),
+  )
+}
+
+test "someone who is only invited loses the section that they were given if they leave the crew" {
+  play(() => {
+    crew = gather_crew()
+    cy = crew.invite_cy()
+    crew.officer.send(Server.patrol.give(crew.mill, cy))
+    crew.officer.send(Server.people.invite("Cy", "cy@example.com", :volunteer))
+    expect crew.section(crew.mill).holder?.name == "Cy"
+    crew.officer.send(leaving(cy))
+    expect crew.section(crew.mill).holder is none
+    expect crew.officer.send(Server.logbook.latest()).lines[1].text == "Released Mill from Cy"
+    expect crew.officer.send(Server.patrol.give(crew.mill, cy)) fails e and e.kind is :invalid
+  })
+}
+
+test "a section that's given as its person leaves, or as it's claimed, ends up with the claimer or free" {
+  set_time_limit(2m)
+  play(() => {
+    crew = gather_crew()
+    cy = crew.invite_cy()
+    racing = [
+      crew.officer.new_call(leaving(cy)),
+      crew.officer.new_call(Server.patrol.give(crew.mill, cy)),
+      crew.ann.new_call(Server.patrol.claim_section(crew.mill)),
+    ]
+
+    statuses = simulate(only: [], () => tasks.map_index(3, i => racing[i].send().status()))
+    expect statuses[0] == 200 and statuses.all(status => status < 500)
+    expect crew.section(crew.mill).holder?.name
+      == if statuses[2] == 200 { some("ann") } else { none }
   })
 }

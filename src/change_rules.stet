@@ -34,8 +34,9 @@ pub fn setup_is_by_officer(before: State, after: State, tx: Tx) -> Bool {
 }
 
 pub fn holds_are_fair(before: State, after: State, tx: Tx) -> Bool {
-  after.sections.all_changes(before.sections, (_, was, now) => match (was?.hold, now?.hold) {
-    (none, some(claimed)) => claimed.volunteer_id == tx.user_id and is_crew(tx.role)
+  after.sections.all_changes(before.sections, (id, was, now) => match (was?.hold, now?.hold) {
+    (none, some(claimed)) => is_crew(tx.role)
+      and is_own_or_logged_for(before, after, tx, claimed.volunteer_id, :claimed(id))
     (some(released), none) => released.volunteer_id == tx.user_id or is_officer(tx.role)
     (old_hold, new_hold) => old_hold == new_hold
   })
@@ -241,6 +242,14 @@ pub spec fn times_logged(before: State, after: State, deed: Deed, spot_number: I
 
 fn count_of(entry: Entry, deed: Deed, spot_number: Int?) -> Int {
   if entry.deed == deed and entry.spot_number == spot_number { 1 } else { 0 }
+}
+
+// Only an officer can add an entry for someone else, by `acting_is_by_officer`.
+fn is_own_or_logged_for(before: State, after: State, tx: Tx, person_id: Str, deed: Deed) -> Bool {
+  person_id == tx.user_id
+    or after.log.total_change(before.log, entry => {
+      if entry.deed == deed and entry.acted_for?.id == person_id { 1 } else { 0 }
+    }) > 0
 }
 
 fn logs_report(before: State, after: State, number: Int) -> Bool {

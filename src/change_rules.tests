@@ -157,12 +157,21 @@ test "only an officer changes the plan or the sections" {
   expect ann.tries(:removed_section("mill"), db => db.sections.remove("mill")) == rule
 }
 
-test "a section is claimed for oneself, and is never taken over" {
-  rule = "a section is claimed for oneself, and is never taken over"
+fn Person.gives(self, section_id: Str, role: Role = :volunteer) -> Text {
+  @tries_for(role, (db, tx, id) => {
+    set_hold(edit db, section_id, hold_by(id))
+    db.add_to_log(edit tx, :claimed(section_id), "Did it", for_id: Text(id))
+  })
+}
+
+test "a section is claimed for oneself or given by an officer, and is never taken over" {
+  rule = "a section is claimed for oneself or given by an officer, and is never taken over"
   expect bo.tries(:claimed("weir"), db => set_hold(edit db, "weir", hold_by("bo"))) == allowed
   expect newcomer.tries(:claimed("weir"), db => set_hold(edit db, "weir", hold_by("nia"))) == rule
   expect officer.tries(:claimed("weir"), db => set_hold(edit db, "weir", hold_by("bo"))) == rule
   expect officer.tries(:claimed("mill"), db => set_hold(edit db, "mill", hold_by("olga"))) == rule
+  expect officer.gives("weir") == allowed
+  expect officer.gives("mill") == rule
 
   expect ann.tries(:released("mill"), db => set_hold(edit db, "mill", none)) == allowed
   expect officer.tries(:released("mill"), db => set_hold(edit db, "mill", none)) == allowed
@@ -367,6 +376,8 @@ test "only an officer acts for someone else, and the log names both" {
   expect officer.logs_for(:newcomer) == rule
   expect officer.logs_for(:volunteer, name: "Bo") == rule
   expect officer.logs_for(:volunteer, author: "Bo") == rule
+  expect ann.gives("weir") == rule
+  expect officer.gives("weir", role: :newcomer) == rule
 }
 
 // The tests above have these same changes allowed, when they log the right deed.

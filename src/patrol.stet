@@ -1,4 +1,4 @@
-// Claiming a section, and giving it back.
+// Claiming a section or being given one, and giving it back.
 import calls { Seen }
 import server/backend { Tx, User }
 import ./access
@@ -29,8 +29,36 @@ export mutation claim_section(user: User, edit db: State, edit tx: Tx, id: Text)
     fail calls.invalid("{holder} has already claimed {section.name}.")
   }
 
-  db.sections.put(id, Section { ..section, hold: Hold { volunteer_id: user.id, since: tx.now } })
-  db.add_to_log(edit tx, :claimed(id), "Claimed {section.name}")
+  begin_hold(edit db, edit tx, id, section, user.id)
+}
+
+export mutation give(user: User, edit db: State, edit tx: Tx, id: Text, for_id: Text) {
+  claim succeeds
+    == (roles.is_officer(user.role)
+      and access.may_act_for(user, old tx, for_id)
+      and old db.sections.row(id) is some(was)
+      and was.hold is none)
+  claim if succeeds { db.sections.row(id)?.hold?.volunteer_id == for_id }
+
+  access.check_is_officer(user, "give someone a section")
+  access.check_may_act_for(user, tx, for_id)
+  section = access.section(db, user, id)
+  if section.hold is some(hold) {
+    fail calls.invalid("{account.name_of(db, hold.volunteer_id)} already holds {section.name}.")
+  }
+
+  begin_hold(edit db, edit tx, id, section, for_id)
+}
+
+fn begin_hold(edit db: State, edit tx: Tx, id: Str, section: Section, volunteer_id: Text) {
+  db.sections.put(id, Section { ..section, hold: Hold { volunteer_id, since: tx.now } })
+  text: Text = if volunteer_id == tx.user_id {
+    "Claimed {section.name}"
+  } else {
+    "Gave {section.name} to {account.name_of(db, volunteer_id)}"
+  }
+
+  db.add_to_log(edit tx, :claimed(id), text, for_id: volunteer_id)
 }
 
 export mutation release(user: User, edit db: State, edit tx: Tx, seen: Seen<SeenHold>) {

@@ -87,6 +87,7 @@ Invitation is backend.Change {
   fn save(self, staff: Staff, edit db: State, edit tx: Tx) {
     member = password_reset.invite(edit tx, @email, members.as_staff(staff), database)
     members.set_role(edit tx, member.id, @role.rank(), members.as_staff(staff), database)
+    if @role is :newcomer { patrol.release_all_of(edit db, edit tx, member.id) }
     if db.names.has(member.id) {
       // They've been invited before. If that was as a newcomer, even the same name may be taken.
       if not roles.is_crew(member.role) { names.check_is_free(db, tx, member.id, @name) }
@@ -103,6 +104,7 @@ Invitation is backend.Change {
 // Removes someone who hasn't accepted, which ends their link and frees their address.
 export mutation withdraw(staff: Staff, edit db: State, edit tx: Tx, id: Text) {
   members.withdraw_invitation(edit tx, id, members.as_staff(staff), database)
+  patrol.release_all_of(edit db, edit tx, id)
   db.add_to_log(edit tx, :withdrew(id), "Withdrew the invitation of {account.name_of(db, id)}")
   db.names.remove(id)
 }

@@ -107,7 +107,7 @@ pub State is saved_state.Stored {
     proved require kept_setup
 
     kept_holds = tx.keeps_rule(
-      "a section is claimed for oneself, and is never taken over",
+      "a section is claimed for oneself or given by an officer, and is never taken over",
       change_rules.holds_are_fair(before, after, tx),
     )
     proved require kept_holds

@@ -5,7 +5,7 @@ import ../../share/span { meters }
 import ../../src/account
 import ../../src/board { Dike, SectionView }
 import ../../src/people
-import ./holding { HoldButton, HolderLine }
+import ./holding { HoldButtons, HolderLine }
 import ./layout { Shell }
 import ./spot_parts { SpotList, minutes_text }
 import ./strip { Stretches, Strip }
@@ -51,7 +51,9 @@ view DikeScreen() at "/" in Shell {
       <section>
         <h2>"Sections"</h2>
         <ul class="list">
-          for section in @dike.sections { <SectionRow section={section}/> }
+          for section in @dike.sections {
+            <SectionRow section={section} is_officer={@me.is_officer}/>
+          }
         </ul>
       </section>
     }
@@ -130,7 +132,7 @@ view Figures(dike: Dike) {
   </dl>
 }
 
-view SectionRow(section: SectionView) {
+view SectionRow(section: SectionView, is_officer: Bool) {
   <li class="section-row">
     <div>
       <a class="row-title" href="/sections/{section.id}">{section.name}</a>
@@ -140,6 +142,6 @@ view SectionRow(section: SectionView) {
       <small>"{section.span.text()} · {unseen_text(section)}"</small>
     </div>
     <HolderLine holder={section.holder}/>
-    <div class="hold-button"><HoldButton section={section}/></div>
+    <div class="hold-buttons"><HoldButtons section={section} is_officer={is_officer}/></div>
   </li>
 }

@@ -1,4 +1,4 @@
-// Who holds a section, and the buttons that claim and release it.
+// Who holds a section, and the buttons that claim, give and release it.
 import avatar { Avatar }
 import calls
 import icons { Icon }
@@ -6,6 +6,8 @@ import widgets/dialog
 import widgets/relative_time { RelativeTime }
 import ../../src/board { Holder, SectionView }
 import ../../src/patrol
+import ./layout { FormButtons, FormDialog }
+import ./radio { CrewChoice }
 
 pub view HolderLine(holder: Holder?) {
   <div class="holder">
@@ -33,12 +35,19 @@ pub view HolderLine(holder: Holder?) {
   </div>
 }
 
-pub view HoldButton(section: SectionView) {
+pub view HoldButtons(section: SectionView, is_officer: Bool) {
+  var is_giving = false
+
   if section.holder is some(holder) {
     if holder.may_release {
       <ReleaseButton section_name={section.name} holder={holder}/>
     }
   } else {
+    if is_officer {
+      <button class="ghost" aria-label="Give {section.name}" on.click={@is_giving = true}>
+        "Give"
+      </button>
+    }
     <button
       aria-label="Claim {section.name}"
       on.click={await Server.patrol.claim_section(section.id)}
@@ -46,6 +55,31 @@ pub view HoldButton(section: SectionView) {
       "Claim"
     </button>
   }
+  if @is_giving {
+    <GiveDialog section={section} on.close={@is_giving = false}/>
+  }
+}
+
+view GiveDialog(section: SectionView, on.close) {
+  var for_id = ""
+
+  <FormDialog title="Give {section.name} to someone" on.close={on.close()}>
+    <form
+      key={section.id}
+      on.submit={
+        await Server.patrol.give(section.id, form)
+        on.close()
+      }
+    >
+      <CrewChoice
+        label="Who will patrol it?"
+        blank="Choose someone"
+        chosen={edit @for_id}
+        required
+      />
+      <FormButtons submit="Give it" on.cancel={on.close()}/>
+    </form>
+  </FormDialog>
 }
 
 view ReleaseButton(section_name: Str, holder: Holder) {

@@ -3,10 +3,11 @@ import widgets/dialog
 import widgets/relative_time { RelativeTime }
 import widgets/toasts
 import ../../share/span { Meter, meters }
+import ../../src/account
 import ../../src/board { SectionView, WalkView }
 import ../../src/coverage { Stretch }
 import ../../src/walks
-import ./holding { HoldButton, HolderLine }
+import ./holding { HoldButtons, HolderLine }
 import ./layout { NumberField, Shell }
 import ./radio { MinutesAgoField }
 import ./spot_parts { SpotList }
@@ -14,12 +15,16 @@ import ./strip { Strip }
 
 view SectionScreen(id: Text) at "/sections/{id}" in Shell {
   live detail = await Server.board.section(id)
+  live me = await Server.account.me()
   live section = @detail.section
 
   <title>{@section.name}</title>
   <header>
     <hgroup><h1>{@section.name}</h1><p>{@section.span.text()}</p></hgroup>
-    <div class="row"><HolderLine holder={@section.holder}/><HoldButton section={@section}/></div>
+    <div class="row">
+      <HolderLine holder={@section.holder}/>
+      <HoldButtons section={@section} is_officer={@me.is_officer}/>
+    </div>
   </header>
   <Strip sections={[@section]} spots={@detail.spots}/>
   <dl class="stats three">
