@@ -6,6 +6,7 @@ import server/backend_uploads { SavedFile }
 import server/private_rows
 import ../share/phone { Phone }
 import ../share/plan { Plan }
+import ./account
 import ./records { Entry, Hold, Section, Walk }
 import ./roles
 import ./spot { Spot }
@@ -75,13 +76,14 @@ pub fn sections(db: State, user: User) -> List<(Text, Section)> {
   db.sections.all().to_list().sorted_by(((_, section)) => section.span.from)
 }
 
-pub fn held_section(db: State, user: User, id: Str) -> Section {
+pub fn held_section(db: State, user: User, id: Str, walker_id: Str) -> Section {
   found = section(db, user, id)
-  if not found.is_held_by(user.id) {
+  if found.is_held_by(walker_id) { return found }
+  if walker_id == user.id {
     fail calls.forbidden("Claim {found.name} before you record a walk in it.")
   }
 
-  found
+  fail calls.invalid("{account.name_of(db, walker_id)} no longer holds {found.name}.")
 }
 
 pub fn may_release(user: User, hold: Hold) -> Bool {

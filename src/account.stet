@@ -9,7 +9,8 @@ import ./state { database, State }
 
 pub type UserName = records.UserName
 
-pub fn name_of(db: State, user_id: Str) -> Text { db.names.get(user_id) else "" }
+// Only withdrawing an invitation removes a name, and an officer may have recorded walks for them.
+pub fn name_of(db: State, user_id: Str) -> Text { db.names.get(user_id) else "a withdrawn invitee" }
 
 pub data Me { name: Text, role: Role, is_officer: Bool }
 

@@ -1,9 +1,10 @@
 // What an officer does for someone else.
-import calls
+import calls { Seen }
 import tasks
 import test_tabs { BrowserTab, css }
 import server/scenarios { wait }
 import ./account { joined }
+import ./board
 import ./crew { Crew, clock_time, gather_crew, report_leak }
 import ./follow_up { as_now }
 import ./logbook
@@ -12,6 +13,7 @@ import ./names { renaming }
 import ./patrol
 import ./people
 import ./sightings
+import ./walks
 
 with scenarios, test_tabs
 
@@ -234,5 +236,95 @@ test "a section that's given as its person leaves, or as it's claimed, ends up w
     expect statuses[0] == 200 and statuses.all(status => status < 500)
     expect crew.section(crew.mill).holder?.name
       == if statuses[2] == 200 { some("ann") } else { none }
+  })
+}
+
+// ## Walks
+
+fn Crew.release_mill(self) {
+  @officer.send(
+    Server.patrol.release(Seen.of(@section(@mill).holder?.hold else panic("it's held")))
+  )
+}
+
+fn Crew.walkers(self) -> List<Text> {
+  @officer.send(Server.board.section(@mill)).walks.map(it => it.walker)
+}
+
+fn fill_in_walk_for_bo(crew: Crew) -> BrowserTab {
+  crew.officer.send(Server.patrol.give(crew.mill, crew.id("bo")))
+  tab = crew.officer.open_tab("/sections/{crew.mill}")
+  expect tab.is_visible("bo's walk")
+  tab.type("From", "0")
+  tab.type("To", "500")
+  tab
+}
+
+test "a walk that an officer records for Bo is Bo's, and he can take it back but Ann can't" {
+  play(() => {
+    crew = gather_crew()
+    tab = fill_in_walk_for_bo(crew)
+    if each(false, true) { tab.reload() }
+    tab.click("Record walk")
+    expect tab.is_visible("bo's walk is recorded.")
+      and tab.texts(css(".walks small")) == ["bo, now"]
+    expect crew.last_logged() == "Duty officer for bo: Walked 0–500 m of Mill"
+
+    expect crew.ann.send(Server.walks.record(crew.mill, 0, 500, for_id: crew.id("bo"))) fails e
+      and e.message == "Only a duty officer can act for someone else."
+    [walk] = crew.ann.send(Server.board.section(crew.mill)).walks else panic("one walk")
+    expect crew.ann.send(Server.walks.take_back(walk.id)) fails e and e.kind is :forbidden
+    crew.bo.send(Server.walks.take_back(walk.id))
+    expect crew.walkers().is_empty()
+  })
+}
+
+test "a walk that's being filled in for Bo is refused once Ann holds his section" {
+  play(() => {
+    crew = gather_crew()
+    tab = fill_in_walk_for_bo(crew)
+    pause = each(0s, 5s)
+    crew.release_mill()
+    wait(pause)
+    crew.ann.send(Server.patrol.claim_section(crew.mill))
+    wait(pause)
+    tab.type("To", "600")
+    for _ in 0..2 {
+      tab.click("Record walk")
+      expect tab.is_visible("bo no longer holds Mill.") and crew.walkers().is_empty()
+      wait(2s)
+    }
+
+    tab.click("Start over")
+    expect tab.is_visible("ann's walk") and tab.value("To") == ""
+    tab.click("Whole section")
+    tab.click("Record walk")
+    expect crew.walkers() == ["ann"]
+  })
+}
+
+test "a reload doesn't turn a walk for Bo into one for the next holder" {
+  play(() => {
+    crew = gather_crew()
+    tab = fill_in_walk_for_bo(crew)
+    crew.release_mill()
+    crew.ann.send(Server.patrol.claim_section(crew.mill))
+    wait(each(0s, 5s))
+    tab.reload()
+    wait(2s)
+    tab.click("Record walk")
+    expect crew.walkers().is_empty()
+  })
+}
+
+test "a walk outlasts its walker's invitation" {
+  play(() => {
+    crew = gather_crew()
+    cy = crew.invite_cy()
+    crew.officer.send(Server.patrol.give(crew.mill, cy))
+    crew.officer.send(Server.walks.record(crew.mill, 0, 500, for_id: cy))
+    crew.officer.send(Server.people.withdraw(cy))
+    expect crew.walkers() == ["a withdrawn invitee"]
+    expect crew.downloaded()[6][8] == "Cy"
   })
 }

@@ -43,8 +43,8 @@ pub fn holds_are_fair(before: State, after: State, tx: Tx) -> Bool {
 }
 
 pub fn walks_are_by_holder(before: State, after: State, tx: Tx) -> Bool {
-  after.walks.all_changes(before.walks, (_, was, now) => match (was, now) {
-    (none, some(walk)) => walk.walker_id == tx.user_id
+  after.walks.all_changes(before.walks, (id, was, now) => match (was, now) {
+    (none, some(walk)) => is_own_or_logged_for(before, after, tx, walk.walker_id, :walked(id))
       and tx.now - 12h <= walk.at <= tx.now
       and is_on_own_section(before, walk)
     (some(walk), none) => walk.walker_id == tx.user_id or is_officer(tx.role)

@@ -178,10 +178,24 @@ test "a section is claimed for oneself or given by an officer, and is never take
   expect bo.tries(:released("mill"), db => set_hold(edit db, "mill", none)) == rule
 }
 
-test "only a section's holder records a walk in it" {
-  rule = "only a section's holder records a walk in it"
+fn Person.records_for_cy(self, walk: Walk) -> Text {
+  @tries_for(:volunteer, (db, tx, id) => {
+    db.walks.put("next", Walk { ..walk, walker_id: id })
+    db.add_to_log(edit tx, :walked("next"), "Did it", for_id: Text(id))
+  })
+}
+
+const on_quay = Walk { section_id: "quay", walker_id: "", span: quay, at: now }
+
+test "a walk is its section's holder's, and only they or an officer record it" {
+  rule = "a walk is its section's holder's, and only they or an officer record it"
   expect ann.tries(:walked("next"), db => db.walks.put("next", walk_by("ann"))) == allowed
   expect bo.tries(:walked("next"), db => db.walks.put("next", walk_by(each("ann", "bo")))) == rule
+
+  // An officer has to log whom it's for, and that person has to hold the section.
+  expect officer.records_for_cy(on_quay) == allowed
+  expect officer.records_for_cy(walk_by("ann")) == rule
+  expect officer.tries(:walked("next"), db => db.walks.put("next", walk_by("ann"))) == rule
 
   too_far = Walk { ..walk_by("ann"), span: Span { from: 0, to: 1_001 } }
   postdated = Walk { ..walk_by("ann"), at: now + 1h }
@@ -351,12 +365,15 @@ test "the log is only added to, in one's own name" {
   expect officer.tries(none, db => db.log.remove("first")) == rule
 }
 
-// Like `tries`, for an edit that's given the id of Cy, who has this role. It has to do its own
-// logging.
+const quay = Span { from: 5_000, to: 6_000 }
+
+// Like `tries`, for an edit that does its own logging. It's given the id of Cy, who has this role
+// and holds Quay.
 fn Person.tries_for(self, role: Role, make_edit: fn(edit State, edit saved_state.Tx, Str)) -> Text {
   var before = usual_state(), tx = saved_state.fake_tx(@id, now, @role.rank())
   id = add_member(edit tx, "cy@example.com", role)
   before.names.insert(id, "Cy")
+  before.sections.insert("quay", Section { name: "Quay", span: quay, hold: hold_by(id) })
   var after = copy before
   after.add_to_log(edit tx, :invited(id), "Did it")
   make_edit(edit after, edit tx, id)
@@ -377,6 +394,7 @@ test "only an officer acts for someone else, and the log names both" {
   expect officer.logs_for(:volunteer, name: "Bo") == rule
   expect officer.logs_for(:volunteer, author: "Bo") == rule
   expect ann.gives("weir") == rule
+  expect ann.records_for_cy(on_quay) == rule
   expect officer.gives("weir", role: :newcomer) == rule
 }
 

@@ -113,7 +113,7 @@ pub State is saved_state.Stored {
     proved require kept_holds
 
     kept_walks = tx.keeps_rule(
-      "only a section's holder records a walk in it",
+      "a walk is its section's holder's, and only they or an officer record it",
       change_rules.walks_are_by_holder(before, after, tx),
     )
     proved require kept_walks

@@ -6,10 +6,9 @@ import ../share/span { Meter, Span }
 import ./access
 import ./account
 import ./records { Section, Walk }
-import ./roles
 import ./state { State }
 
-// A walk can go in either direction.
+// A walk can go in either direction. It's the holder's, even if an officer records it for them.
 export mutation record(
   user: User,
   edit db: State,
@@ -18,22 +17,26 @@ export mutation record(
   from: Meter,
   to: Meter,
   minutes_ago: MinutesAgo = 0,
+  for_id: Text? = none,
 ) {
   claim succeeds
-    == (roles.is_crew(user.role)
+    == (access.may_act_for(user, old tx, for_id)
       and old db.sections.row(section_id) is some(held)
-      and held.hold?.volunteer_id == user.id
+      and held.hold?.volunteer_id == (for_id else user.id)
       and held.span.from <= min(from, to) < max(from, to) <= held.span.to)
   claim if succeeds {
     any key, walk in db.walks.contents() {
       old db.walks.row(key) is none
         and db.walks.differs_only_at(old db.walks, key)
         and (walk.span.from, walk.span.to) == (min(from, to), max(from, to))
+        and walk.walker_id == (for_id else user.id)
         and walk.at == tx.now - 1m * minutes_ago
     }
   }
 
-  section = access.held_section(db, user, section_id)
+  access.check_may_act_for(user, tx, for_id)
+  walker_id = for_id else user.id
+  section = access.held_section(db, user, section_id, walker_id)
   check_is_within(section, from, "from")
   check_is_within(section, to, "to")
   if from == to {
@@ -42,15 +45,10 @@ export mutation record(
 
   span = Span { from: min(from, to), to: max(from, to) }
   id = tx.new_id()
-  db.walks.insert(id, Walk {
-    section_id,
-    walker_id: user.id,
-    span,
-    at: seen_time(tx.now, minutes_ago),
-  })
+  db.walks.insert(id, Walk { section_id, walker_id, span, at: seen_time(tx.now, minutes_ago) })
 
   text: Text = "Walked {span.text()} of {section.name}"
-  db.add_to_log(edit tx, :walked(id), text, minutes_ago: minutes_ago)
+  db.add_to_log(edit tx, :walked(id), text, minutes_ago: minutes_ago, for_id: for_id)
 }
 
 fn check_is_within(section: Section, meter: Meter, field: Str) {

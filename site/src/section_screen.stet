@@ -4,7 +4,7 @@ import widgets/relative_time { RelativeTime }
 import widgets/toasts
 import ../../share/span { Meter, meters }
 import ../../src/account
-import ../../src/board { SectionView, WalkView }
+import ../../src/board { Holder, SectionView, WalkView }
 import ../../src/coverage { Stretch }
 import ../../src/walks
 import ./holding { HoldButtons, HolderLine }
@@ -17,6 +17,11 @@ view SectionScreen(id: Text) at "/sections/{id}" in Shell {
   live detail = await Server.board.section(id)
   live me = await Server.account.me()
   live section = @detail.section
+
+  // A walk that an officer has begun to enter stays that person's, even if the section changes
+  // hands.
+  var begun_for: Holder? = none
+  live walker = if @me.is_officer and @begun_for is not none { @begun_for } else { @section.holder }
 
   <title>{@section.name}</title>
   <header>
@@ -35,8 +40,13 @@ view SectionScreen(id: Text) at "/sections/{id}" in Shell {
   <div class="columns halves">
     <section>
       <h2>"Record a walk"</h2>
-      match @section.holder {
-        some(holder) if holder.is_me => <WalkForm section={@section}/>
+      match @walker {
+        some(holder) if holder.is_me or @me.is_officer => <WalkForm
+          key={holder.hold.volunteer_id}
+          section={@section}
+          walker={holder}
+          begun_for={edit @begun_for}
+        />
         some(holder) => <p class="empty">
           "{holder.name} holds this section, and records its walks."
         </p>
@@ -70,20 +80,45 @@ view SectionScreen(id: Text) at "/sections/{id}" in Shell {
 }
 
 // The fields start blank, so that a stray tap can't mark a whole section as seen.
-view WalkForm(section: SectionView) {
+view WalkForm(section: SectionView, walker: Holder, edit begun_for: Holder?) {
   var from: Meter? = none
   var to: Meter? = none
   var minutes_ago = ""
+  live walker_id = walker.hold.volunteer_id
+  live whose = if walker.is_me { "Your" } else { "{walker.name}'s" }
+
+  task follow_entries {
+    restart on @from, @to, @minutes_ago
+
+    is_begun = @from is not none or @to is not none or not @minutes_ago.is_blank()
+    @begun_for = if is_begun { some(walker) } else { none }
+  }
+
+  fn clear() { (@from, @to, @minutes_ago) = (none, none, "") }
 
   <form
-    key={section.id}
+    key={(section.id, @walker_id)}
     on.submit={
       await Server.walks.record(section.id, form)
-      (@from, @to, @minutes_ago) = (none, none, "")
-      toasts.show("Your walk is recorded.", kind: :success)
+      toasts.show("{@whose} walk is recorded.", kind: :success)
+      clear()
     }
   >
-    <p class="muted">"Enter only the meters that you have seen for yourself."</p>
+    <input type="hidden" name="for_id" value={@walker_id}/>
+    if section.holder?.hold.volunteer_id != @walker_id {
+      <p class="alert warning" role="alert">
+        <span>"{@whose} hold on this section has ended, so this walk can't be recorded."</span>
+        <button type="button" class="small" on.click={clear()}>"Start over"</button>
+      </p>
+    } else if walker.is_me {
+      <p class="muted">"Enter only the meters that you have seen for yourself."</p>
+    } else {
+      <p class="muted">
+        "This will be "
+        <strong>"{@whose} walk"</strong>
+        ". Enter only the meters that they have seen."
+      </p>
+    }
     <div class="fields">
       <NumberField label="From" unit="m" name="from" value={edit @from}/>
       <NumberField label="To" unit="m" name="to" value={edit @to}/>
