@@ -45,7 +45,7 @@
   display: flex; flex-wrap: wrap; align-items: center; gap: .5rem .75rem;
   padding: .7rem 1rem; border-radius: var(--radius); background: var(--water);
 }
-.own-section > .button { background: var(--card) }
+.own-section > :is(.button, button) { background: var(--card) }
 .own-section > p { flex: 1 1 12rem; margin: 0 }
 
 @media (max-width: 48rem) {

@@ -12,6 +12,7 @@ import ./profile { Profile }
 import ./sections { Details }
 import ./patrol
 import ./sightings
+import ./silence
 import ./spot_board
 import ./walks
 import ./photos { adding_photo }
@@ -104,6 +105,7 @@ fn giving_phone(phone: Phone) -> calls.ExportCall<Profile> {
 // These calls need arguments that agree with each other, which a test can't make up by itself.
 fn use_the_dike(sender: TestClient, section: Str, from: Int, for_id: Text? = none) {
   sender.send(Server.walks.record(section, from, from + 100, for_id: for_id))
+  sender.send(Server.silence.check_in(for_id: for_id))
   number = sender.send(Server.sightings.report(from + 50, :leak, :minor, "", for_id: for_id)).number
   sender.send(adding_photo(number))
   seen = sender.send(Server.spot_board.one(number)).seen

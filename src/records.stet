@@ -47,13 +47,14 @@ pub type Deed =
   | set_role(person_id: Text)
   | disabled(person_id: Text)
   | enabled(person_id: Text)
+  | checked_in
 
 pub fn Deed.topic(self) -> Topic {
   match self {
     :set_plan | :set_section(_) | :removed_section(_) => :setup
     :renamed(_) | :invited(_) | :withdrew(_) => :setup
     :let_in(_) | :set_role(_) | :disabled(_) | :enabled(_) => :setup
-    :claimed(_) | :released(_) | :walked(_) | :took_back(_) => :patrol
+    :claimed(_) | :released(_) | :walked(_) | :took_back(_) | :checked_in => :patrol
     :reported(_) | :rechecked | :closed | :reopened | :added_photo => :trouble
   }
 }

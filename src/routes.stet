@@ -15,6 +15,7 @@ import ./profile
 import ./reset
 import ./sections
 import ./sightings
+import ./silence
 import ./spot_board
 import ./state { database }
 import ./walks
@@ -40,6 +41,7 @@ pub fn add(edit router: backend.Router) {
   reset.add_routes(edit router)
   sections.add_routes(edit router)
   sightings.add_routes(edit router)
+  silence.add_routes(edit router)
   spot_board.add_routes(edit router)
   walks.add_routes(edit router)
   router.stream("GET /log.csv", logbook.download)

@@ -5,6 +5,7 @@ import ../../share/span { meters }
 import ../../src/account
 import ../../src/board { Dike, SectionView }
 import ../../src/people
+import ./check_in { OkButton }
 import ./holding { HoldButtons, HolderLine }
 import ./layout { Shell }
 import ./spot_parts { SpotList, minutes_text }
@@ -13,6 +14,7 @@ import ./strip { Stretches, Strip }
 view DikeScreen() at "/" in Shell {
   live dike = await Server.board.dike()
   live me = await Server.account.me()
+  live own_sections = @dike.sections.filter(section => section.holder?.is_me == true)
   live overdue = @dike.spots.count(spot => spot.is_overdue)
 
   // The title counts what's overdue, so it has to keep up while the officer works in another tab.
@@ -39,7 +41,7 @@ view DikeScreen() at "/" in Shell {
   </header>
   if @dike.sections.is_empty() { <NoSections is_officer={@me.is_officer}/> }
   if @me.is_officer { <WaitingNotice/> }
-  for section in @dike.sections if section.holder?.is_me == true { <OwnSection section={section}/> }
+  for index, section in @own_sections { <OwnSection section={section} is_first={index == 0}/> }
   <Strip sections={@dike.sections} spots={@dike.spots}/>
   if not @dike.sections.is_empty() { <Figures dike={@dike}/> }
   <div class="columns halves">
@@ -82,10 +84,11 @@ view WaitingNotice() {
   }
 }
 
-view OwnSection(section: SectionView) {
+view OwnSection(section: SectionView, is_first: Bool) {
   <div class="own-section">
     <Icon name={icons.footprints}/>
     <p><strong>"You're patrolling {section.name}."</strong>" {unseen_text(section)}."</p>
+    if is_first { <OkButton/> }
     <a class="button" href="/sections/{section.id}" aria-label="Record a walk in {section.name}">
       "Record a walk"
     </a>

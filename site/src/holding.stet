@@ -6,6 +6,7 @@ import widgets/dialog
 import widgets/relative_time { RelativeTime }
 import ../../src/board { Holder, SectionView }
 import ../../src/patrol
+import ./check_in { HeardFromButton }
 import ./layout { FormButtons, FormDialog }
 import ./radio { CrewChoice }
 
@@ -39,6 +40,13 @@ pub view HoldButtons(section: SectionView, is_officer: Bool) {
   var is_giving = false
 
   if section.holder is some(holder) {
+    if is_officer and not holder.is_me {
+      <HeardFromButton
+        person_id={holder.hold.volunteer_id}
+        name={holder.name}
+        place={section.name}
+      />
+    }
     if holder.may_release {
       <ReleaseButton section_name={section.name} holder={holder}/>
     }

@@ -7,6 +7,7 @@ import ../../src/account
 import ../../src/board { Holder, SectionView, WalkView }
 import ../../src/coverage { Stretch }
 import ../../src/walks
+import ./check_in { OkButton }
 import ./holding { HoldButtons, HolderLine }
 import ./layout { NumberField, Shell }
 import ./radio { MinutesAgoField }
@@ -28,6 +29,7 @@ view SectionScreen(id: Text) at "/sections/{id}" in Shell {
     <hgroup><h1>{@section.name}</h1><p>{@section.span.text()}</p></hgroup>
     <div class="row">
       <HolderLine holder={@section.holder}/>
+      if @section.holder?.is_me == true { <OkButton/> }
       <HoldButtons section={@section} is_officer={@me.is_officer}/>
     </div>
   </header>
