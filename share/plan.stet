@@ -40,10 +40,11 @@ pub data Plan {
   duty_phone: Phone = "",
   rechecks: Rechecks = Rechecks {},
   walk_minutes: Minutes = 240,  // How long a walk counts, before its meters are unseen again.
-  reach: Reach = 25,            // A report joins an open spot that's no more meters away than this.
+  reach: Reach = 25,  // A report joins an open spot that's no more meters away than this.
+  check_in_minutes: Minutes = 60,  // A holder is silent once there's been no word for this long.
 }
 
-// A walk that was recorded by this time has lapsed.
+// A walk that was seen by this time has lapsed.
 pub fn Plan.walks_count_since(self, now: Moment) -> Moment { now - 1m * @walk_minutes }
 
 pub Plan is Json

@@ -46,6 +46,11 @@
   padding: .7rem 1rem; border-radius: var(--radius); background: var(--water);
 }
 .own-section > :is(.button, button) { background: var(--card) }
+.silence { display: grid; gap: .4rem; max-width: none }
+.silence h2 { display: flex; align-items: center; gap: .5rem; margin: 0; color: inherit; font-size: 1rem }
+.silence ul { display: grid; gap: .4rem; margin: 0; padding: 0; list-style: none }
+.silence li { display: flex; align-items: center; gap: .5rem; margin: 0 }
+.silence p { flex: 1; min-width: 0; max-width: none; margin: 0; overflow-wrap: anywhere }
 .own-section > p { flex: 1 1 12rem; margin: 0 }
 
 @media (max-width: 48rem) {

@@ -109,7 +109,6 @@ fn use_the_dike(sender: TestClient, section: Str, from: Int, for_id: Text? = non
   number = sender.send(Server.sightings.report(from + 50, :leak, :minor, "", for_id: for_id)).number
   sender.send(adding_photo(number))
   seen = sender.send(Server.spot_board.one(number)).seen
-  _ = sender.send(Server.follow_up.recheck(calls.Seen.of(seen), :minor, "", for_id: for_id))
   _ = sender.send(Server.follow_up.recheck_at_once(seen, :serious, "", for_id: for_id))
 }
 
@@ -136,6 +135,12 @@ fn set_up_users(name: Str) -> Customer {
   volunteer.send(Server.patrol.claim_section(section))
   use_the_dike(volunteer, section, from)
   use_the_dike(officer, section, from, for_id: volunteer_id)
+
+  // The test repeats this recheck, which only a closed spot is sure to allow.
+  number = report_leak(volunteer, from + 500, :minor).number
+  seen = calls.Seen.of(officer.send(Server.spot_board.one(number)).seen)
+  officer.send(Server.follow_up.close(seen, :fixed, ""))
+  _ = officer.send(Server.follow_up.recheck(seen, :minor, "", for_id: volunteer_id))
   usual = officer.send(Server.planning.current())
   changed = Plan { ..usual, rechecks: Rechecks { minor: usual.rechecks.minor + 1 } }
   _ = officer.send(Server.planning.update(calls.Edit.of(usual, changed)))

@@ -1,5 +1,5 @@
 // What an officer does for someone else.
-import calls { Seen }
+import calls
 import tasks
 import test_tabs { BrowserTab, css }
 import server/scenarios { wait }
@@ -241,12 +241,6 @@ test "a section that's given as its person leaves, or as it's claimed, ends up w
 
 // ## Walks
 
-fn Crew.release_mill(self) {
-  @officer.send(
-    Server.patrol.release(Seen.of(@section(@mill).holder?.hold else panic("it's held")))
-  )
-}
-
 fn Crew.walkers(self) -> List<Text> {
   @officer.send(Server.board.section(@mill)).walks.map(it => it.walker)
 }
@@ -284,7 +278,7 @@ test "a walk that's being filled in for Bo is refused once Ann holds his section
     crew = gather_crew()
     tab = fill_in_walk_for_bo(crew)
     pause = each(0s, 5s)
-    crew.release_mill()
+    crew.release(crew.mill)
     wait(pause)
     crew.ann.send(Server.patrol.claim_section(crew.mill))
     wait(pause)
@@ -307,7 +301,7 @@ test "a reload doesn't turn a walk for Bo into one for the next holder" {
   play(() => {
     crew = gather_crew()
     tab = fill_in_walk_for_bo(crew)
-    crew.release_mill()
+    crew.release(crew.mill)
     crew.ann.send(Server.patrol.claim_section(crew.mill))
     wait(each(0s, 5s))
     tab.reload()

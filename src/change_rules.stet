@@ -42,6 +42,15 @@ pub fn holds_are_fair(before: State, after: State, tx: Tx) -> Bool {
   })
 }
 
+// Silence counts from that start, so a false one could hide it.
+pub fn patrols_are_dated(before: State, after: State, tx: Tx) -> Bool {
+  after.sections.all_changes(before.sections, (_, was, now) => {
+    (none, some(hold)) = (was?.hold, now?.hold) else return true
+    began = records.patrol_start(before.sections.all().values(), hold.volunteer_id)
+    hold.patrol_start() == (began else tx.now)
+  })
+}
+
 pub fn walks_are_by_holder(before: State, after: State, tx: Tx) -> Bool {
   after.walks.all_changes(before.walks, (id, was, now) => match (was, now) {
     (none, some(walk)) => is_own_or_logged_for(before, after, tx, walk.walker_id, :walked(id))

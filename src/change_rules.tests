@@ -28,7 +28,7 @@ fn usual_state() -> State {
   db.sections.insert("mill", Section {
     name: "Mill",
     span: Span { from: 0, to: 1_000 },
-    hold: hold_by("ann"),
+    hold: Hold { volunteer_id: "ann", since: now - 1h },
   })
 
   db.sections.insert("weir", Section { name: "Weir", span: Span { from: 2_000, to: 3_000 } })
@@ -176,6 +176,15 @@ test "a section is claimed for oneself or given by an officer, and is never take
   expect ann.tries(:released("mill"), db => set_hold(edit db, "mill", none)) == allowed
   expect officer.tries(:released("mill"), db => set_hold(edit db, "mill", none)) == allowed
   expect bo.tries(:released("mill"), db => set_hold(edit db, "mill", none)) == rule
+}
+
+test "a patrol starts when someone goes from holding nothing to holding a section" {
+  rule = "a patrol starts when someone goes from holding nothing to holding a section"
+  second = Hold { ..hold_by("ann"), on_patrol_since: now - 1h }
+  backdated = Hold { ..second, volunteer_id: "bo" }
+  expect ann.tries(:claimed("weir"), db => set_hold(edit db, "weir", second)) == allowed
+  expect ann.tries(:claimed("weir"), db => set_hold(edit db, "weir", hold_by("ann"))) == rule
+  expect bo.tries(:claimed("weir"), db => set_hold(edit db, "weir", backdated)) == rule
 }
 
 fn Person.records_for_cy(self, walk: Walk) -> Text {

@@ -6,6 +6,7 @@ import ../share/plan { Plan }
 import ../share/trouble { Severity }
 import ./account { signed_in }
 import ./board { SectionView }
+import ./patrol
 import ./people { id_of, invited }
 import ./planning
 import ./sections { Details }
@@ -30,6 +31,11 @@ pub fn Crew.set_plan(self, changed: Plan) {
 }
 
 pub fn Crew.id(self, name: Str) -> Text { id_of(@officer, name) }
+
+pub fn Crew.release(self, section_id: Str) {
+  hold = @section(section_id).holder?.hold else panic("it isn't held")
+  @officer.send(Server.patrol.release(Seen.of(hold)))
+}
 
 pub fn Crew.remove_sluice(self) {
   @officer.send(Server.sections.remove(Seen.of(@officer.send(Server.sections.list())[1])))

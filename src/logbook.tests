@@ -78,7 +78,8 @@ test "the log words the rest of the deeds, each under its topic" {
       "trouble, Duty officer: Reopened it",
       "setup, Duty officer: Removed the section Sluice",
       "setup, Duty officer: Set the plan: rechecks every 240, 60 and 20 min, "
-        + "walks count for 240 min, and reports join within 10 m. The dike has no duty phone",
+        + "walks count for 240 min, holders check in every 60 min, "
+        + "and reports join within 10 m. The dike has no duty phone",
     ]
   })
 }

@@ -51,7 +51,12 @@ export mutation give(user: User, edit db: State, edit tx: Tx, id: Text, for_id: 
 }
 
 fn begin_hold(edit db: State, edit tx: Tx, id: Str, section: Section, volunteer_id: Text) {
-  db.sections.put(id, Section { ..section, hold: Hold { volunteer_id, since: tx.now } })
+  on_patrol_since = records.patrol_start(db.sections.all().values(), volunteer_id)
+  db.sections.put(id, Section {
+    ..section,
+    hold: Hold { volunteer_id, since: tx.now, on_patrol_since },
+  })
+
   text: Text = if volunteer_id == tx.user_id {
     "Claimed {section.name}"
   } else {

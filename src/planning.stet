@@ -49,9 +49,10 @@ spec fn only_brings_forward(before: State, after: State) -> Bool {
 }
 
 fn describe(plan: Plan) -> Text {
-  Plan { dike, duty_phone: phone, rechecks, walk_minutes, reach } = plan
+  Plan { dike, duty_phone: phone, rechecks, walk_minutes, reach, check_in_minutes } = plan
   Rechecks { minor, serious, critical } = rechecks
   contact: Text = if phone.is_empty() { "no duty phone" } else { "the duty phone {phone}" }
   "rechecks every {minor}, {serious} and {critical} min, walks count for {walk_minutes} min, "
+    + "holders check in every {check_in_minutes} min, "
     + "and reports join within {reach} m. {dike} has {contact}"
 }

@@ -14,6 +14,7 @@ import ./planning
 import ./profile { Profile }
 import ./roles { Role }
 import ./sections { ListedSection }
+import ./silence { Silent }
 import ./spot_board { SpotDetail, SpotView }
 import ./state { State }
 
@@ -24,6 +25,7 @@ pub type Query =
   | dike
   | section(id: Text)
   | sections
+  | silent
   | spots
   | spot(number: Int)
   | nearby(position: Meter?)
@@ -37,6 +39,7 @@ type Reply =
   | dike(Dike)
   | section(SectionDetail)
   | sections(List<ListedSection>)
+  | silent(List<Silent>)
   | spots(List<SpotView>)
   | spot(SpotDetail)
   | nearby(SpotView?)
@@ -54,6 +57,7 @@ fn reply_to(query: Query, user: User, db: State, now: Now) -> Reply {
       :dike => Reply.dike(board.dike(user, db, now))
       :section(id) => Reply.section(board.section(user, db, now, id))
       :sections => Reply.sections(sections.list(user, db))
+      :silent => Reply.silent(silence.list(user, db, now))
       :spots => Reply.spots(spot_board.all(user, db, now))
       :spot(number) => Reply.spot(spot_board.one(user, db, now, number))
       :nearby(position) => Reply.nearby(spot_board.nearby(user, db, now, position))

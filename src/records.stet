@@ -13,12 +13,22 @@ pub type SectionName = Text
 
 pub type Note = Text where it.char_count() <= 1_000, "Keep the note to 1,000 characters."
 
-pub data Hold { volunteer_id: Text, since: Moment }
+// `on_patrol_since` is set if they held another section already, which may be released first.
+pub data Hold { volunteer_id: Text, since: Moment, on_patrol_since: Moment? = none }
+
+pub fn Hold.patrol_start(self) -> Moment { @on_patrol_since else @since }
 
 // A section has room for just one hold, so two people can't hold it at once.
 pub data Section { name: SectionName, span: Span, hold: Hold? = none }
 
 pub fn Section.is_held_by(self, user_id: Str) -> Bool { @hold?.volunteer_id == user_id }
+
+// When this person last went from holding nothing to holding a section. It's none if they hold
+// none.
+pub fn patrol_start(sections: [Section], person_id: Str) -> Moment? {
+  holds = sections.filter(it => it.is_held_by(person_id)).filter_map(it => it.hold)
+  holds.map(hold => hold.patrol_start()).min()
+}
 
 // A walk counts wherever its meters are, even if they become part of another section. `at` is its
 // seen time.
@@ -88,4 +98,10 @@ pub fn Entry.is_sighting(self) -> Bool {
 
 pub fn Entry.is_walk(self) -> Bool {
   if @deed is some(deed) { deed is :walked(_) } else { @text.starts_with("Walked ") }
+}
+
+// The person whom it brings word from, besides its author. Being given a section isn't word.
+pub fn Entry.heard_from(self) -> Text? {
+  if @deed is not some(:checked_in | :walked(_) | :reported(_) | :rechecked) { return none }
+  @acted_for?.id
 }

@@ -35,10 +35,13 @@ pub SpotIndexes is store.Indexes<Int, Spot> {
 pub data EntryIndexes {
   spot: store.Index<Int>,
   sighting: store.Index<(Int, Moment)>,  // by spot and seen time
+  word: store.Index<(Text, Moment)>,     // by whom it's from, and when
 }
 
 pub EntryIndexes is store.Indexes<Text, Entry> {
   fn add_keys(edit self, _id: Text, entry: Entry) {
+    @word.add((entry.author_id, entry.at))
+    if entry.heard_from() is some(id) { @word.add((id, entry.seen_at())) }
     if entry.spot_number is some(number) {
       @spot.add(number)
       if entry.is_sighting() { @sighting.add((number, entry.seen_at())) }
@@ -111,6 +114,12 @@ pub State is saved_state.Stored {
       change_rules.holds_are_fair(before, after, tx),
     )
     proved require kept_holds
+
+    kept_starts = tx.keeps_rule(
+      "a patrol starts when someone goes from holding nothing to holding a section",
+      change_rules.patrols_are_dated(before, after, tx),
+    )
+    proved require kept_starts
 
     kept_walks = tx.keeps_rule(
       "a walk is its section's holder's, and only they or an officer record it",
@@ -285,6 +294,12 @@ pub fn State.is_on_dike(self, position: Meter) -> Bool {
 pub fn State.last_seen(self, number: Int) -> Moment? {
   latest = @log.all_by(it => it.sighting).under(number).reversed().limit(1).values()
   latest.first().map(entry => entry.seen_at())
+}
+
+// When the latest word from this person was.
+pub fn State.last_word(self, person_id: Str) -> Moment? {
+  latest = @log.all_by(it => it.word).under(person_id).reversed().limit(1).values()
+  latest.first().map(entry => if entry.author_id == person_id { entry.at } else { entry.seen_at() })
 }
 
 // Nothing was seen later than now, even if the clock has been put back since it was logged.

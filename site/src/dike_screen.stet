@@ -5,15 +5,18 @@ import ../../share/span { meters }
 import ../../src/account
 import ../../src/board { Dike, SectionView }
 import ../../src/people
+import ../../src/silence
 import ./check_in { OkButton }
 import ./holding { HoldButtons, HolderLine }
 import ./layout { Shell }
+import ./silence_warning { SilenceWarning }
 import ./spot_parts { SpotList, minutes_text }
 import ./strip { Stretches, Strip }
 
 view DikeScreen() at "/" in Shell {
   live dike = await Server.board.dike()
   live me = await Server.account.me()
+  live silent = await Server.silence.list()
   live own_sections = @dike.sections.filter(section => section.holder?.is_me == true)
   live overdue = @dike.spots.count(spot => spot.is_overdue)
 
@@ -40,6 +43,7 @@ view DikeScreen() at "/" in Shell {
     </a>
   </header>
   if @dike.sections.is_empty() { <NoSections is_officer={@me.is_officer}/> }
+  <SilenceWarning silent={@silent} is_officer={@me.is_officer}/>
   if @me.is_officer { <WaitingNotice/> }
   for index, section in @own_sections { <OwnSection section={section} is_first={index == 0}/> }
   <Strip sections={@dike.sections} spots={@dike.spots}/>

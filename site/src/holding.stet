@@ -21,19 +21,18 @@ pub view HolderLine(holder: Holder?) {
         <small>"claimed " <RelativeTime at={person.hold.since} is_past={true}/></small>
       </div>
       if person.phone is some(phone) and not person.is_me {
-        <a
-          class="button ghost icon"
-          href="tel:{phone}"
-          aria-label="Call {person.name}"
-          data-tip={phone}
-        >
-          <Icon name={icons.phone}/>
-        </a>
+        <CallButton name={person.name} phone={phone}/>
       }
     } else {
       <span class="holder-name muted">"Nobody on patrol"</span>
     }
   </div>
+}
+
+pub view CallButton(name: Str, phone: Str) {
+  <a class="button ghost icon" href="tel:{phone}" aria-label="Call {name}" data-tip={phone}>
+    <Icon name={icons.phone}/>
+  </a>
 }
 
 pub view HoldButtons(section: SectionView, is_officer: Bool) {

@@ -34,6 +34,7 @@ pub view PlanForm(plan: Plan) {
     <div class="fields">
       <NumberField label="A walk counts for" unit="min" value={edit @draft.walk_minutes}/>
       <NumberField label="Join reports within" unit="m" value={edit @draft.reach}/>
+      <NumberField label="Check in every" unit="min" value={edit @draft.check_in_minutes}/>
     </div>
     <p class="muted">
       "A shorter recheck time applies to the open spots at once. A longer one waits for each spot's next recheck."
