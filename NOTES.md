@@ -82,4 +82,4 @@ Silence:
 - A holder has an "I'm OK" button on the dike's screen and their section's. An officer has "Heard from" for each other holder. Both are check-ins, logged under Patrol.
 - *Word* from someone is any entry that they add to the log themselves, when it's saved. So is a check-in for them, and a walk, report or recheck for them, at its seen time. Being given a section isn't word, and taking back a walk undoes none.
 - A holder is *silent* once the check-in time has passed since their latest word, or since they last went from holding nothing to holding a section, if that's later.
-- The dike's screen warns the whole crew of silent holders, above the strip and without a reload. It lists each once, longest silent first, with their sections and how long it's been since that word or that start. Officers can phone them from there. Silence releases nothing.
+- The dike's screen warns the whole crew of silent holders, above the strip and without a reload. It lists each once, longest silent first and otherwise in order along the dike, with their sections and how long it's been since that word or that start. Officers can phone them from there. Silence releases nothing.

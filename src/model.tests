@@ -11,6 +11,7 @@ import ./main { play }
 import ./patrol
 import ./sections
 import ./sightings
+import ./silence
 import ./spot_board
 import ./walks
 import ./board
@@ -23,21 +24,43 @@ type Post = Int where 0 <= it <= 6
 type Choice = Int where 0 <= it <= 2
 type Person = ann | bo | officer
 
+type Place = mill | sluice
+
+// Who enters something, and whom it's for.
+table Sender      | by: Person | subject: Person {
+  ann             | :ann       | :ann
+  bo              | :bo        | :bo
+  officer         | :officer   | :officer
+  officer_for_ann | :officer   | :ann
+  officer_for_bo  | :officer   | :bo
+  bo_for_ann      | :bo        | :ann
+}
+
+table Age | minutes: Int {
+  fresh   | 0
+  late    | 10
+  stale   | 70
+}
+
 type Step =
-  | report(Post, Kind, Severity)
-  | recheck(Choice, Severity)
+  | report(Post, Kind, Severity, Sender, Age)
+  | recheck(Choice, Severity, Sender, Age)
   | close(Choice, Person)
   | reopen(Choice, Person)
   | set_plan(Choice)
   | move_end(Choice)
-  | claim_mill(Person)
-  | release_mill(Person)
-  | walk(Person, Post, Post)
+  | claim_section(Place, Person)
+  | give(Place, Sender)
+  | release(Place, Person)
+  | walk(Post, Post, Sender, Age)
+  | check_in(Sender)
   | pass_time(Choice)
   | restart
 
 type Night = List<Step> where 30 <= it.size <= 50
+type News = List<(Bool, Severity, Age, Choice)> where 10 <= it.size <= 15
 
+const names = ["ann", "bo", "Duty officer"]
 const pauses = [10m, 20m, 60m]
 const ends = [1_560, 1_600, 1_620]
 
@@ -49,6 +72,7 @@ const plans = [
     rechecks: Rechecks { minor: 300, serious: 90, critical: 10 },
     walk_minutes: 30,
     reach: 20,
+    check_in_minutes: 20,
   },
   Plan { rechecks: Rechecks { minor: 30, serious: 30, critical: 30 }, walk_minutes: 60, reach: 0 },
 ]
@@ -59,6 +83,7 @@ data Trouble {
   to: Int,
   kinds: List<Kind>,
   ratings: List<(Severity, Duration)>,
+  seen: List<Duration>,  // by each of its sightings
   due: Duration,
   marked_at: Duration? = none,
   is_open: Bool = true,
@@ -71,7 +96,9 @@ data Model {
   plan: Plan = Plan {},
   end: Int = 1_600,
   spots: List<Trouble> = [],
-  holder: Person? = none,
+  holders: List<Person?> = [none, none],
+  starts: List<(Person, Duration)> = [],  // each time that someone went from no section to one
+  words: List<(Person, Duration)> = [],
   walks: List<(Int, Int, Duration)> = [],
   entries: Int = 4,  // The officer has entered two sections, and invited two volunteers.
 }
@@ -80,14 +107,34 @@ fn Model.interval(self, severity: Severity) -> Duration {
   1m * [@plan.rechecks.minor, @plan.rechecks.serious, @plan.rechecks.critical][Int(severity)]
 }
 
+// Who takes a step, and how long ago it was seen. The officer takes those that name nobody.
+fn Step.source(self) -> (Sender, Age) {
+  match self {
+    :report(_, _, _, sender, age) | :recheck(_, _, sender, age) => (sender, age)
+    :walk(_, _, sender, age) => (sender, age)
+    :give(_, sender) | :check_in(sender) => (sender, :fresh)
+    :close(_, person) | :reopen(_, person) => (Sender.all[Int(person)], :fresh)
+    :claim_section(_, person) | :release(_, person) => (Sender.all[Int(person)], :fresh)
+    else => (:officer, :fresh)
+  }
+}
+
 // Returns whether the server has to accept the step.
 fn Model.take_step(edit self, step: Step) -> Bool {
+  (sender, age) = step.source()
+  seen = @now - 1m * age.minutes
+  if sender.by != sender.subject and sender.by != :officer { return false }
   match step {
-    :report(post, kind, severity) => return @report(position_of(post), kind, severity)
-    :recheck(index, found) => {
+    :report(post, kind, severity, _, _) => if not @report(position_of(post), kind, severity, seen) {
+      return false
+    }
+    :recheck(index, found, _, _) => {
       Trouble { from, to, kinds, is_open, .. } = copy @spots.get(index) else return false
-      if not is_open { return @report(from + (to - from) / 2, kinds[0], found) }
-      @recheck(index, found)
+      if is_open {
+        @recheck(index, found, seen)
+      } else if not @report(from + (to - from) / 2, kinds[0], found, seen) {
+        return false
+      }
     }
     :close(index, person) => {
       if person != :officer or @spots.get(index)?.is_open != true { return false }
@@ -104,19 +151,24 @@ fn Model.take_step(edit self, step: Step) -> Bool {
       @apply_plan()
     }
     :move_end(choice) => @end = ends[choice]
-    :claim_mill(person) => {
-      if @holder is some(holder) { return holder == person }
-      @holder = person
+    :claim_section(place, person) => {
+      if @holders[Int(place)] is some(holder) { return holder == person }
+      @hold(place, person)
     }
-    :release_mill(person) => {
-      holder = @holder else return true
+    :give(place, _) => {
+      if sender.by != :officer or @holders[Int(place)] is not none { return false }
+      @hold(place, sender.subject)
+    }
+    :release(place, person) => {
+      holder = @holders[Int(place)] else return true
       if person != holder and person != :officer { return false }
-      @holder = none
+      @holders[Int(place)] = none
     }
-    :walk(person, from, to) => {
-      if @holder != person or from == to { return false }
-      @walks.push((20 * min(from, to), 20 * max(from, to), @now))
+    :walk(from, to, _, _) => {
+      if @holders[0] != sender.subject or from == to { return false }
+      @walks.push((20 * min(from, to), 20 * max(from, to), seen))
     }
+    :check_in(_) => {}
     :pass_time(choice) => {
       @now += pauses[choice]
       return true
@@ -125,7 +177,14 @@ fn Model.take_step(edit self, step: Step) -> Bool {
   }
 
   @entries += 1
+  @words.push((sender.by, @now))
+  if step is not :give(_, _) { @words.push((sender.subject, seen)) }
   true
+}
+
+fn Model.hold(edit self, place: Place, person: Person) {
+  if not @holders.has(some(person)) { @starts.push((person, @now)) }
+  @holders[Int(place)] = person
 }
 
 // Returns the index of the spot that a report would join.
@@ -142,38 +201,40 @@ fn Model.joined(self, position: Int) -> Int? {
   none
 }
 
-fn Model.report(edit self, position: Int, kind: Kind, severity: Severity) -> Bool {
+fn Model.report(edit self, position: Int, kind: Kind, severity: Severity, seen: Duration) -> Bool {
   if @joined(position) is some(index) {
     @spots[index].from = min(@spots[index].from, position)
     @spots[index].to = max(@spots[index].to, position)
+    @spots[index].seen.push(seen)
     if not @spots[index].kinds.has(kind) { @spots[index].kinds.push(kind) }
-    if Int(severity) > Int(@spots[index].severity()) { @worsen(index, severity) }
+    if Int(severity) > Int(@spots[index].severity()) { @worsen(index, severity, seen) }
   } else {
     if position > @end { return false }
-    (ratings, due) = ([(severity, @now)], @now + @interval(severity))
-    @spots.push(Trouble { from: position, to: position, kinds: [kind], ratings, due })
+    (ratings, due) = ([(severity, seen)], seen + @interval(severity))
+    @spots.push(Trouble { from: position, to: position, kinds: [kind], ratings, seen: [seen], due })
   }
 
-  @entries += 1
   true
 }
 
-fn Model.worsen(edit self, index: Int, severity: Severity) {
+fn Model.worsen(edit self, index: Int, severity: Severity, seen: Duration) {
   (now, interval) = (@now, @interval(severity))
   edit trouble = @spots[index]
-  trouble.ratings.push((severity, now))
-  trouble.due = min(trouble.due, now + interval)
+  trouble.ratings.push((severity, seen))
+  trouble.due = min(trouble.due, seen + interval)
   trouble.marked_at = now
 }
 
-fn Model.recheck(edit self, index: Int, found: Severity) {
-  if Int(found) > Int(@spots[index].severity()) { return @worsen(index, found) }
-  (now, interval) = (@now, @interval(found))
+fn Model.recheck(edit self, index: Int, found: Severity, seen: Duration) {
+  @spots[index].seen.push(seen)
+  if Int(found) > Int(@spots[index].severity()) { return @worsen(index, found, seen) }
+  if @spots[index].seen.any(other => other > seen) { return }
+  interval = @interval(found)
   edit trouble = @spots[index]
-  has_held_steady = trouble.marked_at is some(at) and now - at >= interval
+  has_held_steady = trouble.marked_at is some(at) and seen - at >= interval
   if found != trouble.severity() or has_held_steady { trouble.marked_at = none }
-  trouble.ratings = [(found, now)]
-  trouble.due = now + interval
+  trouble.ratings = [(found, seen)]
+  trouble.due = seen + interval
 }
 
 fn Model.apply_plan(edit self) {
@@ -217,23 +278,61 @@ fn Model.walked(self) -> Int {
   List.filled_by(1_000, i => i).count(meter => counted.any(((from, to, _)) => from <= meter < to))
 }
 
-// Returns whether the server accepted the step.
-fn Crew.take_step(self, step: Step) -> Bool {
-  people = [copy @ann, copy @bo, copy @officer]
+// Each silent holder's name, how many sections they hold, and the minutes that it has been.
+fn Model.silent(self) -> List<(Text, Int, Int)> {
+  quiet = Person.all.filter(person => @holders.has(some(person))).map(person => {
+    times = (@starts + @words).filter(it => it.0 == person).map(it => it.1)
+    (person, @now - (times.max() else panic("they hold a section")))
+  })
+
+  quiet
+    .filter(it => it.1 >= 1m * @plan.check_in_minutes)
+    .sorted_by(it => (-it.1.ms(), @holders[0] != it.0))
+    .map(
+      ((person, time)) => (
+        Text(names[Int(person)]),
+        @holders.count(it => it == person),
+        time.ms() / 60_000,
+      )
+    )
+}
+
+// Returns whether the server accepted the step. `ids` has each Person's.
+fn Crew.take_step(self, step: Step, ids: [Text]) -> Bool {
+  (sender, age) = step.source()
+  (by, subject_id) =
+    ([copy @ann, copy @bo, copy @officer][Int(sender.by)], ids[Int(sender.subject)])
+  for_id = if sender.by == sender.subject { none } else { some(subject_id) }
+  places = [@mill, @sluice]
   match step {
-    :report(post, kind, severity) =>
-      accepts(@ann, Server.sightings.report(position_of(post), kind, severity, ""))
-    :recheck(index, found) => accepts(@bo, Server.follow_up.recheck(@seen(index), found, ""))
-    :close(index, person) =>
-      accepts(people[Int(person)], Server.follow_up.close(@seen(index), :fixed, ""))
-    :reopen(index, person) => accepts(people[Int(person)], Server.follow_up.reopen(@seen(index)))
-    :claim_mill(person) => accepts(people[Int(person)], Server.patrol.claim_section(@mill))
-    :release_mill(person) => {
-      hold = @section(@mill).holder?.hold else return true
-      accepts(people[Int(person)], Server.patrol.release(Seen.of(hold)))
+    :report(post, kind, severity, _, _) => accepts(
+      by,
+      Server.sightings.report(
+        position_of(post),
+        kind,
+        severity,
+        "",
+        minutes_ago: age.minutes,
+        for_id: for_id,
+      ),
+    )
+    :recheck(index, found, _, _) => accepts(
+      by,
+      Server.follow_up.recheck(@seen(index), found, "", minutes_ago: age.minutes, for_id: for_id),
+    )
+    :close(index, _) => accepts(by, Server.follow_up.close(@seen(index), :fixed, ""))
+    :reopen(index, _) => accepts(by, Server.follow_up.reopen(@seen(index)))
+    :claim_section(place, _) => accepts(by, Server.patrol.claim_section(places[Int(place)]))
+    :give(place, _) => accepts(by, Server.patrol.give(places[Int(place)], subject_id))
+    :release(place, _) => {
+      hold = @section(places[Int(place)]).holder?.hold else return true
+      accepts(by, Server.patrol.release(Seen.of(hold)))
     }
-    :walk(person, from, to) =>
-      accepts(people[Int(person)], Server.walks.record(@mill, from * 20, to * 20))
+    :walk(from, to, _, _) => accepts(
+      by,
+      Server.walks.record(@mill, from * 20, to * 20, minutes_ago: age.minutes, for_id: for_id),
+    )
+    :check_in(_) => accepts(by, Server.silence.check_in(for_id: for_id))
     :set_plan(choice) => {
       @set_plan(plans[choice])
       true
@@ -278,21 +377,38 @@ test "the server agrees with the model once reports have crept along the dike" (
   set_time_limit(2m)
   posts: List<Post> = each([0, 1, 2, 3, 4, 5, 6], [6, 5, 4, 3, 2, 1, 0])
   setup: List<Step> = [:move_end(2), :set_plan(each(0, 1))]
-  compare_with_model(setup + posts.map(post => Step.report(post, :leak, :minor)) + night[..20])
+  compare_with_model(
+    setup + posts.map(post => Step.report(post, :leak, :minor, :ann, :fresh)) + night[..20]
+  )
+}
+
+// Nor does it often have several late sightings of one spot.
+test "the server agrees with the model when one spot's news comes out of order" (news: News) {
+  set_time_limit(2m)
+  compare_with_model(news.flat_map(((is_report, severity, age, next)) => {
+    sighting: Step = if is_report {
+      :report(0, :leak, severity, :officer_for_ann, age)
+    } else {
+      :recheck(0, severity, :bo, age)
+    }
+
+    [sighting, [Step.pass_time(0), :pass_time(1), :set_plan(Int(severity))][next]]
+  }))
 }
 
 fn compare_with_model(night: [Step]) {
   play(() => {
     crew = gather_crew()
+    ids = ["ann", "bo", "admin"].map(name => crew.id(name))
     var model = Model {}
     for step in night {
       model.now += 1ms  // Each step is a little later than the one before it.
-      if step is :report(post, _, _) {
+      if step is :report(post, _, _, _, _) {
         foretold = crew.ann.send(Server.spot_board.nearby(position_of(post)))
         expect foretold?.number == model.joined(position_of(post)).map(index => index + 1)
       }
 
-      expect crew.take_step(step) == model.take_step(step)
+      expect crew.take_step(step, ids) == model.take_step(step)
 
       dike = crew.ann.send(Server.board.dike())
       listed = dike.spots.map(it => Listed {
@@ -307,8 +423,10 @@ fn compare_with_model(night: [Step]) {
 
       expect listed == model.listed()
       expect dike.sections[0].coverage.walked == model.walked()
-      expect dike.sections[0].holder?.name
-        == model.holder.map(it => ["ann", "bo", "Duty officer"][Int(it)])
+      expect dike.sections.map(it => it.holder?.name)
+        == model.holders.map(holder => holder.map(it => Text(names[Int(it)])))
+      silent = crew.bo.send(Server.silence.list())
+      expect silent.map(it => (it.name, it.sections.size, it.minutes)) == model.silent()
       expect crew.bo.send(Server.logbook.latest()).total == model.entries
     }
   })
