@@ -285,3 +285,20 @@ fn logs_latest_look(before: State, after: State, number: Int) -> Bool {
     if is_latest { count_of(entry, :rechecked, number) } else { 0 }
   }) > 0
 }
+
+// The change adds an entry that's its sender's, for the person and of the time that they gave.
+pub spec fn logs_as_sent(
+  before: State,
+  after: State,
+  tx: Tx,
+  deed: Deed,
+  minutes_ago: Int,
+  for_id: Text?,
+) -> Bool {
+  any key, entry in after.log.contents() {
+    before.log.row(key) is none
+      and (entry.deed, entry.at, entry.minutes_ago) == (some(deed), tx.now, minutes_ago)
+      and entry.author_id == tx.user_id
+      and (entry.acted_for?.id else tx.user_id) == (for_id else tx.user_id)
+  }
+}

@@ -4,7 +4,8 @@ import server/backend { Tx, User }
 import ../share/seen { MinutesAgo }
 import ../share/trouble { Outcome, Severity }
 import ./access
-import ./records { Note }
+import ./change_rules
+import ./records { Deed, Note }
 import ./row_rules
 import ./sightings { Filed }
 import ./spot { Report, Spot }
@@ -56,6 +57,10 @@ export mutation recheck(
         tx.now,
         minutes_ago,
       )
+  }
+
+  claim if succeeds {
+    logs_finding(old db, db, tx, seen.value.number, minutes_ago, for_id)
   }
 
   // Bad news always gets through.
@@ -147,6 +152,10 @@ export mutation recheck_at_once(
     succeeds and is_followed_up(old db, db, was, severity, tx.now, minutes_ago)
   }
 
+  claim if succeeds {
+    logs_finding(old db, db, tx, seen.number, minutes_ago, for_id)
+  }
+
   recheck(
     user,
     edit db,
@@ -196,6 +205,19 @@ export mutation reopen(user: User, edit db: State, edit tx: Tx, seen: Seen<SeenS
 }
 
 // ## What the claims say
+
+spec fn logs_finding(
+  before: State,
+  after: State,
+  tx: Tx,
+  number: Int,
+  minutes_ago: Int,
+  for_id: Text?,
+) -> Bool {
+  was = before.spots.row(number) else return false
+  deed: Deed = if was.outcome is none { :rechecked } else { :reported((was.from + was.to) / 2) }
+  change_rules.logs_as_sent(before, after, tx, deed, minutes_ago, for_id)
+}
 
 spec fn is_closed_on_dike(db: State, was: Spot) -> Bool {
   row_rules.are_numbered(db)

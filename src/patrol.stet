@@ -4,7 +4,7 @@ import server/backend { Tx, User }
 import ./access
 import ./account
 import ./change_rules
-import ./records { Hold, Section }
+import ./records { Deed, Hold, Section }
 import ./roles
 import ./state { State }
 
@@ -78,11 +78,11 @@ export mutation release(user: User, edit db: State, edit tx: Tx, seen: Seen<Seen
 // Frees the sections of someone who has left the crew, since they can't give them back themselves.
 pub fn release_all_of(edit db: State, edit tx: Tx, volunteer_id: Str) {
   claim every _, section in db.sections.contents() { not section.is_held_by(volunteer_id) }
-  claim only_releases(old db, db)
+  claim only_releases(old db, db) and only_logs_releases(old db, db, tx)
 
   ids = db.sections.all().keys()
   for at, id in ids {
-    invariant only_releases(old db, db)
+    invariant only_releases(old db, db) and only_logs_releases(old db, db, tx)
     invariant every done in ids[..at] { db.sections.row(done)?.hold?.volunteer_id != volunteer_id }
 
     section = db.sections.get(id) else continue
@@ -111,6 +111,21 @@ spec fn only_releases(before: State, after: State) -> Bool {
       (some(was), some(now)) =>
         (now == was and added == 0) or (now == Section { ..was, hold: none } and added == 1)
       (was, now) => was is none and now is none
+    }
+  }
+}
+
+spec fn only_logs_releases(before: State, after: State, tx: Tx) -> Bool {
+  keeps_others = every deed: Deed {
+    if deed is not :released(_) { change_rules.times_logged(before, after, deed, none) == 0 }
+  }
+
+  keeps_others and every key: Text {
+    match (before.log.row(key), after.log.row(key)) {
+      (none, some(entry)) => entry.deed is some(:released(_))
+        and (entry.author_id, entry.at) == (tx.user_id, tx.now)
+        and entry.acted_for is none
+      (was, now) => was == now
     }
   }
 }

@@ -85,14 +85,14 @@ pub fn queries_keep_phone_secret(
 ) -> ProofOnly<Bool> fails nothing {
   claim result
 
-  if may_know_phone(user, owner_id) or query is :dike { return proof_only(true) }
+  if may_know_phone(user, owner_id) or query is :dike | :silent { return proof_only(true) }
   before = reply_to(query, user, db, now)
   set_phone(edit db, owner_id, other_phone)
   after = reply_to(query, user, db, now)
   proof_only(identical(before, after))
 }
 
-// With this query too, that proof would take too long.
+// With these two queries too, that proof would take too long.
 pub fn dike_keeps_phone_secret(
   edit db: State,
   user: User,
@@ -106,6 +106,22 @@ pub fn dike_keeps_phone_secret(
   before = reply_to(:dike, user, db, now)
   set_phone(edit db, owner_id, other_phone)
   after = reply_to(:dike, user, db, now)
+  proof_only(identical(before, after))
+}
+
+pub fn silence_keeps_phone_secret(
+  edit db: State,
+  user: User,
+  now: Now,
+  owner_id: Text,
+  other_phone: Phone?,
+) -> ProofOnly<Bool> fails nothing {
+  claim result
+
+  if may_know_phone(user, owner_id) { return proof_only(true) }
+  before = reply_to(:silent, user, db, now)
+  set_phone(edit db, owner_id, other_phone)
+  after = reply_to(:silent, user, db, now)
   proof_only(identical(before, after))
 }
 

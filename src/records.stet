@@ -26,6 +26,18 @@ pub fn Section.is_held_by(self, user_id: Str) -> Bool { @hold?.volunteer_id == u
 // When this person last went from holding nothing to holding a section. It's none if they hold
 // none.
 pub fn patrol_start(sections: [Section], person_id: Str) -> Moment? {
+  claim every section in sections {
+    if section.hold is some(hold) and hold.volunteer_id == person_id {
+      result is some(start) and start <= hold.patrol_start()
+    }
+  }
+
+  claim if result is not none {
+    any section in sections {
+      section.is_held_by(person_id) and section.hold?.patrol_start() == result
+    }
+  }
+
   holds = sections.filter(it => it.is_held_by(person_id)).filter_map(it => it.hold)
   holds.map(hold => hold.patrol_start()).min()
 }
@@ -93,6 +105,9 @@ pub fn Entry.seen_at(self) -> Moment { seen_time(@at, @minutes_ago) }
 
 // Before entries had deeds, only these had a severity.
 pub fn Entry.is_sighting(self) -> Bool {
+  // The rules and the code both ask this, so only the claim would notice one that's left out.
+  claim if @deed is some(:reported(_) | :rechecked) { result }
+
   if @deed is some(deed) { deed is :reported(_) | :rechecked } else { @severity is not none }
 }
 

@@ -5,6 +5,7 @@ import ../share/seen { MinutesAgo }
 import ../share/span { Meter, meters, range_text }
 import ../share/trouble { Kind, Severity }
 import ./access
+import ./change_rules
 import ./records { Note }
 import ./row_rules
 import ./spot { Report, Spot }
@@ -28,6 +29,10 @@ export mutation report(
   spec was_numbered = row_rules.are_numbered(old db)
   claim if was_numbered and succeeds {
     is_filed(Report { position, kind, severity }, result, old db, db, tx.now, minutes_ago)
+  }
+
+  claim if succeeds {
+    change_rules.logs_as_sent(old db, db, tx, :reported(position), minutes_ago, for_id)
   }
 
   // The crew's reports are refused just if they're off the dike, and in no open spot.

@@ -34,14 +34,15 @@ pub SpotIndexes is store.Indexes<Int, Spot> {
 
 pub data EntryIndexes {
   spot: store.Index<Int>,
-  sighting: store.Index<(Int, Moment)>,  // by spot and seen time
-  word: store.Index<(Text, Moment)>,     // by whom it's from, and when
+  sighting: store.Index<(Int, Moment)>,     // by spot and seen time
+  author: store.Index<(Text, Moment)>,      // by author, and when it was saved
+  heard_from: store.Index<(Text, Moment)>,  // by whoever else it's word from, and its seen time
 }
 
 pub EntryIndexes is store.Indexes<Text, Entry> {
   fn add_keys(edit self, _id: Text, entry: Entry) {
-    @word.add((entry.author_id, entry.at))
-    if entry.heard_from() is some(id) { @word.add((id, entry.seen_at())) }
+    @author.add((entry.author_id, entry.at))
+    if entry.heard_from() is some(id) { @heard_from.add((id, entry.seen_at())) }
     if entry.spot_number is some(number) {
       @spot.add(number)
       if entry.is_sighting() { @sighting.add((number, entry.seen_at())) }
@@ -292,18 +293,60 @@ pub fn State.is_on_dike(self, position: Meter) -> Bool {
 
 // The latest seen time of a spot's reports and rechecks.
 pub fn State.last_seen(self, number: Int) -> Moment? {
+  claim every _, entry in @log.contents() {
+    if entry.is_sighting() and entry.spot_number == number {
+      result is some(last) and entry.seen_at() <= last
+    }
+  }
+
+  claim if result is some(last) {
+    any _, entry in @log.contents() {
+      entry.is_sighting() and entry.spot_number == number and entry.seen_at() == last
+    }
+  }
+
   latest = @log.all_by(it => it.sighting).under(number).reversed().limit(1).values()
   latest.first().map(entry => entry.seen_at())
 }
 
-// When the latest word from this person was.
-pub fn State.last_word(self, person_id: Str) -> Moment? {
-  latest = @log.all_by(it => it.word).under(person_id).reversed().limit(1).values()
-  latest.first().map(entry => if entry.author_id == person_id { entry.at } else { entry.seen_at() })
+// When this person last added to the log.
+pub fn State.last_entry_by(self, person_id: Text) -> Moment? {
+  claim every _, entry in @log.contents() {
+    if entry.author_id == person_id { result is some(last) and entry.at <= last }
+  }
+
+  claim if result is some(last) {
+    any _, entry in @log.contents() { entry.author_id == person_id and entry.at == last }
+  }
+
+  latest = @log.all_by(it => it.author).under(person_id).reversed().limit(1).values()
+  latest.first().map(entry => entry.at)
+}
+
+// The latest seen time of the word that an officer has entered for this person.
+pub fn State.last_heard_from(self, person_id: Text) -> Moment? {
+  claim every _, entry in @log.contents() {
+    if entry.heard_from() == person_id { result is some(last) and entry.seen_at() <= last }
+  }
+
+  claim if result is some(last) {
+    any _, entry in @log.contents() { entry.heard_from() == person_id and entry.seen_at() == last }
+  }
+
+  latest = @log.all_by(it => it.heard_from).under(person_id).reversed().limit(1).values()
+  latest.first().map(entry => entry.seen_at())
 }
 
 // Nothing was seen later than now, even if the clock has been put back since it was logged.
 pub fn State.timing(self, number: Int, now: Moment, minutes_ago: MinutesAgo) -> Timing {
+  claim result.saved == now and result.seen == now - 1m * minutes_ago
+  claim result.is_overtaken
+    == (minutes_ago > 0 and any _, entry in @log.contents() {
+      entry.is_sighting()
+        and entry.spot_number == number
+        and entry.at - 1m * entry.minutes_ago > result.seen
+    })
+
   seen = seen_time(now, minutes_ago)
   is_overtaken = minutes_ago > 0 and @last_seen(number) is some(last) and last > seen
   Timing { seen, saved: now, is_overtaken }

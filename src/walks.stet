@@ -5,6 +5,7 @@ import ../share/seen { MinutesAgo, seen_time }
 import ../share/span { Meter, Span }
 import ./access
 import ./account
+import ./change_rules
 import ./records { Section, Walk }
 import ./state { State }
 
@@ -31,6 +32,7 @@ export mutation record(
         and (walk.span.from, walk.span.to) == (min(from, to), max(from, to))
         and walk.walker_id == (for_id else user.id)
         and walk.at == tx.now - 1m * minutes_ago
+        and change_rules.logs_as_sent(old db, db, tx, :walked(key), minutes_ago, for_id)
     }
   }
 

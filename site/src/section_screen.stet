@@ -98,6 +98,7 @@ view WalkForm(section: SectionView, walker: Holder, edit begun_for: Holder?) {
 
   fn clear() { (@from, @to, @minutes_ago) = (none, none, "") }
 
+  // allow(unchecked-edit): a walk is always new, and the server checks whom it's for.
   <form
     key={(section.id, @walker_id)}
     on.submit={
