@@ -35,8 +35,8 @@
 .spots .due { flex: none; color: var(--muted-foreground); font-size: .9rem; text-align: end }
 .spots .overdue { background: color-mix(in srgb, var(--destructive) 8%, transparent) }
 .spots .overdue .due { color: var(--destructive); font-weight: 650 }
-.list > .section-row { display: grid; align-items: center; grid-template-columns: 1fr 13.5rem auto; gap: .5rem 1rem }
-.hold-buttons { display: flex; justify-self: end; gap: .25rem }
+.list > .section-row { display: grid; align-items: center; grid-template-columns: 1fr 13rem 6rem; gap: .5rem 1rem }
+.hold-buttons { display: grid; justify-self: end; gap: .25rem }
 .mini-band { position: relative; height: .45rem; margin-block: .3rem; overflow: hidden; border-radius: 3px }
 .holder { display: flex; align-self: center; align-items: center; gap: .5rem }
 .holder > div { display: grid; line-height: 1.3 }
@@ -45,7 +45,7 @@
   display: flex; flex-wrap: wrap; align-items: center; gap: .5rem .75rem;
   padding: .7rem 1rem; border-radius: var(--radius); background: var(--water);
 }
-.own-section > :is(.button, button) { background: var(--card) }
+.own-section :is(.button, button) { background: var(--card) }
 .silence { display: grid; gap: .4rem; max-width: none }
 .silence h2 { display: flex; align-items: center; gap: .5rem; margin: 0; color: inherit; font-size: 1rem }
 .silence ul { display: grid; gap: .4rem; margin: 0; padding: 0; list-style: none }

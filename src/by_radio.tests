@@ -29,6 +29,22 @@ fn Crew.invite_cy(self) -> Text {
   @id("cy")
 }
 
+type Absence = no_absence | reload | back | link
+
+// Each of these has the page put back what was entered. `link` leads back from the dike's screen.
+fn come_back(tab: BrowserTab, link: Str) {
+  absence = each(Absence.no_absence, :reload, :back, :link)
+  if absence is :back | :link { tab.click("Dike") }
+  match absence {
+    :no_absence => return
+    :reload => tab.reload()
+    :back => tab.back()
+    :link => tab.click(link)
+  }
+
+  wait(2s)
+}
+
 // ## Reports and rechecks
 
 test "an officer reports for Bo, and the log names both as they were called then" {
@@ -117,14 +133,7 @@ test "after a recheck for Bo, even one that outlasted a reload, the next is the 
   play(() => {
     crew = gather_crew()
     tab = fill_in_recheck(crew)
-    absence = each("none", "reload", "back")
-    if absence == "reload" { tab.reload() }
-    if absence == "back" {
-      tab.click("Dike")
-      tab.back()
-    }
-
-    wait(2s)
+    come_back(tab, "Leak at 500 m")
     tab.click("Record recheck")
     expect crew.last_logged() == "Duty officer for bo: Rechecked it, and found it milder"
     wait(2s)
@@ -258,7 +267,7 @@ test "a walk that an officer records for Bo is Bo's, and he can take it back but
   play(() => {
     crew = gather_crew()
     tab = fill_in_walk_for_bo(crew)
-    if each(false, true) { tab.reload() }
+    come_back(tab, "Mill")
     tab.click("Record walk")
     expect tab.is_visible("bo's walk is recorded.")
       and tab.texts(css(".walks small")) == ["bo, now"]

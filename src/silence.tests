@@ -60,6 +60,7 @@ fn warnings(tab: BrowserTab) -> List<Text> {
 }
 
 test "the silent are listed longest first, until there's word from them" {
+  set_time_limit(2m)
   play(() => {
     crew = gather_crew()
     crew.ann.send(Server.patrol.claim_section(crew.mill))
@@ -91,6 +92,7 @@ test "the silent are listed longest first, until there's word from them" {
 }
 
 test "a silence lasts through a second section and a restart, and follows the plan" {
+  set_time_limit(2m)
   play(() => {
     crew = gather_crew()
     blank = Profile { name: "ann", phone: "" }

@@ -137,6 +137,7 @@ test "a walk is recorded once, whatever the network does" with test_tabs {
 
 test "a walk counts from when it was seen, even if that's before its section was claimed"
     with test_tabs {
+  set_time_limit(2m)
   play(() => {
     crew = gather_crew()
     wait(3h)

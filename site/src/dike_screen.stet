@@ -92,10 +92,12 @@ view OwnSection(section: SectionView, is_first: Bool) {
   <div class="own-section">
     <Icon name={icons.footprints}/>
     <p><strong>"You're patrolling {section.name}."</strong>" {unseen_text(section)}."</p>
-    if is_first { <OkButton/> }
-    <a class="button" href="/sections/{section.id}" aria-label="Record a walk in {section.name}">
-      "Record a walk"
-    </a>
+    <div class="row">
+      if is_first { <OkButton/> }
+      <a class="button" href="/sections/{section.id}" aria-label="Record a walk in {section.name}">
+        "Record a walk"
+      </a>
+    </div>
   </div>
 }
 
