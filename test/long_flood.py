@@ -118,10 +118,17 @@ def check_long_history(officer):
     number = officer.call("sightings/report", **report)["number"]
     send_many(LONG_REPORTS, lambda sender, _: sender.call("sightings/report", **report))
 
+    # Each of these looks for the latest of all those entries.
+    seen = officer.call("spot_board/one", number=number)["seen"]
+    started = time.monotonic()
+    late = officer.call("follow_up/recheck", seen=seen, severity="minor", note="", minutes_ago=720)
+    assert (late, officer.call("silence/list")) == ("old_news", [])
+    print(f"A late recheck and the silent list took {(time.monotonic() - started) * 1000:.0f} ms.")
+
     seen = officer.call("spot_board/one", number=number)["seen"]
     officer.call("follow_up/close", seen=seen, outcome="false_alarm", note="")
     rows = officer.request("GET", "/log.csv").splitlines()
-    assert len(rows) == 1 + before + 1 + LONG_REPORTS + 1
+    assert len(rows) == 1 + before + 1 + LONG_REPORTS + 2
     assert "Closed it: false alarm" in rows[-1]
 
 
