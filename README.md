@@ -4,7 +4,9 @@ A flood patrol log that shows which stretches of a dike have gone unseen, and wh
 
 A duty officer enters the dike's sections, and how often trouble of each severity is rechecked. Volunteers claim a section on their phones, record the meters that they walked, and report leaks and cracks, with photos. Nearby reports join into one numbered spot. Everyone sees the dike as a live strip, with its unseen stretches hatched and its overdue and worsening spots marked. The officer can phone whoever holds a section, and closes the spots that are fixed. It all goes in a log, which can be searched and downloaded.
 
-It needs a connection to save anything, and alerts nobody, so it doesn't replace the radio. NOTES.md has the rules and the open questions.
+News can come late or by radio. Each walk, report and recheck says how many minutes ago it was seen, and an officer can enter it for someone else, or give them a section. The dike's screen warns of any holder who hasn't been heard from within the plan's check-in time.
+
+It needs a connection to save anything, and alerts nobody who isn't looking at it, so it doesn't replace the radio. NOTES.md has the rules and the open questions.
 
 Nothing limits one account's entries, so only let in people whom you trust. With a script, one of the crew can record 750,000 walks in two minutes, and the dike's screen then fails for everyone until those are two days old. A flood of entries also pushes older ones and their photos off the screens, which show the latest 1,000, and it stays in the log and the server's memory for good. Disabling the account stops the flood, but removes none of it.
 
@@ -23,20 +25,22 @@ Open http://127.0.0.1:8081, sign in with those, and enter the sections under Set
 The proofs take Stet's store and its accounts on trust, and say nothing of a call that panics, times out or runs out of memory.
 
 **For every change that the server can save,** including any that's added later (src/change_rules.stet):
-- A section is claimed only for oneself, is never taken over while it's held, and is released only by its holder or an officer.
-- A walk is recorded only by its section's holder, within that section, and is taken back only by its walker or an officer.
+- A section is claimed for oneself or given by an officer, is never taken over while it's held, and is released only by its holder or an officer. Each new hold has the time when its holder last went from holding nothing to holding a section.
+- A walk is its section's holder's, and is recorded only by them or an officer. It's within that section and the last 12 hours, and is taken back only by its walker or an officer.
+- An entry for someone else is added only by an officer, for one of the crew who isn't disabled, and has both of their names. A section or a walk that's saved for someone else has such an entry.
 - A change that makes a spot worse never delays its recheck.
 - Only a recheck of a spot puts off its next one, makes it milder or clears its worsening mark. To these rules, a recheck is any change that logs one for that spot.
-- A spot is marked as worsening when its severity rises, and at no other time. The mark stays until a recheck finds it milder, or the same a whole interval later.
+- Nor does a recheck do any of those if the log has a report or recheck of that spot that was seen later. One of 0 minutes ago is let off, which only matters if the server's clock has been put back.
+- A spot is marked as worsening when its severity rises, and at no other time. The mark stays until a recheck finds it milder, or sees it the same a whole interval after the mark was saved.
 - No spot grows to more than four times the reach, and no end of one is ever put beyond the dike's ends. A spot can still be longer, or off the dike, if it was so before this rule or if the plan or the sections have changed since.
 - Only an officer closes or reopens a spot, or changes the plan or the sections. No spot shrinks or is deleted.
-- Each claim, release, walk, taking back, report, recheck, closing and reopening adds an entry of its kind to the log, as does each change to the plan or a section. What the entry says in words is only tested.
+- Each claim, gift of a section, release, walk, taking back, report, recheck, closing and reopening adds an entry of its kind to the log, as does each change to the plan or a section. What the entry says in words is only tested.
 - An entry is also added for each name that's changed, removed or given to someone else, unless it's a newcomer's change to their own.
 - No entry in the log is changed or removed, or added under someone else's account. The log shows a name and not the account, though.
 - Nobody in the crew is renamed to, or first invited by, a name that someone else in it has. That letting someone in checks their name is only tested. An officer who is added at startup may still share one.
 
 **Of all the saved rows** (src/row_rules.stet). A new release also tests these on the rows that it finds, and won't start if one is false:
-- An open spot is due no later than one interval of its severity, under today's plan, after it was last opened, rechecked or reported to be worse.
+- An open spot is due no later than one interval of its severity, under today's plan, after the seen time of the sighting that last rated it. That's one that opened it, found it worse, or was a recheck and wasn't overtaken.
 - No meter is in two sections, and the spots are numbered from 1 with no gaps.
 
 **Of what the server sends** for the dike's screen and for a section's (src/board.stet and src/spot_board.stet):
@@ -45,15 +49,19 @@ The proofs take Stet's store and its accounts on trust, and say nothing of a cal
 - Every open spot of the dike, or of that section, is listed, with its saved kinds, severity, mark and minutes left. It's overdue from the moment that it's due.
 - The overdue spots come first, from the worst down and then by how long they've waited. The rest follow by when they're due.
 
-**Of what the crew sends** (src/patrol.stet, src/walks.stet, src/sightings.stet, src/follow_up.stet and src/spot.stet):
-- A claim of a free section, a holder's walk within their section, a report on the dike, and a recheck that finds an open spot worse are always accepted by the server, and are saved as they were sent. Their notes, and the severity that their log entries show, are only tested. So is that the page sends them.
+**Of who is silent** (src/silence.stet):
+- The crew is never refused the list. It has every silent holder once and nobody else, longest silent first, with the minutes that it has been. That goes by the whole log, though only the latest word is read. Their names and sections, and the warning itself, are only tested.
+
+**Of what the crew sends** (src/patrol.stet, src/walks.stet, src/sightings.stet, src/follow_up.stet, src/silence.stet and src/spot.stet), for themselves or for someone whom they may act for:
+- A claim or an officer's gift of a free section, a holder's walk within their section, a check-in, a report on the dike, and a recheck that finds an open spot worse are always accepted by the server, and are saved as they were sent. Each walk, check-in, report and recheck is logged with its minutes and whom it's for, also if a recheck becomes a report. Their notes, and the severity that their log entries show, are only tested. So is that the page sends them.
 - A finding of a closed spot that's wholly on the dike is always accepted too. It's saved as a report at that spot's middle, of its first kind, and the closed spot doesn't change. That its form stays on the screen is only tested.
 - A report goes to the nearest open spot within reach that can take it, or else opens a new one, and changes no other. Beyond the dike's ends, it's accepted just if it's between an open spot's ends. Which of two that are as near is only tested, and so is that the form names the same spot.
-- Of two sightings that someone could make of a spot, the worse never leaves it with the later recheck, even if the plan is changed next.
+- The server says that a sighting is old news just if it's overtaken and no worse, and the severity, due time and mark then stay as they were. Any other leaves its spot due no later than one interval after its seen time. That the page tells the sender is only tested.
+- Of two sightings that someone could make of a spot at one time, the worse never leaves it with the later recheck, even if the plan is changed next.
 
 **Of the log** (src/logbook.stet): the function that makes its lines, for the screens and for the download, is never given more than 1,000 entries at once. That the download has them all is only tested.
 
-**Of what's private** (src/privacy.stet). These cover the queries that are listed there, which today is all but the two that list and count people for the officers. They don't cover writes, the log's download, photos or timing:
+**Of what's private** (src/privacy.stet). These cover the queries that are listed there, which today is all but the three that list and count people for the officers. They don't cover writes, the log's download, photos or timing:
 - A newcomer gets the same refusal from each query about the dike, whatever is saved.
 - Whether someone has given a phone number, and which, makes no difference to what anyone but they and the officers are sent. Also, one function alone in the whole server can read a number.
 
@@ -65,7 +73,9 @@ The proofs take Stet's store and its accounts on trust, and say nothing of a cal
 ## What's only tested
 
 - That the other things that people may do are accepted, such as releasing, closing and changing the plan.
-- That someone who leaves the crew loses their sections, that a held section can't be removed, and that a screen that's out of date can't ease or close a spot, even after a reload or Back (src/recheck_form.tests).
+- That someone who leaves the crew loses their sections, even if they were only invited, that a held section can't be removed, and that a screen that's out of date can't ease or close a spot, even after a reload or Back (src/recheck_form.tests).
+- That a walk which an officer has begun to enter never goes to the section's next holder, and that the forms go back to 0 minutes and to oneself (src/by_radio.tests).
+- That the log, its download and a spot's history show the seen time and whom an entry was for.
 - That visitors and people who have left see nothing of the dike, that newcomers can't fetch the log's download or a photo, and that no reply gives away an email address, nor any write a phone number.
 - Generated nights of up to 50 steps, against a plain model of the rules (src/model.tests).
 - On generated changes to accounts (src/crew_changes.tests): that nobody is let in with a taken name, that a free one is accepted, that disabling and enabling are logged, and what each entry about a person says.
@@ -76,10 +86,11 @@ The proofs take Stet's store and its accounts on trust, and say nothing of a cal
 
 ## Reading the code
 
-Start with src/records.stet and src/spot.stet for the data, and src/access.stet for who may see what. The other files in src/ export what the screens in site/src/ call, and share/ has what both sides use.
+Start with src/records.stet and src/spot.stet for the data, and src/access.stet for who may see and do what. The other files in src/ export what the screens in site/src/ call, and share/ has what both sides use.
 
 The page uses Stet's look and its tables, dialogs, menus, toasts, tooltips, uploads and photo viewer. It leaves these:
 - widgets/range_slider, since a walk's ends are read off marker posts, and a thumb can't pick one meter in a thousand.
+- widgets/combobox for choosing whom an officer acts for. A crew fits in a plain select, which a phone shows as its own picker, and which has "Myself" as a choice.
 - extra/zoomable for the strip, since it would enlarge the pins and labels too. A long dike has several rows instead, and each section has a strip of its own.
 - extra/data_table and extra/sortable for the sections and the rechecks, whose order comes from the dike and the clock, and isn't for anyone to change.
 
