@@ -1,8 +1,8 @@
 # Notes
 
 ## Open questions
-- **Should a milder recheck clear a worsening mark that was saved after the recheck was seen?** It does, unless it's overtaken. Say that a serious sighting from 09:30 is saved at 10:00, and a minor recheck from 09:55 follows. That's the latest look, so the spot is minor and unmarked. The seen time is only compared with the mark for a recheck that finds the spot the same.
-- **Should a check-in be refused for someone who holds no section?** It isn't, so one that crosses a release is still logged. Only holders have the buttons, and it can't put off a later silence, since that counts from the next hold at the earliest.
+- **Should a spot's own time be able to make its rechecks rarer than the plan's?** It can't. The ticket says that it takes the place of the plan's time, but an open spot must always be due within the plan's interval for its severity, and the ticket doesn't lift that rule. So the shorter of the two applies. Say that a minor spot is given 120 minutes and then turns critical. It's rechecked every 20 minutes and shows "Every 20 min", and goes back to 120 once it's minor again.
+- **Should a new own time count only from the last rating, if that found the spot worse?** It counts from the milder rating before it too, as a new plan does, since a worse sighting must never delay a recheck. Say that a spot is minor at 09:00 and serious at 09:20, and is then given 30 minutes. It's due at 09:30, as it would have been without the worse report, and not at 09:50.
 
 ## Rules that always hold
 Who may see and do what:
@@ -10,6 +10,7 @@ Who may see and do what:
 - A volunteer sees the whole dike, its trouble spots and its log. They claim sections, record their walks, report trouble and recheck spots.
 - A duty officer can do all that too. Only an officer enters the sections and the recheck times, takes a section from someone else, and manages people.
 - Only an officer can close a trouble spot, or reopen one.
+- Only an officer sets or clears a spot's own recheck time, and the log always says so.
 - Only an officer acts for someone else, and the log always names both.
 - The crew never changes a name or a role without the log saying so. The log never shows someone's address or phone number.
 - Only you and the officers can see your email address and your phone number. The duty phone in the plan is for the whole crew.
@@ -19,11 +20,12 @@ The patrol:
 - Only one volunteer holds a section at a time. Nobody can take over one that's held, or give it away.
 - A walk in a section is its holder's. Only they, or an officer for them, can record it.
 - Walked and unseen meters always add up to a section's length, however the walks overlap. A meter counts as walked just if a walk that still counts covered it.
-- Worse trouble is never rechecked less often than milder trouble.
+- Worse trouble is never rechecked less often than milder trouble, unless the milder spot has a shorter time of its own.
 - A worse sighting never delays a recheck.
-- Only a recheck of a spot makes it look milder, or puts off its next recheck. A report, a photo, a new plan or a reopening never does, and nothing shrinks it.
+- Only a recheck of a spot makes it look milder, or puts off its next recheck. A report, a photo, a new plan, a change to its own time or a reopening never does, and nothing shrinks it.
 - A sighting never eases a spot that someone has seen since.
-- An open spot is due no later than one interval of its severity, under today's plan, after the seen time of the sighting that last rated it. That's one that opened it, found it worse, or was a recheck and wasn't overtaken.
+- An open spot is due no later than one interval of its severity, under today's plan, after the seen time of the sighting that last rated it. That's one that opened it, found it worse, or was a recheck and wasn't overtaken. If it has its own time, it's due no later than that after it either.
+- Giving one spot its own time changes no other spot.
 - No report widens a spot beyond four times the reach, or past the dike's ends.
 - Closing a spot on the dike never loses a finding of it.
 - Overdue rechecks are listed first.
@@ -45,7 +47,8 @@ The patrol:
 - A report joins the nearest open spot within reach of either end that can take it, whatever its kind or section, and widens it. Of two that are as near, it joins the older, and if there's none, it opens a new one. The report form names the spot that it will join. Two spots are never merged, and a closed one takes no report.
 - A spot can take a report that leaves it no longer than four times the reach, which is 100 m at first. It can always take one that's between its ends. One that's already longer stays as it is, and one that's off the dike can still widen to a report that's on it.
 - Among the overdue spots the worst is first, and then the one that has waited longest. The rest follow by when they're due.
-- A spot is marked as worsening from when its severity rises, until a recheck finds it milder, or finds it the same a whole interval later. The mark dates from when the worse sighting is saved, and the recheck's seen time is compared with that.
+- A spot is marked as worsening from when its severity rises, until a recheck finds it milder, or finds it the same a whole interval later. That's the plan's interval, even if the spot has its own time. The mark dates from when the worse sighting is saved, and the recheck's seen time is compared with that.
+- A milder recheck that isn't overtaken clears the mark, even if it was seen before the mark was saved. Say that a serious sighting from 09:30 is saved at 10:00, and a minor recheck from 09:55 follows. That's the latest look, so the spot is minor and unmarked.
 - A recheck that finds a spot worse doesn't restart its clock, so an overdue spot stays overdue until another look finds it no worse. If someone has just reported it to be that bad, the same look is no worse, and does restart the clock.
 - A shorter recheck time applies to the open spots at once, counting from when each was last rated. A longer time waits for each spot's next recheck.
 - A worse sighting doesn't delay a recheck across a change of plan either. Say that a spot is minor at 09:00 and serious at 09:50, and the officer then has minor trouble rechecked hourly. It's due at 10:00, as it would have been without the worse report, and not at 10:50.
@@ -61,6 +64,16 @@ The patrol:
 - Inviting someone again gives them the name and the role of the new invitation. A new name is logged as a rename.
 - Nothing limits how many entries one account makes, since officers vouch for the crew, and a limit could refuse a real report.
 - Anyone in the crew can add photos to a spot, of up to 15 MB each and 2 GB a person. A photo isn't a recheck. It's kept as it came, so the crew can read whatever the camera wrote in it, such as where it was taken.
+
+A spot's own time:
+- On an open spot's screen, an officer can set "Recheck every", in whole minutes from 1 to 1,440, and can change or clear it. Saving it blank clears it too. Anything else is refused, with the reason, and so is any press while the spot is closed.
+- It takes the place of the plan's time for that spot's rechecks, unless the plan's is shorter. A longer one is still accepted and kept, and the spot's screen says that the plan's applies.
+- A spot starts with none, and keeps it through reports, rechecks, new plans, closing and reopening.
+- A change that brings the next recheck forward applies at once, just as a shorter plan does, so the spot can be overdue at once. Any other change, and clearing, waits for its next recheck.
+- Setting it isn't a sighting. It changes no severity or mark, and overtakes nothing. But like a photo, it's news to someone who is in the middle of a recheck or a closing.
+- The whole crew sees how often such a spot is rechecked, as in "Every 30 min" or "Every 1 h 30 min", on its screen and in the lists, for as long as it's open.
+- Each setting, change and clearing is in the spot's history and in the log, under Trouble, with the minutes. A press that changes nothing isn't logged.
+- If another officer has changed it meanwhile, the press is stopped once, and the form shows their time.
 
 When it was seen:
 - A walk, a report and a recheck each have "Minutes ago", a whole number from 0 to 720, and blank is 0. Its *seen time* is that long before it's saved. Entries from before there was such a field were seen when they were saved.
@@ -80,6 +93,7 @@ For someone else:
 Silence:
 - The plan has a check-in time, from 1 to 1,440 minutes, and 60 at first. A change applies at once.
 - A holder has an "I'm OK" button on the dike's screen and their section's. An officer has "Heard from" for each other holder. Both are check-ins, logged under Patrol.
+- A check-in for someone who holds no section is accepted and logged, so one that crosses a release isn't lost. It can't put off a later silence, which counts from their next hold at the earliest.
 - *Word* from someone is any entry that they add to the log themselves, when it's saved. So is a check-in for them, and a walk, report or recheck for them, at its seen time. Being given a section isn't word, and taking back a walk undoes none.
 - A holder is *silent* once the check-in time has passed since their latest word, or since they last went from holding nothing to holding a section, if that's later.
 - The dike's screen warns the whole crew of silent holders, above the strip and without a reload. It lists each once, longest silent first and otherwise in order along the dike, with their sections and how long it's been since that word or that start. Officers can phone them from there. Silence releases nothing.
