@@ -499,9 +499,10 @@ test "an open spot is due within an interval of its rating" {
 test "a release doesn't start on rows that break a rule" {
   var db = usual_state()
   expect passes_a_start(db)
-  match each(0, 1, 2) {
+  match each(0, 1, 2, 3) {
     0 => add_sluice(edit db, from: 999)
     1 => db.spots.remove(3)
+    2 => db.spots.put(1, Spot { ..leak, own_minutes: 59 })
     else => db.spots.put(1, Spot { ..leak, due: leak.due + 1ms })
   }
 

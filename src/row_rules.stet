@@ -88,4 +88,11 @@ pub fn is_due_in_time(saved: Spot, rechecks: Rechecks) -> Bool {
   if saved.outcome is not none { return true }
   saved.due <= saved.rated_at + rechecks.interval(saved.severity)
     and saved.outgrown.all(rating => saved.due <= rating.at + rechecks.interval(rating.severity))
+    and is_due_in_own_time(saved)
+}
+
+fn is_due_in_own_time(saved: Spot) -> Bool {
+  own = saved.own_minutes else return true
+  saved.due <= saved.rated_at + 1m * own
+    and saved.outgrown.all(rating => saved.due <= rating.at + 1m * own)
 }

@@ -1,6 +1,6 @@
 // A trouble spot, and what each sighting does to it. A *report* is a sighting at a position, by
 // someone who may not know of any spot there. A *recheck* is a look at one whole spot.
-import ../share/plan { Reach, Rechecks }
+import ../share/plan { Minutes, Reach, Rechecks }
 import ../share/span { Meter, Span }
 import ../share/trouble { Kind, Outcome, Severity }
 
@@ -18,6 +18,7 @@ pub data Spot {
   // The milder ratings that it has had since it was opened, or since a recheck last found it no
   // worse. Their clocks keep running, so that a new plan finds it due as soon as they'd have been.
   outgrown: List<Rating> = [],
+  own_minutes: Minutes? = none,  // Its own time between rechecks, if an officer has given it one.
 } where from <= to
 
 pub data Rating { severity: Severity, at: Moment }
@@ -29,6 +30,24 @@ pub data Timing { seen: Moment, saved: Moment, is_overtaken: Bool }
 
 pub fn Spot.is_open(self) -> Bool { @outcome is none }
 pub fn Spot.is_overdue(self, now: Moment) -> Bool { @is_open() and @due <= now }
+
+// How often it's rechecked while it's this bad. A time that was chosen for a damp patch mustn't
+// hold back the rechecks of the boil that it becomes, so the plan's still applies if that's
+// shorter.
+pub fn Spot.minutes(self, severity: Severity, rechecks: Rechecks) -> Minutes {
+  planned = rechecks.minutes(severity)
+  min(@own_minutes else planned, planned)
+}
+
+pub fn Spot.interval(self, severity: Severity, rechecks: Rechecks) -> Duration {
+  // The other claims get their intervals this way too, so only this would notice a slip in it.
+  claim result == match @own_minutes {
+    some(own) if 1m * own <= rechecks.interval(severity) => 1m * own
+    else => rechecks.interval(severity)
+  }
+
+  1m * @minutes(severity, rechecks)
+}
 
 // A spot where two sections meet is in both.
 pub fn Spot.touches(self, span: Span) -> Bool { @from <= span.to and span.from <= @to }
@@ -66,7 +85,7 @@ pub fn Spot.with_report(self, report: Report, timing: Timing, rechecks: Rechecks
   claim if timing.is_overtaken and not report.severity.is_worse_than(@severity) {
     (result.due, result.rated_at, result.outgrown) == (@due, @rated_at, @outgrown)
   } else {
-    result.due == min(@due, timing.seen + rechecks.interval(report.severity))
+    result.due == min(@due, timing.seen + @interval(report.severity, rechecks))
   }
 
   claim not report.severity.is_worse_than(result.severity)
@@ -82,7 +101,7 @@ pub fn Spot.with_report(self, report: Report, timing: Timing, rechecks: Rechecks
 }
 
 pub fn Spot.with_recheck(self, found: Severity, timing: Timing, rechecks: Rechecks) -> Spot {
-  spec next_look = timing.seen + rechecks.interval(found)
+  spec next_look = timing.seen + @interval(found, rechecks)
   claim if found.is_worse_than(@severity) {
     result.severity == found
       and result.due == min(@due, next_look)
@@ -105,14 +124,15 @@ pub fn Spot.with_recheck(self, found: Severity, timing: Timing, rechecks: Rechec
     return @with_sighting(found, timing, rechecks)
   }
 
-  // A spot that got worse has to hold steady for a whole interval before it loses its mark.
-  interval = rechecks.interval(found)
-  is_unsettled = found == @severity and @worsened_at is some(at) and timing.seen < at + interval
+  // A spot that got worse has to hold steady for the plan's whole interval before it loses its
+  // mark.
+  steady_for = rechecks.interval(found)
+  is_unsettled = found == @severity and @worsened_at is some(at) and timing.seen < at + steady_for
   Spot {
     ..self,
     severity: found,
     rated_at: timing.seen,
-    due: timing.seen + interval,
+    due: timing.seen + @interval(found, rechecks),
     worsened_at: if is_unsettled { @worsened_at } else { none },
     sightings: @sightings + 1,
     outgrown: [],
@@ -124,7 +144,7 @@ pub fn Spot.with_recheck(self, found: Severity, timing: Timing, rechecks: Rechec
 fn Spot.with_sighting(self, found: Severity, timing: Timing, rechecks: Rechecks) -> Spot {
   counted = Spot { ..self, sightings: @sightings + 1 }
   if @is_old_news(found, timing) { return counted }
-  spot = Spot { ..counted, due: min(@due, timing.seen + rechecks.interval(found)) }
+  spot = Spot { ..counted, due: min(@due, timing.seen + @interval(found, rechecks)) }
   if not found.is_worse_than(@severity) { return spot }
   outgrown = @outgrown + [Rating { severity: @severity, at: @rated_at }]
   Spot { ..spot, severity: found, rated_at: timing.seen, worsened_at: timing.saved, outgrown }
@@ -134,18 +154,30 @@ fn Spot.with_sighting(self, found: Severity, timing: Timing, rechecks: Rechecks)
 // recheck.
 pub fn Spot.with_plan(self, rechecks: Rechecks) -> Spot {
   claim identical(result, Spot { ..self, due: result.due })
-  claim result.due <= @due and result.due <= @rated_at + rechecks.interval(@severity)
-  claim every rating in @outgrown { result.due <= rating.at + rechecks.interval(rating.severity) }
-  claim result.due == @due
-    or result.due == @rated_at + rechecks.interval(@severity)
-    or any rating in @outgrown { result.due == rating.at + rechecks.interval(rating.severity) }
+  claim result.due <= @due and result.due <= @rated_at + @interval(@severity, rechecks)
+  claim every rating in @outgrown {
+    result.due <= rating.at + @interval(rating.severity, rechecks)
+  }
 
-  var due = min(@due, @rated_at + rechecks.interval(@severity))
+  claim result.due == @due
+    or result.due == @rated_at + @interval(@severity, rechecks)
+    or any rating in @outgrown {
+      result.due == rating.at + @interval(rating.severity, rechecks)
+    }
+
+  var due = min(@due, @rated_at + @interval(@severity, rechecks))
   for rating in @outgrown {
-    due = min(due, rating.at + rechecks.interval(rating.severity))
+    due = min(due, rating.at + @interval(rating.severity, rechecks))
   }
 
   Spot { ..self, due }
+}
+
+// A change to its own time applies as a change of plan does.
+pub fn Spot.with_own_time(self, own_minutes: Minutes?, rechecks: Rechecks) -> Spot {
+  claim identical(result, Spot { ..self, own_minutes, due: result.due }) and result.due <= @due
+
+  Spot { ..self, own_minutes }.with_plan(rechecks)
 }
 
 // Nobody ever buys time by saying that things are worse: whatever a spot is like, the worse of two
@@ -178,6 +210,24 @@ pub proof fn worse_is_never_later_under_a_new_plan(
     <= spot.with_report(mild, timing, rechecks).with_plan(next).due
   claim spot.with_recheck(bad.severity, timing, rechecks).with_plan(next).due
     <= spot.with_recheck(mild.severity, timing, rechecks).with_plan(next).due
+}
+
+// Or if the officer gives the spot its own time afterward.
+pub proof fn worse_is_never_later_under_its_own_time(
+  spot: Spot,
+  mild: Report,
+  bad: Report,
+  timing: Timing,
+  rechecks: Rechecks,
+  own: Minutes?,
+) {
+  require bad.severity.is_worse_than(mild.severity)
+  claim spot.with_report(bad, timing, rechecks).with_own_time(own, rechecks).due
+    <= spot.with_own_time(own, rechecks).due
+  claim spot.with_report(bad, timing, rechecks).with_own_time(own, rechecks).due
+    <= spot.with_report(mild, timing, rechecks).with_own_time(own, rechecks).due
+  claim spot.with_recheck(bad.severity, timing, rechecks).with_own_time(own, rechecks).due
+    <= spot.with_recheck(mild.severity, timing, rechecks).with_own_time(own, rechecks).due
 }
 
 // The nearest spot that can take a report there. Of two that are as near, it's the first.

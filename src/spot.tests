@@ -63,6 +63,42 @@ test "a spot that got worse is due under a new plan as soon as if it hadn't" {
   expect confirmed.with_plan(Rechecks { minor: 60 }).due == minute(115)
 }
 
+test "a spot's own time applies at once if it brings the recheck forward, and otherwise waits" {
+  watched = spot_of(leak(:serious)).with_own_time(15, usual)
+  expect watched.due == minute(15)
+
+  (next, due) = each((some(Minutes(40)), 55), (none, 75))
+  changed = watched.with_own_time(next, usual)
+  expect changed.due == minute(15)
+  expect changed.with_recheck(:serious, live_at(15), usual).due == minute(due)
+}
+
+test "a spot's own time never makes its rechecks rarer than the plan's" {
+  minor = spot_of(leak(:minor)).with_own_time(120, usual)
+  expect minor.due == minute(120)
+  expect minor.with_plan(Rechecks { minor: 90 }).due == minute(90)
+
+  critical = minor.with_report(leak(:critical), live_at(10), usual)
+  expect critical.due == minute(30)
+  expect critical.with_recheck(:critical, live_at(30), usual).due == minute(50)
+  expect critical.with_recheck(:minor, live_at(30), usual).due == minute(150)
+}
+
+test "a spot that got worse is due under its own time as soon as if it hadn't" {
+  serious = spot_of(leak(:minor)).with_report(leak(:serious), live_at(20), usual)
+  expect serious.with_own_time(30, usual).due == minute(30)
+
+  confirmed = serious.with_recheck(:serious, live_at(25), usual)
+  expect confirmed.with_own_time(30, usual).due == minute(55)
+}
+
+test "a spot with its own time has to hold steady for the plan's interval" {
+  watched = spot_of(leak(:minor)).with_own_time(15, usual)
+  worse = watched.with_report(leak(:serious), live_at(10), usual)
+  expect worse.with_recheck(:serious, live_at(69), usual).worsened_at == minute(10)
+  expect worse.with_recheck(:serious, live_at(70), usual).worsened_at is none
+}
+
 test "a report joins the nearest open spot within reach, and the first of two that are as near" {
   closed = Spot { ..spot_of(leak(:minor, 520), number: 3), outcome: :fixed }
   spots = [spot_of(leak(:minor, 500)), spot_of(leak(:minor, 540), number: 2), closed]
