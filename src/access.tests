@@ -7,6 +7,7 @@ import ./crew { Crew, gather_crew, report_leak }
 import ./follow_up
 import ./main { play }
 import ./names { renaming }
+import ./own_time
 import ./people { invited }
 import ./profile { Profile }
 import ./sections { Details }
@@ -119,7 +120,7 @@ const not_for_newcomers = """
 
 const not_for_volunteers = """
   /_calls/people/* /_calls/sections/* /_calls/planning/* /_calls/follow_up/*
-  /_calls/patrol/give
+  /_calls/own_time/* /_calls/patrol/give
   except /_calls/sections/list /_calls/planning/duty_phone /_calls/follow_up/recheck
   /_calls/follow_up/recheck_at_once
   """
@@ -141,6 +142,8 @@ fn set_up_users(name: Str) -> Customer {
   seen = calls.Seen.of(officer.send(Server.spot_board.one(number)).seen)
   officer.send(Server.follow_up.close(seen, :fixed, ""))
   _ = officer.send(Server.follow_up.recheck(seen, :minor, "", for_id: volunteer_id))
+  watched = report_leak(volunteer, from + 700, :minor).number
+  _ = officer.send(Server.own_time.update(watched, calls.Edit.of(none, 30)))
   usual = officer.send(Server.planning.current())
   changed = Plan { ..usual, rechecks: Rechecks { minor: usual.rechecks.minor + 1 } }
   _ = officer.send(Server.planning.update(calls.Edit.of(usual, changed)))

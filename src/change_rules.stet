@@ -75,6 +75,17 @@ pub fn closing_is_by_officer(before: State, after: State, tx: Tx) -> Bool {
     or after.spots.all_changes(before.spots, (_, was, now) => was?.outcome == now?.outcome)
 }
 
+// It's set only on a spot that's open, and the entry has the new minutes.
+pub fn own_time_is_by_officer(before: State, after: State, tx: Tx) -> Bool {
+  after.spots.all_changes(before.spots, (number, was, now) => {
+    if was?.own_minutes == now?.own_minutes { return true }
+    (some(earlier), some(later)) = (was, now) else return false
+    is_officer(tx.role)
+      and earlier.outcome is none
+      and logs(before, after, :set_own_time(later.own_minutes), number)
+  })
+}
+
 pub fn worse_never_delays(before: State, after: State) -> Bool {
   after.spots.all_changes(before.spots, (_, was, now) => {
     (some(earlier), some(later)) = (was, now) else return true
@@ -228,8 +239,10 @@ pub fn trouble_is_logged(before: State, after: State) -> Bool {
     outcome_is_logged = later.outcome == earlier.outcome
       or logs(before, after, if later.outcome is none { :reopened } else { :closed }, number)
 
-    // A new plan can move a recheck. It takes a sighting to change anything else.
-    is_sighted = later != Spot { ..earlier, due: later.due, outcome: later.outcome }
+    // A new plan can move a recheck, and a spot's own time has its own rule. It takes a sighting to
+    // change anything else.
+    Spot { due, outcome, own_minutes, .. } = later
+    is_sighted = later != Spot { ..earlier, due, outcome, own_minutes }
     outcome_is_logged
       and (not is_sighted
         or logs_report(before, after, number)

@@ -2,7 +2,7 @@
 // would notice if a rule were weakened or removed.
 import server/members
 import server/private_rows { Private }
-import ../share/plan { Rechecks }
+import ../share/plan { Minutes, Rechecks }
 import ../share/span { Span }
 import ./records { Entry, Hold, Named, Section }
 import ./roles { Role }
@@ -22,7 +22,7 @@ const now = Moment.epoch() + 10h
 const allowed = "allowed"
 
 // Ann holds Mill and has walked it, Weir is free, spot 1 is a serious leak, spot 2 has been fixed,
-// spots 3 and 4 are worsening, and the log has one entry.
+// spots 3 and 4 are worsening, spot 3 has its own time, and the log has one entry.
 fn usual_state() -> State {
   var db = State {}
   db.sections.insert("mill", Section {
@@ -77,7 +77,7 @@ const leak = Spot {
 }
 
 // A serious spot has to hold steady for an hour.
-const unsettled = Spot { ..leak, number: 3, worsened_at: now - 1h + 1ms }
+const unsettled = Spot { ..leak, number: 3, worsened_at: now - 1h + 1ms, own_minutes: 90 }
 
 const steady = Spot {
   ..leak,
@@ -238,6 +238,28 @@ test "only an officer closes or reopens a spot" {
   expect bo.saves(:reopened, Spot { ..leak, number: 2 }) == rule
 }
 
+test "only an officer sets or clears a spot's own time, and the log says so" {
+  rule = "only an officer sets or clears a spot's own time, and the log says so"
+  changed = each(
+    Spot { ..leak, own_minutes: 60 },
+    Spot { ..unsettled, own_minutes: 60 },
+    Spot { ..unsettled, own_minutes: none },
+  )
+
+  deed = Deed.set_own_time(changed.own_minutes)
+  expect officer.saves(deed, changed) == allowed
+  expect bo.saves(deed, changed) == rule
+  expect officer.tries(deed, db => db.spots.put(changed.number, changed), spot_number: 4) == rule
+  for other in [Deed.set_own_time(61), :reported(500), :rechecked, :set_plan] {
+    expect officer.saves(other, changed) == rule
+  }
+
+  // Nor can a spot that's closed or new be given one.
+  closed = Spot { ..leak, number: 2, outcome: :fixed, own_minutes: 60 }
+  expect officer.saves(:set_own_time(60), closed) == rule
+  expect officer.saves(:set_own_time(60), Spot { ..new_leak, own_minutes: 60 }) == rule
+}
+
 test "a worse sighting never delays a recheck" {
   rule = "a worse sighting never delays a recheck"
   deed = each(Deed.reported(500), Deed.rechecked)
@@ -290,7 +312,7 @@ test "only a recheck of a spot eases it" {
   rated = Spot { ..eased, rated_at: now, worsened_at: none }
   expect bo.saves(:rechecked, rated) == allowed
   expect bo.tries(:rechecked, db => db.spots.put(rated.number, rated), spot_number: 3) == rule
-  for deed in [Deed.reported(500), :added_photo, :set_plan, :closed] {
+  for deed in [Deed.reported(500), :added_photo, :set_plan, :closed, :set_own_time(none)] {
     expect officer.saves(deed, eased) == rule
   }
 
@@ -494,6 +516,17 @@ test "an open spot is due within an interval of its rating" {
     expect officer.tries(:set_plan, db => set_rechecks(edit db, shorter, now + 1ms)) == rule
     expect officer.tries(:set_plan, db => set_rechecks(edit db, shorter, now)) == allowed
   }
+
+  // So does a shorter time of a spot's own.
+  for (saved, own) in [(leak, Minutes(50)), (steady, 120)] {
+    late = Spot { ..saved, own_minutes: own, due: now + 1ms }
+    expect officer.saves(:set_own_time(own), late) == rule
+    expect officer.saves(:set_own_time(own), Spot { ..late, due: now }) == allowed
+  }
+
+  // A longer one doesn't let it off the plan's.
+  rechecked = Spot { ..unsettled, rated_at: now, due: now + 1h + 1ms }
+  expect bo.saves(:rechecked, rechecked) == rule
 }
 
 test "a release doesn't start on rows that break a rule" {

@@ -1,5 +1,6 @@
 // The rows that the server saves, apart from the trouble spots, which are in spot.stet.
 import server/backend_uploads { SavedFile }
+import ../share/plan { Minutes }
 import ../share/seen { MinutesAgo, seen_time }
 import ../share/span { Meter, Span }
 import ../share/trouble { Severity }
@@ -70,6 +71,7 @@ pub type Deed =
   | disabled(person_id: Text)
   | enabled(person_id: Text)
   | checked_in
+  | set_own_time(minutes: Minutes?)
 
 pub fn Deed.topic(self) -> Topic {
   match self {
@@ -77,7 +79,7 @@ pub fn Deed.topic(self) -> Topic {
     :renamed(_) | :invited(_) | :withdrew(_) => :setup
     :let_in(_) | :set_role(_) | :disabled(_) | :enabled(_) => :setup
     :claimed(_) | :released(_) | :walked(_) | :took_back(_) | :checked_in => :patrol
-    :reported(_) | :rechecked | :closed | :reopened | :added_photo => :trouble
+    :reported(_) | :rechecked | :closed | :reopened | :added_photo | :set_own_time(_) => :trouble
   }
 }
 

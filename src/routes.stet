@@ -7,6 +7,7 @@ import ./account_mail
 import ./board
 import ./follow_up
 import ./logbook
+import ./own_time
 import ./patrol
 import ./people
 import ./photos
@@ -33,6 +34,7 @@ pub fn add(edit router: backend.Router) {
   board.add_routes(edit router)
   follow_up.add_routes(edit router)
   logbook.add_routes(edit router)
+  own_time.add_routes(edit router)
   patrol.add_routes(edit router)
   people.add_routes(edit router)
   photos.add_routes(edit router)

@@ -1,6 +1,7 @@
 // What the crew sees of the trouble spots.
 import fields
 import server/backend { Now, User }
+import ../share/plan { Minutes }
 import ../share/span { Meter, Span }
 import ../share/trouble { Kind, Outcome, Severity }
 import ./access
@@ -38,16 +39,26 @@ export query all(user: User, db: State, now: Now) -> List<SpotView> {
 }
 
 // `history` has the latest entries, and `seen` counts them all.
-pub data SpotDetail { spot: SpotView, seen: SeenSpot, history: List<Line>, may_close: Bool }
+pub data SpotDetail {
+  spot: SpotView,
+  own_minutes: Minutes?,
+  seen: SeenSpot,
+  history: List<Line>,
+  may_close: Bool,
+}
 
 export query one(user: User, db: State, now: Now, number: Int) -> SpotDetail {
   claim succeeds == (roles.is_crew(user.role) and db.spots.row(number) is not none)
   claim if succeeds {
-    db.spots.row(number) is some(saved) and shows(result.spot, saved, now)
+    db.spots.row(number) is some(saved)
+      and shows(result.spot, saved, now)
+      and result.own_minutes == saved.own_minutes
   }
 
+  found = access.one_spot(db, user, number)
   SpotDetail {
-    spot: spot_view(access.one_spot(db, user, number), access.sections(db, user), now),
+    spot: spot_view(found, access.sections(db, user), now),
+    own_minutes: found.own_minutes,
     seen: SeenSpot(db, number),
     history: logbook.lines(access.history(db, user, number, logbook.most_shown)),
     may_close: access.may_close_spots(user),

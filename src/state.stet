@@ -140,6 +140,12 @@ pub State is saved_state.Stored {
     )
     proved require kept_closing
 
+    kept_own_times = tx.keeps_rule(
+      "only an officer sets or clears a spot's own time, and the log says so",
+      change_rules.own_time_is_by_officer(before, after, tx),
+    )
+    proved require kept_own_times
+
     kept_rechecks = tx.keeps_rule(
       "a worse sighting never delays a recheck",
       change_rules.worse_never_delays(before, after),

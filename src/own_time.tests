@@ -1,0 +1,119 @@
+import tasks
+import server/scenarios { TestClient, kill, start, wait }
+import ../share/plan { Plan, Rechecks }
+import ../share/trouble { Severity }
+import ./crew { Crew, clock_time, gather_crew, report_leak }
+import ./follow_up { as_now }
+import ./logbook
+import ./main { play }
+import ./spot_board
+import ./sightings
+
+with scenarios
+
+// A call from a screen that shows spot 1 as it is now.
+fn Crew.setting(self, minutes: Minutes?) -> calls.ExportCall<Minutes?> {
+  Server.own_time.update(1, Edit.of(@officer.send(Server.spot_board.one(1)).own_minutes, minutes))
+}
+
+fn Crew.set_time(self, minutes: Minutes?) { expect @officer.send(@setting(minutes)) == minutes }
+
+fn Crew.recheck(self, found: Severity, minutes_ago: Int = 0) {
+  rechecking = Server.follow_up.recheck(as_now(self, 1), found, "", minutes_ago: minutes_ago)
+  expect @ann.send(rechecking) == :counted
+}
+
+// The open spots in order, as in "1: serious, worsening, due 10:30".
+fn Crew.listed(self) -> List<Text> {
+  @spots().map(it => {
+    mark = if it.is_worsening { ", worsening" } else { "" }
+    "{it.number}: {it.severity.name}{mark}, due {clock_time(it.due)}"
+  })
+}
+
+fn Crew.entries(self) -> Int { @officer.send(Server.logbook.latest()).total }
+
+test "a spot keeps its own time as it worsens, and holds steady by the plan's" {
+  play(() => {
+    crew = gather_crew()
+    _ = report_leak(crew.ann, 500, :minor)
+    crew.set_time(15)
+    wait(10m)
+    _ = report_leak(crew.bo, 510, :serious)
+    expect crew.listed() == ["1: serious, worsening, due 09:15"]
+    wait(20m)
+    crew.recheck(:serious)
+    expect crew.listed() == ["1: serious, worsening, due 09:45"]
+    wait(45m)
+    crew.recheck(:serious)
+    expect crew.listed() == ["1: serious, due 10:30"]
+    wait(10m)
+    crew.recheck(:minor)
+    expect crew.listed() == ["1: minor, due 10:40"]
+  })
+}
+
+test "a spot keeps its own time through new plans, and a shorter plan still applies" {
+  play(() => {
+    crew = gather_crew()
+    _ = report_leak(crew.ann, 500, :minor)
+    crew.set_time(120)
+    crew.set_plan(Plan { rechecks: Rechecks { minor: 90 } })
+    expect crew.listed() == ["1: minor, due 10:30"]
+    crew.set_plan(Plan {})
+    expect crew.listed() == ["1: minor, due 10:30"]
+    wait(30m)
+    crew.recheck(:minor)
+    expect crew.listed() == ["1: minor, due 11:30"]
+  })
+}
+
+test "only an officer sets or clears a spot's own time, and only while it's open" {
+  play(() => {
+    crew = gather_crew()
+    _ = report_leak(crew.ann, 500, :minor)
+    crew.set_time(30)
+    press = crew.setting(each(some(Minutes(10)), some(Minutes(30)), none))
+    expect crew.ann.send(press) fails e
+      and e.message == "Only a duty officer can set or clear a spot's own recheck time."
+
+    crew.officer.send(Server.follow_up.close(as_now(crew, 1), :fixed, ""))
+    entries = crew.entries()
+    expect crew.officer.send(press) fails e
+      and e.message == "Spot 1 is closed. Reopen it to change its recheck time."
+    expect crew.officer.send(Server.own_time.update(2, Edit.of(none, 10))) fails e
+      and e.message == "There's no spot 2."
+    expect crew.entries() == entries
+  })
+}
+
+test "a press that changes nothing isn't logged" {
+  play(() => {
+    crew = gather_crew()
+    _ = report_leak(crew.ann, 500, :minor)
+    minutes = each(none, some(Minutes(1)), some(Minutes(1_440)))
+    entries = crew.entries()
+    crew.set_time(minutes)
+    crew.set_time(minutes)
+    expect crew.entries() == entries + if minutes is none { 0 } else { 1 }
+  })
+}
+
+test "of two times that are set at once, one is saved, and a report beside them isn't lost" {
+  play(() => {
+    crew = gather_crew()
+    _ = report_leak(crew.ann, 500, :minor, minutes_ago: 5)
+    entries = crew.entries()
+    racing = [
+      crew.officer.new_call(crew.setting(10)),
+      crew.officer.new_call(crew.setting(30)),
+      crew.bo.new_call(Server.sightings.report(500, :leak, :serious, "")),
+    ]
+
+    statuses = simulate(only: [], () => tasks.map_index(3, i => racing[i].send().status()))
+    expect statuses is [200, 400, 200] | [400, 200, 200]
+    due = if statuses[0] == 200 { "09:05" } else { "09:25" }
+    expect crew.listed() == ["1: serious, worsening, due {due}"]
+    expect crew.entries() == entries + 2
+  })
+}
