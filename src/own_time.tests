@@ -1,4 +1,5 @@
 import tasks
+import test_tabs { BrowserTab, css }
 import server/scenarios { TestClient, kill, start, wait }
 import ../share/plan { Plan, Rechecks }
 import ../share/trouble { Severity }
@@ -9,7 +10,7 @@ import ./main { play }
 import ./spot_board
 import ./sightings
 
-with scenarios
+with scenarios, test_tabs
 
 // A call from a screen that shows spot 1 as it is now.
 fn Crew.setting(self, minutes: Minutes?) -> calls.ExportCall<Minutes?> {
@@ -32,6 +33,73 @@ fn Crew.listed(self) -> List<Text> {
 }
 
 fn Crew.entries(self) -> Int { @officer.send(Server.logbook.latest()).total }
+
+fn own_times(tab: BrowserTab) -> List<Text> { tab.texts(css(".own-time")) }
+
+test "the crew sees a spot's own time without a reload, and the lists still go by what's due" {
+  play(() => {
+    crew = gather_crew()
+    _ = (report_leak(crew.ann, 500, :minor), report_leak(crew.ann, 1_200, :serious))
+    bo = crew.bo.open_tab("/")
+    expect bo.texts(css(".spots .spot-number")) == ["2", "1"] and own_times(bo).is_empty()
+    wait(10m)
+    crew.set_time(30)
+    expect crew.listed() == ["1: minor, due 09:30", "2: serious, due 10:00"]
+    wait(5s)
+    expect bo.texts(css(".spots .spot-number")) == ["1", "2"]
+    expect bo.texts(css(".spots li")).map(row => row.contains("Every 30 min")) == [true, false]
+    for path in ["/spots", "/spots/1", "/sections/{crew.mill}"] {
+      expect own_times(crew.bo.open_tab(path)) == ["Every 30 min"]
+    }
+
+    expect own_times(crew.bo.open_tab("/spots/2")).is_empty()
+    wait(15m)
+    crew.recheck(:minor)
+    expect crew.listed() == ["1: minor, due 09:55", "2: serious, due 10:00"]
+    wait(25m)
+    crew.recheck(:minor, minutes_ago: 10)
+    expect crew.listed() == ["2: serious, due 10:00", "1: minor, due 10:10"]
+  })
+}
+
+test "a closed spot keeps its own time through a restart, and a new one there has none" {
+  play(() => {
+    crew = gather_crew()
+    _ = report_leak(crew.ann, 500, :minor)
+    crew.set_time(30)
+    wait(10m)
+    crew.officer.send(Server.follow_up.close(as_now(crew, 1), :fixed, ""))
+    expect crew.officer.send(crew.setting(10)) fails _
+    wait(10m)
+    _ = report_leak(crew.bo, 500, :minor)
+    expect crew.listed() == ["2: minor, due 13:20"]
+    expect own_times(crew.bo.open_tab("/spots")).is_empty()
+
+    kill()
+    start([])
+    wait(20m)
+    tab = crew.officer.open_tab("/spots/1")
+    tab.click("Reopen")
+    expect own_times(tab) == ["Every 30 min"]
+    expect crew.listed() == ["1: minor, due 09:30", "2: minor, due 13:20"]
+  })
+}
+
+test "a spot shows the plan's time while that's shorter than its own" {
+  play(() => {
+    crew = gather_crew()
+    _ = report_leak(crew.ann, 500, :minor)
+    crew.set_time(90)
+    wait(10m)
+    _ = report_leak(crew.bo, 500, :critical)
+    expect crew.listed() == ["1: critical, worsening, due 09:30"]
+    expect own_times(crew.bo.open_tab("/")) == ["Every 20 min"]
+    wait(20m)
+    crew.recheck(:minor)
+    expect crew.listed() == ["1: minor, due 11:00"]
+    expect own_times(crew.bo.open_tab("/")) == ["Every 1 h 30 min"]
+  })
+}
 
 test "a spot keeps its own time as it worsens, and holds steady by the plan's" {
   play(() => {

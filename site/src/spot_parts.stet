@@ -41,6 +41,9 @@ pub view SpotBadges(spot: SpotView) {
   if spot.is_worsening {
     <span class="badge danger worsening"><Icon name={icons.trending_up}/>"Worsening"</span>
   }
+  if spot.every_minutes is some(minutes) {
+    <span class="badge own-time"><Icon name={icons.timer}/>"Every {minutes_text(minutes)}"</span>
+  }
 }
 
 pub view SpotList(spots: [SpotView], empty: Str) {
