@@ -67,7 +67,7 @@ The patrol:
 
 A spot's own time:
 - On an open spot's screen, an officer can set "Recheck every", in whole minutes from 1 to 1,440, and can change or clear it. Saving it blank clears it too. Anything else is refused, with the reason, and so is any press while the spot is closed.
-- It takes the place of the plan's time for that spot's rechecks, unless the plan's is shorter. A longer one is still accepted and kept, and the spot's screen says that the plan's applies.
+- It takes the place of the plan's time for that spot's rechecks, unless the plan's is shorter. A longer one is still accepted and kept, and the officer's form says that the plan's applies.
 - A spot starts with none, and keeps it through reports, rechecks, new plans, closing and reopening.
 - A change that brings the next recheck forward applies at once, just as a shorter plan does, so the spot can be overdue at once. Any other change, and clearing, waits for its next recheck.
 - Setting it isn't a sighting. It changes no severity or mark, and overtakes nothing. But like a photo, it's news to someone who is in the middle of a recheck or a closing.

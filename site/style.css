@@ -100,6 +100,11 @@
 
 /* Forms, dialogs and tables */
 .fields { display: grid; gap: .75rem; grid-template-columns: repeat(auto-fit, minmax(6.5rem, 1fr)); align-items: start }
+.own-time-form { display: flex; flex-wrap: wrap; gap: .5rem; max-width: none }
+.own-time-form > div:first-child { display: contents }
+.own-time-form > button { align-self: end }
+.own-time-form label { width: 9rem }
+.own-time-form :is(p, .field-error, .form-error) { order: 1; flex-basis: 100%; max-width: none; margin: 0 }
 .form-dialog { width: 32rem }
 .form-dialog > h2 { margin-block-end: 1rem }
 .actions { --gap: .5rem; justify-content: end; flex-wrap: nowrap }

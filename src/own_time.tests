@@ -8,6 +8,7 @@ import ./follow_up { as_now }
 import ./logbook
 import ./main { play }
 import ./spot_board
+import ./people { invited }
 import ./sightings
 
 with scenarios, test_tabs
@@ -36,6 +37,14 @@ fn Crew.entries(self) -> Int { @officer.send(Server.logbook.latest()).total }
 
 fn own_times(tab: BrowserTab) -> List<Text> { tab.texts(css(".own-time")) }
 
+// The tab is closed again, since an open one makes each wait slow.
+fn Crew.shown_to_bo(self, path: Str) -> List<Text> {
+  tab = @bo.open_tab(path)
+  shown = own_times(tab)
+  tab.close()
+  shown
+}
+
 test "the crew sees a spot's own time without a reload, and the lists still go by what's due" {
   play(() => {
     crew = gather_crew()
@@ -49,10 +58,11 @@ test "the crew sees a spot's own time without a reload, and the lists still go b
     expect bo.texts(css(".spots .spot-number")) == ["1", "2"]
     expect bo.texts(css(".spots li")).map(row => row.contains("Every 30 min")) == [true, false]
     for path in ["/spots", "/spots/1", "/sections/{crew.mill}"] {
-      expect own_times(crew.bo.open_tab(path)) == ["Every 30 min"]
+      expect crew.shown_to_bo(path) == ["Every 30 min"]
     }
 
-    expect own_times(crew.bo.open_tab("/spots/2")).is_empty()
+    expect crew.shown_to_bo("/spots/2").is_empty()
+    bo.close()
     wait(15m)
     crew.recheck(:minor)
     expect crew.listed() == ["1: minor, due 09:55", "2: serious, due 10:00"]
@@ -69,17 +79,19 @@ test "a closed spot keeps its own time through a restart, and a new one there ha
     crew.set_time(30)
     wait(10m)
     crew.officer.send(Server.follow_up.close(as_now(crew, 1), :fixed, ""))
-    expect crew.officer.send(crew.setting(10)) fails _
+    expect crew.officer.send(crew.setting(10)) fails e and e.kind == :invalid
     wait(10m)
     _ = report_leak(crew.bo, 500, :minor)
     expect crew.listed() == ["2: minor, due 13:20"]
-    expect own_times(crew.bo.open_tab("/spots")).is_empty()
+    expect crew.shown_to_bo("/spots").is_empty()
 
     kill()
     start([])
     wait(20m)
     tab = crew.officer.open_tab("/spots/1")
+    expect not tab.is_visible("Recheck every")
     tab.click("Reopen")
+    expect tab.value("Recheck every") == "30"
     expect own_times(tab) == ["Every 30 min"]
     expect crew.listed() == ["1: minor, due 09:30", "2: minor, due 13:20"]
   })
@@ -93,11 +105,17 @@ test "a spot shows the plan's time while that's shorter than its own" {
     wait(10m)
     _ = report_leak(crew.bo, 500, :critical)
     expect crew.listed() == ["1: critical, worsening, due 09:30"]
-    expect own_times(crew.bo.open_tab("/")) == ["Every 20 min"]
+    expect crew.shown_to_bo("/") == ["Every 20 min"]
+    tab = crew.officer.open_tab("/spots/1")
+    warning =
+      "The plan has critical trouble rechecked every 20 min. That's shorter, so it applies for now."
+    expect tab.value("Recheck every") == "90" and tab.is_visible(warning)
     wait(20m)
     crew.recheck(:minor)
     expect crew.listed() == ["1: minor, due 11:00"]
-    expect own_times(crew.bo.open_tab("/")) == ["Every 1 h 30 min"]
+    expect crew.shown_to_bo("/") == ["Every 1 h 30 min"]
+    wait(5s)
+    expect not tab.screen().contains("applies for now")
   })
 }
 
@@ -183,5 +201,151 @@ test "of two times that are set at once, one is saved, and a report beside them 
     due = if statuses[0] == 200 { "09:05" } else { "09:25" }
     expect crew.listed() == ["1: serious, worsening, due {due}"]
     expect crew.entries() == entries + 2
+  })
+}
+
+// ## The officer's form
+
+fn save_time(tab: BrowserTab, typed: Str) {
+  tab.type("Recheck every", typed)
+  tab.click("Save time")
+}
+
+test "a spot can be overdue as soon as its time is set, and that overtakes no recheck" {
+  play(() => {
+    crew = gather_crew()
+    _ = report_leak(crew.ann, 500, :minor)
+    wait(1h)
+    officer = crew.officer.open_tab("/spots/1")
+    save_time(officer, "45")
+    expect crew.listed() == ["1: minor, due 09:45"] and crew.spots()[0].sightings == 1
+    expect officer.texts(css(".due-notice strong")) == ["15 min overdue"]
+
+    ann = crew.ann.open_tab("/spots/1")
+    ann.click("Minor")
+    ann.type("Minutes ago", "5")
+    ann.click("Record recheck")
+    expect ann.is_visible("Your recheck is recorded.")
+    expect crew.listed() == ["1: minor, due 10:40"]
+  })
+}
+
+test "a longer time and a clearing wait for the next recheck, and each press is logged" {
+  set_time_limit(2m)
+  play(() => {
+    crew = gather_crew()
+    _ = report_leak(crew.ann, 500, :serious)
+    tab = crew.officer.open_tab("/spots/1")
+    save_time(tab, "15")
+    expect crew.listed() == ["1: serious, due 09:15"]
+    wait(5m)
+    save_time(tab, "40")
+    expect crew.listed() == ["1: serious, due 09:15"]
+    wait(10m)
+    crew.recheck(:serious)
+    expect crew.listed() == ["1: serious, due 09:55"]
+    wait(5m)
+    if each(true, false) { tab.click("Clear time") } else { save_time(tab, "") }
+    expect crew.listed() == ["1: serious, due 09:55"]
+    expect own_times(tab).is_empty() and tab.value("Recheck every") == ""
+    wait(35m)
+    crew.recheck(:serious)
+    expect crew.listed() == ["1: serious, due 10:55"]
+
+    presses = [
+      "Set its own recheck time to 15 min",
+      "Changed its own recheck time from 15 to 40 min",
+      "Cleared its own recheck time of 40 min",
+    ]
+
+    history = crew.bo.open_tab("/spots/1").texts(css(".history li")).reversed()
+    by_officer = history.filter(it => it.contains("Duty officer"))
+    expect by_officer.size == 3
+    for i, press in presses { expect by_officer[i].starts_with(press) }
+    rows = crew.downloaded().filter(row => row[4].contains("own recheck time"))
+    expect rows.map(row => row[1..].join("|"))
+      == presses.map(press => "Duty officer|trouble|1|{press}||||")
+  })
+}
+
+test "a volunteer has no form, and a time that doesn't fit is refused with the reason" {
+  play(() => {
+    crew = gather_crew()
+    _ = report_leak(crew.ann, 500, :minor)
+    expect not crew.ann.open_tab("/spots/1").is_visible("Recheck every")
+    expect crew.ann.send(crew.setting(1)) fails e and e.kind == :forbidden
+    (tab, entries) = (crew.officer.open_tab("/spots/1"), crew.entries())
+    range = "Enter from 1 to 1,440 minutes, which is a day."
+    for (typed, reason) in [("0", range), ("1.5", "Enter a whole number."), ("1,441", range)] {
+      save_time(tab, typed)
+      expect tab.texts(css(".field-error")) == [reason]
+    }
+
+    expect crew.entries() == entries and crew.listed() == ["1: minor, due 13:00"]
+    save_time(tab, "1")
+    expect crew.listed() == ["1: minor, due 09:01"]
+    wait(1s)
+    save_time(tab, "1")
+    expect crew.ann.send(crew.setting(none)) fails e and e.kind == :forbidden
+    expect crew.entries() == entries + 1 and own_times(tab) == ["Every 1 min"]
+  })
+}
+
+test "a press is stopped once if another officer has changed the time meanwhile" {
+  play(() => {
+    crew = gather_crew()
+    _ = report_leak(crew.ann, 500, :minor)
+    crew.set_time(60)
+    tab = invited("olga", :officer).0.open_tab("/spots/1")
+    tab.set_network(:late_request(5s))
+    if each(true, false) { tab.click("Clear time") } else { save_time(tab, "90") }
+    crew.set_time(10)
+    tab.set_network(:ok)
+    wait(20s)
+    expect own_times(tab) == ["Every 10 min"]
+    expect tab.screen().contains("This changed to “10” while you were editing.")
+  })
+}
+
+test "a new time stops someone else's half-filled recheck once, but not the officer's own" {
+  play(() => {
+    crew = gather_crew()
+    _ = report_leak(crew.ann, 500, :serious)
+    (officer, ann) = (crew.officer.open_tab("/spots/1"), crew.ann.open_tab("/spots/1"))
+    for tab in [copy officer, copy ann] { tab.click("Minor") }
+    wait(10m)
+    save_time(officer, "30")
+    wait(5s)
+    if each(true, false) {
+      officer.click("Record recheck")
+    } else {
+      ann.click("Record recheck")
+      expect crew.listed() == ["1: serious, due 09:30"]
+      wait(1s)
+      ann.click("Record recheck")
+    }
+
+    expect crew.listed() == ["1: minor, due 09:40"]
+  })
+}
+
+test "an officer's half-filled recheck still comes back on a spot that has its own time" {
+  play(() => {
+    crew = gather_crew()
+    _ = report_leak(crew.ann, 500, :serious)
+    crew.set_time(30)
+    tab = crew.officer.open_tab("/spots/1")
+    tab.click("Minor")
+    tab.type("Note (optional)", "Nearly dry.")
+    if each(true, false) {
+      tab.reload()
+    } else {
+      tab.click("Dike")
+      tab.click("Leak at 500 m")
+    }
+
+    wait(2s)
+    expect tab.is_checked("Minor") and tab.value("Note (optional)") == "Nearly dry."
+    expect tab.value("Recheck every") == "30"
   })
 }

@@ -8,6 +8,7 @@ import ../../src/follow_up { SeenSpot }
 import ../../src/spot_board { SpotView }
 import ./history { History }
 import ./layout { FormButtons, FormDialog, Shell }
+import ./own_time_form { OwnTimeForm }
 import ./radio { SightingSource }
 import ./sighting_fields { NoteField, SeverityChoice, show_filed, show_saved }
 import ./spot_parts { SpotBadges, due_text, spot_place, spot_title }
@@ -27,6 +28,9 @@ view SpotScreen(number: Int) at "/spots/{number}" in Shell {
     if @detail.may_close { <OfficerButtons spot={@spot} seen={@detail.seen}/> }
   </header>
   <DueNotice spot={@spot}/>
+  if @me.is_officer and @spot.outcome is none {
+    <OwnTimeForm spot={@spot} own_minutes={@detail.own_minutes}/>
+  }
   <div class="columns halves">
     if @spot.outcome is none or @is_begun {
       <section>
