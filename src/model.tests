@@ -2,12 +2,13 @@
 // after each step. The model mustn't call the server's code, or a slip there would be in both.
 import calls { Seen }
 import server/scenarios { TestClient, kill, start, wait }
-import ../share/plan { Plan, Rechecks }
+import ../share/plan { Minutes, Plan, Rechecks }
 import ../share/trouble { Kind, Severity }
 import ./crew { Crew, gather_crew }
 import ./follow_up
 import ./logbook
 import ./main { play }
+import ./own_time
 import ./patrol
 import ./sections
 import ./sightings
@@ -42,11 +43,20 @@ table Age | minutes: Int {
   stale   | 70
 }
 
+// These fall on both sides of the plans' times.
+table OwnTime | minutes: Minutes? {
+  cleared     | none
+  short       | 15
+  medium      | 45
+  long        | 120
+}
+
 type Step =
   | report(Post, Kind, Severity, Sender, Age)
   | recheck(Choice, Severity, Sender, Age)
   | close(Choice, Person)
   | reopen(Choice, Person)
+  | set_own_time(Choice, OwnTime, Person)
   | set_plan(Choice)
   | move_end(Choice)
   | claim_section(Place, Person)
@@ -59,6 +69,7 @@ type Step =
 
 type Night = List<Step> where 30 <= it.size <= 50
 type News = List<(Bool, Severity, Age, Choice)> where 10 <= it.size <= 15
+type Watch = List<(Bool, Severity, Age, Choice, OwnTime)> where 10 <= it.size <= 15
 
 const names = ["ann", "bo", "Duty officer"]
 const pauses = [10m, 20m, 60m]
@@ -87,6 +98,7 @@ data Trouble {
   due: Duration,
   marked_at: Duration? = none,
   is_open: Bool = true,
+  own_minutes: Int? = none,
 }
 
 fn Trouble.severity(self) -> Severity { @ratings[@ratings.size - 1].0 }
@@ -107,13 +119,20 @@ fn Model.interval(self, severity: Severity) -> Duration {
   1m * [@plan.rechecks.minor, @plan.rechecks.serious, @plan.rechecks.critical][Int(severity)]
 }
 
+// A spot's own time takes the plan's place, but it's still never due later than the plan allows.
+fn Model.interval_of(self, index: Int, severity: Severity) -> Duration {
+  own = @spots[index].own_minutes else return @interval(severity)
+  if 1m * own > @interval(severity) { @interval(severity) } else { 1m * own }
+}
+
 // Who takes a step, and how long ago it was seen. The officer takes those that name nobody.
 fn Step.source(self) -> (Sender, Age) {
   match self {
     :report(_, _, _, sender, age) | :recheck(_, _, sender, age) => (sender, age)
     :walk(_, _, sender, age) => (sender, age)
     :give(_, sender) | :check_in(sender) => (sender, :fresh)
-    :close(_, person) | :reopen(_, person) => (Sender.all[Int(person)], :fresh)
+    :close(_, person) | :reopen(_, person) | :set_own_time(_, _, person) =>
+      (Sender.all[Int(person)], :fresh)
     :claim_section(_, person) | :release(_, person) => (Sender.all[Int(person)], :fresh)
     else => (:officer, :fresh)
   }
@@ -145,6 +164,12 @@ fn Model.take_step(edit self, step: Step) -> Bool {
       if @spots[index].is_open { return true }
       @spots[index].is_open = true
       @apply_plan()
+    }
+    :set_own_time(index, time, person) => {
+      if person != :officer or @spots.get(index)?.is_open != true { return false }
+      if @spots[index].own_minutes == time.minutes { return true }
+      @spots[index].own_minutes = time.minutes
+      if time is not :cleared { @bring_forward(index) }
     }
     :set_plan(choice) => {
       @plan = plans[choice]
@@ -218,7 +243,7 @@ fn Model.report(edit self, position: Int, kind: Kind, severity: Severity, seen: 
 }
 
 fn Model.worsen(edit self, index: Int, severity: Severity, seen: Duration) {
-  (now, interval) = (@now, @interval(severity))
+  (now, interval) = (@now, @interval_of(index, severity))
   edit trouble = @spots[index]
   trouble.ratings.push((severity, seen))
   trouble.due = min(trouble.due, seen + interval)
@@ -229,9 +254,9 @@ fn Model.recheck(edit self, index: Int, found: Severity, seen: Duration) {
   @spots[index].seen.push(seen)
   if Int(found) > Int(@spots[index].severity()) { return @worsen(index, found, seen) }
   if @spots[index].seen.any(other => other > seen) { return }
-  interval = @interval(found)
+  (planned, interval) = (@interval(found), @interval_of(index, found))
   edit trouble = @spots[index]
-  has_held_steady = trouble.marked_at is some(at) and seen - at >= interval
+  has_held_steady = trouble.marked_at is some(at) and seen - at >= planned
   if found != trouble.severity() or has_held_steady { trouble.marked_at = none }
   trouble.ratings = [(found, seen)]
   trouble.due = seen + interval
@@ -239,10 +264,13 @@ fn Model.recheck(edit self, index: Int, found: Severity, seen: Duration) {
 
 fn Model.apply_plan(edit self) {
   for index in 0..@spots.size {
-    if not @spots[index].is_open { continue }
-    deadlines = @spots[index].ratings.map(((severity, at)) => at + @interval(severity))
-    for deadline in deadlines { @spots[index].due = min(@spots[index].due, deadline) }
+    if @spots[index].is_open { @bring_forward(index) }
   }
+}
+
+fn Model.bring_forward(edit self, index: Int) {
+  deadlines = @spots[index].ratings.map(((severity, at)) => at + @interval_of(index, severity))
+  for deadline in deadlines { @spots[index].due = min(@spots[index].due, deadline) }
 }
 
 data Listed {
@@ -253,6 +281,7 @@ data Listed {
   is_overdue: Bool,
   is_worsening: Bool,
   minutes_left: Int,
+  cadence: Duration?,
 }
 
 fn Model.listed(self) -> List<Listed> {
@@ -265,6 +294,7 @@ fn Model.listed(self) -> List<Listed> {
     is_overdue: @spots[i].due <= @now,
     is_worsening: @spots[i].marked_at is not none,
     minutes_left: (@spots[i].due - @now).ms().ceil_div(60_000),
+    cadence: @spots[i].own_minutes.map(_ => @interval_of(i, @spots[i].severity())),
   })
 
   overdue = [Severity.critical, :serious, :minor].flat_map(
@@ -322,6 +352,16 @@ fn Crew.take_step(self, step: Step, ids: [Text]) -> Bool {
     )
     :close(index, _) => accepts(by, Server.follow_up.close(@seen(index), :fixed, ""))
     :reopen(index, _) => accepts(by, Server.follow_up.reopen(@seen(index)))
+    :set_own_time(index, time, _) => {
+      is_known = index < @officer.send(Server.spot_board.all()).size
+      was = if is_known {
+        @officer.send(Server.spot_board.one(index + 1)).own_minutes
+      } else {
+        none
+      }
+
+      accepts(by, Server.own_time.update(index + 1, calls.Edit.of(was, time.minutes)))
+    }
     :claim_section(place, _) => accepts(by, Server.patrol.claim_section(places[Int(place)]))
     :give(place, _) => accepts(by, Server.patrol.give(places[Int(place)], subject_id))
     :release(place, _) => {
@@ -396,6 +436,28 @@ test "the server agrees with the model when one spot's news comes out of order" 
   }))
 }
 
+// Nor many changes to one spot's own time. The spot beside it has to stay as it is.
+test "the server agrees with the model as one spot's own time comes and goes" (watch: Watch) {
+  set_time_limit(2m)
+  opening: List<Step> = [
+    :report(0, :leak, :minor, :ann, :fresh),
+    :report(5, :leak, :serious, :ann, :fresh),
+  ]
+
+  compare_with_model(
+    opening + watch.flat_map(((is_report, severity, age, next, time)) => {
+      sighting: Step = if is_report {
+        :report(0, :leak, severity, :ann, age)
+      } else {
+        :recheck(0, severity, :bo, age)
+      }
+
+      pause = [Step.pass_time(0), :pass_time(1), :set_plan(Int(severity))][next]
+      [Step.set_own_time(0, time, :officer), pause, sighting]
+    })
+  )
+}
+
 fn compare_with_model(night: [Step]) {
   play(() => {
     crew = gather_crew()
@@ -419,6 +481,7 @@ fn compare_with_model(night: [Step]) {
         is_overdue: it.is_overdue,
         is_worsening: it.is_worsening,
         minutes_left: it.minutes_left,
+        cadence: it.every_minutes.map(minutes => 1m * minutes),
       })
 
       expect listed == model.listed()
