@@ -111,6 +111,24 @@ def check_many_walks(officer):
     assert (coverage["walked"], coverage["unseen"]) == (SHORT_WALKS, SHORT_WALKS)
 
 
+def check_own_time(officer, number):
+    """The server itself refuses the times that the form wouldn't send. This logs one entry."""
+
+    def set_time(minutes):
+        officer.call("own_time/update", number=number, change={"was": None, "now": minutes})
+
+    for minutes, reason in [(0, "from 1 to 1,440"), (1_441, "from 1 to 1,440"), (1.5, "whole")]:
+        try:
+            set_time(minutes)
+        except AssertionError as refusal:
+            assert "got 400" in str(refusal) and reason in str(refusal), refusal
+        else:
+            raise AssertionError(f"{minutes} minutes were accepted")
+
+    set_time(1)
+    assert officer.call("spot_board/one", number=number)["spot"]["every_minutes"] == 1
+
+
 def check_long_history(officer):
     """One spot gets more notes than a request has the memory for."""
     before = officer.call("logbook/latest")["total"]
@@ -125,10 +143,11 @@ def check_long_history(officer):
     assert (late, officer.call("silence/list")) == ("old_news", [])
     print(f"A late recheck and the silent list took {(time.monotonic() - started) * 1000:.0f} ms.")
 
+    check_own_time(officer, number)
     seen = officer.call("spot_board/one", number=number)["seen"]
     officer.call("follow_up/close", seen=seen, outcome="false_alarm", note="")
     rows = officer.request("GET", "/log.csv").splitlines()
-    assert len(rows) == 1 + before + 1 + LONG_REPORTS + 2
+    assert len(rows) == 1 + before + 1 + LONG_REPORTS + 3
     assert "Closed it: false alarm" in rows[-1]
 
 
