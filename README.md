@@ -6,6 +6,8 @@ A duty officer enters the dike's sections, and how often trouble of each severit
 
 News can come late or by radio. Each walk, report and recheck says how many minutes ago it was seen, and an officer can enter it for someone else, or give them a section. The dike's screen warns of any holder who hasn't been heard from within the plan's check-in time.
 
+An officer can give one spot its own recheck time, to have it watched more closely than the plan asks. The plan's time still applies whenever that's shorter.
+
 It needs a connection to save anything, and alerts nobody who isn't looking at it, so it doesn't replace the radio. NOTES.md has the rules and the open questions.
 
 Nothing limits one account's entries, so only let in people whom you trust. With a script, one of the crew can record 750,000 walks in two minutes, and the dike's screen then fails for everyone until those are two days old. A flood of entries also pushes older ones and their photos off the screens, which show the latest 1,000, and it stays in the log and the server's memory for good. Disabling the account stops the flood, but removes none of it.
@@ -34,19 +36,20 @@ The proofs take Stet's store and its accounts on trust, and say nothing of a cal
 - A spot is marked as worsening when its severity rises, and at no other time. The mark stays until a recheck finds it milder, or sees it the same a whole interval after the mark was saved.
 - No spot grows to more than four times the reach, and no end of one is ever put beyond the dike's ends. A spot can still be longer, or off the dike, if it was so before this rule or if the plan or the sections have changed since.
 - Only an officer closes or reopens a spot, or changes the plan or the sections. No spot shrinks or is deleted.
+- Only an officer sets, changes or clears a spot's own time, only while it's open, and with an entry of that kind in its history. A new spot has none.
 - Each claim, gift of a section, release, walk, taking back, report, recheck, closing and reopening adds an entry of its kind to the log, as does each change to the plan or a section. What the entry says in words is only tested.
 - An entry is also added for each name that's changed, removed or given to someone else, unless it's a newcomer's change to their own.
 - No entry in the log is changed or removed, or added under someone else's account. The log shows a name and not the account, though.
 - Nobody in the crew is renamed to, or first invited by, a name that someone else in it has. That letting someone in checks their name is only tested. An officer who is added at startup may still share one.
 
 **Of all the saved rows** (src/row_rules.stet). A new release also tests these on the rows that it finds, and won't start if one is false:
-- An open spot is due no later than one interval of its severity, under today's plan, after the seen time of the sighting that last rated it. That's one that opened it, found it worse, or was a recheck and wasn't overtaken.
+- An open spot is due no later than one interval of its severity, under today's plan, after the seen time of the sighting that last rated it. That's one that opened it, found it worse, or was a recheck and wasn't overtaken. If it has its own time, it's due no later than that after it either.
 - No meter is in two sections, and the spots are numbered from 1 with no gaps.
 
 **Of what the server sends** for the dike's screen and for a section's (src/board.stet and src/spot_board.stet):
 - The crew is never refused these, or a spot's screen. Each section shows whether it's held, and by which account. The holder's name is only tested.
 - Walked and unseen meters add up to the section's length, however the walks overlap. A meter is walked just if any saved walk that still counts covers it, though only the last 48 hours are read. When a stretch was last walked is only tested.
-- Every open spot of the dike, or of that section, is listed, with its saved kinds, severity, mark and minutes left. It's overdue from the moment that it's due.
+- Every open spot of the dike, or of that section, is listed, with its saved kinds, severity, mark and minutes left. It's overdue from the moment that it's due. Just those that have their own time say how often they're rechecked, which is the shorter of that and the plan's.
 - The overdue spots come first, from the worst down and then by how long they've waited. The rest follow by when they're due.
 
 **Of who is silent** (src/silence.stet):
@@ -57,7 +60,12 @@ The proofs take Stet's store and its accounts on trust, and say nothing of a cal
 - A finding of a closed spot that's wholly on the dike is always accepted too. It's saved as a report at that spot's middle, of its first kind, and the closed spot doesn't change. That its form stays on the screen is only tested.
 - A report goes to the nearest open spot within reach that can take it, or else opens a new one, and changes no other. Beyond the dike's ends, it's accepted just if it's between an open spot's ends. Which of two that are as near is only tested, and so is that the form names the same spot.
 - The server says that a sighting is old news just if it's overtaken and no worse, and the severity, due time and mark then stay as they were. Any other leaves its spot due no later than one interval after its seen time. That the page tells the sender is only tested.
-- Of two sightings that someone could make of a spot at one time, the worse never leaves it with the later recheck, even if the plan is changed next.
+- Of two sightings that someone could make of a spot at one time, the worse never leaves it with the later recheck, even if the plan or its own time is changed next.
+
+**Of a spot's own time** (src/own_time.stet and src/spot.stet):
+- Setting, changing or clearing it changes no other spot, and not the plan. Of its own spot it changes only that time and the due time, which it can only bring forward, to one interval after the last rating or a milder one that the spot has outgrown. A press that changes nothing isn't logged.
+- A recheck that's no worse and isn't overtaken leaves the spot due exactly one interval after its seen time. That's its own time or the plan's, whichever is shorter. How long it has to hold steady goes by the plan alone.
+- That an officer's press is accepted and saves the minutes that were typed is only tested. So are the words of its entry, and that the entry overtakes no sighting.
 
 **Of the log** (src/logbook.stet): the function that makes its lines, for the screens and for the download, is never given more than 1,000 entries at once. That the download has them all is only tested.
 
@@ -75,6 +83,7 @@ The proofs take Stet's store and its accounts on trust, and say nothing of a cal
 - That the other things that people may do are accepted, such as releasing, closing and changing the plan.
 - That someone who leaves the crew loses their sections, even if they were only invited, that a held section can't be removed, and that a screen that's out of date can't ease or close a spot, even after a reload or Back (src/recheck_form.tests).
 - That a walk which an officer has begun to enter never goes to the section's next holder, and that the forms go back to 0 minutes and to oneself (src/by_radio.tests).
+- That a spot's own time is refused with the reason if it doesn't fit, and that a press is stopped once if another officer has changed it (src/own_time.tests).
 - That the log, its download and a spot's history show the seen time and whom an entry was for.
 - That visitors and people who have left see nothing of the dike, that newcomers can't fetch the log's download or a photo, and that no reply gives away an email address, nor any write a phone number.
 - Generated nights of up to 50 steps, against a plain model of the rules (src/model.tests).

@@ -176,6 +176,7 @@ pub fn Spot.with_plan(self, rechecks: Rechecks) -> Spot {
 // A change to its own time applies as a change of plan does.
 pub fn Spot.with_own_time(self, own_minutes: Minutes?, rechecks: Rechecks) -> Spot {
   claim identical(result, Spot { ..self, own_minutes, due: result.due }) and result.due <= @due
+  claim result.due == Spot { ..self, own_minutes }.with_plan(rechecks).due
 
   Spot { ..self, own_minutes }.with_plan(rechecks)
 }
