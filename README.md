@@ -24,54 +24,62 @@ Open http://127.0.0.1:8081, sign in with those, and enter the sections under Set
 
 ## What's proved
 
-The proofs take Stet's store and its accounts on trust, and say nothing of a call that panics, times out or runs out of memory.
+The proofs take Stet's store and its accounts on trust, and say nothing of a call that panics, times out or runs out of memory. They're about the server, so what the page sends and shows is only tested, and so are the words and notes in the log.
+
+Some words that are used below:
+- A *sighting* is a report or a recheck. Its *seen time* is when it was saved, less its "Minutes ago". It's *overtaken* if its spot has a sighting that was seen later.
+- A spot is *rated* by the sighting that opens it, by one that finds it worse, and by a recheck that isn't overtaken.
+- A spot's *interval* is the plan's recheck time for its severity, or its own time if that's shorter.
+- The *reach* is how near a report has to be to join a spot.
 
 **For every change that the server can save,** including any that's added later (src/change_rules.stet):
-- A section is claimed for oneself or given by an officer, is never taken over while it's held, and is released only by its holder or an officer. Each new hold has the time when its holder last went from holding nothing to holding a section.
+- A section is claimed for oneself or given by an officer, is never taken over while it's held, and is released only by its holder or an officer. Each hold records when its holder's patrol began, which is when they last held nothing.
 - A walk is its section's holder's, and is recorded only by them or an officer. It's within that section and the last 12 hours, and is taken back only by its walker or an officer.
 - An entry for someone else is added only by an officer, for one of the crew who isn't disabled, and has both of their names. A section or a walk that's saved for someone else has such an entry.
 - A change that makes a spot worse never delays its recheck.
-- Only a recheck of a spot puts off its next one, makes it milder or clears its worsening mark. To these rules, a recheck is any change that logs one for that spot.
-- Nor does a recheck do any of those if the log has a report or recheck of that spot that was seen later. One of 0 minutes ago is let off, which only matters if the server's clock has been put back.
-- A spot is marked as worsening when its severity rises, and at no other time. The mark stays until a recheck finds it milder, or sees it the same a whole interval after the mark was saved.
-- No spot grows to more than four times the reach, and no end of one is ever put beyond the dike's ends. A spot can still be longer, or off the dike, if it was so before this rule or if the plan or the sections have changed since.
+- A spot's next recheck is put off, its severity lowered or its worsening mark cleared only by a change that logs a recheck of it.
+- An overtaken recheck does none of those. But one of 0 minutes ago is never overtaken, however long ago its form was filled in. Stopping it if there has been news meanwhile is only tested, and can fail (REVIEWS.md).
+- A spot is marked as worsening when its severity rises, and at no other time. The mark stays until a recheck finds it milder, or sees it the same once the plan's recheck time has passed since it was marked.
+- No spot grows to more than four times the reach, and no end of one is ever put beyond the dike's ends. A spot can still be longer, or off the dike, if it's from an earlier release or if the plan or the sections have changed since.
 - Only an officer closes or reopens a spot, or changes the plan or the sections. No spot shrinks or is deleted.
 - Only an officer sets, changes or clears a spot's own time, only while it's open, and with an entry of that kind in its history. A new spot has none.
-- Each claim, gift of a section, release, walk, taking back, report, recheck, closing and reopening adds an entry of its kind to the log, as does each change to the plan or a section. What the entry says in words is only tested.
+- Each claim, gift of a section, release, walk, taking back, report, recheck, closing and reopening adds an entry of its kind to the log, as does each change to the plan or a section.
 - An entry is also added for each name that's changed, removed or given to someone else, unless it's a newcomer's change to their own.
 - No entry in the log is changed or removed, or added under someone else's account. The log shows a name and not the account, though.
 - Nobody in the crew is renamed to, or first invited by, a name that someone else in it has. That letting someone in checks their name is only tested. An officer who is added at startup may still share one.
 
 **Of all the saved rows** (src/row_rules.stet). A new release also tests these on the rows that it finds, and won't start if one is false:
-- An open spot is due no later than one interval of its severity, under today's plan, after the seen time of the sighting that last rated it. That's one that opened it, found it worse, or was a recheck and wasn't overtaken. If it has its own time, it's due no later than that after it either.
+- An open spot is due no later than one interval, under today's plan, after the seen time of the sighting that last rated it.
 - No meter is in two sections, and the spots are numbered from 1 with no gaps.
 
 **Of what the server sends** for the dike's screen and for a section's (src/board.stet and src/spot_board.stet):
 - The crew is never refused these, or a spot's screen. Each section shows whether it's held, and by which account. The holder's name is only tested.
 - Walked and unseen meters add up to the section's length, however the walks overlap. A meter is walked just if any saved walk that still counts covers it, though only the last 48 hours are read. When a stretch was last walked is only tested.
-- Every open spot of the dike, or of that section, is listed, with its saved kinds, severity, mark and minutes left. It's overdue from the moment that it's due. Just those that have their own time say how often they're rechecked, which is the shorter of that and the plan's.
+- Every open spot of the dike, or of that section, is listed, with its saved kinds, severity, mark and minutes left. It's overdue from the moment that it's due. A spot comes with its interval just if it has its own time.
 - The overdue spots come first, from the worst down and then by how long they've waited. The rest follow by when they're due.
 
 **Of who is silent** (src/silence.stet):
-- The crew is never refused the list. It has every silent holder once and nobody else, longest silent first, with the minutes that it has been. That goes by the whole log, though only the latest word is read. Their names and sections, and the warning itself, are only tested.
+- The crew is never refused the list. It has every silent holder once and nobody else, longest silent first, with the minutes that it has been. That goes by the whole log, though only the latest word is read. Their names and sections are only tested.
 
 **Of what the crew sends** (src/patrol.stet, src/walks.stet, src/sightings.stet, src/follow_up.stet, src/silence.stet and src/spot.stet), for themselves or for someone whom they may act for:
-- A claim or an officer's gift of a free section, a holder's walk within their section, a check-in, a report on the dike, and a recheck that finds an open spot worse are always accepted by the server, and are saved as they were sent. Each walk, check-in, report and recheck is logged with its minutes and whom it's for, also if a recheck becomes a report. Their notes, and the severity that their log entries show, are only tested. So is that the page sends them.
-- A finding of a closed spot that's wholly on the dike is always accepted too. It's saved as a report at that spot's middle, of its first kind, and the closed spot doesn't change. That its form stays on the screen is only tested.
-- A report goes to the nearest open spot within reach that can take it, or else opens a new one, and changes no other. Beyond the dike's ends, it's accepted just if it's between an open spot's ends. Which of two that are as near is only tested, and so is that the form names the same spot.
-- The server says that a sighting is old news just if it's overtaken and no worse, and the severity, due time and mark then stay as they were. Any other leaves its spot due no later than one interval after its seen time. That the page tells the sender is only tested.
-- Of two sightings that someone could make of a spot at one time, the worse never leaves it with the later recheck, even if the plan or its own time is changed next.
+- These are always accepted, and saved as they were sent: a claim or an officer's gift of a free section, a holder's walk within their section, a check-in, a report on the dike, and a recheck that finds an open spot worse. That any other recheck of an open spot is accepted is only tested.
+- Each walk, check-in, report and recheck is logged with its minutes and whom it's for, also if a recheck becomes a report. The severity that its entry shows is only tested.
+- A recheck of a closed spot that's wholly on the dike is always accepted too. It's saved as a report at that spot's middle, of its first kind, and the closed spot doesn't change.
+- A report goes to the nearest open spot within reach that it wouldn't stretch too far, or else opens a new one, and changes no other. Beyond the dike's ends, it's accepted just if it's between an open spot's ends. Which of two equally near spots it joins is only tested.
+- A sighting that's overtaken and no worse leaves the severity, due time and mark as they were, and the server calls just those old news. Any other leaves its spot due no later than one interval after its seen time.
+- Choosing a worse severity for a report, or for a recheck, never leaves the spot due later than a milder choice would, even if the plan or its own time is changed next.
 
 **Of a spot's own time** (src/own_time.stet and src/spot.stet):
-- Setting, changing or clearing it changes no other spot, and not the plan. Of its own spot it changes only that time and the due time, which it can only bring forward, to one interval after the last rating or a milder one that the spot has outgrown. A press that changes nothing isn't logged.
-- A recheck that's no worse and isn't overtaken leaves the spot due exactly one interval after its seen time. That's its own time or the plan's, whichever is shorter. How long it has to hold steady goes by the plan alone.
-- That an officer's press is accepted and saves the minutes that were typed is only tested. So are the words of its entry, and that the entry overtakes no sighting.
+- Setting, changing or clearing it changes no other spot, and not the plan. A press that changes nothing isn't logged.
+- It can bring its own spot's due time forward, and changes nothing else about it. The new time counts from the last rating. If the spot has got worse since it was opened or last rechecked as no worse, it counts from its earlier, milder ratings too.
+- A recheck that's no worse and isn't overtaken leaves the spot due exactly one interval after its seen time.
+- That an officer's press is accepted, saves the minutes that were sent and overtakes no sighting is only tested.
 
-**Of the log** (src/logbook.stet): the function that makes its lines, for the screens and for the download, is never given more than 1,000 entries at once. That the download has them all is only tested.
+**Of the log** (src/logbook.stet): its entries are prepared at most 1,000 at a time, for a screen or for the download. That the download has them all is only tested.
 
 **Of what's private** (src/privacy.stet). These cover the queries that are listed there, which today is all but the three that list and count people for the officers. They don't cover writes, the log's download, photos or timing:
 - A newcomer gets the same refusal from each query about the dike, whatever is saved.
-- Whether someone has given a phone number, and which, makes no difference to what anyone but they and the officers are sent. Also, one function alone in the whole server can read a number.
+- Whether someone has given a phone number, and which, makes no difference to what anyone but they and the officers are sent. Only one function in the whole server can read a saved number.
 
 ## What's only checked as it runs
 
@@ -81,7 +89,7 @@ The proofs take Stet's store and its accounts on trust, and say nothing of a cal
 ## What's only tested
 
 - That the other things that people may do are accepted, such as releasing, closing and changing the plan.
-- That someone who leaves the crew loses their sections, even if they were only invited, that a held section can't be removed, and that a screen that's out of date can't ease or close a spot, even after a reload or Back (src/recheck_form.tests).
+- That someone who leaves the crew loses their sections, even if they were only invited, that a held section can't be removed, and that a screen that's out of date can't ease or close a spot, even after a reload or Back (src/recheck_form.tests). The last fails if the news comes during one's own save (REVIEWS.md).
 - That a walk which an officer has begun to enter never goes to the section's next holder, and that the forms go back to 0 minutes and to oneself (src/by_radio.tests).
 - That a spot's own time is refused with the reason if it doesn't fit, and that a press is stopped once if another officer has changed it (src/own_time.tests).
 - That the log, its download and a spot's history show the seen time and whom an entry was for.
