@@ -31,3 +31,33 @@ README.md or NOTES.md names each of these. I tried each, and it could hurt someo
 5. **Removing or mistyping a section hides its unseen meters.** Removing Sluice took "Unseen" from 1,600 m to 1,000 m, with no warning on the dike's screen.
 6. **A photo goes off its spot's screen** once that has 1,000 later entries, and the download has no photos.
 7. **A photo is served to the whole crew as it came,** with any position that the camera wrote in it.
+
+## 2027-01-09, a second review, at c463db4
+
+The program is as it was for the review above, so that one's bugs and gaps still stand.
+
+### What was tried
+- **In Chromium, against the built server:** sessions that end under a form; positions typed in Dutch, German and French; an officer's form for Bo after a reload, Back or a link on a slow line; second taps; photos that are just under and over 15 MB, aren't pictures, or lose their line; being demoted or disabled with screens open; inviting a disabled or an existing address; odd page addresses; and 111 open spots and long names, at widths from 320 to 1,280 px.
+- **In scenes:** news that's 12 minutes old, or comes to a hidden tab; an hour with no signal; a session's 30 days running out; and the log's order when the clock is put back, with and without a restart.
+- **Upgrades:** data saved by four earlier versions (7e3f685, 4a618d4, 7a18b24 and 5363638), with their pages still open and half filled in. Every spot came through unchanged, and no report or recheck was lost.
+- **Size:** with 102 sections, 10,000 walks, 1,000 reports and 100 callers asking for the dike every 2 seconds, no reply took over 0.12 s.
+- **Not tried:** out/backup, since `stet deploy docker` doesn't work in this copy of Stet. Nor whether a phone dials a call button's link, which for +31 (0)6 1234-5678 is `tel:%2B31%20%280%296%201234-5678`.
+
+### Bugs
+Mill is 0–1,000 m, Sluice is 1,000–1,600 m, the plan is the default, and times are UTC.
+
+**1. A critical report that comes in while someone has to sign in again doesn't stop their recheck or closing.** The harm is that of bug 1 above, but this needs no save to the spot and no bad line, and it happens to volunteers too.
+- Input: a serious leak is reported at 500 m at 09:00. Ann, or the officer, opens spot 1 and chooses Minor. Their session then ends, because its 30 days are up or because they change their password on another device, and the page says "Your session has ended." Bo reports a critical leak at 500 m, so the spot is critical, worsening and due at 09:20. They sign in through that dialog, and press "Record recheck", once.
+- Right answer: the press is refused once, and the spot stays critical. NOTES.md says "A recheck or a closing of an open spot is refused once if it has news that the person hadn't seen", and the spot's screen was hidden when the report came. The same press is refused if Bo's report comes just before the session ends.
+- What it did: Minor was still chosen, and it saved the recheck with no warning. The spot became minor, lost its mark and was due at 13:00. Only the badges, the due time and the history had changed on the screen.
+- A closing gets through in the same way. If the officer's "Close spot" dialog was open when the session ended, "Close it" closes the critical spot as fixed at the first press.
+- Seen in scenes with both ways of ending a session, and in Chromium with a changed password.
+
+**More of bug 2 above.** Searching People for `invited` finds nobody, while a row shows "Volunteer, invited". Searching the log for `1200` doesn't find "Reported a crack at 1,200 m", though `1,200` does.
+
+### For the owner to decide
+I tried each of these, and it could hurt someone. README.md names the first in part, and nothing names the others.
+1. **A recheck that couldn't be sent counts from when it's sent again.** A critical spot is due at 09:20. Ann rechecks it at 09:10 with no signal, and is told "Please try again". She does at 10:10, and the form still has 0 minutes ago. The spot goes from overdue to due at 10:30, though nobody has seen it for an hour.
+2. **A second tap on "Heard from" checks in the next silent person.** Cy, Ann and Bo are silent, in that order. The officer taps Cy's button twice, 0.7 seconds apart, by when Ann's has moved into its place. Both are logged as heard from. That can't be taken back, so Ann is off the warning for a whole check-in time. Taps that are 0.4 seconds apart count once.
+3. **A second tap on "Claim" releases the section,** with no question. It did so 0.7 seconds after the first, and from 0.9 to 1.8 seconds after it on a slow line. A volunteer who doesn't notice walks off holding nothing, so they're never shown as silent.
+4. **An officer's invitations outlast their being disabled.** Di invites an address as a duty officer, and is then demoted and disabled. The link still works, and whoever has it is an officer. The invitation is in the log and under People, but nothing points to it when Di is disabled.
