@@ -1,8 +1,7 @@
 # Notes
 
 ## Open questions
-- **Should a spot's own time be able to make its rechecks rarer than the plan's?** It can't. The ticket says that it takes the place of the plan's time, but an open spot must always be due within the plan's interval for its severity, and the ticket doesn't lift that rule. So the shorter of the two applies. Say that a minor spot is given 120 minutes and then turns critical. It's rechecked every 20 minutes and shows "Every 20 min", and goes back to 120 once it's minor again.
-- **Should a new own time count only from the last rating, if that found the spot worse?** It counts from the milder rating before it too, as a new plan does, since a worse sighting must never delay a recheck. Say that a spot is minor at 09:00 and serious at 09:20, and is then given 30 minutes. It's due at 09:30, as it would have been without the worse report, and not at 09:50.
+There are none.
 
 ## Rules that always hold
 Who may see and do what:
@@ -67,9 +66,10 @@ The patrol:
 
 A spot's own time:
 - On an open spot's screen, an officer can set "Recheck every", in whole minutes from 1 to 1,440, and can change or clear it. Saving it blank clears it too. Anything else is refused, with the reason, and so is any press while the spot is closed.
-- It takes the place of the plan's time for that spot's rechecks, unless the plan's is shorter. A longer one is still accepted and kept, and the officer's form says that the plan's applies.
+- It takes the place of the plan's time for that spot's rechecks, unless the plan's is shorter. A longer one is still accepted and kept, and the officer's form says that the plan's applies. Say that a minor spot is given 120 minutes and then turns critical. It's rechecked every 20 minutes and shows "Every 20 min", and goes back to 120 once it's minor again.
 - A spot starts with none, and keeps it through reports, rechecks, new plans, closing and reopening.
 - A change that brings the next recheck forward applies at once, just as a shorter plan does, so the spot can be overdue at once. Any other change, and clearing, waits for its next recheck.
+- If the last rating found the spot worse, a new own time counts from the milder rating before it too, as a new plan does. Say that a spot is minor at 09:00 and serious at 09:20, and is then given 30 minutes. It's due at 09:30, as it would have been without the worse report, and not at 09:50.
 - Setting it isn't a sighting. It changes no severity or mark, and overtakes nothing. But like a photo, it's news to someone who is in the middle of a recheck or a closing.
 - The whole crew sees how often such a spot is rechecked, as in "Every 30 min" or "Every 1 h 30 min", on its screen and in the lists, for as long as it's open.
 - Each setting, change and clearing is in the spot's history and in the log, under Trouble, with the minutes. A press that changes nothing isn't logged.

@@ -8,9 +8,11 @@ News can come late or by radio. Each walk, report and recheck says how many minu
 
 An officer can give one spot its own recheck time, to have it watched more closely than the plan asks. The plan's time still applies whenever that's shorter.
 
-It needs a connection to save anything, and alerts nobody who isn't looking at it, so it doesn't replace the radio. NOTES.md has the rules and the open questions.
+It needs a connection to save anything, and alerts nobody who isn't looking at it, so it doesn't replace the radio. NOTES.md has the rules.
 
 Nothing limits one account's entries, so only let in people whom you trust. With a script, one of the crew can record 750,000 walks in two minutes, and the dike's screen then fails for everyone until those are two days old. A flood of entries also pushes older ones and their photos off the screens, which show the latest 1,000, and it stays in the log and the server's memory for good. Disabling the account stops the flood, but removes none of it.
+
+An officer's invitations outlast their being demoted or disabled, even one that makes someone an officer. Any officer can withdraw them under People.
 
 ## Starting it
 
