@@ -4,7 +4,10 @@ import server/scenarios { wait }
 import ./account { sign_in_by_form, signed_in }
 import ./board
 import ./crew { Crew, clock_time, gather_crew, report_leak }
+import ./follow_up
 import ./main { play }
+import ./photos { adding_photo }
+import ./spot_board
 
 with scenarios, test_tabs
 
@@ -56,9 +59,9 @@ test "a critical report that comes during the officer's own save stops their nex
   })
 }
 
-// They change their password on another device.
+// They set their password again on another device.
 pub fn end_session(name: Str) {
-  signed_in(name).send(Server.account.change_password("a-password", "another-password"))
+  signed_in(name).send(Server.account.change_password("a-password", "a-password"))
 }
 
 test "a critical report that comes while someone has to sign in again stops their next press" {
@@ -75,11 +78,77 @@ test "a critical report that comes while someone has to sign in again stops thei
     wait(1m)
     expect tab.is_visible("Your session has ended.")
     if has_news { _ = report_leak(crew.bo, 500, :critical) }
-    sign_in_by_form(tab, name, "another-password")
+    sign_in_by_form(tab, name, "a-password")
 
     press(tab, decision)
     if has_news {
       expect crew.rating() == "critical, worsening, due 09:22"
+      press(tab, decision)
+    }
+
+    expect crew.has_taken(decision)
+  })
+}
+
+// ## Whatever happens meanwhile
+
+type Trouble = no_trouble | slow_request | slow_reply | lost_reply | outage | hidden | signed_out
+type OwnSave = no_save | own_time | on_another_device
+type News = no_news | photo | report | recheck
+type Spells = List<(Trouble, OwnSave, News)> where 1 <= it.size <= 3
+
+// The officer's page has this trouble, while they save something and Bo brings news.
+fn pass_spell(crew: Crew, tab: BrowserTab, trouble: Trouble, own: OwnSave, news: News) {
+  match trouble {
+    :no_trouble | :hidden => {}
+    :slow_request => tab.set_network(:late_request(5s), optional: true)
+    :slow_reply => tab.set_network(:late_reply(5s), optional: true)
+    :lost_reply => tab.set_network(:lost_reply(1), optional: true)
+    :outage => tab.set_network(:offline)
+    :signed_out => {
+      end_session("admin")
+      wait(1m)
+    }
+  }
+
+  if own is :on_another_device { _ = report_leak(signed_in("admin"), 500, :serious) }
+  if own is :own_time and trouble is not :signed_out and not tab.is_visible("Close it") {
+    tab.type("Recheck every", if tab.value("Recheck every") == "30" { "40" } else { "30" })
+    tab.click("Save time")
+  }
+
+  if trouble is :hidden { tab.hide() }
+  match news {
+    :no_news => {}
+    :photo => crew.bo.send(adding_photo(1))
+    :report => _ = report_leak(crew.bo, 500, :critical)
+    :recheck => _ = crew.bo.send(
+      Server.follow_up.recheck_at_once(crew.bo.send(Server.spot_board.one(1)).seen, :serious, "")
+    )
+  }
+
+  wait(3s)
+  tab.set_network(:ok)
+  if trouble is :hidden { tab.show() }
+  if trouble is :signed_out { sign_in_by_form(tab, "admin", "a-password") }
+  wait(20s)
+}
+
+test "a first press is refused just if someone else has added to the spot, and a second never is" (
+  decision: Decision,
+  spells: Spells,
+) {
+  set_time_limit(2m)
+  play(() => {
+    crew = gather_crew()
+    _ = report_leak(crew.ann, 500, :serious)
+    tab = crew.officer.open_tab("/spots/1")
+    begin(tab, decision)
+    for (trouble, own, news) in spells { pass_spell(crew, tab, trouble, own, news) }
+
+    press(tab, decision)
+    if spells.any(((_, _, news)) => news is not :no_news) {
+      expect not crew.has_taken(decision)
       press(tab, decision)
     }
 
