@@ -27,6 +27,7 @@ The patrol:
 - Giving one spot its own time changes no other spot.
 - No report widens a spot beyond four times the reach, or past the dike's ends.
 - Closing a spot on the dike never loses a finding of it.
+- No first press eases or closes a spot over someone else's news that came after the person began.
 - Overdue rechecks are listed first.
 - Every silent holder is shown as silent, and nobody else is.
 - Each claim, gift of a section, release, check-in, walk, report, recheck, closing and reopening is logged, as is each walk that's taken back, and each change to the plan or a section.
@@ -51,8 +52,8 @@ The patrol:
 - A recheck that finds a spot worse doesn't restart its clock, so an overdue spot stays overdue until another look finds it no worse. If someone has just reported it to be that bad, the same look is no worse, and does restart the clock.
 - A shorter recheck time applies to the open spots at once, counting from when each was last rated. A longer time waits for each spot's next recheck.
 - A worse sighting doesn't delay a recheck across a change of plan either. Say that a spot is minor at 09:00 and serious at 09:50, and the officer then has minor trouble rechecked hourly. It's due at 10:00, as it would have been without the worse report, and not at 10:50.
-- A recheck or a closing of an open spot is refused once if it has news that the person hadn't seen. A recheck that finds an open spot worse is never refused, and doesn't wait for a photo to upload.
-- A half-filled recheck comes back after a reload or Back, unless the spot has had news since its screen was opened. Then the severity has to be chosen again, and the note is quoted.
+- A recheck or a closing of an open spot is refused once if it has news, whatever the person was saving and whatever their line or session did. *News* is anything that another account has added to the spot's history since its screen was opened, or since that form was last refused for news. One's own saves are never news, even from another device. A recheck that finds an open spot worse is never refused, and doesn't wait for a photo to upload.
+- A half-filled recheck comes back after a reload or Back, unless the spot's history has grown since its screen was opened. Then the severity has to be chosen again, and the note is quoted.
 - A recheck that reaches a closed spot is filed at the first press as a report, with its severity, its note, its seen time and whom it's for, and follows every rule of a report. Its position is the closed spot's middle, rounded down, and its kind is the one first reported there. The closed spot stays closed, and the sender is told which spot it went to, and taken there.
 - If a closed spot's middle is no longer on the dike, a finding of it is refused as any report there is, and stays in its form with the reason.
 - A form with a severity chosen or a note typed stays when its spot is closed, and says that it will be sent as a report. Someone who opens a closed spot afresh, reloads it or goes Back to it gets no form, though a note that they'd typed is quoted.

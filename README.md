@@ -40,7 +40,7 @@ Some words that are used below:
 - An entry for someone else is added only by an officer, for one of the crew who isn't disabled, and has both of their names. A section or a walk that's saved for someone else has such an entry.
 - A change that makes a spot worse never delays its recheck.
 - A spot's next recheck is put off, its severity lowered or its worsening mark cleared only by a change that logs a recheck of it.
-- An overtaken recheck does none of those. But one of 0 minutes ago is never overtaken, however long ago its form was filled in. Stopping it if there has been news meanwhile is only tested, and can fail (REVIEWS.md).
+- An overtaken recheck does none of those. But one of 0 minutes ago is never overtaken, however long ago its form was filled in. Stopping it if there has been news meanwhile is only tested.
 - A spot is marked as worsening when its severity rises, and at no other time. The mark stays until a recheck finds it milder, or sees it the same once the plan's recheck time has passed since it was marked.
 - No spot grows to more than four times the reach, and no end of one is ever put beyond the dike's ends. A spot can still be longer, or off the dike, if it's from an earlier release or if the plan or the sections have changed since.
 - Only an officer closes or reopens a spot, or changes the plan or the sections. No spot shrinks or is deleted.
@@ -91,7 +91,8 @@ Some words that are used below:
 ## What's only tested
 
 - That the other things that people may do are accepted, such as releasing, closing and changing the plan.
-- That someone who leaves the crew loses their sections, even if they were only invited, that a held section can't be removed, and that a screen that's out of date can't ease or close a spot, even after a reload or Back (src/recheck_form.tests). The last fails if the news comes during one's own save (REVIEWS.md).
+- That someone who leaves the crew loses their sections, even if they were only invited, that a held section can't be removed, and that a screen that's out of date can't ease or close a spot, even after a reload or Back (src/recheck_form.tests).
+- That a recheck or a closing is refused once just if someone else has added to the spot, through generated spells of bad lines, ended sessions and one's own saves (src/missed_news.tests).
 - That a walk which an officer has begun to enter never goes to the section's next holder, and that the forms go back to 0 minutes and to oneself (src/by_radio.tests).
 - That a spot's own time is refused with the reason if it doesn't fit, and that a press is stopped once if another officer has changed it (src/own_time.tests).
 - That the log, its download and a spot's history show the seen time and whom an entry was for.

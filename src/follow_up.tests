@@ -2,12 +2,11 @@ import tasks
 import test_tabs { css, role }
 import server/scenarios { becomes_true, kill, start, wait }
 import ../share/plan { Plan, Rechecks }
-import ./account { signed_in }
 import ./crew { Crew, gather_crew, report_leak }
 import ./main { play }
+import ./people { invited }
 import ./photos { adding_photo }
 import ./planning
-import ./sections { Details }
 import ./sightings
 import ./spot_board
 
@@ -48,6 +47,22 @@ test "a screen that's behind can't ease or close a spot, but can still say that 
   })
 }
 
+test "one's own entries aren't news, but don't hide someone else's, before or after them" (
+  are_own: List<Bool>,
+) {
+  play(() => {
+    crew = gather_crew()
+    _ = report_leak(crew.bo, 500, :serious)
+    behind = as_now(crew, 1)
+    for is_own in are_own {
+      _ = report_leak(if is_own { crew.ann } else { crew.bo }, 500, :minor)
+    }
+
+    status = crew.ann.post_call(Server.follow_up.recheck(behind, :minor, "")).status()
+    expect status == if are_own.has(false) { 400 } else { 200 }
+  })
+}
+
 test "only an officer can close a spot, or reopen it" {
   play(() => {
     crew = gather_crew()
@@ -64,7 +79,7 @@ test "only an officer can close a spot, or reopen it" {
     reopening = Server.follow_up.reopen(as_now(crew, 1))
     expect crew.ann.send(reopening) fails e and e.kind is :forbidden
     crew.officer.send(reopening)
-    expect crew.officer.send(closing) fails e and e.message == has_news
+    expect invited("olga", :officer).0.send(closing) fails e and e.message == has_news
     expect crew.spots().map(it => it.minutes_left) == [-30]
   })
 }
@@ -99,18 +114,17 @@ test "trouble that comes back at a closed spot is a new spot, whether it's reche
   })
 }
 
-// One officer makes all the calls, since a short scene can be tried in more orders.
 test "a critical report is never lost to a recheck, a closing or a new plan at the same moment" {
   play(() => {
-    officer = signed_in("admin")
-    _ = officer.send(Server.sections.add(Details { name: "Mill", from: 0, to: 1_000 }))
+    crew = gather_crew()
+    officer = crew.officer
     _ = report_leak(officer, 500, :serious)
-    seen = Seen.of(officer.send(Server.spot_board.one(1)).seen)
+    seen = as_now(crew, 1)
     shorter = calls.Edit.of(Plan {}, Plan { rechecks: Rechecks { critical: 5 } })
     racing = [
-      officer.new_call(Server.sightings.report(510, :leak, :critical, "")),
+      crew.ann.new_call(Server.sightings.report(510, :leak, :critical, "")),
       officer.new_call(Server.planning.update(shorter)),
-      officer.new_call(Server.follow_up.recheck(seen, :minor, "")),
+      crew.bo.new_call(Server.follow_up.recheck(seen, :minor, "")),
       officer.new_call(Server.follow_up.close(seen, :fixed, "")),
     ]
 

@@ -1,6 +1,7 @@
 // News stops a recheck or a closing once, whatever else its sender's page was doing when it came.
 import test_tabs { BrowserTab, css }
 import server/scenarios { wait }
+import ../share/trouble { Severity }
 import ./account { sign_in_by_form, signed_in }
 import ./board
 import ./crew { Crew, clock_time, gather_crew, report_leak }
@@ -10,6 +11,8 @@ import ./photos { adding_photo }
 import ./spot_board
 
 with scenarios, test_tabs
+
+const refusal = "There's news of this spot since you opened it. Read its history, and try again."
 
 type Decision = easing | closing
 
@@ -55,6 +58,46 @@ test "a critical report that comes during the officer's own save stops their nex
       press(tab, decision)
     }
 
+    expect crew.has_taken(decision)
+  })
+}
+
+test "a press that waits behind one's own save is stopped just by someone else's news" {
+  (decision, has_news) = (each(Decision.easing, :closing), each(true, false))
+  play(() => {
+    crew = gather_crew()
+    _ = report_leak(crew.ann, 500, :serious)
+    tab = crew.officer.open_tab("/spots/1")
+    tab.type("Recheck every", "30")
+    tab.set_network(:lost_request(2))
+    tab.click("Save time")
+    begin(tab, decision)
+    press(tab, decision)
+    if has_news { _ = report_leak(crew.bo, 500, :critical) }
+    wait(30s)
+    if has_news {
+      expect crew.rating() == "critical, worsening, due 09:20"
+      press(tab, decision)
+    }
+
+    expect crew.has_taken(decision)
+  })
+}
+
+test "news that comes after a refusal stops the next press too" {
+  decision = each(Decision.easing, :closing)
+  play(() => {
+    crew = gather_crew()
+    _ = report_leak(crew.ann, 500, :serious)
+    tab = crew.officer.open_tab("/spots/1")
+    begin(tab, decision)
+    for severity in [Severity.minor, :critical] {
+      _ = report_leak(crew.bo, 500, severity)
+      press(tab, decision)
+      expect tab.is_visible(refusal) and not crew.has_taken(decision)
+    }
+
+    press(tab, decision)
     expect crew.has_taken(decision)
   })
 }

@@ -79,3 +79,25 @@ test "a critical recheck doesn't wait for its sender's photo to finish uploading
     expect becomes_true(20s, () => tab.is_visible("View photo"))
   })
 }
+
+test "a milder recheck or a closing asks first if its sender's photo is still uploading"
+    with test_tabs {
+  play(() => {
+    crew = gather_crew()
+    _ = report_leak(crew.ann, 500, :serious)
+    tab = crew.officer.open_tab("/spots/1")
+    tab.add_file("leak.png", "image/png", png)
+    tab.set_network(:late_request(8s))
+    tab.drop_files(css(".history"), ["leak.png"])
+    (first, second) = each(("Minor", "Record recheck"), ("Close spot", "Close it"))
+    tab.click(first)
+    wait(1s)
+    tab.click(second)
+    expect tab.browser_messages().size == 1 and crew.spots().map(it => it.severity) == [:serious]
+
+    // The photo is their own, so it isn't news.
+    wait(20s)
+    tab.click(second)
+    expect tab.is_visible("View photo") and not crew.spots().any(it => it.severity is :serious)
+  })
+}

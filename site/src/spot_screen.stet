@@ -1,5 +1,5 @@
 // One trouble spot, with its history and the form for a recheck.
-import calls
+import calls { CallError, Seen }
 import icons { Icon }
 import locale
 import ../../share/trouble { Outcome, Severity }
@@ -65,8 +65,27 @@ view DueNotice(spot: SpotView) {
   }
 }
 
+// The spot as a person is known to have seen it, from which the server tells whether there's news.
+// What's drawn may not have been read, so this only moves on once they've been refused for news.
+// `calls.deciding_on(shown)` won't do, since it misses whatever comes with a save or a sign-in.
+helper known_spot(shown: SeenSpot) {
+  pub var seen = shown
+  var refusals = 0
+
+  pub fn note_refusal(error: CallError) {
+    if error.code == "news" { @refusals += 1 }
+  }
+
+  // The news may have come with the refusal, and a handler only has `shown` as it was at the press.
+  task catch_up {
+    restart on @refusals
+
+    @seen = shown
+  }
+}
+
 view RecheckForm(spot: SpotView, seen: SeenSpot, is_officer: Bool, edit is_begun: Bool) {
-  live decision = calls.deciding_on(seen)
+  live known = known_spot(seen)
   var found: Severity? = none
   var note = ""
   var minutes_ago = ""
@@ -74,7 +93,7 @@ view RecheckForm(spot: SpotView, seen: SeenSpot, is_officer: Bool, edit is_begun
   live is_closed = spot.outcome is not none
   live is_worse = @found is some(severity) and severity.is_worse_than(spot.severity)
 
-  // After a reload or Back, `decision` starts afresh, and the page puts back what was entered if
+  // After a reload or Back, `known` starts afresh, and the page puts back what was entered if
   // the form has the same key. With this one, a finding from before any news is only quoted.
   var first_seen = seen
 
@@ -90,10 +109,15 @@ view RecheckForm(spot: SpotView, seen: SeenSpot, is_officer: Bool, edit is_begun
   <form
     key={@first_seen}
     on.submit={
-      rechecked = if @is_worse or @is_closed {
-        await Server.follow_up.recheck_at_once(seen, form)
-      } else {
-        await Server.follow_up.recheck(@decision.seen, form)
+      rechecked = {
+        if @is_worse or @is_closed {
+          await Server.follow_up.recheck_at_once(@known.seen, form)
+        } else {
+          await Server.follow_up.recheck(Seen.of(@known.seen), form)
+        }
+      } catch error {
+        @known.note_refusal(error)
+        fail error
       }
 
       form.reset()
@@ -134,16 +158,29 @@ view OfficerButtons(spot: SpotView, seen: SeenSpot) {
   live decision = calls.deciding_on(seen)
   var is_closing = false
 
+  if spot.outcome is not none {
+    <button on.click={await Server.follow_up.reopen(@decision.seen)}>"Reopen"</button>
+  }
+  if spot.outcome is none or @is_closing {
+    <CloseButton key={spot.number} spot={spot} seen={seen} is_closing={edit @is_closing}/>
+  }
+}
+
+view CloseButton(spot: SpotView, seen: SeenSpot, edit is_closing: Bool) {
+  live known = known_spot(seen)
+
   if spot.outcome is none {
     <button on.click={@is_closing = true}><Icon name={icons.check}/>"Close spot"</button>
-  } else {
-    <button on.click={await Server.follow_up.reopen(@decision.seen)}>"Reopen"</button>
   }
   if @is_closing {
     <FormDialog title="Close spot {spot.number}" on.close={@is_closing = false}>
       <form
         on.submit={
-          await Server.follow_up.close(@decision.seen, form)
+          await Server.follow_up.close(Seen.of(@known.seen), form) catch error {
+            @known.note_refusal(error)
+            fail error
+          }
+
           @is_closing = false
         }
       >
