@@ -1,0 +1,151 @@
+// A walk, a report or a recheck that couldn't be sent, and is sent again from the same form.
+import test_tabs { BrowserTab, css }
+import server/scenarios { wait }
+import ./crew { Crew, clock_time, gather_crew, report_leak }
+import ./follow_up { as_now }
+import ./logbook
+import ./main { play }
+import ./patrol
+
+with scenarios, test_tabs
+
+table Form | button: Str {
+  walk     | "Record walk"
+  report   | "Send report"
+  recheck  | "Record recheck"
+}
+
+// Ann holds Mill, where spot 1 is critical. Her report would open spot 2.
+fn fill_in(crew: Crew, form: Form) -> BrowserTab {
+  crew.ann.send(Server.patrol.claim_section(crew.mill))
+  _ = report_leak(crew.bo, 500, :critical)
+  tab = crew.ann.open_tab(match form {
+    :walk => "/sections/{crew.mill}"
+    :report => "/report"
+    :recheck => "/spots/1"
+  })
+
+  if form is :walk {
+    tab.type("From", "0")
+    tab.type("To", "400")
+  } else {
+    tab.click("Critical")
+  }
+
+  if form is :report { tab.type("Position on the dike", "1200") }
+  tab
+}
+
+// Each of Ann's walks and sightings, oldest first, as in "seen 09:10, saved 10:10".
+fn Crew.sent_by_ann(self) -> List<Text> {
+  lines = @officer.send(Server.logbook.latest()).lines.reversed().filter(it => it.author == "ann")
+  lines.filter_map(it => it.seen_at.map(at => "seen {clock_time(at)}, saved {clock_time(it.at)}"))
+}
+
+fn Crew.due_times(self) -> List<Text> {
+  @spots().map(it => "{it.severity.name}, due {clock_time(it.due)}")
+}
+
+// Presses the button with no signal, which comes back after `outage`.
+fn press_offline(tab: BrowserTab, form: Form, outage: Duration) {
+  tab.set_network(:offline)
+  tab.click(form.button)
+  wait(outage)
+  tab.set_network(:ok)
+  wait(5s)
+}
+
+fn is_counting(tab: BrowserTab) -> Bool { tab.count(css(".counting")) == 1 }
+
+test "a recheck that's sent again an hour later was seen at the first press, unless Ann says not" {
+  is_typed_over = each(false, true)
+  play(() => {
+    crew = gather_crew()
+    tab = fill_in(crew, :recheck)
+    wait(10m)
+    press_offline(tab, :recheck, 1h)
+    expect tab.value("Minutes ago") == "60"
+    expect tab.texts(css(".counting")) == [
+      "Sending this didn't go through, so “Minutes ago” is counting up from your first try. Type over it if that's wrong.",
+    ]
+
+    if is_typed_over { tab.type("Minutes ago", "0") }
+    tab.click("Record recheck")
+    expect (crew.sent_by_ann(), crew.due_times(), crew.spots()[0].is_overdue)
+      == if is_typed_over {
+        (["seen 10:10, saved 10:10"], ["critical, due 10:30"], false)
+      } else {
+        (["seen 09:10, saved 10:10"], ["critical, due 09:30"], true)
+      }
+
+    wait(3m)
+    expect tab.value("Minutes ago") == "" and not is_counting(tab)
+  })
+}
+
+test "a milder recheck that's sent again is refused once for Bo's, and is then overtaken by it" {
+  play(() => {
+    crew = gather_crew()
+    tab = fill_in(crew, :recheck)
+    tab.click("Minor")
+    wait(10m)
+    tab.set_network(:offline)
+    tab.click("Record recheck")
+    wait(30m)
+    _ = crew.bo.send(Server.follow_up.recheck(as_now(crew, 1), :critical, ""))
+    wait(30m)
+    tab.set_network(:ok)
+    tab.click("Record recheck")
+    expect crew.sent_by_ann().is_empty()
+    wait(2m)
+    tab.click("Record recheck")
+    expect tab.texts(css(".history strong"))[0] == "Rechecked it, but someone has seen it since"
+    expect crew.sent_by_ann() == ["seen 09:10, saved 10:12"]
+    expect crew.due_times() == ["critical, due 10:00"]
+  })
+}
+
+test "a walk counts up from what was typed, and from the first of its failures" {
+  play(() => {
+    crew = gather_crew()
+    tab = fill_in(crew, :walk)
+    tab.type("Minutes ago", "5")
+    press_offline(tab, :walk, 10m)
+    press_offline(tab, :walk, 20m)
+    expect tab.value("Minutes ago") == "35"
+    tab.click("Record walk")
+    expect crew.sent_by_ann() == ["seen 08:55, saved 09:30"]
+    tab.close()
+    for (pause, meters) in [(204m, 400), (1m, 0)] {
+      wait(pause)
+      expect crew.section(crew.mill).coverage.walked == meters
+    }
+  })
+}
+
+test "a report that's sent again is due from its first press" {
+  play(() => {
+    crew = gather_crew()
+    tab = fill_in(crew, :report)
+    press_offline(tab, :report, 30m)
+    tab.click("Send report")
+    expect tab.address() == "/spots/2"
+    expect crew.due_times() == ["critical, due 09:20", "critical, due 09:20"]
+  })
+}
+
+test "one that was saved just before half an hour with no signal is in the log once" {
+  form = each(Form.walk, :report, :recheck)
+  play(() => {
+    crew = gather_crew()
+    tab = fill_in(crew, form)
+    tab.set_network(:lost_reply(1))
+    tab.click(form.button)
+    tab.set_network(:offline)
+    wait(30m)
+    tab.set_network(:ok)
+    wait(2m)
+    expect crew.sent_by_ann() == ["seen 09:00, saved 09:00"]
+    expect tab.value("Minutes ago") == "" and not is_counting(tab)
+  })
+}
