@@ -1,10 +1,13 @@
 // A walk, a report or a recheck that couldn't be sent, and is sent again from the same form.
+import test_server
 import test_tabs { BrowserTab, css }
 import server/scenarios { wait }
+import ./account { sign_in_by_form }
 import ./crew { Crew, clock_time, gather_crew, report_leak }
 import ./follow_up { as_now }
 import ./logbook
 import ./main { play }
+import ./missed_news { end_session }
 import ./patrol
 
 with scenarios, test_tabs
@@ -147,5 +150,69 @@ test "one that was saved just before half an hour with no signal is in the log o
     wait(2m)
     expect crew.sent_by_ann() == ["seen 09:00, saved 09:00"]
     expect tab.value("Minutes ago") == "" and not is_counting(tab)
+  })
+}
+
+// ## However it fails
+
+type Loss = no_loss | every_request | every_reply
+type Pause = Int where 1 <= it <= 8  // minutes
+
+// `is_cut_off` takes the signal away just after the press. `typed` goes in "Minutes ago" first.
+data Try { typed: Pause?, loss: Loss, is_cut_off: Bool, ends_session: Bool, pause: Pause }
+type Tries = List<Try> where 1 <= it.size <= 3
+
+fn is_filled_in(tab: BrowserTab, form: Form) -> Bool {
+  if form is :walk { tab.value("To") == "400" } else { tab.is_checked("Critical") }
+}
+
+fn press_badly(tab: BrowserTab, form: Form, attempt: Try) {
+  match attempt.loss {
+    :no_loss => tab.set_network(:offline)
+    :every_request => tab.set_network(:lost_request(test_server.every_time))
+    :every_reply => tab.set_network(:lost_reply(test_server.every_time))
+  }
+
+  tab.click(form.button)
+  if attempt.is_cut_off { tab.set_network(:offline) }
+  if attempt.ends_session { end_session("ann") }
+  wait(1m * attempt.pause)
+  tab.set_network(:ok)
+  wait(40s)
+  if attempt.ends_session { sign_in_by_form(tab, "ann", "a-password") }
+  wait(1s)
+}
+
+test "however often it fails, an entry is saved once, and is as old as its sender said" (
+  form: Form,
+  tries: Tries,
+) {
+  set_time_limit(2m)
+  play(() => {
+    crew = gather_crew()
+    tab = fill_in(crew, form)
+    var seen = Clock.now()
+    for attempt in tries {
+      if not is_filled_in(tab, form) { break }
+      if attempt.typed is some(minutes) {
+        tab.type("Minutes ago", "{minutes}")
+        if crew.sent_by_ann().is_empty() { seen = Clock.now() - 1m * minutes }
+      }
+
+      press_badly(tab, form, attempt)
+    }
+
+    // A press may only be told what became of an earlier one.
+    for _ in 0..2 {
+      if is_filled_in(tab, form) { tab.click(form.button) }
+      wait(2s)
+    }
+
+    expect not is_filled_in(tab, form) and not is_counting(tab)
+    lines = crew.bo.send(Server.logbook.latest()).lines.filter(it => it.author == "ann")
+    [logged] = lines.filter_map(it => it.seen_at) else panic("one entry")
+
+    // Only whole minutes are counted, and the count may be a second behind.
+    expect seen <= logged < seen + 61s
   })
 }
