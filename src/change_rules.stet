@@ -300,6 +300,7 @@ fn logs_latest_look(before: State, after: State, number: Int) -> Bool {
 }
 
 // The change adds an entry that's its sender's, for the person and of the time that they gave.
+// They hadn't sent it before, and it's known by its send_id if they do again.
 pub spec fn logs_as_sent(
   before: State,
   after: State,
@@ -307,11 +308,12 @@ pub spec fn logs_as_sent(
   deed: Deed,
   minutes_ago: Int,
   for_id: Text?,
+  send_id: Int?,
 ) -> Bool {
-  any key, entry in after.log.contents() {
+  not before.has_sent(tx.user_id, send_id) and any key, entry in after.log.contents() {
     before.log.row(key) is none
       and (entry.deed, entry.at, entry.minutes_ago) == (some(deed), tx.now, minutes_ago)
-      and entry.author_id == tx.user_id
+      and (entry.author_id, entry.send_id) == (tx.user_id, send_id)
       and (entry.acted_for?.id else tx.user_id) == (for_id else tx.user_id)
   }
 }

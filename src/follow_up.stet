@@ -40,9 +40,11 @@ export mutation recheck(
   note: Note,
   minutes_ago: MinutesAgo = 0,
   for_id: Text? = none,
+  send_id: Int? = none,
 ) -> Rechecked {
   spec known = old db.spots.row(seen.value.number)
-  spec may_send = access.may_act_for(user, old tx, for_id)
+  spec may_send =
+    access.may_act_for(user, old tx, for_id) and not (old db).has_sent(user.id, send_id)
   spec timed = (old db).timing(seen.value.number, (old tx).now, minutes_ago)
   claim if succeeds and result is not :reported(_) {
     known is some(was)
@@ -68,7 +70,7 @@ export mutation recheck(
   }
 
   claim if succeeds {
-    logs_finding(old db, db, tx, seen.value.number, minutes_ago, for_id)
+    logs_finding(old db, db, tx, seen.value.number, minutes_ago, for_id, send_id)
   }
 
   // Bad news always gets through.
@@ -82,6 +84,7 @@ export mutation recheck(
   }
 
   access.check_may_act_for(user, tx, for_id)
+  access.check_is_unsent(db, user, send_id)
   number = seen.value.number
   saved = access.one_spot(db, user, number)
   if not saved.is_open() {
@@ -98,6 +101,7 @@ export mutation recheck(
         note,
         minutes_ago: minutes_ago,
         for_id: for_id,
+        send_id: send_id,
       )
     )
   }
@@ -129,6 +133,7 @@ export mutation recheck(
     note: note,
     minutes_ago: minutes_ago,
     for_id: for_id,
+    send_id: send_id,
   )
   if is_old_news { :old_news } else { :counted }
 }
@@ -144,9 +149,11 @@ export mutation recheck_at_once(
   note: Note,
   minutes_ago: MinutesAgo = 0,
   for_id: Text? = none,
+  send_id: Int? = none,
 ) -> Rechecked {
   spec known = old db.spots.row(seen.number)
-  spec may_send = access.may_act_for(user, old tx, for_id)
+  spec may_send =
+    access.may_act_for(user, old tx, for_id) and not (old db).has_sent(user.id, send_id)
   spec timed = (old db).timing(seen.number, (old tx).now, minutes_ago)
   claim if may_send and known is some(was) and was.outcome is none {
     if severity.is_worse_than(was.severity) {
@@ -159,7 +166,7 @@ export mutation recheck_at_once(
   }
 
   claim if succeeds {
-    logs_finding(old db, db, tx, seen.number, minutes_ago, for_id)
+    logs_finding(old db, db, tx, seen.number, minutes_ago, for_id, send_id)
   }
 
   recheck(
@@ -171,6 +178,7 @@ export mutation recheck_at_once(
     note,
     minutes_ago: minutes_ago,
     for_id: for_id,
+    send_id: send_id,
   )
 }
 
@@ -219,10 +227,11 @@ spec fn logs_finding(
   number: Int,
   minutes_ago: Int,
   for_id: Text?,
+  send_id: Int?,
 ) -> Bool {
   was = before.spots.row(number) else return false
   deed: Deed = if was.outcome is none { :rechecked } else { :reported((was.from + was.to) / 2) }
-  change_rules.logs_as_sent(before, after, tx, deed, minutes_ago, for_id)
+  change_rules.logs_as_sent(before, after, tx, deed, minutes_ago, for_id, send_id)
 }
 
 spec fn is_closed_on_dike(db: State, was: Spot) -> Bool {

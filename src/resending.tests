@@ -1,7 +1,8 @@
 // A walk, a report or a recheck that couldn't be sent, and is sent again from the same form.
+import tasks
 import test_server
 import test_tabs { BrowserTab, css }
-import server/scenarios { wait }
+import server/scenarios { kill, start, wait }
 import ./account { sign_in_by_form }
 import ./crew { Crew, clock_time, gather_crew, report_leak }
 import ./follow_up { as_now }
@@ -9,6 +10,8 @@ import ./logbook
 import ./main { play }
 import ./missed_news { end_session }
 import ./patrol
+import ./sightings
+import ./walks
 
 with scenarios, test_tabs
 
@@ -150,6 +153,34 @@ test "one that was saved just before half an hour with no signal is in the log o
     wait(2m)
     expect crew.sent_by_ann() == ["seen 09:00, saved 09:00"]
     expect tab.value("Minutes ago") == "" and not is_counting(tab)
+  })
+}
+
+test "of several tries that arrive at once just one is saved, even after a restart" {
+  form = each(Form.walk, :report, :recheck)
+  play(() => {
+    crew = gather_crew()
+    fill_in(crew, form).close()
+    seen = as_now(crew, 1)
+    tries = [1, 2, 3].map(minutes => match form {
+      :walk =>
+        crew.ann.new_call(Server.walks.record(crew.mill, 0, 400, minutes_ago: minutes, send_id: 7))
+      :report => crew.ann.new_call(
+        Server.sightings.report(1_200, :leak, :critical, "", minutes_ago: minutes, send_id: 7)
+      )
+      :recheck => crew.ann.new_call(
+        Server.follow_up.recheck(seen, :critical, "", minutes_ago: minutes, send_id: 7)
+      )
+    })
+
+    statuses = simulate(only: [], () => tasks.map_index(2, i => tries[i].send().status()))
+    expect statuses.sorted() == [200, 400]
+    kill()
+    start([])
+    expect tries[2].send().contains("already_saved") and crew.sent_by_ann().size == 1
+
+    // Someone else's entry may have the same id.
+    expect crew.bo.send(Server.sightings.report(900, :leak, :minor, "", send_id: 7)).is_new
   })
 }
 

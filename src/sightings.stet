@@ -25,6 +25,7 @@ export mutation report(
   note: Note,
   minutes_ago: MinutesAgo = 0,
   for_id: Text? = none,
+  send_id: Int? = none,
 ) -> Filed {
   spec was_numbered = row_rules.are_numbered(old db)
   claim if was_numbered and succeeds {
@@ -32,15 +33,18 @@ export mutation report(
   }
 
   claim if succeeds {
-    change_rules.logs_as_sent(old db, db, tx, :reported(position), minutes_ago, for_id)
+    change_rules.logs_as_sent(old db, db, tx, :reported(position), minutes_ago, for_id, send_id)
   }
 
-  // The crew's reports are refused just if they're off the dike, and in no open spot.
+  // The crew's reports are refused just if they're off the dike, and in no open spot, or have
+  // been saved already.
   claim if was_numbered and access.may_act_for(user, old tx, for_id) {
-    succeeds == ((old db).is_on_dike(position) or is_in_open_spot(old db, position))
+    succeeds == (((old db).is_on_dike(position) or is_in_open_spot(old db, position))
+      and not (old db).has_sent(user.id, send_id))
   }
 
   access.check_may_act_for(user, tx, for_id)
+  access.check_is_unsent(db, user, send_id)
   joined = spot_to_join(db, user, position)
   if joined is none { check_is_on_dike(db, user, position) }
 
@@ -66,6 +70,7 @@ export mutation report(
     note: note,
     minutes_ago: minutes_ago,
     for_id: for_id,
+    send_id: send_id,
   )
   Filed { number, is_new: joined is none, is_old_news }
 }

@@ -10,7 +10,7 @@ import ./state { State }
 export mutation check_in(user: User, edit db: State, edit tx: Tx, for_id: Text? = none) {
   claim succeeds == access.may_act_for(user, old tx, for_id)
   claim if succeeds {
-    change_rules.logs_as_sent(old db, db, tx, :checked_in, 0, for_id)
+    change_rules.logs_as_sent(old db, db, tx, :checked_in, 0, for_id, none)
   }
 
   access.check_may_act_for(user, tx, for_id)

@@ -37,12 +37,14 @@ pub data EntryIndexes {
   sighting: store.Index<(Int, Moment)>,     // by spot and seen time
   author: store.Index<(Text, Moment)>,      // by author, and when it was saved
   heard_from: store.Index<(Text, Moment)>,  // by whoever else it's word from, and its seen time
+  sent: store.Index<(Text, Int)>,  // by author and send_id
 }
 
 pub EntryIndexes is store.Indexes<Text, Entry> {
   fn add_keys(edit self, _id: Text, entry: Entry) {
     @author.add((entry.author_id, entry.at))
     if entry.heard_from() is some(id) { @heard_from.add((id, entry.seen_at())) }
+    if entry.send_id is some(id) { @sent.add((entry.author_id, id)) }
     if entry.spot_number is some(number) {
       @spot.add(number)
       if entry.is_sighting() { @sighting.add((number, entry.seen_at())) }
@@ -343,6 +345,16 @@ pub fn State.last_heard_from(self, person_id: Text) -> Moment? {
   latest.first().map(entry => entry.seen_at())
 }
 
+// Whether this person has already added an entry that has this send_id.
+pub fn State.has_sent(self, person_id: Text, send_id: Int?) -> Bool {
+  claim result == (send_id is not none and any _, entry in @log.contents() {
+    entry.author_id == person_id and entry.send_id == send_id
+  })
+
+  id = send_id else return false
+  not @log.all_with_key(it => it.sent, (person_id, id)).values().is_empty()
+}
+
 // Nothing was seen later than now, even if the clock has been put back since it was logged.
 pub fn State.timing(self, number: Int, now: Moment, minutes_ago: MinutesAgo) -> Timing {
   claim result.saved == now and result.seen == now - 1m * minutes_ago
@@ -369,6 +381,7 @@ pub fn State.add_to_log(
   photo: SavedFile? = none,
   minutes_ago: MinutesAgo = 0,
   for_id: Text? = none,
+  send_id: Int? = none,
 ) {
   other_id = if for_id == tx.user_id { none } else { for_id }
   author = @names.get(tx.user_id) else ""
@@ -385,6 +398,7 @@ pub fn State.add_to_log(
     deed,
     minutes_ago,
     acted_for: other_id.map(id => Named { id, name: @names.get(id) else "" }),
+    send_id,
   }
 
   @log.insert(tx.new_id(), entry)

@@ -19,9 +19,11 @@ export mutation record(
   to: Meter,
   minutes_ago: MinutesAgo = 0,
   for_id: Text? = none,
+  send_id: Int? = none,
 ) {
   claim succeeds
     == (access.may_act_for(user, old tx, for_id)
+      and not (old db).has_sent(user.id, send_id)
       and old db.sections.row(section_id) is some(held)
       and held.hold?.volunteer_id == (for_id else user.id)
       and held.span.from <= min(from, to) < max(from, to) <= held.span.to)
@@ -32,11 +34,12 @@ export mutation record(
         and (walk.span.from, walk.span.to) == (min(from, to), max(from, to))
         and walk.walker_id == (for_id else user.id)
         and walk.at == tx.now - 1m * minutes_ago
-        and change_rules.logs_as_sent(old db, db, tx, :walked(key), minutes_ago, for_id)
+        and change_rules.logs_as_sent(old db, db, tx, :walked(key), minutes_ago, for_id, send_id)
     }
   }
 
   access.check_may_act_for(user, tx, for_id)
+  access.check_is_unsent(db, user, send_id)
   walker_id = for_id else user.id
   section = access.held_section(db, user, section_id, walker_id)
   check_is_within(section, from, "from")
@@ -50,7 +53,7 @@ export mutation record(
   db.walks.insert(id, Walk { section_id, walker_id, span, at: seen_time(tx.now, minutes_ago) })
 
   text: Text = "Walked {span.text()} of {section.name}"
-  db.add_to_log(edit tx, :walked(id), text, minutes_ago: minutes_ago, for_id: for_id)
+  db.add_to_log(edit tx, :walked(id), text, minutes_ago: minutes_ago, for_id: for_id, send_id: send_id)
 }
 
 fn check_is_within(section: Section, meter: Meter, field: Str) {
