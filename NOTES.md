@@ -28,6 +28,7 @@ The patrol:
 - No report widens a spot beyond four times the reach, or past the dike's ends.
 - Closing a spot on the dike never loses a finding of it.
 - No first press eases or closes a spot over someone else's news that came after the person began.
+- Sending something again never makes it look fresher than it was, unless its sender says so, and never saves it twice.
 - Overdue rechecks are listed first.
 - Every silent holder is shown as silent, and nobody else is.
 - Each claim, gift of a section, release, check-in, walk, report, recheck, closing and reopening is logged, as is each walk that's taken back, and each change to the plan or a section.
@@ -81,6 +82,12 @@ When it was seen:
 - Recheck times run from seen times, also under a new plan, so a spot can be overdue at once.
 - A sighting is *overtaken* if its spot has a report or recheck that was seen later. One that was seen at the same moment doesn't overtake it, and one of 0 minutes ago is never overtaken, even if the server's clock has been put back.
 - An overtaken sighting that's no worse than the spot is now goes in the history and counts among its sightings, but leaves the severity, due time and mark alone, and its sender is told so. A report still widens the spot and adds its kind. A worse sighting always counts.
+
+Sending again:
+- Once a walk, report or recheck has failed to reach the server, its "Minutes ago" goes up by one for each whole minute since that first press, and the form says why. Above 720 it's refused.
+- A press that's turned away because the session has ended has failed too, and so has one whose reply never came, or that waited for a minute behind another save. A refusal, as for news or a wrong position, neither starts the count nor stops it.
+- A figure that's typed over the count is taken as typed, and stops it. If that press fails too, a new count starts from it. Changing any other field leaves the count running.
+- If an earlier try did arrive, its sender is told so, and it isn't saved again. A report's sender is then taken to Spots. If they've changed anything but its minutes, it's a new entry.
 
 For someone else:
 - An officer can act for anyone in the crew who isn't disabled, even if they're only invited. What an officer does for themselves is simply their own.

@@ -10,6 +10,8 @@ An officer can give one spot its own recheck time, to have it watched more close
 
 It needs a connection to save anything, and alerts nobody who isn't looking at it, so it doesn't replace the radio. NOTES.md has the rules.
 
+If a walk, report or recheck can't be sent, its "Minutes ago" counts up until it's sent again, and it's never saved twice. Both hold only while that form stays open. After a reload or a visit to another screen, check the log for it, and enter its minutes yourself.
+
 Nothing limits one account's entries, so only let in people whom you trust. With a script, one of the crew can record 750,000 walks in two minutes, and the dike's screen then fails for everyone until those are two days old. A flood of entries also pushes older ones and their photos off the screens, which show the latest 1,000, and it stays in the log and the server's memory for good. Disabling the account stops the flood, but removes none of it.
 
 An officer's invitations outlast their being demoted or disabled, even one that makes someone an officer. Any officer can withdraw them under People.
@@ -64,9 +66,10 @@ Some words that are used below:
 - The crew is never refused the list. It has every silent holder once and nobody else, longest silent first, with the minutes that it has been. That goes by the whole log, though only the latest word is read. Their names and sections are only tested.
 
 **Of what the crew sends** (src/patrol.stet, src/walks.stet, src/sightings.stet, src/follow_up.stet, src/silence.stet and src/spot.stet), for themselves or for someone whom they may act for:
-- These are always accepted, and saved as they were sent: a claim or an officer's gift of a free section, a holder's walk within their section, a check-in, a report on the dike, and a recheck that finds an open spot worse. That any other recheck of an open spot is accepted is only tested.
+- Unless an earlier try has been saved, these are always accepted, and saved as they were sent: a claim or an officer's gift of a free section, a holder's walk within their section, a check-in, a report on the dike, and a recheck that finds an open spot worse. That any other recheck of an open spot is accepted is only tested.
 - Each walk, check-in, report and recheck is logged with its minutes and whom it's for, also if a recheck becomes a report. The severity that its entry shows is only tested.
-- A recheck of a closed spot that's wholly on the dike is always accepted too. It's saved as a report at that spot's middle, of its first kind, and the closed spot doesn't change.
+- A walk, report or recheck is logged with the id that the page gave it, and is refused if its sender already has an entry with that id. That the page gives each try the same id is only tested.
+- A recheck of a closed spot that's wholly on the dike is accepted in the same way. It's saved as a report at that spot's middle, of its first kind, and the closed spot doesn't change.
 - A report goes to the nearest open spot within reach that it wouldn't stretch too far, or else opens a new one, and changes no other. Beyond the dike's ends, it's accepted just if it's between an open spot's ends. Which of two equally near spots it joins is only tested.
 - A sighting that's overtaken and no worse leaves the severity, due time and mark as they were, and the server calls just those old news. Any other leaves its spot due no later than one interval after its seen time.
 - Choosing a worse severity for a report, or for a recheck, never leaves the spot due later than a milder choice would, even if the plan or its own time is changed next.
@@ -93,6 +96,7 @@ Some words that are used below:
 - That the other things that people may do are accepted, such as releasing, closing and changing the plan.
 - That someone who leaves the crew loses their sections, even if they were only invited, that a held section can't be removed, and that a screen that's out of date can't ease or close a spot, even after a reload or Back (src/recheck_form.tests).
 - That a recheck or a closing is refused once just if someone else has added to the spot, through generated spells of bad lines, ended sessions and one's own saves (src/missed_news.tests).
+- That what couldn't be sent counts up from its first press and is saved once, through generated runs of outages, lost replies and ended sessions (src/resending.tests).
 - That a walk which an officer has begun to enter never goes to the section's next holder, and that the forms go back to 0 minutes and to oneself (src/by_radio.tests).
 - That a spot's own time is refused with the reason if it doesn't fit, and that a press is stopped once if another officer has changed it (src/own_time.tests).
 - That the log, its download and a spot's history show the seen time and whom an entry was for.

@@ -34,6 +34,11 @@ pub fn signed_in(name: Str) -> TestClient {
   as_user(name).with_login(anonymous().post_call(signing_in))
 }
 
+// They set their password again on another device.
+pub fn end_session(name: Str) {
+  signed_in(name).send(Server.account.change_password("a-password", "a-password"))
+}
+
 pub fn join_by_form(tab: BrowserTab, name: Str) {
   if not anyone_may_join {
     _ = invited(name)

@@ -2,7 +2,7 @@
 import test_tabs { BrowserTab, css }
 import server/scenarios { wait }
 import ../share/trouble { Severity }
-import ./account { sign_in_by_form, signed_in }
+import ./account { end_session, sign_in_by_form, signed_in }
 import ./board
 import ./crew { Crew, clock_time, gather_crew, report_leak }
 import ./follow_up
@@ -100,11 +100,6 @@ test "news that comes after a refusal stops the next press too" {
     press(tab, decision)
     expect crew.has_taken(decision)
   })
-}
-
-// They set their password again on another device.
-pub fn end_session(name: Str) {
-  signed_in(name).send(Server.account.change_password("a-password", "a-password"))
 }
 
 test "a critical report that comes while someone has to sign in again stops their next press" {

@@ -101,7 +101,7 @@ pub data Entry {
   deed: Deed? = none,  // Entries that an earlier release saved have none.
   minutes_ago: MinutesAgo = 0,
   acted_for: Named? = none,  // It's none if it's the author's own.
-  send_id: Int? = none,  // A page gives the same one to each try at a walk, report or recheck.
+  send_id: Int? = none,      // A page gives the same one to each try at a walk, report or recheck.
 }
 
 pub fn Entry.seen_at(self) -> Moment { seen_time(@at, @minutes_ago) }

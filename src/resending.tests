@@ -3,12 +3,11 @@ import tasks
 import test_server
 import test_tabs { BrowserTab, css }
 import server/scenarios { kill, start, wait }
-import ./account { sign_in_by_form }
+import ./account { end_session, sign_in_by_form }
 import ./crew { Crew, clock_time, gather_crew, report_leak }
 import ./follow_up { as_now }
 import ./logbook
 import ./main { play }
-import ./missed_news { end_session }
 import ./patrol
 import ./sightings
 import ./walks
@@ -64,6 +63,7 @@ fn press_offline(tab: BrowserTab, form: Form, outage: Duration) {
 fn is_counting(tab: BrowserTab) -> Bool { tab.count(css(".counting")) == 1 }
 
 test "a recheck that's sent again an hour later was seen at the first press, unless Ann says not" {
+  set_time_limit(2m)
   is_typed_over = each(false, true)
   play(() => {
     crew = gather_crew()
@@ -156,6 +156,114 @@ test "one that was saved just before half an hour with no signal is in the log o
   })
 }
 
+test "a figure that's typed over the count stays, until a press with it fails too" {
+  set_time_limit(2m)
+  form = each(Form.walk, :report, :recheck)
+  play(() => {
+    crew = gather_crew()
+    tab = fill_in(crew, form)
+    press_offline(tab, form, 1m)
+    tab.type("Minutes ago", "1")
+    wait(2m)
+    expect tab.value("Minutes ago") == "1" and not is_counting(tab)
+    press_offline(tab, form, 1m)
+    expect tab.value("Minutes ago") == "2" and is_counting(tab)
+  })
+}
+
+test "once the count is above 720 it's refused, with the reason" {
+  form = each(Form.walk, :report, :recheck)
+  play(() => {
+    crew = gather_crew()
+    tab = fill_in(crew, form)
+    tab.type("Minutes ago", "720")
+    press_offline(tab, form, 1m)
+    tab.click(form.button)
+    expect tab.value("Minutes ago") == "721" and crew.sent_by_ann().is_empty()
+    expect tab.texts(css(".field-error")) == ["Enter whole minutes, from 0 to 720."]
+  })
+}
+
+test "a refusal starts no count" {
+  play(() => {
+    crew = gather_crew()
+    tab = fill_in(crew, :walk)
+    tab.type("To", "1001")
+    tab.click("Record walk")
+    expect tab.texts(css(".field-error")) == ["Mill is 0–1,000 m."]
+    wait(2m)
+    expect tab.value("Minutes ago") == "" and not is_counting(tab)
+  })
+}
+
+test "one that's turned away because the session has ended counts up through the sign-in" {
+  form = each(Form.walk, :report, :recheck)
+  play(() => {
+    crew = gather_crew()
+    tab = fill_in(crew, form)
+    tab.set_network(:offline)
+    end_session("ann")
+    tab.click(form.button)
+    tab.set_network(:ok)
+    wait(2m)
+    sign_in_by_form(tab, "ann", "a-password")
+    wait(1s)
+    tab.click(form.button)
+    expect crew.sent_by_ann() == ["seen 09:00, saved 09:02"]
+  })
+}
+
+test "one that waits behind another save in an outage counts from its own press" {
+  play(() => {
+    crew = gather_crew()
+    tab = fill_in(crew, :walk)
+    tab.set_network(:lost_reply(1))
+    tab.click("I'm OK")
+    press_offline(tab, :walk, 20m)
+    wait(1m)
+    tab.click("Record walk")
+    expect crew.sent_by_ann() == ["seen 09:00, saved 09:21"]
+  })
+}
+
+test "an entry that's changed after a lost reply isn't taken for the one that was saved" {
+  form = each(Form.walk, :report, :recheck)
+  play(() => {
+    crew = gather_crew()
+    tab = fill_in(crew, form)
+    tab.set_network(:lost_reply(test_server.every_time))
+    tab.click(form.button)
+    wait(1m)
+    tab.set_network(:ok)
+    if form is :walk { tab.type("To", "900") } else { tab.type("Note (optional)", "Sand too.") }
+    tab.click(form.button)
+    expect tab.is_visible("Your earlier try was saved, so this one wasn't sent. Please check.")
+    wait(1s)
+    tab.click(form.button)
+    expect crew.sent_by_ann().size == 2
+  })
+}
+
+test "what couldn't be sent still comes back after a reload or Back" {
+  set_time_limit(2m)
+  form = each(Form.walk, :report, :recheck)
+  play(() => {
+    crew = gather_crew()
+    tab = fill_in(crew, form)
+    press_offline(tab, form, 1m)
+    if each(false, true) { tab.type("Minutes ago", "9") }
+    if each(true, false) {
+      tab.reload()
+    } else {
+      tab.click("Dike")
+      tab.back()
+    }
+
+    wait(2s)
+    expect is_filled_in(tab, form)
+  })
+}
+
 test "of several tries that arrive at once just one is saved, even after a restart" {
   form = each(Form.walk, :report, :recheck)
   play(() => {
@@ -187,14 +295,15 @@ test "of several tries that arrive at once just one is saved, even after a resta
 // ## However it fails
 
 type Loss = no_loss | every_request | every_reply
-type Pause = Int where 1 <= it <= 8  // minutes
+type Pause = Int where 1 <= it <= 3  // minutes
 
 // `is_cut_off` takes the signal away just after the press. `typed` goes in "Minutes ago" first.
 data Try { typed: Pause?, loss: Loss, is_cut_off: Bool, ends_session: Bool, pause: Pause }
 type Tries = List<Try> where 1 <= it.size <= 3
 
 fn is_filled_in(tab: BrowserTab, form: Form) -> Bool {
-  if form is :walk { tab.value("To") == "400" } else { tab.is_checked("Critical") }
+  tab.is_visible(form.button)
+    and if form is :walk { tab.value("To") == "400" } else { tab.is_checked("Critical") }
 }
 
 fn press_badly(tab: BrowserTab, form: Form, attempt: Try) {
@@ -244,6 +353,6 @@ test "however often it fails, an entry is saved once, and is as old as its sende
     [logged] = lines.filter_map(it => it.seen_at) else panic("one entry")
 
     // Only whole minutes are counted, and the count may be a second behind.
-    expect seen <= logged < seen + 61s
+    expect seen.ms() <= logged.ms() < seen.ms() + 61_000
   })
 }

@@ -39,8 +39,9 @@ export mutation report(
   // The crew's reports are refused just if they're off the dike, and in no open spot, or have
   // been saved already.
   claim if was_numbered and access.may_act_for(user, old tx, for_id) {
-    succeeds == (((old db).is_on_dike(position) or is_in_open_spot(old db, position))
-      and not (old db).has_sent(user.id, send_id))
+    succeeds
+      == (((old db).is_on_dike(position) or is_in_open_spot(old db, position))
+        and not (old db).has_sent(user.id, send_id))
   }
 
   access.check_may_act_for(user, tx, for_id)

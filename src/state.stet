@@ -37,7 +37,7 @@ pub data EntryIndexes {
   sighting: store.Index<(Int, Moment)>,     // by spot and seen time
   author: store.Index<(Text, Moment)>,      // by author, and when it was saved
   heard_from: store.Index<(Text, Moment)>,  // by whoever else it's word from, and its seen time
-  sent: store.Index<(Text, Int)>,  // by author and send_id
+  sent: store.Index<(Text, Int)>,           // by author and send_id
 }
 
 pub EntryIndexes is store.Indexes<Text, Entry> {
@@ -347,9 +347,10 @@ pub fn State.last_heard_from(self, person_id: Text) -> Moment? {
 
 // Whether this person has already added an entry that has this send_id.
 pub fn State.has_sent(self, person_id: Text, send_id: Int?) -> Bool {
-  claim result == (send_id is not none and any _, entry in @log.contents() {
-    entry.author_id == person_id and entry.send_id == send_id
-  })
+  claim result
+    == (send_id is not none and any _, entry in @log.contents() {
+      entry.author_id == person_id and entry.send_id == send_id
+    })
 
   id = send_id else return false
   not @log.all_with_key(it => it.sent, (person_id, id)).values().is_empty()

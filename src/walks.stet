@@ -53,7 +53,14 @@ export mutation record(
   db.walks.insert(id, Walk { section_id, walker_id, span, at: seen_time(tx.now, minutes_ago) })
 
   text: Text = "Walked {span.text()} of {section.name}"
-  db.add_to_log(edit tx, :walked(id), text, minutes_ago: minutes_ago, for_id: for_id, send_id: send_id)
+  db.add_to_log(
+    edit tx,
+    :walked(id),
+    text,
+    minutes_ago: minutes_ago,
+    for_id: for_id,
+    send_id: send_id,
+  )
 }
 
 fn check_is_within(section: Section, meter: Meter, field: Str) {

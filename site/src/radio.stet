@@ -2,20 +2,7 @@
 import locale
 import ../../src/logbook { Line }
 import ../../src/people
-import ./layout { NumberField }
-
-// It starts blank, since a form that's left by a link only gets its entries back if no field began
-// with a value. While it's blank it shows 0 and has no name, so the call takes its default of 0.
-pub view MinutesAgoField(edit typed: Text) {
-  <NumberField
-    label="Minutes ago"
-    unit="min"
-    name={if not @typed.is_blank() { "minutes_ago" }}
-    placeholder="0"
-    is_required={false}
-    value={edit @typed}
-  />
-}
+import ./sending { CountingNotice, MinutesAgoField, sender }
 
 // `chosen` is someone's id, or is empty for the option that's labeled `blank`.
 pub view CrewChoice(label: Str, blank: Str, edit chosen: Text, ...select) {
@@ -39,13 +26,19 @@ pub view CrewChoice(label: Str, blank: Str, edit chosen: Text, ...select) {
 }
 
 // When a report or a recheck was seen, and who by.
-pub view SightingSource(is_officer: Bool, edit minutes_ago: Text, edit for_id: Text) {
+pub view SightingSource(
+  is_officer: Bool,
+  edit minutes_ago: Text,
+  edit for_id: Text,
+  sending: sender,
+) {
   <div class="fields">
-    <MinutesAgoField typed={edit @minutes_ago}/>
+    <MinutesAgoField typed={edit @minutes_ago} sending={sending}/>
     if is_officer {
       <CrewChoice label="Radioed in by" blank="Myself" chosen={edit @for_id}/>
     }
   </div>
+  <CountingNotice sending={sending}/>
 }
 
 pub view RadioNote(line: Line) {

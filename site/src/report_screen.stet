@@ -1,12 +1,16 @@
 // Reporting a leak or a crack.
+import router
+import ../../share/seen { MinutesAgo }
 import ../../share/span { Meter, range_text }
 import ../../share/trouble { Kind, Severity }
 import ../../src/account
+import ../../src/records { Note }
 import ../../src/sections
 import ../../src/sightings
 import ../../src/spot_board { SpotView }
 import ./layout { NumberField, Shell }
 import ./radio { SightingSource }
+import ./sending { sender }
 import ./sighting_fields { NoteField, SeverityChoice, show_filed }
 import ./spot_parts { spot_title }
 
@@ -18,15 +22,40 @@ view ReportScreen() at "/report" in Shell {
   var severity: Severity? = none
   var minutes_ago = ""
   var for_id = ""
+  live sending = sender()
   live section = @listed.first_where(
     it => @position is some(meter) and it.details.from <= meter <= it.details.to
   )
   live nearby = Server.spot_board.nearby(@position)
 
+  fn send(
+    position: Meter,
+    kind: Kind,
+    severity: Severity,
+    note: Note,
+    minutes_ago: MinutesAgo = 0,
+    for_id: Text? = none,
+  ) {
+    entry: Text = "{position} {kind.name} {severity.name} {for_id else ""} {note}"
+    sent = await @sending.send(entry, minutes_ago, id => {
+      await Server.sightings.report(
+        position,
+        kind,
+        severity,
+        note,
+        minutes_ago: minutes_ago,
+        for_id: for_id,
+        send_id: id,
+      )
+    })
+
+    if sent is some(filed) { show_filed(filed) } else { router.push("/spots") }
+  }
+
   <title>"Report trouble"</title>
 
   // allow(unchecked-edit): a report is always new, and replaces nothing.
-  <form class="report-form" key={1} on.submit={show_filed(await Server.sightings.report(form))}>
+  <form class="report-form" key={1} on.submit={await send(form)}>
     <h1>"Report trouble"</h1>
     <NumberField label="Position on the dike" unit="m" name="position" value={edit @position}/>
     if @section?.details is some(found) {
@@ -53,6 +82,7 @@ view ReportScreen() at "/report" in Shell {
       is_officer={@me.is_officer}
       minutes_ago={edit @minutes_ago}
       for_id={edit @for_id}
+      sending={@sending}
     />
     <NoteField placeholder="Which side of the dike? How large?"/>
     <footer><button class="primary">"Send report"</button></footer>

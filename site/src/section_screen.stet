@@ -2,6 +2,7 @@
 import widgets/dialog
 import widgets/relative_time { RelativeTime }
 import widgets/toasts
+import ../../share/seen { MinutesAgo }
 import ../../share/span { Meter, meters }
 import ../../src/account
 import ../../src/board { Holder, SectionView, WalkView }
@@ -10,7 +11,7 @@ import ../../src/walks
 import ./check_in { OkButton }
 import ./holding { HoldButtons, HolderLine }
 import ./layout { NumberField, Shell }
-import ./radio { MinutesAgoField }
+import ./sending { CountingNotice, MinutesAgoField, sender }
 import ./spot_parts { SpotList }
 import ./strip { Strip }
 
@@ -86,6 +87,7 @@ view WalkForm(section: SectionView, walker: Holder, edit begun_for: Holder?) {
   var from: Meter? = none
   var to: Meter? = none
   var minutes_ago = ""
+  live sending = sender()
   live walker_id = walker.hold.volunteer_id
   live whose = if walker.is_me { "Your" } else { "{walker.name}'s" }
 
@@ -96,17 +98,29 @@ view WalkForm(section: SectionView, walker: Holder, edit begun_for: Holder?) {
     @begun_for = if is_begun { some(walker) } else { none }
   }
 
-  fn clear() { (@from, @to, @minutes_ago) = (none, none, "") }
+  fn clear() {
+    (@from, @to, @minutes_ago) = (none, none, "")
+    @sending.clear()
+  }
+
+  fn send(from: Meter, to: Meter, for_id: Text, minutes_ago: MinutesAgo = 0) {
+    sent = await @sending.send("{from} {to}", minutes_ago, id => {
+      await Server.walks.record(
+        section.id,
+        from,
+        to,
+        minutes_ago: minutes_ago,
+        for_id: for_id,
+        send_id: id,
+      )
+    })
+
+    if sent is not none { toasts.show("{@whose} walk is recorded.", kind: :success) }
+    clear()
+  }
 
   // allow(unchecked-edit): a walk is always new, and the server checks whom it's for.
-  <form
-    key={(section.id, @walker_id)}
-    on.submit={
-      await Server.walks.record(section.id, form)
-      toasts.show("{@whose} walk is recorded.", kind: :success)
-      clear()
-    }
-  >
+  <form key={(section.id, @walker_id)} on.submit={await send(form)}>
     <input type="hidden" name="for_id" value={@walker_id}/>
     if section.holder?.hold.volunteer_id != @walker_id {
       <p class="alert warning" role="alert">
@@ -125,8 +139,9 @@ view WalkForm(section: SectionView, walker: Holder, edit begun_for: Holder?) {
     <div class="fields">
       <NumberField label="From" unit="m" name="from" value={edit @from}/>
       <NumberField label="To" unit="m" name="to" value={edit @to}/>
-      <MinutesAgoField typed={edit @minutes_ago}/>
+      <MinutesAgoField typed={edit @minutes_ago} sending={@sending}/>
     </div>
+    <CountingNotice sending={@sending}/>
     <footer>
       <button type="button" on.click={(@from, @to) = (section.span.from, section.span.to)}>
         "Whole section"

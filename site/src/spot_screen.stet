@@ -2,14 +2,17 @@
 import calls { CallError, Seen }
 import icons { Icon }
 import locale
+import ../../share/seen { MinutesAgo }
 import ../../share/trouble { Outcome, Severity }
 import ../../src/account
-import ../../src/follow_up { SeenSpot }
+import ../../src/follow_up { Rechecked, SeenSpot }
+import ../../src/records { Note }
 import ../../src/spot_board { SpotView }
 import ./history { History }
 import ./layout { FormButtons, FormDialog, Shell }
 import ./own_time_form { OwnTimeForm }
 import ./radio { SightingSource }
+import ./sending { sender }
 import ./sighting_fields { NoteField, SeverityChoice, show_filed, show_saved }
 import ./spot_parts { SpotBadges, due_text, spot_place, spot_title }
 
@@ -69,8 +72,11 @@ view DueNotice(spot: SpotView) {
 // What's drawn may not have been read, so this only moves on once they've been refused for news.
 // `calls.deciding_on(shown)` won't do, since it misses whatever comes with a save or a sign-in.
 helper known_spot(shown: SeenSpot) {
-  pub var seen = shown
+  var known = shown
   var refusals = 0
+
+  // allow(unchecked-edit): a refresh doesn't change it.
+  pub live seen = Seen.of(@known)
 
   pub fn note_refusal(error: CallError) {
     if error.code == "news" { @refusals += 1 }
@@ -80,7 +86,7 @@ helper known_spot(shown: SeenSpot) {
   task catch_up {
     restart on @refusals
 
-    @seen = shown
+    @known = shown
   }
 }
 
@@ -90,6 +96,7 @@ view RecheckForm(spot: SpotView, seen: SeenSpot, is_officer: Bool, edit is_begun
   var note = ""
   var minutes_ago = ""
   var for_id = ""
+  live sending = sender()
   live is_closed = spot.outcome is not none
   live is_worse = @found is some(severity) and severity.is_worse_than(spot.severity)
 
@@ -105,21 +112,43 @@ view RecheckForm(spot: SpotView, seen: SeenSpot, is_officer: Bool, edit is_begun
     @is_begun = @found is not none or not @note.is_empty()
   }
 
+  fn send(
+    severity: Severity,
+    note: Note,
+    minutes_ago: MinutesAgo = 0,
+    for_id: Text? = none,
+  ) -> Rechecked? {
+    await @sending.send("{severity.name} {for_id else ""} {note}", minutes_ago, id => {
+      if @is_worse or @is_closed {
+        await Server.follow_up.recheck_at_once(
+          @known.seen.value,
+          severity,
+          note,
+          minutes_ago: minutes_ago,
+          for_id: for_id,
+          send_id: id,
+        )
+      } else {
+        await Server.follow_up.recheck(
+          @known.seen,
+          severity,
+          note,
+          minutes_ago: minutes_ago,
+          for_id: for_id,
+          send_id: id,
+        )
+      }
+    }) catch error {
+      @known.note_refusal(error)
+      fail error
+    }
+  }
+
   // allow(unchecked-edit): the fields start blank, and the server checks `seen` either way.
   <form
     key={@first_seen}
     on.submit={
-      rechecked = {
-        if @is_worse or @is_closed {
-          await Server.follow_up.recheck_at_once(@known.seen, form)
-        } else {
-          await Server.follow_up.recheck(Seen.of(@known.seen), form)
-        }
-      } catch error {
-        @known.note_refusal(error)
-        fail error
-      }
-
+      rechecked = await send(form)
       form.reset()
       @found = none
       @note = ""
@@ -127,9 +156,10 @@ view RecheckForm(spot: SpotView, seen: SeenSpot, is_officer: Bool, edit is_begun
       @for_id = ""
       @is_begun = false
       match rechecked {
-        :reported(filed) => show_filed(filed)
-        :counted => show_saved("Your recheck is recorded", false)
-        :old_news => show_saved("Your recheck is in the spot's history", true)
+        none => {}
+        some(:reported(filed)) => show_filed(filed)
+        some(:counted) => show_saved("Your recheck is recorded", false)
+        some(:old_news) => show_saved("Your recheck is in the spot's history", true)
       }
     }
   >
@@ -148,7 +178,12 @@ view RecheckForm(spot: SpotView, seen: SeenSpot, is_officer: Bool, edit is_begun
         "Finding it worse never puts off a recheck. The clock restarts once a later look finds it no worse."
       </p>
     }
-    <SightingSource is_officer={is_officer} minutes_ago={edit @minutes_ago} for_id={edit @for_id}/>
+    <SightingSource
+      is_officer={is_officer}
+      minutes_ago={edit @minutes_ago}
+      for_id={edit @for_id}
+      sending={@sending}
+    />
     <NoteField placeholder="What has changed?" value={edit @note}/>
     <footer><button class="primary">"Record recheck"</button></footer>
   </form>
@@ -176,7 +211,7 @@ view CloseButton(spot: SpotView, seen: SeenSpot, edit is_closing: Bool) {
     <FormDialog title="Close spot {spot.number}" on.close={@is_closing = false}>
       <form
         on.submit={
-          await Server.follow_up.close(Seen.of(@known.seen), form) catch error {
+          await Server.follow_up.close(@known.seen, form) catch error {
             @known.note_refusal(error)
             fail error
           }

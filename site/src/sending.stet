@@ -1,0 +1,120 @@
+// Sending a walk, a report or a recheck, and sending it again if that fails.
+import calls { CallError }
+import widgets/toasts
+import ../../share/seen { MinutesAgo }
+import ../../src/follow_up
+import ../../src/own_time
+import ../../src/patrol
+import ../../src/silence
+import ../../src/walks
+import ./layout { NumberField }
+
+pub data Press { minutes_ago: MinutesAgo, at: Moment, ticks: MonotonicTime }
+
+// The wall clock can be put back, and the other stops while a phone sleeps.
+fn Press.age(self) -> Duration { max(Clock.now() - @at, Clock.monotonic() - @ticks) }
+
+// Whether the server has read the call and said no. Any other failure is the line's or the
+// session's.
+fn is_refusal(error: CallError) -> Bool {
+  error.status is not none and error.kind is :invalid | :forbidden | :not_found
+}
+
+// A call waits behind the tab's earlier ones for as long as an outage lasts, and would then be sent
+// with the minutes that it had at the press. So one that has to wait is given only a minute.
+fn in_time<T: Owned>(call: fn() -> T fails CallError) -> T {
+  // These are all the other saves on the screens that have such a form.
+  others = [
+    Server.silence.check_in.pending.size,
+    Server.patrol.claim_section.pending.size,
+    Server.patrol.give.pending.size,
+    Server.patrol.release.pending.size,
+    Server.walks.take_back.pending.size,
+    Server.own_time.update.pending.size,
+    Server.follow_up.close.pending.size,
+    Server.follow_up.reopen.pending.size,
+  ]
+
+  if others.sum() == 0 { await call() } else { await calls.with_timeout(1m, () => await call()) }
+}
+
+// Sends a form's entries, and remembers the press that "Minutes ago" counts up from.
+pub helper sender() {
+  // Typing only changes this flag. If it changed a record, a reload wouldn't put the form back.
+  pub var is_counting = false
+  pub var first_failed: Press? = none
+  var send_ids = Map<Text, Int>()  // of the entries that have failed, and may have been saved
+
+  pub fn stop_counting() { @is_counting = false }
+
+  pub fn clear() {
+    stop_counting()
+    @send_ids.clear()
+  }
+
+  // `entry` is all that's sent but the minutes, so that an edited entry isn't taken for one that
+  // has been saved. `save` is given the send_id. Returns none if an earlier try was saved.
+  pub fn send<T: Owned>(
+    entry: Text,
+    minutes_ago: MinutesAgo,
+    save: fn(Int) -> T fails CallError,
+  ) -> T? {
+    press = Press { minutes_ago, at: Clock.now(), ticks: Clock.monotonic() }
+    send_id = @send_ids.get(entry) else Random.below(1 << 50)
+    saved = await in_time(() => await save(send_id)) catch error {
+      if error.code == "already_saved" {
+        clear()
+        toasts.show(error.message, kind: :success)
+        return none
+      }
+
+      if not is_refusal(error) { note_failure(entry, send_id, press) }
+      fail error
+    }
+
+    clear()
+    saved
+  }
+
+  action note_failure(entry: Text, send_id: Int, press: Press) {
+    overlap if running
+
+    // If the press itself changed a var, a reload wouldn't put back what's in the form.
+    await sleep(1ms)
+    @send_ids[entry] = send_id
+    if not @is_counting { (@is_counting, @first_failed) = (true, press) }
+  }
+}
+
+// It starts blank, since a form that's left by a link only gets its entries back if no field began
+// with a value. While it's blank it shows 0 and has no name, so the call takes its default of 0.
+pub view MinutesAgoField(edit typed: Text, sending: sender) {
+  // It looks every second, since a sleeping phone's timers stop too.
+  task count_up {
+    run while sending.is_counting and sending.first_failed is some(press)
+
+    loop {
+      age = press.age()
+      if age >= 1m { @typed = "{press.minutes_ago + age.ms() / 60_000}" }
+      await sleep(1s - Duration.from_ms(age.ms() % 1_000))
+    }
+  }
+
+  <NumberField
+    label="Minutes ago"
+    unit="min"
+    name={if not @typed.is_blank() { "minutes_ago" }}
+    placeholder="0"
+    is_required={false}
+    value={edit @typed}
+    on.input={sending.stop_counting()}
+  />
+}
+
+pub view CountingNotice(sending: sender) {
+  if sending.is_counting {
+    <p class="alert warning counting" role="status">
+      "Sending this didn't go through, so “Minutes ago” is counting up from your first try. Type over it if that's wrong."
+    </p>
+  }
+}
