@@ -5,6 +5,7 @@ import ./crew { Crew, gather_crew }
 import ./logbook
 import ./main { play }
 import ./patrol
+import ./sections { Details }
 
 with scenarios, test_tabs
 
@@ -45,5 +46,36 @@ test "a second tap on Ann's \"Heard from\" doesn't check in Bo" {
     wait(3s)
     tab.tap("Heard from bo")
     expect crew.patrol_log()[2..] == ["Heard from ann", "Heard from bo"]
+  })
+}
+
+// Ann and Bo are silent. The officer holds a third section, and isn't.
+fn silent_crew() -> Crew {
+  crew = gather_crew()
+  crew.ann.send(Server.patrol.claim_section(crew.mill))
+  crew.bo.send(Server.patrol.claim_section(crew.sluice))
+  wait(70m)
+  weir = crew.officer.send(Server.sections.add(Details { name: "Weir", from: 1_600, to: 2_000 }))
+  crew.officer.send(Server.patrol.claim_section(weir))
+  crew
+}
+
+test "no double tap on a check-in checks in a second person, or gives up a section" {
+  set_time_limit(3m)
+  (width, gap) = each((390, 700ms), (390, 1_900ms), (1_280, 700ms))
+  (button, entry) = each(
+    ("Heard from ann", "Heard from ann"),
+    ("Heard from bo", "Heard from bo"),
+    ("Heard from ann in Mill", "Heard from ann"),
+    ("Heard from bo in Sluice", "Heard from bo"),
+    ("I'm OK", "Checked in: I'm OK"),
+  )
+
+  play(() => {
+    crew = silent_crew()
+    tab = crew.officer.open_tab("/")
+    tab.resize(width, 800)
+    tap_twice(tab, button, gap)
+    expect Set.of(crew.patrol_log()[3..]).into_list() == [entry]
   })
 }
