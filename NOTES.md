@@ -29,6 +29,7 @@ The patrol:
 - Closing a spot on the dike never loses a finding of it.
 - No first press eases or closes a spot over someone else's news that came after the person began.
 - Sending something again never makes it look fresher than it was, unless its sender says so, and never saves it twice.
+- A double tap never checks in a second person.
 - Overdue rechecks are listed first.
 - Every silent holder is shown as silent, and nobody else is.
 - Each claim, gift of a section, release, check-in, walk, report, recheck, closing and reopening is logged, as is each walk that's taken back, and each change to the plan or a section.
@@ -105,3 +106,4 @@ Silence:
 - *Word* from someone is any entry that they add to the log themselves, when it's saved. So is a check-in for them, and a walk, report or recheck for them, at its seen time. Being given a section isn't word, and taking back a walk undoes none.
 - A holder is *silent* once the check-in time has passed since their latest word, or since they last went from holding nothing to holding a section, if that's later.
 - The dike's screen warns the whole crew of silent holders, above the strip and without a reload. It lists each once, longest silent first and otherwise in order along the dike, with their sections and how long it's been since that word or that start. Officers can phone them from there. Silence releases nothing.
+- For two seconds after anyone leaves the warning, for any reason, every "Heard from" on the dike's screen is disabled. So is an officer's own "I'm OK" there, which can move under their finger too.

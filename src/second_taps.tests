@@ -6,6 +6,7 @@ import ./logbook
 import ./main { play }
 import ./patrol
 import ./sections { Details }
+import ./silence
 
 with scenarios, test_tabs
 
@@ -77,5 +78,32 @@ test "no double tap on a check-in checks in a second person, or gives up a secti
     tab.resize(width, 800)
     tap_twice(tab, button, gap)
     expect Set.of(crew.patrol_log()[3..]).into_list() == [entry]
+  })
+}
+
+type Leaving = heard_from | checks_in | released
+
+test "an officer's check-ins are disabled for two seconds after anyone leaves the warning" {
+  leaving = each(Leaving.heard_from, :checks_in, :released)
+  play(() => {
+    crew = silent_crew()
+    (tab, bo) = (crew.officer.open_tab("/"), crew.bo.open_tab("/"))
+    buttons: List<Text> = ["Heard from bo", "Heard from bo in Sluice", "I'm OK"]
+    expect buttons.all(button => tab.is_enabled(button))
+    match leaving {
+      :heard_from => tab.click("Heard from ann")
+      :checks_in => crew.ann.send(Server.silence.check_in())
+      :released => crew.release(crew.mill)
+    }
+
+    // `becomes_true` may notice too late to time this from.
+    while tab.texts(css(".silence strong")) != ["bo"] { wait(100ms) }
+    for pause in [0s, 1_800ms] {
+      wait(pause)
+      expect buttons.all(button => tab.is_disabled(button)) and bo.is_enabled("I'm OK")
+    }
+
+    wait(200ms)
+    expect buttons.all(button => tab.is_enabled(button))
   })
 }

@@ -9,7 +9,7 @@ import ../../src/silence
 import ./check_in { OkButton }
 import ./holding { HoldButtons, HolderLine }
 import ./layout { Shell }
-import ./silence_warning { SilenceWarning }
+import ./silence_warning { SilenceWarning, check_in_pause }
 import ./spot_parts { SpotList, minutes_text }
 import ./strip { Stretches, Strip }
 
@@ -17,6 +17,8 @@ view DikeScreen() at "/" in Shell {
   live dike = await Server.board.dike()
   live me = await Server.account.me()
   live silent = await Server.silence.list()
+  live pause = check_in_pause(@silent)
+  live is_paused = @me.is_officer and @pause.is_on  // Nobody else can check in another person.
   live own_sections = @dike.sections.filter(section => section.holder?.is_me == true)
   live overdue = @dike.spots.count(spot => spot.is_overdue)
 
@@ -43,9 +45,11 @@ view DikeScreen() at "/" in Shell {
     </a>
   </header>
   if @dike.sections.is_empty() { <NoSections is_officer={@me.is_officer}/> }
-  <SilenceWarning silent={@silent} is_officer={@me.is_officer}/>
+  <SilenceWarning silent={@silent} is_officer={@me.is_officer} is_paused={@is_paused}/>
   if @me.is_officer { <WaitingNotice/> }
-  for index, section in @own_sections { <OwnSection section={section} is_first={index == 0}/> }
+  for index, section in @own_sections {
+    <OwnSection section={section} is_first={index == 0} is_paused={@is_paused}/>
+  }
   <Strip sections={@dike.sections} spots={@dike.spots}/>
   if not @dike.sections.is_empty() { <Figures dike={@dike}/> }
   <div class="columns halves">
@@ -58,7 +62,7 @@ view DikeScreen() at "/" in Shell {
         <h2>"Sections"</h2>
         <ul class="list">
           for section in @dike.sections {
-            <SectionRow section={section} is_officer={@me.is_officer}/>
+            <SectionRow section={section} is_officer={@me.is_officer} is_paused={@is_paused}/>
           }
         </ul>
       </section>
@@ -88,12 +92,12 @@ view WaitingNotice() {
   }
 }
 
-view OwnSection(section: SectionView, is_first: Bool) {
+view OwnSection(section: SectionView, is_first: Bool, is_paused: Bool) {
   <div class="own-section">
     <Icon name={icons.footprints}/>
     <p><strong>"You're patrolling {section.name}."</strong>" {unseen_text(section)}."</p>
     <div class="row">
-      if is_first { <OkButton/> }
+      if is_first { <OkButton is_paused={is_paused}/> }
       <a class="button" href="/sections/{section.id}" aria-label="Record a walk in {section.name}">
         "Record a walk"
       </a>
@@ -141,7 +145,7 @@ view Figures(dike: Dike) {
   </dl>
 }
 
-view SectionRow(section: SectionView, is_officer: Bool) {
+view SectionRow(section: SectionView, is_officer: Bool, is_paused: Bool) {
   <li class="section-row">
     <div>
       <a class="row-title" href="/sections/{section.id}">{section.name}</a>
@@ -151,6 +155,8 @@ view SectionRow(section: SectionView, is_officer: Bool) {
       <small>"{section.span.text()} · {unseen_text(section)}"</small>
     </div>
     <HolderLine holder={section.holder}/>
-    <div class="hold-buttons"><HoldButtons section={section} is_officer={is_officer}/></div>
+    <div class="hold-buttons">
+      <HoldButtons section={section} is_officer={is_officer} is_paused={is_paused}/>
+    </div>
   </li>
 }

@@ -35,7 +35,7 @@ pub view CallButton(name: Str, phone: Str) {
   </a>
 }
 
-pub view HoldButtons(section: SectionView, is_officer: Bool) {
+pub view HoldButtons(section: SectionView, is_officer: Bool, is_paused: Bool = false) {
   var is_giving = false
 
   if section.holder is some(holder) {
@@ -43,6 +43,7 @@ pub view HoldButtons(section: SectionView, is_officer: Bool) {
       <HeardFromButton
         person_id={holder.hold.volunteer_id}
         name={holder.name}
+        is_paused={is_paused}
         place={section.name}
       />
     }

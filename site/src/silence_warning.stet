@@ -5,7 +5,28 @@ import ./check_in { HeardFromButton }
 import ./holding { CallButton }
 import ./spot_parts { minutes_text }
 
-pub view SilenceWarning(silent: [Silent], is_officer: Bool) {
+// When someone leaves the warning, all that's below them moves up, and a second tap would land on
+// another person's check-in. So those are paused for a moment.
+pub helper check_in_pause(silent: [Silent]) {
+  live ids = silent.map(person => person.id)
+  var last_ids = @ids
+  pub live is_on = pause.running
+
+  action pause() {
+    restart if running
+
+    await sleep(2s)
+  }
+
+  task follow_warning {
+    restart on @ids
+
+    if @last_ids.any(id => not @ids.has(id)) { pause() }
+    @last_ids = @ids
+  }
+}
+
+pub view SilenceWarning(silent: [Silent], is_officer: Bool, is_paused: Bool) {
   if not silent.is_empty() {
     <div class="alert danger silence">
       <h2 role="alert">
@@ -21,7 +42,7 @@ pub view SilenceWarning(silent: [Silent], is_officer: Bool) {
             </p>
             if is_officer and not person.is_me {
               if person.phone is some(phone) { <CallButton name={person.name} phone={phone}/> }
-              <HeardFromButton person_id={person.id} name={person.name}/>
+              <HeardFromButton person_id={person.id} name={person.name} is_paused={is_paused}/>
             }
           </li>
         }
