@@ -1,5 +1,5 @@
 // On a phone, a second tap lands on whatever has moved under the finger since the first.
-import test_tabs { BrowserTab, css }
+import test_tabs { BrowserTab, css, role }
 import server/scenarios { TestClient, wait }
 import ./crew { Crew, gather_crew }
 import ./logbook
@@ -105,5 +105,28 @@ test "an officer's check-ins are disabled for two seconds after anyone leaves th
 
     wait(200ms)
     expect buttons.all(button => tab.is_enabled(button))
+  })
+}
+
+// ## Giving up a section
+
+test "a second tap on \"Claim\" only asks whether to release the section" {
+  play(() => {
+    crew = gather_crew()
+    tab = open_phone(crew.ann, each("/", "/sections/{crew.mill}"))
+    tap_twice(tab, "Claim Mill", 700ms)
+    expect crew.patrol_log() == ["Claimed Mill"]
+    if tab.is_visible("Cancel") { tab.click("Cancel") }
+
+    for (answer, holder) in [("Cancel", some("ann")), ("Release", none)] {
+      wait(1s)
+      tab.tap("Release Mill")
+      expect tab.is_visible("Release Mill?")
+      wait(1s)
+      tab.tap(role(:button, answer))
+      expect crew.section(crew.mill).holder?.name == holder
+    }
+
+    expect crew.patrol_log() == ["Claimed Mill", "Released Mill"]
   })
 }
