@@ -1,5 +1,5 @@
 // On a phone, a second tap lands on whatever has moved under the finger since the first.
-import test_tabs { BrowserTab, css, role }
+import test_tabs { BoundingBox, BrowserTab, css, role }
 import server/scenarios { TestClient, wait }
 import ./crew { Crew, gather_crew }
 import ./logbook
@@ -128,5 +128,31 @@ test "a second tap on \"Claim\" only asks whether to release the section" {
     }
 
     expect crew.patrol_log() == ["Claimed Mill", "Released Mill"]
+  })
+}
+
+// The dike's screen scrolls, so its buttons can be at any height.
+test "the button that agrees to a release is never where a second tap on \"Release\" would land" {
+  set_time_limit(2m)
+  play(() => {
+    crew = gather_crew()
+    crew.ann.send(Server.patrol.claim_section(crew.mill))
+    is_on_dike = each(true, false)
+    tab = each(copy crew.officer, copy crew.ann)
+      .open_tab(if is_on_dike { "/" } else { "/sections/{crew.mill}" })
+
+    for width in [320, 390, 600, 800, 1_000, 1_280] {
+      tab.resize(width, 700)
+      tab.hover("Release Mill")
+      first = tab.bounding_box("Release Mill")
+      tab.click("Release Mill")
+      second = tab.bounding_box(css(".confirm-buttons .primary"))
+      expect not second.overlaps(
+        if is_on_dike { BoundingBox { ..first, y: second.y } } else { first }
+      )
+      wait(1s)
+      tab.click("Cancel")
+      wait(1s)
+    }
   })
 }

@@ -1,6 +1,8 @@
 // The page. Each screen is a view with an address, in one of the files that's imported here.
 import calls { CallError }
 import site
+import widgets/dialog
+import ../../src/patrol
 import ./layout { Layout }
 import ./account_screen
 import ./dike_screen
@@ -15,6 +17,9 @@ import ./spot_screen
 import ./spots_screen
 
 const config = site.Config {}
+
+// No button gives up a section without asking, since a stray tap can land on any of them.
+claim before Server.patrol.release(_) { dialog.confirm returned true }
 
 // This takes a screen's place if there's no such address, or if a query that the screen awaits is
 // refused.
