@@ -29,7 +29,7 @@ The patrol:
 - Closing a spot on the dike never loses a finding of it.
 - No first press eases or closes a spot over someone else's news that came after the person began.
 - Sending something again never makes it look fresher than it was, unless its sender says so, and never saves it twice.
-- A double tap never checks in a second person.
+- A double tap never checks in a second person, or gives up a section.
 - Overdue rechecks are listed first.
 - Every silent holder is shown as silent, and nobody else is.
 - Each claim, gift of a section, release, check-in, walk, report, recheck, closing and reopening is logged, as is each walk that's taken back, and each change to the plan or a section.
@@ -44,6 +44,7 @@ The patrol:
 - Joining, a newcomer's own rename and adding an officer at startup are never refused for a taken name, and a stranger can't tell that one is. Names that are already shared stay, and stop no other change, but respelling one is a rename, and is refused.
 - Two sections can't have the same name. There may be a gap between two, as for a sluice, and its meters count as neither walked nor unseen. So a mistyped end or a removed section lowers the unseen figure, and only Setup names the gap. Removing the first or the last section shortens the dike.
 - A volunteer may hold several sections, and keeps each until they or an officer release it. Disabling someone releases theirs, and so does withdrawing their invitation or making them a newcomer. A section can't be removed while it's held.
+- Releasing a section asks first, even if it's one's own. Claiming one takes one tap.
 - A walk counts from its seen time, even one from before the hold began, for as long as the plan says now, so a longer walk time brings lapsed walks back. It can be entered in either direction. Its walker or an officer can take it back, and the log keeps both.
 - Anyone in the crew can report trouble anywhere between the dike's first and last meter, without holding the section. Beyond those, a report is accepted only if it's between an open spot's ends.
 - A report joins the nearest open spot within reach of either end that can take it, whatever its kind or section, and widens it. Of two that are as near, it joins the older, and if there's none, it opens a new one. The report form names the spot that it will join. Two spots are never merged, and a closed one takes no report.

@@ -28,7 +28,7 @@ Open http://127.0.0.1:8081, sign in with those, and enter the sections under Set
 
 ## What's proved
 
-The proofs take Stet's store and its accounts on trust, and say nothing of a call that panics, times out or runs out of memory. They're about the server, so what the page sends and shows is only tested, and so are the words and notes in the log.
+The proofs take Stet's store and its accounts on trust, and say nothing of a call that panics, times out or runs out of memory. All but one are about the server, so the rest of what the page sends and shows is only tested, and so are the words and notes in the log.
 
 Some words that are used below:
 - A *sighting* is a report or a recheck. Its *seen time* is when it was saved, less its "Minutes ago". It's *overtaken* if its spot has a sighting that was seen later.
@@ -86,6 +86,8 @@ Some words that are used below:
 - A newcomer gets the same refusal from each query about the dike, whatever is saved.
 - Whether someone has given a phone number, and which, makes no difference to what anyone but they and the officers are sent. Only one function in the whole server can read a saved number.
 
+**Of the page** (site/src/app.stet): it never asks the server to release a section until a question has been answered with yes. What the question says is only tested.
+
 ## What's only checked as it runs
 
 - Only an officer sets someone else's name.
@@ -97,6 +99,7 @@ Some words that are used below:
 - That someone who leaves the crew loses their sections, even if they were only invited, that a held section can't be removed, and that a screen that's out of date can't ease or close a spot, even after a reload or Back (src/recheck_form.tests).
 - That a recheck or a closing is refused once just if someone else has added to the spot, through generated spells of bad lines, ended sessions and one's own saves (src/missed_news.tests).
 - That what couldn't be sent counts up from its first press and is saved once, through generated runs of outages, lost replies and ended sessions (src/resending.tests).
+- That a second tap doesn't check in another person or give up a section, at a phone's width and a desktop's (src/second_taps.tests).
 - That a walk which an officer has begun to enter never goes to the section's next holder, and that the forms go back to 0 minutes and to oneself (src/by_radio.tests).
 - That a spot's own time is refused with the reason if it doesn't fit, and that a press is stopped once if another officer has changed it (src/own_time.tests).
 - That the log, its download and a spot's history show the seen time and whom an entry was for.

@@ -107,6 +107,8 @@
 .own-time-form :is(p, .field-error, .form-error) { order: 1; flex-basis: 100%; max-width: none; margin: 0 }
 .form-dialog { width: 32rem }
 .form-dialog > h2 { margin-block-end: 1rem }
+/* The rows' buttons are on the right, where a second tap would answer the question that the first asked. */
+.confirm-buttons { justify-content: start }
 .actions { --gap: .5rem; justify-content: end; flex-wrap: nowrap }
 
 /* Signing in, and screens that are refused */

@@ -110,13 +110,23 @@ test "an officer's check-ins are disabled for two seconds after anyone leaves th
 
 // ## Giving up a section
 
-test "a second tap on \"Claim\" only asks whether to release the section" {
+test "a second tap on \"Claim\" doesn't release the section, and \"Release\" asks first" {
   play(() => {
     crew = gather_crew()
     tab = open_phone(crew.ann, each("/", "/sections/{crew.mill}"))
     tap_twice(tab, "Claim Mill", 700ms)
-    expect crew.patrol_log() == ["Claimed Mill"]
-    if tab.is_visible("Cancel") { tab.click("Cancel") }
+
+    // On the section's screen it lands on her own "I'm OK", which is true of someone who has just
+    // claimed it.
+    is_on_dike = tab.address() == "/"
+    claimed: List<Text> = if is_on_dike {
+      ["Claimed Mill"]
+    } else {
+      ["Claimed Mill", "Checked in: I'm OK"]
+    }
+
+    expect crew.patrol_log() == claimed
+    if is_on_dike { tab.click("Cancel") }
 
     for (answer, holder) in [("Cancel", some("ann")), ("Release", none)] {
       wait(1s)
@@ -127,7 +137,7 @@ test "a second tap on \"Claim\" only asks whether to release the section" {
       expect crew.section(crew.mill).holder?.name == holder
     }
 
-    expect crew.patrol_log() == ["Claimed Mill", "Released Mill"]
+    expect crew.patrol_log() == claimed + ["Released Mill"]
   })
 }
 

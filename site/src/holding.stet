@@ -92,18 +92,25 @@ view GiveDialog(section: SectionView, on.close) {
 
 view ReleaseButton(section_name: Str, holder: Holder) {
   live decision = calls.deciding_on(holder.hold)
+  live question: Text = if holder.is_me {
+    "Release {section_name}?"
+  } else {
+    "Take {section_name} from {holder.name}?"
+  }
+
+  live detail = if holder.is_me {
+    "You won't be able to record a walk there until you claim it again."
+  } else {
+    "They won't be able to record a walk there until they claim it again."
+  }
 
   <button
     class="ghost"
     aria-label="Release {section_name}"
     on.click={
-      if not holder.is_me {
-        detail = "They won't be able to record a walk there until they claim it again."
-        question: Text = "Take {section_name} from {holder.name}?"
-        if not await dialog.confirm(question, detail: detail, accept: "Release") { return }
+      if await dialog.confirm(@question, detail: @detail, accept: "Release") {
+        await Server.patrol.release(@decision.seen)
       }
-
-      await Server.patrol.release(@decision.seen)
     }
   >
     "Release"
