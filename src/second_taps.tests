@@ -166,3 +166,24 @@ test "the button that agrees to a release is never where a second tap on \"Relea
     }
   })
 }
+
+test "a second tap on the buttons that give a section can't land on a \"Heard from\" behind them" {
+  set_time_limit(2m)
+  play(() => {
+    crew = gather_crew()
+    crew.ann.send(Server.patrol.claim_section(crew.mill))
+    tab = crew.officer.open_tab("/")
+    for width in [320, 390, 600, 800, 1_000, 1_280] {
+      tab.resize(width, 700)
+      behind = tab.bounding_box("Heard from ann in Mill")
+      tab.click("Give Sluice")
+      for box in tab.bounding_boxes(css("dialog footer button")) {
+        expect not box.overlaps(BoundingBox { ..behind, y: box.y })
+      }
+
+      wait(1s)
+      tab.click("Cancel")
+      wait(1s)
+    }
+  })
+}
