@@ -37,6 +37,9 @@
 .spots .overdue .due { color: var(--destructive); font-weight: 650 }
 .list > .section-row { display: grid; align-items: center; grid-template-columns: 1fr 13rem 6rem; gap: .5rem 1rem }
 .hold-buttons { display: grid; justify-self: end; gap: .25rem }
+/* Those buttons are on the right, so their dialogs' are on the left, where no second tap can go from one to the other. */
+.confirm-buttons, .give-form > footer { justify-content: start }
+.give-form > footer > button { flex: none }
 .mini-band { position: relative; height: .45rem; margin-block: .3rem; overflow: hidden; border-radius: 3px }
 .holder { display: flex; align-self: center; align-items: center; gap: .5rem }
 .holder > div { display: grid; line-height: 1.3 }
@@ -107,8 +110,6 @@
 .own-time-form :is(p, .field-error, .form-error) { order: 1; flex-basis: 100%; max-width: none; margin: 0 }
 .form-dialog { width: 32rem }
 .form-dialog > h2 { margin-block-end: 1rem }
-/* The rows' buttons are on the right, where a second tap would answer the question that the first asked. */
-.confirm-buttons { justify-content: start }
 .actions { --gap: .5rem; justify-content: end; flex-wrap: nowrap }
 
 /* Signing in, and screens that are refused */

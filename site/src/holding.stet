@@ -73,6 +73,7 @@ view GiveDialog(section: SectionView, on.close) {
 
   <FormDialog title="Give {section.name} to someone" on.close={on.close()}>
     <form
+      class="give-form"
       key={section.id}
       on.submit={
         await Server.patrol.give(section.id, form)
