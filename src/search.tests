@@ -2,10 +2,16 @@
 import calls { Edit }
 import test_tabs { BrowserTab, css }
 import server/scenarios
+import ./account { joined }
 import ./crew { Crew, gather_crew, report_leak }
+import ./follow_up { as_now }
 import ./main { play }
 import ./own_time
+import ./patrol
 import ./people
+import ./profile { Profile }
+import ./sightings
+import ./walks
 
 with scenarios, test_tabs
 
@@ -60,5 +66,41 @@ test "spots are found by their badges and positions, and people by theirs" {
 
     tab.click("People")
     expect found(tab, "invited", "td:first-child") == ["Cy"]
+  })
+}
+
+// Each table then has a row of every shape.
+fn every_kind_of_row() -> Crew {
+  (crew, _, _) = (two_spots(), joined("di"), joined("ed"))
+  (officer, ann) = (crew.officer, crew.id("ann"))
+  officer.send(Server.people.set_disabled(crew.id("ed"), true))
+  blank = Profile { name: "ann", phone: "" }
+  _ = crew.ann.send(Server.profile.update(Edit.of(blank, Profile { ..blank, phone: "+31 6 12" })))
+  officer.send(Server.patrol.give(crew.sluice, ann))
+  officer.send(Server.walks.record(crew.sluice, 1_000, 1_550, minutes_ago: 9, for_id: ann))
+  _ = crew.bo.send(Server.sightings.report(990, :crack, :critical, "By 1,010.", minutes_ago: 90))
+  _ = report_leak(crew.bo, 1_010, :minor)
+  officer.send(Server.follow_up.close(as_now(crew, 1), :false_alarm, ""))
+  crew
+}
+
+// `skipped` is the column that has a date or a count.
+test "each piece of text in a row finds that row, with or without its commas" {
+  set_time_limit(2m)
+  (address, skipped) = each(("/log", 1), ("/spots", 4), ("/people", 0))
+  play(() => {
+    tab = every_kind_of_row().officer.open_tab(address)
+    rows = tab.texts(css("tbody tr"))
+    expect rows.size >= 3
+    for index, row in rows {
+      tab.type("Search", "")
+      cell: Text = "tbody tr:nth-child({index + 1}) td:not(:nth-child({skipped}))"
+      pieces = tab.texts(css("{cell}:not(:has(*)), {cell} :is(.badge, :not(:has(*)))"))
+      for piece in pieces.filter(it => it != "") {
+        for typed in Set.of([piece, piece.replace(",", "")]) {
+          expect (typed, found(tab, typed, "tr").has(row)) == (typed, true)
+        }
+      }
+    }
   })
 }
