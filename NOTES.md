@@ -62,6 +62,7 @@ The patrol:
 - A form with a severity chosen or a note typed stays when its spot is closed, and says that it will be sent as a report. Someone who opens a closed spot afresh, reloads it or goes Back to it gets no form, though a note that they'd typed is quoted.
 - An officer closes a spot as fixed or as a false alarm. A reopened spot is due when it was before, so it may be overdue at once.
 - The log's screen has the latest 1,000 entries, and a spot's screen has its own latest 1,000, with their photos. The download has all the entries, but no photos.
+- In the log, under Spots and under People, the words that a row shows find it, badges included, and so does a position with or without its comma. Dates and counts needn't. In the log, a search that's just "Spot" and a number, in any case, finds exactly that spot's entries among the 1,000 on the screen.
 - The log keeps the name that someone had at the time. A rename is signed with the old one.
 - Under Setup, the log records each rename within the crew, with both names, and each invitation, withdrawal, letting in, change of role, disabling and enabling, with who did it and to whom. It leaves out a press that changes nothing, a newcomer's joining, renaming, disabling and enabling, and an officer who is added at startup.
 - Inviting someone again gives them the name and the role of the new invitation. A new name is logged as a rename.

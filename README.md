@@ -100,6 +100,7 @@ Some words that are used below:
 - That a recheck or a closing is refused once just if someone else has added to the spot, through generated spells of bad lines, ended sessions and one's own saves (src/missed_news.tests).
 - That what couldn't be sent counts up from its first press and is saved once, through generated runs of outages, lost replies and ended sessions (src/resending.tests).
 - That a second tap doesn't check in another person or give up a section, at a phone's width and a desktop's (src/second_taps.tests).
+- That each piece of text in a table's row finds that row (src/search.tests).
 - That a walk which an officer has begun to enter never goes to the section's next holder, and that the forms go back to 0 minutes and to oneself (src/by_radio.tests).
 - That a spot's own time is refused with the reason if it doesn't fit, and that a press is stopped once if another officer has changed it (src/own_time.tests).
 - That the log, its download and a spot's history show the seen time and whom an entry was for.

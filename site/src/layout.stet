@@ -89,6 +89,13 @@ pub view NumberField(label: Str, unit: Str, is_required: Bool = true, ...input) 
   </div>
 }
 
+// A table's search only reads a row's fields. This is for a field that has what its cells draw, so
+// that a position is found with or without its comma.
+pub fn search_text(shown: [Text]) -> Text {
+  words = shown.join(" ")
+  "{words} {words.replace(",", "")}"
+}
+
 // A dialog with a heading, for a form.
 pub view FormDialog(title: Str, on.close, children: view()) {
   <dialog.AlertDialog class="form-dialog" aria-label={title} on.close={on.close()}>

@@ -1,5 +1,6 @@
 // The officers' list of accounts. For anyone else the query is refused, and they get the error
 // page.
+import fields
 import icons { Icon }
 import extra/data_table
 import widgets/menus
@@ -13,16 +14,28 @@ pub table role_label(role: Role) -> Str {
   :officer   => "Duty officer"
 }
 
+fn badge_text(person: Person) -> Text {
+  if person.is_disabled { return "Disabled" }
+  "{role_label(person.role)}{if person.is_invited { ", invited" } else { "" }}"
+}
+
+// The table's search only reads a row's fields.
+data PersonRow { person: Person, badge: Text }
+
+PersonRow is fields.Fields
+
 view PeopleScreen() at "/people" in Shell {
   live everyone = await Server.people.list()
+  live rows = @everyone.map(person => PersonRow { person, badge: badge_text(person) })
   live columns = [
-    data_table.column("name", "Name"),
-    data_table.column("email", "Email"),
-    data_table.column("phone", "Phone", sortable: false),
-    data_table.column("role", "Role"),
+    data_table.column("person.name", "Name"),
+    data_table.column("person.email", "Email"),
+    data_table.column("person.phone", "Phone", sortable: false),
+    data_table.column("person.role", "Role", also_shows: ["badge"]),
     data_table.actions_column("Manage", width: 150),
   ]
-  live table = data_table.table(@everyone, person => person.id, @columns, default_sort: "role,name")
+  live table =
+    data_table.table(@rows, row => row.person.id, @columns, default_sort: "person.role,person.name")
   var is_inviting = false
 
   <title>"People"</title>
@@ -34,12 +47,13 @@ view PeopleScreen() at "/people" in Shell {
     <button class="primary" on.click={@is_inviting = true}>"Invite someone"</button>
   </header>
   <data_table.DataTable table={@table} label="People">
-    view cell(person, field) {
+    view cell(row, field) {
+      person = row.person
       match field {
-        "phone" => if person.phone is some(phone) { <a href="tel:{phone}">{phone}</a> }
-        "role" => <RoleBadge person={person}/>
+        "person.phone" => if person.phone is some(phone) { <a href="tel:{phone}">{phone}</a> }
+        "person.role" => <RoleBadge person={person}/>
         "actions" => if person.may_change { <PersonActions person={person}/> }
-        else => "{@table.cell_text(person, field)}"
+        else => "{@table.cell_text(row, field)}"
       }
     }
   </data_table.DataTable>
@@ -47,18 +61,13 @@ view PeopleScreen() at "/people" in Shell {
 }
 
 view RoleBadge(person: Person) {
-  if person.is_disabled {
-    <span class="badge">"Disabled"</span>
-  } else {
-    <span
-      class="badge"
-      class.warning={person.role is :newcomer}
-      class.primary={person.role is :officer}
-    >
-      {role_label(person.role)}
-      if person.is_invited { ", invited" }
-    </span>
-  }
+  <span
+    class="badge"
+    class.warning={person.role is :newcomer and not person.is_disabled}
+    class.primary={person.role is :officer and not person.is_disabled}
+  >
+    {badge_text(person)}
+  </span>
 }
 
 view PersonActions(person: Person) {

@@ -36,13 +36,24 @@ pub view SeverityBadge(severity: Severity) {
   <span class="badge severity {severity.name}">{severity.label}</span>
 }
 
+// The words of the badges below, for a search.
+pub fn badge_texts(spot: SpotView) -> List<Text> {
+  [
+    spot.severity.label,
+    if spot.is_worsening { "Worsening" } else { "" },
+    spot.every_minutes.map(every_text) else "",
+  ]
+}
+
+fn every_text(minutes: Int) -> Text { "Every {minutes_text(minutes)}" }
+
 pub view SpotBadges(spot: SpotView) {
   <SeverityBadge severity={spot.severity}/>
   if spot.is_worsening {
     <span class="badge danger worsening"><Icon name={icons.trending_up}/>"Worsening"</span>
   }
   if spot.every_minutes is some(minutes) {
-    <span class="badge own-time"><Icon name={icons.timer}/>"Every {minutes_text(minutes)}"</span>
+    <span class="badge own-time"><Icon name={icons.timer}/>{every_text(minutes)}</span>
   }
 }
 

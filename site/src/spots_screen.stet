@@ -2,23 +2,24 @@
 import fields
 import extra/data_table
 import ../../src/spot_board { SpotView }
-import ./layout { Shell }
-import ./spot_parts { SpotBadges, due_text, spot_place, spot_places, spot_title }
+import ./layout { Shell, search_text }
+import ./spot_parts { SpotBadges, badge_texts, due_text, spot_place, spot_places, spot_title }
 
-// The table searches a row's fields, so these have the words that it shows.
-data SpotRow { title: Text, places: List<Text>, status: Text, spot: SpotView }
+data SpotRow { title: Text, places: List<Text>, status: Text, words: Text, spot: SpotView }
 
 SpotRow is fields.Fields
 
 fn SpotRow.new(spot: SpotView) -> SpotRow {
-  SpotRow { title: spot_title(spot), places: spot_places(spot), status: due_text(spot), spot }
+  title = spot_title(spot)
+  words = search_text([title, spot_place(spot)] + badge_texts(spot))
+  SpotRow { title, places: spot_places(spot), status: due_text(spot), words, spot }
 }
 
 view SpotsScreen() at "/spots" in Shell {
   live spots = await Server.spot_board.all()
   live rows = @spots.map(spot => SpotRow(spot))
   live columns = [
-    data_table.column("title", "Spot", sortable: false, also_shows: ["spot.number"]),
+    data_table.column("title", "Spot", sortable: false, also_shows: ["spot.number", "words"]),
     data_table.column("places", "Section", filter: true),
     data_table.column("spot.severity", "Severity", filter: true),
     data_table.column("spot.sightings", "Sightings", cell_class: "wide-only", searchable: false),
