@@ -48,10 +48,10 @@ pub spec fn may_act_for(user: User, tx: Tx, for_id: Text?) -> Bool {
 }
 
 // The library only knows a second try by its arguments, and a resend's minutes have gone up.
-pub fn check_is_unsent(db: State, user: User, send_id: Int?) {
-  claim fails == db.has_sent(user.id, send_id)
+pub fn check_is_unsent(db: State, tx: Tx, send_id: Int?) {
+  claim fails == db.has_sent(tx.user_id, send_id)
 
-  if db.has_sent(user.id, send_id) {
+  if db.has_sent(tx.user_id, send_id) {
     fail calls.invalid("Your earlier try was saved.").with_code("already_saved")
   }
 }

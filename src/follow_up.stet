@@ -44,7 +44,7 @@ export mutation recheck(
 ) -> Rechecked {
   spec known = old db.spots.row(seen.value.number)
   spec may_send =
-    access.may_act_for(user, old tx, for_id) and not (old db).has_sent(user.id, send_id)
+    access.may_act_for(user, old tx, for_id) and not (old db).has_sent((old tx).user_id, send_id)
   spec timed = (old db).timing(seen.value.number, (old tx).now, minutes_ago)
   claim if succeeds and result is not :reported(_) {
     known is some(was)
@@ -84,7 +84,7 @@ export mutation recheck(
   }
 
   access.check_may_act_for(user, tx, for_id)
-  access.check_is_unsent(db, user, send_id)
+  access.check_is_unsent(db, tx, send_id)
   number = seen.value.number
   saved = access.one_spot(db, user, number)
   if not saved.is_open() {
@@ -153,7 +153,7 @@ export mutation recheck_at_once(
 ) -> Rechecked {
   spec known = old db.spots.row(seen.number)
   spec may_send =
-    access.may_act_for(user, old tx, for_id) and not (old db).has_sent(user.id, send_id)
+    access.may_act_for(user, old tx, for_id) and not (old db).has_sent((old tx).user_id, send_id)
   spec timed = (old db).timing(seen.number, (old tx).now, minutes_ago)
   claim if may_send and known is some(was) and was.outcome is none {
     if severity.is_worse_than(was.severity) {

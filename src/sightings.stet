@@ -41,11 +41,11 @@ export mutation report(
   claim if was_numbered and access.may_act_for(user, old tx, for_id) {
     succeeds
       == (((old db).is_on_dike(position) or is_in_open_spot(old db, position))
-        and not (old db).has_sent(user.id, send_id))
+        and not (old db).has_sent((old tx).user_id, send_id))
   }
 
   access.check_may_act_for(user, tx, for_id)
-  access.check_is_unsent(db, user, send_id)
+  access.check_is_unsent(db, tx, send_id)
   joined = spot_to_join(db, user, position)
   if joined is none { check_is_on_dike(db, user, position) }
 
