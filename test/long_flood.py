@@ -134,10 +134,17 @@ def check_long_history(officer):
     before = officer.call("logbook/latest")["total"]
     report = {"position": 500, "kind": "leak", "severity": "minor", "note": "🌊" * 1_000}
     number = officer.call("sightings/report", **report)["number"]
-    send_many(LONG_REPORTS, lambda sender, _: sender.call("sightings/report", **report))
-
-    # Each of these looks for the latest of all those entries.
     seen = officer.call("spot_board/one", number=number)["seen"]
+    send_many(LONG_REPORTS, lambda sender, i: sender.call("sightings/report", send_id=i, **report))
+    try:
+        officer.call("sightings/report", send_id=0, minutes_ago=30, **report)
+    except AssertionError as refusal:
+        assert "already_saved" in str(refusal), refusal
+    else:
+        raise AssertionError("a report was saved twice")
+
+    # Each of these looks for the latest of all those entries. The recheck also has to find that
+    # they're all the officer's own, and so aren't news.
     started = time.monotonic()
     late = officer.call("follow_up/recheck", seen=seen, severity="minor", note="", minutes_ago=720)
     assert (late, officer.call("silence/list")) == ("old_news", [])
