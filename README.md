@@ -96,7 +96,7 @@ Some words that are used below:
 ## What's only tested
 
 - That the other things that people may do are accepted, such as releasing, closing and changing the plan.
-- That someone who leaves the crew loses their sections, even if they were only invited, that a held section can't be removed, and that a screen that's out of date can't ease or close a spot, even after a reload or Back (src/recheck_form.tests).
+- That someone who leaves the crew loses their sections, even if they were only invited, that a held section can't be removed, and that a screen that has missed someone else's news can't ease or close a spot, even after a reload or Back (src/recheck_form.tests).
 - That a recheck or a closing is refused once just if someone else has added to the spot, through generated spells of bad lines, ended sessions and one's own saves (src/missed_news.tests).
 - That what couldn't be sent counts up from its first press and is saved once, through generated runs of outages, lost replies and ended sessions (src/resending.tests).
 - That a second tap doesn't check in another person or give up a section, at a phone's width and a desktop's (src/second_taps.tests).

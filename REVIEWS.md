@@ -1,5 +1,7 @@
 # Reviews
 
+The bugs below have since been fixed, and so have the second review's gaps 1 to 3. The first review's gaps 1 and 2 are now rules in NOTES.md. The other gaps stay, as the owner decided.
+
 ## 2027-01-09, at 59f479c
 
 ### What was tried

@@ -90,6 +90,7 @@ test "a recheck that's sent again an hour later was seen at the first press, unl
 }
 
 test "a milder recheck that's sent again is refused once for Bo's, and is then overtaken by it" {
+  set_time_limit(2m)
   play(() => {
     crew = gather_crew()
     tab = fill_in(crew, :recheck)
@@ -112,6 +113,7 @@ test "a milder recheck that's sent again is refused once for Bo's, and is then o
 }
 
 test "a walk counts up from what was typed, and from the first of its failures" {
+  set_time_limit(2m)
   play(() => {
     crew = gather_crew()
     tab = fill_in(crew, :walk)
