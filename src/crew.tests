@@ -49,6 +49,10 @@ pub fn Crew.section(self, id: Str) -> SectionView {
 // The open spots, with the most urgent first.
 pub fn Crew.spots(self) -> List<SpotView> { @officer.send(Server.board.dike()).spots }
 
+pub fn Crew.due_times(self) -> List<Text> {
+  @spots().map(it => "{it.severity.name}, due {clock_time(it.due)}")
+}
+
 pub fn report_leak(
   reporter: TestClient,
   position: Int,

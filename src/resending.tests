@@ -14,7 +14,7 @@ import ./walks
 
 with scenarios, test_tabs
 
-table Form | button: Str {
+pub table Form | button: Str {
   walk     | "Record walk"
   report   | "Send report"
   recheck  | "Record recheck"
@@ -47,12 +47,8 @@ fn Crew.sent_by_ann(self) -> List<Text> {
   lines.filter_map(it => it.seen_at.map(at => "seen {clock_time(at)}, saved {clock_time(it.at)}"))
 }
 
-fn Crew.due_times(self) -> List<Text> {
-  @spots().map(it => "{it.severity.name}, due {clock_time(it.due)}")
-}
-
 // Presses the button with no signal, which comes back after `outage`.
-fn press_offline(tab: BrowserTab, form: Form, outage: Duration) {
+pub fn press_offline(tab: BrowserTab, form: Form, outage: Duration) {
   tab.set_network(:offline)
   tab.click(form.button)
   wait(outage)
@@ -60,7 +56,7 @@ fn press_offline(tab: BrowserTab, form: Form, outage: Duration) {
   wait(5s)
 }
 
-fn is_counting(tab: BrowserTab) -> Bool { tab.count(css(".counting")) == 1 }
+pub fn is_counting(tab: BrowserTab) -> Bool { tab.count(css(".counting")) == 1 }
 
 test "a recheck that's sent again an hour later was seen at the first press, unless Ann says not" {
   set_time_limit(2m)
