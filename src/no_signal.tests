@@ -1,11 +1,13 @@
 // A walk, a report or a recheck that's filled in after the signal has gone.
+import test_server
 import test_tabs { BrowserTab, css }
 import server/scenarios { wait }
 import ../share/trouble { Severity }
 import ./crew { Crew, clock_time, gather_crew, report_leak }
 import ./logbook
 import ./main { play }
-import ./resending { is_counting, press_offline }
+import ./patrol
+import ./resending { Form, is_counting, press_offline }
 
 with scenarios, test_tabs
 
@@ -109,5 +111,86 @@ test "a position that's changed with no signal isn't said to join the spot that 
     tab.click("Send report")
     expect tab.texts(css("h1")) == ["Spot 1: Leak at 500–505 m"]
     expect crew.due_times() == ["serious, due 10:10"]
+  })
+}
+
+// ## Whenever the signal goes
+
+type Sender = volunteer | officer | officer_for_bo
+type Position = Int where 490 <= it <= 590  // Some of these would join spot 1.
+type Minutes = Int where 0 <= it <= 9
+
+// Minutes of none leave that field blank.
+data Entries { position: Position, severity: Severity, minutes: Minutes? }
+
+// Opens a form for the holder of Mill, where spot 1 is serious.
+fn open_form(crew: Crew, form: Form, sender: Sender) -> BrowserTab {
+  holder = match sender {
+    :volunteer => crew.id("ann")
+    :officer => crew.id("admin")
+    :officer_for_bo => crew.id("bo")
+  }
+
+  crew.officer.send(Server.patrol.give(crew.mill, holder))
+  _ = report_leak(crew.bo, 500, :serious)
+  address: Text = match form {
+    :walk => "/sections/{crew.mill}"
+    :report => "/report"
+    :recheck => "/spots/1"
+  }
+
+  if sender is :volunteer { crew.ann.open_tab(address) } else { crew.officer.open_tab(address) }
+}
+
+fn enter(tab: BrowserTab, form: Form, sender: Sender, entries: Entries) {
+  if form is :walk {
+    tab.type("From", "0")
+    tab.type("To", "{entries.position}")
+  } else {
+    if form is :report { tab.type("Position on the dike", "{entries.position}") }
+    tab.click(entries.severity.label)
+    if sender is :officer_for_bo { tab.type("Radioed in by", "bo") }
+  }
+
+  tab.type("Minutes ago", entries.minutes.map(it => "{it}") else "")
+}
+
+// `earlier` is entered while there's a signal, and `later` once it has gone. A phone that thinks it
+// has a signal may still get nothing through.
+test "whenever the signal goes, a press counts up, and is then saved once as it was entered" (
+  earlier: Entries?,
+  later: Entries,
+  knows_it_has_gone: Bool,
+  pauses: Bool,
+) {
+  set_time_limit(3m)
+  form = each(Form.walk, :report, :recheck)
+  sender = each(Sender.volunteer, :officer, :officer_for_bo)
+  play(() => {
+    crew = gather_crew()
+    tab = open_form(crew, form, sender)
+    if earlier is some(entries) { enter(tab, form, sender, entries) }
+    if knows_it_has_gone {
+      tab.set_network(:offline)
+    } else {
+      tab.set_network(:lost_request(test_server.every_time), only: "/_calls/")
+    }
+
+    enter(tab, form, sender, later)
+    if pauses { wait(1m) }
+    seen = Clock.now() - 1m * (later.minutes else 0)
+    tab.click(form.button)
+    wait(2m)
+    tab.set_network(:ok)
+    wait(20s)
+    expect says_nothing_of_loading(tab) and is_counting(tab)
+    tab.click(form.button)
+
+    [line, _] = crew.bo.send(Server.logbook.latest()).lines.filter(it => it.seen_at is not none)
+      else panic("one entry since Bo's report")
+    expect line.seen_at is some(at) and seen <= at < seen + 1m
+    expect line.acted_for == if sender is :officer_for_bo { some("bo") } else { none }
+    expect line.severity == if form is :walk { none } else { some(later.severity) }
+    expect form is :recheck or line.text.contains("{later.position} m")
   })
 }
