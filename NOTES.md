@@ -28,7 +28,7 @@ The patrol:
 - No report widens a spot beyond four times the reach, or past the dike's ends.
 - Closing a spot on the dike never loses a finding of it.
 - No first press eases or closes a spot over someone else's news that came after the person began.
-- Sending something again never makes it look fresher than it was, unless its sender says so, and never saves it twice.
+- Sending something again never makes it look fresher than it was, unless its sender says so, and never saves it twice, whenever the signal went.
 - A double tap never checks in a second person, or gives up a section.
 - Overdue rechecks are listed first.
 - Every silent holder is shown as silent, and nobody else is.
@@ -47,7 +47,7 @@ The patrol:
 - Releasing a section asks first, even if it's one's own. Claiming one takes one tap.
 - A walk counts from its seen time, even one from before the hold began, for as long as the plan says now, so a longer walk time brings lapsed walks back. It can be entered in either direction. Its walker or an officer can take it back, and the log keeps both.
 - Anyone in the crew can report trouble anywhere between the dike's first and last meter, without holding the section. Beyond those, a report is accepted only if it's between an open spot's ends.
-- A report joins the nearest open spot within reach of either end that can take it, whatever its kind or section, and widens it. Of two that are as near, it joins the older, and if there's none, it opens a new one. The report form names the spot that it will join. Two spots are never merged, and a closed one takes no report.
+- A report joins the nearest open spot within reach of either end that can take it, whatever its kind or section, and widens it. Of two that are as near, it joins the older, and if there's none, it opens a new one. The report form names the spot that it will join, but for a position that was typed with no signal it names none until the signal is back. Two spots are never merged, and a closed one takes no report.
 - A spot can take a report that leaves it no longer than four times the reach, which is 100 m at first. It can always take one that's between its ends. One that's already longer stays as it is, and one that's off the dike can still widen to a report that's on it.
 - Among the overdue spots the worst is first, and then the one that has waited longest. The rest follow by when they're due.
 - A spot is marked as worsening from when its severity rises, until a recheck finds it milder, or finds it the same a whole interval later. That's the plan's interval, even if the spot has its own time. The mark dates from when the worse sighting is saved, and the recheck's seen time is compared with that.
@@ -87,6 +87,7 @@ When it was seen:
 - An overtaken sighting that's no worse than the spot is now goes in the history and counts among its sightings, but leaves the severity, due time and mark alone, and its sender is told so. A report still widens the spot and adds its kind. A worse sighting always counts.
 
 Sending again:
+- Once its screen is showing, a walk, report or recheck can be filled in and pressed whether the signal goes before, during or after that. Nobody is asked or told anything about the form loading.
 - Once a walk, report or recheck has failed to reach the server, its "Minutes ago" goes up by one for each whole minute since that first press, and the form says why. Above 720 it's refused.
 - A press that's turned away because the session has ended has failed too, and so has one whose reply never came, or that waited for a minute behind another save. A refusal, as for news or a wrong position, neither starts the count nor stops it.
 - A figure that's typed over the count is taken as typed, and stops it. If that press fails too, a new count starts from it. Changing any other field leaves the count running.

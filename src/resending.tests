@@ -15,9 +15,9 @@ import ./walks
 with scenarios, test_tabs
 
 pub table Form | button: Str {
-  walk     | "Record walk"
-  report   | "Send report"
-  recheck  | "Record recheck"
+  walk         | "Record walk"
+  report       | "Send report"
+  recheck      | "Record recheck"
 }
 
 // Ann holds Mill, where spot 1 is critical. Her report would open spot 2.

@@ -84,6 +84,7 @@ view GiveDialog(section: SectionView, on.close) {
         label="Who will patrol it?"
         blank="Choose someone"
         chosen={edit @for_id}
+        name="for_id"
         required
       />
       <FormButtons submit="Give it" on.cancel={on.close()}/>

@@ -12,7 +12,7 @@ pub view CrewChoice(label: Str, blank: Str, edit chosen: Text, ...select) {
   <div>
     <label>
       {label}
-      <select name="for_id" value={edit @chosen} ...>
+      <select value={edit @chosen} ...>
         <option value="">{blank}</option>
         for person in @listed { <option value={person.id}>{person.name}</option> }
 
@@ -38,6 +38,9 @@ pub view SightingSource(
       <CrewChoice label="Radioed in by" blank="Myself" chosen={edit @for_id}/>
     }
   </div>
+
+  // The form reads this, since the select would be a missing field or a blank choice.
+  <input type="hidden" name="for_id" value={if is_officer { @for_id } else { "" }}/>
   <CountingNotice sending={sending}/>
 }
 

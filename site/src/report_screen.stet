@@ -33,17 +33,17 @@ view ReportScreen() at "/report" in Shell {
     kind: Kind,
     severity: Severity,
     note: Note,
-    minutes_ago: MinutesAgo = 0,
-    for_id: Text? = none,
+    minutes_ago: MinutesAgo?,
+    for_id: Text?,
   ) {
     entry: Text = "{position} {kind.name} {severity.name} {for_id else ""} {note}"
-    sent = await @sending.send(entry, minutes_ago, id => {
+    sent = await @sending.send(entry, minutes_ago, (minutes, id) => {
       await Server.sightings.report(
         position,
         kind,
         severity,
         note,
-        minutes_ago: minutes_ago,
+        minutes_ago: minutes,
         for_id: for_id,
         send_id: id,
       )

@@ -103,13 +103,13 @@ view WalkForm(section: SectionView, walker: Holder, edit begun_for: Holder?) {
     @sending.clear()
   }
 
-  fn send(from: Meter, to: Meter, for_id: Text, minutes_ago: MinutesAgo = 0) {
-    sent = await @sending.send("{from} {to}", minutes_ago, id => {
+  fn send(from: Meter, to: Meter, for_id: Text, minutes_ago: MinutesAgo?) {
+    sent = await @sending.send("{from} {to}", minutes_ago, (minutes, id) => {
       await Server.walks.record(
         section.id,
         from,
         to,
-        minutes_ago: minutes_ago,
+        minutes_ago: minutes,
         for_id: for_id,
         send_id: id,
       )

@@ -1,4 +1,7 @@
 // Sending a walk, a report or a recheck, and sending it again if that fails.
+//
+// Stet holds back a form that reads a missing field or a blank choice while any query is loading,
+// as one may be for a whole outage. Nothing would count up then, so these forms read neither.
 import calls { CallError }
 import widgets/toasts
 import ../../share/seen { MinutesAgo }
@@ -53,15 +56,16 @@ pub helper sender() {
   }
 
   // `entry` is all that's sent but the minutes, so that an edited entry isn't taken for one that
-  // has been saved. `save` is given the send_id. Returns none if an earlier try was saved.
+  // has been saved. `save` is given the minutes and the send_id. Returns none if an earlier try
+  // was saved.
   pub fn send<T: Owned>(
     entry: Text,
-    minutes_ago: MinutesAgo,
-    save: fn(Int) -> T fails CallError,
+    minutes_ago: MinutesAgo?,
+    save: fn(MinutesAgo, Int) -> T fails CallError,
   ) -> T? {
-    press = Press { minutes_ago, at: Clock.now(), ticks: Clock.monotonic() }
+    press = Press { minutes_ago: minutes_ago else 0, at: Clock.now(), ticks: Clock.monotonic() }
     send_id = @send_ids.get(entry) else Random.below(1 << 50)
-    saved = await in_time(() => await save(send_id)) catch error {
+    saved = await in_time(() => await save(press.minutes_ago, send_id)) catch error {
       if error.code == "already_saved" {
         clear()
         toasts.show(error.message, kind: :success)
@@ -87,7 +91,7 @@ pub helper sender() {
 }
 
 // It starts blank, since a form that's left by a link only gets its entries back if no field began
-// with a value. While it's blank it shows 0 and has no name, so the call takes its default of 0.
+// with a value.
 pub view MinutesAgoField(edit typed: Text, sending: sender) {
   // It looks every second, since a sleeping phone's timers stop too.
   task count_up {
@@ -103,7 +107,7 @@ pub view MinutesAgoField(edit typed: Text, sending: sender) {
   <NumberField
     label="Minutes ago"
     unit="min"
-    name={if not @typed.is_blank() { "minutes_ago" }}
+    name="minutes_ago"
     placeholder="0"
     is_required={false}
     value={edit @typed}

@@ -112,19 +112,14 @@ view RecheckForm(spot: SpotView, seen: SeenSpot, is_officer: Bool, edit is_begun
     @is_begun = @found is not none or not @note.is_empty()
   }
 
-  fn send(
-    severity: Severity,
-    note: Note,
-    minutes_ago: MinutesAgo = 0,
-    for_id: Text? = none,
-  ) -> Rechecked? {
-    await @sending.send("{severity.name} {for_id else ""} {note}", minutes_ago, id => {
+  fn send(severity: Severity, note: Note, minutes_ago: MinutesAgo?, for_id: Text?) -> Rechecked? {
+    await @sending.send("{severity.name} {for_id else ""} {note}", minutes_ago, (minutes, id) => {
       if @is_worse or @is_closed {
         await Server.follow_up.recheck_at_once(
           @known.seen.value,
           severity,
           note,
-          minutes_ago: minutes_ago,
+          minutes_ago: minutes,
           for_id: for_id,
           send_id: id,
         )
@@ -133,7 +128,7 @@ view RecheckForm(spot: SpotView, seen: SeenSpot, is_officer: Bool, edit is_begun
           @known.seen,
           severity,
           note,
-          minutes_ago: minutes_ago,
+          minutes_ago: minutes,
           for_id: for_id,
           send_id: id,
         )
