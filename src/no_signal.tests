@@ -2,6 +2,7 @@
 import test_server
 import test_tabs { BrowserTab, css }
 import server/scenarios { wait }
+import ../share/plan { Plan }
 import ../share/trouble { Severity }
 import ./crew { Crew, clock_time, gather_crew, report_leak }
 import ./logbook
@@ -111,6 +112,33 @@ test "a position that's changed with no signal isn't said to join the spot that 
     tab.click("Send report")
     expect tab.texts(css("h1")) == ["Spot 1: Leak at 500–505 m"]
     expect crew.due_times() == ["serious, due 10:10"]
+  })
+}
+
+// The links in the warning that comes with Critical, as in "Call 112: tel:112".
+fn call_links(tab: BrowserTab) -> List<Text> {
+  expect tab.has_text(css("form .alert.danger"), "tell the duty officer yourself")
+  tab.texts(css("form .alert.danger a")).map(it => "{it}: {tab.attribute(it, "href") else ""}")
+}
+
+test "choosing Critical with no signal shows the duty phone that the plan last had, if any" {
+  address = each("/report", "/spots/1")
+  (first, last, link) = each(
+    ("0123 456", "0123 456", "Call 0123 456: tel:0123%20456"),
+    ("0123 456", "0999 111", "Call 0999 111: tel:0999%20111"),
+    ("", "", ""),
+  )
+  play(() => {
+    crew = gather_crew()
+    crew.set_plan(Plan { duty_phone: first })
+    _ = report_leak(crew.bo, 500, :serious)
+    tab = crew.ann.open_tab(address)
+    crew.set_plan(Plan { duty_phone: last })
+    wait(2s)
+    tab.set_network(:offline)
+    wait(1m)
+    tab.click("Critical")
+    expect call_links(tab).join(", ") == link and says_nothing_of_loading(tab)
   })
 }
 
