@@ -1,7 +1,7 @@
 // A walk, a report or a recheck that's filled in after the signal has gone.
 import test_server
 import test_tabs { BrowserTab, css }
-import server/scenarios { wait }
+import server/scenarios { becomes_true, wait }
 import ../share/plan { Plan }
 import ../share/trouble { Severity }
 import ./crew { Crew, clock_time, gather_crew, report_leak }
@@ -220,5 +220,31 @@ test "whenever the signal goes, a press counts up, and is then saved once as it 
     expect line.acted_for == if sender is :officer_for_bo { some("bo") } else { none }
     expect line.severity == if form is :walk { none } else { some(later.severity) }
     expect form is :recheck or line.text.contains("{later.position} m")
+  })
+}
+
+// One file's queries are slow to answer, and the signal goes the moment that the form is showing.
+// It's compared with the same form in a tab that keeps its signal.
+test "once a form is showing, it offers all that it would with a signal" {
+  set_time_limit(3m)
+  form = each(Form.report, :recheck)
+  sender = each(Sender.volunteer, :officer_for_bo)
+  slow_file = each("account", "people", "planning", "sections", "sightings", "spot_board")
+  play(() => {
+    crew = gather_crew()
+    crew.set_plan(Plan { duty_phone: "112" })
+    usual = open_form(crew, form, sender)
+    client = if sender is :volunteer { copy crew.ann } else { copy crew.officer }
+    tab = client.open_tab("/", browser: "phone")
+    tab.set_network(:late_reply(5s), only: "/_calls/{slow_file}/", optional: true)
+    tab.click(if form is :report { "Report" } else { "Leak at 500 m" })
+    expect becomes_true(10s, () => tab.is_visible(form.button))
+    tab.set_network(:offline)
+    for severity in Severity.all {
+      entries = Entries { position: 590, severity, minutes: none }
+      enter(usual, form, sender, entries)
+      enter(tab, form, sender, entries)
+      expect tab.texts(css("main form")) == usual.texts(css("main form"))
+    }
   })
 }
