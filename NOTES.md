@@ -30,6 +30,7 @@ The patrol:
 - No first press eases or closes a spot over someone else's news that came after the person began.
 - Sending something again never makes it look fresher than it was, unless its sender says so, and never saves it twice, whenever the signal went.
 - A double tap never checks in a second person, or gives up a section.
+- On an open form for a report or a recheck, choosing Critical always shows the duty phone, if the plan had one when that screen last had a signal.
 - Overdue rechecks are listed first.
 - Every silent holder is shown as silent, and nobody else is.
 - Each claim, gift of a section, release, check-in, walk, report, recheck, closing and reopening is logged, as is each walk that's taken back, and each change to the plan or a section.

@@ -1,16 +1,17 @@
 // Who may see and do what. Queries and mutations get their rows from these functions, and don't
 // test the user themselves.
 import calls
+import unicode
 import server/backend { Tx, User }
 import server/backend_uploads { SavedFile }
 import server/private_rows
 import ../share/phone { Phone }
 import ../share/plan { Plan }
 import ./account
-import ./records { Entry, Hold, Section, Walk }
+import ./records { Entry, Hold, Named, Section, Walk }
 import ./roles
 import ./spot { Spot }
-import ./state { State }
+import ./state { database, State }
 
 pub fn check_is_crew(user: User) {
   if not roles.is_crew(user.role) {
@@ -45,6 +46,17 @@ pub spec fn may_act_for(user: User, tx: Tx, for_id: Text?) -> Bool {
   } else {
     user.role >= roles.Role.volunteer.rank()
   }
+}
+
+// The people whom `user` can act for, by name.
+pub fn others_to_act_for(user: User) -> List<Named> {
+  check_is_crew(user)
+  if not roles.is_officer(user.role) { return [] }
+  database.members()
+    .list().items
+    .filter(member => roles.is_crew(member.role) and not member.disabled and member.id != user.id)
+    .map(member => Named { id: member.id, name: account.name_of(database.state(), member.id) })
+    .sorted_by(person => unicode.name_key(person.name))
 }
 
 // The library only knows a second try by its arguments, and a resend's minutes have gone up.

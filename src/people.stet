@@ -5,7 +5,6 @@
 // read what's private to them. People choose their own passwords, by a link that's mailed to them.
 import calls
 import fields
-import unicode
 import server/backend { After, Staff, Tx, User }
 import server/members
 import server/password_reset
@@ -58,13 +57,8 @@ export query list(staff: Staff) -> List<Person> {
   })
 }
 
-// The people whom an officer can act for, by name.
 export query others_in_crew(staff: Staff) -> List<Named> {
-  database.members()
-    .list().items
-    .filter(member => roles.is_crew(member.role) and not member.disabled and member.id != staff.id)
-    .map(member => Named { id: member.id, name: account.name_of(database.state(), member.id) })
-    .sorted_by(person => unicode.name_key(person.name))
+  access.others_to_act_for(User.of_staff(staff))
 }
 
 export query waiting_count(_: Staff) -> Int {

@@ -19,6 +19,7 @@ import ./spot_board { SpotDetail, SpotView }
 import ./state { State }
 
 // Each query that takes a `User`, with its arguments. Add a case for each new one.
+// `sightings.radio_sources` has its own claims, since it reads the accounts and not `db`.
 pub type Query =
   | me
   | own_profile

@@ -6,7 +6,8 @@ import ../share/span { Meter, meters, range_text }
 import ../share/trouble { Kind, Severity }
 import ./access
 import ./change_rules
-import ./records { Note }
+import ./records { Named, Note }
+import ./roles { Role }
 import ./row_rules
 import ./spot { Report, Spot }
 import ./state { State }
@@ -74,6 +75,14 @@ export mutation report(
     send_id: send_id,
   )
   Filed { number, is_new: joined is none, is_old_news }
+}
+
+// The choices for "Radioed in by". A volunteer gets none, and no refusal, so screens can await it.
+export query radio_sources(user: User) -> List<Named> {
+  claim succeeds == (user.role >= Role.volunteer.rank())
+  claim if succeeds and user.role < Role.officer.rank() { result.is_empty() }
+
+  access.others_to_act_for(user)
 }
 
 pub fn spot_to_join(db: State, user: User, position: Meter) -> Spot? {

@@ -6,6 +6,7 @@ import widgets/dialog
 import widgets/relative_time { RelativeTime }
 import ../../src/board { Holder, SectionView }
 import ../../src/patrol
+import ../../src/people
 import ./check_in { HeardFromButton }
 import ./layout { FormButtons, FormDialog }
 import ./radio { CrewChoice }
@@ -69,6 +70,7 @@ pub view HoldButtons(section: SectionView, is_officer: Bool, is_paused: Bool = f
 }
 
 view GiveDialog(section: SectionView, on.close) {
+  live others = Server.people.others_in_crew()
   var for_id = ""
 
   <FormDialog title="Give {section.name} to someone" on.close={on.close()}>
@@ -83,6 +85,7 @@ view GiveDialog(section: SectionView, on.close) {
       <CrewChoice
         label="Who will patrol it?"
         blank="Choose someone"
+        others={@others else []}
         chosen={edit @for_id}
         name="for_id"
         required

@@ -1,23 +1,20 @@
 // What the forms and the log add for news that comes late, or by radio.
 import locale
 import ../../src/logbook { Line }
-import ../../src/people
+import ../../src/records { Named }
 import ./sending { CountingNotice, MinutesAgoField, sender }
 
 // `chosen` is someone's id, or is empty for the option that's labeled `blank`.
-pub view CrewChoice(label: Str, blank: Str, edit chosen: Text, ...select) {
-  live others = Server.people.others_in_crew()
-  live listed = @others else []
-
+pub view CrewChoice(label: Str, blank: Str, others: [Named], edit chosen: Text, ...select) {
   <div>
     <label>
       {label}
       <select value={edit @chosen} ...>
         <option value="">{blank}</option>
-        for person in @listed { <option value={person.id}>{person.name}</option> }
+        for person in others { <option value={person.id}>{person.name}</option> }
 
         // Otherwise their news would be saved as the officer's own.
-        if @chosen != "" and not @listed.any(person => person.id == @chosen) {
+        if @chosen != "" and not others.any(person => person.id == @chosen) {
           <option value={@chosen}>"Someone who has left the crew"</option>
         }
       </select>
@@ -28,6 +25,7 @@ pub view CrewChoice(label: Str, blank: Str, edit chosen: Text, ...select) {
 // When a report or a recheck was seen, and who by.
 pub view SightingSource(
   is_officer: Bool,
+  others: [Named],
   edit minutes_ago: Text,
   edit for_id: Text,
   sending: sender,
@@ -35,7 +33,7 @@ pub view SightingSource(
   <div class="fields">
     <MinutesAgoField typed={edit @minutes_ago} sending={sending}/>
     if is_officer {
-      <CrewChoice label="Radioed in by" blank="Myself" chosen={edit @for_id}/>
+      <CrewChoice label="Radioed in by" blank="Myself" others={others} chosen={edit @for_id}/>
     }
   </div>
 

@@ -4,6 +4,7 @@ import ../../share/seen { MinutesAgo }
 import ../../share/span { Meter, range_text }
 import ../../share/trouble { Kind, Severity }
 import ../../src/account
+import ../../src/planning
 import ../../src/records { Note }
 import ../../src/sections
 import ../../src/sightings
@@ -17,6 +18,8 @@ import ./spot_parts { spot_title }
 view ReportScreen() at "/report" in Shell {
   live listed = await Server.sections.list()
   live me = await Server.account.me()
+  live duty_phone = await Server.planning.duty_phone()
+  live others = await Server.sightings.radio_sources()
   var position: Meter? = none
   var kind = Kind.leak
   var severity: Severity? = none
@@ -77,9 +80,15 @@ view ReportScreen() at "/report" in Shell {
         </label>
       }
     </fieldset>
-    <SeverityChoice legend="How bad is it?" kinds={[@kind]} chosen={edit @severity}/>
+    <SeverityChoice
+      legend="How bad is it?"
+      kinds={[@kind]}
+      duty_phone={@duty_phone}
+      chosen={edit @severity}
+    />
     <SightingSource
       is_officer={@me.is_officer}
+      others={@others}
       minutes_ago={edit @minutes_ago}
       for_id={edit @for_id}
       sending={@sending}

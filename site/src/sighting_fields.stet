@@ -1,9 +1,9 @@
-// What the forms for a report and a recheck share.
+// What the forms for a report and a recheck share. Their screens await all that these show, since
+// the signal may have gone by the time that it's needed.
 import icons { Icon }
 import router
 import widgets/toasts
 import ../../share/trouble { Kind, Severity }
-import ../../src/planning
 import ../../src/sightings { Filed }
 
 // What each severity looks like, so that two volunteers rate the same trouble alike.
@@ -16,7 +16,7 @@ table signs(kind: Kind, severity: Severity) -> Str {
   :crack | :critical => "Wet, or with one side sinking or sliding."
 }
 
-pub view SeverityChoice(legend: Str, kinds: [Kind], edit chosen: Severity?) {
+pub view SeverityChoice(legend: Str, kinds: [Kind], duty_phone: Str, edit chosen: Severity?) {
   <fieldset class="choices stacked">
     <legend>{legend}</legend>
     for severity in Severity.all {
@@ -37,18 +37,16 @@ pub view SeverityChoice(legend: Str, kinds: [Kind], edit chosen: Severity?) {
       </label>
     }
   </fieldset>
-  if @chosen is some(:critical) { <CallForHelp/> }
+  if @chosen is some(:critical) { <CallForHelp duty_phone={duty_phone}/> }
 }
 
-view CallForHelp() {
-  live duty_phone = Server.planning.duty_phone()
-
+view CallForHelp(duty_phone: Str) {
   <p class="alert danger">
     <Icon name={icons.triangle_alert}/>
     <span>
       "Get to safe ground first, and tell the duty officer yourself. Don't rely on this app alone. "
-      if @duty_phone is some(phone) and not phone.is_blank() {
-        <a href="tel:{phone}">"Call {phone}"</a>
+      if not duty_phone.is_blank() {
+        <a href="tel:{duty_phone}">"Call {duty_phone}"</a>
       }
     </span>
   </p>

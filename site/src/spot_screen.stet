@@ -6,7 +6,9 @@ import ../../share/seen { MinutesAgo }
 import ../../share/trouble { Outcome, Severity }
 import ../../src/account
 import ../../src/follow_up { Rechecked, SeenSpot }
-import ../../src/records { Note }
+import ../../src/planning
+import ../../src/records { Named, Note }
+import ../../src/sightings
 import ../../src/spot_board { SpotView }
 import ./history { History }
 import ./layout { FormButtons, FormDialog, Shell }
@@ -19,6 +21,8 @@ import ./spot_parts { SpotBadges, due_text, spot_place, spot_title }
 view SpotScreen(number: Int) at "/spots/{number}" in Shell {
   live detail = await Server.spot_board.one(number)
   live me = await Server.account.me()
+  live duty_phone = await Server.planning.duty_phone()
+  live others = await Server.sightings.radio_sources()
   live spot = @detail.spot
   var is_begun = false  // A recheck that has been begun stays if the spot is closed.
 
@@ -43,6 +47,8 @@ view SpotScreen(number: Int) at "/spots/{number}" in Shell {
           spot={@spot}
           seen={@detail.seen}
           is_officer={@me.is_officer}
+          others={@others}
+          duty_phone={@duty_phone}
           is_begun={edit @is_begun}
         />
       </section>
@@ -90,7 +96,14 @@ helper known_spot(shown: SeenSpot) {
   }
 }
 
-view RecheckForm(spot: SpotView, seen: SeenSpot, is_officer: Bool, edit is_begun: Bool) {
+view RecheckForm(
+  spot: SpotView,
+  seen: SeenSpot,
+  is_officer: Bool,
+  others: [Named],
+  duty_phone: Str,
+  edit is_begun: Bool,
+) {
   live known = known_spot(seen)
   var found: Severity? = none
   var note = ""
@@ -166,6 +179,7 @@ view RecheckForm(spot: SpotView, seen: SeenSpot, is_officer: Bool, edit is_begun
     <SeverityChoice
       legend="How bad is the worst of it now?"
       kinds={spot.kinds}
+      duty_phone={duty_phone}
       chosen={edit @found}
     />
     if @is_worse and not @is_closed {
@@ -175,6 +189,7 @@ view RecheckForm(spot: SpotView, seen: SeenSpot, is_officer: Bool, edit is_begun
     }
     <SightingSource
       is_officer={is_officer}
+      others={others}
       minutes_ago={edit @minutes_ago}
       for_id={edit @for_id}
       sending={@sending}
