@@ -45,7 +45,7 @@ fn main() {
         router => {
           routes.add(edit router)
 
-          router.public_page("GET /*", page)
+          router.public_page("GET /*", page, drawn_queries: routes.drawn_queries)
           router.health("/healthz", () => true)
         },
         order: compression.Gzipped(),

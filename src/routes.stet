@@ -28,6 +28,20 @@ pub fn config() -> http.Config {
   }
 }
 
+// The server draws a visit's first screen if it awaits only these, and it then shows before the
+// script has come. The screens for a walk, a report and a recheck each await one that's left out,
+// since their forms have to work from the moment that they show, even if the signal then goes.
+pub const drawn_queries: [http.DrawnQuery] = [
+  "/_calls/account",
+  "/_calls/board/dike",
+  "/_calls/logbook",
+  "/_calls/planning/current",
+  "/_calls/profile",
+  "/_calls/sections",
+  "/_calls/silence",
+  "/_calls/spot_board/all",
+]
+
 // A file's add_routes serves its queries and mutations.
 pub fn add(edit router: backend.Router) {
   account.add_routes(edit router)
