@@ -142,6 +142,26 @@ test "choosing Critical with no signal shows the duty phone that the plan last h
   })
 }
 
+test "a form that's in the background while the duty phone changes has the new one" {
+  address = each("/report", "/spots/1")
+  first = each("", "111")
+  play(() => {
+    crew = gather_crew()
+    crew.set_plan(Plan { duty_phone: first })
+    _ = report_leak(crew.bo, 500, :serious)
+    tab = crew.ann.open_tab(address)
+    tab.hide()
+    wait(5m)
+    crew.set_plan(Plan { duty_phone: "222" })
+    wait(31s)
+    tab.set_network(:offline)
+    wait(5m)
+    tab.show()
+    tab.click("Critical")
+    expect call_links(tab) == ["Call 222: tel:222"]
+  })
+}
+
 // ## Whenever the signal goes
 
 type Sender = volunteer | officer | officer_for_bo
