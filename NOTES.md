@@ -89,6 +89,7 @@ When it was seen:
 
 Sending again:
 - Once its screen is showing, a walk, report or recheck can be filled in and pressed whether the signal goes before, during or after that. Nobody is asked or told anything about the form loading. So those three screens show nothing until they can work, where others show sooner on a first visit.
+- In the background, a form for a report or a recheck looks for a new duty phone every 30 seconds, for as long as the phone lets the page run.
 - Once a walk, report or recheck has failed to reach the server, its "Minutes ago" goes up by one for each whole minute since that first press, and the form says why. Above 720 it's refused.
 - A press that's turned away because the session has ended has failed too, and so has one whose reply never came, or that waited for a minute behind another save. A refusal, as for news or a wrong position, neither starts the count nor stops it.
 - A figure that's typed over the count is taken as typed, and stops it. If that press fails too, a new count starts from it. Changing any other field leaves the count running.

@@ -2,6 +2,7 @@
 // the signal may have gone by the time that it's needed.
 import icons { Icon }
 import router
+import tab
 import widgets/toasts
 import ../../share/trouble { Kind, Severity }
 import ../../src/sightings { Filed }
@@ -17,6 +18,16 @@ table signs(kind: Kind, severity: Severity) -> Str {
 }
 
 pub view SeverityChoice(legend: Str, kinds: [Kind], duty_phone: Str, edit chosen: Severity?) {
+  // A hidden tab doesn't follow changes, and may have no signal by the time that it's shown.
+  task keep_duty_phone_current {
+    run while not tab.visible
+
+    loop {
+      await sleep(30s)
+      Server.refresh()
+    }
+  }
+
   <fieldset class="choices stacked">
     <legend>{legend}</legend>
     for severity in Severity.all {
