@@ -10,6 +10,8 @@ An officer can give one spot its own recheck time, to have it watched more close
 
 It needs a connection to save anything, and alerts nobody who isn't looking at it, so it doesn't replace the radio. NOTES.md has the rules.
 
+Opening or reloading a screen needs a signal, so open the form before you walk out of range. Once it's showing, a walk, report or recheck can be filled in with none. Choosing Critical then still gives the duty phone, as it was when that screen last had a signal. A phone that has put the page to sleep doesn't hear of a new number. The report form needs a signal to name the spot that a position will join, but the report joins it either way.
+
 If a walk, report or recheck can't be sent, its "Minutes ago" counts up until it's sent again, and it's never saved twice. Both hold only while that form stays open. After a reload or a visit to another screen, check the log for it, and enter its minutes yourself.
 
 Nothing limits one account's entries, so only let in people whom you trust. With a script, one of the crew can record 750,000 walks in two minutes, and the dike's screen then fails for everyone until those are two days old. A flood of entries also pushes older ones and their photos off the screens, which show the latest 1,000, and it stays in the log and the server's memory for good. Disabling the account stops the flood, but removes none of it.
@@ -82,9 +84,11 @@ Some words that are used below:
 
 **Of the log** (src/logbook.stet): its entries are prepared at most 1,000 at a time, for a screen or for the download. That the download has them all is only tested.
 
-**Of what's private** (src/privacy.stet). These cover the queries that are listed there, which today is all but the three that list and count people for the officers. They don't cover writes, the log's download, photos or timing:
+**Of what's private** (src/privacy.stet). These cover the queries that are listed there, which today is all but the four that list and count people for the officers. They don't cover writes, the log's download, photos or timing:
 - A newcomer gets the same refusal from each query about the dike, whatever is saved.
 - Whether someone has given a phone number, and which, makes no difference to what anyone but they and the officers are sent. Only one function in the whole server can read a saved number.
+
+**Of the choices for "Radioed in by"** (src/sightings.stet): a newcomer is refused them, and a volunteer is sent an empty list. Whom an officer is offered is only tested.
 
 **Of the page** (site/src/app.stet): it never asks the server to release a section until a question has been answered with yes. What the question says is only tested.
 
@@ -99,6 +103,7 @@ Some words that are used below:
 - That someone who leaves the crew loses their sections, even if they were only invited, that a held section can't be removed, and that a screen that has missed someone else's news can't ease or close a spot, even after a reload or Back (src/recheck_form.tests).
 - That a recheck or a closing is refused once just if someone else has added to the spot, through generated spells of bad lines, ended sessions and one's own saves (src/missed_news.tests).
 - That what couldn't be sent counts up from its first press and is saved once, through generated runs of outages, lost replies and ended sessions (src/resending.tests).
+- That it makes no difference to the count whether the signal goes before or after a form is filled in, and that an open form has the duty phone and the crew with no signal (src/no_signal.tests). That the built server shows none of those forms before its script has come (test/first_screens.py).
 - That a second tap doesn't check in another person or give up a section, at a phone's width and a desktop's (src/second_taps.tests).
 - That each piece of text in a table's row finds that row (src/search.tests).
 - That a walk which an officer has begun to enter never goes to the section's next holder, and that the forms go back to 0 minutes and to oneself (src/by_radio.tests).
