@@ -208,12 +208,12 @@ fn enter(tab: BrowserTab, form: Form, sender: Sender, entries: Entries) {
 test "whenever the signal goes, a press counts up, and is then saved once as it was entered" (
   earlier: Entries?,
   later: Entries,
+  form: Form,
+  sender: Sender,
   knows_it_has_gone: Bool,
   pauses: Bool,
 ) {
-  set_time_limit(3m)
-  form = each(Form.walk, :report, :recheck)
-  sender = each(Sender.volunteer, :officer, :officer_for_bo)
+  set_time_limit(2m)
   play(() => {
     crew = gather_crew()
     tab = open_form(crew, form, sender)
