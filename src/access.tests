@@ -3,10 +3,9 @@ import server/scenarios { TestClient, anonymous }
 import server/two_worlds
 import ../share/plan { Plan, Rechecks }
 import ./account { joined, signed_in }
-import ./crew { Crew, gather_crew, report_leak }
+import ./crew { Crew, adding_photo, gather_crew, renaming, report_leak }
 import ./follow_up
 import ./main { play }
-import ./names { renaming }
 import ./own_time
 import ./people { invited }
 import ./profile { Profile }
@@ -16,7 +15,6 @@ import ./sightings
 import ./silence
 import ./spot_board
 import ./walks
-import ./photos { adding_photo }
 import ./planning
 
 // The crew shares all of the dike's data, so this is a test of the roles. It finds each export by

@@ -5,11 +5,10 @@ import test_tabs { BrowserTab, css }
 import server/scenarios { wait }
 import ./account { joined }
 import ./board
-import ./crew { Crew, clock_time, gather_crew, report_leak }
-import ./follow_up { as_now }
+import ./crew { Crew, as_now, clock_time, gather_crew, renaming, report_leak }
+import ./follow_up
 import ./logbook
 import ./main { play }
-import ./names { renaming }
 import ./patrol
 import ./people
 import ./sightings
@@ -80,9 +79,7 @@ test "only an officer acts for someone else, who has to be in the crew and not d
   play(() => {
     (crew, _) = (gather_crew(), joined("mal"))
     _ = report_leak(crew.ann, 500, :minor)
-    if each(true, false) {
-      crew.officer.send(Server.follow_up.close(as_now(crew, 1), :fixed, ""))
-    }
+    if each(true, false) { crew.close_spot() }
 
     (bo, cy) = (crew.id("bo"), crew.invite_cy())
     crew.officer.send(Server.people.set_disabled(cy, true))
@@ -151,7 +148,7 @@ test "a recheck that becomes a report is still for Bo" {
   play(() => {
     crew = gather_crew()
     tab = fill_in_recheck(crew)
-    crew.officer.send(Server.follow_up.close(as_now(crew, 1), :fixed, ""))
+    crew.close_spot()
     wait(each(0s, 5s))
     tab.click("Record recheck")
     expect crew.last_logged() == "Duty officer for bo: Reported a leak at 500 m"

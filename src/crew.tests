@@ -1,14 +1,18 @@
-// What most scenes start from.
+// What most scenes start from, and the helpers that several files of them share.
 import calls { Edit, Seen }
+import codec
 import csv
 import server/scenarios { TestClient }
 import ../share/plan { Plan }
 import ../share/trouble { Severity }
 import ./account { signed_in }
 import ./board { SectionView }
+import ./follow_up { Rechecked, SeenSpot }
 import ./patrol
 import ./people { id_of, invited }
+import ./photos
 import ./planning
+import ./profile { Profile }
 import ./sections { Details }
 import ./sightings { Filed }
 import ./spot_board { SpotView }
@@ -24,13 +28,15 @@ pub fn gather_crew() -> Crew {
   Crew { officer, ann: invited("ann").0, bo: invited("bo").0, mill, sluice }
 }
 
+pub fn Crew.id(self, name: Str) -> Text { id_of(@officer, name) }
+
+// ## What the crew does
+
 pub fn Crew.set_plan(self, changed: Plan) {
   _ = @officer.send(
     Server.planning.update(Edit.of(@officer.send(Server.planning.current()), changed))
   )
 }
-
-pub fn Crew.id(self, name: Str) -> Text { id_of(@officer, name) }
 
 pub fn Crew.release(self, section_id: Str) {
   hold = @section(section_id).holder?.hold else panic("it isn't held")
@@ -39,18 +45,6 @@ pub fn Crew.release(self, section_id: Str) {
 
 pub fn Crew.remove_sluice(self) {
   @officer.send(Server.sections.remove(Seen.of(@officer.send(Server.sections.list())[1])))
-}
-
-pub fn Crew.section(self, id: Str) -> SectionView {
-  @officer.send(Server.board.dike()).sections.first_where(it => it.id == id)
-    else panic("no section")
-}
-
-// The open spots, with the most urgent first.
-pub fn Crew.spots(self) -> List<SpotView> { @officer.send(Server.board.dike()).spots }
-
-pub fn Crew.due_times(self) -> List<Text> {
-  @spots().map(it => "{it.severity.name}, due {clock_time(it.due)}")
 }
 
 pub fn report_leak(
@@ -62,10 +56,62 @@ pub fn report_leak(
   reporter.send(Server.sightings.report(position, :leak, severity, "", minutes_ago: minutes_ago))
 }
 
-// As in "09:30", in UTC. A scene starts just after 09:00.
-pub fn clock_time(at: Moment) -> Text { "{at}"[11..16] }
+// A spot as someone sees it who has just opened its screen.
+pub fn as_now(crew: Crew, number: Int) -> Seen<SeenSpot> {
+  Seen.of(crew.officer.send(Server.spot_board.one(number)).seen)
+}
+
+// This and the next are of spot 1.
+pub fn Crew.recheck(self, by: TestClient, found: Severity, minutes_ago: Int = 0) -> Rechecked {
+  by.send(Server.follow_up.recheck(as_now(self, 1), found, "", minutes_ago: minutes_ago))
+}
+
+pub fn Crew.close_spot(self) {
+  @officer.send(Server.follow_up.close(as_now(self, 1), :fixed, ""))
+}
+
+// A picture of one pixel.
+pub const png = codec.from_base64(
+  "iVBORw0KGgoAAAANSUhEUgAAAAEAAAABCAYAAAAfFcSJAAAADUlEQVR42mNk+M9QDwADhgGAWjR9awAAAABJRU5ErkJggg=="
+) else []
+
+pub fn adding_photo(spot_number: Int, bytes: [u8] = png) -> calls.ExportCall<()> {
+  photo = calls.Upload<15_000_000> {
+    client_file_name: "leak.png",
+    client_content_type: "image/png",
+    bytes,
+  }
+
+  Server.photos.add(spot_number, photo)
+}
+
+pub fn renaming(person: TestClient, name: Str) -> calls.ExportCall<Profile> {
+  was = person.send(Server.profile.mine())
+  Server.profile.update(Edit.of(was, Profile { ..was, name }))
+}
+
+// ## What the server then says
+
+pub fn Crew.section(self, id: Str) -> SectionView {
+  @officer.send(Server.board.dike()).sections.first_where(it => it.id == id)
+    else panic("no section")
+}
+
+// The open spots, with the most urgent first. Bo asks, since some scenes end the others' sessions.
+pub fn Crew.spots(self) -> List<SpotView> { @bo.send(Server.board.dike()).spots }
+
+// The same spots, as in "1: serious, worsening, due 10:30".
+pub fn Crew.ratings(self) -> List<Text> {
+  @spots().map(it => {
+    mark = if it.is_worsening { ", worsening" } else { "" }
+    "{it.number}: {it.severity.name}{mark}, due {clock_time(it.due)}"
+  })
+}
 
 // The cells of each row of the log's download, below its headings.
 pub fn Crew.downloaded(self) -> List<List<Text>> {
   csv.rows(@officer.get("/log.csv").body, ',')[1..]
 }
+
+// As in "09:30", in UTC. A scene starts just after 09:00.
+pub fn clock_time(at: Moment) -> Text { "{at}"[11..16] }

@@ -3,8 +3,9 @@
 import unicode
 import server/scenarios { TestClient }
 import ./account { joined, signed_in }
+import ./crew { renaming }
 import ./main { play }
-import ./names { gained, log_size, renaming }
+import ./names { gained, log_size }
 import ./people { Person, invited }
 import ./roles { Role }
 

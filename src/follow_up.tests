@@ -2,19 +2,14 @@ import tasks
 import test_tabs { css, role }
 import server/scenarios { becomes_true, kill, start, wait }
 import ../share/plan { Plan, Rechecks }
-import ./crew { Crew, gather_crew, report_leak }
+import ./crew { Crew, adding_photo, as_now, gather_crew, report_leak }
 import ./main { play }
 import ./people { invited }
-import ./photos { adding_photo }
 import ./planning
 import ./sightings
 import ./spot_board
 
 with scenarios
-
-pub fn as_now(crew: Crew, number: Int) -> Seen<SeenSpot> {
-  Seen.of(crew.officer.send(Server.spot_board.one(number)).seen)
-}
 
 test "a recheck restarts an overdue spot's clock, but a report doesn't, and nor does bad news" {
   play(() => {
@@ -23,9 +18,9 @@ test "a recheck restarts an overdue spot's clock, but a report doesn't, and nor 
     wait(70m)
     _ = report_leak(crew.bo, 510, :minor)
     expect crew.spots().map(it => (it.severity, it.minutes_left)) == [(:serious, -10)]
-    _ = crew.bo.send(Server.follow_up.recheck(as_now(crew, 1), :critical, ""))
+    _ = crew.recheck(crew.bo, :critical)
     expect crew.spots().map(it => (it.severity, it.minutes_left)) == [(:critical, -10)]
-    _ = crew.bo.send(Server.follow_up.recheck(as_now(crew, 1), :critical, ""))
+    _ = crew.recheck(crew.bo, :critical)
     expect crew.spots().map(it => (it.is_worsening, it.minutes_left)) == [(true, 20)]
   })
 }
@@ -88,12 +83,12 @@ test "a recheck and a reopening follow the recheck times as they are by then" {
   play(() => {
     crew = gather_crew()
     _ = report_leak(crew.ann, 500, :serious)
-    crew.officer.send(Server.follow_up.close(as_now(crew, 1), :fixed, ""))
+    crew.close_spot()
     crew.set_plan(Plan { rechecks: Rechecks { serious: 30 } })
     wait(10m)
     crew.officer.send(Server.follow_up.reopen(as_now(crew, 1)))
     expect crew.spots().map(it => it.minutes_left) == [20]
-    _ = crew.ann.send(Server.follow_up.recheck(as_now(crew, 1), :serious, ""))
+    _ = crew.recheck(crew.ann, :serious)
     expect crew.spots().map(it => it.minutes_left) == [30]
   })
 }

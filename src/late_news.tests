@@ -3,26 +3,12 @@ import tasks
 import test_tabs { BrowserTab, css }
 import server/scenarios { TestClient, kill, move_clock, start, wait }
 import ../share/plan { Plan, Rechecks }
-import ../share/trouble { Severity }
-import ./crew { Crew, clock_time, gather_crew, report_leak }
-import ./follow_up { Rechecked, as_now }
+import ./crew { Crew, adding_photo, as_now, clock_time, gather_crew, report_leak }
+import ./follow_up { Rechecked }
 import ./main { play }
-import ./photos { adding_photo }
 import ./sightings
 
 with scenarios, test_tabs
-
-fn Crew.recheck(self, by: TestClient, found: Severity, minutes_ago: Int) -> Rechecked {
-  by.send(Server.follow_up.recheck(as_now(self, 1), found, "", minutes_ago: minutes_ago))
-}
-
-// As in "serious, worsening, due 10:30".
-fn Crew.ratings(self) -> List<Text> {
-  @spots().map(it => {
-    mark = if it.is_worsening { ", worsening" } else { "" }
-    "{it.severity.name}{mark}, due {clock_time(it.due)}"
-  })
-}
 
 fn fill_in(tab: BrowserTab, severity: Str, minutes_ago: Int) {
   tab.click(severity)
@@ -39,7 +25,7 @@ test "a late report can be overdue at once, and its history says when it was see
     tab.type("Position on the dike", "500")
     fill_in(tab, "Critical", 30)
     tab.click("Send report")
-    expect crew.ratings() == ["critical, due 09:50"]
+    expect crew.ratings() == ["1: critical, due 09:50"]
     expect tab.texts(css(".due-notice strong")) == ["10 min overdue"]
     expect tab.texts(css(".radio-note")) == ["Seen Mar 1, 2027, 9:30 AM"]
     if each(true, false) { tab.back() } else { tab.click("Report") }
@@ -59,14 +45,14 @@ test "a recheck doesn't ease a spot that someone has reported since" {
     tab.click("Record recheck")
     expect tab.is_visible("Your recheck is in the spot's history, {seen_since}")
     expect tab.texts(css(".history strong"))[0] == "Rechecked it, but someone has seen it since"
-    expect crew.ratings() == ["serious, due 10:00"]
+    expect crew.ratings() == ["1: serious, due 10:00"]
     expect tab.value("Minutes ago") == ""
 
     wait(5m)
     fill_in(tab, "Minor", 10)
     tab.click("Record recheck")
     expect tab.is_visible("Your recheck is recorded.")
-    expect crew.ratings() == ["minor, due 13:45"]
+    expect crew.ratings() == ["1: minor, due 13:45"]
   })
 }
 
@@ -75,20 +61,20 @@ test "a worse sighting counts though it's overtaken, and its mark dates from whe
     crew = gather_crew()
     _ = report_leak(crew.ann, 500, :minor)
     wait(50m)
-    _ = crew.recheck(crew.ann, :minor, 0)
+    _ = crew.recheck(crew.ann, :minor)
     wait(10m)
-    expect crew.recheck(crew.bo, :serious, 30) == :counted
-    expect crew.ratings() == ["serious, worsening, due 10:30"]
+    expect crew.recheck(crew.bo, :serious, minutes_ago: 30) == :counted
+    expect crew.ratings() == ["1: serious, worsening, due 10:30"]
     crew.set_plan(Plan { rechecks: Rechecks { serious: 25 } })
-    expect crew.ratings() == ["serious, worsening, due 09:55"]
+    expect crew.ratings() == ["1: serious, worsening, due 09:55"]
 
     // The spot was still last seen at 09:50, and not at 09:30.
-    expect crew.recheck(crew.ann, :minor, 20) == :old_news
+    expect crew.recheck(crew.ann, :minor, minutes_ago: 20) == :old_news
     wait(30m)
-    expect crew.recheck(crew.ann, :serious, 10) == :counted
-    expect crew.ratings() == ["serious, worsening, due 10:45"]
-    expect crew.recheck(crew.ann, :serious, 4) == :counted
-    expect crew.ratings() == ["serious, due 10:51"]
+    expect crew.recheck(crew.ann, :serious, minutes_ago: 10) == :counted
+    expect crew.ratings() == ["1: serious, worsening, due 10:45"]
+    expect crew.recheck(crew.ann, :serious, minutes_ago: 4) == :counted
+    expect crew.ratings() == ["1: serious, due 10:51"]
   })
 }
 
@@ -97,7 +83,7 @@ test "an overtaken report only widens its spot, and a finding of a closed one ke
     crew = gather_crew()
     _ = report_leak(crew.ann, 500, :critical)
     wait(50m)
-    _ = crew.recheck(crew.ann, :critical, 0)
+    _ = crew.recheck(crew.ann, :critical)
     wait(10m)
     bo = crew.bo.open_tab("/report")
     bo.type("Position on the dike", "520")
@@ -106,15 +92,15 @@ test "an overtaken report only widens its spot, and a finding of a closed one ke
     bo.click("Send report")
     expect bo.is_visible("Your report was added to spot 1, {seen_since}")
     expect bo.texts(css("h1")) == ["Spot 1: Leak and crack at 500–520 m"]
-    expect crew.ratings() == ["critical, due 10:10"]
+    expect crew.ratings() == ["1: critical, due 10:10"]
 
     ann = crew.ann.open_tab("/spots/1")
     fill_in(ann, "Serious", 15)
-    crew.officer.send(Server.follow_up.close(as_now(crew, 1), :fixed, ""))
+    crew.close_spot()
     wait(5m)
     ann.click("Record recheck")
     expect ann.texts(css("h1")) == ["Spot 2: Leak at 510 m"]
-    expect crew.ratings() == ["serious, due 10:50"]
+    expect crew.ratings() == ["2: serious, due 10:50"]
   })
 }
 
@@ -125,11 +111,11 @@ test "only a sighting of the same spot overtakes a recheck, and it still does af
     wait(30m)
     _ = report_leak(crew.ann, 900, :minor)
     crew.bo.send(adding_photo(1))
-    expect crew.recheck(crew.bo, :serious, 10) == :counted
+    expect crew.recheck(crew.bo, :serious, minutes_ago: 10) == :counted
     kill()
     start([])
-    expect crew.recheck(crew.bo, :minor, 15) == :old_news
-    expect crew.ratings() == ["serious, due 10:20", "minor, due 13:30"]
+    expect crew.recheck(crew.bo, :minor, minutes_ago: 15) == :old_news
+    expect crew.ratings() == ["1: serious, due 10:20", "2: minor, due 13:30"]
   })
 }
 
@@ -139,7 +125,7 @@ test "a recheck of 0 minutes ago counts, even if the server's clock has been put
     wait(1h)
     _ = report_leak(crew.ann, 500, :serious)
     move_clock(-30m)
-    expect crew.recheck(crew.bo, :minor, 0) == :counted
+    expect crew.recheck(crew.bo, :minor) == :counted
   })
 }
 
@@ -154,8 +140,9 @@ test "a late recheck never undoes a newer report that's saved at the same moment
 
     statuses = simulate(only: [], () => tasks.map_index(2, i => racing[i].send().status()))
     expect statuses[0] == 200 and statuses[1] < 500
-    expect crew.ratings()
-      == [if statuses[1] == 200 { "serious, worsening, due 09:55" } else { "serious, due 09:30" }]
+    expect crew.ratings() == [
+      if statuses[1] == 200 { "1: serious, worsening, due 09:55" } else { "1: serious, due 09:30" },
+    ]
   })
 }
 
@@ -174,6 +161,6 @@ test "a half-filled recheck comes back with its minutes" {
 
     wait(2s)
     tab.click("Record recheck")
-    expect crew.ratings() == ["minor, due 12:40"]
+    expect crew.ratings() == ["1: minor, due 12:40"]
   })
 }

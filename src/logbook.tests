@@ -5,11 +5,10 @@ import ../share/plan { Plan }
 import ../share/span { Span }
 import ./account { joined, signed_in }
 import ./board
-import ./crew { Crew, gather_crew }
-import ./follow_up { as_now }
+import ./crew { Crew, adding_photo, as_now, gather_crew }
+import ./follow_up
 import ./main { play }
 import ./patrol
-import ./photos { adding_photo }
 import ./sections { Details }
 import ./sightings
 import ./walks
@@ -57,8 +56,8 @@ test "the log words the rest of the deeds, each under its topic" {
     hold = crew.section(crew.mill).holder?.hold else panic("Bo holds it")
     crew.bo.send(Server.patrol.release(Seen.of(hold)))
     crew.bo.send(adding_photo(1))
-    _ = crew.bo.send(Server.follow_up.recheck(as_now(crew, 1), :critical, ""))
-    _ = crew.bo.send(Server.follow_up.recheck(as_now(crew, 1), :critical, ""))
+    _ = crew.recheck(crew.bo, :critical)
+    _ = crew.recheck(crew.bo, :critical)
     officer.send(Server.follow_up.close(as_now(crew, 1), :false_alarm, ""))
     officer.send(Server.follow_up.reopen(as_now(crew, 1)))
     officer.send(Server.sections.remove(Seen.of(officer.send(Server.sections.list())[1])))
@@ -126,7 +125,7 @@ test "the crew can download the whole log, oldest first, and nobody else can" {
 test "the download has a seen time for each walk, report and recheck, and for nothing else" {
   play(() => {
     crew = short_shift()
-    _ = crew.bo.send(Server.follow_up.recheck(as_now(crew, 1), :minor, ""))
+    _ = crew.recheck(crew.bo, :minor)
     crew.bo.send(adding_photo(1))
     crew.bo.send(Server.patrol.claim_section(crew.mill))
     crew.bo.send(Server.walks.record(crew.mill, 0, 900, minutes_ago: 75))

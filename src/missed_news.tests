@@ -3,11 +3,9 @@ import test_tabs { BrowserTab, css }
 import server/scenarios { wait }
 import ../share/trouble { Severity }
 import ./account { end_session, sign_in_by_form, signed_in }
-import ./board
-import ./crew { Crew, clock_time, gather_crew, report_leak }
+import ./crew { Crew, adding_photo, clock_time, gather_crew, report_leak }
 import ./follow_up
 import ./main { play }
-import ./photos { adding_photo }
 import ./spot_board
 
 with scenarios, test_tabs
@@ -25,15 +23,8 @@ fn press(tab: BrowserTab, decision: Decision) {
   tab.click(if decision is :easing { "Record recheck" } else { "Close it" })
 }
 
-// As in "critical, worsening, due 09:21".
-fn Crew.rating(self) -> Text {
-  [open] = @bo.send(Server.board.dike()).spots else return "closed"
-  mark = if open.is_worsening { ", worsening" } else { "" }
-  "{open.severity.name}{mark}, due {clock_time(open.due)}"
-}
-
 fn Crew.has_taken(self, decision: Decision) -> Bool {
-  @rating().starts_with(if decision is :easing { "minor" } else { "closed" })
+  @spots().map(it => it.severity) == if decision is :easing { [:minor] } else { [] }
 }
 
 test "a critical report that comes during the officer's own save stops their next press" {
@@ -54,7 +45,7 @@ test "a critical report that comes during the officer's own save stops their nex
 
     press(tab, decision)
     if has_news {
-      expect crew.rating() == "critical, worsening, due 09:21"
+      expect crew.ratings() == ["1: critical, worsening, due 09:21"]
       press(tab, decision)
     }
 
@@ -76,7 +67,7 @@ test "a press that waits behind one's own save is stopped just by someone else's
     if has_news { _ = report_leak(crew.bo, 500, :critical) }
     wait(30s)
     if has_news {
-      expect crew.rating() == "critical, worsening, due 09:20"
+      expect crew.ratings() == ["1: critical, worsening, due 09:20"]
       press(tab, decision)
     }
 
@@ -120,7 +111,7 @@ test "a critical report that comes while someone has to sign in again stops thei
 
     press(tab, decision)
     if has_news {
-      expect crew.rating() == "critical, worsening, due 09:22"
+      expect crew.ratings() == ["1: critical, worsening, due 09:22"]
       press(tab, decision)
     }
 

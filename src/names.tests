@@ -3,7 +3,7 @@ import tasks
 import test_tabs { css }
 import server/scenarios { TestClient, anonymous, as_user, checkpoint, start, wait }
 import ./account { mailed_code, signed_in }
-import ./crew { Crew, gather_crew, report_leak }
+import ./crew { Crew, gather_crew, renaming, report_leak }
 import ./logbook
 import ./main { play }
 import ./people { id_of }
@@ -12,11 +12,6 @@ import ./roles { Role }
 import ./spot_board
 
 with scenarios
-
-pub fn renaming(person: TestClient, name: Str) -> calls.ExportCall<Profile> {
-  was = person.send(Server.profile.mine())
-  Server.profile.update(Edit.of(was, Profile { ..was, name }))
-}
 
 // Their address is stranger@example.com.
 fn stranger_called(name: Str) -> TestClient {

@@ -34,7 +34,11 @@ fn Crew.seen_times(self) -> List<Text> {
 
 test "a recheck that's chosen with no signal counts up from its first press" {
   set_time_limit(2m)
-  (reported, outage) = each((Severity.critical, 60), (:serious, 30))
+  (reported, outage, rating) = each(
+    (Severity.critical, 60, "1: critical, due 09:30"),
+    (:serious, 30, "1: critical, worsening, due 09:30"),
+  )
+
   play(() => {
     crew = gather_crew()
     _ = report_leak(crew.bo, 500, reported)
@@ -46,9 +50,7 @@ test "a recheck that's chosen with no signal counts up from its first press" {
     expect tab.value("Minutes ago") == "{outage}" and is_counting(tab)
     tab.click("Record recheck")
     expect crew.seen_times()[1..] == ["ann for nobody else, seen 09:10"]
-    expect crew.due_times() == ["critical, due 09:30"]
-    expect crew.spots().map(it => (it.is_overdue, it.is_worsening))
-      == [(true, reported is :serious)]
+    expect crew.ratings() == [rating] and crew.spots()[0].is_overdue
   })
 }
 
@@ -67,7 +69,7 @@ test "a report that's entered with no signal counts up from its first press" {
     tab.click("Send report")
     expect tab.texts(css("h1")) == ["Spot 1: Leak at 1,200 m"]
     expect crew.seen_times() == ["bo for nobody else, seen 09:10"]
-    expect crew.due_times() == ["{severity.name}, due {due}"]
+    expect crew.ratings() == ["1: {severity.name}, due {due}"]
   })
 }
 
@@ -89,7 +91,7 @@ test "an officer's report for Bo that's corrected with no signal is still for Bo
     tab.click("Send report")
     expect tab.texts(css("h1")) == ["Spot 1: Leak at 1,210 m"]
     expect crew.seen_times() == ["Duty officer for bo, seen 09:00"]
-    expect crew.due_times() == ["serious, due 10:00"]
+    expect crew.ratings() == ["1: serious, due 10:00"]
   })
 }
 
@@ -111,7 +113,7 @@ test "a position that's changed with no signal isn't said to join the spot that 
     expect says_nothing_of_loading(tab)
     tab.click("Send report")
     expect tab.texts(css("h1")) == ["Spot 1: Leak at 500–505 m"]
-    expect crew.due_times() == ["serious, due 10:10"]
+    expect crew.ratings() == ["1: serious, worsening, due 10:10"]
   })
 }
 

@@ -2,9 +2,7 @@ import tasks
 import test_tabs { BrowserTab, css }
 import server/scenarios { TestClient, kill, start, wait }
 import ../share/plan { Plan, Rechecks }
-import ../share/trouble { Severity }
 import ./crew { Crew, clock_time, gather_crew, report_leak }
-import ./follow_up { as_now }
 import ./logbook
 import ./main { play }
 import ./spot_board
@@ -19,19 +17,6 @@ fn Crew.setting(self, minutes: Minutes?) -> calls.ExportCall<Minutes?> {
 }
 
 fn Crew.set_time(self, minutes: Minutes?) { expect @officer.send(@setting(minutes)) == minutes }
-
-fn Crew.recheck(self, found: Severity, minutes_ago: Int = 0) {
-  rechecking = Server.follow_up.recheck(as_now(self, 1), found, "", minutes_ago: minutes_ago)
-  expect @ann.send(rechecking) == :counted
-}
-
-// The open spots in order, as in "1: serious, worsening, due 10:30".
-fn Crew.listed(self) -> List<Text> {
-  @spots().map(it => {
-    mark = if it.is_worsening { ", worsening" } else { "" }
-    "{it.number}: {it.severity.name}{mark}, due {clock_time(it.due)}"
-  })
-}
 
 fn Crew.entries(self) -> Int { @officer.send(Server.logbook.latest()).total }
 
@@ -53,7 +38,7 @@ test "the crew sees a spot's own time without a reload, and the lists still go b
     expect bo.texts(css(".spots .spot-number")) == ["2", "1"] and own_times(bo).is_empty()
     wait(10m)
     crew.set_time(30)
-    expect crew.listed() == ["1: minor, due 09:30", "2: serious, due 10:00"]
+    expect crew.ratings() == ["1: minor, due 09:30", "2: serious, due 10:00"]
     wait(5s)
     expect bo.texts(css(".spots .spot-number")) == ["1", "2"]
     expect bo.texts(css(".spots li")).map(row => row.contains("Every 30 min")) == [true, false]
@@ -64,11 +49,11 @@ test "the crew sees a spot's own time without a reload, and the lists still go b
     expect crew.shown_to_bo("/spots/2").is_empty()
     bo.close()
     wait(15m)
-    crew.recheck(:minor)
-    expect crew.listed() == ["1: minor, due 09:55", "2: serious, due 10:00"]
+    expect crew.recheck(crew.ann, :minor) == :counted
+    expect crew.ratings() == ["1: minor, due 09:55", "2: serious, due 10:00"]
     wait(25m)
-    crew.recheck(:minor, minutes_ago: 10)
-    expect crew.listed() == ["2: serious, due 10:00", "1: minor, due 10:10"]
+    expect crew.recheck(crew.ann, :minor, minutes_ago: 10) == :counted
+    expect crew.ratings() == ["2: serious, due 10:00", "1: minor, due 10:10"]
   })
 }
 
@@ -78,11 +63,11 @@ test "a closed spot keeps its own time through a restart, and a new one there ha
     _ = report_leak(crew.ann, 500, :minor)
     crew.set_time(30)
     wait(10m)
-    crew.officer.send(Server.follow_up.close(as_now(crew, 1), :fixed, ""))
+    crew.close_spot()
     expect crew.officer.send(crew.setting(10)) fails e and e.kind == :invalid
     wait(10m)
     _ = report_leak(crew.bo, 500, :minor)
-    expect crew.listed() == ["2: minor, due 13:20"]
+    expect crew.ratings() == ["2: minor, due 13:20"]
     expect crew.shown_to_bo("/spots").is_empty()
 
     kill()
@@ -93,7 +78,7 @@ test "a closed spot keeps its own time through a restart, and a new one there ha
     tab.click("Reopen")
     expect tab.value("Recheck every") == "30"
     expect own_times(tab) == ["Every 30 min"]
-    expect crew.listed() == ["1: minor, due 09:30", "2: minor, due 13:20"]
+    expect crew.ratings() == ["1: minor, due 09:30", "2: minor, due 13:20"]
   })
 }
 
@@ -104,15 +89,15 @@ test "a spot shows the plan's time while that's shorter than its own" {
     crew.set_time(90)
     wait(10m)
     _ = report_leak(crew.bo, 500, :critical)
-    expect crew.listed() == ["1: critical, worsening, due 09:30"]
+    expect crew.ratings() == ["1: critical, worsening, due 09:30"]
     expect crew.shown_to_bo("/") == ["Every 20 min"]
     tab = crew.officer.open_tab("/spots/1")
     warning =
       "The plan has critical trouble rechecked every 20 min. That's shorter, so it applies for now."
     expect tab.value("Recheck every") == "90" and tab.is_visible(warning)
     wait(20m)
-    crew.recheck(:minor)
-    expect crew.listed() == ["1: minor, due 11:00"]
+    expect crew.recheck(crew.ann, :minor) == :counted
+    expect crew.ratings() == ["1: minor, due 11:00"]
     expect crew.shown_to_bo("/") == ["Every 1 h 30 min"]
     wait(5s)
     expect not tab.screen().contains("applies for now")
@@ -126,16 +111,16 @@ test "a spot keeps its own time as it worsens, and holds steady by the plan's" {
     crew.set_time(15)
     wait(10m)
     _ = report_leak(crew.bo, 510, :serious)
-    expect crew.listed() == ["1: serious, worsening, due 09:15"]
+    expect crew.ratings() == ["1: serious, worsening, due 09:15"]
     wait(20m)
-    crew.recheck(:serious)
-    expect crew.listed() == ["1: serious, worsening, due 09:45"]
+    expect crew.recheck(crew.ann, :serious) == :counted
+    expect crew.ratings() == ["1: serious, worsening, due 09:45"]
     wait(45m)
-    crew.recheck(:serious)
-    expect crew.listed() == ["1: serious, due 10:30"]
+    expect crew.recheck(crew.ann, :serious) == :counted
+    expect crew.ratings() == ["1: serious, due 10:30"]
     wait(10m)
-    crew.recheck(:minor)
-    expect crew.listed() == ["1: minor, due 10:40"]
+    expect crew.recheck(crew.ann, :minor) == :counted
+    expect crew.ratings() == ["1: minor, due 10:40"]
   })
 }
 
@@ -145,12 +130,12 @@ test "a spot keeps its own time through new plans, and a shorter plan still appl
     _ = report_leak(crew.ann, 500, :minor)
     crew.set_time(120)
     crew.set_plan(Plan { rechecks: Rechecks { minor: 90 } })
-    expect crew.listed() == ["1: minor, due 10:30"]
+    expect crew.ratings() == ["1: minor, due 10:30"]
     crew.set_plan(Plan {})
-    expect crew.listed() == ["1: minor, due 10:30"]
+    expect crew.ratings() == ["1: minor, due 10:30"]
     wait(30m)
-    crew.recheck(:minor)
-    expect crew.listed() == ["1: minor, due 11:30"]
+    expect crew.recheck(crew.ann, :minor) == :counted
+    expect crew.ratings() == ["1: minor, due 11:30"]
   })
 }
 
@@ -163,7 +148,7 @@ test "only an officer sets or clears a spot's own time, and only while it's open
     expect crew.ann.send(press) fails e
       and e.message == "Only a duty officer can set or clear a spot's own recheck time."
 
-    crew.officer.send(Server.follow_up.close(as_now(crew, 1), :fixed, ""))
+    crew.close_spot()
     entries = crew.entries()
     expect crew.officer.send(press) fails e
       and e.message == "Spot 1 is closed. Reopen it to change its recheck time."
@@ -199,7 +184,7 @@ test "of two times that are set at once, one is saved, and a report beside them 
     statuses = simulate(only: [], () => tasks.map_index(3, i => racing[i].send().status()))
     expect statuses is [200, 400, 200] | [400, 200, 200]
     due = if statuses[0] == 200 { "09:05" } else { "09:25" }
-    expect crew.listed() == ["1: serious, worsening, due {due}"]
+    expect crew.ratings() == ["1: serious, worsening, due {due}"]
     expect crew.entries() == entries + 2
   })
 }
@@ -218,7 +203,7 @@ test "a spot can be overdue as soon as its time is set, and that overtakes no re
     wait(1h)
     officer = crew.officer.open_tab("/spots/1")
     save_time(officer, "45")
-    expect crew.listed() == ["1: minor, due 09:45"] and crew.spots()[0].sightings == 1
+    expect crew.ratings() == ["1: minor, due 09:45"] and crew.spots()[0].sightings == 1
     expect officer.texts(css(".due-notice strong")) == ["15 min overdue"]
 
     ann = crew.ann.open_tab("/spots/1")
@@ -226,7 +211,7 @@ test "a spot can be overdue as soon as its time is set, and that overtakes no re
     ann.type("Minutes ago", "5")
     ann.click("Record recheck")
     expect ann.is_visible("Your recheck is recorded.")
-    expect crew.listed() == ["1: minor, due 10:40"]
+    expect crew.ratings() == ["1: minor, due 10:40"]
   })
 }
 
@@ -237,20 +222,20 @@ test "a longer time and a clearing wait for the next recheck, and each press is 
     _ = report_leak(crew.ann, 500, :serious)
     tab = crew.officer.open_tab("/spots/1")
     save_time(tab, "15")
-    expect crew.listed() == ["1: serious, due 09:15"]
+    expect crew.ratings() == ["1: serious, due 09:15"]
     wait(5m)
     save_time(tab, "40")
-    expect crew.listed() == ["1: serious, due 09:15"]
+    expect crew.ratings() == ["1: serious, due 09:15"]
     wait(10m)
-    crew.recheck(:serious)
-    expect crew.listed() == ["1: serious, due 09:55"]
+    expect crew.recheck(crew.ann, :serious) == :counted
+    expect crew.ratings() == ["1: serious, due 09:55"]
     wait(5m)
     if each(true, false) { tab.click("Clear time") } else { save_time(tab, "") }
-    expect crew.listed() == ["1: serious, due 09:55"]
+    expect crew.ratings() == ["1: serious, due 09:55"]
     expect own_times(tab).is_empty() and tab.value("Recheck every") == ""
     wait(35m)
-    crew.recheck(:serious)
-    expect crew.listed() == ["1: serious, due 10:55"]
+    expect crew.recheck(crew.ann, :serious) == :counted
+    expect crew.ratings() == ["1: serious, due 10:55"]
 
     presses = [
       "Set its own recheck time to 15 min",
@@ -281,9 +266,9 @@ test "a volunteer has no form, and a time that doesn't fit is refused with the r
       expect tab.texts(css(".field-error")) == [reason]
     }
 
-    expect crew.entries() == entries and crew.listed() == ["1: minor, due 13:00"]
+    expect crew.entries() == entries and crew.ratings() == ["1: minor, due 13:00"]
     save_time(tab, "1")
-    expect crew.listed() == ["1: minor, due 09:01"]
+    expect crew.ratings() == ["1: minor, due 09:01"]
     wait(1s)
     save_time(tab, "1")
     expect crew.ann.send(crew.setting(none)) fails e and e.kind == :forbidden
@@ -320,12 +305,12 @@ test "a new time stops someone else's half-filled recheck once, but not the offi
       officer.click("Record recheck")
     } else {
       ann.click("Record recheck")
-      expect crew.listed() == ["1: serious, due 09:30"]
+      expect crew.ratings() == ["1: serious, due 09:30"]
       wait(1s)
       ann.click("Record recheck")
     }
 
-    expect crew.listed() == ["1: minor, due 09:40"]
+    expect crew.ratings() == ["1: minor, due 09:40"]
   })
 }
 

@@ -1,27 +1,11 @@
-import codec
 import test_tabs { css }
 import server/scenarios { anonymous, becomes_true, kill, start, wait }
 import ./account { joined }
-import ./crew { gather_crew, report_leak }
+import ./crew { adding_photo, gather_crew, png, report_leak }
 import ./main { play }
 import ./spot_board
 
 with scenarios
-
-// A picture of one pixel.
-const png = codec.from_base64(
-  "iVBORw0KGgoAAAANSUhEUgAAAAEAAAABCAYAAAAfFcSJAAAADUlEQVR42mNk+M9QDwADhgGAWjR9awAAAABJRU5ErkJggg=="
-) else []
-
-pub fn adding_photo(spot_number: Int, bytes: [u8] = png) -> calls.ExportCall<()> {
-  photo = calls.Upload<15_000_000> {
-    client_file_name: "leak.png",
-    client_content_type: "image/png",
-    bytes,
-  }
-
-  Server.photos.add(spot_number, photo)
-}
 
 test "a photo lasts through a restart, is only for the crew, and doesn't count as a recheck" {
   play(() => {

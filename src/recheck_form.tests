@@ -3,10 +3,8 @@
 import test_tabs { BrowserTab, css }
 import server/scenarios { becomes_true, wait }
 import ../share/trouble { Severity }
-import ./crew { Crew, gather_crew, report_leak }
-import ./follow_up { as_now }
+import ./crew { Crew, adding_photo, gather_crew, report_leak }
 import ./main { play }
-import ./photos { adding_photo }
 import ./sightings
 import ./spot_board
 
@@ -19,7 +17,7 @@ fn bring_news(crew: Crew, news: News) {
     :nothing => {}
     :photo => crew.bo.send(adding_photo(1))
     :report(severity) => _ = report_leak(crew.bo, 510, severity)
-    :recheck(severity) => _ = crew.bo.send(Server.follow_up.recheck(as_now(crew, 1), severity, ""))
+    :recheck(severity) => _ = crew.recheck(crew.bo, severity)
   }
 
   wait(5s)
@@ -99,10 +97,6 @@ test "a finding outlasts an absence just if there's no news, and its note is nev
 const will_be_a_report =
   "This spot has been closed, so what you found will now be sent as a report."
 
-fn close_first_spot(crew: Crew) {
-  crew.officer.send(Server.follow_up.close(as_now(crew, 1), :fixed, ""))
-}
-
 test "two findings outlast their spot's closing, and make one new spot" {
   play(() => {
     crew = gather_crew()
@@ -112,7 +106,7 @@ test "two findings outlast their spot's closing, and make one new spot" {
     ann.click("Critical")
     ann.type("Note (optional)", "Sand behind the bags")
     bo.click("Serious")
-    close_first_spot(crew)
+    crew.close_spot()
     wait(30m)
     expect ann.is_visible(will_be_a_report) and bo.is_visible(will_be_a_report)
     expect ann.is_checked("Critical") and bo.is_checked("Serious")
@@ -157,7 +151,7 @@ test "any finding that reaches a closed spot is filed at the first press" {
     }
 
     bring_news(crew, news)
-    close_first_spot(crew)
+    crew.close_spot()
     if closing is :before_the_press { tab.click("Record recheck") } else { tab.set_network(:ok) }
     expect becomes_true(20s, () => tab.is_visible("Your report opened spot 2."))
     history = crew.bo.send(Server.spot_board.one(2)).history
@@ -178,7 +172,7 @@ test "a form outlasts its spot's closing just if something is entered in it" {
     tab.type("Note (optional)", "Wet")
     tab.type("Note (optional)", note)
     if is_reloaded { come_back(tab, :reload) }
-    close_first_spot(crew)
+    crew.close_spot()
     wait(5s)
     is_begun = found is not none or note != ""
     expect tab.is_visible("Record recheck") == is_begun
@@ -199,7 +193,7 @@ test "someone who was away when their spot was closed has no form, but their not
     tab.type("Note (optional)", "Wet again.")
     absence = each(Absence.reload, :back)
     if absence is :back { tab.click("Dike") }
-    close_first_spot(crew)
+    crew.close_spot()
     come_back(tab, absence)
     expect tab.screen().contains("Wet again.") and not tab.is_visible("Record recheck")
   })
@@ -213,7 +207,7 @@ test "a finding of a closed spot that's off the dike is refused as a report is, 
     tab.click("Critical")
     tab.type("Note (optional)", "Wet again.")
     crew.remove_sluice()
-    close_first_spot(crew)
+    crew.close_spot()
     tab.click("Record recheck")
     expect tab.screen().contains("The dike is 0–1,000 m.") and crew.spots().is_empty()
     expect tab.is_checked("Critical") and tab.value("Note (optional)") == "Wet again."

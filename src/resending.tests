@@ -4,8 +4,8 @@ import test_server
 import test_tabs { BrowserTab, css }
 import server/scenarios { kill, start, wait }
 import ./account { end_session, sign_in_by_form }
-import ./crew { Crew, clock_time, gather_crew, report_leak }
-import ./follow_up { as_now }
+import ./crew { Crew, as_now, clock_time, gather_crew, report_leak }
+import ./follow_up
 import ./logbook
 import ./main { play }
 import ./patrol
@@ -73,11 +73,11 @@ test "a recheck that's sent again an hour later was seen at the first press, unl
 
     if is_typed_over { tab.type("Minutes ago", "0") }
     tab.click("Record recheck")
-    expect (crew.sent_by_ann(), crew.due_times(), crew.spots()[0].is_overdue)
+    expect (crew.sent_by_ann(), crew.ratings(), crew.spots()[0].is_overdue)
       == if is_typed_over {
-        (["seen 10:10, saved 10:10"], ["critical, due 10:30"], false)
+        (["seen 10:10, saved 10:10"], ["1: critical, due 10:30"], false)
       } else {
-        (["seen 09:10, saved 10:10"], ["critical, due 09:30"], true)
+        (["seen 09:10, saved 10:10"], ["1: critical, due 09:30"], true)
       }
 
     wait(3m)
@@ -95,7 +95,7 @@ test "a milder recheck that's sent again is refused once for Bo's, and is then o
     tab.set_network(:offline)
     tab.click("Record recheck")
     wait(30m)
-    _ = crew.bo.send(Server.follow_up.recheck(as_now(crew, 1), :critical, ""))
+    _ = crew.recheck(crew.bo, :critical)
     wait(30m)
     tab.set_network(:ok)
     tab.click("Record recheck")
@@ -104,7 +104,7 @@ test "a milder recheck that's sent again is refused once for Bo's, and is then o
     tab.click("Record recheck")
     expect tab.texts(css(".history strong"))[0] == "Rechecked it, but someone has seen it since"
     expect crew.sent_by_ann() == ["seen 09:10, saved 10:12"]
-    expect crew.due_times() == ["critical, due 10:00"]
+    expect crew.ratings() == ["1: critical, due 10:00"]
   })
 }
 
@@ -134,7 +134,7 @@ test "a report that's sent again is due from its first press" {
     press_offline(tab, :report, 30m)
     tab.click("Send report")
     expect tab.address() == "/spots/2"
-    expect crew.due_times() == ["critical, due 09:20", "critical, due 09:20"]
+    expect crew.ratings() == ["1: critical, due 09:20", "2: critical, due 09:20"]
   })
 }
 

@@ -3,8 +3,8 @@ import calls { Edit }
 import test_tabs { BrowserTab, css }
 import server/scenarios
 import ./account { joined }
-import ./crew { Crew, gather_crew, report_leak }
-import ./follow_up { as_now }
+import ./crew { Crew, as_now, gather_crew, report_leak }
+import ./follow_up
 import ./main { play }
 import ./own_time
 import ./patrol

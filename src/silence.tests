@@ -2,13 +2,11 @@ import calls { Edit, Seen }
 import test_tabs { BrowserTab, css }
 import server/scenarios { kill, start, wait }
 import ./board
-import ./crew { Crew, clock_time, gather_crew, report_leak }
-import ./follow_up { as_now }
+import ./crew { Crew, adding_photo, as_now, clock_time, gather_crew, renaming, report_leak }
+import ./follow_up
 import ./logbook
 import ./main { play }
-import ./names { renaming }
 import ./patrol
-import ./photos { adding_photo }
 import ./profile { Profile }
 import ./sightings
 import ./walks
