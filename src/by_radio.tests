@@ -7,6 +7,7 @@ import ./account { joined }
 import ./board
 import ./crew { Crew, as_now, clock_time, gather_crew, renaming, report_leak }
 import ./follow_up
+import ./forms { Absence, Entries, be_away, fill_in, submit }
 import ./logbook
 import ./main { play }
 import ./patrol
@@ -28,22 +29,6 @@ fn Crew.invite_cy(self) -> Text {
   @id("cy")
 }
 
-type Absence = no_absence | reload | back | link
-
-// Each of these has the page put back what was entered. `link` leads back from the dike's screen.
-fn come_back(tab: BrowserTab, link: Str) {
-  absence = each(Absence.no_absence, :reload, :back, :link)
-  if absence is :back | :link { tab.click("Dike") }
-  match absence {
-    :no_absence => return
-    :reload => tab.reload()
-    :back => tab.back()
-    :link => tab.click(link)
-  }
-
-  wait(2s)
-}
-
 // ## Reports and rechecks
 
 test "an officer reports for Bo, and the log names both as they were called then" {
@@ -51,11 +36,8 @@ test "an officer reports for Bo, and the log names both as they were called then
     crew = gather_crew()
     wait(1h)
     tab = crew.officer.open_tab("/report")
-    tab.type("Position on the dike", "500")
-    tab.click("Critical")
-    tab.type("Minutes ago", "30")
-    tab.type("Radioed in by", "bo")
-    tab.click("Send report")
+    radioed = Entries { position: 500, severity: :critical, minutes_ago: "30", radioed_in_by: "bo" }
+    submit(tab, :report, radioed)
     expect crew.spots().map(it => (clock_time(it.due), it.is_overdue)) == [("09:50", true)]
 
     _ = crew.bo.send(renaming(crew.bo, "Boris"))
@@ -119,20 +101,18 @@ test "an officer can act for someone who is only invited, and what's for oneself
   })
 }
 
-fn fill_in_recheck(crew: Crew) -> BrowserTab {
+fn recheck_for_bo(crew: Crew) -> BrowserTab {
   _ = report_leak(crew.ann, 500, :serious, minutes_ago: 30)
   tab = crew.officer.open_tab("/spots/1")
-  tab.click("Minor")
-  tab.type("Minutes ago", "10")
-  tab.type("Radioed in by", "bo")
+  fill_in(tab, :recheck, Entries { severity: :minor, minutes_ago: "10", radioed_in_by: "bo" })
   tab
 }
 
 test "after a recheck for Bo, even one that outlasted a reload, the next is the officer's own" {
   play(() => {
     crew = gather_crew()
-    tab = fill_in_recheck(crew)
-    come_back(tab, "Leak at 500 m")
+    tab = recheck_for_bo(crew)
+    be_away(tab, each(Absence.no_absence, :reload, :back, :link("Leak at 500 m")))
     tab.click("Record recheck")
     expect crew.last_logged() == "Duty officer for bo: Rechecked it, and found it milder"
     wait(2s)
@@ -147,7 +127,7 @@ test "after a recheck for Bo, even one that outlasted a reload, the next is the 
 test "a recheck that becomes a report is still for Bo" {
   play(() => {
     crew = gather_crew()
-    tab = fill_in_recheck(crew)
+    tab = recheck_for_bo(crew)
     crew.close_spot()
     wait(each(0s, 5s))
     tab.click("Record recheck")
@@ -159,7 +139,7 @@ test "a recheck that becomes a report is still for Bo" {
 test "a recheck for someone who is disabled meanwhile is refused, and isn't saved as one's own" {
   play(() => {
     crew = gather_crew()
-    tab = fill_in_recheck(crew)
+    tab = recheck_for_bo(crew)
     crew.officer.send(Server.people.set_disabled(crew.id("bo"), true))
     wait(5s)
     tab.click("Record recheck")
@@ -253,20 +233,19 @@ fn Crew.walkers(self) -> List<Text> {
   @officer.send(Server.board.section(@mill)).walks.map(it => it.walker)
 }
 
-fn fill_in_walk_for_bo(crew: Crew) -> BrowserTab {
+fn walk_for_bo(crew: Crew) -> BrowserTab {
   crew.officer.send(Server.patrol.give(crew.mill, crew.id("bo")))
   tab = crew.officer.open_tab("/sections/{crew.mill}")
   expect tab.is_visible("bo's walk")
-  tab.type("From", "0")
-  tab.type("To", "500")
+  fill_in(tab, :walk, Entries { from: 0, to: 500 })
   tab
 }
 
 test "a walk that an officer records for Bo is Bo's, and he can take it back but Ann can't" {
   play(() => {
     crew = gather_crew()
-    tab = fill_in_walk_for_bo(crew)
-    come_back(tab, "Mill")
+    tab = walk_for_bo(crew)
+    be_away(tab, each(Absence.no_absence, :reload, :back, :link("Mill")))
     tab.click("Record walk")
     expect tab.is_visible("bo's walk is recorded.")
       and tab.texts(css(".walks small")) == ["bo, now"]
@@ -284,7 +263,7 @@ test "a walk that an officer records for Bo is Bo's, and he can take it back but
 test "a walk that's being filled in for Bo is refused once Ann holds his section" {
   play(() => {
     crew = gather_crew()
-    tab = fill_in_walk_for_bo(crew)
+    tab = walk_for_bo(crew)
     pause = each(0s, 5s)
     crew.release(crew.mill)
     wait(pause)
@@ -308,7 +287,7 @@ test "a walk that's being filled in for Bo is refused once Ann holds his section
 test "a reload doesn't turn a walk for Bo into one for the next holder" {
   play(() => {
     crew = gather_crew()
-    tab = fill_in_walk_for_bo(crew)
+    tab = walk_for_bo(crew)
     crew.release(crew.mill)
     crew.ann.send(Server.patrol.claim_section(crew.mill))
     wait(each(0s, 5s))

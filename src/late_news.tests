@@ -5,15 +5,11 @@ import server/scenarios { TestClient, kill, move_clock, start, wait }
 import ../share/plan { Plan, Rechecks }
 import ./crew { Crew, adding_photo, as_now, clock_time, gather_crew, report_leak }
 import ./follow_up { Rechecked }
+import ./forms { Absence, Entries, be_away, fill_in, submit }
 import ./main { play }
 import ./sightings
 
 with scenarios, test_tabs
-
-fn fill_in(tab: BrowserTab, severity: Str, minutes_ago: Int) {
-  tab.click(severity)
-  tab.type("Minutes ago", "{minutes_ago}")
-}
 
 const seen_since = "but someone has seen it since. Its severity and due time stay as they are."
 
@@ -22,9 +18,7 @@ test "a late report can be overdue at once, and its history says when it was see
     crew = gather_crew()
     wait(1h)
     tab = crew.bo.open_tab("/report")
-    tab.type("Position on the dike", "500")
-    fill_in(tab, "Critical", 30)
-    tab.click("Send report")
+    submit(tab, :report, Entries { position: 500, severity: :critical, minutes_ago: "30" })
     expect crew.ratings() == ["1: critical, due 09:50"]
     expect tab.texts(css(".due-notice strong")) == ["10 min overdue"]
     expect tab.texts(css(".radio-note")) == ["Seen Mar 1, 2027, 9:30 AM"]
@@ -41,16 +35,14 @@ test "a recheck doesn't ease a spot that someone has reported since" {
     _ = report_leak(crew.bo, 510, :minor)
     wait(10m)
     tab = crew.ann.open_tab("/spots/1")
-    fill_in(tab, "Minor", 20)
-    tab.click("Record recheck")
+    submit(tab, :recheck, Entries { severity: :minor, minutes_ago: "20" })
     expect tab.is_visible("Your recheck is in the spot's history, {seen_since}")
     expect tab.texts(css(".history strong"))[0] == "Rechecked it, but someone has seen it since"
     expect crew.ratings() == ["1: serious, due 10:00"]
     expect tab.value("Minutes ago") == ""
 
     wait(5m)
-    fill_in(tab, "Minor", 10)
-    tab.click("Record recheck")
+    submit(tab, :recheck, Entries { severity: :minor, minutes_ago: "10" })
     expect tab.is_visible("Your recheck is recorded.")
     expect crew.ratings() == ["1: minor, due 13:45"]
   })
@@ -86,16 +78,14 @@ test "an overtaken report only widens its spot, and a finding of a closed one ke
     _ = crew.recheck(crew.ann, :critical)
     wait(10m)
     bo = crew.bo.open_tab("/report")
-    bo.type("Position on the dike", "520")
-    bo.click("Crack")
-    fill_in(bo, "Critical", 40)
-    bo.click("Send report")
+    crack = Entries { position: 520, kind: :crack, severity: :critical, minutes_ago: "40" }
+    submit(bo, :report, crack)
     expect bo.is_visible("Your report was added to spot 1, {seen_since}")
     expect bo.texts(css("h1")) == ["Spot 1: Leak and crack at 500–520 m"]
     expect crew.ratings() == ["1: critical, due 10:10"]
 
     ann = crew.ann.open_tab("/spots/1")
-    fill_in(ann, "Serious", 15)
+    fill_in(ann, :recheck, Entries { severity: :serious, minutes_ago: "15" })
     crew.close_spot()
     wait(5m)
     ann.click("Record recheck")
@@ -151,15 +141,8 @@ test "a half-filled recheck comes back with its minutes" {
     crew = gather_crew()
     _ = report_leak(crew.bo, 500, :serious, minutes_ago: 30)
     tab = crew.ann.open_tab("/spots/1")
-    fill_in(tab, "Minor", 20)
-    if each(true, false) {
-      tab.reload()
-    } else {
-      tab.click("Dike")
-      tab.back()
-    }
-
-    wait(2s)
+    fill_in(tab, :recheck, Entries { severity: :minor, minutes_ago: "20" })
+    be_away(tab, each(Absence.reload, :back))
     tab.click("Record recheck")
     expect crew.ratings() == ["1: minor, due 12:40"]
   })

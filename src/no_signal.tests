@@ -5,10 +5,9 @@ import server/scenarios { becomes_true, wait }
 import ../share/plan { Plan }
 import ../share/trouble { Severity }
 import ./crew { Crew, clock_time, gather_crew, report_leak }
+import ./forms { Entries, Form, Sender, fill_in, is_counting, open_form, press_offline }
 import ./logbook
 import ./main { play }
-import ./patrol
-import ./resending { Form, is_counting, press_offline }
 
 with scenarios, test_tabs
 
@@ -61,8 +60,7 @@ test "a report that's entered with no signal counts up from its first press" {
     crew = gather_crew()
     tab = crew.bo.open_tab("/report")
     walk_out_of_range(tab)
-    tab.type("Position on the dike", "1200")
-    tab.click(severity.label)
+    fill_in(tab, :report, Entries { position: 1_200, severity })
     press_offline(tab, :report, 30m)
     expect says_nothing_of_loading(tab)
     expect tab.value("Minutes ago") == "30"
@@ -78,9 +76,7 @@ test "an officer's report for Bo that's corrected with no signal is still for Bo
   play(() => {
     crew = gather_crew()
     tab = crew.officer.open_tab("/report")
-    tab.type("Position on the dike", "1200")
-    tab.click("Serious")
-    tab.type("Radioed in by", "bo")
+    fill_in(tab, :report, Entries { position: 1_200, severity: :serious, radioed_in_by: "bo" })
     wait(5m)
     tab.set_network(:offline)
     tab.type("Position on the dike", "1210")
@@ -107,8 +103,7 @@ test "a position that's changed with no signal isn't said to join the spot that 
     tab.type("Position on the dike", "1200")
     expect tab.count(css(".join-notice")) == 0
     wait(10m)
-    tab.type("Position on the dike", "505")
-    tab.click("Serious")
+    fill_in(tab, :report, Entries { position: 505, severity: :serious })
     press_offline(tab, :report, 20m)
     expect says_nothing_of_loading(tab)
     tab.click("Send report")
@@ -166,50 +161,27 @@ test "a form that's in the background while the duty phone changes has the new o
 
 // ## Whenever the signal goes
 
-type Sender = volunteer | officer | officer_for_bo
 type Position = Int where 490 <= it <= 590  // Some of these would join spot 1.
 type Minutes = Int where 0 <= it <= 9
 
 // Minutes of none leave that field blank.
-data Entries { position: Position, severity: Severity, minutes: Minutes? }
+data Drawn { position: Position, severity: Severity, minutes: Minutes? }
 
-// Opens a form for the holder of Mill, where spot 1 is serious.
-fn open_form(crew: Crew, form: Form, sender: Sender) -> BrowserTab {
-  holder = match sender {
-    :volunteer => crew.id("ann")
-    :officer => crew.id("admin")
-    :officer_for_bo => crew.id("bo")
+fn Drawn.entries(self, sender: Sender) -> Entries {
+  Entries {
+    to: @position,
+    position: @position,
+    severity: @severity,
+    minutes_ago: @minutes.map(it => "{it}") else "",
+    radioed_in_by: if sender is :officer_for_bo { some("bo") } else { none },
   }
-
-  crew.officer.send(Server.patrol.give(crew.mill, holder))
-  _ = report_leak(crew.bo, 500, :serious)
-  address: Text = match form {
-    :walk => "/sections/{crew.mill}"
-    :report => "/report"
-    :recheck => "/spots/1"
-  }
-
-  if sender is :volunteer { crew.ann.open_tab(address) } else { crew.officer.open_tab(address) }
-}
-
-fn enter(tab: BrowserTab, form: Form, sender: Sender, entries: Entries) {
-  if form is :walk {
-    tab.type("From", "0")
-    tab.type("To", "{entries.position}")
-  } else {
-    if form is :report { tab.type("Position on the dike", "{entries.position}") }
-    tab.click(entries.severity.label)
-    if sender is :officer_for_bo { tab.type("Radioed in by", "bo") }
-  }
-
-  tab.type("Minutes ago", entries.minutes.map(it => "{it}") else "")
 }
 
 // `earlier` is entered while there's a signal, and `later` once it has gone. A phone that thinks it
 // has a signal may still get nothing through.
 test "whenever the signal goes, a press counts up, and is then saved once as it was entered" (
-  earlier: Entries?,
-  later: Entries,
+  earlier: Drawn?,
+  later: Drawn,
   form: Form,
   sender: Sender,
   knows_it_has_gone: Bool,
@@ -218,15 +190,15 @@ test "whenever the signal goes, a press counts up, and is then saved once as it 
   set_time_limit(2m)
   play(() => {
     crew = gather_crew()
-    tab = open_form(crew, form, sender)
-    if earlier is some(entries) { enter(tab, form, sender, entries) }
+    tab = open_form(crew, form, sender: sender)
+    if earlier is some(drawn) { fill_in(tab, form, drawn.entries(sender)) }
     if knows_it_has_gone {
       tab.set_network(:offline)
     } else {
       tab.set_network(:lost_request(test_server.every_time), only: "/_calls/")
     }
 
-    enter(tab, form, sender, later)
+    fill_in(tab, form, later.entries(sender))
     if pauses { wait(1m) }
     seen = Clock.now() - 1m * (later.minutes else 0)
     tab.click(form.button)
@@ -255,7 +227,7 @@ test "once a form is showing, it offers all that it would with a signal" {
   play(() => {
     crew = gather_crew()
     crew.set_plan(Plan { duty_phone: "112" })
-    usual = open_form(crew, form, sender)
+    usual = open_form(crew, form, sender: sender)
     client = if sender is :volunteer { copy crew.ann } else { copy crew.officer }
     tab = client.open_tab("/", browser: "phone")
     tab.set_network(:late_reply(5s), only: "/_calls/{slow_file}/", optional: true)
@@ -263,9 +235,9 @@ test "once a form is showing, it offers all that it would with a signal" {
     expect becomes_true(10s, () => tab.is_visible(form.button))
     tab.set_network(:offline)
     for severity in Severity.all {
-      entries = Entries { position: 590, severity, minutes: none }
-      enter(usual, form, sender, entries)
-      enter(tab, form, sender, entries)
+      entries = Drawn { position: 590, severity, minutes: none }.entries(sender)
+      fill_in(usual, form, entries)
+      fill_in(tab, form, entries)
       expect tab.texts(css("main form")) == usual.texts(css("main form"))
     }
   })

@@ -3,6 +3,7 @@ import test_tabs { BrowserTab, css }
 import server/scenarios { TestClient, kill, start, wait }
 import ../share/plan { Plan, Rechecks }
 import ./crew { Crew, clock_time, gather_crew, report_leak }
+import ./forms { Absence, Entries, be_away, fill_in, submit }
 import ./logbook
 import ./main { play }
 import ./spot_board
@@ -207,9 +208,7 @@ test "a spot can be overdue as soon as its time is set, and that overtakes no re
     expect officer.texts(css(".due-notice strong")) == ["15 min overdue"]
 
     ann = crew.ann.open_tab("/spots/1")
-    ann.click("Minor")
-    ann.type("Minutes ago", "5")
-    ann.click("Record recheck")
+    submit(ann, :recheck, Entries { severity: :minor, minutes_ago: "5" })
     expect ann.is_visible("Your recheck is recorded.")
     expect crew.ratings() == ["1: minor, due 10:40"]
   })
@@ -320,16 +319,8 @@ test "an officer's half-filled recheck still comes back on a spot that has its o
     _ = report_leak(crew.ann, 500, :serious)
     crew.set_time(30)
     tab = crew.officer.open_tab("/spots/1")
-    tab.click("Minor")
-    tab.type("Note (optional)", "Nearly dry.")
-    if each(true, false) {
-      tab.reload()
-    } else {
-      tab.click("Dike")
-      tab.click("Leak at 500 m")
-    }
-
-    wait(2s)
+    fill_in(tab, :recheck, Entries { severity: :minor, note: "Nearly dry." })
+    be_away(tab, each(Absence.reload, :link("Leak at 500 m")))
     expect tab.is_checked("Minor") and tab.value("Note (optional)") == "Nearly dry."
     expect tab.value("Recheck every") == "30"
   })

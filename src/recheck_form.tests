@@ -4,6 +4,7 @@ import test_tabs { BrowserTab, css }
 import server/scenarios { becomes_true, wait }
 import ../share/trouble { Severity }
 import ./crew { Crew, adding_photo, gather_crew, report_leak }
+import ./forms { Absence, Entries, be_away, fill_in }
 import ./main { play }
 import ./sightings
 import ./spot_board
@@ -52,32 +53,16 @@ test "news stops a recheck once, unless that finds the spot worse" {
   })
 }
 
-// Each of these has the page put back what was entered.
-type Absence = reload | back | link
-
-fn come_back(tab: BrowserTab, absence: Absence) {
-  match absence {
-    :reload => tab.reload()
-    :back => tab.back()
-    :link => tab.click("Leak at 500–510 m")
-  }
-
-  wait(2s)
-}
-
 test "a finding outlasts an absence just if there's no news, and its note is never lost" {
   set_time_limit(2m)
   news = each(News.nothing, :photo, :report(:critical), :recheck(:serious))
-  absence = each(Absence.reload, :back, :link)
+  absence = each(Absence.reload, :back, :link("Leak at 500–510 m"))
   play(() => {
     crew = gather_crew()
     _ = (report_leak(crew.bo, 500, :serious), report_leak(crew.bo, 510, :serious))
     tab = crew.ann.open_tab("/spots/1")
-    tab.click("Minor")
-    tab.type("Note (optional)", "Nearly dry.")
-    if absence is not :reload { tab.click("Dike") }
-    bring_news(crew, news)
-    come_back(tab, absence)
+    fill_in(tab, :recheck, Entries { severity: :minor, note: "Nearly dry." })
+    be_away(tab, absence, meanwhile: () => bring_news(crew, news))
     expect tab.screen().contains("Nearly dry.")
 
     tab.click("Record recheck")
@@ -171,7 +156,7 @@ test "a form outlasts its spot's closing just if something is entered in it" {
     if found is some(severity) { tab.click(severity.label) }
     tab.type("Note (optional)", "Wet")
     tab.type("Note (optional)", note)
-    if is_reloaded { come_back(tab, :reload) }
+    if is_reloaded { be_away(tab, :reload) }
     crew.close_spot()
     wait(5s)
     is_begun = found is not none or note != ""
@@ -191,10 +176,7 @@ test "someone who was away when their spot was closed has no form, but their not
     _ = report_leak(crew.bo, 500, :minor)
     tab = crew.ann.open_tab("/spots/1")
     tab.type("Note (optional)", "Wet again.")
-    absence = each(Absence.reload, :back)
-    if absence is :back { tab.click("Dike") }
-    crew.close_spot()
-    come_back(tab, absence)
+    be_away(tab, each(Absence.reload, :back), meanwhile: () => crew.close_spot())
     expect tab.screen().contains("Wet again.") and not tab.is_visible("Record recheck")
   })
 }

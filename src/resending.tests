@@ -6,38 +6,18 @@ import server/scenarios { kill, start, wait }
 import ./account { end_session, sign_in_by_form }
 import ./crew { Crew, as_now, clock_time, gather_crew, report_leak }
 import ./follow_up
+import ./forms { Absence, Entries, Form, be_away, fill_in, is_counting, open_form, press_offline }
 import ./logbook
 import ./main { play }
-import ./patrol
 import ./sightings
 import ./walks
 
 with scenarios, test_tabs
 
-pub table Form | button: Str {
-  walk         | "Record walk"
-  report       | "Send report"
-  recheck      | "Record recheck"
-}
-
-// Ann holds Mill, where spot 1 is critical. Her report would open spot 2.
-fn fill_in(crew: Crew, form: Form) -> BrowserTab {
-  crew.ann.send(Server.patrol.claim_section(crew.mill))
-  _ = report_leak(crew.bo, 500, :critical)
-  tab = crew.ann.open_tab(match form {
-    :walk => "/sections/{crew.mill}"
-    :report => "/report"
-    :recheck => "/spots/1"
-  })
-
-  if form is :walk {
-    tab.type("From", "0")
-    tab.type("To", "400")
-  } else {
-    tab.click("Critical")
-  }
-
-  if form is :report { tab.type("Position on the dike", "1200") }
+// Ann has filled in the form, and spot 1 is critical. Her report would open spot 2.
+fn ready_to_send(crew: Crew, form: Form) -> BrowserTab {
+  tab = open_form(crew, form, reported: :critical)
+  fill_in(tab, form, Entries {})
   tab
 }
 
@@ -47,23 +27,12 @@ fn Crew.sent_by_ann(self) -> List<Text> {
   lines.filter_map(it => it.seen_at.map(at => "seen {clock_time(at)}, saved {clock_time(it.at)}"))
 }
 
-// Presses the button with no signal, which comes back after `outage`.
-pub fn press_offline(tab: BrowserTab, form: Form, outage: Duration) {
-  tab.set_network(:offline)
-  tab.click(form.button)
-  wait(outage)
-  tab.set_network(:ok)
-  wait(5s)
-}
-
-pub fn is_counting(tab: BrowserTab) -> Bool { tab.count(css(".counting")) == 1 }
-
 test "a recheck that's sent again an hour later was seen at the first press, unless Ann says not" {
   set_time_limit(2m)
   is_typed_over = each(false, true)
   play(() => {
     crew = gather_crew()
-    tab = fill_in(crew, :recheck)
+    tab = ready_to_send(crew, :recheck)
     wait(10m)
     press_offline(tab, :recheck, 1h)
     expect tab.value("Minutes ago") == "60"
@@ -89,7 +58,7 @@ test "a milder recheck that's sent again is refused once for Bo's, and is then o
   set_time_limit(2m)
   play(() => {
     crew = gather_crew()
-    tab = fill_in(crew, :recheck)
+    tab = ready_to_send(crew, :recheck)
     tab.click("Minor")
     wait(10m)
     tab.set_network(:offline)
@@ -112,7 +81,7 @@ test "a walk counts up from what was typed, and from the first of its failures" 
   set_time_limit(2m)
   play(() => {
     crew = gather_crew()
-    tab = fill_in(crew, :walk)
+    tab = ready_to_send(crew, :walk)
     tab.type("Minutes ago", "5")
     press_offline(tab, :walk, 10m)
     press_offline(tab, :walk, 20m)
@@ -130,7 +99,7 @@ test "a walk counts up from what was typed, and from the first of its failures" 
 test "a report that's sent again is due from its first press" {
   play(() => {
     crew = gather_crew()
-    tab = fill_in(crew, :report)
+    tab = ready_to_send(crew, :report)
     press_offline(tab, :report, 30m)
     tab.click("Send report")
     expect tab.address() == "/spots/2"
@@ -142,7 +111,7 @@ test "one that was saved just before half an hour with no signal is in the log o
   form = each(Form.walk, :report, :recheck)
   play(() => {
     crew = gather_crew()
-    tab = fill_in(crew, form)
+    tab = ready_to_send(crew, form)
     tab.set_network(:lost_reply(1))
     tab.click(form.button)
     tab.set_network(:offline)
@@ -159,7 +128,7 @@ test "a figure that's typed over the count stays, until a press with it fails to
   form = each(Form.walk, :report, :recheck)
   play(() => {
     crew = gather_crew()
-    tab = fill_in(crew, form)
+    tab = ready_to_send(crew, form)
     press_offline(tab, form, 1m)
     tab.type("Minutes ago", "1")
     wait(2m)
@@ -173,7 +142,7 @@ test "once the count is above 720 it's refused, with the reason" {
   form = each(Form.walk, :report, :recheck)
   play(() => {
     crew = gather_crew()
-    tab = fill_in(crew, form)
+    tab = ready_to_send(crew, form)
     tab.type("Minutes ago", "720")
     press_offline(tab, form, 1m)
     tab.click(form.button)
@@ -185,7 +154,7 @@ test "once the count is above 720 it's refused, with the reason" {
 test "a refusal starts no count" {
   play(() => {
     crew = gather_crew()
-    tab = fill_in(crew, :walk)
+    tab = ready_to_send(crew, :walk)
     tab.type("To", "1001")
     tab.click("Record walk")
     expect tab.texts(css(".field-error")) == ["Mill is 0–1,000 m."]
@@ -198,7 +167,7 @@ test "one that's turned away because the session has ended counts up through the
   form = each(Form.walk, :report, :recheck)
   play(() => {
     crew = gather_crew()
-    tab = fill_in(crew, form)
+    tab = ready_to_send(crew, form)
     tab.set_network(:offline)
     end_session("ann")
     tab.click(form.button)
@@ -214,7 +183,7 @@ test "one that's turned away because the session has ended counts up through the
 test "one that waits behind another save in an outage counts from its own press" {
   play(() => {
     crew = gather_crew()
-    tab = fill_in(crew, :walk)
+    tab = ready_to_send(crew, :walk)
     tab.set_network(:lost_reply(1))
     tab.click("I'm OK")
     press_offline(tab, :walk, 20m)
@@ -228,7 +197,7 @@ test "an entry that's changed after a lost reply isn't taken for the one that wa
   form = each(Form.walk, :report, :recheck)
   play(() => {
     crew = gather_crew()
-    tab = fill_in(crew, form)
+    tab = ready_to_send(crew, form)
     tab.set_network(:lost_reply(test_server.every_time))
     tab.click(form.button)
     wait(1m)
@@ -247,17 +216,10 @@ test "what couldn't be sent still comes back after a reload or Back" {
   form = each(Form.walk, :report, :recheck)
   play(() => {
     crew = gather_crew()
-    tab = fill_in(crew, form)
+    tab = ready_to_send(crew, form)
     press_offline(tab, form, 1m)
     if each(false, true) { tab.type("Minutes ago", "9") }
-    if each(true, false) {
-      tab.reload()
-    } else {
-      tab.click("Dike")
-      tab.back()
-    }
-
-    wait(2s)
+    be_away(tab, each(Absence.reload, :back))
     expect is_filled_in(tab, form)
   })
 }
@@ -266,7 +228,7 @@ test "of several tries that arrive at once just one is saved, even after a resta
   form = each(Form.walk, :report, :recheck)
   play(() => {
     crew = gather_crew()
-    fill_in(crew, form).close()
+    ready_to_send(crew, form).close()
     seen = as_now(crew, 1)
     tries = [1, 2, 3].map(minutes => match form {
       :walk =>
@@ -328,7 +290,7 @@ test "however often it fails, an entry is saved once, and is as old as its sende
   set_time_limit(2m)
   play(() => {
     crew = gather_crew()
-    tab = fill_in(crew, form)
+    tab = ready_to_send(crew, form)
     var seen = Clock.now()
     for attempt in tries {
       if not is_filled_in(tab, form) { break }

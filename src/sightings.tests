@@ -4,6 +4,7 @@ import server/scenarios { wait }
 import ../share/plan { Plan, Rechecks }
 import ./account { signed_in }
 import ./crew { gather_crew, report_leak }
+import ./forms { Entries, fill_in }
 import ./main { play }
 
 with scenarios
@@ -97,20 +98,13 @@ test "a shorter recheck time applies at once, and a longer one doesn't put anyth
 
 // ## Through the page
 
-fn fill_in_report(tab: BrowserTab, position: Int, kind: Str, severity: Str) {
-  tab.visit("/report")
-  tab.type("Position on the dike", "{position}")
-  tab.click(kind)
-  tab.click(severity)
-}
-
 test "a volunteer is told which spot their report will join, and it's then marked as worse"
     with test_tabs {
   play(() => {
     crew = gather_crew()
     _ = report_leak(crew.bo, 500, :minor)
-    tab = crew.ann.open_tab("/")
-    fill_in_report(tab, 480, "Crack", "Serious")
+    tab = crew.ann.open_tab("/report")
+    fill_in(tab, :report, Entries { position: 480, kind: :crack, severity: :serious })
     expect tab.is_visible("That's in Mill, 0–1,000 m.")
     expect tab.texts(css(".join-notice a")) == ["spot 1: Leak at 500 m"]
     tab.click("Send report")
@@ -127,8 +121,8 @@ test "a report passes over a spot that's too long to take it, and its form says 
     for position in 100..226 by 25 { _ = report_leak(crew.bo, position, :minor) }
     expect crew.spots().map(it => (it.number, it.from, it.to)) == [(1, 100, 200), (2, 225, 225)]
 
-    tab = crew.ann.open_tab("/")
-    fill_in_report(tab, 201, "Leak", "Minor")
+    tab = crew.ann.open_tab("/report")
+    fill_in(tab, :report, Entries { position: 201, kind: :leak, severity: :minor })
     expect tab.texts(css(".join-notice a")) == ["spot 2: Leak at 225 m"]
     tab.click("Send report")
     expect tab.texts(css("h1")) == ["Spot 2: Leak at 201–225 m"]

@@ -6,6 +6,7 @@ import ./main { play }
 import ./sections { Details }
 import ./patrol
 import ./board
+import ./forms { Entries, submit }
 
 with scenarios
 
@@ -93,21 +94,15 @@ test "a walk can be taken back by its walker or an officer, and by nobody else" 
 
 // ## Through the page
 
-fn record_walk(tab: BrowserTab, from: Int, to: Int) {
-  tab.type("From", "{from}")
-  tab.type("To", "{to}")
-  tab.click("Record walk")
-}
-
 test "a volunteer records overlapping walks, and sees what's left" with test_tabs {
   play(() => {
     tab = gather_crew().ann.open_tab("/")
     tab.click("Sluice")
     expect not tab.is_visible("Record walk")
     tab.click("Claim Sluice")
-    record_walk(tab, 1_000, 1_200)
+    submit(tab, :walk, Entries { from: 1_000, to: 1_200 })
     wait(10m)
-    record_walk(tab, 1_350, 1_100)
+    submit(tab, :walk, Entries { from: 1_350, to: 1_100 })
     expect tab.texts(css(".stats dd")) == ["350 m", "250 m", "600 m"]
     expect tab.texts(css(".stretches strong"))
       == ["1,000–1,100 m", "1,100–1,350 m", "1,350–1,600 m"]
@@ -129,7 +124,7 @@ test "a walk is recorded once, whatever the network does" with test_tabs {
     crew.ann.send(Server.patrol.claim_section(crew.mill))
     tab = crew.ann.open_tab("/sections/{crew.mill}")
     tab.set_network(each(:lost_request(1), :lost_reply(1), :repeat(5s)))
-    record_walk(tab, 0, 400)
+    submit(tab, :walk, Entries { from: 0, to: 400 })
     wait(45s)
     expect crew.ann.send(Server.board.section(crew.mill)).walks.size == 1
   })
@@ -143,12 +138,10 @@ test "a walk counts from when it was seen, even if that's before its section was
     wait(3h)
     tab = crew.ann.open_tab("/sections/{crew.mill}")
     tab.click("Claim Mill")
-    tab.type("Minutes ago", "180")
-    record_walk(tab, 0, 400)
+    submit(tab, :walk, Entries { from: 0, to: 400, minutes_ago: "180" })
     expect tab.value("Minutes ago") == ""
-    record_walk(tab, 300, 600)
-    tab.type("Minutes ago", "240")
-    record_walk(tab, 600, 1_000)
+    submit(tab, :walk, Entries { from: 300, to: 600 })
+    submit(tab, :walk, Entries { from: 600, to: 1_000, minutes_ago: "240" })
     expect tab.texts(css(".stats dd")) == ["600 m", "400 m", "1,000 m"]
     expect tab.texts(css(".walks small")) == ["ann, now", "ann, 3 hours ago"]
     wait(1h + 2s)  // The screen asks again every 2 seconds.
@@ -169,15 +162,13 @@ test "a walk can be up to 720 whole minutes ago" with test_tabs {
     tab = crew.ann.open_tab("/sections/{crew.mill}")
     range = "Enter whole minutes, from 0 to 720."
     for (refused, reason) in [("721", range), ("-1", range), ("1.5", "Enter a whole number.")] {
-      tab.type("Minutes ago", refused)
-      record_walk(tab, 0, 400)
+      submit(tab, :walk, Entries { from: 0, to: 400, minutes_ago: refused })
       expect tab.texts(css(".field-error")) == [reason]
       body = `{"section_id":"` + crew.mill + `","from":0,"to":400,"minutes_ago":` + refused + "}"
       expect crew.ann.post("/_calls/walks/record", body).status() == 400
     }
 
-    tab.type("Minutes ago", "720")
-    record_walk(tab, 0, 400)
+    submit(tab, :walk, Entries { from: 0, to: 400, minutes_ago: "720" })
     expect crew.downloaded()[5..].map(row => row[7][..16]) == ["2027-02-28T21:00"]
   })
 }
