@@ -5,7 +5,7 @@ import test_tabs { BrowserTab, css }
 import server/scenarios { wait }
 import ./account { joined }
 import ./board
-import ./crew { Crew, as_now, clock_time, gather_crew, renaming, report_leak }
+import ./crew { Crew, as_now, clock_time, gather_crew, logged, renaming, report_leak }
 import ./follow_up
 import ./forms { Absence, Entries, be_away, fill_in, submit }
 import ./logbook
@@ -16,12 +16,6 @@ import ./sightings
 import ./walks
 
 with scenarios, test_tabs
-
-// The latest entry, as in "Duty officer for bo: Claimed Mill".
-fn Crew.last_logged(self) -> Text {
-  line = copy @officer.send(Server.logbook.latest()).lines[0]
-  "{line.author} for {line.acted_for else "nobody else"}: {line.text}"
-}
 
 // Returns the id of Cy, who hasn't accepted yet.
 fn Crew.invite_cy(self) -> Text {
@@ -65,7 +59,7 @@ test "only an officer acts for someone else, who has to be in the crew and not d
 
     (bo, cy) = (crew.id("bo"), crew.invite_cy())
     crew.officer.send(Server.people.set_disabled(cy, true))
-    before = crew.last_logged()
+    before = logged(crew.officer)
     for (sender, id, reason) in [
       (copy crew.ann, bo, "Only a duty officer can act for someone else."),
       (copy crew.officer, crew.id("mal"), "That person isn't in the crew, or has been disabled."),
@@ -82,7 +76,7 @@ test "only an officer acts for someone else, who has to be in the crew and not d
       ) fails e and e.message == reason
     }
 
-    expect crew.last_logged() == before
+    expect logged(crew.officer) == before
     expect crew.officer.send(Server.people.others_in_crew()).map(it => it.name) == ["ann", "bo"]
     expect crew.officer.send(Server.sightings.radio_sources()).map(it => it.name) == ["ann", "bo"]
     expect crew.ann.send(Server.sightings.radio_sources()).is_empty()
@@ -93,9 +87,11 @@ test "an officer can act for someone who is only invited, and what's for oneself
   play(() => {
     crew = gather_crew()
     _ = crew.officer.send(Server.sightings.report(5, :leak, :minor, "", for_id: crew.invite_cy()))
-    expect crew.last_logged() == "Duty officer for Cy: Reported a leak at 5 m"
+    expect logged(crew.officer).last()
+      == "trouble, Duty officer for Cy: Reported a leak at 5 m (seen 09:00, saved 09:00)"
     _ = crew.officer.send(Server.sightings.report(6, :leak, :minor, "", for_id: crew.id("admin")))
-    expect crew.last_logged() == "Duty officer for nobody else: Reported a leak at 6 m"
+    expect logged(crew.officer).last()
+      == "trouble, Duty officer: Reported a leak at 6 m (seen 09:00, saved 09:00)"
     expect crew.downloaded()[5..].map(row => row[8]) == ["Cy", ""]
     expect not crew.ann.open_tab(each("/report", "/spots/1")).is_visible("Radioed in by")
   })
@@ -114,11 +110,13 @@ test "after a recheck for Bo, even one that outlasted a reload, the next is the 
     tab = recheck_for_bo(crew)
     be_away(tab, each(Absence.no_absence, :reload, :back, :link("Leak at 500 m")))
     tab.click("Record recheck")
-    expect crew.last_logged() == "Duty officer for bo: Rechecked it, and found it milder"
+    expect logged(crew.officer).last()
+      == "trouble, Duty officer for bo: Rechecked it, and found it milder (seen 08:50, saved 09:00)"
     wait(2s)
     tab.click("Minor")
     tab.click("Record recheck")
-    expect crew.last_logged() == "Duty officer for nobody else: Rechecked it, and found it no worse"
+    expect logged(crew.officer).last()
+      == "trouble, Duty officer: Rechecked it, and found it no worse (seen 09:00, saved 09:00)"
     expect tab.texts(css(".radio-note"))
       == ["For bo, seen Mar 1, 2027, 8:50 AM", "Seen Mar 1, 2027, 8:30 AM"]
   })
@@ -131,7 +129,8 @@ test "a recheck that becomes a report is still for Bo" {
     crew.close_spot()
     wait(each(0s, 5s))
     tab.click("Record recheck")
-    expect crew.last_logged() == "Duty officer for bo: Reported a leak at 500 m"
+    expect logged(crew.officer).last()
+      == "trouble, Duty officer for bo: Reported a leak at 500 m (seen 08:50, saved 09:00)"
     expect tab.texts(css(".radio-note")) == ["For bo, seen Mar 1, 2027, 8:50 AM"]
   })
 }
@@ -144,7 +143,7 @@ test "a recheck for someone who is disabled meanwhile is refused, and isn't save
     wait(5s)
     tab.click("Record recheck")
     expect tab.is_visible("That person isn't in the crew, or has been disabled.")
-    expect crew.last_logged() == "Duty officer for nobody else: Disabled bo"
+    expect logged(crew.officer).last() == "setup, Duty officer: Disabled bo"
   })
 }
 
@@ -158,7 +157,7 @@ test "an officer gives Bo a free section, but nobody gives a held one, and Ann g
     tab.type("Who will patrol it?", "bo")
     tab.click("Give it")
     expect tab.texts(css(".holder-name"))[0] == "bo" and not tab.is_visible("Give Mill")
-    expect crew.last_logged() == "Duty officer for bo: Gave Mill to bo"
+    expect logged(crew.officer).last() == "patrol, Duty officer for bo: Gave Mill to bo"
     expect crew.bo.open_tab("/").is_visible("Record a walk in Mill")
 
     for name in ["ann", "bo"] {
@@ -249,7 +248,8 @@ test "a walk that an officer records for Bo is Bo's, and he can take it back but
     tab.click("Record walk")
     expect tab.is_visible("bo's walk is recorded.")
       and tab.texts(css(".walks small")) == ["bo, now"]
-    expect crew.last_logged() == "Duty officer for bo: Walked 0–500 m of Mill"
+    expect logged(crew.officer).last()
+      == "patrol, Duty officer for bo: Walked 0–500 m of Mill (seen 09:00, saved 09:00)"
 
     expect crew.ann.send(Server.walks.record(crew.mill, 0, 500, for_id: crew.id("bo"))) fails e
       and e.message == "Only a duty officer can act for someone else."

@@ -8,6 +8,7 @@ import ../share/trouble { Severity }
 import ./account { signed_in }
 import ./board { SectionView }
 import ./follow_up { Rechecked, SeenSpot }
+import ./logbook
 import ./patrol
 import ./people { id_of, invited }
 import ./photos
@@ -105,6 +106,20 @@ pub fn Crew.ratings(self) -> List<Text> {
   @spots().map(it => {
     mark = if it.is_worsening { ", worsening" } else { "" }
     "{it.number}: {it.severity.name}{mark}, due {clock_time(it.due)}"
+  })
+}
+
+pub fn log_size(reader: TestClient) -> Int { reader.send(Server.logbook.latest()).total }
+
+// The entries that the log has gained since it had the size `since`, oldest first, as in "patrol,
+// Duty officer for bo: Gave Mill to bo". A walk or a sighting ends as in "(seen 09:10, saved
+// 10:10)".
+pub fn logged(reader: TestClient, since: Int = 0, by: Text? = none) -> List<Text> {
+  lines = reader.send(Server.logbook.latest()).lines.reversed()
+  lines[since..].filter(line => by is none or line.author == by).map(line => {
+    whom = line.acted_for.map(name => " for {name}") else ""
+    times = line.seen_at.map(at => " (seen {clock_time(at)}, saved {clock_time(line.at)})") else ""
+    "{line.topic.name}, {line.author}{whom}: {line.text}{times}"
   })
 }
 

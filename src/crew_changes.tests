@@ -3,9 +3,8 @@
 import unicode
 import server/scenarios { TestClient }
 import ./account { joined, signed_in }
-import ./crew { renaming }
+import ./crew { log_size, logged, renaming }
 import ./main { play }
-import ./names { gained, log_size }
 import ./people { Person, invited }
 import ./roles { Role }
 
@@ -124,7 +123,7 @@ test "each change to the crew is logged, and just those that would borrow a name
       if step is :rename(_, _) | :set_role(_, _) { expect (reply.status() == 200) == not is_taken }
 
       if reply.status() == 200 {
-        expect gained(officer, size) == entries_for(step, was, find(after, step.who()))
+        expect logged(officer, since: size) == entries_for(step, was, find(after, step.who()))
       } else {
         expect after == before and log_size(officer) == size
       }

@@ -5,7 +5,7 @@ import ../share/plan { Plan }
 import ../share/span { Span }
 import ./account { joined, signed_in }
 import ./board
-import ./crew { Crew, adding_photo, as_now, gather_crew }
+import ./crew { Crew, adding_photo, as_now, gather_crew, logged }
 import ./follow_up
 import ./main { play }
 import ./patrol
@@ -66,13 +66,13 @@ test "the log words the rest of the deeds, each under its topic" {
     lines = officer.send(Server.logbook.latest()).lines.reversed()
     expect lines[..8].map(it => it.topic)
       == [:setup, :setup, :setup, :setup, :patrol, :patrol, :trouble, :patrol]
-    expect lines[8..].map(it => "{it.topic.name}, {it.author}: {it.text}") == [
+    expect logged(officer, since: 8) == [
       "patrol, ann: Took back ann's walk of 0–400 m",
       "patrol, bo: Claimed Mill",
       "patrol, bo: Released Mill",
       "trouble, bo: Added a photo",
-      "trouble, bo: Rechecked it, and found it worse",
-      "trouble, bo: Rechecked it, and found it no worse",
+      "trouble, bo: Rechecked it, and found it worse (seen 09:00, saved 09:00)",
+      "trouble, bo: Rechecked it, and found it no worse (seen 09:00, saved 09:00)",
       "trouble, Duty officer: Closed it: false alarm",
       "trouble, Duty officer: Reopened it",
       "setup, Duty officer: Removed the section Sluice",

@@ -3,8 +3,7 @@ import tasks
 import test_tabs { css }
 import server/scenarios { TestClient, anonymous, as_user, checkpoint, start, wait }
 import ./account { mailed_code, signed_in }
-import ./crew { Crew, gather_crew, renaming, report_leak }
-import ./logbook
+import ./crew { Crew, gather_crew, log_size, logged, renaming, report_leak }
 import ./main { play }
 import ./people { id_of }
 import ./profile { Profile }
@@ -21,14 +20,6 @@ fn stranger_called(name: Str) -> TestClient {
   as_user("stranger").with_login(anonymous().post_call(joining))
 }
 
-pub fn log_size(officer: TestClient) -> Int { officer.send(Server.logbook.latest()).total }
-
-// The entries that the log has gained since it had this size, oldest first.
-pub fn gained(officer: TestClient, size: Int) -> List<Text> {
-  lines = officer.send(Server.logbook.latest()).lines.reversed()
-  lines[size..].map(line => "{line.topic.name}, {line.author}: {line.text}")
-}
-
 test "a volunteer's rename is logged with both names, and their phone number isn't" with test_tabs {
   play(() => {
     crew = gather_crew()
@@ -37,7 +28,7 @@ test "a volunteer's rename is logged with both names, and their phone number isn
     tab = crew.ann.open_tab("/account")
     tab.type("Name", "Ann Visser")
     tab.click("Save")
-    expect gained(crew.officer, size) == ["setup, ann: Renamed ann to Ann Visser"]
+    expect logged(crew.officer, since: size) == ["setup, ann: Renamed ann to Ann Visser"]
     expect crew.bo.send(Server.spot_board.one(1)).history.map(line => line.author) == ["ann"]
 
     tab.type("Phone", "0612345678")
@@ -69,7 +60,7 @@ test "the log says who was let in, promoted, disabled and enabled, and by whom" 
       "Enabled Bo Smit",
     ]
 
-    expect gained(crew.officer, size) == deeds.map(deed => "setup, Duty officer: {deed}")
+    expect logged(crew.officer, since: size) == deeds.map(deed => "setup, Duty officer: {deed}")
     expect crew.ann.open_tab("/log").texts(css(".happening span"))[..4] == deeds.reversed()
     download = crew.ann.get("/log.csv").body
     expect download.lines()[1 + size..].map(row => Text(row.cut(',').1 else ""))
@@ -93,7 +84,7 @@ test "a rename that arrives just after its sender is let in is logged" {
   play(() => {
     officer = signed_in("admin")
     expect renames_while_let_in(officer, "Max") == [200, 200]
-    expect gained(officer, 0)
+    expect logged(officer)
       == ["setup, Duty officer: Let in Mal as a volunteer", "setup, Mal: Renamed Mal to Max"]
   })
 }
@@ -123,7 +114,8 @@ test "a newcomer with a taken name is let in only once they've changed it" with 
 
     _ = stranger.send(renaming(stranger, "Bo Smit"))
     office.click("Let in stranger@example.com")
-    expect gained(crew.officer, size) == ["setup, Duty officer: Let in Bo Smit as a volunteer"]
+    expect logged(crew.officer, since: size)
+      == ["setup, Duty officer: Let in Bo Smit as a volunteer"]
   })
 }
 
@@ -204,6 +196,6 @@ test "someone whose name has come to be shared can be invited again" {
     first.send(inviting)
     start(["ADMIN_EMAIL=relief@example.com"])
     first.send(inviting)
-    expect gained(first, 2) == ["setup, Olga: Invited Duty officer as a volunteer"]
+    expect logged(first, since: 2) == ["setup, Olga: Invited Duty officer as a volunteer"]
   })
 }

@@ -4,7 +4,7 @@ import test_tabs { BrowserTab, css }
 import server/scenarios { becomes_true, wait }
 import ../share/plan { Plan }
 import ../share/trouble { Severity }
-import ./crew { Crew, clock_time, gather_crew, report_leak }
+import ./crew { Crew, clock_time, gather_crew, log_size, logged, report_leak }
 import ./forms { Entries, Form, Sender, fill_in, is_counting, open_form, press_offline }
 import ./logbook
 import ./main { play }
@@ -22,33 +22,25 @@ fn says_nothing_of_loading(tab: BrowserTab) -> Bool {
   tab.browser_messages().is_empty() and not tab.screen().lower_ascii().contains("load")
 }
 
-// The log's walks and sightings, oldest first, as in "ann for nobody else, seen 09:10".
-fn Crew.seen_times(self) -> List<Text> {
-  @officer.send(Server.logbook.latest()).lines
-    .reversed()
-    .filter_map(line => line.seen_at.map(at => {
-      "{line.author} for {line.acted_for else "nobody else"}, seen {clock_time(at)}"
-    }))
-}
-
 test "a recheck that's chosen with no signal counts up from its first press" {
   set_time_limit(2m)
-  (reported, outage, rating) = each(
-    (Severity.critical, 60, "1: critical, due 09:30"),
-    (:serious, 30, "1: critical, worsening, due 09:30"),
+  (reported, outage, finding, saved, rating) = each(
+    (Severity.critical, 60, "no worse", "10:10", "1: critical, due 09:30"),
+    (:serious, 30, "worse", "09:40", "1: critical, worsening, due 09:30"),
   )
 
   play(() => {
     crew = gather_crew()
     _ = report_leak(crew.bo, 500, reported)
-    tab = crew.ann.open_tab("/spots/1")
+    (tab, size) = (crew.ann.open_tab("/spots/1"), log_size(crew.officer))
     walk_out_of_range(tab)
     tab.click("Critical")
     press_offline(tab, :recheck, 1m * outage)
     expect says_nothing_of_loading(tab)
     expect tab.value("Minutes ago") == "{outage}" and is_counting(tab)
     tab.click("Record recheck")
-    expect crew.seen_times()[1..] == ["ann for nobody else, seen 09:10"]
+    expect logged(crew.officer, since: size)
+      == ["trouble, ann: Rechecked it, and found it {finding} (seen 09:10, saved {saved})"]
     expect crew.ratings() == [rating] and crew.spots()[0].is_overdue
   })
 }
@@ -58,7 +50,7 @@ test "a report that's entered with no signal counts up from its first press" {
   (severity, due) = each((Severity.critical, "09:30"), (:minor, "13:10"))
   play(() => {
     crew = gather_crew()
-    tab = crew.bo.open_tab("/report")
+    (tab, size) = (crew.bo.open_tab("/report"), log_size(crew.officer))
     walk_out_of_range(tab)
     fill_in(tab, :report, Entries { position: 1_200, severity })
     press_offline(tab, :report, 30m)
@@ -66,7 +58,8 @@ test "a report that's entered with no signal counts up from its first press" {
     expect tab.value("Minutes ago") == "30"
     tab.click("Send report")
     expect tab.texts(css("h1")) == ["Spot 1: Leak at 1,200 m"]
-    expect crew.seen_times() == ["bo for nobody else, seen 09:10"]
+    expect logged(crew.officer, since: size)
+      == ["trouble, bo: Reported a leak at 1,200 m (seen 09:10, saved 09:40)"]
     expect crew.ratings() == ["1: {severity.name}, due {due}"]
   })
 }
@@ -75,7 +68,7 @@ test "an officer's report for Bo that's corrected with no signal is still for Bo
   set_time_limit(2m)
   play(() => {
     crew = gather_crew()
-    tab = crew.officer.open_tab("/report")
+    (tab, size) = (crew.officer.open_tab("/report"), log_size(crew.officer))
     fill_in(tab, :report, Entries { position: 1_200, severity: :serious, radioed_in_by: "bo" })
     wait(5m)
     tab.set_network(:offline)
@@ -86,7 +79,8 @@ test "an officer's report for Bo that's corrected with no signal is still for Bo
     expect tab.value("Minutes ago") == "25"
     tab.click("Send report")
     expect tab.texts(css("h1")) == ["Spot 1: Leak at 1,210 m"]
-    expect crew.seen_times() == ["Duty officer for bo, seen 09:00"]
+    expect logged(crew.officer, since: size)
+      == ["trouble, Duty officer for bo: Reported a leak at 1,210 m (seen 09:00, saved 09:25)"]
     expect crew.ratings() == ["1: serious, due 10:00"]
   })
 }

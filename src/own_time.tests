@@ -2,9 +2,8 @@ import tasks
 import test_tabs { BrowserTab, css }
 import server/scenarios { TestClient, kill, start, wait }
 import ../share/plan { Plan, Rechecks }
-import ./crew { Crew, clock_time, gather_crew, report_leak }
+import ./crew { Crew, clock_time, gather_crew, log_size, report_leak }
 import ./forms { Absence, Entries, be_away, fill_in, submit }
-import ./logbook
 import ./main { play }
 import ./spot_board
 import ./people { invited }
@@ -18,8 +17,6 @@ fn Crew.setting(self, minutes: Minutes?) -> calls.ExportCall<Minutes?> {
 }
 
 fn Crew.set_time(self, minutes: Minutes?) { expect @officer.send(@setting(minutes)) == minutes }
-
-fn Crew.entries(self) -> Int { @officer.send(Server.logbook.latest()).total }
 
 fn own_times(tab: BrowserTab) -> List<Text> { tab.texts(css(".own-time")) }
 
@@ -150,12 +147,12 @@ test "only an officer sets or clears a spot's own time, and only while it's open
       and e.message == "Only a duty officer can set or clear a spot's own recheck time."
 
     crew.close_spot()
-    entries = crew.entries()
+    entries = log_size(crew.officer)
     expect crew.officer.send(press) fails e
       and e.message == "Spot 1 is closed. Reopen it to change its recheck time."
     expect crew.officer.send(Server.own_time.update(2, Edit.of(none, 10))) fails e
       and e.message == "There's no spot 2."
-    expect crew.entries() == entries
+    expect log_size(crew.officer) == entries
   })
 }
 
@@ -164,10 +161,10 @@ test "a press that changes nothing isn't logged" {
     crew = gather_crew()
     _ = report_leak(crew.ann, 500, :minor)
     minutes = each(none, some(Minutes(1)), some(Minutes(1_440)))
-    entries = crew.entries()
+    entries = log_size(crew.officer)
     crew.set_time(minutes)
     crew.set_time(minutes)
-    expect crew.entries() == entries + if minutes is none { 0 } else { 1 }
+    expect log_size(crew.officer) == entries + if minutes is none { 0 } else { 1 }
   })
 }
 
@@ -175,7 +172,7 @@ test "of two times that are set at once, one is saved, and a report beside them 
   play(() => {
     crew = gather_crew()
     _ = report_leak(crew.ann, 500, :minor, minutes_ago: 5)
-    entries = crew.entries()
+    entries = log_size(crew.officer)
     racing = [
       crew.officer.new_call(crew.setting(10)),
       crew.officer.new_call(crew.setting(30)),
@@ -186,7 +183,7 @@ test "of two times that are set at once, one is saved, and a report beside them 
     expect statuses is [200, 400, 200] | [400, 200, 200]
     due = if statuses[0] == 200 { "09:05" } else { "09:25" }
     expect crew.ratings() == ["1: serious, worsening, due {due}"]
-    expect crew.entries() == entries + 2
+    expect log_size(crew.officer) == entries + 2
   })
 }
 
@@ -258,20 +255,20 @@ test "a volunteer has no form, and a time that doesn't fit is refused with the r
     _ = report_leak(crew.ann, 500, :minor)
     expect not crew.ann.open_tab("/spots/1").is_visible("Recheck every")
     expect crew.ann.send(crew.setting(1)) fails e and e.kind == :forbidden
-    (tab, entries) = (crew.officer.open_tab("/spots/1"), crew.entries())
+    (tab, entries) = (crew.officer.open_tab("/spots/1"), log_size(crew.officer))
     range = "Enter from 1 to 1,440 minutes, which is a day."
     for (typed, reason) in [("0", range), ("1.5", "Enter a whole number."), ("1,441", range)] {
       save_time(tab, typed)
       expect tab.texts(css(".field-error")) == [reason]
     }
 
-    expect crew.entries() == entries and crew.ratings() == ["1: minor, due 13:00"]
+    expect log_size(crew.officer) == entries and crew.ratings() == ["1: minor, due 13:00"]
     save_time(tab, "1")
     expect crew.ratings() == ["1: minor, due 09:01"]
     wait(1s)
     save_time(tab, "1")
     expect crew.ann.send(crew.setting(none)) fails e and e.kind == :forbidden
-    expect crew.entries() == entries + 1 and own_times(tab) == ["Every 1 min"]
+    expect log_size(crew.officer) == entries + 1 and own_times(tab) == ["Every 1 min"]
   })
 }
 

@@ -4,7 +4,7 @@ import test_server
 import test_tabs { BrowserTab, css }
 import server/scenarios { kill, start, wait }
 import ./account { end_session, sign_in_by_form }
-import ./crew { Crew, as_now, clock_time, gather_crew, report_leak }
+import ./crew { Crew, as_now, clock_time, gather_crew, logged, report_leak }
 import ./follow_up
 import ./forms { Absence, Entries, Form, be_away, fill_in, is_counting, open_form, press_offline }
 import ./logbook
@@ -21,10 +21,11 @@ fn ready_to_send(crew: Crew, form: Form) -> BrowserTab {
   tab
 }
 
-// Each of Ann's walks and sightings, oldest first, as in "seen 09:10, saved 10:10".
-fn Crew.sent_by_ann(self) -> List<Text> {
-  lines = @officer.send(Server.logbook.latest()).lines.reversed().filter(it => it.author == "ann")
-  lines.filter_map(it => it.seen_at.map(at => "seen {clock_time(at)}, saved {clock_time(it.at)}"))
+// How the log words what she sends.
+table entry(form: Form) -> Str {
+  :walk    => "patrol, ann: Walked 0–400 m of Mill"
+  :report  => "trouble, ann: Reported a leak at 1,200 m"
+  :recheck => "trouble, ann: Rechecked it, and found it no worse"
 }
 
 test "a recheck that's sent again an hour later was seen at the first press, unless Ann says not" {
@@ -42,11 +43,11 @@ test "a recheck that's sent again an hour later was seen at the first press, unl
 
     if is_typed_over { tab.type("Minutes ago", "0") }
     tab.click("Record recheck")
-    expect (crew.sent_by_ann(), crew.ratings(), crew.spots()[0].is_overdue)
+    expect (logged(crew.officer, by: "ann"), crew.ratings(), crew.spots()[0].is_overdue)
       == if is_typed_over {
-        (["seen 10:10, saved 10:10"], ["1: critical, due 10:30"], false)
+        (["{entry(:recheck)} (seen 10:10, saved 10:10)"], ["1: critical, due 10:30"], false)
       } else {
-        (["seen 09:10, saved 10:10"], ["1: critical, due 09:30"], true)
+        (["{entry(:recheck)} (seen 09:10, saved 10:10)"], ["1: critical, due 09:30"], true)
       }
 
     wait(3m)
@@ -68,11 +69,12 @@ test "a milder recheck that's sent again is refused once for Bo's, and is then o
     wait(30m)
     tab.set_network(:ok)
     tab.click("Record recheck")
-    expect crew.sent_by_ann().is_empty()
+    expect logged(crew.officer, by: "ann").is_empty()
     wait(2m)
     tab.click("Record recheck")
     expect tab.texts(css(".history strong"))[0] == "Rechecked it, but someone has seen it since"
-    expect crew.sent_by_ann() == ["seen 09:10, saved 10:12"]
+    expect logged(crew.officer, by: "ann")
+      == ["trouble, ann: Rechecked it, but someone has seen it since (seen 09:10, saved 10:12)"]
     expect crew.ratings() == ["1: critical, due 10:00"]
   })
 }
@@ -87,7 +89,7 @@ test "a walk counts up from what was typed, and from the first of its failures" 
     press_offline(tab, :walk, 20m)
     expect tab.value("Minutes ago") == "35"
     tab.click("Record walk")
-    expect crew.sent_by_ann() == ["seen 08:55, saved 09:30"]
+    expect logged(crew.officer, by: "ann") == ["{entry(:walk)} (seen 08:55, saved 09:30)"]
     tab.close()
     for (pause, meters) in [(204m, 400), (1m, 0)] {
       wait(pause)
@@ -118,7 +120,7 @@ test "one that was saved just before half an hour with no signal is in the log o
     wait(30m)
     tab.set_network(:ok)
     wait(2m)
-    expect crew.sent_by_ann() == ["seen 09:00, saved 09:00"]
+    expect logged(crew.officer, by: "ann") == ["{entry(form)} (seen 09:00, saved 09:00)"]
     expect tab.value("Minutes ago") == "" and not is_counting(tab)
   })
 }
@@ -146,7 +148,7 @@ test "once the count is above 720 it's refused, with the reason" {
     tab.type("Minutes ago", "720")
     press_offline(tab, form, 1m)
     tab.click(form.button)
-    expect tab.value("Minutes ago") == "721" and crew.sent_by_ann().is_empty()
+    expect tab.value("Minutes ago") == "721" and logged(crew.officer, by: "ann").is_empty()
     expect tab.texts(css(".field-error")) == ["Enter whole minutes, from 0 to 720."]
   })
 }
@@ -176,7 +178,7 @@ test "one that's turned away because the session has ended counts up through the
     sign_in_by_form(tab, "ann", "a-password")
     wait(1s)
     tab.click(form.button)
-    expect crew.sent_by_ann() == ["seen 09:00, saved 09:02"]
+    expect logged(crew.officer, by: "ann") == ["{entry(form)} (seen 09:00, saved 09:02)"]
   })
 }
 
@@ -189,7 +191,8 @@ test "one that waits behind another save in an outage counts from its own press"
     press_offline(tab, :walk, 20m)
     wait(1m)
     tab.click("Record walk")
-    expect crew.sent_by_ann() == ["seen 09:00, saved 09:21"]
+    expect logged(crew.officer, by: "ann")
+      == ["patrol, ann: Checked in: I'm OK", "{entry(:walk)} (seen 09:00, saved 09:21)"]
   })
 }
 
@@ -207,7 +210,7 @@ test "an entry that's changed after a lost reply isn't taken for the one that wa
     expect tab.is_visible("Your earlier try was saved, so this one wasn't sent. Please check.")
     wait(1s)
     tab.click(form.button)
-    expect crew.sent_by_ann().size == 2
+    expect logged(crew.officer, by: "ann").size == 2
   })
 }
 
@@ -245,7 +248,7 @@ test "of several tries that arrive at once just one is saved, even after a resta
     expect statuses.sorted() == [200, 400]
     kill()
     start([])
-    expect tries[2].send().contains("already_saved") and crew.sent_by_ann().size == 1
+    expect tries[2].send().contains("already_saved") and logged(crew.officer, by: "ann").size == 1
 
     // Someone else's entry may have the same id.
     expect crew.bo.send(Server.sightings.report(900, :leak, :minor, "", send_id: 7)).is_new
@@ -296,7 +299,7 @@ test "however often it fails, an entry is saved once, and is as old as its sende
       if not is_filled_in(tab, form) { break }
       if attempt.typed is some(minutes) {
         tab.type("Minutes ago", "{minutes}")
-        if crew.sent_by_ann().is_empty() { seen = Clock.now() - 1m * minutes }
+        if logged(crew.officer, by: "ann").is_empty() { seen = Clock.now() - 1m * minutes }
       }
 
       press_badly(tab, form, attempt)
@@ -310,9 +313,9 @@ test "however often it fails, an entry is saved once, and is as old as its sende
 
     expect not is_filled_in(tab, form) and not is_counting(tab)
     lines = crew.bo.send(Server.logbook.latest()).lines.filter(it => it.author == "ann")
-    [logged] = lines.filter_map(it => it.seen_at) else panic("one entry")
+    [seen_at] = lines.filter_map(it => it.seen_at) else panic("one entry")
 
     // Only whole minutes are counted, and the count may be a second behind.
-    expect seen.ms() <= logged.ms() < seen.ms() + 61_000
+    expect seen.ms() <= seen_at.ms() < seen.ms() + 61_000
   })
 }

@@ -1,8 +1,7 @@
 // On a phone, a second tap lands on whatever has moved under the finger since the first.
 import test_tabs { BoundingBox, BrowserTab, css, role }
 import server/scenarios { TestClient, wait }
-import ./crew { Crew, gather_crew }
-import ./logbook
+import ./crew { Crew, gather_crew, log_size, logged }
 import ./main { play }
 import ./patrol
 import ./sections { Details }
@@ -26,12 +25,6 @@ fn tap_twice(tab: BrowserTab, target: Str, gap: Duration) {
   tab.finger_up()
 }
 
-// The log's entries under Patrol, oldest first.
-fn Crew.patrol_log(self) -> List<Text> {
-  lines = @officer.send(Server.logbook.latest()).lines.reversed()
-  lines.filter(it => it.topic is :patrol).map(it => it.text)
-}
-
 test "a second tap on Ann's \"Heard from\" doesn't check in Bo" {
   set_time_limit(2m)
   play(() => {
@@ -40,13 +33,14 @@ test "a second tap on Ann's \"Heard from\" doesn't check in Bo" {
     wait(1m)
     crew.bo.send(Server.patrol.claim_section(crew.sluice))
     wait(70m)
-    tab = open_phone(crew.officer, "/")
+    (tab, size) = (open_phone(crew.officer, "/"), log_size(crew.officer))
+    heard = ["ann", "bo"].map(name => "patrol, Duty officer for {name}: Heard from {name}")
     tap_twice(tab, "Heard from ann", 700ms)
-    expect crew.patrol_log()[2..] == ["Heard from ann"]
+    expect logged(crew.officer, since: size) == heard[..1]
     expect tab.texts(css(".silence strong")) == ["bo"]
     wait(3s)
     tab.tap("Heard from bo")
-    expect crew.patrol_log()[2..] == ["Heard from ann", "Heard from bo"]
+    expect logged(crew.officer, since: size) == heard
   })
 }
 
@@ -65,19 +59,19 @@ test "no double tap on a check-in checks in a second person, or gives up a secti
   set_time_limit(3m)
   (width, gap) = each((390, 700ms), (390, 1_900ms), (1_280, 700ms))
   (button, entry) = each(
-    ("Heard from ann", "Heard from ann"),
-    ("Heard from bo", "Heard from bo"),
-    ("Heard from ann in Mill", "Heard from ann"),
-    ("Heard from bo in Sluice", "Heard from bo"),
-    ("I'm OK", "Checked in: I'm OK"),
+    ("Heard from ann", "patrol, Duty officer for ann: Heard from ann"),
+    ("Heard from bo", "patrol, Duty officer for bo: Heard from bo"),
+    ("Heard from ann in Mill", "patrol, Duty officer for ann: Heard from ann"),
+    ("Heard from bo in Sluice", "patrol, Duty officer for bo: Heard from bo"),
+    ("I'm OK", "patrol, Duty officer: Checked in: I'm OK"),
   )
 
   play(() => {
     crew = silent_crew()
-    tab = crew.officer.open_tab("/")
+    (tab, size) = (crew.officer.open_tab("/"), log_size(crew.officer))
     tab.resize(width, 800)
     tap_twice(tab, button, gap)
-    expect Set.of(crew.patrol_log()[3..]).into_list() == [entry]
+    expect Set.of(logged(crew.officer, since: size)).into_list() == [entry]
   })
 }
 
@@ -114,18 +108,19 @@ test "a second tap on \"Claim\" doesn't release the section, and \"Release\" ask
   play(() => {
     crew = gather_crew()
     tab = open_phone(crew.ann, each("/", "/sections/{crew.mill}"))
+    size = log_size(crew.officer)
     tap_twice(tab, "Claim Mill", 700ms)
 
     // On the section's screen it lands on her own "I'm OK", which is true of someone who has just
     // claimed it.
     is_on_dike = tab.address() == "/"
     claimed: List<Text> = if is_on_dike {
-      ["Claimed Mill"]
+      ["patrol, ann: Claimed Mill"]
     } else {
-      ["Claimed Mill", "Checked in: I'm OK"]
+      ["patrol, ann: Claimed Mill", "patrol, ann: Checked in: I'm OK"]
     }
 
-    expect crew.patrol_log() == claimed
+    expect logged(crew.officer, since: size) == claimed
     if is_on_dike { tab.click("Cancel") }
 
     for (answer, holder) in [("Cancel", some("ann")), ("Release", none)] {
@@ -137,7 +132,7 @@ test "a second tap on \"Claim\" doesn't release the section, and \"Release\" ask
       expect crew.section(crew.mill).holder?.name == holder
     }
 
-    expect crew.patrol_log() == claimed + ["Released Mill"]
+    expect logged(crew.officer, since: size) == claimed + ["patrol, ann: Released Mill"]
   })
 }
 

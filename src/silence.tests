@@ -2,9 +2,10 @@ import calls { Edit, Seen }
 import test_tabs { BrowserTab, css }
 import server/scenarios { kill, start, wait }
 import ./board
-import ./crew { Crew, adding_photo, as_now, clock_time, gather_crew, renaming, report_leak }
+import ./crew {
+  Crew, adding_photo, as_now, clock_time, gather_crew, log_size, logged, renaming, report_leak,
+}
 import ./follow_up
-import ./logbook
 import ./main { play }
 import ./patrol
 import ./profile { Profile }
@@ -13,24 +14,18 @@ import ./walks
 
 with scenarios, test_tabs
 
-// Each of the log's latest entries, oldest first.
-fn Crew.logged(self, count: Int) -> List<Text> {
-  lines = @officer.send(Server.logbook.latest()).lines[..count].reversed()
-  lines.map(it => "{it.topic.name}, {it.author}, for {it.acted_for else "-"}: {it.text}")
-}
-
 test "a holder checks in, and an officer does for each other holder, on either screen" {
   play(() => {
     crew = gather_crew()
     crew.ann.send(Server.patrol.claim_section(crew.mill))
     crew.officer.send(Server.patrol.claim_section(crew.sluice))
-    screen = each("/", "/sections/{crew.mill}")
+    (screen, size) = (each("/", "/sections/{crew.mill}"), log_size(crew.officer))
     crew.ann.open_tab(screen).click("I'm OK")
     office = crew.officer.open_tab(screen)
     expect office.count(css("button", text: "Heard from")) == 1
     office.click("Heard from ann in Mill")
-    expect crew.logged(2)
-      == ["patrol, ann, for -: Checked in: I'm OK", "patrol, Duty officer, for ann: Heard from ann"]
+    expect logged(crew.officer, since: size)
+      == ["patrol, ann: Checked in: I'm OK", "patrol, Duty officer for ann: Heard from ann"]
 
     bo = crew.bo.open_tab(screen)
     expect not bo.screen().contains("I'm OK") and not bo.screen().contains("Heard from")
