@@ -59,7 +59,7 @@ pub fn report_leak(
 
 // A spot as someone sees it who has just opened its screen.
 pub fn as_now(crew: Crew, number: Int) -> Seen<SeenSpot> {
-  Seen.of(crew.officer.send(Server.spot_board.one(number)).seen)
+  Seen.of(crew.bo.send(Server.spot_board.one(number)).seen)
 }
 
 // This and the next are of spot 1.

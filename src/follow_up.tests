@@ -5,9 +5,7 @@ import ../share/plan { Plan, Rechecks }
 import ./crew { Crew, adding_photo, as_now, gather_crew, report_leak }
 import ./main { play }
 import ./people { invited }
-import ./planning
 import ./sightings
-import ./spot_board
 
 with scenarios
 
@@ -22,39 +20,6 @@ test "a recheck restarts an overdue spot's clock, but a report doesn't, and nor 
     expect crew.spots().map(it => (it.severity, it.minutes_left)) == [(:critical, -10)]
     _ = crew.recheck(crew.bo, :critical)
     expect crew.spots().map(it => (it.is_worsening, it.minutes_left)) == [(true, 20)]
-  })
-}
-
-test "a screen that's behind can't ease or close a spot, but can still say that it's worse" {
-  play(() => {
-    crew = gather_crew()
-    _ = report_leak(crew.ann, 500, :minor)
-    behind = as_now(crew, 1)
-    _ = report_leak(crew.bo, 500, :serious)
-    easing = Server.follow_up.recheck(behind, each(:minor, :serious), "")
-    expect crew.ann.send(easing) fails e and e.message == has_news
-    hurried = Server.follow_up.recheck_at_once(behind.value, each(:minor, :serious), "")
-    expect crew.ann.send(hurried) fails e and e.message == has_news
-    expect crew.officer.send(Server.follow_up.close(behind, :fixed, "")) fails e
-      and e.message == has_news
-    _ = crew.ann.send(Server.follow_up.recheck(behind, :critical, ""))
-    expect crew.spots().map(it => it.severity) == [:critical]
-  })
-}
-
-test "one's own entries aren't news, but don't hide someone else's, before or after them" (
-  are_own: List<Bool>,
-) {
-  play(() => {
-    crew = gather_crew()
-    _ = report_leak(crew.bo, 500, :serious)
-    behind = as_now(crew, 1)
-    for is_own in are_own {
-      _ = report_leak(if is_own { crew.ann } else { crew.bo }, 500, :minor)
-    }
-
-    status = crew.ann.post_call(Server.follow_up.recheck(behind, :minor, "")).status()
-    expect status == if are_own.has(false) { 400 } else { 200 }
   })
 }
 
@@ -109,36 +74,6 @@ test "trouble that comes back at a closed spot is a new spot, whether it's reche
   })
 }
 
-test "a critical report is never lost to a recheck, a closing or a new plan at the same moment" {
-  play(() => {
-    crew = gather_crew()
-    officer = crew.officer
-    _ = report_leak(officer, 500, :serious)
-    seen = as_now(crew, 1)
-    shorter = calls.Edit.of(Plan {}, Plan { rechecks: Rechecks { critical: 5 } })
-    racing = [
-      crew.ann.new_call(Server.sightings.report(510, :leak, :critical, "")),
-      officer.new_call(Server.planning.update(shorter)),
-      crew.bo.new_call(Server.follow_up.recheck(seen, :minor, "")),
-      officer.new_call(Server.follow_up.close(seen, :fixed, "")),
-    ]
-
-    statuses =
-      simulate(only: [], () => tasks.map_index(racing.size, i => racing[i].send().status()))
-    expect statuses[..2] == [200, 200] and statuses.all(status => status < 500)
-
-    // The closing only works if it beats the recheck, which is then filed as a report.
-    history = officer.send(Server.spot_board.one(1)).history
-    if statuses[3] == 200 { expect statuses[2] == 200 and history.size == 2 }
-
-    [open] = officer.send(Server.spot_board.all()).filter(it => it.outcome is none)
-      else panic("one open spot")
-    expect (open.severity, open.minutes_left) == (:critical, 5)
-    expect open.number == if statuses[3] == 200 { 2 } else { 1 }
-    expect open.sightings == if statuses[3] != 200 and statuses[2] == 200 { 3 } else { 2 }
-  })
-}
-
 // ## Through the page
 
 test "a volunteer rechecks a spot, and the officer reads its history and closes it" with test_tabs {
@@ -164,48 +99,6 @@ test "a volunteer rechecks a spot, and the officer reads its history and closes 
     expect office.texts(css(".history .note")) == ["The sandbags are holding."]
     expect becomes_true(5s, () => ann.is_visible("Closed: fixed"))
       and not ann.is_visible("Record recheck")
-  })
-}
-
-test "an officer who is closing a spot is stopped if a report comes in meanwhile" with test_tabs {
-  play(() => {
-    crew = gather_crew()
-    _ = report_leak(crew.bo, 500, :minor)
-    office = crew.officer.open_tab("/spots/1")
-    office.click("Close spot")
-    _ = report_leak(crew.ann, 505, :critical)
-    wait(5s)
-    office.click("Close it")
-    expect crew.spots().size == 1 and office.has_text(css("dialog"), "is rated critical")
-    office.click("Close it")
-    expect crew.spots().is_empty()
-  })
-}
-
-test "a critical recheck is saved at the first press, though a photo has just come in"
-    with test_tabs {
-  play(() => {
-    crew = gather_crew()
-    _ = report_leak(crew.bo, 500, :minor)
-    tab = crew.ann.open_tab("/spots/1")
-    tab.click("Critical")
-    crew.bo.send(adding_photo(1))
-    wait(5s)
-    tab.click("Record recheck")
-    expect crew.spots().map(it => it.severity) == [:critical]
-  })
-}
-
-test "a reload doesn't let a finding from before a critical report ease the spot" with test_tabs {
-  play(() => {
-    crew = gather_crew()
-    _ = report_leak(crew.bo, 500, :minor)
-    tab = crew.ann.open_tab("/spots/1")
-    tab.click("Minor")
-    _ = report_leak(crew.bo, 510, :critical)
-    tab.reload()
-    tab.click("Record recheck")
-    expect crew.spots().map(it => (it.severity, it.minutes_left)) == [(:critical, 20)]
   })
 }
 

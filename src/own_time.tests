@@ -288,28 +288,6 @@ test "a press is stopped once if another officer has changed the time meanwhile"
   })
 }
 
-test "a new time stops someone else's half-filled recheck once, but not the officer's own" {
-  play(() => {
-    crew = gather_crew()
-    _ = report_leak(crew.ann, 500, :serious)
-    (officer, ann) = (crew.officer.open_tab("/spots/1"), crew.ann.open_tab("/spots/1"))
-    for tab in [copy officer, copy ann] { tab.click("Minor") }
-    wait(10m)
-    save_time(officer, "30")
-    wait(5s)
-    if each(true, false) {
-      officer.click("Record recheck")
-    } else {
-      ann.click("Record recheck")
-      expect crew.ratings() == ["1: serious, due 09:30"]
-      wait(1s)
-      ann.click("Record recheck")
-    }
-
-    expect crew.ratings() == ["1: minor, due 09:40"]
-  })
-}
-
 test "an officer's half-filled recheck still comes back on a spot that has its own time" {
   play(() => {
     crew = gather_crew()

@@ -1,83 +1,16 @@
-// Others may change a spot between when a volunteer chooses what they found, and when they press
-// the button. The claims in follow_up.stet only cover the calls that the page then sends.
+// A spot may be closed between when a volunteer chooses what they found, and when they press the
+// button. The claims in follow_up.stet only cover the calls that the page then sends.
 import test_tabs { BrowserTab, css }
 import server/scenarios { becomes_true, wait }
 import ../share/trouble { Severity }
 import ./crew { Crew, adding_photo, gather_crew, report_leak }
 import ./forms { Absence, Entries, be_away, fill_in }
 import ./main { play }
+import ./news { News, bring_news }
 import ./sightings
 import ./spot_board
 
 with scenarios, test_tabs
-
-type News = nothing | photo | report(Severity) | recheck(Severity)
-
-fn bring_news(crew: Crew, news: News) {
-  match news {
-    :nothing => {}
-    :photo => crew.bo.send(adding_photo(1))
-    :report(severity) => _ = report_leak(crew.bo, 510, severity)
-    :recheck(severity) => _ = crew.recheck(crew.bo, severity)
-  }
-
-  wait(5s)
-}
-
-// The severity of each recheck that Ann has had saved.
-fn rechecks_by_ann(crew: Crew) -> List<Severity> {
-  history = crew.officer.send(Server.spot_board.one(1)).history
-  history.filter(line => line.author == "ann").filter_map(line => line.severity)
-}
-
-test "news stops a recheck once, unless that finds the spot worse" {
-  set_time_limit(2m)
-  news = each(News.nothing, :photo, :report(:minor), :report(:critical), :recheck(:minor))
-  found = each(Severity.minor, :serious, :critical)
-  play(() => {
-    crew = gather_crew()
-    _ = report_leak(crew.bo, 500, :serious)
-    tab = crew.ann.open_tab("/spots/1")
-    tab.click(found.label)
-    bring_news(crew, news)
-    is_bad_news = found.is_worse_than(crew.spots()[0].severity)
-
-    tab.click("Record recheck")
-    if news is not :nothing and not is_bad_news {
-      expect rechecks_by_ann(crew).is_empty()
-      wait(1s)
-      tab.click("Record recheck")
-    }
-
-    expect rechecks_by_ann(crew) == [found]
-  })
-}
-
-test "a finding outlasts an absence just if there's no news, and its note is never lost" {
-  set_time_limit(2m)
-  news = each(News.nothing, :photo, :report(:critical), :recheck(:serious))
-  absence = each(Absence.reload, :back, :link("Leak at 500–510 m"))
-  play(() => {
-    crew = gather_crew()
-    _ = (report_leak(crew.bo, 500, :serious), report_leak(crew.bo, 510, :serious))
-    tab = crew.ann.open_tab("/spots/1")
-    fill_in(tab, :recheck, Entries { severity: :minor, note: "Nearly dry." })
-    be_away(tab, absence, meanwhile: () => bring_news(crew, news))
-    expect tab.screen().contains("Nearly dry.")
-
-    tab.click("Record recheck")
-    if news is not :nothing {
-      expect rechecks_by_ann(crew).is_empty()
-      wait(1s)
-      tab.click("Minor")
-      tab.click("Record recheck")
-    }
-
-    expect rechecks_by_ann(crew) == [:minor]
-  })
-}
-
-// ## A spot that's closed meanwhile
 
 const will_be_a_report =
   "This spot has been closed, so what you found will now be sent as a report."
@@ -136,6 +69,7 @@ test "any finding that reaches a closed spot is filed at the first press" {
     }
 
     bring_news(crew, news)
+    wait(5s)
     crew.close_spot()
     if closing is :before_the_press { tab.click("Record recheck") } else { tab.set_network(:ok) }
     expect becomes_true(20s, () => tab.is_visible("Your report opened spot 2."))
