@@ -1,7 +1,7 @@
 # Notes
 
 ## Open questions
-There are none.
+- After a report whose replies were all lost, should changing only "Minutes ago" take one more press or two? The tidying ticket's third case has the next press open Spots. Today that press only says that the earlier try was saved, and the one after it opens Spots. The log has one report either way. It stays so, since that ticket changes no behavior.
 
 ## Rules that always hold
 A *sighting* is a report or a recheck. A spot is *rated* by the sighting that opens it, by one that finds it worse, and by a recheck that isn't overtaken. Its *interval* is the plan's recheck time for its severity, or its own time if that's shorter.

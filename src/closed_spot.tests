@@ -3,7 +3,7 @@
 import test_tabs { BrowserTab, css }
 import server/scenarios { becomes_true, wait }
 import ../share/trouble { Severity }
-import ./crew { Crew, adding_photo, gather_crew, report_leak }
+import ./crew { Crew, adding_photo, gather_crew, png, report_leak }
 import ./forms { Absence, Entries, be_away, fill_in }
 import ./main { play }
 import ./news { News, bring_news }
@@ -122,10 +122,33 @@ test "a finding of a closed spot that's off the dike is refused as a report is, 
     tab = crew.ann.open_tab("/spots/1")
     tab.click("Critical")
     tab.type("Note (optional)", "Wet again.")
-    crew.remove_sluice()
+    crew.remove_section(crew.sluice)
     crew.close_spot()
     tab.click("Record recheck")
     expect tab.screen().contains("The dike is 0–1,000 m.") and crew.spots().is_empty()
     expect tab.is_checked("Critical") and tab.value("Note (optional)") == "Wet again."
   })
+}
+
+test "a finding of a closed spot doesn't wait for its sender's photo, which stays with that spot" {
+  play(() => {
+    crew = gather_crew()
+    _ = report_leak(crew.bo, 500, :serious)
+    tab = crew.ann.open_tab("/spots/1")
+    tab.click("Minor")
+    crew.close_spot()
+    expect becomes_true(5s, () => tab.is_visible(will_be_a_report))
+    tab.add_file("leak.png", "image/png", png)
+    tab.set_network(:late_request(8s))
+    tab.drop_files(css(".history"), ["leak.png"])
+    tab.click("Record recheck")
+    expect tab.browser_messages().is_empty() and crew.ratings() == ["2: minor, due 13:00"]
+    expect not has_photo(crew, 1)
+    wait(20s)
+    expect has_photo(crew, 1) and not has_photo(crew, 2)
+  })
+}
+
+fn has_photo(crew: Crew, number: Int) -> Bool {
+  crew.bo.send(Server.spot_board.one(number)).history.any(line => line.has_photo)
 }

@@ -44,8 +44,10 @@ pub fn Crew.release(self, section_id: Str) {
   @officer.send(Server.patrol.release(Seen.of(hold)))
 }
 
-pub fn Crew.remove_sluice(self) {
-  @officer.send(Server.sections.remove(Seen.of(@officer.send(Server.sections.list())[1])))
+pub fn Crew.remove_section(self, id: Str) {
+  listed =
+    @officer.send(Server.sections.list()).first_where(it => it.id == id) else panic("no section")
+  @officer.send(Server.sections.remove(Seen.of(listed)))
 }
 
 pub fn report_leak(

@@ -70,6 +70,18 @@ test "a worse sighting counts though it's overtaken, and its mark dates from whe
   })
 }
 
+test "a milder recheck that's the latest look clears a mark that was saved after it was seen" {
+  play(() => {
+    crew = gather_crew()
+    _ = report_leak(crew.ann, 500, :minor)
+    wait(1h)
+    _ = report_leak(crew.bo, 500, :serious, minutes_ago: 30)
+    expect crew.ratings() == ["1: serious, worsening, due 10:30"]
+    submit(crew.ann.open_tab("/spots/1"), :recheck, Entries { severity: :minor, minutes_ago: "5" })
+    expect crew.ratings() == ["1: minor, due 13:55"]
+  })
+}
+
 test "an overtaken report only widens its spot, and a finding of a closed one keeps its seen time" {
   play(() => {
     crew = gather_crew()

@@ -1,4 +1,4 @@
-// News stops a recheck or a closing once, whatever else its sender's page was doing when it came.
+// News stops a recheck, a closing or a reopening once, whatever else its sender's page was doing.
 // All the scenes about that are here.
 import calls
 import tasks
@@ -84,6 +84,17 @@ test "one's own entries aren't news, but don't hide someone else's, before or af
 
     status = crew.ann.post_call(Server.follow_up.recheck(behind, :minor, "")).status()
     expect status == if are_own.has(false) { 400 } else { 200 }
+  })
+}
+
+test "one's own entry does stop a reopening" {
+  play(() => {
+    crew = gather_crew()
+    _ = report_leak(crew.ann, 500, :serious)
+    crew.close_spot()
+    behind = as_now(crew, 1)
+    crew.officer.send(adding_photo(1))
+    expect crew.officer.send(Server.follow_up.reopen(behind)) fails e and e.message == refusal
   })
 }
 
@@ -209,6 +220,22 @@ test "news that comes after a refusal stops the next press too" {
 
     press(tab, decision)
     expect crew.has_taken(decision)
+  })
+}
+
+test "a reopening is stopped once by a photo that's saved while it's on its way" {
+  play(() => {
+    crew = gather_crew()
+    _ = report_leak(crew.ann, 500, :serious)
+    crew.close_spot()
+    tab = crew.officer.open_tab("/spots/1")
+    tab.set_network(:late_request(1s))
+    tab.click("Reopen")
+    bring_news(crew, :photo)
+    wait(5s)
+    expect tab.is_visible(refusal) and crew.spots().is_empty()
+    tab.click("Reopen")
+    expect crew.ratings() == ["1: serious, due 10:00"]
   })
 }
 

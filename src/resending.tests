@@ -3,10 +3,13 @@ import tasks
 import test_server
 import test_tabs { BrowserTab, css }
 import server/scenarios { kill, start, wait }
+import ../share/trouble { Severity }
 import ./account { end_session, sign_in_by_form }
-import ./crew { Crew, as_now, clock_time, gather_crew, logged, report_leak }
+import ./crew { Crew, as_now, clock_time, gather_crew, log_size, logged, report_leak }
 import ./follow_up
-import ./forms { Absence, Entries, Form, be_away, fill_in, is_counting, open_form, press_offline }
+import ./forms {
+  Absence, Entries, Form, be_away, fill_in, is_counting, open_form, press_offline, submit,
+}
 import ./logbook
 import ./main { play }
 import ./sightings
@@ -182,20 +185,6 @@ test "one that's turned away because the session has ended counts up through the
   })
 }
 
-test "one that waits behind another save in an outage counts from its own press" {
-  play(() => {
-    crew = gather_crew()
-    tab = ready_to_send(crew, :walk)
-    tab.set_network(:lost_reply(1))
-    tab.click("I'm OK")
-    press_offline(tab, :walk, 20m)
-    wait(1m)
-    tab.click("Record walk")
-    expect logged(crew.officer, by: "ann")
-      == ["patrol, ann: Checked in: I'm OK", "{entry(:walk)} (seen 09:00, saved 09:21)"]
-  })
-}
-
 test "an entry that's changed after a lost reply isn't taken for the one that was saved" {
   form = each(Form.walk, :report, :recheck)
   play(() => {
@@ -211,6 +200,44 @@ test "an entry that's changed after a lost reply isn't taken for the one that wa
     wait(1s)
     tab.click(form.button)
     expect logged(crew.officer, by: "ann").size == 2
+  })
+}
+
+type Correction = kind | severity | radioed_in_by | minutes_ago
+
+test "after a lost reply, a change to anything but its minutes makes it a second report" {
+  correction = each(Correction.kind, :severity, :radioed_in_by, :minutes_ago)
+  play(() => {
+    crew = gather_crew()
+    (tab, size) = (crew.officer.open_tab("/report"), log_size(crew.officer))
+    tab.set_network(:lost_reply(test_server.every_time))
+    submit(tab, :report, Entries { position: 500, severity: :minor })
+    wait(1m)
+    tab.set_network(:ok)
+    match correction {
+      :kind => tab.click("Crack")
+      :severity => tab.click("Serious")
+      :radioed_in_by => tab.type("Radioed in by", "bo")
+      :minutes_ago => tab.type("Minutes ago", "7")
+    }
+
+    // Stet stops any press that differs from the last, even in its minutes.
+    tab.click("Send report")
+    expect tab.is_visible("Your earlier try was saved, so this one wasn't sent. Please check.")
+    first: List<Text> = [
+      "trouble, Duty officer: Reported a leak at 500 m (seen 09:00, saved 09:00)",
+    ]
+    expect logged(crew.officer, since: size) == first
+
+    wait(1s)
+    tab.click("Send report")
+    if correction is :minutes_ago {
+      expect tab.is_visible("Your earlier try was saved.") and tab.address() == "/spots"
+      expect logged(crew.officer, since: size) == first
+    } else {
+      expect tab.is_visible("Your report was added to spot 1.")
+      expect crew.spots().map(it => it.sightings) == [2]
+    }
   })
 }
 
@@ -252,6 +279,115 @@ test "of several tries that arrive at once just one is saved, even after a resta
 
     // Someone else's entry may have the same id.
     expect crew.bo.send(Server.sightings.report(900, :leak, :minor, "", send_id: 7)).is_new
+  })
+}
+
+// ## Behind another save
+
+test "one that waits behind another save in an outage counts from its own press" {
+  play(() => {
+    crew = gather_crew()
+    tab = ready_to_send(crew, :walk)
+    tab.set_network(:lost_reply(1))
+    tab.click("I'm OK")
+    press_offline(tab, :walk, 20m)
+    wait(1m)
+    tab.click("Record walk")
+    expect logged(crew.officer, by: "ann")
+      == ["patrol, ann: Checked in: I'm OK", "{entry(:walk)} (seen 09:00, saved 09:21)"]
+  })
+}
+
+test "a recheck that waits behind the saving of its spot's own time counts from its own press" {
+  set_time_limit(2m)
+  (found, finding, rating) = each(
+    (Severity.serious, "no worse", "1: serious, due 09:30"),
+    (:critical, "worse", "1: critical, worsening, due 09:20"),
+  )
+
+  play(() => {
+    crew = gather_crew()
+    _ = report_leak(crew.bo, 500, :serious)
+    (tab, size) = (crew.officer.open_tab("/spots/1"), log_size(crew.officer))
+    tab.type("Recheck every", "30")
+    tab.set_network(:lost_reply(1))
+    tab.click("Save time")
+    tab.set_network(:offline)
+    tab.click(found.label)
+    press_offline(tab, :recheck, 20m)
+    expect tab.value("Minutes ago") == "20"
+    tab.click("Record recheck")
+    expect logged(crew.officer, since: size) == [
+      "trouble, Duty officer: Set its own recheck time to 30 min",
+      "trouble, Duty officer: Rechecked it, and found it {finding} (seen 09:00, saved 09:20)",
+    ]
+    expect crew.ratings() == [rating]
+  })
+}
+
+test "a walk that waits behind the taking back of another counts from its own press" {
+  set_time_limit(2m)
+  play(() => {
+    crew = gather_crew()
+    tab = open_form(crew, :walk)
+    submit(tab, :walk, Entries { from: 0, to: 900 })
+    size = log_size(crew.officer)
+    tab.click("Take back 0–900 m")
+    tab.set_network(:lost_reply(1))
+    tab.click("Take it back")
+    tab.set_network(:offline)
+    fill_in(tab, :walk, Entries { from: 0, to: 400 })
+    press_offline(tab, :walk, 20m)
+    expect tab.value("Minutes ago") == "20"
+    tab.click("Record walk")
+    expect crew.section(crew.mill).coverage.walked == 400
+    expect logged(crew.officer, since: size) == [
+      "patrol, ann: Took back ann's walk of 0–900 m",
+      "{entry(:walk)} (seen 09:00, saved 09:20)",
+    ]
+  })
+}
+
+// The rest of the saves that share a screen with one of the forms.
+table OtherSave | form: Form | button: Str {
+  claim_section | :walk      | "Claim Mill"
+  give          | :walk      | "Give it"
+  release       | :walk      | "Release"
+  close         | :recheck   | "Close it"
+  reopen        | :recheck   | "Reopen"
+}
+
+test "whichever save one waits behind, it counts from its own press" {
+  set_time_limit(2m)
+  other = each(OtherSave.all)
+  play(() => {
+    crew = gather_crew()
+    tab = open_form(crew, other.form, sender: :officer_for_bo)
+    fill_in(tab, other.form, Entries {})
+    if other is :claim_section | :give { crew.release(crew.mill) }
+    if other is :reopen { crew.close_spot() }
+    wait(5s)
+    match other {
+      :claim_section | :reopen => {}
+      :give => {
+        tab.click("Give Mill")
+        tab.type("Who will patrol it?", "bo")
+      }
+      :release => tab.click("Release Mill")
+      :close => tab.click("Close spot")
+    }
+
+    size = log_size(crew.officer)
+    tab.set_network(:lost_reply(1))
+    tab.click(other.button)
+    tab.set_network(:offline)
+
+    // A dialog can only be left once its save has waited for 30 seconds.
+    wait(40s)
+    if other is :give | :close { tab.click("Cancel") }
+    press_offline(tab, other.form, 5m)
+    expect tab.value("Minutes ago") == "5" and is_counting(tab)
+    expect log_size(crew.officer) == size + 1
   })
 }
 

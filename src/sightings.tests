@@ -4,7 +4,7 @@ import server/scenarios { wait }
 import ../share/plan { Plan, Rechecks }
 import ./account { signed_in }
 import ./crew { gather_crew, report_leak }
-import ./forms { Entries, fill_in }
+import ./forms { Entries, fill_in, submit }
 import ./main { play }
 
 with scenarios
@@ -69,7 +69,7 @@ test "beyond the dike's ends, a report has to be between an open spot's ends" {
     crew = gather_crew()
     expect report_leak(crew.ann, 1_600, :minor) == Filed { number: 1, is_new: true }
     expect report_leak(crew.ann, 1_601, :minor) fails e and e.message == "The dike is 0–1,600 m."
-    crew.remove_sluice()
+    crew.remove_section(crew.sluice)
     expect report_leak(crew.ann, 1_600, :minor) == Filed { number: 1, is_new: false }
     expect report_leak(crew.ann, 1_599, :minor) fails e and e.message == "The dike is 0–1,000 m."
   })
@@ -130,6 +130,20 @@ test "a report passes over a spot that's too long to take it, and its form says 
     expect report_leak(crew.bo, 99, :minor) == Filed { number: 3, is_new: true }
     crew.set_plan(Plan { reach: 10 })
     expect report_leak(crew.bo, 150, :minor) == Filed { number: 1, is_new: false }
+  })
+}
+
+test "a report that's before the dike's start is refused, and can be corrected" with test_tabs {
+  play(() => {
+    crew = gather_crew()
+    crew.remove_section(crew.mill)
+    tab = crew.ann.open_tab("/report")
+    submit(tab, :report, Entries { position: 999, severity: :minor })
+    expect tab.texts(css(".field-error")) == ["The dike is 1,000–1,600 m."]
+    tab.type("Position on the dike", "1,000")
+    tab.click("Send report")
+    expect tab.is_visible("Your report opened spot 1.")
+    expect tab.texts(css("h1")) == ["Spot 1: Leak at 1,000 m"]
   })
 }
 
