@@ -2,45 +2,14 @@
 """Runs the built server through a long flood on a long dike, and checks its figures afterward."""
 import concurrent.futures
 import csv
-import http.client
 import io
-import json
-import os
 import random
-import subprocess
 import time
+
+from built_server import Officer, running_server
 
 SECTIONS, SECTION_LENGTH, WALKS_EACH, REPORTS = 60, 1_000, 50, 600
 SHORT_WALKS, LONG_REPORTS, CONNECTIONS = 40_000, 40_000, 8
-PORT = int(os.environ["PORT"])
-
-
-class Officer:
-    def __init__(self):
-        self.connection = http.client.HTTPConnection("127.0.0.1", PORT, timeout=60)
-        self.headers = {"content-type": "application/json", "origin": f"http://127.0.0.1:{PORT}"}
-        self.call("account/sign_in", email="officer@example.com", password="a-long-password")
-
-    def request(self, method, path, body=None):
-        self.connection.request(method, path, body, self.headers)
-        reply = self.connection.getresponse()
-        text = reply.read().decode("utf-8-sig")
-        assert reply.status < 300, f"{path} got {reply.status}: {text}"
-        if cookie := reply.getheader("set-cookie"):
-            self.headers["cookie"] = cookie.split(";")[0]
-        return text
-
-    def call(self, export, **arguments):
-        return json.loads(self.request("POST", f"/_calls/{export}", json.dumps(arguments)) or "null")
-
-
-def sign_in_once_started():
-    for _ in range(300):
-        try:
-            return Officer()
-        except ConnectionError:
-            time.sleep(0.1)
-    raise TimeoutError("the server didn't start")
 
 
 def patrol_section(officer, index, rng):
@@ -158,14 +127,7 @@ def check_long_history(officer):
     assert "Closed it: false alarm" in rows[-1]
 
 
-settings = {"ADMIN_EMAIL": "officer@example.com", "ADMIN_PASSWORD": "a-long-password"}
-with open("server.log", "w") as log:
-    server = subprocess.Popen([os.environ["PROGRAM"]], env=os.environ | settings, stderr=log)
-try:
-    duty_officer = sign_in_once_started()
+with running_server() as duty_officer:
     check_flood(duty_officer)
     check_many_walks(duty_officer)
     check_long_history(duty_officer)
-finally:
-    server.terminate()
-    server.wait()
