@@ -383,8 +383,11 @@ test "whichever save one waits behind, it counts from its own press" {
     tab.set_network(:offline)
 
     // A dialog can only be left once its save has waited for 30 seconds.
-    wait(40s)
-    if other is :give | :close { tab.click("Cancel") }
+    if other is :give | :close {
+      wait(31s)
+      tab.click("Cancel")
+    }
+
     press_offline(tab, other.form, 5m)
     expect tab.value("Minutes ago") == "5" and is_counting(tab)
     expect log_size(crew.officer) == size + 1
