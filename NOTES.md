@@ -68,7 +68,7 @@ Spots:
 
 News, and spots that are closed meanwhile:
 - A recheck or a closing of an open spot is refused once if it has news, whatever the person was saving and whatever their line or session did. *News* is anything that another account has added to the spot's history, including a photo or an own time, since its screen was opened or that form was last refused for news. One's own saves are never news, even from another device.
-- A reopening is refused once if the spot's history has grown since it was shown, even by one's own entry from another device.
+- A reopening is refused once for any entry since the spot was shown, even one's own from another device. But it may miss one that came with a save or a sign-in.
 - A recheck that finds an open spot worse, or is of a closed one, is never refused for news, and doesn't wait for a photo to upload.
 - A half-filled recheck comes back after a reload or Back, unless the spot's history has grown since its screen was opened. Then the severity has to be chosen again, and the note is quoted.
 - A recheck that reaches a closed spot is filed at the first press as a report, with all that was entered, at that spot's middle, rounded down, and of the kind first reported there. It follows every rule of a report, so if that's off the dike it's refused, and stays in its form. The closed spot stays closed, and the sender is told which spot it went to, and taken there.

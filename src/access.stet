@@ -186,15 +186,6 @@ pub fn history(db: State, user: User, number: Int, count: Int) -> List<(Text, En
   db.log.all_with_key(it => it.spot, number).reversed().limit(count).to_list()
 }
 
-// Whether `user` added each of the latest `count` entries about one spot.
-pub fn are_latest_own(db: State, user: User, number: Int, count: Int) -> Bool {
-  for row in db.log.all_with_key(it => it.spot, number).reversed().limit(count) {
-    if row.value().author_id != user.id { return false }
-  }
-
-  true
-}
-
 pub fn newest_entries(db: State, user: User, count: Int) -> List<(Text, Entry)> {
   check_is_crew(user)
   db.log.all().reversed().limit(count).to_list()

@@ -7,8 +7,9 @@ import ../share/plan { Plan }
 import ../share/trouble { Severity }
 import ./account { signed_in }
 import ./board { SectionView }
-import ./follow_up { Rechecked, SeenSpot }
+import ./follow_up { Rechecked }
 import ./logbook
+import ./news { SeenSpot }
 import ./patrol
 import ./people { id_of, invited }
 import ./photos

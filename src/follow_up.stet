@@ -5,28 +5,12 @@ import ../share/seen { MinutesAgo }
 import ../share/trouble { Outcome, Severity }
 import ./access
 import ./change_rules
+import ./news { SeenSpot }
 import ./records { Deed, Note }
 import ./row_rules
 import ./sightings { Filed }
 import ./spot { Report, Spot }
 import ./state { State }
-
-// A spot as someone saw it. Its history gets an entry whenever anyone does anything to it.
-pub data SeenSpot { number: Int, history_size: Size }
-
-pub fn SeenSpot.new(db: State, number: Int) -> SeenSpot {
-  SeenSpot { number, history_size: db.log.count_by(it => it.spot, number) }
-}
-
-const has_news = "There's news of this spot since you opened it. Read its history, and try again."
-
-// Refuses a press if someone else has added to the spot's history since it was as `seen`.
-fn check_no_news(db: State, user: User, seen: SeenSpot) {
-  added = SeenSpot(db, seen.number).history_size - seen.history_size
-  if added < 0 or not access.are_latest_own(db, user, seen.number, added) {
-    fail calls.invalid(has_news).with_code("news")
-  }
-}
 
 // What became of a recheck. If its spot has been closed, it's filed as a report.
 pub type Rechecked = counted | old_news | reported(Filed)
@@ -108,7 +92,7 @@ export mutation recheck(
 
   // A finding that's no worse mustn't undo a sighting that it didn't know of.
   is_worse = severity.is_worse_than(saved.severity)
-  if not is_worse { check_no_news(db, user, seen.value) }
+  if not is_worse { news.check_no_news(db, user, seen.value) }
 
   timing = db.timing(number, tx.now, minutes_ago)
   is_old_news = saved.is_old_news(severity, timing)
@@ -199,7 +183,7 @@ export mutation close(
   number = seen.value.number
   saved = access.one_spot(db, user, number)
   if not saved.is_open() { fail calls.invalid("Spot {number} has already been closed.") }
-  check_no_news(db, user, seen.value)
+  news.check_no_news(db, user, seen.value)
 
   db.spots.put(number, Spot { ..saved, outcome })
   text: Text = "Closed it: {outcome.label.lower_ascii()}"
@@ -212,7 +196,7 @@ export mutation reopen(user: User, edit db: State, edit tx: Tx, seen: Seen<SeenS
   number = seen.value.number
   saved = access.one_spot(db, user, number)
   if saved.is_open() { return }
-  seen.check_unchanged(SeenSpot(db, number), message: has_news)
+  news.check_unchanged(db, seen)
 
   db.spots.put(number, Spot { ..saved.with_plan(db.plan.rechecks), outcome: none })
   db.add_to_log(edit tx, :reopened, "Reopened it", spot_number: number)

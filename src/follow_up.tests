@@ -39,7 +39,7 @@ test "only an officer can close a spot, or reopen it" {
     reopening = Server.follow_up.reopen(as_now(crew, 1))
     expect crew.ann.send(reopening) fails e and e.kind is :forbidden
     crew.officer.send(reopening)
-    expect invited("olga", :officer).0.send(closing) fails e and e.message == has_news
+    expect invited("olga", :officer).0.send(closing) fails e and e.message == news.refusal
     expect crew.spots().map(it => it.minutes_left) == [-30]
   })
 }

@@ -16,6 +16,7 @@ import ./silence
 import ./spot_board
 import ./walks
 import ./board
+import ./news { SeenSpot }
 
 with scenarios
 
@@ -401,10 +402,10 @@ fn accepts<T: Owned>(person: TestClient, call: calls.ExportCall<T>) -> Bool {
   status == 200
 }
 
-fn Crew.seen(self, index: Int) -> Seen<follow_up.SeenSpot> {
+fn Crew.seen(self, index: Int) -> Seen<SeenSpot> {
   number = index + 1
   history_size = @officer.send(Server.logbook.latest()).lines.count(it => it.spot_number == number)
-  Seen.of(follow_up.SeenSpot { number, history_size })
+  Seen.of(SeenSpot { number, history_size })
 }
 
 test "the server agrees with a plain model of a night's patrol" (night: Night) {

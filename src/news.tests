@@ -1,6 +1,5 @@
 // News stops a recheck, a closing or a reopening once, whatever else its sender's page was doing.
 // All the scenes about that are here.
-import calls
 import tasks
 import test_tabs { BrowserTab, css }
 import server/scenarios { wait }
@@ -17,7 +16,8 @@ import ./spot_board
 
 with scenarios, test_tabs
 
-const refusal = "There's news of this spot since you opened it. Read its history, and try again."
+pub const refusal =
+  "There's news of this spot since you opened it. Read its history, and try again."
 
 pub type News = nothing | photo | report(Severity) | recheck(Severity)
 

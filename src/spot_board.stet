@@ -5,8 +5,8 @@ import ../share/plan { Minutes, Rechecks }
 import ../share/span { Meter, Span }
 import ../share/trouble { Kind, Outcome, Severity }
 import ./access
-import ./follow_up { SeenSpot }
 import ./logbook { Line }
+import ./news { SeenSpot }
 import ./records { Section }
 import ./roles
 import ./sightings

@@ -5,7 +5,8 @@ import locale
 import ../../share/seen { MinutesAgo }
 import ../../share/trouble { Outcome, Severity }
 import ../../src/account
-import ../../src/follow_up { Rechecked, SeenSpot }
+import ../../src/follow_up { Rechecked }
+import ../../src/news { SeenSpot }
 import ../../src/planning
 import ../../src/records { Named, Note }
 import ../../src/sightings
@@ -200,6 +201,7 @@ view RecheckForm(
 }
 
 view OfficerButtons(spot: SpotView, seen: SeenSpot) {
+  // A reopening can't bury a warning, so it doesn't need `known_spot`. src/news.stet says more.
   live decision = calls.deciding_on(seen)
   var is_closing = false
 
