@@ -59,15 +59,6 @@ pub fn others_to_act_for(user: User) -> List<Named> {
     .sorted_by(person => unicode.name_key(person.name))
 }
 
-// The library only knows a second try by its arguments, and a resend's minutes have gone up.
-pub fn check_is_unsent(db: State, tx: Tx, send_id: Int?) {
-  claim fails == db.has_sent(tx.user_id, send_id)
-
-  if db.has_sent(tx.user_id, send_id) {
-    fail calls.invalid("Your earlier try was saved.").with_code("already_saved")
-  }
-}
-
 // Returns none if they haven't given a number, or if `user` may not see it.
 pub fn phone_of(db: State, user: User, person_id: Str) -> Phone? {
   claim if result is not none {

@@ -1,8 +1,12 @@
 // Each function says whether a change, from `before` to `after`, keeps one rule. `State.rules` runs
 // them all on every change. A row's `was` is none if it's new, and its `now` if it's removed.
 import server/saved_state { Tx }
+import ./names
 import ./records { Deed, Entry, Walk }
+import ./resending
 import ./roles { is_active_in_crew, is_crew, is_in_crew, is_officer }
+import ./sections
+import ./sightings
 import ./spot { Rating, Spot }
 import ./state { State }
 
@@ -15,7 +19,7 @@ pub fn names_are_not_borrowed(before: State, after: State, tx: Tx) -> Bool {
   after.names.all_changes(before.names, (id, was, now) => {
     name = now else return true
     is_exempt = was == now or not is_in_crew(tx, id) or (was is none and id == tx.user_id)
-    is_exempt or not after.is_name_taken(tx, id, name)
+    is_exempt or not names.is_taken(after, tx, id, name)
   })
 }
 
@@ -119,8 +123,8 @@ pub fn spots_grow_within_bounds(before: State, after: State) -> Bool {
     if keeps_from and keeps_to { return true }
 
     later.to - later.from <= 4 * after.plan.reach
-      and (keeps_from or after.is_on_dike(later.from))
-      and (keeps_to or after.is_on_dike(later.to))
+      and (keeps_from or sections.is_on_dike(after, later.from))
+      and (keeps_to or sections.is_on_dike(after, later.to))
   })
 }
 
@@ -292,7 +296,7 @@ fn logs_sighting(before: State, after: State, number: Int, seen: Moment) -> Bool
 
 // Whether it logs a recheck of this spot, since which nobody has seen it.
 fn logs_latest_look(before: State, after: State, number: Int) -> Bool {
-  last_seen = before.last_seen(number)
+  last_seen = sightings.last_seen(before, number)
   after.log.total_change(before.log, entry => {
     is_latest = entry.minutes_ago == 0 or last_seen is not some(last) or last <= entry.seen_at()
     if is_latest { count_of(entry, :rechecked, number) } else { 0 }
@@ -310,7 +314,7 @@ pub spec fn logs_as_sent(
   for_id: Text?,
   send_id: Int?,
 ) -> Bool {
-  not before.has_sent(tx.user_id, send_id) and any key, entry in after.log.contents() {
+  not resending.has_sent(before, tx.user_id, send_id) and any key, entry in after.log.contents() {
     before.log.row(key) is none
       and (entry.deed, entry.at, entry.minutes_ago) == (some(deed), tx.now, minutes_ago)
       and (entry.author_id, entry.send_id) == (tx.user_id, send_id)

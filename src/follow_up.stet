@@ -7,7 +7,9 @@ import ./access
 import ./change_rules
 import ./news { SeenSpot }
 import ./records { Deed, Note }
+import ./resending
 import ./row_rules
+import ./sections
 import ./sightings { Filed }
 import ./spot { Report, Spot }
 import ./state { State }
@@ -27,9 +29,9 @@ export mutation recheck(
   send_id: Int? = none,
 ) -> Rechecked {
   spec known = old db.spots.row(seen.value.number)
-  spec may_send =
-    access.may_act_for(user, old tx, for_id) and not (old db).has_sent((old tx).user_id, send_id)
-  spec timed = (old db).timing(seen.value.number, (old tx).now, minutes_ago)
+  spec may_send = access.may_act_for(user, old tx, for_id)
+    and not resending.has_sent(old db, (old tx).user_id, send_id)
+  spec timed = sightings.timing_of(old db, seen.value.number, (old tx).now, minutes_ago)
   claim if succeeds and result is not :reported(_) {
     known is some(was)
       and was.outcome is none
@@ -68,7 +70,7 @@ export mutation recheck(
   }
 
   access.check_may_act_for(user, tx, for_id)
-  access.check_is_unsent(db, tx, send_id)
+  resending.check_is_unsent(db, tx, send_id)
   number = seen.value.number
   saved = access.one_spot(db, user, number)
   if not saved.is_open() {
@@ -94,7 +96,7 @@ export mutation recheck(
   is_worse = severity.is_worse_than(saved.severity)
   if not is_worse { news.check_no_news(db, user, seen.value) }
 
-  timing = db.timing(number, tx.now, minutes_ago)
+  timing = sightings.timing_of(db, number, tx.now, minutes_ago)
   is_old_news = saved.is_old_news(severity, timing)
   db.spots.put(number, saved.with_recheck(severity, timing, db.plan.rechecks))
   finding = if is_worse {
@@ -136,9 +138,9 @@ export mutation recheck_at_once(
   send_id: Int? = none,
 ) -> Rechecked {
   spec known = old db.spots.row(seen.number)
-  spec may_send =
-    access.may_act_for(user, old tx, for_id) and not (old db).has_sent((old tx).user_id, send_id)
-  spec timed = (old db).timing(seen.number, (old tx).now, minutes_ago)
+  spec may_send = access.may_act_for(user, old tx, for_id)
+    and not resending.has_sent(old db, (old tx).user_id, send_id)
+  spec timed = sightings.timing_of(old db, seen.number, (old tx).now, minutes_ago)
   claim if may_send and known is some(was) and was.outcome is none {
     if severity.is_worse_than(was.severity) {
       succeeds and db.spots.row(seen.number) == was.with_recheck(severity, timed, db.plan.rechecks)
@@ -221,8 +223,8 @@ spec fn logs_finding(
 spec fn is_closed_on_dike(db: State, was: Spot) -> Bool {
   row_rules.are_numbered(db)
     and was.outcome is not none
-    and db.is_on_dike(was.from)
-    and db.is_on_dike(was.to)
+    and sections.is_on_dike(db, was.from)
+    and sections.is_on_dike(db, was.to)
 }
 
 // There's an open spot where `was` is. It's at least as bad as what was found, and due in time,

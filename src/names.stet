@@ -1,13 +1,29 @@
 // The crew's names, which are all that the log shows of who did something.
 import calls
+import unicode
 import server/backend { Tx }
 import ./account
 import ./records { UserName }
+import ./roles { Role }
 import ./state { State }
+
+// Whether anyone in the crew has this name, other than the person who has this id.
+pub fn is_taken(db: State, tx: Tx, id: Str, name: Str) -> Bool {
+  claim result == any other_id, other in db.names.contents() {
+    other_id != id
+      and unicode.name_key(other) == unicode.name_key(name)
+      and (tx.members.get(other_id)?.role else 0) >= Role.volunteer.rank()
+  }
+
+  key = unicode.name_key(name)
+  db.names.all().to_map().any((other_id, other) => {
+    other_id != id and roles.is_in_crew(tx, other_id) and unicode.name_key(other) == key
+  })
+}
 
 // The refusal tells its reader who is in the crew, so it's never for a newcomer's own request.
 pub fn check_is_free(db: State, tx: Tx, id: Str, name: Str) {
-  if db.is_name_taken(tx, id, name) {
+  if is_taken(db, tx, id, name) {
     fail calls.invalid("The name {name} is taken by someone else in the crew.", field: "name")
   }
 }

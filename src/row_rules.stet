@@ -4,6 +4,7 @@
 // Each rule has a spec function, which is about every row, and a plain one, which reads only what
 // has changed. It's proved that the second keeps the first true.
 import ../share/plan { Rechecks }
+import ./sections
 import ./spot { Spot }
 import ./state { State }
 
@@ -28,7 +29,7 @@ pub fn sections_stay_apart(before: State, after: State) -> Bool {
 
   after.sections.all_changes(before.sections, (id, was, now) => {
     section = now else return true
-    was?.span == section.span or after.section_in_the_way(id, section.span) is none
+    was?.span == section.span or sections.one_in_the_way(after, id, section.span) is none
   })
 }
 

@@ -56,7 +56,7 @@ export mutation remove(user: User, edit db: State, edit tx: Tx, seen: Seen<Liste
 fn save(edit db: State, edit tx: Tx, id: Str, details: Details) {
   check_name_is_free(db, id, details.name)
   span = checked_span(details.from, details.to)
-  if db.section_in_the_way(id, span) is some(other) {
+  if one_in_the_way(db, id, span) is some(other) {
     fail calls.invalid("That overlaps {other.name}, which is {other.span.text()}.")
   }
 
@@ -85,4 +85,27 @@ fn checked_span(from: Meter, to: Meter) -> Span {
   }
 
   Span { from, to }
+}
+
+// Returns a section that shares a meter with `span`, other than the one that has this id.
+pub fn one_in_the_way(db: State, id: Str, span: Span) -> Section? {
+  claim (result is none) == every other_id, other in db.sections.contents() {
+    other_id == id or not other.span.overlaps(span)
+  }
+
+  for other_id, other in db.sections.all().to_map() {
+    if other_id != id and other.span.overlaps(span) { return other }
+  }
+
+  none
+}
+
+// A position in a gap between sections is on the dike too.
+pub fn is_on_dike(db: State, position: Meter) -> Bool {
+  claim result
+    == ((any _, section in db.sections.contents() { section.span.from <= position })
+      and any _, section in db.sections.contents() { position <= section.span.to })
+
+  sections = db.sections.all().values()
+  sections.any(it => it.span.from <= position) and sections.any(it => position <= it.span.to)
 }

@@ -1,15 +1,17 @@
-// Reporting trouble.
+// Reporting trouble, and where a sighting falls among its spot's others.
 import calls
 import server/backend { Tx, User }
-import ../share/seen { MinutesAgo }
+import ../share/seen { MinutesAgo, seen_time }
 import ../share/span { Meter, meters, range_text }
 import ../share/trouble { Kind, Severity }
 import ./access
 import ./change_rules
 import ./records { Named, Note }
+import ./resending
 import ./roles { Role }
 import ./row_rules
-import ./spot { Report, Spot }
+import ./sections
+import ./spot { Report, Spot, Timing }
 import ./state { State }
 
 // The spot that a report went to. Old news is no worse than that spot, which has been seen since.
@@ -41,18 +43,18 @@ export mutation report(
   // been saved already.
   claim if was_numbered and access.may_act_for(user, old tx, for_id) {
     succeeds
-      == (((old db).is_on_dike(position) or is_in_open_spot(old db, position))
-        and not (old db).has_sent((old tx).user_id, send_id))
+      == ((sections.is_on_dike(old db, position) or is_in_open_spot(old db, position))
+        and not resending.has_sent(old db, (old tx).user_id, send_id))
   }
 
   access.check_may_act_for(user, tx, for_id)
-  access.check_is_unsent(db, tx, send_id)
+  resending.check_is_unsent(db, tx, send_id)
   joined = spot_to_join(db, user, position)
   if joined is none { check_is_on_dike(db, user, position) }
 
   sighting = Report { position, kind, severity }
   number = joined?.number else (db.spots.size() + 1)
-  timing = db.timing(number, tx.now, minutes_ago)
+  timing = timing_of(db, number, tx.now, minutes_ago)
   var is_old_news = false
   if joined is none {
     db.spots.insert(number, spot.first_sighted(number, sighting, timing.seen, db.plan.rechecks))
@@ -89,16 +91,49 @@ pub fn spot_to_join(db: State, user: User, position: Meter) -> Spot? {
   spots = access.open_spots(db, user)
 
   // Beyond the dike's ends, no spot reaches any further than its own.
-  spot.nearest(spots, position, if db.is_on_dike(position) { db.plan.reach } else { 0 })
+  spot.nearest(spots, position, if sections.is_on_dike(db, position) { db.plan.reach } else { 0 })
 }
 
 fn check_is_on_dike(db: State, user: User, position: Meter) {
-  if db.is_on_dike(position) { return }
+  if sections.is_on_dike(db, position) { return }
   spans = access.sections(db, user).map(((_, section)) => section.span)
   (some(first), some(last)) = (spans.first(), spans.last())
     else fail calls.invalid("A duty officer has to enter the dike's sections first.")
 
   fail calls.invalid("The dike is {range_text(first.from, last.to)}.", field: "position")
+}
+
+// Nothing was seen later than now, even if the clock has been put back since it was logged.
+pub fn timing_of(db: State, number: Int, now: Moment, minutes_ago: MinutesAgo) -> Timing {
+  claim result.saved == now and result.seen == now - 1m * minutes_ago
+  claim result.is_overtaken
+    == (minutes_ago > 0 and any _, entry in db.log.contents() {
+      entry.is_sighting()
+        and entry.spot_number == number
+        and entry.at - 1m * entry.minutes_ago > result.seen
+    })
+
+  seen = seen_time(now, minutes_ago)
+  is_overtaken = minutes_ago > 0 and last_seen(db, number) is some(last) and last > seen
+  Timing { seen, saved: now, is_overtaken }
+}
+
+// The latest seen time of a spot's reports and rechecks.
+pub fn last_seen(db: State, number: Int) -> Moment? {
+  claim every _, entry in db.log.contents() {
+    if entry.is_sighting() and entry.spot_number == number {
+      result is some(last) and entry.seen_at() <= last
+    }
+  }
+
+  claim if result is some(last) {
+    any _, entry in db.log.contents() {
+      entry.is_sighting() and entry.spot_number == number and entry.seen_at() == last
+    }
+  }
+
+  latest = db.log.all_by(it => it.sighting).under(number).reversed().limit(1).values()
+  latest.first().map(entry => entry.seen_at())
 }
 
 // ## What the claims say
@@ -141,7 +176,7 @@ pub spec fn adds_nothing(
 ) -> Bool {
   db.spots.row(number) is some(was)
     and not found.is_worse_than(was.severity)
-    and db.timing(number, now, minutes_ago).is_overtaken
+    and timing_of(db, number, now, minutes_ago).is_overtaken
 }
 
 // It went to the nearest spot that could take it, or else to a new one if there was none.
@@ -159,7 +194,7 @@ spec fn is_nearest(filed: Filed, db: State, position: Meter) -> Bool {
 }
 
 spec fn may_join(db: State, saved: Spot, position: Meter) -> Bool {
-  may_widen = db.is_on_dike(position)
+  may_widen = sections.is_on_dike(db, position)
     and saved.distance_to(position) <= db.plan.reach
     and max(saved.to, position) - min(saved.from, position) <= 4 * db.plan.reach
 

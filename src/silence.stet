@@ -120,7 +120,40 @@ fn quiet_since(db: State, sections: [Section], holder_id: Text) -> Moment {
   }
 
   start = records.patrol_start(sections, holder_id) else panic("they hold a section")
-  max(start, max(db.last_entry_by(holder_id) else start, db.last_heard_from(holder_id) else start))
+  max(
+    start,
+    max(last_entry_by(db, holder_id) else start, last_heard_from(db, holder_id) else start),
+  )
+}
+
+// When this person last added to the log.
+fn last_entry_by(db: State, person_id: Text) -> Moment? {
+  claim every _, entry in db.log.contents() {
+    if entry.author_id == person_id { result is some(last) and entry.at <= last }
+  }
+
+  claim if result is some(last) {
+    any _, entry in db.log.contents() { entry.author_id == person_id and entry.at == last }
+  }
+
+  latest = db.log.all_by(it => it.author).under(person_id).reversed().limit(1).values()
+  latest.first().map(entry => entry.at)
+}
+
+// The latest seen time of the word that an officer has entered for this person.
+fn last_heard_from(db: State, person_id: Text) -> Moment? {
+  claim every _, entry in db.log.contents() {
+    if entry.heard_from() == person_id { result is some(last) and entry.seen_at() <= last }
+  }
+
+  claim if result is some(last) {
+    any _, entry in db.log.contents() {
+      entry.heard_from() == person_id and entry.seen_at() == last
+    }
+  }
+
+  latest = db.log.all_by(it => it.heard_from).under(person_id).reversed().limit(1).values()
+  latest.first().map(entry => entry.seen_at())
 }
 
 // ## What the claims say

@@ -1,6 +1,5 @@
 // The server's tables. Rows are held in memory, and each change is
 // synced to a log on disk before the reply is sent.
-import unicode
 import server/attachments
 import server/backend_uploads { SavedFile }
 import server/members
@@ -9,14 +8,13 @@ import server/saved_state
 import server/store
 import ../share/phone { Phone }
 import ../share/plan { Plan }
-import ../share/seen { MinutesAgo, seen_time }
-import ../share/span { Meter, Span }
+import ../share/seen { MinutesAgo }
 import ../share/trouble { Severity }
 import ./change_rules
 import ./records { Deed, Entry, Named, Note, Section, UserName, Walk }
 import ./roles { Role }
 import ./row_rules
-import ./spot { Spot, Timing }
+import ./spot { Spot }
 
 pub data WalkIndexes { at: store.Index<Moment> }
 
@@ -260,115 +258,6 @@ pub State is saved_state.Stored {
       row_rules.are_apart(after)
     }
   }
-}
-
-// Returns a section that shares a meter with `span`, other than the one that has this id.
-pub fn State.section_in_the_way(self, id: Str, span: Span) -> Section? {
-  claim (result is none) == every other_id, other in @sections.contents() {
-    other_id == id or not other.span.overlaps(span)
-  }
-
-  for other_id, other in @sections.all().to_map() {
-    if other_id != id and other.span.overlaps(span) { return other }
-  }
-
-  none
-}
-
-// Whether anyone in the crew has this name, other than the person who has this id.
-pub fn State.is_name_taken(self, tx: saved_state.Tx, id: Str, name: Str) -> Bool {
-  claim result == any other_id, other in @names.contents() {
-    other_id != id
-      and unicode.name_key(other) == unicode.name_key(name)
-      and (tx.members.get(other_id)?.role else 0) >= Role.volunteer.rank()
-  }
-
-  key = unicode.name_key(name)
-  @names.all().to_map().any((other_id, other) => {
-    other_id != id and roles.is_in_crew(tx, other_id) and unicode.name_key(other) == key
-  })
-}
-
-// A position in a gap between sections is on the dike too.
-pub fn State.is_on_dike(self, position: Meter) -> Bool {
-  claim result
-    == ((any _, section in @sections.contents() { section.span.from <= position })
-      and any _, section in @sections.contents() { position <= section.span.to })
-
-  sections = @sections.all().values()
-  sections.any(it => it.span.from <= position) and sections.any(it => position <= it.span.to)
-}
-
-// The latest seen time of a spot's reports and rechecks.
-pub fn State.last_seen(self, number: Int) -> Moment? {
-  claim every _, entry in @log.contents() {
-    if entry.is_sighting() and entry.spot_number == number {
-      result is some(last) and entry.seen_at() <= last
-    }
-  }
-
-  claim if result is some(last) {
-    any _, entry in @log.contents() {
-      entry.is_sighting() and entry.spot_number == number and entry.seen_at() == last
-    }
-  }
-
-  latest = @log.all_by(it => it.sighting).under(number).reversed().limit(1).values()
-  latest.first().map(entry => entry.seen_at())
-}
-
-// When this person last added to the log.
-pub fn State.last_entry_by(self, person_id: Text) -> Moment? {
-  claim every _, entry in @log.contents() {
-    if entry.author_id == person_id { result is some(last) and entry.at <= last }
-  }
-
-  claim if result is some(last) {
-    any _, entry in @log.contents() { entry.author_id == person_id and entry.at == last }
-  }
-
-  latest = @log.all_by(it => it.author).under(person_id).reversed().limit(1).values()
-  latest.first().map(entry => entry.at)
-}
-
-// The latest seen time of the word that an officer has entered for this person.
-pub fn State.last_heard_from(self, person_id: Text) -> Moment? {
-  claim every _, entry in @log.contents() {
-    if entry.heard_from() == person_id { result is some(last) and entry.seen_at() <= last }
-  }
-
-  claim if result is some(last) {
-    any _, entry in @log.contents() { entry.heard_from() == person_id and entry.seen_at() == last }
-  }
-
-  latest = @log.all_by(it => it.heard_from).under(person_id).reversed().limit(1).values()
-  latest.first().map(entry => entry.seen_at())
-}
-
-// Whether this person has already added an entry that has this send_id.
-pub fn State.has_sent(self, person_id: Text, send_id: Int?) -> Bool {
-  claim result
-    == (send_id is not none and any _, entry in @log.contents() {
-      entry.author_id == person_id and entry.send_id == send_id
-    })
-
-  id = send_id else return false
-  not @log.all_with_key(it => it.sent, (person_id, id)).values().is_empty()
-}
-
-// Nothing was seen later than now, even if the clock has been put back since it was logged.
-pub fn State.timing(self, number: Int, now: Moment, minutes_ago: MinutesAgo) -> Timing {
-  claim result.saved == now and result.seen == now - 1m * minutes_ago
-  claim result.is_overtaken
-    == (minutes_ago > 0 and any _, entry in @log.contents() {
-      entry.is_sighting()
-        and entry.spot_number == number
-        and entry.at - 1m * entry.minutes_ago > result.seen
-    })
-
-  seen = seen_time(now, minutes_ago)
-  is_overtaken = minutes_ago > 0 and @last_seen(number) is some(last) and last > seen
-  Timing { seen, saved: now, is_overtaken }
 }
 
 pub fn State.add_to_log(

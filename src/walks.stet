@@ -7,6 +7,7 @@ import ./access
 import ./account
 import ./change_rules
 import ./records { Section, Walk }
+import ./resending
 import ./state { State }
 
 // A walk can go in either direction. It's the holder's, even if an officer records it for them.
@@ -23,7 +24,7 @@ export mutation record(
 ) {
   claim succeeds
     == (access.may_act_for(user, old tx, for_id)
-      and not (old db).has_sent((old tx).user_id, send_id)
+      and not resending.has_sent(old db, (old tx).user_id, send_id)
       and old db.sections.row(section_id) is some(held)
       and held.hold?.volunteer_id == (for_id else user.id)
       and held.span.from <= min(from, to) < max(from, to) <= held.span.to)
@@ -39,7 +40,7 @@ export mutation record(
   }
 
   access.check_may_act_for(user, tx, for_id)
-  access.check_is_unsent(db, tx, send_id)
+  resending.check_is_unsent(db, tx, send_id)
   walker_id = for_id else user.id
   section = access.held_section(db, user, section_id, walker_id)
   check_is_within(section, from, "from")
