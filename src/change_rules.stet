@@ -1,5 +1,6 @@
 // Each function says whether a change, from `before` to `after`, keeps one rule. `State.rules` runs
-// them all on every change. A row's `was` is none if it's new, and its `now` if it's removed.
+// them all on every change, in this order. A row's `was` is none if it's new, and its `now` if it's
+// removed.
 import server/saved_state { Tx }
 import ./names
 import ./records { Deed, Entry, Walk }
@@ -9,6 +10,8 @@ import ./sections
 import ./sightings
 import ./spot { Rating, Spot }
 import ./state { State }
+
+// ## People
 
 pub fn names_are_own(before: State, after: State, tx: Tx) -> Bool {
   is_officer(tx.role) or after.names.all_changes(before.names, (id, _, _) => id == tx.user_id)
@@ -28,6 +31,8 @@ pub fn phones_are_own(before: State, after: State, tx: Tx) -> Bool {
     id == tx.user_id and (now is not some(saved) or saved.owner == id)
   })
 }
+
+// ## Sections and walks
 
 pub fn setup_is_by_officer(before: State, after: State, tx: Tx) -> Bool {
   same_sections = after.sections.all_changes(before.sections, (_, was, now) => {
@@ -69,6 +74,8 @@ fn is_on_own_section(db: State, walk: Walk) -> Bool {
   section = db.sections.get(walk.section_id) else return false
   section.hold?.volunteer_id == walk.walker_id and section.span.contains(walk.span)
 }
+
+// ## Spots
 
 pub fn spots_stay(before: State, after: State, tx: Tx) -> Bool {
   after.spots.all_changes(before.spots, (_, _, now) => now is not none and is_crew(tx.role))
@@ -128,6 +135,9 @@ pub fn spots_grow_within_bounds(before: State, after: State) -> Bool {
   })
 }
 
+// The next rule implies this one. It's kept as the plain harm, so that no edit to what counts as
+// the latest look can let a report or a new plan ease a spot. It also names that fault apart from
+// an overtaken recheck.
 pub fn only_a_recheck_eases(before: State, after: State) -> Bool {
   after.spots.all_changes(before.spots, (number, was, now) => {
     (some(earlier), some(later)) = (was, now) else return true
@@ -149,18 +159,6 @@ fn is_eased(earlier: Spot, later: Spot) -> Bool {
     or not keeps_outgrown(earlier, later)
 }
 
-// A recheck is due an interval after the rating, so a false time here could put one off.
-pub fn ratings_are_dated(before: State, after: State) -> Bool {
-  after.spots.all_changes(before.spots, (number, was, now) => {
-    later = now else return true
-    if was?.severity != later.severity or logs_latest_look(before, after, number) {
-      logs_sighting(before, after, number, later.rated_at)
-    } else {
-      later.rated_at == was?.rated_at
-    }
-  })
-}
-
 pub fn worsening_is_marked(before: State, after: State, tx: Tx) -> Bool {
   after.spots.all_changes(before.spots, (number, was, now) => {
     (some(earlier), some(later)) = (was, now) else return now?.worsened_at is none
@@ -174,6 +172,8 @@ pub fn worsening_is_marked(before: State, after: State, tx: Tx) -> Bool {
     later.worsened_at == if is_settled { none } else { earlier.worsened_at }
   })
 }
+
+// ## The log
 
 pub fn log_only_grows(before: State, after: State, tx: Tx) -> Bool {
   is_by_crew = is_crew(tx.role) or is_in_crew(tx, tx.user_id)
@@ -253,6 +253,20 @@ pub fn trouble_is_logged(before: State, after: State) -> Bool {
         or logs(before, after, :rechecked, number))
   })
 }
+
+// A recheck is due an interval after the rating, so a false time here could put one off.
+pub fn ratings_are_dated(before: State, after: State) -> Bool {
+  after.spots.all_changes(before.spots, (number, was, now) => {
+    later = now else return true
+    if was?.severity != later.severity or logs_latest_look(before, after, number) {
+      logs_sighting(before, after, number, later.rated_at)
+    } else {
+      later.rated_at == was?.rated_at
+    }
+  })
+}
+
+// ## What a change logs
 
 // These read only the change's own entries, however long the log is.
 
