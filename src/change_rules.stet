@@ -2,6 +2,7 @@
 // them all on every change, in this order. A row's `was` is none if it's new, and its `now` if it's
 // removed.
 import server/saved_state { Tx }
+import ../share/source { Source }
 import ./names
 import ./records { Deed, Entry, Walk }
 import ./resending
@@ -319,15 +320,8 @@ fn logs_latest_look(before: State, after: State, number: Int) -> Bool {
 
 // The change adds an entry that's its sender's, for the person and of the time that they gave.
 // They hadn't sent it before, and it's known by its send_id if they do again.
-pub spec fn logs_as_sent(
-  before: State,
-  after: State,
-  tx: Tx,
-  deed: Deed,
-  minutes_ago: Int,
-  for_id: Text?,
-  send_id: Int?,
-) -> Bool {
+pub spec fn logs_as_sent(before: State, after: State, tx: Tx, deed: Deed, source: Source) -> Bool {
+  Source { minutes_ago, for_id, send_id } = source
   not resending.has_sent(before, tx.user_id, send_id) and any key, entry in after.log.contents() {
     before.log.row(key) is none
       and (entry.deed, entry.at, entry.minutes_ago) == (some(deed), tx.now, minutes_ago)

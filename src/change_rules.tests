@@ -160,7 +160,7 @@ test "only an officer changes the plan or the sections" {
 fn Person.gives(self, section_id: Str, role: Role = :volunteer) -> Text {
   @tries_for(role, (db, tx, id) => {
     set_hold(edit db, section_id, hold_by(id))
-    db.add_to_log(edit tx, :claimed(section_id), "Did it", for_id: Text(id))
+    db.add_to_log(edit tx, :claimed(section_id), "Did it", source: Source { for_id: Text(id) })
   })
 }
 
@@ -190,7 +190,7 @@ test "a patrol starts when someone goes from holding nothing to holding a sectio
 fn Person.records_for_cy(self, walk: Walk) -> Text {
   @tries_for(:volunteer, (db, tx, id) => {
     db.walks.put("next", Walk { ..walk, walker_id: id })
-    db.add_to_log(edit tx, :walked("next"), "Did it", for_id: Text(id))
+    db.add_to_log(edit tx, :walked("next"), "Did it", source: Source { for_id: Text(id) })
   })
 }
 
@@ -332,7 +332,10 @@ fn rechecks_late(saved: Spot, deed: Deed, seen_by_ann: Moment) -> Text {
 
   var after = copy before
   after.spots.put(saved.number, saved)
-  after.add_to_log(edit tx, :rechecked, "Did it", spot_number: saved.number, minutes_ago: 10)
+  after.add_to_log(edit tx, :rechecked, "Did it", spot_number: saved.number, source: Source {
+    minutes_ago: 10,
+  })
+
   verdict(before, after, edit tx)
 }
 

@@ -2,6 +2,7 @@
 import calls { Seen }
 import server/backend { Tx, User }
 import ../share/seen { MinutesAgo }
+import ../share/source { Source }
 import ../share/trouble { Outcome, Severity }
 import ./access
 import ./change_rules
@@ -11,7 +12,7 @@ import ./resending
 import ./row_rules
 import ./sections
 import ./sightings { Filed }
-import ./spot { Report, Spot }
+import ./spot { Report, Spot, Timing }
 import ./state { State }
 
 // What became of a recheck. If its spot has been closed, it's filed as a report.
@@ -29,8 +30,8 @@ export mutation recheck(
   send_id: Int? = none,
 ) -> Rechecked {
   spec known = old db.spots.row(seen.value.number)
-  spec may_send = access.may_act_for(user, old tx, for_id)
-    and not resending.has_sent(old db, (old tx).user_id, send_id)
+  spec sent = Source { minutes_ago, for_id, send_id }
+  spec may_send = resending.may_send(old db, user, old tx, sent)
   spec timed = sightings.timing_of(old db, seen.value.number, (old tx).now, minutes_ago)
   claim if succeeds and result is not :reported(_) {
     known is some(was)
@@ -55,9 +56,7 @@ export mutation recheck(
       )
   }
 
-  claim if succeeds {
-    logs_finding(old db, db, tx, seen.value.number, minutes_ago, for_id, send_id)
-  }
+  claim if succeeds { logs_finding(old db, db, tx, seen.value.number, sent) }
 
   // Bad news always gets through.
   claim if may_send and known is some(was) and was.outcome is none {
@@ -69,59 +68,8 @@ export mutation recheck(
     succeeds and is_followed_up(old db, db, was, severity, tx.now, minutes_ago)
   }
 
-  access.check_may_act_for(user, tx, for_id)
-  resending.check_is_unsent(db, tx, send_id)
-  number = seen.value.number
-  saved = access.one_spot(db, user, number)
-  if not saved.is_open() {
-    middle = (saved.from + saved.to) / 2
-    kind = saved.kinds[0]
-    return :reported(
-      sightings.report(
-        user,
-        edit db,
-        edit tx,
-        middle,
-        kind,
-        severity,
-        note,
-        minutes_ago: minutes_ago,
-        for_id: for_id,
-        send_id: send_id,
-      )
-    )
-  }
-
-  // A finding that's no worse mustn't undo a sighting that it didn't know of.
-  is_worse = severity.is_worse_than(saved.severity)
-  if not is_worse { news.check_no_news(db, user, seen.value) }
-
-  timing = sightings.timing_of(db, number, tx.now, minutes_ago)
-  is_old_news = saved.is_old_news(severity, timing)
-  db.spots.put(number, saved.with_recheck(severity, timing, db.plan.rechecks))
-  finding = if is_worse {
-    "and found it worse"
-  } else if is_old_news {
-    "but someone has seen it since"
-  } else if severity == saved.severity {
-    "and found it no worse"
-  } else {
-    "and found it milder"
-  }
-
-  text: Text = "Rechecked it, {finding}"
-  db.add_to_log(
-    edit tx,
-    :rechecked,
-    text,
-    spot_number: number,
-    severity: severity,
-    note: note,
-    minutes_ago: minutes_ago,
-    for_id: for_id,
-    send_id: send_id,
-  )
-  if is_old_news { :old_news } else { :counted }
+  source = Source { minutes_ago, for_id, send_id }
+  take_finding(user, edit db, edit tx, seen.value, severity, note, source)
 }
 
 // The page holds back a call that has a `Seen` while a photo is uploading. So it sends a finding
@@ -138,8 +86,8 @@ export mutation recheck_at_once(
   send_id: Int? = none,
 ) -> Rechecked {
   spec known = old db.spots.row(seen.number)
-  spec may_send = access.may_act_for(user, old tx, for_id)
-    and not resending.has_sent(old db, (old tx).user_id, send_id)
+  spec sent = Source { minutes_ago, for_id, send_id }
+  spec may_send = resending.may_send(old db, user, old tx, sent)
   spec timed = sightings.timing_of(old db, seen.number, (old tx).now, minutes_ago)
   claim if may_send and known is some(was) and was.outcome is none {
     if severity.is_worse_than(was.severity) {
@@ -151,21 +99,58 @@ export mutation recheck_at_once(
     succeeds and is_followed_up(old db, db, was, severity, tx.now, minutes_ago)
   }
 
-  claim if succeeds {
-    logs_finding(old db, db, tx, seen.number, minutes_ago, for_id, send_id)
+  claim if succeeds { logs_finding(old db, db, tx, seen.number, sent) }
+
+  source = Source { minutes_ago, for_id, send_id }
+  take_finding(user, edit db, edit tx, seen, severity, note, source)
+}
+
+fn take_finding(
+  user: User,
+  edit db: State,
+  edit tx: Tx,
+  seen: SeenSpot,
+  found: Severity,
+  note: Note,
+  source: Source,
+) -> Rechecked {
+  resending.check_may_send(db, user, tx, source)
+  saved = access.one_spot(db, user, seen.number)
+  if not saved.is_open() {
+    return :reported(sightings.file(user, edit db, edit tx, as_report(saved, found), note, source))
   }
 
-  recheck(
-    user,
-    edit db,
+  // A finding that's no worse mustn't undo a sighting that it didn't know of.
+  if not found.is_worse_than(saved.severity) { news.check_no_news(db, user, seen) }
+
+  timing = sightings.timing_of(db, seen.number, tx.now, source.minutes_ago)
+  db.spots.put(seen.number, saved.with_recheck(found, timing, db.plan.rechecks))
+  db.add_to_log(
     edit tx,
-    Seen.of(seen),
-    severity,
-    note,
-    minutes_ago: minutes_ago,
-    for_id: for_id,
-    send_id: send_id,
+    :rechecked,
+    describe(saved, found, timing),
+    spot_number: seen.number,
+    severity: found,
+    note: note,
+    source: source,
   )
+  if saved.is_old_news(found, timing) { :old_news } else { :counted }
+}
+
+fn as_report(closed: Spot, found: Severity) -> Report {
+  Report { position: (closed.from + closed.to) / 2, kind: closed.kinds[0], severity: found }
+}
+
+fn describe(was: Spot, found: Severity, timing: Timing) -> Text {
+  if found.is_worse_than(was.severity) {
+    "Rechecked it, and found it worse"
+  } else if was.is_old_news(found, timing) {
+    "Rechecked it, but someone has seen it since"
+  } else if found == was.severity {
+    "Rechecked it, and found it no worse"
+  } else {
+    "Rechecked it, and found it milder"
+  }
 }
 
 export mutation close(
@@ -206,18 +191,10 @@ export mutation reopen(user: User, edit db: State, edit tx: Tx, seen: Seen<SeenS
 
 // ## What the claims say
 
-spec fn logs_finding(
-  before: State,
-  after: State,
-  tx: Tx,
-  number: Int,
-  minutes_ago: Int,
-  for_id: Text?,
-  send_id: Int?,
-) -> Bool {
+spec fn logs_finding(before: State, after: State, tx: Tx, number: Int, source: Source) -> Bool {
   was = before.spots.row(number) else return false
   deed: Deed = if was.outcome is none { :rechecked } else { :reported((was.from + was.to) / 2) }
-  change_rules.logs_as_sent(before, after, tx, deed, minutes_ago, for_id, send_id)
+  change_rules.logs_as_sent(before, after, tx, deed, source)
 }
 
 spec fn is_closed_on_dike(db: State, was: Spot) -> Bool {

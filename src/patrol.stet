@@ -1,6 +1,7 @@
 // Claiming a section or being given one, and giving it back.
 import calls { Seen }
 import server/backend { Tx, User }
+import ../share/source { Source }
 import ./access
 import ./account
 import ./change_rules
@@ -63,7 +64,7 @@ fn begin_hold(edit db: State, edit tx: Tx, id: Str, section: Section, volunteer_
     "Gave {section.name} to {account.name_of(db, volunteer_id)}"
   }
 
-  db.add_to_log(edit tx, :claimed(id), text, for_id: volunteer_id)
+  db.add_to_log(edit tx, :claimed(id), text, source: Source { for_id: volunteer_id })
 }
 
 export mutation release(user: User, edit db: State, edit tx: Tx, seen: Seen<SeenHold>) {

@@ -1,10 +1,24 @@
 // Saving a walk, a report or a recheck once, however often it's sent.
 import calls
-import server/backend { Tx }
+import server/backend { Tx, User }
+import ../share/source { Source }
+import ./access
 import ./state { State }
 
+// Each walk, report and recheck begins with this.
+pub fn check_may_send(db: State, user: User, tx: Tx, source: Source) {
+  claim succeeds == may_send(db, user, tx, source)
+
+  access.check_may_act_for(user, tx, source.for_id)
+  check_is_unsent(db, tx, source.send_id)
+}
+
+pub spec fn may_send(db: State, user: User, tx: Tx, source: Source) -> Bool {
+  access.may_act_for(user, tx, source.for_id) and not has_sent(db, tx.user_id, source.send_id)
+}
+
 // The library only knows a second try by its arguments, and a resend's minutes have gone up.
-pub fn check_is_unsent(db: State, tx: Tx, send_id: Int?) {
+fn check_is_unsent(db: State, tx: Tx, send_id: Int?) {
   claim fails == has_sent(db, tx.user_id, send_id)
 
   if has_sent(db, tx.user_id, send_id) {

@@ -2,6 +2,7 @@
 import calls
 import server/backend { Tx, User }
 import ../share/seen { MinutesAgo, seen_time }
+import ../share/source { Source }
 import ../share/span { Meter, meters, range_text }
 import ../share/trouble { Kind, Severity }
 import ./access
@@ -36,7 +37,11 @@ export mutation report(
   }
 
   claim if succeeds {
-    change_rules.logs_as_sent(old db, db, tx, :reported(position), minutes_ago, for_id, send_id)
+    change_rules.logs_as_sent(old db, db, tx, :reported(position), Source {
+      minutes_ago,
+      for_id,
+      send_id,
+    })
   }
 
   // The crew's reports are refused just if they're off the dike, and in no open spot, or have
@@ -47,14 +52,30 @@ export mutation report(
         and not resending.has_sent(old db, (old tx).user_id, send_id))
   }
 
-  access.check_may_act_for(user, tx, for_id)
-  resending.check_is_unsent(db, tx, send_id)
+  source = Source { minutes_ago, for_id, send_id }
+  resending.check_may_send(db, user, tx, source)
+  file(user, edit db, edit tx, Report { position, kind, severity }, note, source)
+}
+
+// Saves a report, once its sender has been checked.
+pub fn file(
+  user: User,
+  edit db: State,
+  edit tx: Tx,
+  sighting: Report,
+  note: Note,
+  source: Source,
+) -> Filed {
+  claim if row_rules.are_numbered(old db) and succeeds {
+    is_filed(sighting, result, old db, db, tx.now, source.minutes_ago)
+  }
+
+  Report { position, kind, severity } = sighting
   joined = spot_to_join(db, user, position)
   if joined is none { check_is_on_dike(db, user, position) }
 
-  sighting = Report { position, kind, severity }
   number = joined?.number else (db.spots.size() + 1)
-  timing = timing_of(db, number, tx.now, minutes_ago)
+  timing = timing_of(db, number, tx.now, source.minutes_ago)
   var is_old_news = false
   if joined is none {
     db.spots.insert(number, spot.first_sighted(number, sighting, timing.seen, db.plan.rechecks))
@@ -72,9 +93,7 @@ export mutation report(
     spot_number: number,
     severity: severity,
     note: note,
-    minutes_ago: minutes_ago,
-    for_id: for_id,
-    send_id: send_id,
+    source: source,
   )
   Filed { number, is_new: joined is none, is_old_news }
 }
@@ -88,6 +107,11 @@ export query radio_sources(user: User) -> List<Named> {
 }
 
 pub fn spot_to_join(db: State, user: User, position: Meter) -> Spot? {
+  claim if succeeds { is_nearest_to_join(result, db, position) }
+  claim if succeeds and row_rules.are_numbered(db) and result is some(joined) {
+    db.spots.row(joined.number) == joined
+  }
+
   spots = access.open_spots(db, user)
 
   // Beyond the dike's ends, no spot reaches any further than its own.
@@ -181,15 +205,17 @@ pub spec fn adds_nothing(
 
 // It went to the nearest spot that could take it, or else to a new one if there was none.
 spec fn is_nearest(filed: Filed, db: State, position: Meter) -> Bool {
-  match db.spots.row(filed.number) {
-    none => filed.is_new
-      and every _, other in db.spots.contents() { not may_join(db, other, position) }
-    some(joined) => not filed.is_new
-      and may_join(db, joined, position)
-      and every _, other in db.spots.contents() {
-        not may_join(db, other, position)
-          or other.distance_to(position) >= joined.distance_to(position)
-      }
+  filed.is_new == (db.spots.row(filed.number) is none)
+    and is_nearest_to_join(db.spots.row(filed.number), db, position)
+}
+
+spec fn is_nearest_to_join(chosen: Spot?, db: State, position: Meter) -> Bool {
+  match chosen {
+    none => every _, other in db.spots.contents() { not may_join(db, other, position) }
+    some(joined) => may_join(db, joined, position) and every _, other in db.spots.contents() {
+      not may_join(db, other, position)
+        or other.distance_to(position) >= joined.distance_to(position)
+    }
   }
 }
 

@@ -1,5 +1,6 @@
 // Hearing from the people who hold a section, and noticing who has gone quiet.
 import server/backend { Now, Tx, User }
+import ../share/source { Source }
 import ./access
 import ./account
 import ./change_rules
@@ -10,7 +11,7 @@ import ./state { State }
 export mutation check_in(user: User, edit db: State, edit tx: Tx, for_id: Text? = none) {
   claim succeeds == access.may_act_for(user, old tx, for_id)
   claim if succeeds {
-    change_rules.logs_as_sent(old db, db, tx, :checked_in, 0, for_id, none)
+    change_rules.logs_as_sent(old db, db, tx, :checked_in, Source { for_id })
   }
 
   access.check_may_act_for(user, tx, for_id)
@@ -20,7 +21,7 @@ export mutation check_in(user: User, edit db: State, edit tx: Tx, for_id: Text? 
     "Checked in: I'm OK"
   }
 
-  db.add_to_log(edit tx, :checked_in, text, for_id: for_id)
+  db.add_to_log(edit tx, :checked_in, text, source: Source { for_id })
 }
 
 // `since` is their latest word, or the start of their patrol if that's later.

@@ -8,7 +8,7 @@ import server/saved_state
 import server/store
 import ../share/phone { Phone }
 import ../share/plan { Plan }
-import ../share/seen { MinutesAgo }
+import ../share/source { Source }
 import ../share/trouble { Severity }
 import ./change_rules
 import ./records { Deed, Entry, Named, Note, Section, UserName, Walk }
@@ -87,10 +87,9 @@ pub fn State.add_to_log(
   severity: Severity? = none,
   note: Note = "",
   photo: SavedFile? = none,
-  minutes_ago: MinutesAgo = 0,
-  for_id: Text? = none,
-  send_id: Int? = none,
+  source: Source = Source {},
 ) {
+  Source { minutes_ago, for_id, send_id } = source
   other_id = if for_id == tx.user_id { none } else { for_id }
   author = @names.get(tx.user_id) else ""
   entry = Entry {

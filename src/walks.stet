@@ -2,6 +2,7 @@
 import calls
 import server/backend { Tx, User }
 import ../share/seen { MinutesAgo, seen_time }
+import ../share/source { Source }
 import ../share/span { Meter, Span }
 import ./access
 import ./account
@@ -22,9 +23,9 @@ export mutation record(
   for_id: Text? = none,
   send_id: Int? = none,
 ) {
+  spec sent = Source { minutes_ago, for_id, send_id }
   claim succeeds
-    == (access.may_act_for(user, old tx, for_id)
-      and not resending.has_sent(old db, (old tx).user_id, send_id)
+    == (resending.may_send(old db, user, old tx, sent)
       and old db.sections.row(section_id) is some(held)
       and held.hold?.volunteer_id == (for_id else user.id)
       and held.span.from <= min(from, to) < max(from, to) <= held.span.to)
@@ -35,12 +36,12 @@ export mutation record(
         and (walk.span.from, walk.span.to) == (min(from, to), max(from, to))
         and walk.walker_id == (for_id else user.id)
         and walk.at == tx.now - 1m * minutes_ago
-        and change_rules.logs_as_sent(old db, db, tx, :walked(key), minutes_ago, for_id, send_id)
+        and change_rules.logs_as_sent(old db, db, tx, :walked(key), sent)
     }
   }
 
-  access.check_may_act_for(user, tx, for_id)
-  resending.check_is_unsent(db, tx, send_id)
+  source = Source { minutes_ago, for_id, send_id }
+  resending.check_may_send(db, user, tx, source)
   walker_id = for_id else user.id
   section = access.held_section(db, user, section_id, walker_id)
   check_is_within(section, from, "from")
@@ -52,16 +53,7 @@ export mutation record(
   span = Span { from: min(from, to), to: max(from, to) }
   id = tx.new_id()
   db.walks.insert(id, Walk { section_id, walker_id, span, at: seen_time(tx.now, minutes_ago) })
-
-  text: Text = "Walked {span.text()} of {section.name}"
-  db.add_to_log(
-    edit tx,
-    :walked(id),
-    text,
-    minutes_ago: minutes_ago,
-    for_id: for_id,
-    send_id: send_id,
-  )
+  db.add_to_log(edit tx, :walked(id), "Walked {span.text()} of {section.name}", source: source)
 }
 
 fn check_is_within(section: Section, meter: Meter, field: Str) {
