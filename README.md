@@ -84,7 +84,7 @@ Some words that are used below:
 
 **Of the log** (src/logbook.stet): its entries are prepared at most 1,000 at a time, for a screen or for the download. That the download has them all is only tested.
 
-**Of what's private** (src/privacy.stet). These cover the queries that are listed there, which today is all but the four that list and count people for the officers. They don't cover writes, the log's download, photos or timing:
+**Of what's private** (src/privacy.stet). These cover the queries that are listed there, which today is all but the three that list and count people for the officers. They don't cover writes, the log's download, photos or timing:
 - A newcomer gets the same refusal from each query about the dike, whatever is saved.
 - Whether someone has given a phone number, and which, makes no difference to what anyone but they and the officers are sent. Only one function in the whole server can read a saved number.
 

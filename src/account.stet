@@ -3,11 +3,9 @@ import calls
 import server/backend { Password, Session, User }
 import ../share/joining { anyone_may_join }
 import ./account_mail
-import ./records
+import ./records { UserName }
 import ./roles { Role }
 import ./state { database, State }
-
-pub type UserName = records.UserName
 
 // Only withdrawing an invitation removes a name, and an officer may have recorded walks for them.
 pub fn name_of(db: State, user_id: Str) -> Text { db.names.get(user_id) else "a withdrawn invitee" }

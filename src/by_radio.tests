@@ -77,7 +77,6 @@ test "only an officer acts for someone else, who has to be in the crew and not d
     }
 
     expect logged(crew.officer) == before
-    expect crew.officer.send(Server.people.others_in_crew()).map(it => it.name) == ["ann", "bo"]
     expect crew.officer.send(Server.sightings.radio_sources()).map(it => it.name) == ["ann", "bo"]
     expect crew.ann.send(Server.sightings.radio_sources()).is_empty()
   })

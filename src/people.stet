@@ -10,11 +10,10 @@ import server/members
 import server/password_reset
 import ./access
 import ./account
-import ./account { UserName }
 import ./account_mail
 import ./names
 import ./patrol
-import ./records { Named }
+import ./records { UserName }
 import ./roles
 import ./roles { Role }
 import ./state { database, State }
@@ -55,10 +54,6 @@ export query list(staff: Staff) -> List<Person> {
     is_disabled: member.disabled,
     may_change: member.id != staff.id,
   })
-}
-
-export query others_in_crew(staff: Staff) -> List<Named> {
-  access.others_to_act_for(User.of_staff(staff))
 }
 
 export query waiting_count(_: Staff) -> Int {

@@ -98,7 +98,8 @@ pub fn file(
   Filed { number, is_new: joined is none, is_old_news }
 }
 
-// The choices for "Radioed in by". A volunteer gets none, and no refusal, so screens can await it.
+// Whom an officer can act for, as in "Radioed in by" or when giving a section. A volunteer gets
+// none, and no refusal, so screens can await it.
 export query radio_sources(user: User) -> List<Named> {
   claim succeeds == (user.role >= Role.volunteer.rank())
   claim if succeeds and user.role < Role.officer.rank() { result.is_empty() }

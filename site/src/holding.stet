@@ -6,7 +6,7 @@ import widgets/dialog
 import widgets/relative_time { RelativeTime }
 import ../../src/board { Holder, SectionView }
 import ../../src/patrol
-import ../../src/people
+import ../../src/sightings
 import ./check_in { HeardFromButton }
 import ./layout { FormButtons, FormDialog }
 import ./radio { CrewChoice }
@@ -70,7 +70,7 @@ pub view HoldButtons(section: SectionView, is_officer: Bool, is_paused: Bool = f
 }
 
 view GiveDialog(section: SectionView, on.close) {
-  live others = Server.people.others_in_crew()
+  live others = Server.sightings.radio_sources()
   var for_id = ""
 
   <FormDialog title="Give {section.name} to someone" on.close={on.close()}>

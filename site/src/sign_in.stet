@@ -3,6 +3,7 @@ import calls
 import icons { Icon }
 import ../../share/joining { anyone_may_join }
 import ../../src/account
+import ../../src/records { UserName }
 import ./layout { Field }
 
 pub view Welcome() {
@@ -54,7 +55,7 @@ view SignInForm() {
 view JoinForm() {
   var needs_code = false
 
-  action join(name: account.UserName, email: Text, password: Text, code: Text?) {
+  action join(name: UserName, email: Text, password: Text, code: Text?) {
     skip if running
 
     await Server.account.join(name, email, password, code) catch error {

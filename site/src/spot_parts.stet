@@ -36,24 +36,35 @@ pub view SeverityBadge(severity: Severity) {
   <span class="badge severity {severity.name}">{severity.label}</span>
 }
 
-// The words of the badges below, for a search.
-pub fn badge_texts(spot: SpotView) -> List<Text> {
-  [
-    spot.severity.label,
-    if spot.is_worsening { "Worsening" } else { "" },
-    spot.every_minutes.map(every_text) else "",
-  ]
+type Badge = severity(Severity) | worsening | own_time(minutes: Int)
+
+fn Badge.text(self) -> Text {
+  match self {
+    :severity(severity) => severity.label
+    :worsening => "Worsening"
+    :own_time(minutes) => "Every {minutes_text(minutes)}"
+  }
 }
 
-fn every_text(minutes: Int) -> Text { "Every {minutes_text(minutes)}" }
+fn badges(spot: SpotView) -> List<Badge> {
+  var shown: List<Badge> = [:severity(spot.severity)]
+  if spot.is_worsening { shown.push(:worsening) }
+  if spot.every_minutes is some(minutes) { shown.push(:own_time(minutes)) }
+  shown
+}
+
+// For a search.
+pub fn badge_texts(spot: SpotView) -> List<Text> { badges(spot).map(badge => badge.text()) }
 
 pub view SpotBadges(spot: SpotView) {
-  <SeverityBadge severity={spot.severity}/>
-  if spot.is_worsening {
-    <span class="badge danger worsening"><Icon name={icons.trending_up}/>"Worsening"</span>
-  }
-  if spot.every_minutes is some(minutes) {
-    <span class="badge own-time"><Icon name={icons.timer}/>{every_text(minutes)}</span>
+  for i, badge in badges(spot) key i {
+    match badge {
+      :severity(severity) => <SeverityBadge severity={severity}/>
+      :worsening => <span class="badge danger worsening">
+        <Icon name={icons.trending_up}/>{badge.text()}
+      </span>
+      :own_time(_) => <span class="badge own-time"><Icon name={icons.timer}/>{badge.text()}</span>
+    }
   }
 }
 

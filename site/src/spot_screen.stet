@@ -4,7 +4,6 @@ import icons { Icon }
 import locale
 import ../../share/seen { MinutesAgo }
 import ../../share/trouble { Outcome, Severity }
-import ../../src/account
 import ../../src/follow_up { Rechecked }
 import ../../src/news { SeenSpot }
 import ../../src/planning
@@ -21,11 +20,11 @@ import ./spot_parts { SpotBadges, due_text, spot_place, spot_title }
 
 view SpotScreen(number: Int) at "/spots/{number}" in Shell {
   live detail = await Server.spot_board.one(number)
-  live me = await Server.account.me()
   live duty_phone = await Server.planning.duty_phone()
   live others = await Server.sightings.radio_sources()
   live spot = @detail.spot
-  var is_begun = false  // A recheck that has been begun stays if the spot is closed.
+  live is_officer = @detail.may_close  // Nobody else may.
+  var is_begun = false                 // A recheck that has been begun stays if the spot is closed.
 
   <title>"Spot {number}"</title>
   <header>
@@ -33,10 +32,10 @@ view SpotScreen(number: Int) at "/spots/{number}" in Shell {
       <h1>"Spot {number}: {spot_title(@spot)}"</h1>
       <p class="tags"><SpotBadges spot={@spot}/><span>{spot_place(@spot)}</span></p>
     </hgroup>
-    if @detail.may_close { <OfficerButtons spot={@spot} seen={@detail.seen}/> }
+    if @is_officer { <OfficerButtons spot={@spot} seen={@detail.seen}/> }
   </header>
   <DueNotice spot={@spot}/>
-  if @me.is_officer and @spot.outcome is none {
+  if @is_officer and @spot.outcome is none {
     <OwnTimeForm spot={@spot} own_minutes={@detail.own_minutes}/>
   }
   <div class="columns halves">
@@ -47,7 +46,7 @@ view SpotScreen(number: Int) at "/spots/{number}" in Shell {
           key={number}
           spot={@spot}
           seen={@detail.seen}
-          is_officer={@me.is_officer}
+          is_officer={@is_officer}
           others={@others}
           duty_phone={@duty_phone}
           is_begun={edit @is_begun}
