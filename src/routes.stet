@@ -30,7 +30,8 @@ pub fn config() -> http.Config {
 
 // The server draws a visit's first screen if it awaits only these, and it then shows before the
 // script has come. The screens for a walk, a report and a recheck each await one that's left out,
-// since their forms have to work from the moment that they show, even if the signal then goes.
+// since their forms have to work from the moment that they show, even if the signal then goes. So
+// don't add board/section, spot_board/one, planning/duty_phone or sightings/radio_sources.
 pub const drawn_queries: [http.DrawnQuery] = [
   "/_calls/account",
   "/_calls/board/dike",

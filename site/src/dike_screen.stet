@@ -1,6 +1,5 @@
 // The first screen, which shows the whole dike and what needs doing.
 import icons { Icon }
-import tab
 import ../../share/span { meters }
 import ../../src/account
 import ../../src/board { Dike, SectionView }
@@ -8,7 +7,7 @@ import ../../src/people
 import ../../src/silence
 import ./check_in { OkButton }
 import ./holding { HoldButtons, HolderLine }
-import ./layout { Shell }
+import ./layout { RefreshWhileHidden, Shell }
 import ./silence_warning { SilenceWarning, check_in_pause }
 import ./spot_parts { SpotList, minutes_text }
 import ./strip { Stretches, Strip }
@@ -23,15 +22,7 @@ view DikeScreen() at "/" in Shell {
   live overdue = @dike.spots.count(spot => spot.is_overdue)
 
   // The title counts what's overdue, so it has to keep up while the officer works in another tab.
-  task refresh_while_hidden {
-    run while not tab.visible
-
-    loop {
-      await sleep(30s)
-      Server.refresh()
-    }
-  }
-
+  <RefreshWhileHidden/>
   <title>
     if @overdue > 0 { "({@overdue} overdue) {@dike.name}" } else { "{@dike.name}" }
   </title>

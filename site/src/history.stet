@@ -6,7 +6,7 @@ import extra/zoomable { Zoomable }
 import widgets/dialog
 import ../../src/logbook { Line }
 import ../../src/photos
-import ./radio { RadioNote }
+import ./radio_note { RadioNote }
 import ./spot_parts { SeverityBadge }
 
 // This is outside any view, so that an upload goes on when its volunteer walks on to another

@@ -8,8 +8,8 @@ import ../../src/board { Holder, SectionView }
 import ../../src/patrol
 import ../../src/sightings
 import ./check_in { HeardFromButton }
+import ./crew_choice { CrewChoice }
 import ./layout { FormButtons, FormDialog }
-import ./radio { CrewChoice }
 
 pub view HolderLine(holder: Holder?) {
   <div class="holder">

@@ -5,7 +5,7 @@ import locale
 import extra/data_table { FilterOption, Query }
 import ../../src/logbook { Line }
 import ./layout { Shell, search_text }
-import ./radio { RadioNote, radio_note }
+import ./radio_note { RadioNote, radio_note }
 import ./spot_parts { SeverityBadge }
 
 const topics = [

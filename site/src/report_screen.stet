@@ -9,17 +9,20 @@ import ../../src/records { Note }
 import ../../src/sections
 import ../../src/sightings
 import ../../src/spot_board { SpotView }
-import ./layout { NumberField, Shell }
-import ./radio { SightingSource }
+import ./layout { NumberField, RefreshWhileHidden, Shell }
+import ./receipts { show_filed }
 import ./sending { sender }
-import ./sighting_fields { NoteField, SeverityChoice, show_filed }
+import ./sighting_fields { NoteField, SeverityChoice, SightingSource }
 import ./spot_parts { spot_title }
 
 view ReportScreen() at "/report" in Shell {
   live listed = await Server.sections.list()
   live me = await Server.account.me()
+
+  // These two aren't in `routes.drawn_queries`, so the form never shows before its script has come.
   live duty_phone = await Server.planning.duty_phone()
   live others = await Server.sightings.radio_sources()
+
   var position: Meter? = none
   var kind = Kind.leak
   var severity: Severity? = none
@@ -56,6 +59,9 @@ view ReportScreen() at "/report" in Shell {
   }
 
   <title>"Report trouble"</title>
+
+  // The duty phone has to be current, since the signal may have gone by the time the tab is shown.
+  <RefreshWhileHidden/>
 
   // allow(unchecked-edit): a report is always new, and replaces nothing.
   <form class="report-form" key={1} on.submit={await send(form)}>

@@ -16,6 +16,7 @@ import ./spot_parts { SpotList }
 import ./strip { Strip }
 
 view SectionScreen(id: Text) at "/sections/{id}" in Shell {
+  // This isn't in `routes.drawn_queries`, so the form never shows before its script has come.
   live detail = await Server.board.section(id)
   live me = await Server.account.me()
   live section = @detail.section

@@ -1,11 +1,10 @@
-// What the forms for a report and a recheck share. Their screens await all that these show, since
+// The fields that a report and a recheck share. Their screens await all that these show, since
 // the signal may have gone by the time that it's needed.
 import icons { Icon }
-import router
-import tab
-import widgets/toasts
 import ../../share/trouble { Kind, Severity }
-import ../../src/sightings { Filed }
+import ../../src/records { Named }
+import ./crew_choice { CrewChoice }
+import ./sending { CountingNotice, MinutesAgoField, sender }
 
 // What each severity looks like, so that two volunteers rate the same trouble alike.
 table signs(kind: Kind, severity: Severity) -> Str {
@@ -18,16 +17,6 @@ table signs(kind: Kind, severity: Severity) -> Str {
 }
 
 pub view SeverityChoice(legend: Str, kinds: [Kind], duty_phone: Str, edit chosen: Severity?) {
-  // A hidden tab doesn't follow changes, and may have no signal by the time that it's shown.
-  task keep_duty_phone_current {
-    run while not tab.visible
-
-    loop {
-      await sleep(30s)
-      Server.refresh()
-    }
-  }
-
   <fieldset class="choices stacked">
     <legend>{legend}</legend>
     for severity in Severity.all {
@@ -63,23 +52,26 @@ view CallForHelp(duty_phone: Str) {
   </p>
 }
 
+// When a report or a recheck was seen, and who by.
+pub view SightingSource(
+  is_officer: Bool,
+  others: [Named],
+  edit minutes_ago: Text,
+  edit for_id: Text,
+  sending: sender,
+) {
+  <div class="fields">
+    <MinutesAgoField typed={edit @minutes_ago} sending={sending}/>
+    if is_officer {
+      <CrewChoice label="Radioed in by" blank="Myself" others={others} chosen={edit @for_id}/>
+    }
+  </div>
+
+  // The form reads this, since the select would be a missing field or a blank choice.
+  <input type="hidden" name="for_id" value={if is_officer { @for_id } else { "" }}/>
+  <CountingNotice sending={sending}/>
+}
+
 pub view NoteField(...textarea) {
   <div><label>"Note (optional)" <textarea name="note" rows="2" ...></textarea></label></div>
-}
-
-pub fn show_saved(news: Str, is_old_news: Bool) {
-  if is_old_news {
-    toasts.show(
-      "{news}, but someone has seen it since. Its severity and due time stay as they are."
-    )
-  } else {
-    toasts.show("{news}.", kind: :success)
-  }
-}
-
-// Tells a report's sender which spot it went to, and takes them there.
-pub fn show_filed(filed: Filed) {
-  news = if filed.is_new { "opened" } else { "was added to" }
-  show_saved("Your report {news} spot {filed.number}", filed.is_old_news)
-  router.push("/spots/{filed.number}")
 }
