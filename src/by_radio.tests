@@ -7,7 +7,7 @@ import ./account { joined }
 import ./board
 import ./crew { Crew, as_now, clock_time, gather_crew, logged, renaming, report_leak }
 import ./follow_up
-import ./forms { Absence, Entries, be_away, fill_in, submit }
+import ./forms { Absence, Entries, be_away, fill_in, open_form, submit }
 import ./logbook
 import ./main { play }
 import ./patrol
@@ -280,6 +280,20 @@ test "a walk that's being filled in for Bo is refused once Ann holds his section
     tab.click("Whole section")
     tab.click("Record walk")
     expect crew.walkers() == ["ann"]
+  })
+}
+
+test "a walk that has only its minutes so far is Bo's already" {
+  play(() => {
+    crew = gather_crew()
+    tab = open_form(crew, :walk, sender: :officer_for_bo)
+    tab.type("Minutes ago", "5")
+    crew.release(crew.mill)
+    crew.ann.send(Server.patrol.claim_section(crew.mill))
+    wait(5s)
+    expect tab.is_visible("bo's hold on this section has ended, so this walk can't be recorded.")
+    tab.click("Start over")
+    expect tab.is_visible("ann's walk") and tab.value("Minutes ago") == ""
   })
 }
 

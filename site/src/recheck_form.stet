@@ -1,9 +1,7 @@
 // Recording another look at a spot.
-import ../../share/seen { MinutesAgo }
 import ../../share/trouble { Severity }
-import ../../src/follow_up { Rechecked }
 import ../../src/news { SeenSpot }
-import ../../src/records { Named, Note }
+import ../../src/records { Named }
 import ../../src/spot_board { SpotView }
 import ./known_spot { known_spot }
 import ./layout { RefreshWhileHidden }
@@ -22,8 +20,6 @@ pub view RecheckForm(
   live known = known_spot(seen)
   var found: Severity? = none
   var note = ""
-  var minutes_ago = ""
-  var for_id = ""
   live sending = sender()
   live is_closed = spot.outcome is not none
   live is_worse = @found is some(severity) and severity.is_worse_than(spot.severity)
@@ -40,47 +36,20 @@ pub view RecheckForm(
     @is_begun = @found is not none or not @note.is_empty()
   }
 
-  fn send(severity: Severity, note: Note, minutes_ago: MinutesAgo?, for_id: Text?) -> Rechecked? {
-    await @sending.send("{severity.name} {for_id else ""} {note}", minutes_ago, (minutes, id) => {
-      if @is_worse or @is_closed {
-        await Server.follow_up.recheck_at_once(
-          @known.seen.value,
-          severity,
-          note,
-          minutes_ago: minutes,
-          for_id: for_id,
-          send_id: id,
-        )
-      } else {
-        await Server.follow_up.recheck(
-          @known.seen,
-          severity,
-          note,
-          minutes_ago: minutes,
-          for_id: for_id,
-          send_id: id,
-        )
-      }
-    }) catch error {
-      @known.note_refusal(error)
-      fail error
-    }
-  }
-
   // The duty phone has to be current, since the signal may have gone by the time the tab is shown.
   <RefreshWhileHidden/>
 
   // allow(unchecked-edit): the fields start blank, and the server checks `seen` either way.
   <form
     key={@first_seen}
+    on.reset={(@found, @note, @is_begun) = (none, "", false)}
     on.submit={
-      rechecked = await send(form)
+      rechecked = await @sending.recheck(@known.seen, @is_worse or @is_closed, form) catch error {
+        @known.note_refusal(error)
+        fail error
+      }
+
       form.reset()
-      @found = none
-      @note = ""
-      @minutes_ago = ""
-      @for_id = ""
-      @is_begun = false
       match rechecked {
         none => {}
         some(:reported(filed)) => show_filed(filed)
@@ -105,13 +74,7 @@ pub view RecheckForm(
         "Finding it worse never puts off a recheck. The clock restarts once a later look finds it no worse."
       </p>
     }
-    <SightingSource
-      is_officer={is_officer}
-      others={others}
-      minutes_ago={edit @minutes_ago}
-      for_id={edit @for_id}
-      sending={@sending}
-    />
+    <SightingSource is_officer={is_officer} others={others} sending={@sending}/>
     <NoteField placeholder="What has changed?" value={edit @note}/>
     <footer><button class="primary">"Record recheck"</button></footer>
   </form>

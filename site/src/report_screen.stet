@@ -1,11 +1,9 @@
 // Reporting a leak or a crack.
 import router
-import ../../share/seen { MinutesAgo }
 import ../../share/span { Meter, range_text }
 import ../../share/trouble { Kind, Severity }
 import ../../src/account
 import ../../src/planning
-import ../../src/records { Note }
 import ../../src/sections
 import ../../src/sightings
 import ../../src/spot_board { SpotView }
@@ -26,37 +24,11 @@ view ReportScreen() at "/report" in Shell {
   var position: Meter? = none
   var kind = Kind.leak
   var severity: Severity? = none
-  var minutes_ago = ""
-  var for_id = ""
   live sending = sender()
   live section = @listed.first_where(
     it => @position is some(meter) and it.details.from <= meter <= it.details.to
   )
   live nearby = Server.spot_board.nearby(@position)
-
-  fn send(
-    position: Meter,
-    kind: Kind,
-    severity: Severity,
-    note: Note,
-    minutes_ago: MinutesAgo?,
-    for_id: Text?,
-  ) {
-    entry: Text = "{position} {kind.name} {severity.name} {for_id else ""} {note}"
-    sent = await @sending.send(entry, minutes_ago, (minutes, id) => {
-      await Server.sightings.report(
-        position,
-        kind,
-        severity,
-        note,
-        minutes_ago: minutes,
-        for_id: for_id,
-        send_id: id,
-      )
-    })
-
-    if sent is some(filed) { show_filed(filed) } else { router.push("/spots") }
-  }
 
   <title>"Report trouble"</title>
 
@@ -64,7 +36,17 @@ view ReportScreen() at "/report" in Shell {
   <RefreshWhileHidden/>
 
   // allow(unchecked-edit): a report is always new, and replaces nothing.
-  <form class="report-form" key={1} on.submit={await send(form)}>
+  <form
+    class="report-form"
+    key={1}
+    on.submit={
+      if await @sending.report(form) is some(filed) {
+        show_filed(filed)
+      } else {
+        router.push("/spots")
+      }
+    }
+  >
     <h1>"Report trouble"</h1>
     <NumberField label="Position on the dike" unit="m" name="position" value={edit @position}/>
     if @section?.details is some(found) {
@@ -92,13 +74,7 @@ view ReportScreen() at "/report" in Shell {
       duty_phone={@duty_phone}
       chosen={edit @severity}
     />
-    <SightingSource
-      is_officer={@me.is_officer}
-      others={@others}
-      minutes_ago={edit @minutes_ago}
-      for_id={edit @for_id}
-      sending={@sending}
-    />
+    <SightingSource is_officer={@me.is_officer} others={@others} sending={@sending}/>
     <NoteField placeholder="Which side of the dike? How large?"/>
     <footer><button class="primary">"Send report"</button></footer>
   </form>

@@ -2,7 +2,6 @@
 import widgets/dialog
 import widgets/relative_time { RelativeTime }
 import widgets/toasts
-import ../../share/seen { MinutesAgo }
 import ../../share/span { Meter, meters }
 import ../../src/account
 import ../../src/board { Holder, SectionView, WalkView }
@@ -87,46 +86,32 @@ view SectionScreen(id: Text) at "/sections/{id}" in Shell {
 view WalkForm(section: SectionView, walker: Holder, edit begun_for: Holder?) {
   var from: Meter? = none
   var to: Meter? = none
-  var minutes_ago = ""
   live sending = sender()
   live walker_id = walker.hold.volunteer_id
   live whose = if walker.is_me { "Your" } else { "{walker.name}'s" }
 
   task follow_entries {
-    restart on @from, @to, @minutes_ago
+    restart on @from, @to, @sending.has_minutes
 
-    is_begun = @from is not none or @to is not none or not @minutes_ago.is_blank()
+    is_begun = @from is not none or @to is not none or @sending.has_minutes
     @begun_for = if is_begun { some(walker) } else { none }
   }
 
-  fn clear() {
-    (@from, @to, @minutes_ago) = (none, none, "")
-    @sending.clear()
-  }
-
-  fn send(from: Meter, to: Meter, for_id: Text, minutes_ago: MinutesAgo?) {
-    sent = await @sending.send("{from} {to}", minutes_ago, (minutes, id) => {
-      await Server.walks.record(
-        section.id,
-        from,
-        to,
-        minutes_ago: minutes,
-        for_id: for_id,
-        send_id: id,
-      )
-    })
-
-    if sent is not none { toasts.show("{@whose} walk is recorded.", kind: :success) }
-    clear()
-  }
-
   // allow(unchecked-edit): a walk is always new, and the server checks whom it's for.
-  <form key={(section.id, @walker_id)} on.submit={await send(form)}>
+  <form
+    key={(section.id, @walker_id)}
+    on.reset={(@from, @to) = (none, none)}
+    on.submit={
+      sent = await @sending.record_walk(section.id, form)
+      if sent is not none { toasts.show("{@whose} walk is recorded.", kind: :success) }
+      form.reset()
+    }
+  >
     <input type="hidden" name="for_id" value={@walker_id}/>
     if section.holder?.hold.volunteer_id != @walker_id {
       <p class="alert warning" role="alert">
         <span>"{@whose} hold on this section has ended, so this walk can't be recorded."</span>
-        <button type="button" class="small" on.click={clear()}>"Start over"</button>
+        <button type="button" class="small" on.click={form.reset()}>"Start over"</button>
       </p>
     } else if walker.is_me {
       <p class="muted">"Enter only the meters that you have seen for yourself."</p>
@@ -140,7 +125,7 @@ view WalkForm(section: SectionView, walker: Holder, edit begun_for: Holder?) {
     <div class="fields">
       <NumberField label="From" unit="m" name="from" value={edit @from}/>
       <NumberField label="To" unit="m" name="to" value={edit @to}/>
-      <MinutesAgoField typed={edit @minutes_ago} sending={@sending}/>
+      <MinutesAgoField sending={@sending}/>
     </div>
     <CountingNotice sending={@sending}/>
     <footer>

@@ -52,23 +52,24 @@ view CallForHelp(duty_phone: Str) {
   </p>
 }
 
-// When a report or a recheck was seen, and who by.
-pub view SightingSource(
-  is_officer: Bool,
-  others: [Named],
-  edit minutes_ago: Text,
-  edit for_id: Text,
-  sending: sender,
-) {
+// When a report or a recheck was seen, and who by. `form.reset()` clears both.
+pub view SightingSource(is_officer: Bool, others: [Named], sending: sender) {
+  var for_id = ""
+
   <div class="fields">
-    <MinutesAgoField typed={edit @minutes_ago} sending={sending}/>
+    <MinutesAgoField sending={sending}/>
     if is_officer {
       <CrewChoice label="Radioed in by" blank="Myself" others={others} chosen={edit @for_id}/>
     }
   </div>
 
   // The form reads this, since the select would be a missing field or a blank choice.
-  <input type="hidden" name="for_id" value={if is_officer { @for_id } else { "" }}/>
+  <input
+    type="hidden"
+    name="for_id"
+    value={if is_officer { @for_id } else { "" }}
+    on.reset={@for_id = ""}
+  />
   <CountingNotice sending={sending}/>
 }
 
