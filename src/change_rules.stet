@@ -2,13 +2,13 @@
 // them all on every change, in this order. A row's `was` is none if it's new, and its `now` if it's
 // removed.
 import server/saved_state { Tx }
-import ../share/source { Source }
 import ./names
 import ./records { Deed, Entry, Walk }
 import ./resending
 import ./roles { is_active_in_crew, is_crew, is_in_crew, is_officer }
 import ./sections
 import ./sightings
+import ./source { Source }
 import ./spot { Rating, Spot }
 import ./state { State }
 

@@ -2,7 +2,6 @@
 import calls { Seen }
 import server/backend { Tx, User }
 import ../share/seen { MinutesAgo }
-import ../share/source { Source }
 import ../share/trouble { Outcome, Severity }
 import ./access
 import ./change_rules
@@ -12,6 +11,7 @@ import ./resending
 import ./row_rules
 import ./sections
 import ./sightings { Filed }
+import ./source { Source }
 import ./spot { Report, Spot, Timing }
 import ./state { State }
 

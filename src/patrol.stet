@@ -1,12 +1,12 @@
 // Claiming a section or being given one, and giving it back.
 import calls { Seen }
 import server/backend { Tx, User }
-import ../share/source { Source }
 import ./access
 import ./account
 import ./change_rules
 import ./records { Deed, Hold, Section }
 import ./roles
+import ./source { Source }
 import ./state { State }
 
 // A hold as someone saw it, so that a late press can't release whoever holds the section by then.

@@ -1,8 +1,8 @@
 // Saving a walk, a report or a recheck once, however often it's sent.
 import calls
 import server/backend { Tx, User }
-import ../share/source { Source }
 import ./access
+import ./source { Source }
 import ./state { State }
 
 // Each walk, report and recheck begins with this.

@@ -2,7 +2,6 @@
 import calls
 import server/backend { Tx, User }
 import ../share/seen { MinutesAgo, seen_time }
-import ../share/source { Source }
 import ../share/span { Meter, meters, range_text }
 import ../share/trouble { Kind, Severity }
 import ./access
@@ -12,6 +11,7 @@ import ./resending
 import ./roles { Role }
 import ./row_rules
 import ./sections
+import ./source { Source }
 import ./spot { Report, Spot, Timing }
 import ./state { State }
 

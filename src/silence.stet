@@ -1,11 +1,11 @@
 // Hearing from the people who hold a section, and noticing who has gone quiet.
 import server/backend { Now, Tx, User }
-import ../share/source { Source }
 import ./access
 import ./account
 import ./change_rules
 import ./records { Section }
 import ./roles
+import ./source { Source }
 import ./state { State }
 
 export mutation check_in(user: User, edit db: State, edit tx: Tx, for_id: Text? = none) {

@@ -8,12 +8,12 @@ import server/saved_state
 import server/store
 import ../share/phone { Phone }
 import ../share/plan { Plan }
-import ../share/source { Source }
 import ../share/trouble { Severity }
 import ./change_rules
 import ./records { Deed, Entry, Named, Note, Section, UserName, Walk }
 import ./roles { Role }
 import ./row_rules
+import ./source { Source }
 import ./spot { Spot }
 
 part state_rules

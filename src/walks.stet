@@ -2,13 +2,13 @@
 import calls
 import server/backend { Tx, User }
 import ../share/seen { MinutesAgo, seen_time }
-import ../share/source { Source }
 import ../share/span { Meter, Span }
 import ./access
 import ./account
 import ./change_rules
 import ./records { Section, Walk }
 import ./resending
+import ./source { Source }
 import ./state { State }
 
 // A walk can go in either direction. It's the holder's, even if an officer records it for them.

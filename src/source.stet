@@ -1,4 +1,4 @@
-import ./seen { MinutesAgo }
+import ../share/seen { MinutesAgo }
 
 // What comes with any walk, report or recheck: when it was seen, who by, and which sending of it
 // this is. A call has these as three arguments, which its export gathers.
