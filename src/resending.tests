@@ -12,6 +12,8 @@ import ./forms {
 }
 import ./logbook
 import ./main { play }
+import ./own_time
+import ./patrol
 import ./sightings
 import ./walks
 
@@ -391,6 +393,39 @@ test "whichever save one waits behind, it counts from its own press" {
     press_offline(tab, other.form, 5m)
     expect tab.value("Minutes ago") == "5" and is_counting(tab)
     expect log_size(crew.officer) == size + 1
+  })
+}
+
+fn buttons_in(tabs: [BrowserTab]) -> List<Text> {
+  wait(5s)
+  tabs.flat_map(tab => tab.texts(css("main button")))
+}
+
+// If a new one saves something, add it to `other_saves` in site/src/sending.stet, and to OtherSave.
+test "the screens that have one of these forms have gained no button" {
+  play(() => {
+    crew = gather_crew()
+    section = open_form(crew, :walk, sender: :officer)
+    submit(section, :walk, Entries {})
+    (report, spot) = (crew.officer.open_tab("/report"), crew.officer.open_tab("/spots/1"))
+    _ = crew.officer.send(Server.own_time.update(1, calls.Edit.of(none, 30)))
+    tabs = [section, report, spot]
+    var buttons = buttons_in(tabs)
+    crew.release(crew.mill)
+    crew.close_spot()
+    buttons += buttons_in(tabs)
+    crew.bo.send(Server.patrol.claim_section(crew.mill))
+    buttons += buttons_in(tabs)
+
+    saves: List<Text> = [
+      "I'm OK", "Heard from", "Claim", "Give", "Release", "Take back", "Save time", "Clear time",
+      "Close spot", "Reopen",
+    ]
+
+    // A photo goes in the background, and holds nothing up.
+    harmless: List<Text> = ["Whole section", "Add photos"]
+    expect Set.of(buttons).into_list().sorted()
+      == (saves + harmless + Form.all.map(it => Text(it.button))).sorted()
   })
 }
 

@@ -34,11 +34,10 @@ fn is_refusal(error: CallError) -> Bool {
   error.status is not none and error.kind is :invalid | :forbidden | :not_found
 }
 
-// A call waits behind the tab's earlier ones for as long as an outage lasts, and would then be sent
-// with the minutes that it had at the press. So one that has to wait is given only a minute.
-fn in_time<T: Owned>(call: fn() -> T fails CallError) -> T {
-  // These are all the other saves on the screens that have such a form.
-  others = [
+// Stet can only say which calls of one export are pending, so these are all the other saves on the
+// screens that have such a form. src/resending.tests fails if one of those gains a button.
+fn other_saves() -> Int {
+  [
     Server.silence.check_in.pending.size,
     Server.patrol.claim_section.pending.size,
     Server.patrol.give.pending.size,
@@ -47,9 +46,14 @@ fn in_time<T: Owned>(call: fn() -> T fails CallError) -> T {
     Server.own_time.update.pending.size,
     Server.follow_up.close.pending.size,
     Server.follow_up.reopen.pending.size,
-  ]
+  ].sum()
+}
 
-  if others.sum() == 0 { await call() } else { await calls.with_timeout(1m, () => await call()) }
+// A call waits behind the tab's earlier ones for as long as an outage lasts, and would then be sent
+// with the minutes that it had at the press. So one that has to wait is given only a minute. Any
+// other is left to find out by itself whether it was saved.
+fn in_time<T: Owned>(call: fn() -> T fails CallError) -> T {
+  if other_saves() == 0 { await call() } else { await calls.with_timeout(1m, () => await call()) }
 }
 
 // Sends a form's entries, and remembers the press that "Minutes ago" counts up from.
