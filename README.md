@@ -1,16 +1,34 @@
 # High Water Dike Patrol
 
-A flood patrol log that shows which stretches of a dike have gone unseen, and which leaks are due for another look.
+This is a flood patrol log. It shows which stretches of a dike have gone unseen, and which leaks are due for another look.
 
-A duty officer enters the dike's sections, and how often trouble of each severity is rechecked. Volunteers claim a section on their phones, record the meters that they walked, and report leaks and cracks, with photos. Nearby reports join into one numbered spot. Everyone sees the dike as a live strip, with its unseen stretches hatched and its overdue and worsening spots marked. The officer can phone whoever holds a section, and closes the spots that are fixed. It all goes in a log, which can be searched and downloaded.
+A duty officer enters the dike's sections, and how often trouble of each severity is rechecked. Volunteers claim a section on their phones, record the meters that they walked, and report leaks and cracks, with photos. Nearby reports join into one numbered spot. Everyone sees the dike as a live strip, with its unseen stretches hatched and its overdue and worsening spots marked. The officer closes the spots that are fixed. It all goes in a log, which can be searched and downloaded.
 
-News can come late or by radio. Each walk, report and recheck says how many minutes ago it was seen, and an officer can enter it for someone else, or give them a section. The dike's screen warns of any holder who hasn't been heard from within the plan's check-in time.
+News can come late or by radio, so each walk, report and recheck says how many minutes ago it was seen, and an officer can enter it for someone else. An officer can also give someone a section, phone whoever holds one, and have one spot rechecked more often than the plan asks. The dike's screen warns of any holder who hasn't been heard from in time. NOTES.md has the rules in full.
 
-An officer can give one spot its own recheck time, to have it watched more closely than the plan asks. The plan's time still applies whenever that's shorter.
+## A first patrol
 
-It needs a connection to save anything, and alerts nobody who isn't looking at it, so it doesn't replace the radio. NOTES.md has the rules.
+Start the server in this folder. It needs Stet, and Node 22.15 or later.
+
+    ADMIN_EMAIL=you@example.com ADMIN_PASSWORD=a-long-password stet run --watch
+
+1. Open http://127.0.0.1:8081, and sign in with that address and password. You're the first duty officer, and the screen says "The dike has no sections yet."
+2. Open **Setup**. Enter a section with the name Mill that starts at 0 and ends at 1000, and press **Add section**. It's listed as "0–1,000 m · 1,000 m long".
+3. Open **Dike**, and press **Claim** beside Mill. The screen says "You're patrolling Mill. 1,000 m unseen."
+4. Press **Record a walk**, enter from 0 to 400, and press **Record walk**. The screen says "Your walk is recorded.", and shows 400 m walked and 600 m unseen.
+5. Open **Report**, enter the position 350, choose Leak and Serious, and press **Send report**. The screen says "Your report opened spot 1.", and shows "Spot 1: Leak at 350 m", which is "Due in 1 h".
+6. Say that you've looked again, and the flow has eased. Under Recheck, choose Minor and press **Record recheck**. The screen says "Your recheck is recorded.", and the spot is now "Due in 4 h".
+7. Press **Close spot**, and then **Close it**. The screen says "Closed: fixed". **Dike** now says "No trouble is open.", and **Log** has all six things that you did.
+
+Volunteers do steps 3 to 6 in the same way. They create an account and wait for you to let them in, or you invite them under **People**. `stet run` prints the mail that it would send them.
+
+## Known limits
+
+It needs a connection to save anything, and alerts nobody who isn't looking at it, so it doesn't replace the radio.
 
 Opening or reloading a screen needs a signal, so open the form before you walk out of range. Once it's showing, a walk, report or recheck can be filled in with none. Choosing Critical then still gives the duty phone, as it was when that screen last had a signal. A phone that has put the page to sleep doesn't hear of a new number. The report form needs a signal to name the spot that a position will join, but the report joins it either way.
+
+With no signal, the notice "This page couldn't be brought up to date" can cover the foot of a phone's screen until it's dismissed.
 
 If a walk, report or recheck can't be sent, its "Minutes ago" counts up until it's sent again, and it's never saved twice. Both hold only while that form stays open. After a reload or a visit to another screen, check the log for it, and enter its minutes yourself.
 
@@ -18,108 +36,41 @@ Nothing limits one account's entries, so only let in people whom you trust. With
 
 An officer's invitations outlast their being demoted or disabled, even one that makes someone an officer. Any officer can withdraw them under People.
 
-## Starting it
+## What's proved, and what's only tested
 
-    ADMIN_EMAIL=you@example.com ADMIN_PASSWORD=a-long-password stet run --watch
+SPEC.md has four rules, and each is proved of the server:
+1. **Walked and unseen meters add up to a section's length,** however the walks overlap. In what the server sends, a meter is walked just if a saved walk that still counts covers it.
+2. **A worse sighting never delays a recheck.** No change that makes a spot worse puts off its due time, and a worse choice never leaves it due later than a milder one would.
+3. **Only one volunteer holds a section at a time.** Nobody can take over one that's held, and only its holder or an officer can release it.
+4. **Only an officer can close a spot,** or reopen one.
 
-Open http://127.0.0.1:8081, sign in with those, and enter the sections under Setup. You're the first duty officer. Others create an account and wait for you to let them in, or you invite them under People. `stet run` prints the mail that it would send, and needs Node 22.15 or later.
+These are proved too:
+- Only an officer changes the plan, the sections or a spot's own recheck time, or acts for someone else. No meter is in two sections.
+- Only a recheck eases a spot, and a late one doesn't if someone has seen the spot since. An open spot is due within one recheck time of the sighting that last rated it. No spot shrinks or is deleted.
+- A claim of a free section, a holder's walk, a report on the dike, a recheck that finds a spot worse and a recheck of a closed spot that's wholly on the dike are always accepted from the crew, unless an earlier try was saved. A walk, report or recheck is refused if its sender has already saved one with its id.
+- A report joins the nearest open spot that can take it, or else opens a new one.
+- For the dike's screen, the server lists every open spot, with the overdue ones first, and just those holders who are silent.
+- Each claim, release, walk, report, recheck, closing and reopening adds an entry of its kind to the log, as does each change to the plan or a section. No entry is changed or removed.
+- A newcomer is refused each query about the dike. No query that src/privacy.stet lists gives away someone's own phone number to anyone but them and the officers. It lists all but the three that list or count people.
+- The page never asks to release a section until a question has been answered with yes.
+
+The proofs take Stet's store and its accounts on trust, and say nothing of a call that panics, times out or runs out of memory. Two rules aren't proved, but are checked on every change: only an officer sets someone else's name, and each change of role is logged.
+
+The rest is only tested:
+- Everything else that the page shows and sends is only tested, and so are the words in the log. That includes counting up with no signal, and giving each try the same id.
+- It's only tested that someone else's news stops a recheck or a closing, and that a second tap does no harm.
+- It's only tested that the other things people may do are accepted, such as a milder recheck, a release or a closing.
+- It's only tested that visitors and people who have left see nothing, that photos and the download are for the crew alone, and that no reply gives away an email address.
+- Tests also play generated nights against a plain model of the rules, and try races, lost replies, crashes and restarts. A script runs the built server on a 60 km dike with over 80,000 entries.
+
+These commands check it all:
 
     stet prove              # proves the claims
     stet test --scripts     # runs the tests, and then the built server
-    stet accept             # records the stored types, after they change
-
-## What's proved
-
-The proofs take Stet's store and its accounts on trust, and say nothing of a call that panics, times out or runs out of memory. All but one are about the server, so the rest of what the page sends and shows is only tested, and so are the words and notes in the log.
-
-Some words that are used below:
-- A *sighting* is a report or a recheck. Its *seen time* is when it was saved, less its "Minutes ago". It's *overtaken* if its spot has a sighting that was seen later.
-- A spot is *rated* by the sighting that opens it, by one that finds it worse, and by a recheck that isn't overtaken.
-- A spot's *interval* is the plan's recheck time for its severity, or its own time if that's shorter.
-- The *reach* is how near a report has to be to join a spot.
-
-**For every change that the server can save,** including any that's added later (src/change_rules.stet):
-- A section is claimed for oneself or given by an officer, is never taken over while it's held, and is released only by its holder or an officer. Each hold records when its holder's patrol began, which is when they last held nothing.
-- A walk is its section's holder's, and is recorded only by them or an officer. It's within that section and the last 12 hours, and is taken back only by its walker or an officer.
-- An entry for someone else is added only by an officer, for one of the crew who isn't disabled, and has both of their names. A section or a walk that's saved for someone else has such an entry.
-- A change that makes a spot worse never delays its recheck.
-- A spot's next recheck is put off, its severity lowered or its worsening mark cleared only by a change that logs a recheck of it.
-- An overtaken recheck does none of those. But one of 0 minutes ago is never overtaken, however long ago its form was filled in. Stopping it if there has been news meanwhile is only tested.
-- A spot is marked as worsening when its severity rises, and at no other time. The mark stays until a recheck finds it milder, or sees it the same once the plan's recheck time has passed since it was marked.
-- No spot grows to more than four times the reach, and no end of one is ever put beyond the dike's ends. A spot can still be longer, or off the dike, if it's from an earlier release or if the plan or the sections have changed since.
-- Only an officer closes or reopens a spot, or changes the plan or the sections. No spot shrinks or is deleted.
-- Only an officer sets, changes or clears a spot's own time, only while it's open, and with an entry of that kind in its history. A new spot has none.
-- Each claim, gift of a section, release, walk, taking back, report, recheck, closing and reopening adds an entry of its kind to the log, as does each change to the plan or a section.
-- An entry is also added for each name that's changed, removed or given to someone else, unless it's a newcomer's change to their own.
-- No entry in the log is changed or removed, or added under someone else's account. The log shows a name and not the account, though.
-- Nobody in the crew is renamed to, or first invited by, a name that someone else in it has. That letting someone in checks their name is only tested. An officer who is added at startup may still share one.
-
-**Of all the saved rows** (src/row_rules.stet). A new release also tests these on the rows that it finds, and won't start if one is false:
-- An open spot is due no later than one interval, under today's plan, after the seen time of the sighting that last rated it.
-- No meter is in two sections, and the spots are numbered from 1 with no gaps.
-
-**Of what the server sends** for the dike's screen and for a section's (src/board.stet and src/spot_board.stet):
-- The crew is never refused these, or a spot's screen. Each section shows whether it's held, and by which account. The holder's name is only tested.
-- Walked and unseen meters add up to the section's length, however the walks overlap. A meter is walked just if any saved walk that still counts covers it, though only the last 48 hours are read. When a stretch was last walked is only tested.
-- Every open spot of the dike, or of that section, is listed, with its saved kinds, severity, mark and minutes left. It's overdue from the moment that it's due. A spot comes with its interval just if it has its own time.
-- The overdue spots come first, from the worst down and then by how long they've waited. The rest follow by when they're due.
-
-**Of who is silent** (src/silence.stet):
-- The crew is never refused the list. It has every silent holder once and nobody else, longest silent first, with the minutes that it has been. That goes by the whole log, though only the latest word is read. Their names and sections are only tested.
-
-**Of what the crew sends** (src/patrol.stet, src/walks.stet, src/sightings.stet, src/follow_up.stet, src/silence.stet and src/spot.stet), for themselves or for someone whom they may act for:
-- Unless an earlier try has been saved, these are always accepted, and saved as they were sent: a claim or an officer's gift of a free section, a holder's walk within their section, a check-in, a report on the dike, and a recheck that finds an open spot worse. That any other recheck of an open spot is accepted is only tested.
-- Each walk, check-in, report and recheck is logged with its minutes and whom it's for, also if a recheck becomes a report. The severity that its entry shows is only tested.
-- A walk, report or recheck is logged with the id that the page gave it, and is refused if its sender already has an entry with that id. That the page gives each try the same id is only tested.
-- A recheck of a closed spot that's wholly on the dike is accepted in the same way. It's saved as a report at that spot's middle, of its first kind, and the closed spot doesn't change.
-- A report goes to the nearest open spot within reach that it wouldn't stretch too far, or else opens a new one, and changes no other. Beyond the dike's ends, it's accepted just if it's between an open spot's ends. Which of two equally near spots it joins is only tested.
-- A sighting that's overtaken and no worse leaves the severity, due time and mark as they were, and the server calls just those old news. Any other leaves its spot due no later than one interval after its seen time.
-- Choosing a worse severity for a report, or for a recheck, never leaves the spot due later than a milder choice would, even if the plan or its own time is changed next.
-
-**Of a spot's own time** (src/own_time.stet and src/spot.stet):
-- Setting, changing or clearing it changes no other spot, and not the plan. A press that changes nothing isn't logged.
-- It can bring its own spot's due time forward, and changes nothing else about it. The new time counts from the last rating. If the spot has got worse since it was opened or last rechecked as no worse, it counts from its earlier, milder ratings too.
-- A recheck that's no worse and isn't overtaken leaves the spot due exactly one interval after its seen time.
-- That an officer's press is accepted, saves the minutes that were sent and overtakes no sighting is only tested.
-
-**Of the log** (src/logbook.stet): its entries are prepared at most 1,000 at a time, for a screen or for the download. That the download has them all is only tested.
-
-**Of what's private** (src/privacy.stet). These cover the queries that are listed there, which today is all but the three that list and count people for the officers. They don't cover writes, the log's download, photos or timing:
-- A newcomer gets the same refusal from each query about the dike, whatever is saved.
-- Whether someone has given a phone number, and which, makes no difference to what anyone but they and the officers are sent. Only one function in the whole server can read a saved number.
-
-**Of the choices for "Radioed in by"** (src/sightings.stet): a newcomer is refused them, and a volunteer is sent an empty list. Whom an officer is offered is only tested.
-
-**Of the page** (site/src/app.stet): it never asks the server to release a section until a question has been answered with yes. What the question says is only tested.
-
-## What's only checked as it runs
-
-- Only an officer sets someone else's name.
-- Each change of role is logged.
-
-## What's only tested
-
-- That the other things that people may do are accepted, such as releasing, closing and changing the plan.
-- That someone who leaves the crew loses their sections, even if they were only invited, that a held section can't be removed, and that a screen that has missed someone else's news can't ease or close a spot, even after a reload or Back (src/recheck_form.tests).
-- That a recheck or a closing is refused once just if someone else has added to the spot, through generated spells of bad lines, ended sessions and one's own saves (src/missed_news.tests).
-- That what couldn't be sent counts up from its first press and is saved once, through generated runs of outages, lost replies and ended sessions (src/resending.tests).
-- That it makes no difference to the count whether the signal goes before or after a form is filled in, and that an open form has the duty phone and the crew with no signal (src/no_signal.tests). That the built server shows none of those forms before its script has come (test/first_screens.py).
-- That a second tap doesn't check in another person or give up a section, at a phone's width and a desktop's (src/second_taps.tests).
-- That each piece of text in a table's row finds that row (src/search.tests).
-- That a walk which an officer has begun to enter never goes to the section's next holder, and that the forms go back to 0 minutes and to oneself (src/by_radio.tests).
-- That a spot's own time is refused with the reason if it doesn't fit, and that a press is stopped once if another officer has changed it (src/own_time.tests).
-- That the log, its download and a spot's history show the seen time and whom an entry was for.
-- That visitors and people who have left see nothing of the dike, that newcomers can't fetch the log's download or a photo, and that no reply gives away an email address, nor any write a phone number.
-- Generated nights of up to 50 steps, against a plain model of the rules (src/model.tests).
-- On generated changes to accounts (src/crew_changes.tests): that nobody is let in with a taken name, that a free one is accepted, that disabling and enabling are logged, and what each entry about a person says.
-- That a newcomer can't tell which names are taken.
-- Races, lost replies, crashes and restarts.
-- Everything that the page shows, including its figures and the strip.
-- A 60 km dike with 3,000 walks and 600 reports, on the built server, and then 40,000 walks in one section and 40,000 long reports of one spot (test/long_flood.py).
 
 ## Reading the code
 
-Start with src/records.stet and src/spot.stet for the data, and src/access.stet for who may see and do what. The other files in src/ export what the screens in site/src/ call, and share/ has what both sides use.
+Start with src/records.stet and src/spot.stet for the data, src/state_rules.stet for what every change has to pass, and src/access.stet for who may see and do what. Most of the other files in src/ export what the screens in site/src/ call, and share/ has what both sides use. If you change a type that's saved, run `stet accept` to record it.
 
 The page uses Stet's look and its tables, dialogs, menus, toasts, tooltips, uploads and photo viewer. It leaves these:
 - widgets/range_slider, since a walk's ends are read off marker posts, and a thumb can't pick one meter in a thousand.
